@@ -1,0 +1,65 @@
+// Days, the two times of each day when a parent is in the kitchen, and school weeks.
+import json { Json }
+
+// A count of days from January 1, 1970, which was a Thursday.
+pub type Day = Int
+
+pub const school_days_per_week = 5
+
+// Monday is 0 and Sunday is 6.
+pub fn weekday(day: Day) -> Int { (day + 3).floor_mod(7) }
+
+pub fn is_sunday(day: Day) -> Bool { weekday(day) == 6 }
+
+pub fn is_school_day(day: Day) -> Bool { weekday(day) < school_days_per_week }
+
+// A morning lasts until noon, and the boxes are packed at the end of its work. The rest of the day
+// counts as its evening.
+pub data Session { day: Day, is_evening: Bool }
+
+pub Session is Ordered
+pub Session is Json
+
+pub fn morning(day: Day) -> Session { Session { day, is_evening: false } }
+
+pub fn evening(day: Day) -> Session { Session { day, is_evening: true } }
+
+pub fn Session.next(self) -> Session {
+  claim result > self
+
+  if @is_evening { morning(@day + 1) } else { evening(@day) }
+}
+
+// The school week that this session works toward. From Friday's noon on, that's the next one.
+pub fn Session.week(self) -> Week {
+  next_packing = if @is_evening { @day + 1 } else { @day }
+  if is_school_day(next_packing) { week_of(next_packing) } else { week_of(next_packing).plus(1) }
+}
+
+// A week from Monday to Sunday, counted from the one that January 1, 1970 was in.
+pub data Week { number: Int }
+
+pub Week is Ordered
+pub Week is Json
+
+pub fn week_of(day: Day) -> Week { Week { number: (day + 3).floor_div(7) } }
+
+pub fn Week.plus(self, weeks: Int) -> Week { Week { number: @number + weeks } }
+
+pub fn Week.monday(self) -> Day {
+  claim weekday(result) == 0 and week_of(result) == self
+
+  @number * 7 - 3
+}
+
+pub fn Week.school_days(self) -> List<Day> {
+  List.filled_by(school_days_per_week, offset => @monday() + offset)
+}
+
+// The Sunday before the week, which is when its cooking starts.
+pub fn Week.prep_session(self) -> Session { evening(@monday() - 1) }
+
+// From the Sunday's prep to Friday's morning.
+pub fn Week.sessions(self) -> List<Session> {
+  @school_days().flat_map(day => [evening(day - 1), morning(day)])
+}

@@ -1,0 +1,54 @@
+// A child, and the dishes that their excluded ingredients rule out.
+import json { Json }
+import ./dish { Dish }
+import ./names { key_of }
+
+pub type ChildId = distinct Int
+pub data Child { name: Text, excluded: List<Text> = [] }
+
+pub Child is Json
+
+// Returns the exclusion that rules the dish out for this child, if there is one.
+pub fn Child.objection_to(self, dish: Dish) -> Text? {
+  claim (result is none) == every word in @excluded {
+    not mentions(dish.name, word)
+      and not mentions(dish.other_name, word)
+      and every ingredient in dish.ingredients { not mentions(ingredient.name, word) }
+  }
+
+  for word in @excluded {
+    if mentions(dish.name, word) or mentions(dish.other_name, word) { return word }
+    if dish.ingredients.any(ingredient => mentions(ingredient.name, word)) { return word }
+  }
+
+  none
+}
+
+// A dish with no ingredients listed can't be checked, so the page never volunteers it to a child
+// who has exclusions.
+pub fn Child.may_be_offered(self, dish: Dish) -> Bool {
+  @objection_to(dish) is none and (@excluded.is_empty() or not dish.ingredients.is_empty())
+}
+
+// It's safer to match too much than too little, so "nuts" is found in "walnut", and "egg" in
+// "eggplant" as well as in "mayonnaise (egg)".
+pub fn mentions(name: Str, excluded: Str) -> Bool {
+  claim if name == excluded { result }
+
+  name == excluded or key_of(name).contains(stem(key_of(excluded)))
+}
+
+// Drops the ending that tells an English plural from its singular.
+fn stem(word: Str) -> Str {
+  if word.size > 4 {
+    for ending in ["ies", "y"] {
+      if word.strip_suffix(ending) is some(rest) { return rest }
+    }
+
+    if ["oes", "ches", "shes"].any(ending => word.ends_with(ending)) {
+      return word[..word.size - 2]
+    }
+  }
+
+  if word.size > 3 { word.strip_suffix("s") else word } else { word }
+}

@@ -1,0 +1,46 @@
+import ./dish { Ingredient }
+import ./keeping { Keeping }
+
+fn dish_with(name: Str, ingredients: [Str]) -> Dish {
+  Dish {
+    name,
+    batch_size: 4,
+    prep_minutes: 10,
+    keeping: Keeping { fridge_days: 2 },
+    ingredients: ingredients.map(it => Ingredient { name: it, amount: 1 }),
+  }
+}
+
+test "an exclusion is found however it's spelled" {
+  for (name, excluded) in [
+    ("Eggs", "egg"),
+    ("egg yolk", "EGGS"),
+    ("Mayonnaise (egg)", "eggs"),
+    ("walnut", "nuts"),
+    ("cherry tomato", "tomatoes"),
+    ("strawberries", "strawberry"),
+    ("strawberry jam", "strawberries"),
+    ("peach", "peaches"),
+    ("すりごま", "ゴマ"),
+    ("うずらの卵", "卵"),
+  ] {
+    expect mentions(name, excluded)
+  }
+}
+
+test "a short exclusion isn't cut down to something that other foods have" {
+  expect not mentions("miso", "soy") and not mentions("carrot", "egg")
+}
+
+test "a dish is ruled out by its name or by any ingredient" {
+  hana = Child { name: "Hana", excluded: ["shrimp", "egg"] }
+  expect hana.objection_to(dish_with("Potato salad", ["potato", "mayonnaise (egg)"])) == "egg"
+  expect hana.objection_to(dish_with("Fried shrimp", [])) == "shrimp"
+  expect hana.objection_to(dish_with("Kinpira", ["burdock", "carrot"])) is none
+}
+
+test "a dish with no ingredients is offered only to a child with no exclusions" {
+  mystery = dish_with("Croquette", [])
+  expect Child { name: "Ren" }.may_be_offered(mystery)
+  expect not Child { name: "Hana", excluded: ["egg"] }.may_be_offered(mystery)
+}

@@ -1,0 +1,51 @@
+// A dish on the family's list, and what goes into one batch of it.
+import json { Json }
+import ./keeping { Keeping }
+
+pub type DishId = distinct Int
+pub type BatchSize = Int where 1 <= it <= 99, "Enter a whole number of portions, from 1 to 99."
+pub type Minutes = Int where 0 <= it <= 720, "Enter a whole number of minutes, from 0 to 720."
+
+pub table Course | label: Str {
+  staple         | "Rice or noodles"
+  main           | "Main"
+  side           | "Side"
+  fruit          | "Fruit"
+}
+
+// `other_name` is a second name to find it by, such as its Japanese one.
+pub data Dish {
+  name: Text,
+  other_name: Text = "",
+  course: Course = :side,
+  batch_size: BatchSize,
+  prep_minutes: Minutes,
+  keeping: Keeping,
+  ingredients: List<Ingredient> = [],
+}
+
+pub type Quantity = Decimal(2)
+pub type Amount = Quantity where 0 < it <= 99_999, "Enter an amount from 0.01 to 99999."
+
+pub table Unit | one: Str | many: Str {
+  piece        | ""       | ""
+  gram         | "g"      | "g"
+  milliliter   | "ml"     | "ml"
+  teaspoon     | "tsp"    | "tsp"
+  tablespoon   | "tbsp"   | "tbsp"
+  pack         | "pack"   | "packs"
+  bunch        | "bunch"  | "bunches"
+  sheet        | "sheet"  | "sheets"
+}
+
+// They're in the order of a walk round a supermarket.
+pub table Aisle | label: Str {
+  produce       | "Fruit and vegetables"
+  meat          | "Meat and fish"
+  chilled       | "Chilled and frozen"
+  pantry        | "Pantry"
+}
+
+pub data Ingredient { name: Text, amount: Amount, unit: Unit = :piece, aisle: Aisle = :produce }
+
+pub Dish is Json
