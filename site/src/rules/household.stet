@@ -1,0 +1,131 @@
+// Everything that the parent has entered. The plan is worked out from this, and is never saved.
+import json { Json }
+import ./calendar { Day, Session, Week, is_school_day, morning }
+import ./child { Child, ChildId }
+import ./dish { BatchSize, Dish, DishId, Minutes }
+import ./keeping { Place }
+import ./lunchbox { Cell, Lunchbox }
+
+// Portions that have been cooked already, and are together in the fridge or the freezer.
+pub data Lot { dish_id: DishId, cooked_on: Day, place: Place, portions: BatchSize }
+
+// The minutes that the parent has in each kind of session, and those that packing a box takes.
+pub data Limits {
+  morning: Minutes = 25,
+  evening: Minutes = 20,
+  sunday: Minutes = 75,
+  packing: Minutes = 4,
+}
+
+// `stock` is what's in the kitchen as the session `now` begins.
+pub type Household {
+  pub readonly now: Session,
+  pub readonly children: Map<ChildId, Child> = Map(),
+  pub readonly dishes: Map<DishId, Dish> = Map(),
+  pub readonly menu: Map<Cell, DishId> = Map(),
+  pub readonly days_off: Set<Lunchbox> = Set(),
+  pub readonly stock: List<Lot> = [],
+  pub limits: Limits = Limits {},
+  next_id: Int = 1,
+}
+  claim every cell, dish_id in @menu { @dishes.has(dish_id) and @children.has(cell.box.child) }
+  claim every lot in @stock { @dishes.has(lot.dish_id) and lot.cooked_on <= @now.day }
+  claim every id, _ in @dishes { Int(id) < @next_id }
+  claim every id, _ in @children { Int(id) < @next_id }
+
+pub Household is Json
+
+pub fn Household.new(now: Session) -> Household { Household { now } }
+
+pub fn Household.add_dish(edit self, take dish: Dish) -> ignorable DishId {
+  id = DishId(@next_id)
+  @next_id += 1
+  @dishes[id] = dish
+  id
+}
+
+pub fn Household.replace_dish(edit self, id: DishId, take dish: Dish) {
+  if @dishes.has(id) { @dishes[id] = dish }
+}
+
+pub fn Household.remove_dish(edit self, id: DishId) {
+  @menu.retain((_, dish_id) => dish_id != id)
+  @stock.retain(lot => lot.dish_id != id)
+  @dishes.retain((other, _) => other != id)
+}
+
+pub fn Household.add_child(edit self, take child: Child) -> ignorable ChildId {
+  id = ChildId(@next_id)
+  @next_id += 1
+  @children[id] = child
+  id
+}
+
+pub fn Household.change_child(edit self, id: ChildId, change: fn(edit Child)) {
+  if edit @children.get(id) is some(child) { change(edit child) }
+}
+
+pub fn Household.remove_child(edit self, id: ChildId) {
+  @menu.retain((cell, _) => cell.box.child != id)
+  @days_off.retain(box => box.child != id)
+  @children.retain((other, _) => other != id)
+}
+
+pub fn Household.is_past(self, day: Day) -> Bool { morning(day) < @now }
+
+// Whether this box is wanted, and has yet to be packed.
+pub fn Household.is_open(self, box: Lunchbox) -> Bool {
+  is_school_day(box.day) and not @is_past(box.day) and not @days_off.has(box)
+}
+
+pub fn Household.boxes(self, week: Week) -> List<Lunchbox> {
+  week.school_days().flat_map(day => @children.map((child, _) => Lunchbox { day, child }))
+}
+
+pub fn Household.dish_in(self, cell: Cell) -> read Dish? { @dishes.get(try @menu.get(cell)) }
+
+// Returns false, and changes nothing, if the box isn't open or its child mustn't have the dish.
+pub fn Household.put(edit self, cell: Cell, dish_id: DishId) -> ignorable Bool {
+  claim result == (old @is_open(cell.box) and old @may_eat(cell.box.child, dish_id))
+  claim if result { @menu.get(cell) == dish_id } else { identical(self, old self) }
+
+  if not @is_open(cell.box) or not @may_eat(cell.box.child, dish_id) { return false }
+  @menu[cell] = dish_id
+  true
+}
+
+fn Household.may_eat(self, child_id: ChildId, dish_id: DishId) -> Bool {
+  child = @children.get(child_id) else return false
+  child.objection_to(@dishes.get(dish_id) else return false) is none
+}
+
+pub fn Household.clear(edit self, cell: Cell) {
+  if not @is_past(cell.box.day) { @menu.swap_remove(cell) }
+}
+
+pub fn Household.empty_box(edit self, box: Lunchbox) {
+  for cell in box.cells() { @clear(cell) }
+}
+
+pub fn Household.set_day_off(edit self, box: Lunchbox, is_off: Bool) {
+  if @is_past(box.day) { return }
+  if is_off {
+    @empty_box(box)
+    @days_off.add(box)
+  } else {
+    @days_off.swap_remove(box)
+  }
+}
+
+// Fills the empty compartments of one box from another, leaving out what its child mustn't have.
+pub fn Household.fill_from(edit self, box: Lunchbox, source: Lunchbox) {
+  for cell in box.cells() {
+    dish_id = copy (@menu.get(Cell { ..cell, box: source }) else continue)
+    if not @menu.has(cell) { @put(cell, dish_id) }
+  }
+}
+
+// A lot can't have been cooked in the future.
+pub fn Household.add_lot(edit self, lot: Lot) {
+  if @dishes.has(lot.dish_id) and lot.cooked_on <= @now.day { @stock.push(lot) }
+}

@@ -1,0 +1,58 @@
+import json
+import ./calendar { evening }
+import ./kitchen { cell_on, family, friday, hana, monday, recipe, ren, serve, sunday, tuesday }
+
+test "a child isn't given a dish with an ingredient that's excluded for them" {
+  var home = family()
+  omelet = home.add_dish(recipe("Tamagoyaki", from: "eggs"))
+  expect home.put(cell_on(monday, ren), omelet)
+  expect not home.put(cell_on(monday, hana), omelet)
+}
+
+test "a box that has been packed can't be changed, and there are none at the weekend" {
+  var home = family(evening(monday))
+  stew = home.add_dish(recipe("Stew"))
+  expect not home.put(cell_on(monday), stew) and not home.put(cell_on(friday + 1), stew)
+  expect home.put(cell_on(tuesday), stew)
+}
+
+test "a day off empties the box, and keeps it empty" {
+  var home = family()
+  stew = serve(edit home, recipe("Stew"), [monday, tuesday])
+  home.set_day_off(cell_on(monday).box, true)
+  expect home.menu.keys() == [cell_on(tuesday)] and not home.put(cell_on(monday), stew)
+  home.set_day_off(cell_on(monday).box, false)
+  expect home.put(cell_on(monday), stew)
+}
+
+test "filling a box from another keeps what's in it, and leaves out what's excluded" {
+  var home = family()
+  serve(edit home, recipe("Stew"), [monday])
+  serve(edit home, recipe("Tamagoyaki", from: "eggs"), [monday], :first_side)
+  serve(edit home, recipe("Rice"), [monday], :rice)
+  home.put(cell_on(monday, hana), home.add_dish(recipe("Salmon")))
+
+  box = cell_on(monday, hana).box
+  home.fill_from(box, cell_on(monday, ren).box)
+  expect box.cells().map(cell => home.dish_in(cell)?.name else "") == ["Rice", "Salmon", "", "", ""]
+}
+
+test "removing a dish or a child takes their cells too" {
+  var home = family()
+  stew = serve(edit home, recipe("Stew"), [monday])
+  rice = serve(edit home, recipe("Rice"), [monday], :rice)
+  home.put(cell_on(monday, hana), rice)
+  home.add_lot(Lot { dish_id: stew, cooked_on: sunday, place: :fridge, portions: 2 })
+  home.remove_dish(stew)
+  expect home.menu.values() == [rice, rice] and home.stock.is_empty()
+  home.remove_child(ren)
+  expect home.menu.keys() == [cell_on(monday, hana)]
+}
+
+test "a household reads back from JSON, unless its menu names a dish that isn't there" {
+  var home = family()
+  serve(edit home, recipe("Stew"), [monday])
+  text = json.encode(home)
+  expect json.try_decode<Household>(text) == home
+  expect json.try_decode<Household>(text.replace(`"main"},3]`, `"main"},9]`)) is none
+}
