@@ -1,8 +1,9 @@
 // Days, the two times of each day when a parent is in the kitchen, and school weeks.
 import json { Json }
+import time
 
 // A count of days from January 1, 1970, which was a Thursday.
-pub type Day = Int
+pub type Day = time.DayNumber
 
 pub const school_days_per_week = 5
 

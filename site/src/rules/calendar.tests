@@ -1,5 +1,3 @@
-import time
-
 fn day_of(date: Str) -> Day {
   (time.Date.parse(date) else panic("not a date")).day_number()
 }

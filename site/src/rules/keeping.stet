@@ -19,7 +19,7 @@ pub fn Keeping.can_freeze(self) -> Bool { @freezer_days is not none }
 
 // The last day on which a portion may be packed. One that was frozen has none if its dish is
 // unsuitable for freezing.
-pub fn Keeping.last_day(self, cooked_on: Day, place: Place) -> Day? {
+pub fn Keeping.last_day(self, cooked_on: Day, place: Place) -> Int? {
   match place {
     :fridge => cooked_on + @fridge_days
     :freezer => cooked_on + (try @freezer_days)

@@ -1,0 +1,109 @@
+// Portions that are cooked together, and the cells that they go into. The rule about when a portion
+// may be packed is a claim on this type, so no planner can break it.
+import ./calendar { Day, Session, evening, morning }
+import ./dish { Dish, DishId }
+import ./household { Lot }
+import ./keeping { Keeping, Place }
+import ./lunchbox { Cell }
+
+// One portion's cell, and where it's kept until it's needed.
+pub data Serving { cell: Cell, place: Place }
+
+// `stocked_in` is none for a batch that has yet to be cooked.
+pub type Batch {
+  pub readonly dish_id: DishId,
+  pub readonly dish: Dish,
+  pub readonly cooked: Session,
+  pub readonly size: Int,
+  pub readonly stocked_in: Place?,
+  pub readonly servings: List<Serving> = [],
+}
+  claim @servings.size <= @size <= 99
+  claim every serving in @servings { is_safe(@dish.keeping, @cooked, serving) }
+  // What's already in the kitchen is taken from where it is, so nothing is frozen late or twice.
+  claim every serving in @servings { @stocked_in is none or @stocked_in == serving.place }
+
+// No portion is packed before it's cooked, or after its keeping time, and only a dish that suits
+// freezing is ever frozen. This spells out the days, and shares nothing with `Keeping.last_day`.
+pub spec fn is_safe(keeping: Keeping, cooked: Session, serving: Serving) -> Bool {
+  day = serving.cell.box.day
+  is_cooked = cooked.day < day or (cooked.day == day and not cooked.is_evening)
+  age = day - cooked.day
+  is_cooked and match serving.place {
+    :fridge => age <= keeping.fridge_days
+    :freezer => keeping.freezer_days is some(days) and age <= days
+    :thawed(on) => keeping.freezer_days is some(days) and age <= days and day <= on + 1
+  }
+}
+
+pub fn Batch.to_cook(dish_id: DishId, dish: Dish, cooked: Session) -> Batch {
+  Batch { dish_id, dish, cooked, size: dish.batch_size, stocked_in: none }
+}
+
+pub fn Batch.in_stock(lot: Lot, dish: Dish) -> Batch {
+  Batch {
+    dish_id: lot.dish_id,
+    dish,
+    cooked: morning(lot.cooked_on),
+    size: lot.portions,
+    stocked_in: lot.place,
+  }
+}
+
+pub fn Batch.is_to_cook(self) -> Bool { @stocked_in is none }
+
+pub fn Batch.spare(self) -> Int { @size - @servings.size }
+
+pub fn Batch.spare_place(self) -> Place { @stocked_in else @dish.keeping.best_place() }
+
+// The last day on which a spare portion could be packed. If it has been frozen and shouldn't have
+// been, that's the day before it was cooked.
+pub fn Batch.use_by(self) -> Int {
+  @dish.keeping.last_day(@cooked.day, @spare_place()) else (@cooked.day - 1)
+}
+
+// Where one more portion would be kept until that day's box, or none if this batch can't fill it.
+pub fn Batch.place_for(self, day: Day) -> Place? {
+  if @spare() == 0 { return none }
+  if @stocked_in is some(place) {
+    return if lasts(@dish.keeping, @cooked, place, day) { place } else { none }
+  }
+
+  place_until(@dish.keeping, @cooked, day)
+}
+
+// Where to keep a new portion for that day. It's frozen only if it wouldn't last in the fridge.
+pub fn place_until(keeping: Keeping, cooked: Session, day: Day) -> Place? {
+  if lasts(keeping, cooked, :fridge, day) { return :fridge }
+  if lasts(keeping, cooked, :freezer, day) { :freezer } else { none }
+}
+
+fn lasts(keeping: Keeping, cooked: Session, place: Place, day: Day) -> Bool {
+  cooked <= morning(day) and keeping.last_day(cooked.day, place) is some(last) and day <= last
+}
+
+pub fn Batch.serve(edit self, cell: Cell) {
+  proved require @place_for(cell.box.day) is not none
+
+  place = @place_for(cell.box.day) else panic("this batch can't fill the cell")
+  @servings.push(Serving { cell, place })
+}
+
+// When a frozen portion comes out for that day's box. It thaws overnight in the fridge, unless the
+// dish can't stay there or that evening has gone, and then it's defrosted in the morning.
+pub fn Batch.thaw_session(self, day: Day, now: Session) -> Session {
+  claim result == morning(day)
+    or (result == evening(day - 1) and result > @cooked and result >= now)
+
+  night_before = evening(day - 1)
+  can_wait = @dish.keeping.fridge_days > 0 and night_before > @cooked and night_before >= now
+  if can_wait { night_before } else { morning(day) }
+}
+
+pub fn Batch.is_cooked_at(self, session: Session) -> Bool { @is_to_cook() and @cooked == session }
+
+pub fn Batch.portions_thawed_at(self, session: Session, now: Session) -> Int {
+  @servings.count(serving => {
+    serving.place is :freezer and @thaw_session(serving.cell.box.day, now) == session
+  })
+}

@@ -1,0 +1,129 @@
+// Turns the menu into batches: those that are in stock, and then those to cook.
+import ./batch { Batch, Serving, is_safe }
+import ./calendar { Day, morning }
+import ./dish { Dish, DishId }
+import ./household { Household, Lot }
+import ./lunchbox { Cell }
+import ./timing { best_session }
+
+pub fn plan(home: Household) -> List<Batch> {
+  // Each cell that has yet to be packed gets exactly one portion, and no other cell gets any.
+  claim every cell: Cell { portions_for(result, cell) == Int(is_to_pack(home, cell)) }
+
+  // It's a portion of the dish that was typed there, and it's safe by the times that were entered.
+  claim every batch in result { follows(home, batch) }
+
+  // The plan starts from all of the stock, as it is, and any other portion has to be cooked.
+  claim result.size >= home.stock.size
+  claim every i, lot in home.stock { is_lot(result[i], lot) }
+  claim every i in home.stock.size..result.size { result[i].is_to_cook() }
+
+  var batches = home.stock.map(lot => Batch.in_stock(lot, home.dishes[lot.dish_id]))
+  cells = cells_to_fill(home)
+  for i, cell in cells {
+    invariant every other: Cell {
+      portions_for(batches, other) == cells[..i].count(it => it == other)
+    }
+
+    invariant every batch in batches { follows(home, batch) }
+    invariant batches.size >= home.stock.size
+    invariant every j, lot in home.stock { is_lot(batches[j], lot) }
+    invariant every j in home.stock.size..batches.size { batches[j].is_to_cook() }
+
+    dish_id = home.menu[cell]
+    if first_to_use(batches, dish_id, cell.box.day) is some(position) {
+      batches[position].serve(cell)
+    } else {
+      dish = home.dishes[dish_id]
+      days = days_needing(home, cells[i..], dish_id)
+      var batch =
+        Batch.to_cook(dish_id, dish, best_session(home, batches, dish, cell.box.day, days))
+      batch.serve(cell)
+      batches.push(batch)
+    }
+  }
+
+  batches
+}
+
+spec fn is_to_pack(home: Household, cell: Cell) -> Bool {
+  home.menu.has(cell) and morning(cell.box.day) >= home.now
+}
+
+spec fn portions_for(batches: [Batch], cell: Cell) -> Int {
+  batches.sum(batch => batch.servings.count(serving => serving.cell == cell))
+}
+
+pub spec fn follows(home: Household, batch: Batch) -> Bool {
+  home.dishes.get(batch.dish_id) == batch.dish
+    and (if batch.is_to_cook() {
+      batch.cooked >= home.now and batch.size == batch.dish.batch_size
+    } else {
+      true
+    })
+    and every serving in batch.servings {
+      home.menu.get(serving.cell) == batch.dish_id
+        and is_safe(batch.dish.keeping, batch.cooked, serving)
+    }
+}
+
+spec fn is_lot(batch: Batch, lot: Lot) -> Bool {
+  batch.dish_id == lot.dish_id
+    and batch.cooked.day == lot.cooked_on
+    and batch.size == lot.portions
+    and batch.stocked_in == lot.place
+}
+
+// The dishes with the fewest choices of session go first, and the others are fitted round them.
+fn cells_to_fill(home: Household) -> List<Cell> {
+  claim every cell: Cell {
+    result.count(it => it == cell) == Int(is_to_pack(home, cell))
+  }
+
+  claim every cell in result { is_to_pack(home, cell) }
+
+  var cells = List<Cell>()
+  for cell, _ in home.menu {
+    invariant every other: Cell {
+      cells.count(it => it == other) == Int(is_to_pack(home, other) and not _rest.has(other))
+    }
+
+    if not home.is_past(cell.box.day) { cells.push(cell) }
+  }
+
+  cells.sort_by(cell => turn_of(home, cell))
+  cells
+}
+
+fn turn_of(home: Household, cell: Cell) -> (Int, Int, Int, Day, Int, Int) {
+  dish_id = home.menu[cell]
+  dish = home.dishes[dish_id]
+  days_kept = max(dish.keeping.fridge_days, dish.keeping.freezer_days else 0)
+  (
+    days_kept,
+    -dish.prep_minutes,
+    Int(dish_id),
+    cell.box.day,
+    Int(cell.box.child),
+    Int(cell.compartment),
+  )
+}
+
+fn days_needing(home: Household, cells: [Cell], dish_id: DishId) -> List<Day> {
+  cells.filter(cell => home.menu.get(cell) == dish_id).map(cell => cell.box.day)
+}
+
+// Of the batches that could fill a box that day, the one that would go off first.
+fn first_to_use(batches: [Batch], dish_id: DishId, day: Day) -> Size? {
+  claim if result is some(i) {
+    i < batches.size and batches[i].dish_id == dish_id and batches[i].place_for(day) is not none
+  }
+
+  var best: Size? = none
+  for i, batch in batches {
+    if batch.dish_id != dish_id or batch.place_for(day) is none { continue }
+    if best is not some(other) or batch.use_by() < batches[other].use_by() { best = i }
+  }
+
+  best
+}

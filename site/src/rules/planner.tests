@@ -1,0 +1,77 @@
+import ./calendar { Session, evening }
+import ./keeping { Place }
+import ./kitchen { family, friday, monday, recipe, serve, sunday, thursday, tuesday, wednesday }
+import ./workload { minutes_needed }
+
+fn cooking(home: Household) -> List<(Text, Session)> {
+  plan(home).filter(batch => batch.is_to_cook()).map(batch => (batch.dish.name, batch.cooked))
+}
+
+fn places(batch: Batch) -> List<Place> { batch.servings.map(serving => serving.place) }
+
+test "a dish that doesn't keep is cooked on each morning that it's packed" {
+  var home = family()
+  serve(edit home, recipe("Omelet", fridge: 0), [monday, tuesday])
+  expect cooking(home) == [("Omelet", morning(monday)), ("Omelet", morning(tuesday))]
+}
+
+test "a dish that freezes is cooked on Sunday, and frozen only for the days that need it" {
+  var home = family()
+  serve(edit home, recipe("Hamburg", fridge: 2, freezer: 14), [tuesday, wednesday, friday])
+  expect cooking(home) == [("Hamburg", evening(sunday))]
+  expect places(plan(home)[0]) == [:fridge, :freezer, :freezer]
+}
+
+test "a dish that doesn't freeze is cooked late enough for one batch to do" {
+  var home = family()
+  serve(edit home, recipe("Salad", fridge: 3), [wednesday, friday])
+  expect cooking(home) == [("Salad", evening(tuesday))]
+}
+
+test "a second batch is cooked when the first runs out" {
+  var home = family()
+  serve(edit home, recipe("Salad", makes: 2, fridge: 2), [monday, tuesday, wednesday])
+  expect cooking(home) == [("Salad", evening(sunday)), ("Salad", evening(tuesday))]
+}
+
+test "what doesn't fit into Sunday moves to an evening with room" {
+  var home = family()
+  home.limits.sunday = 30
+  serve(edit home, recipe("Hamburg", minutes: 30, freezer: 14), [thursday])
+  serve(edit home, recipe("Kinpira", minutes: 15, freezer: 14), [thursday], :first_side)
+  expect cooking(home) == [("Hamburg", evening(sunday)), ("Kinpira", evening(wednesday))]
+}
+
+test "nothing is cooked in a session that has gone" {
+  var home = family(morning(wednesday))
+  serve(edit home, recipe("Hamburg", freezer: 14), [wednesday])
+  serve(edit home, recipe("Kinpira", freezer: 14), [friday], :first_side)
+  expect cooking(home) == [("Hamburg", morning(wednesday)), ("Kinpira", evening(thursday))]
+}
+
+test "stock is used before anything is cooked, oldest first, and only while it keeps" {
+  var home = family()
+  dish_id = serve(edit home, recipe("Hamburg", fridge: 1, freezer: 14), [monday, tuesday, friday])
+  home.add_lot(Lot { dish_id, cooked_on: sunday - 11, place: :freezer, portions: 3 })
+  home.add_lot(Lot { dish_id, cooked_on: sunday - 13, place: :freezer, portions: 1 })
+  days = plan(home).map(batch => batch.servings.map(serving => serving.cell.box.day))
+  expect days == [[tuesday], [monday], [friday]]
+}
+
+test "frozen stock isn't packed once its dish is marked unsuitable for freezing" {
+  var home = family()
+  dish_id = serve(edit home, recipe("Potato salad"), [monday])
+  home.add_lot(Lot { dish_id, cooked_on: sunday, place: :freezer, portions: 2 })
+  expect cooking(home) == [("Potato salad", evening(sunday))]
+}
+
+test "a morning takes its cooking, its defrosting and its packing" {
+  var home = family()
+  serve(edit home, recipe("Omelet", minutes: 7, fridge: 0), [tuesday])
+  serve(edit home, recipe("Rice", minutes: 30, fridge: 0, freezer: 30), [tuesday], :rice)
+  serve(edit home, recipe("Kinpira", minutes: 15, fridge: 1, freezer: 9), [tuesday], :first_side)
+  batches = plan(home)
+  expect minutes_needed(home, batches, morning(tuesday)) == 7 + 2 + 4
+  expect minutes_needed(home, batches, evening(sunday)) == 30 + 15
+  expect minutes_needed(home, batches, morning(monday)) == 0
+}

@@ -1,0 +1,60 @@
+// Choosing when to cook a batch, by working backward from the first box that needs it.
+import ./batch { Batch, place_until }
+import ./calendar { Day, Session, is_sunday, morning, week_of }
+import ./dish { Dish }
+import ./household { Household }
+import ./workload { minutes_available, minutes_needed }
+
+// A minute too many in the morning is as bad as this many in the evening.
+const morning_weight = 3
+
+// `days` has the day of each box that still needs the dish, in order, and begins with `first`. That
+// day's own morning always works, so there's always an answer.
+pub fn best_session(
+  home: Household,
+  batches: [Batch],
+  dish: Dish,
+  first: Day,
+  days: [Day],
+) -> Session {
+  proved require morning(first) >= home.now
+  claim result >= home.now and place_until(dish.keeping, result, first) is not none
+
+  possible = week_of(first).sessions().filter(session => {
+    session >= home.now
+      and place_until(dish.keeping, session, first) is not none
+      and (session.is_evening or session.day == first)
+  })
+
+  possible.min_by(session => drawbacks(home, batches, dish, days, session)) else morning(first)
+}
+
+// Each of these matters more than all that follow it, and less is better.
+data Drawbacks {
+  overtime: Int,
+  boxes_left: Int,
+  is_morning: Bool,
+  is_weekday: Bool,
+  days_ahead: Int,
+}
+
+Drawbacks is Ordered
+
+fn drawbacks(
+  home: Household,
+  batches: [Batch],
+  dish: Dish,
+  days: [Day],
+  session: Session,
+) -> Drawbacks {
+  free = max(minutes_available(home, session) - minutes_needed(home, batches, session), 0)
+  overtime = max(dish.prep_minutes - free, 0)
+  reached = days.count(day => place_until(dish.keeping, session, day) is not none)
+  Drawbacks {
+    overtime: if session.is_evening { overtime } else { overtime * morning_weight },
+    boxes_left: days.size - min(reached, dish.batch_size),
+    is_morning: not session.is_evening,
+    is_weekday: not is_sunday(session.day),
+    days_ahead: days[0] - session.day,
+  }
+}

@@ -1,0 +1,29 @@
+// How long each session in the kitchen takes, and how long the parent has for it.
+import ./batch { Batch }
+import ./calendar { Day, Session, is_sunday, morning }
+import ./household { Household }
+import ./lunchbox { Lunchbox }
+
+// A morning's defrosting takes this long for each batch that portions come out of.
+pub const defrost_minutes = 2
+
+pub fn minutes_available(home: Household, session: Session) -> Int {
+  if not session.is_evening { return home.limits.morning }
+  if is_sunday(session.day) { home.limits.sunday } else { home.limits.evening }
+}
+
+pub fn minutes_needed(home: Household, batches: [Batch], session: Session) -> Int {
+  cooking =
+    batches.sum(batch => if batch.is_cooked_at(session) { batch.dish.prep_minutes } else { 0 })
+  if session.is_evening { return cooking }
+
+  defrosting = batches.count(batch => batch.portions_thawed_at(session, home.now) > 0)
+  cooking + defrosting * defrost_minutes + boxes_to_pack(home, session.day) * home.limits.packing
+}
+
+// A box with nothing in it takes no time.
+pub fn boxes_to_pack(home: Household, day: Day) -> Int {
+  home.children.count(
+    (child, _) => Lunchbox { day, child }.cells().any(cell => home.menu.has(cell))
+  )
+}
