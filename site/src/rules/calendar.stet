@@ -43,7 +43,7 @@ pub data Week { number: Int }
 pub Week is Ordered
 pub Week is Json
 
-pub fn week_of(day: Day) -> Week { Week { number: (day + 3).floor_div(7) } }
+pub fn week_of(day: Int) -> Week { Week { number: (day + 3).floor_div(7) } }
 
 pub fn Week.plus(self, weeks: Int) -> Week { Week { number: @number + weeks } }
 

@@ -125,6 +125,14 @@ pub fn Household.fill_from(edit self, box: Lunchbox, source: Lunchbox) {
   }
 }
 
+// Moves on to a later session, with what's in the kitchen by then.
+pub fn Household.move_on(edit self, now: Session, take stock: List<Lot>) {
+  proved require every lot in stock { @dishes.has(lot.dish_id) and lot.cooked_on <= now.day }
+
+  @now = now
+  @stock = stock
+}
+
 // A lot can't have been cooked in the future.
 pub fn Household.add_lot(edit self, lot: Lot) {
   if @dishes.has(lot.dish_id) and lot.cooked_on <= @now.day { @stock.push(lot) }

@@ -1,0 +1,41 @@
+import ./calendar { evening }
+import ./kitchen {
+  cell_on, family, friday, monday, recipe, serve, sunday, thursday, tuesday, wednesday,
+}
+
+fn stock_at(home: Household, now: Session) -> List<(Place, Int)> {
+  caught_up(home, now).stock.map(lot => (lot.place, Int(lot.portions)))
+}
+
+test "a batch goes into the fridge and the freezer, and comes out day by day" {
+  var home = family()
+  serve(edit home, recipe("Hamburg", makes: 5, fridge: 2, freezer: 14), [tuesday, thursday])
+  expect stock_at(home, evening(sunday)) == []
+  expect stock_at(home, morning(monday)) == [(:freezer, 4), (:fridge, 1)]
+  expect stock_at(home, evening(tuesday)) == [(:freezer, 4)]
+  expect stock_at(home, morning(thursday)) == [(:freezer, 3), (:thawed(wednesday), 1)]
+  expect stock_at(home, evening(friday + 700)) == [(:freezer, 3)]
+}
+
+test "clearing a cell doesn't undo the cooking for it" {
+  var home = family()
+  serve(edit home, recipe("Salad", makes: 3, fridge: 3), [wednesday])
+  home = caught_up(home, evening(monday))
+  home.clear(cell_on(wednesday))
+  expect plan(home).map(batch => (batch.cooked.day, batch.spare())) == [(sunday, 3)]
+}
+
+test "a thawed portion that isn't packed isn't kept for later in the week" {
+  var home = family()
+  hamburg = serve(edit home, recipe("Hamburg", makes: 1, fridge: 1, freezer: 14), [wednesday])
+  home = caught_up(home, morning(wednesday))
+  home.clear(cell_on(wednesday))
+  home.put(cell_on(friday), hamburg)
+  expect plan(home).map(batch => (batch.is_to_cook(), batch.spare())) == [(false, 1), (true, 0)]
+}
+
+test "a clock that goes back changes nothing" {
+  var home = family(evening(tuesday))
+  serve(edit home, recipe("Salad"), [thursday])
+  expect caught_up(home, morning(monday)) == home
+}
