@@ -10,11 +10,7 @@ pub Child is Json
 
 // Returns the exclusion that rules the dish out for this child, if there is one.
 pub fn Child.objection_to(self, dish: Dish) -> Text? {
-  claim (result is none) == every word in @excluded {
-    not mentions(dish.name, word)
-      and not mentions(dish.other_name, word)
-      and every ingredient in dish.ingredients { not mentions(ingredient.name, word) }
-  }
+  claim (result is none) == is_free_of(dish, @excluded)
 
   for word in @excluded {
     if mentions(dish.name, word) or mentions(dish.other_name, word) { return word }
@@ -22,6 +18,14 @@ pub fn Child.objection_to(self, dish: Dish) -> Text? {
   }
 
   none
+}
+
+pub spec fn is_free_of(dish: Dish, excluded: [Text]) -> Bool {
+  every word in excluded {
+    not mentions(dish.name, word)
+      and not mentions(dish.other_name, word)
+      and every ingredient in dish.ingredients { not mentions(ingredient.name, word) }
+  }
 }
 
 // A dish with no ingredients listed can't be checked, so the page never volunteers it to a child

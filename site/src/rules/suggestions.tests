@@ -1,0 +1,51 @@
+import ./calendar { Day }
+import ./child { ChildId }
+import ./household { Lot }
+import ./kitchen {
+  cell_on, family, friday, hana, monday, recipe, ren, serve, sunday, thursday, tuesday, week,
+}
+
+fn suggested(home: Household) -> List<(Day, ChildId)> {
+  suggest(home, week).map(it => (it.cell.box.day, it.cell.box.child))
+}
+
+test "spare portions are offered for the earliest cells that they last until" {
+  var home = family()
+  serve(edit home, recipe("Stew", makes: 3), [monday])
+  expect suggested(home) == [(monday, hana), (tuesday, ren)]
+}
+
+test "nothing is offered after its keeping time, even if it's then wasted" {
+  var home = family()
+  serve(edit home, recipe("Stew", makes: 9), [monday])
+  expect suggested(home) == [(monday, hana), (tuesday, ren), (tuesday, hana)]
+}
+
+test "a child is never offered what's excluded for them" {
+  var home = family()
+  serve(edit home, recipe("Quiche", from: "Eggs"), [monday])
+  expect suggested(home) == [(tuesday, ren)]
+}
+
+test "a dish goes in its own kind of compartment, once to a box, and not on a day off" {
+  var home = family()
+  serve(edit home, recipe("Salad", course: :side), [monday], :first_side)
+  home.set_day_off(cell_on(monday, hana).box, true)
+  cells = suggest(home, week).map(it => it.cell)
+  expect cells == [cell_on(tuesday, ren, :first_side), cell_on(tuesday, hana, :first_side)]
+}
+
+test "frozen portions are offered only in the week that they'd be wasted" {
+  var home = family()
+  dish_id = home.add_dish(recipe("Hamburg", freezer: 14))
+  home.add_lot(Lot { dish_id, cooked_on: thursday - 14, place: :freezer, portions: 1 })
+  home.add_lot(Lot { dish_id, cooked_on: friday - 7, place: :freezer, portions: 3 })
+  expect suggest(home, week) == [Suggestion { cell: cell_on(monday), dish_id, place: :freezer }]
+}
+
+test "nothing is offered from the freezer if its dish is unsuitable for freezing" {
+  var home = family()
+  dish_id = home.add_dish(recipe("Potato salad"))
+  home.add_lot(Lot { dish_id, cooked_on: sunday, place: :freezer, portions: 2 })
+  expect suggested(home) == []
+}
