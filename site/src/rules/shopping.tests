@@ -1,0 +1,41 @@
+import ./dish { Dish, Ingredient }
+import ./household { Lot }
+import ./kitchen { family, monday, recipe, serve, sunday, tuesday, week }
+import ./planner { plan }
+
+test "the list adds up every batch of the week, by aisle, and keeps units apart" {
+  var home = family()
+  omelet = Dish {
+    ..recipe("Omelet", fridge: 0),
+    ingredients: [
+      Ingredient { name: "Eggs", amount: 2, aisle: :chilled },
+      Ingredient { name: "Carrot", amount: 0.25 },
+    ],
+  }
+
+  salad = Dish {
+    ..recipe("Salad"),
+    ingredients: [
+      Ingredient { name: "carrot ", amount: 1 },
+      Ingredient { name: "Carrot", amount: 50, unit: :gram },
+    ],
+  }
+
+  serve(edit home, omelet, [monday, tuesday, monday + 7])
+  serve(edit home, salad, [monday, tuesday], :first_side)
+
+  lines = shopping_list(plan(home), week)
+  expect as_text(lines) == "Carrot: 1.5\nCarrot: 50 g\nEggs: 4"
+  expect lines[0].dishes == ["Omelet", "Salad"]
+  expect as_text(shopping_list(plan(home), week.plus(1))) == "Carrot: 0.25\nEggs: 2"
+}
+
+test "a dish that's in stock needs no shopping" {
+  var home = family()
+  dish_id = serve(edit home, recipe("Stew"), [monday])
+  home.add_lot(Lot { dish_id, cooked_on: sunday, place: :fridge, portions: 1 })
+  expect shopping_list(plan(home), week) == []
+}
+
+expect amount_text(100, :gram) == "100 g" and amount_text(0.05, :pack) == "0.05 pack"
+expect amount_text(1, :bunch) == "1 bunch" and amount_text(1.5, :bunch) == "1.5 bunches"
