@@ -10,7 +10,7 @@ pub table Course | label: Str {
   staple         | "Rice or noodles"
   main           | "Main"
   side           | "Side"
-  fruit          | "Fruit"
+  fruit          | "Fruit or treat"
 }
 
 // `other_name` is a second name to find it by, such as its Japanese one.
@@ -22,7 +22,28 @@ pub data Dish {
   prep_minutes: Minutes,
   keeping: Keeping,
   ingredients: List<Ingredient> = [],
+  shape: Shape = :strips,
+  color: Color = :green,
 }
+
+// How a dish is drawn.
+pub type Shape =
+  | rice
+  | onigiri
+  | noodles
+  | patty
+  | nuggets
+  | fillet
+  | sausage
+  | roll
+  | strips
+  | florets
+  | beans
+  | scoop
+  | berries
+  | wedges
+
+pub type Color = white | yellow | orange | red | pink | green | brown | purple
 
 pub type Quantity = Decimal(2)
 pub type Amount = Quantity where 0 < it <= 99_999, "Enter an amount from 0.01 to 99999."

@@ -1,0 +1,33 @@
+// The grid: a column for each school day, with a box in it for each child.
+import ../dates { month_and_day, weekday_name }
+import ../rules/calendar { Day }
+import ../rules/child { Child }
+import ../rules/lunchbox { Lunchbox }
+import ../state
+
+pub view WeekGrid() {
+  <div class="days">
+    for day in state.week.school_days() { <DayColumn day={day}/> }
+  </div>
+}
+
+view DayColumn(day: Day) {
+  <section class="day" class.past={state.home.is_past(day)} aria-label={weekday_name(day)}>
+    <header>
+      <h3>{weekday_name(day)} " " <small>{month_and_day(day)}</small></h3>
+    </header>
+    for position, id in state.home.children.keys() key id {
+      child = state.home.children.get(id) else continue
+      <BoxCard box={Lunchbox { day, child: id }} child={child} lacquer={position % 4}/>
+    }
+  </section>
+}
+
+view BoxCard(box: Lunchbox, child: Child, lacquer: Int) {
+  <div class="box lacquer-{lacquer}">
+    <h4>{child.name}</h4>
+    for cell in box.cells() key cell.compartment {
+      <div class="cell">{state.home.dish_in(cell)?.name else ""}</div>
+    }
+  </div>
+}
