@@ -9,3 +9,12 @@ test "a new visitor sees a sample week that hasn't begun" {
   tab.click("Back to now")
   expect tab.texts(css("h2")) == ["Mar 1 – Mar 5"]
 }
+
+test "a box's picture shows the dishes that are in it" {
+  tab = open_tab("/")
+  tray = `[aria-label="Tuesday"] .lacquer-1 .tray`
+  expect tab.count(css("{tray} .helpings")) == 3
+  for shape in ["onigiri", "fillet", "strips"] {
+    expect tab.count(css("{tray} [data-shape={shape}]")) == 1
+  }
+}

@@ -4,6 +4,7 @@ import ../rules/calendar { Day }
 import ../rules/child { Child }
 import ../rules/lunchbox { Lunchbox }
 import ../state
+import ./food { Tray }
 
 pub view WeekGrid() {
   <div class="days">
@@ -26,6 +27,7 @@ view DayColumn(day: Day) {
 view BoxCard(box: Lunchbox, child: Child, lacquer: Int) {
   <div class="box lacquer-{lacquer}">
     <h4>{child.name}</h4>
+    <Tray box={box}/>
     for cell in box.cells() key cell.compartment {
       <div class="cell">{state.home.dish_in(cell)?.name else ""}</div>
     }
