@@ -24,3 +24,6 @@ html, body { background: var(--paper) }
 .lacquer-1 { --lacquer: #ad3d2b }
 .lacquer-2 { --lacquer: #446638 }
 .lacquer-3 { --lacquer: #68426f }
+
+.dish-options { min-width: 15rem; max-height: 19rem }
+.dish-options [role="option"] { display: flex; align-items: center; gap: 0.5rem }

@@ -1,12 +1,17 @@
+import widgets/toasts
+import widgets/tooltips
+import ./views/undo_buttons { UndoButtons, press_undo_keys }
 import ./views/week_grid { WeekGrid }
 import ./views/week_picker { WeekPicker }
 
 view Page() {
-  <div class="app">
-    <header class="top-bar"><h1>"Lunch Box Batch Grid"</h1></header>
+  <div class="app" on.keydown={press_undo_keys(event)}>
+    <header class="top-bar"><h1>"Lunch Box Batch Grid"</h1><UndoButtons/></header>
     <main>
       <WeekPicker/>
       <WeekGrid/>
     </main>
+    <toasts.ToastList/>
+    <tooltips.Tooltips/>
   </div>
 }

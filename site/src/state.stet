@@ -1,5 +1,6 @@
 // The household as it's saved in this browser, the week that's on show, and what follows from them.
 import storage
+import extra/undo
 import ./dates { current_session }
 import ./rules/calendar { Week, week_of }
 import ./rules/household { Household }
@@ -10,7 +11,10 @@ import ./sample { sample_household }
 var now = current_session()
 var first_visit = sample_household(@now)
 
-live saved = storage.slot("household", @first_visit)
+var history = undo.History<Household>.new(max_steps: 100)
+
+// An undo would erase what another tab has saved.
+live saved = storage.slot("household", @first_visit, on.outside_change: @history.clear())
 
 pub live home = caught_up(@saved.value, @now)
 pub live batches = plan(@home)
@@ -28,9 +32,56 @@ fn first_week_to_show(home: Household) -> Week {
 
 pub fn show_week(week: Week) { @chosen_week = week }
 
+pub live can_undo = @history.can_undo()
+pub live can_redo = @history.can_redo()
+
+// Saves a change as one step that can be undone.
+pub fn change(make_change: pure fn(edit Household)) {
+  read_the_clock()
+  @chosen_week = @week
+  session = copy @now
+  (before, after) = @saved.change(household => {
+    household = caught_up(household, session)
+    unchanged = copy household
+    make_change(edit household)
+    (unchanged, copy household)
+  })
+
+  if after != before { @history.record(before) }
+}
+
+pub fn undo() {
+  read_the_clock()
+  var household = copy @home
+  if @history.undo(edit household) { @saved.set(household) }
+}
+
+pub fn redo() {
+  read_the_clock()
+  var household = copy @home
+  if @history.redo(edit household) { @saved.set(household) }
+}
+
+// Once a session is over its work has been done, so there's no going back to before it.
+fn read_the_clock() {
+  session = current_session()
+  if session == @now { return }
+  if session.week() != @now.week() { @chosen_week = none }
+  @now = session
+  @history.clear()
+}
+
 task follow_the_clock {
   loop {
     await sleep(1m)
-    @now = current_session()
+    read_the_clock()
+  }
+}
+
+// A phone stops the timer while the page is out of sight.
+task catch_up_on_return {
+  loop {
+    await Window.wait_for(["visibilitychange"])
+    read_the_clock()
   }
 }

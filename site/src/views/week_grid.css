@@ -14,7 +14,6 @@
 }
 
 .box h4 { margin: 0; padding-inline: 0.35rem; color: #fff; font-size: 0.95rem; overflow: hidden; text-overflow: ellipsis; white-space: nowrap }
-.cell { background: var(--card); min-height: 2rem }
 
 /* A narrow screen shows a day or two at a time, and swipes to the others. */
 @media screen and (width < 66rem) {

@@ -4,6 +4,7 @@ import ../rules/calendar { Day }
 import ../rules/child { Child }
 import ../rules/lunchbox { Lunchbox }
 import ../state
+import ./cell_field { CellField }
 import ./food { Tray }
 
 pub view WeekGrid() {
@@ -29,7 +30,7 @@ view BoxCard(box: Lunchbox, child: Child, lacquer: Int) {
     <h4>{child.name}</h4>
     <Tray box={box}/>
     for cell in box.cells() key cell.compartment {
-      <div class="cell">{state.home.dish_in(cell)?.name else ""}</div>
+      <CellField cell={cell} child={child}/>
     }
   </div>
 }

@@ -1,0 +1,118 @@
+import test_tabs { BrowserTab, css, open_tab, role, wait }
+import ../rules/kitchen { family, monday, recipe, serve }
+import ../visit { open_on_sunday }
+
+with test_tabs
+
+const monday_main = "Ren, Monday, Main"
+const tuesday_main = "Ren, Tuesday, Main"
+
+fn open_kitchen() -> BrowserTab {
+  var home = family()
+  serve(edit home, recipe("Stew"), [monday])
+  home.add_dish(recipe("Karaage", minutes: 25))
+  home.add_dish(recipe("Quiche", from: "eggs"))
+  open_on_sunday(home)
+}
+
+test "a few letters and Enter fill a cell, move on, and outlast a reload" {
+  tab = open_kitchen()
+  tab.type(tuesday_main, "kar")
+  expect tab.texts(css("[role=option] .name")) == ["Karaage"]
+  tab.press("enter")
+  expect tab.value(tuesday_main) == "Karaage" and tab.is_focused("Ren, Tuesday, Side 1")
+  tab.reload()
+  expect tab.value(tuesday_main) == "Karaage"
+}
+
+test "a click lists the dishes, with their spare portions or their minutes" {
+  tab = open_kitchen()
+  tab.click(tuesday_main)
+  expect tab.texts(css("[role=option] small")) == ["3 spare", "25 min", "10 min"]
+  tab.click(css("[role=option] .name", text: "Quiche"))
+  expect tab.value(tuesday_main) == "Quiche"
+}
+
+test "Tab completes what's typed, but doesn't fill a cell that it only passes through" {
+  tab = open_kitchen()
+  tab.click(tuesday_main)
+  tab.press("tab")
+  expect tab.value(tuesday_main) == ""
+  tab.type(tuesday_main, "qu")
+  tab.press("tab")
+  expect tab.value(tuesday_main) == "Quiche" and tab.is_focused("Ren, Tuesday, Side 1")
+}
+
+test "leaving a cell keeps a whole name, and explains anything else" {
+  tab = open_kitchen()
+  tab.type(tuesday_main, "karaage")
+  tab.type(monday_main, "pizza")
+  tab.focus(tuesday_main)
+  expect tab.value(tuesday_main) == "Karaage" and tab.value(monday_main) == "Stew"
+  expect tab.is_visible("“pizza” isn't one of your dishes.")
+}
+
+test "Escape takes back what was typed, and emptying a cell or pressing Delete clears it" {
+  tab = open_kitchen()
+  tab.type(monday_main, "kar")
+  tab.press("escape")
+  expect tab.value(monday_main) == "Stew"
+  tab.type(monday_main, "")
+  tab.press("enter")
+  expect tab.value(monday_main) == ""
+  tab.click("Undo")
+  tab.press_in(monday_main, "delete")
+  expect tab.value(monday_main) == ""
+}
+
+test "an excluded dish is refused, with the reason" {
+  tab = open_kitchen()
+  tab.type("Hana, Monday, Main", "quiche")
+  expect tab.texts(css("[role=option] small")) == ["has egg"]
+  tab.press("enter")
+  expect tab.value("Hana, Monday, Main") == ""
+  expect tab.is_visible("Quiche has egg, which Hana can't have.")
+}
+
+test "the arrows move round the grid, and Enter goes on to the next day" {
+  tab = open_kitchen()
+  tab.press_in("Ren, Monday, Treat", "down")
+  tab.press("right")
+  expect tab.is_focused("Hana, Tuesday, Rice")
+  tab.press_in("Hana, Monday, Treat", "enter")
+  expect tab.is_focused("Ren, Tuesday, Rice")
+}
+
+test "a change can be undone and redone from the keyboard" {
+  tab = open_kitchen()
+  tab.type(monday_main, "kar")
+  tab.press("enter")
+  tab.press("ctrl+z")
+  expect tab.value(monday_main) == "Stew" and tab.is_disabled("Undo")
+  tab.press("ctrl+shift+z")
+  expect tab.value(monday_main) == "Karaage"
+}
+
+test "once a morning has gone, its boxes can't be changed, even by an undo" {
+  tab = open_kitchen()
+  tab.type(monday_main, "kar")
+  tab.press("enter")
+  wait(15h)
+  expect tab.is_disabled("Undo") and tab.attribute(monday_main, "readonly") is not none
+  tab.press_in(monday_main, "delete")
+  expect tab.value(monday_main) == "Karaage"
+}
+
+test "two tabs keep each other's changes" {
+  first = open_kitchen()
+  second = open_tab("/")
+  first.type(tuesday_main, "kar")
+  second.type("Ren, Friday, Main", "qui")
+  first.press("enter")
+  second.press("enter")
+  for tab in [first, second] {
+    expect tab.value(tuesday_main) == "Karaage" and tab.value("Ren, Friday, Main") == "Quiche"
+  }
+
+  expect first.is_disabled("Undo")
+}

@@ -1,0 +1,14 @@
+// Opens the page on a household that a test has made.
+import json
+import test_tabs { BrowserTab, open_blank_tab }
+import ./rules/household { Household }
+
+// The test's clock starts at 9:00 UTC on Monday, March 1. In this zone that's 22:00 on Sunday, so
+// the week's prep has yet to be done.
+pub fn open_on_sunday(home: Household) -> BrowserTab {
+  tab = open_blank_tab()
+  tab.set_time_zone("Pacific/Pago_Pago")
+  tab.store(:local, "household", json.encode(home))
+  tab.visit("/")
+  tab
+}
