@@ -1,5 +1,6 @@
 import widgets/toasts
 import widgets/tooltips
+import ./views/kitchen_plan { KitchenPlan }
 import ./views/undo_buttons { UndoButtons, press_undo_keys }
 import ./views/week_grid { WeekGrid }
 import ./views/week_picker { WeekPicker }
@@ -10,6 +11,7 @@ view Page() {
     <main>
       <WeekPicker/>
       <WeekGrid/>
+      <KitchenPlan/>
     </main>
     <toasts.ToastList/>
     <tooltips.Tooltips/>

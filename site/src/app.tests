@@ -4,10 +4,10 @@ with test_tabs
 
 test "a new visitor sees a sample week that hasn't begun" {
   tab = open_tab("/")
-  expect tab.texts(css("h2")) == ["Mar 8 – Mar 12"]
+  expect tab.texts(css(".week-picker h2")) == ["Mar 8 – Mar 12"]
   expect tab.texts(css(".day h3"))[0] == "Monday Mar 8" and tab.count(css(".box")) == 10
   tab.click("Back to now")
-  expect tab.texts(css("h2")) == ["Mar 1 – Mar 5"]
+  expect tab.texts(css(".week-picker h2")) == ["Mar 1 – Mar 5"]
 }
 
 test "a box's picture shows the dishes that are in it" {

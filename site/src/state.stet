@@ -2,6 +2,7 @@
 import storage
 import extra/undo
 import ./dates { current_session }
+import ./rules/agenda { agendas_for }
 import ./rules/calendar { Week, week_of }
 import ./rules/household { Household }
 import ./rules/planner { plan }
@@ -22,6 +23,7 @@ pub live batches = plan(@home)
 var chosen_week: Week? = none
 
 pub live week = @chosen_week else first_week_to_show(@home)
+pub live agendas = agendas_for(@home, @batches, @week)
 
 // That's the current week, unless planning has only begun for the next.
 fn first_week_to_show(home: Household) -> Week {

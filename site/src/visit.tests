@@ -1,6 +1,6 @@
 // Opens the page on a household that a test has made.
 import json
-import test_tabs { BrowserTab, open_blank_tab }
+import test_tabs { BrowserTab, css, open_blank_tab }
 import ./rules/household { Household }
 
 // The test's clock starts at 9:00 UTC on Monday, March 1. In this zone that's 22:00 on Sunday, so
@@ -11,4 +11,12 @@ pub fn open_on_sunday(home: Household) -> BrowserTab {
   tab.store(:local, "household", json.encode(home))
   tab.visit("/")
   tab
+}
+
+// Each of a session's jobs, as "title / detail / minutes".
+pub fn jobs_in(tab: BrowserTab, session: Str) -> List<Text> {
+  list = "[aria-label=\"{session}\"] li"
+  List.filled_by(tab.count(css(list)), i => {
+    tab.texts(css("{list}:nth-child({i + 1}) :is(b, small, .minutes)")).join(" / ")
+  })
 }

@@ -1,6 +1,6 @@
 // The plan as a list of jobs for each session in the kitchen.
 import ./batch { Batch }
-import ./calendar { Session, morning }
+import ./calendar { Session, Week, morning }
 import ./dish { Dish, DishId }
 import ./household { Household }
 import ./workload { boxes_to_pack, defrost_minutes, minutes_available, minutes_needed }
@@ -17,7 +17,15 @@ pub data Agenda { session: Session, jobs: List<Job>, boxes: Int, minutes: Int, l
 
 pub fn Agenda.overtime(self) -> Int { max(@minutes - @limit, 0) }
 
+pub fn Agenda.is_idle(self) -> Bool { @jobs.is_empty() and @boxes == 0 }
+
 pub fn Agenda.longest_job(self) -> read Job? { @jobs.max_by(job => job.minutes) }
+
+// The week's sessions that have yet to end, in order.
+pub fn agendas_for(home: Household, batches: [Batch], week: Week) -> Map<Session, Agenda> {
+  sessions = week.sessions().filter(session => session >= home.now)
+  Map.of(sessions, session => (session, agenda_for(home, batches, session)))
+}
 
 pub fn agenda_for(home: Household, batches: [Batch], session: Session) -> Agenda {
   var jobs = batches.filter_map(batch => job_for(batch, session, home.now))

@@ -2,6 +2,7 @@
 .day { display: grid; align-content: start; gap: 0.7rem; min-width: 0 }
 .day h3 { margin: 0; font-size: 1.05rem }
 .day h3 small { color: var(--muted-foreground); font: 400 0.85rem var(--font-sans) }
+.gone { margin: 0; color: var(--muted-foreground); font-size: 0.8rem }
 .past .box { opacity: 0.55 }
 
 .box {

@@ -1,11 +1,12 @@
 // The grid: a column for each school day, with a box in it for each child.
 import ../dates { month_and_day, weekday_name }
-import ../rules/calendar { Day }
+import ../rules/calendar { Day, morning }
 import ../rules/child { Child }
 import ../rules/lunchbox { Lunchbox }
 import ../state
 import ./cell_field { CellField }
 import ./food { Tray }
+import ./time_meter { TimeMeter }
 
 pub view WeekGrid() {
   <div class="days">
@@ -17,6 +18,11 @@ view DayColumn(day: Day) {
   <section class="day" class.past={state.home.is_past(day)} aria-label={weekday_name(day)}>
     <header>
       <h3>{weekday_name(day)} " " <small>{month_and_day(day)}</small></h3>
+      if state.agendas.get(morning(day)) is some(agenda) {
+        <TimeMeter agenda={agenda} data-tip="The morning's cooking and packing"/>
+      } else {
+        <p class="gone">"This morning has gone"</p>
+      }
     </header>
     for position, id in state.home.children.keys() key id {
       child = state.home.children.get(id) else continue

@@ -1,0 +1,46 @@
+.kitchen { display: grid; gap: var(--day-gap); margin-top: 2.2rem }
+h2 { margin: 0; font: 700 1.4rem var(--font-heading) }
+p { margin: 0 }
+
+.sessions { display: grid; grid-template-columns: repeat(5, minmax(0, 1fr)); gap: var(--day-gap) }
+.day-sessions { display: grid; grid-row: span 2; grid-template-rows: subgrid }
+
+.session {
+  display: grid;
+  grid-template-columns: minmax(0, 1fr);
+  align-content: start;
+  gap: 0.55rem;
+  padding: 0.8rem;
+  border: 1px solid var(--border);
+  border-radius: 0.9rem;
+  background: var(--card);
+  break-inside: avoid;
+}
+
+.session.idle { border-style: dashed; background: none }
+.session.over { border-color: var(--destructive) }
+.session[aria-label$="evening"] { grid-row: 2 }
+
+h3 { display: flex; flex-wrap: wrap; align-items: center; gap: 0.4rem; margin: 0; font-size: 0.95rem }
+h3 small { color: var(--muted-foreground); font-weight: 400 }
+
+ul { display: grid; gap: 0.55rem; margin: 0; padding: 0; list-style: none }
+.spread ul { grid-template-columns: repeat(auto-fill, minmax(14rem, 1fr)); gap: 0.7rem 2.2rem }
+li { display: flex; gap: 0.5rem; margin: 0; line-height: 1.3 }
+li > div { display: grid; flex: 1; align-content: center; min-width: 0; overflow-wrap: anywhere }
+b { font-weight: 600 }
+li small { color: var(--muted-foreground) }
+.thawing b { color: var(--frozen) }
+.tool { display: grid; place-items: center; width: 1.6rem; color: var(--muted-foreground) }
+.minutes { color: var(--muted-foreground); font-size: 0.8rem; white-space: nowrap }
+.advice { padding: 0.5rem 0.6rem; border-radius: 0.5rem; background: var(--destructive-soft); color: var(--destructive); font-size: 0.85rem }
+
+@media screen and (width < 66rem) {
+  .sessions, .day-sessions { display: flex; flex-direction: column; gap: var(--day-gap) }
+  .day-sessions:not(:has(> *)) { display: none }
+}
+
+@media screen and (36rem <= width < 66rem) {
+  .day-sessions { flex-direction: row }
+  .day-sessions > * { flex: 1 }
+}

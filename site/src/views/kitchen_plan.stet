@@ -1,0 +1,118 @@
+// What to cook, freeze and thaw in each of the week's sessions.
+import icons { Icon }
+import ../dates { month_and_day, session_name }
+import ../rules/agenda { Agenda, Job, Shares }
+import ../rules/calendar { Session, evening, morning }
+import ../state
+import ./food { DishIcon }
+import ./time_meter { TimeMeter }
+
+pub view KitchenPlan() {
+  <section class="kitchen" aria-label="In the kitchen">
+    <h2>"In the kitchen"</h2>
+    if state.agendas.is_empty() {
+      <p class="muted">"This week is over."</p>
+    }
+    <SessionCard session={state.week.prep_session()} is_wide={true}/>
+    <div class="sessions">
+      for day in state.week.school_days() {
+        <div class="day-sessions">
+          <SessionCard session={morning(day)}/>
+          <SessionCard session={evening(day)}/>
+        </div>
+      }
+    </div>
+  </section>
+}
+
+// A session that's over draws nothing.
+view SessionCard(session: Session, is_wide: Bool = false) {
+  agenda = state.agendas.get(session) else return
+
+  <article
+    class="session"
+    class.spread={is_wide}
+    class.idle={agenda.is_idle()}
+    class.over={agenda.overtime() > 0}
+    aria-label={session_name(session)}
+  >
+    <h3>
+      <Icon
+        name={
+          if is_wide {
+            icons.cooking_pot
+          } else if session.is_evening {
+            icons.moon
+          } else {
+            icons.sunrise
+          }
+        }
+      />
+      {session_name(session)}
+      if is_wide { <small>{month_and_day(session.day)}</small> }
+      if session == state.home.now { <span class="badge primary">"Now"</span> }
+    </h3>
+    if agenda.is_idle() {
+      <p class="muted">"Nothing to do."</p>
+    } else {
+      <TimeMeter agenda={agenda}/>
+      <Jobs agenda={agenda}/>
+    }
+    if agenda.overtime() > 0 { <p class="advice">{advice_for(agenda)}</p> }
+  </article>
+}
+
+view Jobs(agenda: Agenda) {
+  <ul>
+    for i, job in agenda.jobs key i {
+      <li class.thawing={job.work is not :cook(_)}>
+        <DishIcon dish={job.dish}/>
+        <div><b>{title_of(job)}</b> <small>{detail_of(job)}</small></div>
+        if job.minutes > 0 { <span class="minutes">"{job.minutes} min"</span> }
+      </li>
+    }
+    if agenda.boxes > 0 {
+      <li>
+        <span class="tool"><Icon name={icons.package}/></span>
+        <div><b>"Pack {agenda.boxes.with_noun("box", "boxes")}"</b></div>
+        <span class="minutes">"{agenda.boxes * state.home.limits.packing} min"</span>
+      </li>
+    }
+  </ul>
+}
+
+fn title_of(job: Job) -> Text {
+  match job.work {
+    :cook(_) => job.dish.name
+    :thaw(_) => "Thaw {job.dish.name}"
+    :defrost(_) => "Defrost {job.dish.name}"
+  }
+}
+
+fn detail_of(job: Job) -> Text {
+  match job.work {
+    :cook(shares) => "Make {job.dish.batch_size}: {describe(shares)}"
+    :thaw(portions) => "Move {portions} to the fridge"
+    :defrost(portions) => "Take {portions} from the freezer"
+  }
+}
+
+fn describe(shares: Shares) -> Text {
+  parts = [
+    (shares.packed, "pack {shares.packed}"),
+    (shares.chilled, "chill {shares.chilled}"),
+    (shares.frozen, "freeze {shares.frozen}"),
+    (shares.left_over, "{shares.left_over} left over"),
+  ]
+  parts.filter(part => part.0 > 0).map(part => part.1).join(", ")
+}
+
+fn advice_for(agenda: Agenda) -> Text {
+  excess = "{agenda.overtime().with_noun("minute", "minutes")} too many."
+  if agenda.longest_job() is not some(job) or job.work is not :cook(_) { return excess }
+  if agenda.session.is_evening {
+    return "{excess} Try something quicker than {job.dish.name}."
+  }
+
+  "{excess} Try swapping {job.dish.name} for something that can be made ahead."
+}

@@ -1,0 +1,51 @@
+import test_tabs { BrowserTab, css, wait }
+import ../rules/kitchen { cell_on, family, hana, monday, recipe, serve, thursday, tuesday }
+import ../visit { jobs_in, open_on_sunday }
+
+with test_tabs
+
+fn open_week() -> BrowserTab {
+  var home = family()
+  hamburg =
+    serve(edit home, recipe("Hamburg", makes: 6, minutes: 20, freezer: 14), [monday, thursday])
+  home.put(cell_on(thursday, hana), hamburg)
+  serve(edit home, recipe("Omelet", makes: 3, minutes: 9, fridge: 0), [thursday], :first_side)
+  serve(edit home, recipe("Rice", makes: 2, minutes: 15, fridge: 0, freezer: 30), [tuesday], :rice)
+  home.add_dish(recipe("Wieners", minutes: 12, fridge: 0))
+  open_on_sunday(home)
+}
+
+test "the week is worked back to cooking, freezing and thawing" {
+  tab = open_week()
+  expect jobs_in(tab, "Sunday prep")
+    == ["Hamburg / Make 6: chill 1, freeze 5 / 20 min", "Rice / Make 2: freeze 2 / 15 min"]
+  expect jobs_in(tab, "Tuesday morning")
+    == ["Defrost Rice / Take 1 from the freezer / 2 min", "Pack 1 box / 4 min"]
+  expect jobs_in(tab, "Wednesday evening") == ["Thaw Hamburg / Move 2 to the fridge"]
+  expect jobs_in(tab, "Thursday morning")
+    == ["Omelet / Make 3: pack 1, 2 left over / 9 min", "Pack 2 boxes / 8 min"]
+  expect tab.texts(css(".spread .reading")) == ["35 of 75 min"]
+  expect tab.texts(css(".day .reading"))
+    == ["4 of 25 min", "6 of 25 min", "0 of 25 min", "17 of 25 min", "0 of 25 min"]
+}
+
+test "a morning with too much to do is marked, with what to swap" {
+  tab = open_week()
+  expect tab.count(css(".over")) == 0
+  tab.type("Hana, Thursday, Side 1", "wie")
+  tab.press("enter")
+  expect tab.texts(css(".day .over .reading")) == ["29 of 25 min"]
+  expect tab.texts(css(".advice"))
+    == ["4 minutes too many. Try swapping Wieners for something that can be made ahead."]
+}
+
+test "as the days pass, what was cooked is remembered and isn't cooked again" {
+  tab = open_week()
+  wait(40h)
+  tab.reload()
+  expect tab.texts(css(".session:has(.badge) h3"))[0].starts_with("Tuesday evening")
+  tab.type("Ren, Friday, Main", "ham")
+  tab.press("enter")
+  expect jobs_in(tab, "Sunday prep") == [] and jobs_in(tab, "Tuesday evening") == []
+  expect jobs_in(tab, "Thursday evening") == ["Thaw Hamburg / Move 1 to the fridge"]
+}
