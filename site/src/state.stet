@@ -7,6 +7,10 @@ import ./rules/calendar { Week, week_of }
 import ./rules/household { Household }
 import ./rules/planner { plan }
 import ./rules/rollover { caught_up }
+import ./rules/journey { journeys_in }
+import ./rules/lunchbox { Cell }
+import ./rules/suggestions { Suggestion, suggest }
+import ./rules/tally { tally_for }
 import ./sample { sample_household }
 
 var now = current_session()
@@ -19,11 +23,16 @@ live saved = storage.slot("household", @first_visit, on.outside_change: @history
 
 pub live home = caught_up(@saved.value, @now)
 pub live batches = plan(@home)
+pub live journeys = journeys_in(@batches)
 
 var chosen_week: Week? = none
 
 pub live week = @chosen_week else first_week_to_show(@home)
 pub live agendas = agendas_for(@home, @batches, @week)
+pub live tally = tally_for(@batches, @home.now, @week)
+pub live suggestions = suggest(@home, @week)
+
+pub fn suggestion_for(cell: Cell) -> Suggestion? { @suggestions.first_where(it => it.cell == cell) }
 
 // That's the current week, unless planning has only begun for the next.
 fn first_week_to_show(home: Household) -> Week {
@@ -50,6 +59,15 @@ pub fn change(make_change: pure fn(edit Household)) {
   })
 
   if after != before { @history.record(before) }
+}
+
+// Another tab may have filled one of the cells since the suggestions were drawn.
+pub fn take_suggestions(taken: [Suggestion]) {
+  change(
+    home => for it in taken {
+      if not home.menu.has(it.cell) { home.put(it.cell, it.dish_id) }
+    }
+  )
 }
 
 pub fn undo() {

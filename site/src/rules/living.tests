@@ -10,7 +10,7 @@ import ./lunchbox { Compartment }
 import ./planner { plan }
 import ./rollover { caught_up }
 import ./suggestions { suggest }
-import ./tally { tally }
+import ./tally { tally_for }
 
 type Few = Int where 0 <= it <= 3
 type Portions = Int where 1 <= it <= 6
@@ -131,7 +131,7 @@ test "the two weeks pack every cell, and account for every portion" (
 ) {
   home = family_with(recipes, entries)
   batches = plan(home)
-  (first, second) = (tally(batches, home.now, week), tally(batches, home.now, week.plus(1)))
+  (first, second) = (tally_for(batches, home.now, week), tally_for(batches, home.now, week.plus(1)))
   expect first.packed + second.packed == home.menu.size
   expect first.packed + first.wasted + second.total() == batches.sum(batch => batch.size)
 }
@@ -148,7 +148,8 @@ test "a suggestion cuts the waste with no more batches, alone or with the others
     for it in taken { expect changed.put(it.cell, it.dish_id) }
     after = plan(changed)
     expect after.size <= before.size
-    expect tally(after, home.now, week).wasted <= tally(before, home.now, week).wasted - taken.size
+    expect tally_for(after, home.now, week).wasted
+      <= tally_for(before, home.now, week).wasted - taken.size
   }
 }
 

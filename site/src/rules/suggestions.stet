@@ -7,7 +7,7 @@ import ./household { Household }
 import ./keeping { Place }
 import ./lunchbox { Cell }
 import ./planner { plan }
-import ./tally { tally, tally_of }
+import ./tally { tally_for, tally_of }
 
 pub data Suggestion { cell: Cell, dish_id: DishId, place: Place }
 
@@ -64,7 +64,7 @@ type Trial { home: Household, week: Week, batch_count: Int, wasted: Int }
 
 fn Trial.new(take home: Household, week: Week) -> Trial {
   batches = plan(home)
-  wasted = tally(batches, home.now, week).wasted
+  wasted = tally_for(batches, home.now, week).wasted
   Trial { home, week, batch_count: batches.size, wasted }
 }
 

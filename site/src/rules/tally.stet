@@ -45,7 +45,7 @@ pub proof fn no_portion_goes_missing(batch: Batch, now: Session, week: Week, wee
   }
 }
 
-pub fn tally(batches: [Batch], now: Session, week: Week) -> Tally {
+pub fn tally_for(batches: [Batch], now: Session, week: Week) -> Tally {
   Tally {
     packed: batches.sum(batch => tally_of(batch, now, week).packed),
     stored: batches.sum(batch => tally_of(batch, now, week).stored),

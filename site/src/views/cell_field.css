@@ -10,6 +10,9 @@
 }
 
 .cell.vacant { background: color-mix(in oklab, var(--card) 86%, var(--lacquer)) }
+.cell.suggested { background: var(--warning-soft); outline: 2px dashed #eeae35; outline-offset: -2px }
+.suggested .picture { opacity: 0.6 }
+.suggested input::placeholder { color: var(--wasted); font-style: italic; opacity: 1 }
 .cell:has(> input:focus) { outline: 3px solid #f8d458; z-index: 1 }
 .picture { display: flex; flex: none; width: 1.6rem }
 

@@ -11,6 +11,7 @@ import ../rules/lunchbox { Cell }
 import ../rules/names { key_of }
 import ../state
 import ./cell_focus
+import ./cell_note { CellNote }
 import ./food { DishIcon }
 import ./undo_buttons { press_undo_keys }
 
@@ -20,6 +21,7 @@ pub view CellField(cell: Cell, child: Child) {
   var has_focus = false
 
   live dish = state.home.dish_in(cell)
+  live suggested = state.suggestion_for(cell).map(it => copy state.home.dishes[it.dish_id])
   live is_open = state.home.is_open(cell.box)
   live query = key_of(@typed else "")
   live choices = if @has_focus and @is_open {
@@ -79,9 +81,13 @@ pub view CellField(cell: Cell, child: Child) {
     key.prevent_default()
   }
 
-  <div class="cell" class.vacant={@dish is none}>
+  <div class="cell" class.vacant={@dish is none} class.suggested={@suggested is not none}>
     <span class="picture">
-      if @dish is some(dish) { <DishIcon dish={dish}/> }
+      if @dish is some(dish) {
+        <DishIcon dish={dish}/>
+      } else if @suggested is some(spare) {
+        <DishIcon dish={spare}/>
+      }
     </span>
     <input
       id={cell_focus.id_of(cell)}
@@ -93,7 +99,7 @@ pub view CellField(cell: Cell, child: Child) {
       aria-activedescendant={@list.active_id}
       autocomplete="off"
       spellcheck="false"
-      placeholder={cell.compartment.label}
+      placeholder={if @suggested is some(spare) { "{spare.name}?" } else { cell.compartment.label }}
       readonly={not @is_open}
       value={@typed else (@dish?.name else "")}
       on.focus={
@@ -114,6 +120,7 @@ pub view CellField(cell: Cell, child: Child) {
         @has_focus = false
       }
     />
+    if @typed is none { <CellNote cell={cell} child={child}/> }
     <combobox.Listbox list={@list} popup_label="Dishes" popup_class="dish-options">
       view row(choice) { <ChoiceRow choice={choice}/> }
     </combobox.Listbox>

@@ -1,0 +1,52 @@
+import test_tabs { BrowserTab, css }
+import ../rules/kitchen { family, monday, recipe, serve, thursday, tuesday }
+import ../visit { open_on_sunday }
+
+with test_tabs
+
+// Three portions of quiche are spare, and three of hamburg. The omelet has none.
+fn open_week() -> BrowserTab {
+  var home = family()
+  serve(edit home, recipe("Quiche", fridge: 3, course: :side, from: "egg"), [monday], :first_side)
+  serve(edit home, recipe("Hamburg", makes: 5, freezer: 14), [tuesday, thursday])
+  serve(edit home, recipe("Omelet", makes: 1, fridge: 0), [monday])
+  open_on_sunday(home)
+}
+
+fn tally(tab: BrowserTab) -> List<Text> { tab.texts(css(".tally p > *")) }
+
+test "each cell says where its portion comes from" {
+  expect open_week().texts(css(".cell .sr-only")) == [
+    "Made that morning",
+    "Made on Sun, Feb 28, and kept in the fridge",
+    "Made on Sun, Feb 28, and kept in the fridge",
+    "Made on Sun, Feb 28, and frozen",
+  ]
+}
+
+test "an empty cell suggests a spare portion, but not to a child who can't have it" {
+  tab = open_week()
+  expect tally(tab) == ["10 portions", "4 to pack", "3 stored", "3 wasted"]
+  expect tab.count(css(".lacquer-0 .use")) == 2 and tab.count(css(".lacquer-1 .use")) == 0
+  expect tab.attribute("Ren, Wednesday, Side 1", "placeholder") == "Quiche?"
+
+  tab.click("Use spare Quiche for Ren on Wednesday")
+  expect tab.value("Ren, Wednesday, Side 1") == "Quiche"
+  expect tally(tab) == ["10 portions", "5 to pack", "3 stored", "2 wasted"]
+}
+
+test "all the suggestions can be taken, and undone, at once" {
+  tab = open_week()
+  tab.click("Use 2 spare portions")
+  expect tally(tab) == ["10 portions", "6 to pack", "3 stored", "1 wasted"]
+  expect tab.count(css(".use")) == 0
+  tab.click("Undo")
+  expect tab.count(css(".use")) == 2
+}
+
+test "what's stored this week is counted in the next" {
+  tab = open_week()
+  tab.click("Next week")
+  expect tally(tab) == ["3 portions", "0 to pack", "0 stored", "3 wasted"]
+  expect tab.attribute("Hana, Monday, Main", "placeholder") == "Hamburg?"
+}
