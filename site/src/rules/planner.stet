@@ -75,7 +75,8 @@ spec fn is_lot(batch: Batch, lot: Lot) -> Bool {
     and batch.stocked_in == lot.place
 }
 
-// The dishes with the fewest choices of session go first, and the others are fitted round them.
+// The cells with the fewest choices of session go first, and the others are fitted round them.
+// Those are the dishes that don't keep, and then the earliest days, each from its longest job down.
 fn cells_to_fill(home: Household) -> List<Cell> {
   claim every cell: Cell {
     result.count(it => it == cell) == Int(is_to_pack(home, cell))
@@ -96,18 +97,21 @@ fn cells_to_fill(home: Household) -> List<Cell> {
   cells
 }
 
-fn turn_of(home: Household, cell: Cell) -> (Int, Int, Int, Day, Int, Int) {
+data Turn { keeps: Bool, day: Day, quickness: Int, dish: Int, child: Int, compartment: Int }
+
+Turn is Ordered
+
+fn turn_of(home: Household, cell: Cell) -> Turn {
   dish_id = home.menu[cell]
   dish = home.dishes[dish_id]
-  days_kept = max(dish.keeping.fridge_days, dish.keeping.freezer_days else 0)
-  (
-    days_kept,
-    -dish.prep_minutes,
-    Int(dish_id),
-    cell.box.day,
-    Int(cell.box.child),
-    Int(cell.compartment),
-  )
+  Turn {
+    keeps: dish.keeping.fridge_days > 0 or dish.keeping.can_freeze(),
+    day: cell.box.day,
+    quickness: -dish.prep_minutes,
+    dish: Int(dish_id),
+    child: Int(cell.box.child),
+    compartment: Int(cell.compartment),
+  }
 }
 
 fn days_needing(home: Household, cells: [Cell], dish_id: DishId) -> List<Day> {

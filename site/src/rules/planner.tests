@@ -42,6 +42,20 @@ test "what doesn't fit into Sunday moves to an evening with room" {
   expect cooking(home) == [("Hamburg", evening(sunday)), ("Kinpira", evening(wednesday))]
 }
 
+test "Sunday's time goes first to the dishes that Monday needs" {
+  var home = family()
+  home.limits.sunday = 20
+  serve(edit home, recipe("Yakisoba", minutes: 15, freezer: 7), [thursday], :rice)
+  serve(edit home, recipe("Karaage", minutes: 20, freezer: 14), [monday])
+  expect cooking(home) == [("Karaage", evening(sunday)), ("Yakisoba", evening(wednesday))]
+}
+
+test "a dish that doesn't freeze is made as late as it can be, though Sunday would do" {
+  var home = family()
+  serve(edit home, recipe("Mikan", fridge: 4), [thursday])
+  expect cooking(home) == [("Mikan", evening(wednesday))]
+}
+
 test "nothing is cooked in a session that has gone" {
   var home = family(morning(wednesday))
   serve(edit home, recipe("Hamburg", freezer: 14), [wednesday])

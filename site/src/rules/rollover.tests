@@ -20,9 +20,9 @@ test "a batch goes into the fridge and the freezer, and comes out day by day" {
 test "clearing a cell doesn't undo the cooking for it" {
   var home = family()
   serve(edit home, recipe("Salad", makes: 3, fridge: 3), [wednesday])
-  home = caught_up(home, evening(monday))
+  home = caught_up(home, morning(wednesday))
   home.clear(cell_on(wednesday))
-  expect plan(home).map(batch => (batch.cooked.day, batch.spare())) == [(sunday, 3)]
+  expect plan(home).map(batch => (batch.cooked.day, batch.spare())) == [(tuesday, 3)]
 }
 
 test "a thawed portion that isn't packed isn't kept for later in the week" {

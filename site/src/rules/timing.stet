@@ -29,12 +29,13 @@ pub fn best_session(
   possible.min_by(session => drawbacks(home, batches, dish, days, session)) else morning(first)
 }
 
-// Each of these matters more than all that follow it, and less is better.
+// Each of these matters more than all that follow it, and less is better. Sunday is preferred only
+// for a dish that freezes. Any other is cooked late, so that its spare portions reach more boxes.
 data Drawbacks {
   overtime: Int,
   boxes_left: Int,
   is_morning: Bool,
-  is_weekday: Bool,
+  misses_sunday: Bool,
   days_ahead: Int,
 }
 
@@ -54,7 +55,7 @@ fn drawbacks(
     overtime: if session.is_evening { overtime } else { overtime * morning_weight },
     boxes_left: days.size - min(reached, dish.batch_size),
     is_morning: not session.is_evening,
-    is_weekday: not is_sunday(session.day),
+    misses_sunday: dish.keeping.can_freeze() and not is_sunday(session.day),
     days_ahead: days[0] - session.day,
   }
 }
