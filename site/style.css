@@ -27,3 +27,9 @@ html, body { background: var(--paper) }
 
 .dish-options { min-width: 15rem; max-height: 19rem }
 .dish-options [role="option"] { display: flex; align-items: center; gap: 0.5rem }
+
+/* Each screen begins with a bar that has its title, and then its buttons. */
+.screen-bar { display: flex; flex-wrap: wrap; align-items: center; justify-content: space-between; gap: 0.6rem 2rem; min-height: 2.6rem; margin-bottom: 0.9rem }
+h2 { margin: 0; font: 700 1.4rem var(--font-heading) }
+
+.sheet { padding: 1rem; border: 1px solid var(--border); border-radius: 0.9rem; background: var(--card) }

@@ -1,3 +1,13 @@
-.top-bar { display: flex; align-items: center; justify-content: space-between; gap: 1.5rem; padding-block: 0.8rem }
-h1 { margin: 0; font-size: 1.35rem }
-.week-bar { display: flex; flex-wrap: wrap; align-items: center; justify-content: space-between; gap: 0.6rem 2rem; min-height: 2.6rem; margin-bottom: 1rem }
+.top-bar { display: grid; grid-template-columns: auto 1fr auto; align-items: center; gap: 0.2rem 2.5rem; padding-block: 0.6rem }
+h1 { --food-size: 2rem; display: flex; align-items: center; gap: 0.5rem; margin: 0; font-size: 1.3rem; white-space: nowrap }
+.screens { border: 0; box-shadow: none }
+
+@media (width < 50rem) {
+  .top-bar { grid-template-columns: 1fr auto; column-gap: 0.5rem }
+  h1 { font-size: 1.15rem }
+  .screens { grid-area: 2 / 1 / 3 / 3; justify-content: space-between; gap: 0 }
+}
+
+@media print {
+  .top-bar { display: none }
+}

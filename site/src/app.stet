@@ -1,20 +1,35 @@
+import widgets/tabs
 import widgets/toasts
 import widgets/tooltips
-import ./views/cell_note { Legend }
-import ./views/week_summary { WeekSummary }
-import ./views/kitchen_plan { KitchenPlan }
+import ./screens { Screen }
+import ./views/food { Food }
+import ./views/shopping_list { ShoppingScreen }
 import ./views/undo_buttons { UndoButtons, press_undo_keys }
-import ./views/week_grid { WeekGrid }
-import ./views/week_picker { WeekPicker }
+import ./views/week_screen { WeekScreen }
 
 view Page() {
   <div class="app" on.keydown={press_undo_keys(event)}>
-    <header class="top-bar"><h1>"Lunch Box Batch Grid"</h1><UndoButtons/></header>
+    <header class="top-bar">
+      <h1><Food shape={:onigiri} color={:white}/>"Lunch Box Batch Grid"</h1>
+      <tabs.Tabs
+        id="screens"
+        class="screens"
+        aria-label="Screens"
+        items={Screen.all}
+        selected={screens.current}
+        on.select={screens.show(value)}
+      >
+        view label(screen) { {screen.label} }
+      </tabs.Tabs>
+      <UndoButtons/>
+    </header>
     <main>
-      <div class="week-bar"><WeekPicker/><WeekSummary/></div>
-      <WeekGrid/>
-      <Legend/>
-      <KitchenPlan/>
+      <tabs.Panel id="screens">
+        match screens.current {
+          :week => <WeekScreen/>
+          :shopping => <ShoppingScreen/>
+        }
+      </tabs.Panel>
     </main>
     <toasts.ToastList/>
     <tooltips.Tooltips/>

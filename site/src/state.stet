@@ -4,6 +4,7 @@ import extra/undo
 import ./dates { current_session }
 import ./rules/agenda { agendas_for }
 import ./rules/calendar { Week, week_of }
+import ./rules/child { ChildId }
 import ./rules/household { Household }
 import ./rules/planner { plan }
 import ./rules/rollover { caught_up }
@@ -40,6 +41,9 @@ fn first_week_to_show(home: Household) -> Week {
   weeks = home.menu.keys().map(cell => week_of(cell.box.day))
   if not weeks.has(current) and weeks.has(current.plus(1)) { current.plus(1) } else { current }
 }
+
+// Which of the style sheet's four colors a child's boxes have.
+pub fn lacquer_of(child: ChildId) -> Int { (@home.children.position(child) else 0) % 4 }
 
 pub fn show_week(week: Week) { @chosen_week = week }
 

@@ -1,5 +1,4 @@
 .kitchen { display: grid; gap: var(--day-gap); margin-top: 2.2rem }
-h2 { margin: 0; font: 700 1.4rem var(--font-heading) }
 p { margin: 0 }
 
 .sessions { display: grid; grid-template-columns: repeat(5, minmax(0, 1fr)); gap: var(--day-gap) }

@@ -24,15 +24,15 @@ view DayColumn(day: Day) {
         <p class="gone">"This morning has gone"</p>
       }
     </header>
-    for position, id in state.home.children.keys() key id {
+    for id in state.home.children.keys() key id {
       child = state.home.children.get(id) else continue
-      <BoxCard box={Lunchbox { day, child: id }} child={child} lacquer={position % 4}/>
+      <BoxCard box={Lunchbox { day, child: id }} child={child}/>
     }
   </section>
 }
 
-view BoxCard(box: Lunchbox, child: Child, lacquer: Int) {
-  <div class="box lacquer-{lacquer}">
+view BoxCard(box: Lunchbox, child: Child) {
+  <div class="box lacquer-{state.lacquer_of(box.child)}">
     <h4>{child.name}</h4>
     <Tray box={box}/>
     for cell in box.cells() key cell.compartment {

@@ -1,0 +1,8 @@
+pub table Screen | label: Str {
+  week           | "Week"
+  shopping       | "Shopping"
+}
+
+pub var current = Screen.week
+
+pub fn show(screen: Screen) { @current = screen }

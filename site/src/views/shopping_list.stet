@@ -1,0 +1,93 @@
+// The week's shopping, by aisle, with ticks that are kept in this browser.
+import icons { Icon }
+import json { Json }
+import storage
+import widgets/toasts
+import ../rules/calendar { Week }
+import ../rules/dish { Aisle, Quantity }
+import ../rules/shopping { Item, Line, amount_text, as_text, shopping_list }
+import ../state
+import ./week_picker { WeekPicker }
+
+// A tick remembers its amount, so it no longer counts if the plan comes to need more.
+data Tick { week: Week, item: Item, amount: Quantity }
+
+Tick is Json
+
+live ticks = storage.slot("ticks", List<Tick>())
+live lines = shopping_list(state.batches, state.week)
+live still_needed = @lines.filter(line => amount_ticked(line) < line.amount)
+
+fn amount_ticked(line: Line) -> Quantity {
+  @ticks.value.first_where(it => it.week == state.week and it.item == line.item)?.amount else 0
+}
+
+fn set_ticked(line: Line, is_ticked: Bool) {
+  (week, current_week) = (copy state.week, state.home.now.week())
+  @ticks.change(saved => {
+    saved.retain(it => it.week >= current_week and (it.week != week or it.item != line.item))
+    if is_ticked {
+      saved.push(Tick { week, item: line.item, amount: line.amount })
+    }
+  })
+}
+
+action copy_list() {
+  skip if running
+
+  if await Clipboard.write(as_text(@still_needed)) {
+    toasts.show("Copied what's left to buy.", kind: :success)
+  } else {
+    toasts.show("This browser wouldn't copy the list.", kind: :error)
+  }
+}
+
+pub view ShoppingScreen() {
+  <div class="screen-bar">
+    <WeekPicker/>
+    if not @lines.is_empty() {
+      <div class="row">
+        <span class="muted" role="status">"{@still_needed.size} of {@lines.size} left to buy"</span>
+        <button disabled={@still_needed.is_empty()} on.click={copy_list()}>
+          <Icon name={icons.clipboard_list}/>"Copy list"
+        </button>
+      </div>
+    }
+  </div>
+  if @lines.is_empty() {
+    <p class="empty">
+      "There's nothing to buy. The list has the ingredients of every batch that's still to be cooked this week."
+    </p>
+  }
+  <div class="aisles">
+    for aisle in Aisle.all {
+      found = @lines.filter(line => line.aisle == aisle)
+      if found.is_empty() { continue }
+      <section class="sheet" aria-label={aisle.label}>
+        <h3>{aisle.label}</h3>
+        for line in found key line.item { <ShoppingLine line={line}/> }
+      </section>
+    }
+  </div>
+}
+
+view ShoppingLine(line: Line) {
+  live ticked = amount_ticked(line)
+
+  <label class="line">
+    <input
+      type="checkbox"
+      aria-label="{line.name}, {amount_text(line.amount, line.item.unit)}"
+      checked={@ticked >= line.amount}
+      on.change={set_ticked(line, checked)}
+    />
+    <span class="name">{line.name}</span>
+    <b>{amount_text(line.amount, line.item.unit)}</b>
+    <small>{line.dishes.join(", ")}</small>
+    if 0 < @ticked < line.amount {
+      <small class="warning">
+        "Up by {amount_text(line.amount - @ticked, line.item.unit)} since you ticked it"
+      </small>
+    }
+  </label>
+}

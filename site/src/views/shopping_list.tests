@@ -1,0 +1,57 @@
+import test_tabs { BrowserTab, css }
+import ../rules/kitchen { family, monday, recipe, serve, tuesday }
+import ../visit { open_on_sunday }
+
+with test_tabs
+
+// There are two batches of glazed carrots, and one each of the others.
+fn open_shopping() -> BrowserTab {
+  var home = family()
+  serve(edit home, recipe("Glazed carrots", fridge: 0, from: "Carrot"), [monday, tuesday])
+  serve(edit home, recipe("Kinpira", from: "Carrot"), [monday, tuesday], :first_side)
+  serve(edit home, recipe("Rabbits", from: "Apple"), [monday], :treat)
+  tab = open_on_sunday(home)
+  tab.click("Shopping")
+  tab
+}
+
+test "the week's batches make one list" {
+  tab = open_shopping()
+  expect tab.texts(css(".line :is(.name, b, small)"))
+    == ["Apple", "1", "Rabbits", "Carrot", "3", "Glazed carrots, Kinpira"]
+  tab.click("Next week")
+  expect tab.count(css(".line")) == 0 and tab.has_text(css(".empty"), "nothing to buy")
+}
+
+test "a tick outlasts a reload, and its line isn't copied" {
+  tab = open_shopping()
+  tab.click("Apple, 1")
+  tab.reload()
+  tab.click("Shopping")
+  expect tab.is_checked("Apple, 1") and tab.is_visible("1 of 2 left to buy")
+  tab.click("Copy list")
+  expect tab.copied() == "Carrot: 3"
+  tab.click("Apple, 1")
+  expect tab.is_visible("2 of 2 left to buy")
+}
+
+test "a tick no longer counts once the plan needs more" {
+  tab = open_shopping()
+  tab.click("Carrot, 3")
+  tab.click("Week")
+  tab.type("Ren, Friday, Main", "glazed")
+  tab.press("enter")
+  tab.click("Shopping")
+  expect not tab.is_checked("Carrot, 4") and tab.is_visible("Up by 1 since you ticked it")
+}
+
+test "a tick belongs to its own week" {
+  tab = open_shopping()
+  tab.click("Apple, 1")
+  tab.click("Next week")
+  tab.click("Week")
+  tab.type("Ren, Monday, Treat", "rab")
+  tab.press("enter")
+  tab.click("Shopping")
+  expect not tab.is_checked("Apple, 1")
+}

@@ -1,0 +1,12 @@
+import ./cell_note { Legend }
+import ./kitchen_plan { KitchenPlan }
+import ./week_grid { WeekGrid }
+import ./week_picker { WeekPicker }
+import ./week_summary { WeekSummary }
+
+pub view WeekScreen() {
+  <div class="screen-bar"><WeekPicker/><WeekSummary/></div>
+  <WeekGrid/>
+  <Legend/>
+  <KitchenPlan/>
+}
