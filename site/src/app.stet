@@ -1,7 +1,10 @@
+import widgets/dialog
 import widgets/tabs
 import widgets/toasts
 import widgets/tooltips
 import ./screens { Screen }
+import ./views/dish_editor { DishEditor }
+import ./views/dish_list { DishesScreen }
 import ./views/food { Food }
 import ./views/shopping_list { ShoppingScreen }
 import ./views/undo_buttons { UndoButtons, press_undo_keys }
@@ -28,9 +31,12 @@ view Page() {
         match screens.current {
           :week => <WeekScreen/>
           :shopping => <ShoppingScreen/>
+          :dishes => <DishesScreen/>
         }
       </tabs.Panel>
     </main>
+    <DishEditor/>
+    <dialog.ConfirmDialog/>
     <toasts.ToastList/>
     <tooltips.Tooltips/>
   </div>

@@ -1,6 +1,7 @@
 pub table Screen | label: Str {
   week           | "Week"
   shopping       | "Shopping"
+  dishes         | "Dishes"
 }
 
 pub var current = Screen.week

@@ -1,7 +1,7 @@
 // Completing what's typed in a cell from the family's list of dishes.
 import ./batch { Batch }
 import ./child { is_free_of }
-import ./dish { Dish, DishId }
+import ./dish { Dish, DishId, Ingredient }
 import ./household { Household }
 import ./lunchbox { Cell }
 import ./names { key_of }
@@ -34,6 +34,14 @@ pub fn dish_named(home: Household, name: Str) -> DishId? {
   query = key_of(name)
   if query.is_empty() { return none }
   home.dishes.keys().first_where(id => fit_of(home.dishes[id], query) is :whole)
+}
+
+// The ingredients of the family's dishes that have the typed text in their names, once each.
+pub fn known_ingredients(home: Household, typed: Str) -> List<Ingredient> {
+  query = key_of(typed)
+  all = home.dishes.values().flat_map(dish => dish.ingredients)
+  by_name = Map.of(all, it => (key_of(it.name), it))
+  by_name.filter((name, _) => name.contains(query)).values().sorted_by(it => key_of(it.name))
 }
 
 fn spare_for(batches: [Batch], dish_id: DishId, cell: Cell) -> Int {

@@ -1,5 +1,6 @@
 // A dish on the family's list, and what goes into one batch of it.
 import json { Json }
+import unicode
 import ./keeping { Keeping }
 
 pub type DishId = distinct Int
@@ -70,3 +71,14 @@ pub table Aisle | label: Str {
 pub data Ingredient { name: Text, amount: Amount, unit: Unit = :piece, aisle: Aisle = :produce }
 
 pub Dish is Json
+
+// Without the stray spaces and the blank rows that a form leaves.
+pub fn Dish.tidied(self) -> Dish {
+  ingredients = @ingredients.map(it => Ingredient { ..it, name: unicode.trim(it.name) })
+  Dish {
+    ..self,
+    name: unicode.trim(@name),
+    other_name: unicode.trim(@other_name),
+    ingredients: ingredients.filter(it => not it.name.is_empty()),
+  }
+}

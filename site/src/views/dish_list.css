@@ -1,0 +1,3 @@
+.dish { display: inline-flex; align-items: center; gap: 0.5rem }
+.dish b { font-weight: 600; text-decoration: underline dotted var(--input); text-underline-offset: 0.25em }
+.dish:hover b { color: var(--primary-text) }
