@@ -30,9 +30,6 @@
   text-overflow: ellipsis;
 }
 
-.name { flex: 1 }
-.spare { color: var(--packed); font-weight: 600 }
-
 @media (pointer: coarse) {
   .cell { height: 2.6rem }
 }

@@ -2,16 +2,17 @@
 import browser
 import extra/data_table/cells
 import widgets/combobox
-import widgets/toasts
 import ../dates { weekday_name }
 import ../rules/child { Child }
-import ../rules/completion { Choice, complete, dish_named }
-import ../rules/dish { DishId }
 import ../rules/lunchbox { Cell }
 import ../rules/names { key_of }
 import ../state
+import ./cell_entry {
+  DishOption, OptionRow, clear, enter_text, names_excluded_dish, options_for, put,
+}
 import ./cell_focus
 import ./cell_note { CellNote }
+import ./dish_editor { add_dish }
 import ./food { DishIcon }
 import ./undo_buttons { press_undo_keys }
 
@@ -24,23 +25,23 @@ pub view CellField(cell: Cell, child: Child) {
   live suggested = state.suggestion_for(cell).map(it => copy state.home.dishes[it.dish_id])
   live is_open = state.home.is_open(cell.box)
   live query = key_of(@typed else "")
-  live choices = if @has_focus and @is_open {
-    complete(state.home, state.batches, cell, @query)
-  } else {
-    []
-  }
-
+  live options = if @has_focus and @is_open { options_for(cell, @typed else "") } else { [] }
   live list = combobox.choices(
-    @choices,
-    disabled: @choices.filter(it => it.objection is not none),
+    @options,
+    disabled: @options.filter(it => it.is_excluded()),
     mode: :in_text,
     on.pick: pick(value),
   )
 
-  fn pick(choice: Choice) {
+  fn pick(option: DishOption) {
     @typed = none
-    put(cell, choice.dish_id)
-    cell_focus.move_on_from(cell)
+    match option {
+      :known(choice) => {
+        put(cell, choice.dish_id)
+        cell_focus.move_on_from(cell)
+      }
+      :new(name) => add_dish(name: name, cell: cell)
+    }
   }
 
   // Deals with text that wasn't picked from the list.
@@ -122,7 +123,7 @@ pub view CellField(cell: Cell, child: Child) {
     />
     if @typed is none { <CellNote cell={cell} child={child}/> }
     <combobox.Listbox list={@list} popup_label="Dishes" popup_class="dish-options">
-      view row(choice) { <ChoiceRow choice={choice}/> }
+      view row(option) { <OptionRow option={option}/> }
     </combobox.Listbox>
   </div>
 }
@@ -130,40 +131,4 @@ pub view CellField(cell: Cell, child: Child) {
 // Typing then replaces the dish that's there.
 fn select_text(handle: EventHandle) {
   if event_of(handle)?.target?.as<HTMLInputElement>() is some(field) { field.select() }
-}
-
-fn put(cell: Cell, dish_id: DishId) { state.change(home => home.put(cell, dish_id)) }
-
-fn clear(cell: Cell) { state.change(home => home.clear(cell)) }
-
-fn names_excluded_dish(child: Child, text: Str) -> Bool {
-  dish_id = dish_named(state.home, text) else return false
-  child.objection_to(state.home.dishes[dish_id]) is not none
-}
-
-fn enter_text(cell: Cell, child: Child, text: Str) {
-  if key_of(text).is_empty() { return clear(cell) }
-  dish_id = dish_named(state.home, text)
-    else return toasts.show("“{text.trim()}” isn't one of your dishes.", kind: :warning)
-
-  dish = state.home.dishes[dish_id]
-  if child.objection_to(dish) is some(excluded) {
-    toasts.show("{dish.name} has {excluded}, which {child.name} can't have.", kind: :warning)
-  } else {
-    put(cell, dish_id)
-  }
-}
-
-view ChoiceRow(choice: Choice) {
-  dish = state.home.dishes.get(choice.dish_id) else return
-
-  <DishIcon dish={dish}/>
-  <span class="name">{dish.name}</span>
-  if choice.objection is some(excluded) {
-    <small class="danger">"has {excluded}"</small>
-  } else if choice.spare > 0 {
-    <small class="spare">"{choice.spare} spare"</small>
-  } else {
-    <small class="muted">"{dish.prep_minutes} min"</small>
-  }
 }

@@ -18,7 +18,7 @@ fn open_kitchen() -> BrowserTab {
 test "a few letters and Enter fill a cell, move on, and outlast a reload" {
   tab = open_kitchen()
   tab.type(tuesday_main, "kar")
-  expect tab.texts(css("[role=option] .name")) == ["Karaage"]
+  expect tab.texts(css("[role=option] .name")) == ["Karaage", "New dish “kar”"]
   tab.press("enter")
   expect tab.value(tuesday_main) == "Karaage" and tab.is_focused("Ren, Tuesday, Side 1")
   tab.reload()
@@ -115,4 +115,31 @@ test "two tabs keep each other's changes" {
   }
 
   expect first.is_disabled("Undo")
+}
+
+test "a name that isn't on the list becomes a new dish, which goes into the cell" {
+  tab = open_kitchen()
+  tab.type(tuesday_main, "Gyoza")
+  tab.press("enter")
+  expect tab.value("Name") == "Gyoza" and tab.value("Kind") == "main"
+  tab.click("Save")
+  expect tab.value(tuesday_main) == "Gyoza" and tab.is_focused(tuesday_main)
+}
+
+test "giving up on a new dish leaves the cell as it was" {
+  tab = open_kitchen()
+  tab.type(monday_main, "Gyoza")
+  tab.focus(tuesday_main)
+  tab.click("Add it")
+  tab.click("Cancel")
+  expect tab.value(monday_main) == "Stew" and tab.is_disabled("Undo")
+}
+
+test "a new dish that the child can't have is saved, but isn't put in their box" {
+  tab = open_kitchen()
+  tab.type("Hana, Monday, Main", "Scotch egg")
+  tab.press("enter")
+  tab.click("Save")
+  expect tab.value("Hana, Monday, Main") == ""
+  expect tab.is_visible("Scotch egg is saved, but it has egg, which Hana can't have.")
 }
