@@ -82,6 +82,8 @@ pub fn Household.boxes(self, week: Week) -> List<Lunchbox> {
   week.school_days().flat_map(day => @children.map((child, _) => Lunchbox { day, child }))
 }
 
+pub fn Household.has_food(self, box: Lunchbox) -> Bool { box.cells().any(cell => @menu.has(cell)) }
+
 pub fn Household.dish_in(self, cell: Cell) -> read Dish? { @dishes.get(try @menu.get(cell)) }
 
 // Returns false, and changes nothing, if the box isn't open or its child mustn't have the dish.

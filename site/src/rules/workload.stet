@@ -23,7 +23,5 @@ pub fn minutes_needed(home: Household, batches: [Batch], session: Session) -> In
 
 // A box with nothing in it takes no time.
 pub fn boxes_to_pack(home: Household, day: Day) -> Int {
-  home.children.count(
-    (child, _) => Lunchbox { day, child }.cells().any(cell => home.menu.has(cell))
-  )
+  home.children.count((child, _) => home.has_food(Lunchbox { day, child }))
 }

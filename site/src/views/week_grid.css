@@ -14,7 +14,10 @@
   box-shadow: inset 0 1px 0 rgb(255 255 255 / 0.25), 0 2px 0 rgb(0 0 0 / 0.25), 0 6px 14px -6px rgb(60 30 0 / 0.5);
 }
 
-.box h4 { margin: 0; padding-inline: 0.35rem; color: #fff; font-size: 0.95rem; overflow: hidden; text-overflow: ellipsis; white-space: nowrap }
+.box.off { --lacquer: #6f6a63; box-shadow: none }
+.box.off > :global(:not(header)) { opacity: 0.25 }
+.box header { display: flex; align-items: center; gap: 0.3rem; min-width: 0; min-height: 1.6rem; color: #fff }
+.box h4 { flex: 1; margin: 0; padding-inline: 0.35rem; color: inherit; font-size: 0.95rem; overflow: hidden; text-overflow: ellipsis; white-space: nowrap }
 
 /* A narrow screen shows a day or two at a time, and swipes to the others. */
 @media screen and (width < 66rem) {

@@ -4,6 +4,7 @@ import ../rules/calendar { Day, morning }
 import ../rules/child { Child }
 import ../rules/lunchbox { Lunchbox }
 import ../state
+import ./box_menu { BoxMenu }
 import ./cell_field { CellField }
 import ./food { Tray }
 import ./time_meter { TimeMeter }
@@ -32,8 +33,14 @@ view DayColumn(day: Day) {
 }
 
 view BoxCard(box: Lunchbox, child: Child) {
-  <div class="box lacquer-{state.lacquer_of(box.child)}">
-    <h4>{child.name}</h4>
+  live is_off = state.home.days_off.has(box)
+
+  <div class="box lacquer-{state.lacquer_of(box.child)}" class.off={@is_off}>
+    <header>
+      <h4>{child.name}</h4>
+      if @is_off { <small>"No box this day"</small> }
+      if not state.home.is_past(box.day) { <BoxMenu box={box} child={child}/> }
+    </header>
     <Tray box={box}/>
     for cell in box.cells() key cell.compartment {
       <CellField cell={cell} child={child}/>

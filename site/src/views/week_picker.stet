@@ -2,7 +2,7 @@ import icons { Icon }
 import ../dates { week_name }
 import ../state
 
-pub view WeekPicker() {
+pub view WeekPicker(children: view()) {
   live current = state.home.now.week()
 
   <div class="week-picker">
@@ -21,6 +21,7 @@ pub view WeekPicker() {
     >
       <Icon name={icons.chevron_right}/>
     </button>
+    children()
     if state.week != @current {
       <button class="ghost small" on.click={state.show_week(@current)}>"Back to now"</button>
     }

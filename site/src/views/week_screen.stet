@@ -1,3 +1,4 @@
+import ./box_menu { WeekMenu }
 import ./cell_note { Legend }
 import ./kitchen_plan { KitchenPlan }
 import ./week_grid { WeekGrid }
@@ -5,7 +6,7 @@ import ./week_picker { WeekPicker }
 import ./week_summary { WeekSummary }
 
 pub view WeekScreen() {
-  <div class="screen-bar"><WeekPicker/><WeekSummary/></div>
+  <div class="screen-bar"><WeekPicker><WeekMenu/></WeekPicker><WeekSummary/></div>
   <WeekGrid/>
   <Legend/>
   <KitchenPlan/>
