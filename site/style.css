@@ -33,3 +33,8 @@ html, body { background: var(--paper) }
 h2 { margin: 0; font: 700 1.4rem var(--font-heading) }
 
 .sheet { padding: 1rem; border: 1px solid var(--border); border-radius: 0.9rem; background: var(--card) }
+
+.notice { display: flex; flex-wrap: wrap; align-items: center; gap: 0.5rem 0.7rem; margin-bottom: 0.9rem; padding: 0.5rem 0.9rem; border-radius: 0.8rem; background: var(--secondary) }
+.notice p { flex: 1 1 14rem; margin: 0 }
+.notice.expired { background: color-mix(in oklab, #eeae35 24%, var(--paper)) }
+.notice.serious { background: var(--destructive-soft); color: var(--destructive) }

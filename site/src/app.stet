@@ -6,6 +6,7 @@ import ./screens { Screen }
 import ./views/dish_editor { DishEditor }
 import ./views/dish_list { DishesScreen }
 import ./views/food { Food }
+import ./views/portions { PortionsScreen }
 import ./views/shopping_list { ShoppingScreen }
 import ./views/undo_buttons { UndoButtons, press_undo_keys }
 import ./views/week_screen { WeekScreen }
@@ -31,6 +32,7 @@ view Page() {
         match screens.current {
           :week => <WeekScreen/>
           :shopping => <ShoppingScreen/>
+          :portions => <PortionsScreen/>
           :dishes => <DishesScreen/>
         }
       </tabs.Panel>

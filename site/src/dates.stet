@@ -9,7 +9,7 @@ pub fn current_session() -> Session {
   Session { day: time.date(local).day_number(), is_evening: time.time_of_day(local).hour >= 12 }
 }
 
-fn date_of(day: Day) -> time.Date { time.Date.from_day_number(day) }
+pub fn date_of(day: Day) -> time.Date { time.Date.from_day_number(day) }
 
 pub fn weekday_name(day: Day) -> Text { locale.date(date_of(day), :weekday) }
 

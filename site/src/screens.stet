@@ -1,6 +1,7 @@
 pub table Screen | label: Str {
   week           | "Week"
   shopping       | "Shopping"
+  portions       | "Portions"
   dishes         | "Dishes"
 }
 

@@ -5,7 +5,8 @@ import ./dates { current_session }
 import ./rules/agenda { agendas_for }
 import ./rules/calendar { Week, week_of }
 import ./rules/child { ChildId }
-import ./rules/household { Household }
+import ./rules/dish { BatchSize }
+import ./rules/household { Household, Lot }
 import ./rules/planner { plan }
 import ./rules/rollover { caught_up }
 import ./rules/journey { journeys_in }
@@ -72,6 +73,10 @@ pub fn take_suggestions(taken: [Suggestion]) {
       if not home.menu.has(it.cell) { home.put(it.cell, it.dish_id) }
     }
   )
+}
+
+pub fn take_from_stock(lot: Lot, portions: BatchSize) {
+  change(home => home.take_from(lot, portions))
 }
 
 pub fn undo() {

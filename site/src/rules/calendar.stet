@@ -37,6 +37,11 @@ pub fn Session.week(self) -> Week {
   if is_school_day(next_packing) { week_of(next_packing) } else { week_of(next_packing).plus(1) }
 }
 
+// The day of the next boxes that have yet to be packed.
+pub fn Session.next_school_day(self) -> Day {
+  max(if @is_evening { @day + 1 } else { @day }, @week().monday())
+}
+
 // A week from Monday to Sunday, counted from the one that January 1, 1970 was in.
 pub data Week { number: Int }
 

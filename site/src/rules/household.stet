@@ -139,3 +139,21 @@ pub fn Household.move_on(edit self, now: Session, take stock: List<Lot>) {
 pub fn Household.add_lot(edit self, lot: Lot) {
   if @dishes.has(lot.dish_id) and lot.cooked_on <= @now.day { @stock.push(lot) }
 }
+
+// Corrects the stock, for portions that were eaten or were never made.
+pub fn Household.take_from(edit self, lot: Lot, portions: BatchSize) {
+  position = @stock.find(lot) else return
+  if portions < lot.portions {
+    @stock[position].portions -= portions
+  } else {
+    _ = @stock.remove(position)
+  }
+}
+
+// Whether it's too late for a lot to go into any box.
+pub fn Household.is_expired(self, lot: Lot) -> Bool {
+  last_day = @dishes[lot.dish_id].keeping.last_day(lot.cooked_on, lot.place) else return true
+  last_day < @now.next_school_day()
+}
+
+pub fn Household.discard_expired(edit self) { @stock = @stock.filter(lot => not @is_expired(lot)) }

@@ -1,12 +1,14 @@
 import ./box_menu { WeekMenu }
 import ./cell_note { Legend }
 import ./kitchen_plan { KitchenPlan }
+import ./notices { ExpiredNotice }
 import ./week_grid { WeekGrid }
 import ./week_picker { WeekPicker }
 import ./week_summary { WeekSummary }
 
 pub view WeekScreen() {
   <div class="screen-bar"><WeekPicker><WeekMenu/></WeekPicker><WeekSummary/></div>
+  <ExpiredNotice/>
   <WeekGrid/>
   <Legend/>
   <KitchenPlan/>

@@ -1,0 +1,4 @@
+.packed { color: var(--packed) }
+.stored { color: var(--frozen) }
+.wasted { color: var(--wasted) }
+.zero { color: var(--muted-foreground); font-weight: 400 }

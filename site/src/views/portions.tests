@@ -1,0 +1,66 @@
+import test_tabs { BrowserTab, css, wait }
+import ../rules/kitchen { family, monday, recipe, serve, thursday }
+import ../visit { open_on_sunday }
+
+with test_tabs
+
+fn open_portions() -> BrowserTab {
+  var home = family()
+  serve(edit home, recipe("Hamburg", makes: 5, freezer: 14), [monday, thursday])
+  serve(edit home, recipe("Salad"), [monday], :first_side)
+  tab = open_on_sunday(home)
+  tab.click("Portions")
+  tab
+}
+
+fn rows(tab: BrowserTab) -> List<Text> {
+  tab.texts(css("tbody td")).chunks(8).map(row => row[..7].join(" | "))
+}
+
+test "every portion of every batch is packed, stored or wasted" {
+  expect rows(open_portions()) == [
+    "Salad | Sunday prep | 4 | 1 | 0 | 3 | 3 spare, in the fridge, use by Tue, Mar 2",
+    "Hamburg | Sunday prep | 5 | 2 | 3 | 0 | 3 spare, in the freezer, use by Sun, Mar 14",
+  ]
+}
+
+test "portions that are added to the stock take the place of cooking, until they're taken out" {
+  tab = open_portions()
+  tab.type("Dish in stock", "Hamburg")
+  tab.type("Made on", "2027-02-20")
+  tab.click("In the freezer")
+  tab.click("Add to stock")
+  expect rows(tab)[1..] == ["Hamburg | Sat, Feb 20, in the freezer | 2 | 2 | 0 | 0 | "]
+
+  tab.click("Take one Hamburg out of stock")
+  expect rows(tab)[1] == "Hamburg | Sat, Feb 20, in the freezer | 1 | 1 | 0 | 0 | "
+  expect rows(tab).size == 3
+  tab.click("Take all the Hamburg out of stock")
+  expect rows(tab).size == 2
+}
+
+test "stock can't come from the future, or be frozen if it's unsuitable" {
+  tab = open_portions()
+  tab.click("Add to stock")
+  expect tab.is_visible("Choose a dish.")
+  tab.type("Dish in stock", "Salad")
+  tab.click("In the freezer")
+  tab.click("Add to stock")
+  expect tab.is_visible("Salad is marked unsuitable for freezing.")
+  tab.type("Made on", "2027-03-01")
+  tab.click("Add to stock")
+  expect tab.is_visible("That day hasn't come yet.") and tab.is_disabled("Undo")
+}
+
+test "portions that pass their time stay on show as waste until they're thrown out" {
+  tab = open_portions()
+  wait(37h)
+  expect tab.count(css(".expired")) == 0
+  wait(2h)
+  expect tab.texts(css(".expired p"))
+    == ["These won't keep for another box, so they count as waste: 3 × Salad."]
+  tab.click("Eaten or thrown out")
+  expect rows(tab) == [
+    "Hamburg | Sun, Feb 28, in the freezer | 4 | 1 | 3 | 0 | 3 spare, in the freezer, use by Sun, Mar 14",
+  ]
+}
