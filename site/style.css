@@ -38,3 +38,7 @@ h2 { margin: 0; font: 700 1.4rem var(--font-heading) }
 .notice p { flex: 1 1 14rem; margin: 0 }
 .notice.expired { background: color-mix(in oklab, #eeae35 24%, var(--paper)) }
 .notice.serious { background: var(--destructive-soft); color: var(--destructive) }
+
+.settings { display: grid; gap: 0.6rem; margin-top: var(--day-gap) }
+.settings p { margin: 0 }
+.sheet h3 { margin: 0; font: 700 1.1rem var(--font-heading) }

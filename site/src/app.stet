@@ -5,7 +5,9 @@ import widgets/tooltips
 import ./screens { Screen }
 import ./views/dish_editor { DishEditor }
 import ./views/dish_list { DishesScreen }
+import ./views/family { FamilyScreen }
 import ./views/food { Food }
+import ./views/notices { ExclusionNotice }
 import ./views/portions { PortionsScreen }
 import ./views/shopping_list { ShoppingScreen }
 import ./views/undo_buttons { UndoButtons, press_undo_keys }
@@ -28,12 +30,14 @@ view Page() {
       <UndoButtons/>
     </header>
     <main>
+      <ExclusionNotice/>
       <tabs.Panel id="screens">
         match screens.current {
           :week => <WeekScreen/>
           :shopping => <ShoppingScreen/>
           :portions => <PortionsScreen/>
           :dishes => <DishesScreen/>
+          :family => <FamilyScreen/>
         }
       </tabs.Panel>
     </main>

@@ -3,6 +3,7 @@ pub table Screen | label: Str {
   shopping       | "Shopping"
   portions       | "Portions"
   dishes         | "Dishes"
+  family         | "Family"
 }
 
 pub var current = Screen.week

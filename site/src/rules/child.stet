@@ -1,5 +1,6 @@
 // A child, and the dishes that their excluded ingredients rule out.
 import json { Json }
+import unicode
 import ./dish { Dish }
 import ./names { key_of }
 
@@ -40,6 +41,19 @@ pub fn mentions(name: Str, excluded: Str) -> Bool {
   claim if name == excluded { result }
 
   name == excluded or key_of(name).contains(stem(key_of(excluded)))
+}
+
+// Parts a list that was typed with Japanese commas, and drops blanks and repeats.
+pub fn exclusions_from(entries: [Text]) -> List<Text> {
+  var found = List<Text>()
+  for part in entries.join(",").replace("、", ",").replace("，", ",").split(',') {
+    key = key_of(part)
+    if not key.is_empty() and not found.any(it => key_of(it) == key) {
+      found.push(unicode.trim(part))
+    }
+  }
+
+  found
 }
 
 // Drops the ending that tells an English plural from its singular.

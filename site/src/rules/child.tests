@@ -44,3 +44,5 @@ test "a dish with no ingredients is offered only to a child with no exclusions" 
   expect Child { name: "Ren" }.may_be_offered(mystery)
   expect not Child { name: "Hana", excluded: ["egg"] }.may_be_offered(mystery)
 }
+
+expect exclusions_from(["卵、 えび、", "Egg", "egg ", "エビ"]) == ["卵", "えび", "Egg"]

@@ -101,6 +101,13 @@ fn Household.may_eat(self, child_id: ChildId, dish_id: DishId) -> Bool {
   child.objection_to(@dishes.get(dish_id) else return false) is none
 }
 
+// The cells still to be packed whose dish has something that's excluded for their child.
+pub fn Household.conflicts(self) -> List<Cell> {
+  cells = @menu.keys()
+    .filter(cell => not @is_past(cell.box.day) and not @may_eat(cell.box.child, @menu[cell]))
+  cells.sorted_by(cell => cell.box.day)
+}
+
 pub fn Household.clear(edit self, cell: Cell) {
   if not @is_past(cell.box.day) { @menu.swap_remove(cell) }
 }

@@ -1,5 +1,7 @@
 // Warnings that stay until the parent deals with them.
 import icons { Icon }
+import ../dates { short_date }
+import ../rules/lunchbox { Cell }
 import ../state
 
 pub view ExpiredNotice() {
@@ -15,4 +17,27 @@ pub view ExpiredNotice() {
       </button>
     </div>
   }
+}
+
+// An exclusion or an ingredient can be added after the dish was typed.
+pub view ExclusionNotice() {
+  live conflicts = state.home.conflicts()
+
+  if not @conflicts.is_empty() {
+    <div class="notice serious" role="alert">
+      <Icon name={icons.triangle_alert}/>
+      <p>{@conflicts.map(describe_conflict).join(" ")}</p>
+      <button
+        class="small"
+        on.click={state.change(home => for cell in home.conflicts() { home.clear(cell) })}
+      >
+        "Empty those cells"
+      </button>
+    </div>
+  }
+}
+
+fn describe_conflict(cell: Cell) -> Text {
+  child = state.home.children[cell.box.child]
+  "{child.name} can't have the {state.home.dish_in(cell)?.name else ""} on {short_date(cell.box.day)}."
 }

@@ -1,5 +1,5 @@
 .aisles { display: grid; grid-template-columns: repeat(auto-fill, minmax(min(17rem, 100%), 1fr)); align-items: start; gap: var(--day-gap) }
-h3 { margin: 0 0 0.4rem; font: 700 1.1rem var(--font-heading) }
+.sheet h3 { margin-bottom: 0.4rem }
 
 .line { display: grid; grid-template-columns: auto minmax(0, 1fr) auto; align-items: center; gap: 0 0.6rem; padding-block: 0.45rem; border-top: 1px solid var(--border); cursor: pointer; break-inside: avoid }
 .line small { grid-column: 2 / -1; margin: 0; padding: 0 }

@@ -1,5 +1,4 @@
 form { max-width: none; margin-top: var(--day-gap); gap: 0.6rem }
-h3 { margin: 0; font: 700 1.1rem var(--font-heading) }
 p { margin: 0 }
 .fields { display: flex; flex-wrap: wrap; align-items: end; gap: 0.8rem 1rem }
 .fields > label:not(.frozen) { flex: 0 1 11rem }

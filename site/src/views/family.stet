@@ -1,0 +1,64 @@
+// The children, and the time that the parent has.
+import icons { Icon }
+import ../rules/child { Child }
+import ../rules/dish { Minutes }
+import ../rules/household { Limits }
+import ../state
+import ./child_card { ChildCard }
+
+pub view FamilyScreen() {
+  <div class="screen-bar">
+    <h2>"Your family"</h2>
+    <button on.click={add_child()}><Icon name={icons.plus}/>"Add a child"</button>
+  </div>
+  <div class="children">
+    for id in state.home.children.keys() key id {
+      child = state.home.children.get(id) else continue
+      <ChildCard id={id} child={child}/>
+    }
+  </div>
+  <section class="sheet settings">
+    <h3>"Your time, in minutes"</h3>
+    <p class="muted">
+      "Cooking is spread out to fit these where it can be, and a session that runs over is marked in red."
+    </p>
+    <div class="limits">
+      for limit in Limit.all {
+        <label>
+          {limit.label}
+          <input
+            inputmode="numeric"
+            required
+            value={minutes_for(state.home.limits, limit)}
+            on.change={set_limit(limit, value)}
+          />
+        </label>
+      }
+    </div>
+  </section>
+}
+
+fn add_child() {
+  state.change(home => home.add_child(Child { name: "Child {home.children.size + 1}" }))
+  if state.home.children.keys().last() is some(id) { Window.focus("child-{Int(id)}") }
+}
+
+table Limit | label: Str {
+  morning   | "Each morning"
+  evening   | "Each weekday evening"
+  sunday    | "Sunday prep"
+  packing   | "Packing one box"
+}
+
+fn minutes_for(limits: Limits, limit: Limit) -> edit Minutes {
+  match limit {
+    :morning => limits.morning
+    :evening => limits.evening
+    :sunday => limits.sunday
+    :packing => limits.packing
+  }
+}
+
+fn set_limit(limit: Limit, minutes: Minutes) {
+  state.change(home => minutes_for(edit home.limits, limit) = minutes)
+}

@@ -1,0 +1,84 @@
+import test_tabs { BrowserTab, css, role }
+import ../rules/kitchen { family, monday, recipe, serve }
+import ../visit { open_on_sunday }
+
+with test_tabs
+
+fn open_family() -> BrowserTab {
+  var home = family()
+  serve(edit home, recipe("Fry", fridge: 0, from: "Shrimp"), [monday])
+  serve(edit home, recipe("Kinpira"), [monday], :first_side)
+  tab = open_on_sunday(home)
+  tab.click("Family")
+  tab
+}
+
+test "a new exclusion says what it rules out, and warns about the boxes that have it" {
+  tab = open_family()
+  tab.type("Ren can't have", "shrimps")
+  tab.press("enter")
+  expect tab.texts(css(".ruled-out")) == [
+    "shrimps rules out Fry.",
+    "egg isn't named in any of your dishes. Check that it's spelled as it is there.",
+  ]
+  expect tab.texts(css(".serious p")) == ["Ren can't have the Fry on Mon, Mar 1."]
+
+  tab.click("Week")
+  expect tab.texts(css(".excluded")) == ["has shrimps"]
+  tab.click("Empty those cells")
+  expect tab.value("Ren, Monday, Main") == "" and tab.value("Ren, Monday, Side 1") == "Kinpira"
+  expect tab.count(css(".serious")) == 0
+}
+
+test "an exclusion that's typed and left is kept, and stops the suggestion" {
+  tab = open_family()
+  tab.click("Week")
+  expect tab.is_visible("Use spare Fry for Hana on Monday")
+  tab.click("Family")
+  tab.type("Hana can't have", "shrimp")
+  tab.click("Week")
+  expect not tab.is_visible("Use spare Fry for Hana on Monday")
+}
+
+test "children are added, renamed and removed, and a blank name is turned down" {
+  tab = open_family()
+  tab.click("Add a child")
+  tab.type("Child 3's name", "Sora")
+  tab.press("enter")
+  tab.type("Hana's name", " ")
+  tab.press("enter")
+  expect tab.value("Hana's name") == "Hana"
+  tab.click("Remove Ren")
+  tab.click(role(:button, "Remove"))
+  tab.click("Week")
+  expect tab.texts(css("[aria-label=Monday] h4")) == ["Hana", "Sora"]
+}
+
+test "each limit on the parent's time reaches the plan" {
+  tab = open_family()
+  for (limit, minutes) in [
+    ("Each morning", "12"),
+    ("Each weekday evening", "30"),
+    ("Sunday prep", "0"),
+    ("Packing one box", "3"),
+  ] {
+    tab.type(limit, minutes)
+    tab.press("enter")
+  }
+
+  tab.click("Week")
+  expect tab.texts(css(".session .reading")) == ["10 of 0 min", "13 of 12 min"]
+  tab.type("Ren, Friday, Main", "kin")
+  tab.press("enter")
+  expect tab.texts(css("[aria-label='Thursday evening'] .reading")) == ["10 of 30 min"]
+}
+
+test "a limit that isn't a number of minutes isn't saved" {
+  tab = open_family()
+  for text in ["soon", "-5", ""] {
+    tab.type("Each morning", text)
+    tab.press("enter")
+  }
+
+  expect tab.is_disabled("Undo")
+}
