@@ -7,7 +7,7 @@ import ./views/dish_editor { DishEditor }
 import ./views/dish_list { DishesScreen }
 import ./views/family { FamilyScreen }
 import ./views/food { Food }
-import ./views/notices { ExclusionNotice }
+import ./views/notices { ExclusionNotice, UnreadableNotice }
 import ./views/portions { PortionsScreen }
 import ./views/shopping_list { ShoppingScreen }
 import ./views/undo_buttons { UndoButtons, press_undo_keys }
@@ -30,6 +30,7 @@ view Page() {
       <UndoButtons/>
     </header>
     <main>
+      <UnreadableNotice/>
       <ExclusionNotice/>
       <tabs.Panel id="screens">
         match screens.current {

@@ -23,6 +23,7 @@ var history = undo.History<Household>.new(max_steps: 100)
 // An undo would erase what another tab has saved.
 live saved = storage.slot("household", @first_visit, on.outside_change: @history.clear())
 
+pub live is_unreadable = @saved.is_unreadable
 pub live home = caught_up(@saved.value, @now)
 pub live batches = plan(@home)
 pub live journeys = journeys_in(@batches)

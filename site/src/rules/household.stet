@@ -37,6 +37,13 @@ pub Household is Json
 
 pub fn Household.new(now: Session) -> Household { Household { now } }
 
+// The same dishes and limits, for one child with nothing planned.
+pub fn Household.afresh(self, now: Session) -> Household {
+  var home = Household { now, dishes: @dishes, limits: @limits, next_id: @next_id }
+  home.add_child(Child { name: "Child 1" })
+  home
+}
+
 pub fn Household.add_dish(edit self, take dish: Dish) -> ignorable DishId {
   id = DishId(@next_id)
   @next_id += 1

@@ -4,6 +4,7 @@ import ../rules/child { Child }
 import ../rules/dish { Minutes }
 import ../rules/household { Limits }
 import ../state
+import ./backup { Backup }
 import ./child_card { ChildCard }
 
 pub view FamilyScreen() {
@@ -36,6 +37,7 @@ pub view FamilyScreen() {
       }
     </div>
   </section>
+  <Backup/>
 }
 
 fn add_child() {

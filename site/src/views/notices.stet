@@ -41,3 +41,14 @@ fn describe_conflict(cell: Cell) -> Text {
   child = state.home.children[cell.box.child]
   "{child.name} can't have the {state.home.dish_in(cell)?.name else ""} on {short_date(cell.box.day)}."
 }
+
+pub view UnreadableNotice() {
+  if state.is_unreadable {
+    <div class="notice serious" role="alert">
+      <Icon name={icons.triangle_alert}/>
+      <p>
+        "What was saved in this browser can't be read, so this is the sample. If you have a copy, open it under Family."
+      </p>
+    </div>
+  }
+}

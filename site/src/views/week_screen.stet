@@ -5,8 +5,10 @@ import ./notices { ExpiredNotice }
 import ./week_grid { WeekGrid }
 import ./week_picker { WeekPicker }
 import ./week_summary { WeekSummary }
+import ./welcome { Welcome }
 
 pub view WeekScreen() {
+  <Welcome/>
   <div class="screen-bar"><WeekPicker><WeekMenu/></WeekPicker><WeekSummary/></div>
   <ExpiredNotice/>
   <WeekGrid/>

@@ -1,0 +1,71 @@
+// Saving everything to a file, reading it back, and starting again.
+import browser
+import icons { Icon }
+import json
+import uploads
+import widgets/dialog
+import widgets/toasts
+import ../dates { current_session }
+import ../rules/household { Household }
+import ../state
+
+pub view Backup() {
+  <section class="sheet settings">
+    <h3>"Your data"</h3>
+    <p class="muted">
+      "It's all kept in this browser, and nothing is sent anywhere. To keep it safe, or to move it to another device, save a copy."
+    </p>
+    <div class="row">
+      <button on.click={Files.download(File([json.encode(state.home)], "lunch-boxes.json"))}>
+        <Icon name={icons.download}/>"Save a copy"
+      </button>
+      <uploads.FileButton
+        accept=".json,application/json"
+        multiple={false}
+        on.files={for file in value { restore(file) }}
+      >
+        <Icon name={icons.upload}/>"Open a copy"
+      </uploads.FileButton>
+      <button class="ghost" on.click={ask_to_start_afresh()}>"Start afresh"</button>
+    </div>
+  </section>
+}
+
+action restore(file: File) {
+  skip if running
+
+  text = (await Files.read_text(file)) else ""
+  restored = json.try_decode<Household>(text)
+    else return toasts.show("That file isn't a copy that this page saved.", kind: :error)
+
+  detail =
+    "The copy's children, dishes, boxes and stock will take the place of those that are here."
+  if await dialog.confirm(
+    "Open this copy?",
+    detail: detail,
+    accept: "Replace",
+    is_destructive: true,
+  ) {
+    state.change(home => home = copy restored)
+    toasts.show("The copy is open.", kind: :success)
+  }
+}
+
+action ask_to_start_afresh() {
+  skip if running
+
+  detail = "The children, their boxes and the stock will go. Your dishes will stay."
+  if await dialog.confirm(
+    "Start afresh?",
+    detail: detail,
+    accept: "Clear them",
+    is_destructive: true,
+  ) {
+    start_afresh()
+  }
+}
+
+pub fn start_afresh() {
+  now = current_session()
+  state.change(home => home = home.afresh(now))
+}

@@ -1,0 +1,57 @@
+import test_tabs { BrowserTab, css, open_blank_tab, open_tab }
+import ../rules/kitchen { family, monday, recipe, serve }
+import ../visit { open_on_sunday }
+
+with test_tabs
+
+fn open_family() -> BrowserTab {
+  var home = family()
+  serve(edit home, recipe("Stew"), [monday])
+  tab = open_on_sunday(home)
+  tab.click("Family")
+  tab
+}
+
+fn open_file(tab: BrowserTab, contents: [u8]) {
+  tab.add_file("copy.json", "application/json", contents)
+  tab.type(css("input[type=file]"), "copy.json")
+}
+
+test "a saved copy brings everything back after starting afresh" {
+  tab = open_family()
+  tab.click("Save a copy")
+  tab.click("Start afresh")
+  tab.click("Clear them")
+  expect tab.count(css(".child")) == 1
+
+  open_file(tab, tab.downloads()[0].body)
+  tab.click("Replace")
+  tab.click("Week")
+  expect tab.value("Ren, Monday, Main") == "Stew" and tab.count(css(".box")) == 10
+}
+
+test "any other file is turned down" {
+  tab = open_family()
+  open_file(tab, `{"shopping": []}`)
+  expect tab.is_visible("That file isn't a copy that this page saved.") and tab.is_disabled("Undo")
+}
+
+test "a new visitor starts their own week with the sample's dishes" {
+  tab = open_tab("/")
+  tab.click("Start my own")
+  tab.type("Child 1's name", "Mei")
+  tab.click("Week")
+  expect tab.count(css(".cell.vacant")) == 25 and not tab.is_visible("Start my own")
+  tab.type("Mei, Friday, Main", "からあ")
+  tab.press("enter")
+  expect tab.value("Mei, Friday, Main") == "Karaage"
+}
+
+test "saved data that can't be read is reported, and set aside at the next save" {
+  tab = open_blank_tab()
+  tab.store(:local, "household", "damaged")
+  tab.visit("/")
+  expect tab.has_text(css(".serious"), "can't be read")
+  tab.click("Start my own")
+  expect tab.stored(:local, "household.unread") == "damaged"
+}

@@ -1,0 +1,25 @@
+// What a new visitor is told about the sample.
+import storage
+import ../screens
+import ./backup { start_afresh }
+
+live is_welcomed = storage.slot("welcomed", false)
+
+pub view Welcome() {
+  if not @is_welcomed.value {
+    <div class="notice welcome">
+      <p>
+        <b>"Type a dish into any compartment."</b>
+        " The page works out when to cook it, what to freeze and what to buy. This family is a sample, and its keeping times are only examples."
+      </p>
+      <button class="small" on.click={start_my_own()}>"Start my own"</button>
+      <button class="small ghost" on.click={@is_welcomed.set(true)}>"Hide this"</button>
+    </div>
+  }
+}
+
+fn start_my_own() {
+  start_afresh()
+  @is_welcomed.set(true)
+  screens.show(:family)
+}
