@@ -6,6 +6,8 @@
   --radius: 0.6rem;
   --font-heading: "Iowan Old Style", "Hiragino Mincho ProN", Georgia, "Liberation Serif", serif;
   --paper: light-dark(#faf5ea, #1b1815);
+  --card: light-dark(#fff, #26221e);
+  --secondary: light-dark(#f0e7d4, #332e29);
   --page-margin: clamp(0.9rem, 2.5vw, 2rem);
   --day-gap: 0.9rem;
 
@@ -32,9 +34,10 @@ html, body { background: var(--paper) }
 .screen-bar { display: flex; flex-wrap: wrap; align-items: center; justify-content: space-between; gap: 0.6rem 2rem; min-height: 2.6rem; margin-bottom: 0.9rem }
 h2 { margin: 0; font: 700 1.4rem var(--font-heading) }
 
-.sheet { padding: 1rem; border: 1px solid var(--border); border-radius: 0.9rem; background: var(--card) }
+.sheet { --background: var(--card); padding: 1rem; border: 1px solid var(--border); border-radius: 0.9rem; background: var(--card) }
 
 .notice { display: flex; flex-wrap: wrap; align-items: center; gap: 0.5rem 0.7rem; margin-bottom: 0.9rem; padding: 0.5rem 0.9rem; border-radius: 0.8rem; background: var(--secondary) }
+.notice button:not(.ghost) { background: var(--card) }
 .notice p { flex: 1 1 14rem; margin: 0 }
 .notice.expired { background: color-mix(in oklab, #eeae35 24%, var(--paper)) }
 .notice.serious { background: var(--destructive-soft); color: var(--destructive) }
@@ -42,3 +45,9 @@ h2 { margin: 0; font: 700 1.4rem var(--font-heading) }
 .settings { display: grid; gap: 0.6rem; margin-top: var(--day-gap) }
 .settings p { margin: 0 }
 .sheet h3 { margin: 0; font: 700 1.1rem var(--font-heading) }
+
+@media print {
+  @page { size: landscape; margin: 1cm }
+  :root { --paper: none; --page-margin: 0px; --day-gap: 0.5rem; print-color-adjust: exact }
+  .notice.welcome, .screen-bar button, .box button { display: none }
+}

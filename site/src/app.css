@@ -6,6 +6,7 @@ h1 { --food-size: 2rem; display: flex; align-items: center; gap: 0.5rem; margin:
   .top-bar { grid-template-columns: 1fr auto; column-gap: 0.5rem }
   h1 { font-size: 1.15rem }
   .screens { grid-area: 2 / 1 / 3 / 3; justify-content: space-between; gap: 0 }
+  .screens :global([role="tab"]) { padding-inline: 0.3rem }
 }
 
 @media print {

@@ -18,3 +18,12 @@ test "a box's picture shows the dishes that are in it" {
     expect tab.count(css("{tray} [data-shape={shape}]")) == 1
   }
 }
+
+test "every screen fits a phone" {
+  tab = open_tab("/")
+  tab.resize(360, 740)
+  for screen in ["Week", "Shopping", "Portions", "Dishes", "Family"] {
+    tab.click(screen)
+    expect not tab.overflows_horizontally(css("html"))
+  }
+}

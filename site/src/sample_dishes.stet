@@ -43,24 +43,25 @@ pub fn Sample.dish(self) -> Dish {
 }
 
 table picture_of(sample: Sample) -> (Shape, Color) {
-  :rice                      => (:rice, :white)
-  :onigiri                   => (:onigiri, :white)
-  :yakisoba                  => (:noodles, :brown)
-  :karaage                   => (:nuggets, :brown)
-  :hamburg                   => (:patty, :brown)
-  :salmon                    => (:fillet, :pink)
-  :ginger_pork               => (:strips, :brown)
-  :wieners                   => (:sausage, :red)
-  :tamagoyaki                => (:roll, :yellow)
-  :kinpira                   => (:strips, :orange)
-  :broccoli                  => (:florets, :green)
-  :spinach                   => (:strips, :green)
-  :potato_salad              => (:scoop, :yellow)
-  :kabocha                   => (:nuggets, :orange)
-  :edamame                   => (:beans, :green)
-  :tomatoes or :strawberries => (:berries, :red)
-  :apple                     => (:wedges, :red)
-  :mikan                     => (:wedges, :orange)
+  :rice         => (:rice, :white)
+  :onigiri      => (:onigiri, :white)
+  :yakisoba     => (:noodles, :brown)
+  :karaage      => (:nuggets, :brown)
+  :hamburg      => (:patty, :brown)
+  :salmon       => (:fillet, :pink)
+  :ginger_pork  => (:strips, :brown)
+  :wieners      => (:sausage, :red)
+  :tamagoyaki   => (:roll, :yellow)
+  :kinpira      => (:strips, :orange)
+  :broccoli     => (:florets, :green)
+  :spinach      => (:strips, :green)
+  :potato_salad => (:scoop, :yellow)
+  :kabocha      => (:nuggets, :orange)
+  :edamame      => (:beans, :green)
+  :strawberries => (:strawberry, :red)
+  :tomatoes     => (:berries, :red)
+  :apple        => (:wedges, :red)
+  :mikan        => (:wedges, :orange)
 }
 
 table ingredients_of(sample: Sample) -> List<(Food, Amount)> {

@@ -42,6 +42,7 @@ pub type Shape =
   | beans
   | scoop
   | berries
+  | strawberry
   | wedges
 
 pub type Color = white | yellow | orange | red | pink | green | brown | purple

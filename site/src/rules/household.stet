@@ -39,7 +39,7 @@ pub fn Household.new(now: Session) -> Household { Household { now } }
 
 // The same dishes and limits, for one child with nothing planned.
 pub fn Household.afresh(self, now: Session) -> Household {
-  var home = Household { now, dishes: @dishes, limits: @limits, next_id: @next_id }
+  var home = Household { now, dishes: copy @dishes, limits: @limits, next_id: @next_id }
   home.add_child(Child { name: "Child 1" })
   home
 }

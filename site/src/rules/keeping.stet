@@ -17,6 +17,9 @@ pub Place is Json
 
 pub fn Keeping.can_freeze(self) -> Bool { @freezer_days is not none }
 
+// Whether it can be made before the morning that it's packed.
+pub fn Keeping.keeps(self) -> Bool { @fridge_days > 0 or @can_freeze() }
+
 // The last day on which a portion may be packed. One that was frozen has none if its dish is
 // unsuitable for freezing.
 pub fn Keeping.last_day(self, cooked_on: Day, place: Place) -> Int? {

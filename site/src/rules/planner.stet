@@ -105,7 +105,7 @@ fn turn_of(home: Household, cell: Cell) -> Turn {
   dish_id = home.menu[cell]
   dish = home.dishes[dish_id]
   Turn {
-    keeps: dish.keeping.fridge_days > 0 or dish.keeping.can_freeze(),
+    keeps: dish.keeping.keeps(),
     day: cell.box.day,
     quickness: -dish.prep_minutes,
     dish: Int(dish_id),

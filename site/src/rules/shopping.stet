@@ -31,9 +31,12 @@ pub fn shopping_list(batches: [Batch], week: Week) -> List<Line> {
 
 // Such as "150 g", "1.5 packs" or "3".
 pub fn amount_text(amount: Quantity, unit: Unit) -> Text {
+  "{number_text(amount)} {if amount > 1 { unit.many } else { unit.one }}".trim()
+}
+
+pub fn number_text(amount: Quantity) -> Text {
   written = amount.text()
-  number = written.strip_suffix(".00") else (written.strip_suffix("0") else written)
-  "{number} {if amount > 1 { unit.many } else { unit.one }}".trim()
+  written.strip_suffix(".00") else (written.strip_suffix("0") else written)
 }
 
 // The list as plain text, to paste into a message.

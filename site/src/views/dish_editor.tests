@@ -76,6 +76,7 @@ test "a dish that freezes needs its days in the freezer, which can be retyped" {
 test "changing the ingredients changes the shopping list" {
   tab = open_dishes()
   tab.click("Edit Hamburg")
+  expect tab.value("Amount 1") == "1"
   tab.click("Add an ingredient")
   tab.type("Ingredient 2", "Panko")
   tab.type("Amount 2", "2.5")

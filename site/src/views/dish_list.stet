@@ -37,12 +37,12 @@ fn row_for(id: DishId, dish: Dish) -> DishRow {
 
 pub view DishesScreen() {
   live columns = [
-    column("name", "Dish", also_shows: ["other_name"]),
-    column("kind", "Kind"),
-    column("batch", "Batch"),
-    column("minutes", "Preparation"),
-    column("fridge", "Fridge"),
-    column("freezer", "Freezer"),
+    column("name", "Dish", width: 300, also_shows: ["other_name"]),
+    column("kind", "Kind", width: 140),
+    column("batch", "Batch", width: 110),
+    column("minutes", "Preparation", width: 125),
+    column("fridge", "Fridge", width: 130),
+    column("freezer", "Freezer", width: 125),
     column("ingredients", "Ingredients", sortable: false, cell_class: "wrap"),
   ]
   live table = data_table.table(
@@ -68,7 +68,10 @@ pub view DishesScreen() {
     >
       view cell(row, field) {
         match field {
-          "name" => <DishButton dish_id={DishId(row.id)}/>
+          "name" => {
+            <DishButton dish_id={DishId(row.id)}/>
+            <small class="muted other-name">{row.other_name}</small>
+          }
           "batch" => "{row.batch.with_noun("portion", "portions")}"
           "minutes" => "{row.minutes} min"
           "fridge" => if row.fridge == 0 {
@@ -94,6 +97,5 @@ pub view DishButton(dish_id: DishId) {
   <button class="plain dish" aria-label="Edit {dish.name}" on.click={edit_dish(dish_id)}>
     <DishIcon dish={dish}/>
     <b>{dish.name}</b>
-    <small class="muted">{dish.other_name}</small>
   </button>
 }

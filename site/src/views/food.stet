@@ -89,6 +89,12 @@ fn drawing_of(shape: Shape) -> Drawing {
       garnish: "M12 13l2 4 4-1-3 4 1 3-4-2-4 2 1-3-3-4 4 1zM28 4l2 4 4-1-3 4 1 3-4-2-4 2 1-3-3-4 4 1z",
       garnish_color: leaf,
     }
+    :strawberry => Drawing {
+      body: "M20 10q14-4 14 7-1 12-14 20Q7 29 6 17q0-11 14-7z",
+      marks: "M12 19v1M20 20v1M28 19v1M16 26v1M24 26v1M20 31v1",
+      garnish: "M19 3h2l1 5 8 1-5 3 1 4-6-3-6 3 1-4-5-3 8-1z",
+      garnish_color: leaf,
+    }
     :wedges => Drawing {
       body: "M3 17Q6 3 19 3t14 10zM7 34q3-14 16-14t14 10z",
       garnish: "M7 16q3-9 12-9t10 6zM11 33q3-9 12-9t10 6z",

@@ -4,6 +4,7 @@ import icons { Icon }
 import widgets/combobox
 import ../rules/completion { known_ingredients }
 import ../rules/dish { Aisle, Ingredient, Unit }
+import ../rules/shopping { number_text }
 import ../state
 
 pub view IngredientFields(edit ingredients: Draft<List<Ingredient>>) {
@@ -33,6 +34,13 @@ pub view IngredientFields(edit ingredients: Draft<List<Ingredient>>) {
 view IngredientRow(number: Int, edit ingredient: Draft<Ingredient>, on.remove) {
   live name = @ingredient.name.text()
 
+  // A field would otherwise show 350 as "350.00".
+  task tidy_amount {
+    if @ingredient.amount.value() is some(amount) {
+      editing.enter(edit @ingredient.amount, number_text(amount))
+    }
+  }
+
   // Sharing a name and a unit with another dish puts the two on one line of the shopping list.
   fn adopt(known: Ingredient) {
     @ingredient.name.set(known.name)
@@ -41,18 +49,20 @@ view IngredientRow(number: Int, edit ingredient: Draft<Ingredient>, on.remove) {
   }
 
   <div class="ingredient">
-    <combobox.Combobox
-      id="ingredient-{number}"
-      aria-label="Ingredient {number}"
-      placeholder="Ingredient"
-      no_options=""
-      text={@name}
-      options={known_ingredients(state.home, @name)}
-      on.input={@ingredient.name.set(value)}
-      on.pick={adopt(value)}
-    >
-      view row(known) { {known.name} }
-    </combobox.Combobox>
+    <div class="name">
+      <combobox.Combobox
+        id="ingredient-{number}"
+        aria-label="Ingredient {number}"
+        placeholder="Ingredient"
+        no_options=""
+        text={@name}
+        options={known_ingredients(state.home, @name)}
+        on.input={@ingredient.name.set(value)}
+        on.pick={adopt(value)}
+      >
+        view row(known) { {known.name} }
+      </combobox.Combobox>
+    </div>
     <input inputmode="decimal" aria-label="Amount {number}" value={edit @ingredient.amount}/>
     <select aria-label="Unit {number}" value={edit @ingredient.unit}>
       for unit in Unit.all {

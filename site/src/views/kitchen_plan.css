@@ -25,13 +25,13 @@ h3 small { color: var(--muted-foreground); font-weight: 400 }
 
 ul { display: grid; gap: 0.55rem; margin: 0; padding: 0; list-style: none }
 .spread ul { grid-template-columns: repeat(auto-fill, minmax(14rem, 1fr)); gap: 0.7rem 2.2rem }
-li { display: flex; gap: 0.5rem; margin: 0; line-height: 1.3 }
-li > div { display: grid; flex: 1; align-content: center; min-width: 0; overflow-wrap: anywhere }
+li { display: grid; grid-template-columns: auto minmax(0, 1fr) auto; align-items: center; column-gap: 0.5rem; margin: 0; line-height: 1.3; overflow-wrap: anywhere }
+li:has(small) > :global(svg) { grid-row: span 2 }
 b { font-weight: 600 }
-li small { color: var(--muted-foreground) }
+li small { grid-area: 2 / 2 / 3 / 4; color: var(--muted-foreground) }
 .thawing b { color: var(--frozen) }
 .tool { display: grid; place-items: center; width: 1.6rem; color: var(--muted-foreground) }
-.minutes { color: var(--muted-foreground); font-size: 0.8rem; white-space: nowrap }
+.minutes { grid-area: 1 / 3; color: var(--muted-foreground); font-size: 0.8rem; white-space: nowrap }
 .advice { padding: 0.5rem 0.6rem; border-radius: 0.5rem; background: var(--destructive-soft); color: var(--destructive); font-size: 0.85rem }
 
 @media screen and (width < 66rem) {

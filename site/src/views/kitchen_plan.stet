@@ -67,14 +67,15 @@ view Jobs(agenda: Agenda) {
     for i, job in agenda.jobs key i {
       <li class.thawing={job.work is not :cook(_)}>
         <DishIcon dish={job.dish}/>
-        <div><b>{title_of(job)}</b> <small>{detail_of(job)}</small></div>
+        <b>{title_of(job)}</b>
+        <small>{detail_of(job)}</small>
         if job.minutes > 0 { <span class="minutes">"{job.minutes} min"</span> }
       </li>
     }
     if agenda.boxes > 0 {
       <li>
         <span class="tool"><Icon name={icons.package}/></span>
-        <div><b>"Pack {agenda.boxes.with_noun("box", "boxes")}"</b></div>
+        <b>"Pack {agenda.boxes.with_noun("box", "boxes")}"</b>
         <span class="minutes">"{agenda.boxes * state.home.limits.packing} min"</span>
       </li>
     }
@@ -110,7 +111,7 @@ fn describe(shares: Shares) -> Text {
 fn advice_for(agenda: Agenda) -> Text {
   excess = "{agenda.overtime().with_noun("minute", "minutes")} too many."
   if agenda.longest_job() is not some(job) or job.work is not :cook(_) { return excess }
-  if agenda.session.is_evening {
+  if job.dish.keeping.keeps() {
     return "{excess} Try something quicker than {job.dish.name}."
   }
 

@@ -81,13 +81,13 @@ fn fate_of_spare(batch: Batch) -> Text {
 
 pub view PortionsScreen() {
   live columns = [
-    column("name", "Dish"),
-    column("made_on", "Made"),
-    column("portions", "Portions"),
-    column("packed", "To pack"),
-    column("stored", "Stored"),
-    column("wasted", "Wasted"),
-    column("spare", "What's left", sortable: false),
+    column("name", "Dish", width: 190),
+    column("made_on", "Made", width: 230),
+    column("portions", "Portions", width: 95),
+    column("packed", "To pack", width: 95),
+    column("stored", "Stored", width: 95),
+    column("wasted", "Wasted", width: 105),
+    column("spare", "What's left", sortable: false, cell_class: "wrap"),
     actions_column("Correct the stock", width: 96),
   ]
   live table = data_table.table(

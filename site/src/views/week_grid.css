@@ -22,7 +22,9 @@
 /* A narrow screen shows a day or two at a time, and swipes to the others. */
 @media screen and (width < 66rem) {
   .days {
-    grid-template-columns: repeat(5, min(17rem, 78vw));
+    grid-template-columns: none;
+    grid-auto-columns: min(17rem, 78vw);
+    grid-auto-flow: column;
     margin-inline: calc(-1 * var(--page-margin));
     padding: 0 var(--page-margin) 1rem;
     overflow-x: auto;
@@ -31,4 +33,7 @@
   }
 
   .day { scroll-snap-align: start }
+
+  /* The next boxes to pack come first. */
+  .days:has(.day:not(.past)) .past { display: none }
 }

@@ -1,2 +1,2 @@
-.week-picker { display: flex; align-items: center; gap: 0.2rem }
+.week-picker { display: flex; flex-wrap: wrap; align-items: center; gap: 0.2rem }
 h2 { white-space: nowrap }
