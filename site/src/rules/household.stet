@@ -25,6 +25,7 @@ pub type Household {
   pub readonly menu: Map<Cell, DishId> = Map(),
   pub readonly days_off: Set<Lunchbox> = Set(),
   pub readonly stock: List<Lot> = [],
+  pub readonly cooked_this_week: List<DishId> = [],
   pub limits: Limits = Limits {},
   next_id: Int = 1,
 }
@@ -141,10 +142,11 @@ pub fn Household.fill_from(edit self, box: Lunchbox, source: Lunchbox) {
   }
 }
 
-// Moves on to a later session, with what's in the kitchen by then.
-pub fn Household.move_on(edit self, now: Session, take stock: List<Lot>) {
+// Moves on to a later session, with what's in the kitchen by then, and what was cooked on the way.
+pub fn Household.move_on(edit self, now: Session, take stock: List<Lot>, cooked: [DishId]) {
   proved require every lot in stock { @dishes.has(lot.dish_id) and lot.cooked_on <= now.day }
 
+  if now.week() == @now.week() { @cooked_this_week.extend(cooked) } else { @cooked_this_week = [] }
   @now = now
   @stock = stock
 }

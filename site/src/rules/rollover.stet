@@ -12,9 +12,10 @@ pub fn caught_up(take home: Household, now: Session) -> Household {
   while home.now < now {
     next_work = next_prep_session(home) else now
     if next_work > home.now {
-      home.move_on(min(next_work, now), copy home.stock)
+      home.move_on(min(next_work, now), copy home.stock, [])
     } else {
-      home.move_on(home.now.next(), stock_after_session(home))
+      cooked = plan(home).filter(batch => batch.is_cooked_at(home.now)).map(batch => batch.dish_id)
+      home.move_on(home.now.next(), stock_after_session(home), cooked)
     }
   }
 

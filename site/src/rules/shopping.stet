@@ -2,13 +2,18 @@
 import json { Json }
 import ./batch { Batch }
 import ./calendar { Week }
-import ./dish { Aisle, Quantity, Unit }
+import ./dish { Aisle, Ingredient, Quantity, Unit }
+import ./household { Household }
 import ./names { key_of }
 
 // Amounts are added together when they have the same name and the same unit.
 pub data Item { name_key: Text, unit: Unit }
 
 pub Item is Json
+
+fn item_for(ingredient: Ingredient) -> Item {
+  Item { name_key: key_of(ingredient.name), unit: ingredient.unit }
+}
 
 pub data Line { item: Item, name: Text, aisle: Aisle, amount: Quantity, dishes: List<Text> }
 
@@ -18,7 +23,7 @@ pub fn shopping_list(batches: [Batch], week: Week) -> List<Line> {
   for batch in batches {
     if not batch.is_to_cook() or batch.cooked.week() != week { continue }
     for ingredient in batch.dish.ingredients {
-      item = Item { name_key: key_of(ingredient.name), unit: ingredient.unit }
+      item = item_for(ingredient)
       blank = Line { item, name: ingredient.name, aisle: ingredient.aisle, amount: 0, dishes: [] }
       edit line = lines.get_or_insert(item, blank)
       line.amount += ingredient.amount
@@ -27,6 +32,20 @@ pub fn shopping_list(batches: [Batch], week: Week) -> List<Line> {
   }
 
   lines.values().sorted_by(line => (Int(line.aisle), line.item.name_key[..]))
+}
+
+// How much of an item has gone into the week's cooking so far, and so has left the list.
+pub fn amount_used(home: Household, week: Week, item: Item) -> Quantity {
+  var used: Quantity = 0
+  if week != home.now.week() { return used }
+  for dish_id in home.cooked_this_week {
+    dish = home.dishes.get(dish_id) else continue
+    for ingredient in dish.ingredients {
+      if item_for(ingredient) == item { used += ingredient.amount }
+    }
+  }
+
+  used
 }
 
 // Such as "150 g", "1.5 packs" or "3".

@@ -5,11 +5,12 @@ import storage
 import widgets/toasts
 import ../rules/calendar { Week }
 import ../rules/dish { Aisle, Quantity }
-import ../rules/shopping { Item, Line, amount_text, as_text, shopping_list }
+import ../rules/shopping { Item, Line, amount_text, amount_used, as_text, shopping_list }
 import ../state
 import ./week_picker { WeekPicker }
 
-// A tick remembers its amount, so it no longer counts if the plan comes to need more.
+// A tick remembers how much was bought for the whole week, so it no longer counts if the plan comes
+// to need more.
 data Tick { week: Week, item: Item, amount: Quantity }
 
 Tick is Json
@@ -18,17 +19,19 @@ live ticks = storage.slot("ticks", List<Tick>())
 live lines = shopping_list(state.batches, state.week)
 live still_needed = @lines.filter(line => amount_ticked(line) < line.amount)
 
+// What's left of the amount that was ticked.
 fn amount_ticked(line: Line) -> Quantity {
-  @ticks.value.first_where(it => it.week == state.week and it.item == line.item)?.amount else 0
+  tick =
+    @ticks.value.first_where(it => it.week == state.week and it.item == line.item) else return 0
+  tick.amount - amount_used(state.home, state.week, line.item)
 }
 
 fn set_ticked(line: Line, is_ticked: Bool) {
   (week, current_week) = (copy state.week, state.home.now.week())
+  amount = line.amount + amount_used(state.home, week, line.item)
   @ticks.change(saved => {
     saved.retain(it => it.week >= current_week and (it.week != week or it.item != line.item))
-    if is_ticked {
-      saved.push(Tick { week, item: line.item, amount: line.amount })
-    }
+    if is_ticked { saved.push(Tick { week, item: line.item, amount }) }
   })
 }
 

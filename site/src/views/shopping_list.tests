@@ -1,4 +1,4 @@
-import test_tabs { BrowserTab, css }
+import test_tabs { BrowserTab, css, wait }
 import ../rules/kitchen { family, monday, recipe, serve, tuesday }
 import ../visit { open_on_sunday }
 
@@ -54,4 +54,18 @@ test "a tick belongs to its own week" {
   tab.press("enter")
   tab.click("Shopping")
   expect not tab.is_checked("Apple, 1")
+}
+
+test "what was ticked and has been cooked since doesn't count toward a new batch" {
+  tab = open_shopping()
+  tab.click("Carrot, 3")
+  wait(15h)
+  expect tab.is_checked("Carrot, 1")
+  tab.click("Week")
+  tab.type("Ren, Friday, Main", "glazed")
+  tab.press("enter")
+  tab.click("Shopping")
+  expect not tab.is_checked("Carrot, 2") and tab.is_visible("Up by 1 since you ticked it")
+  tab.click("Carrot, 2")
+  expect tab.is_checked("Carrot, 2")
 }
