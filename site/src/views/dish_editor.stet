@@ -42,11 +42,12 @@ pub view DishEditor() {
 }
 
 view DishForm(request: Request) {
+  // allow(unchecked-edit): `problem_with` stops a save if another tab has changed the dish.
   var draft = Draft.of(request.dish)
   var problem: Text? = none
 
   fn submit(dish: Dish) {
-    @problem = problem_with(dish, request.dish_id)
+    @problem = problem_with(dish, request)
     if @problem is not none { Window.focus("dish-name") } else { save(request, dish) }
   }
 
@@ -168,11 +169,15 @@ view PictureFields(edit shape: Draft<Shape>, edit color: Draft<Color>) {
   </fieldset>
 }
 
-// A name that's typed in a cell has to stand for just one dish.
-fn problem_with(dish: Dish, dish_id: DishId?) -> Text? {
+fn problem_with(dish: Dish, request: Request) -> Text? {
+  if request.dish_id is some(id) and state.home.dishes.get(id) != request.dish {
+    return "This dish has been changed in another tab. Cancel, and open it again."
+  }
+
+  // A name that's typed in a cell has to stand for just one dish.
   if key_of(dish.name).is_empty() { return "Give the dish a name." }
   for name in [dish.name, dish.other_name] {
-    if dish_named(state.home, name) is some(other) and other != dish_id {
+    if dish_named(state.home, name) is some(other) and other != request.dish_id {
       return "You already have a dish called “{name.trim()}”."
     }
   }
@@ -183,7 +188,7 @@ fn problem_with(dish: Dish, dish_id: DishId?) -> Text? {
 fn save(request: Request, entered: Dish) {
   dish = entered.tidied()
   state.change(home => {
-    if request.dish_id is some(dish_id) and home.dishes.has(dish_id) {
+    if request.dish_id is some(dish_id) {
       home.replace_dish(dish_id, dish)
     } else {
       dish_id = home.add_dish(dish)

@@ -1,4 +1,4 @@
-import test_tabs { BrowserTab, css, role }
+import test_tabs { BrowserTab, css, open_tab, role }
 import ../rules/kitchen { family, monday, recipe, serve, thursday }
 import ../visit { jobs_in, open_on_sunday }
 
@@ -96,4 +96,18 @@ test "deleting a dish asks first, empties its cells, and can be undone" {
   expect tab.value("Ren, Monday, Main") == ""
   tab.click("Undo")
   expect tab.value("Ren, Monday, Main") == "Hamburg"
+}
+
+test "a form that was left open doesn't overwrite another tab's change" {
+  first = open_dishes()
+  first.click("Edit Hamburg")
+  second = open_tab("/")
+  second.click("Dishes")
+  second.click("Edit Hamburg")
+  second.type("Days in the fridge", "1")
+  second.click("Save")
+
+  first.click("Save")
+  expect first.is_visible("This dish has been changed in another tab. Cancel, and open it again.")
+  expect rows(second) == ["Hamburg | Main | 4 portions | 10 min | 1 day | 14 days | Mince"]
 }
