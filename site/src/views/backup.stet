@@ -8,6 +8,7 @@ import widgets/toasts
 import ../dates { current_session }
 import ../rules/household { Household }
 import ../state
+import ./welcome { hide_welcome }
 
 pub view Backup() {
   <section class="sheet settings">
@@ -47,6 +48,7 @@ action restore(file: File) {
     is_destructive: true,
   ) {
     state.change(home => home = copy restored)
+    hide_welcome()
     toasts.show("The copy is open.", kind: :success)
   }
 }
@@ -68,4 +70,5 @@ action ask_to_start_afresh() {
 pub fn start_afresh() {
   now = current_session()
   state.change(home => home = home.afresh(now))
+  hide_welcome()
 }

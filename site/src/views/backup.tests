@@ -28,6 +28,7 @@ test "a saved copy brings everything back after starting afresh" {
   tab.click("Replace")
   tab.click("Week")
   expect tab.value("Ren, Monday, Main") == "Stew" and tab.count(css(".box")) == 10
+  expect not tab.is_visible("Start my own")
 }
 
 test "any other file is turned down" {

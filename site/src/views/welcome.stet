@@ -5,6 +5,8 @@ import ./backup { start_afresh }
 
 live is_welcomed = storage.slot("welcomed", false)
 
+pub fn hide_welcome() { @is_welcomed.set(true) }
+
 pub view Welcome() {
   if not @is_welcomed.value {
     <div class="notice welcome">
@@ -13,13 +15,12 @@ pub view Welcome() {
         " The page works out when to cook it, what to freeze and what to buy. This family is a sample, and its keeping times are only examples."
       </p>
       <button class="small" on.click={start_my_own()}>"Start my own"</button>
-      <button class="small ghost" on.click={@is_welcomed.set(true)}>"Hide this"</button>
+      <button class="small ghost" on.click={hide_welcome()}>"Hide this"</button>
     </div>
   }
 }
 
 fn start_my_own() {
   start_afresh()
-  @is_welcomed.set(true)
   screens.show(:family)
 }
