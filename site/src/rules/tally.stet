@@ -21,7 +21,9 @@ fn week_packed(serving: Serving) -> Week { morning(serving.cell.box.day).week() 
 
 pub fn tally_of(batch: Batch, now: Session, week: Week) -> Tally {
   // A spare portion is called stored only if it will still be good on the next Monday.
-  claim if result.stored > batch.servings.size { batch.use_by() >= (week.number + 1) * 7 - 3 }
+  claim if result.stored > batch.servings.count(serving => week_packed(serving) > week) {
+    batch.use_by() >= (week.number + 1) * 7 - 3
+  }
 
   if week < first_week(batch, now) { return Tally {} }
   spare_until = waste_week(batch, now)

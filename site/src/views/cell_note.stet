@@ -29,7 +29,7 @@ pub view CellNote(cell: Cell, child: Child) {
     <button
       class="use"
       aria-label="Use spare {dish.name} for {child.name} on {weekday_name(cell.box.day)}"
-      data-tip="This portion would otherwise be wasted"
+      data-tip="This portion, from the {if suggestion.place is :freezer { "freezer" } else { "fridge" }}, would otherwise be wasted"
       on.click={state.take_suggestions([suggestion])}
     >
       "Use"
