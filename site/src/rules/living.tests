@@ -3,9 +3,9 @@
 // house.
 import ./agenda { Agenda, Shares, agenda_for }
 import ./calendar { Session, morning }
-import ./dish { DishId }
-import ./household { Household }
-import ./kitchen { cell_on, family, hana, monday, recipe, ren, week }
+import ./dish { Dish, DishId }
+import ./household { Household, Limits }
+import ./kitchen { cell_on, family, hana, monday, recipe, ren, serve, week }
 import ./lunchbox { Compartment }
 import ./planner { plan }
 import ./rollover { caught_up }
@@ -153,11 +153,7 @@ test "a suggestion cuts the waste with no more batches, alone or with the others
   }
 }
 
-test "following the plan never brings a batch that wasn't shopped for" (
-  recipes: [Recipe; 4],
-  entries: List<Entry>,
-) {
-  var home = family_with(recipes, entries)
+fn follow_the_plan(take home: Household) {
   var planned = plan(home).map(batch => batch.dish_id)
   while home.now < morning(monday + 12) {
     for batch in plan(home).filter(it => it.is_cooked_at(home.now)) {
@@ -166,4 +162,31 @@ test "following the plan never brings a batch that wasn't shopped for" (
 
     home = caught_up(home, home.now.next())
   }
+}
+
+test "following the plan never brings a batch that wasn't shopped for" (
+  recipes: [Recipe; 4],
+  entries: List<Entry>,
+  limits: (Few, Few, Few),
+) {
+  var home = family_with(recipes, entries)
+  home.limits = Limits { morning: limits.0 * 15, evening: limits.1 * 15, sunday: limits.2 * 30 }
+  expect follow_the_plan(home) succeeds
+}
+
+test "a crowded week needs no extra batch when its cooking is shuffled" {
+  var home = family()
+  home.limits = Limits { morning: 12, evening: 29, sunday: 15 }
+  menu: List<(Dish, List<Int>, Compartment)> = [
+    (recipe("A", makes: 1, minutes: 45, fridge: 0, freezer: 5), [1, 2, 4, 7], Compartment.rice),
+    (recipe("B", makes: 4, minutes: 30, fridge: 0), [1, 10], Compartment.main),
+    (recipe("C", makes: 1, minutes: 30, fridge: 3), [0, 1, 3, 10, 11], Compartment.first_side),
+    (recipe("D", makes: 4, minutes: 15, fridge: 1, freezer: 2), [2, 3, 4, 8], Compartment.treat),
+  ]
+  for (dish, days, compartment) in menu {
+    serve(edit home, dish, days.map(day => monday + day), compartment)
+  }
+
+  home.put(cell_on(monday + 4, hana), home.dishes.keys()[0])
+  expect follow_the_plan(home) succeeds
 }

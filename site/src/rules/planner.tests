@@ -56,6 +56,14 @@ test "a dish that doesn't freeze is made as late as it can be, though Sunday wou
   expect cooking(home) == [("Mikan", evening(wednesday))]
 }
 
+test "a quick dish is made in the morning if that saves a batch, but a long one isn't" {
+  var quick = family(), long = family()
+  serve(edit quick, recipe("Salad", minutes: 12), [monday, wednesday])
+  serve(edit long, recipe("Salad", minutes: 13), [monday, wednesday])
+  expect cooking(quick) == [("Salad", morning(monday))]
+  expect cooking(long) == [("Salad", evening(sunday)), ("Salad", evening(tuesday))]
+}
+
 test "nothing is cooked in a session that has gone" {
   var home = family(morning(wednesday))
   serve(edit home, recipe("Hamburg", freezer: 14), [wednesday])

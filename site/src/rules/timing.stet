@@ -29,11 +29,17 @@ pub fn best_session(
   possible.min_by(session => drawbacks(home, batches, dish, days, session)) else morning(first)
 }
 
-// Each of these matters more than all that follow it, and less is better. Sunday is preferred only
-// for a dish that freezes. Any other is cooked late, so that its spare portions reach more boxes.
+// Each of these matters more than all that follow it, and less is better.
+//
+// The first two don't depend on the other jobs, which may be shuffled as the week goes on. So the
+// number of batches, and with it the shopping list, stays as it was.
+//
+// Sunday is preferred only for a dish that freezes. Any other is cooked late, so that its spare
+// portions reach more boxes.
 data Drawbacks {
-  overtime: Int,
+  takes_most_of_a_morning: Bool,
   boxes_left: Int,
+  overtime: Int,
   is_morning: Bool,
   misses_sunday: Bool,
   days_ahead: Int,
@@ -52,8 +58,9 @@ fn drawbacks(
   overtime = max(dish.prep_minutes - free, 0)
   reached = days.count(day => place_until(dish.keeping, session, day) is not none)
   Drawbacks {
-    overtime: if session.is_evening { overtime } else { overtime * morning_weight },
+    takes_most_of_a_morning: not session.is_evening and dish.prep_minutes * 2 > home.limits.morning,
     boxes_left: days.size - min(reached, dish.batch_size),
+    overtime: if session.is_evening { overtime } else { overtime * morning_weight },
     is_morning: not session.is_evening,
     misses_sunday: dish.keeping.can_freeze() and not is_sunday(session.day),
     days_ahead: days[0] - session.day,
