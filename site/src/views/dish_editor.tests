@@ -111,3 +111,13 @@ test "a form that was left open doesn't overwrite another tab's change" {
   expect first.is_visible("This dish has been changed in another tab. Cancel, and open it again.")
   expect rows(second) == ["Hamburg | Main | 4 portions | 10 min | 1 day | 14 days | Mince"]
 }
+
+test "picking a known ingredient brings its unit and its aisle" {
+  tab = open_tab("/")
+  tab.click("Dishes")
+  tab.click("Add a dish")
+  tab.click("Add an ingredient")
+  tab.type("Ingredient 1", "chick")
+  tab.click(role(:option, "Chicken thigh"))
+  expect tab.value("Unit 1") == "gram" and tab.value("Aisle 1") == "meat"
+}

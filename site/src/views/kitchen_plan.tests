@@ -49,3 +49,18 @@ test "as the days pass, what was cooked is remembered and isn't cooked again" {
   expect jobs_in(tab, "Sunday prep") == [] and jobs_in(tab, "Tuesday evening") == []
   expect jobs_in(tab, "Thursday evening") == ["Thaw Hamburg / Move 1 to the fridge"]
 }
+
+test "a morning's bar shows its share of the limit" {
+  tab = open_week()
+  expect (tab.attribute(css("[aria-label=Thursday] .used"), "style") else "").contains("width: 68%")
+}
+
+test "a page that's left open turns to the next week on Friday" {
+  tab = open_week()
+  tab.type("Ren, Friday, Main", "ham")
+  tab.press("enter")
+  wait(109h)
+  expect tab.texts(css(".week-picker h2")) == ["Mar 1 – Mar 5"]
+  wait(2h)
+  expect tab.texts(css(".week-picker h2")) == ["Mar 8 – Mar 12"]
+}

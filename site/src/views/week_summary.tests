@@ -50,3 +50,16 @@ test "what's stored this week is counted in the next" {
   expect tally(tab) == ["3 portions", "0 to pack", "0 stored", "3 wasted"]
   expect tab.attribute("Hana, Monday, Main", "placeholder") == "Hamburg?"
 }
+
+test "a cell that's made ahead shows the day, and the bar is in proportion" {
+  tab = open_week()
+  expect tab.texts(css(".cell .cooked")) == ["Sun", "Sun", "Sun"]
+  tab.click("Use 2 spare portions")
+  for (part, portions) in [("packed", 6), ("stored", 3), ("wasted", 1)] {
+    expect (tab.attribute(css(".bar .{part}"), "style") else "").contains("flex-grow: {portions};")
+  }
+
+  tab.click("Next week")
+  tab.click("Use spare Hamburg for Ren on Monday")
+  expect tab.texts(css(".cell .cooked")) == ["Feb 28"]
+}
