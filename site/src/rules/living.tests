@@ -3,9 +3,9 @@
 // house.
 import ./agenda { Agenda, Shares, agenda_for }
 import ./calendar { Session, morning }
-import ./dish { Dish, DishId }
+import ./dish { DishId }
 import ./household { Household, Limits }
-import ./kitchen { cell_on, family, hana, monday, recipe, ren, serve, week }
+import ./kitchen { cell_on, family, hana, monday, recipe, ren, week }
 import ./lunchbox { Compartment }
 import ./planner { plan }
 import ./rollover { caught_up }
@@ -175,18 +175,32 @@ test "following the plan never brings a batch that wasn't shopped for" (
 }
 
 test "a crowded week needs no extra batch when its cooking is shuffled" {
-  var home = family()
-  home.limits = Limits { morning: 12, evening: 29, sunday: 15 }
-  menu: List<(Dish, List<Int>, Compartment)> = [
-    (recipe("A", makes: 1, minutes: 45, fridge: 0, freezer: 5), [1, 2, 4, 7], Compartment.rice),
-    (recipe("B", makes: 4, minutes: 30, fridge: 0), [1, 10], Compartment.main),
-    (recipe("C", makes: 1, minutes: 30, fridge: 3), [0, 1, 3, 10, 11], Compartment.first_side),
-    (recipe("D", makes: 4, minutes: 15, fridge: 1, freezer: 2), [2, 3, 4, 8], Compartment.treat),
+  recipes = [
+    Recipe { makes: 1, minutes: 3, fridge: 0, freezer: 5, has_egg: false },
+    Recipe { makes: 4, minutes: 2, fridge: 0, freezer: none, has_egg: false },
+    Recipe { makes: 1, minutes: 2, fridge: 3, freezer: none, has_egg: false },
+    Recipe { makes: 4, minutes: 1, fridge: 1, freezer: 2, has_egg: false },
   ]
-  for (dish, days, compartment) in menu {
-    serve(edit home, dish, days.map(day => monday + day), compartment)
-  }
-
-  home.put(cell_on(monday + 4, hana), home.dishes.keys()[0])
+  entries = [
+    Entry { dish: 0, day: 4, is_for_hana: true, compartment: :main },
+    Entry { dish: 2, day: 11, is_for_hana: true, compartment: :treat },
+    Entry { dish: 1, day: 10, is_for_hana: false, compartment: :main },
+    Entry { dish: 0, day: 1, is_for_hana: true, compartment: :treat },
+    Entry { dish: 2, day: 1, is_for_hana: true, compartment: :second_side },
+    Entry { dish: 3, day: 3, is_for_hana: true, compartment: :treat },
+    Entry { dish: 3, day: 2, is_for_hana: true, compartment: :second_side },
+    Entry { dish: 2, day: 10, is_for_hana: true, compartment: :main },
+    Entry { dish: 0, day: 2, is_for_hana: true, compartment: :treat },
+    Entry { dish: 0, day: 7, is_for_hana: true, compartment: :rice },
+    Entry { dish: 2, day: 0, is_for_hana: true, compartment: :treat },
+    Entry { dish: 3, day: 4, is_for_hana: true, compartment: :treat },
+    Entry { dish: 3, day: 8, is_for_hana: true, compartment: :second_side },
+    Entry { dish: 1, day: 1, is_for_hana: true, compartment: :second_side },
+    Entry { dish: 2, day: 3, is_for_hana: false, compartment: :treat },
+    Entry { dish: 0, day: 4, is_for_hana: false, compartment: :rice },
+    Entry { dish: 2, day: 10, is_for_hana: false, compartment: :main },
+  ]
+  var home = family_with(recipes, entries)
+  home.limits = Limits { morning: 12, evening: 29, sunday: 15 }
   expect follow_the_plan(home) succeeds
 }
