@@ -4,14 +4,9 @@ import unicode
 import widgets/combobox { MultiSelect, Option }
 import widgets/dialog
 import ../rules/child { Child, ChildId, exclusions_from }
-import ../rules/completion { known_ingredients }
 import ../state
 
 pub view ChildCard(id: ChildId, child: Child) {
-  var search = ""
-
-  live matches = known_ingredients(state.home, @search).map(it => option_for(it.name))
-
   <section class="sheet child lacquer-{state.lacquer_of(id)}" aria-label={child.name}>
     <div class="heading">
       <input
@@ -31,14 +26,14 @@ pub view ChildCard(id: ChildId, child: Child) {
       </button>
     </div>
     <label for="excluded-{Int(id)}">"{child.name} can't have"</label>
+    // Nothing is completed here, since Enter would turn "pork" into the narrower "Sliced pork".
     <MultiSelect
       id="excluded-{Int(id)}"
       placeholder="Type an ingredient"
       allows_custom={true}
       no_options=""
       chosen={child.excluded.map(it => option_for(it))}
-      options={@matches}
-      on.search={@search = value}
+      options={[]}
       on.change={set_exclusions(id, value.map(option => option.value))}
     />
     for i, excluded in child.excluded key i { <RuledOut excluded={excluded}/> }

@@ -1,4 +1,4 @@
-import test_tabs { BrowserTab, css, role }
+import test_tabs { BrowserTab, css, open_tab, role }
 import ../rules/kitchen { family, monday, recipe, serve }
 import ../visit { open_on_sunday }
 
@@ -81,4 +81,13 @@ test "a limit that isn't a number of minutes isn't saved" {
   }
 
   expect tab.is_disabled("Undo")
+}
+
+test "Enter excludes the word that was typed, and not just the first ingredient that has it" {
+  tab = open_tab("/")
+  tab.click("Family")
+  tab.type("Ren can't have", "pork")
+  tab.press("enter")
+  expect tab.texts(css(".ruled-out"))[0]
+    == "pork rules out Mini hamburg, Ginger pork, Tako wieners."
 }
