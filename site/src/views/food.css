@@ -13,4 +13,4 @@
   .helpings { transform-box: fill-box; transform-origin: center; animation: drop-in 0.25s ease-out }
 }
 
-@keyframes drop-in { from { opacity: 0; scale: 1.35 } }
+@keyframes drop-in { from { scale: 1.25 } }

@@ -18,7 +18,7 @@ p { margin: 0 }
 
 .session.idle { border-style: dashed; background: none }
 .session.over { border-color: var(--destructive) }
-.session[aria-label$="evening"] { grid-row: 2 }
+.gone { padding: 0.8rem; border: 1px dashed var(--border); border-radius: 0.9rem; color: var(--muted-foreground) }
 
 h3 { display: flex; flex-wrap: wrap; align-items: center; gap: 0.4rem; margin: 0; font-size: 0.95rem }
 h3 small { color: var(--muted-foreground); font-weight: 400 }
@@ -36,7 +36,7 @@ li small { grid-area: 2 / 2 / 3 / 4; color: var(--muted-foreground) }
 
 @media screen and (width < 66rem) {
   .sessions, .day-sessions { display: flex; flex-direction: column; gap: var(--day-gap) }
-  .day-sessions:not(:has(> *)) { display: none }
+  .gone, .day-sessions:not(:has(.session)) { display: none }
 }
 
 @media screen and (36rem <= width < 66rem) {

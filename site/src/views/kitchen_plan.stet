@@ -10,22 +10,28 @@ import ./time_meter { TimeMeter }
 pub view KitchenPlan() {
   <section class="kitchen" aria-label="In the kitchen">
     <h2>"In the kitchen"</h2>
+    <SessionCard session={state.week.prep_session()} is_wide={true}/>
     if state.agendas.is_empty() {
       <p class="muted">"This week is over."</p>
+    } else {
+      <div class="sessions">
+        for day in state.week.school_days() {
+          <div class="day-sessions">
+            for session in [morning(day), evening(day)] key session.is_evening {
+              if session < state.home.now {
+                <p class="gone">"{session_name(session)} has gone."</p>
+              } else {
+                <SessionCard session={session}/>
+              }
+            }
+          </div>
+        }
+      </div>
     }
-    <SessionCard session={state.week.prep_session()} is_wide={true}/>
-    <div class="sessions">
-      for day in state.week.school_days() {
-        <div class="day-sessions">
-          <SessionCard session={morning(day)}/>
-          <SessionCard session={evening(day)}/>
-        </div>
-      }
-    </div>
   </section>
 }
 
-// A session that's over draws nothing.
+// Friday evening has no agenda, and nor does a session that's over.
 view SessionCard(session: Session, is_wide: Bool = false) {
   agenda = state.agendas.get(session) else return
 
