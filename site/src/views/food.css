@@ -11,6 +11,7 @@
 
 @media (prefers-reduced-motion: no-preference) {
   .helpings { transform-box: fill-box; transform-origin: center; animation: drop-in 0.25s ease-out }
+  :global(.past) .helpings { animation: none }
 }
 
 @keyframes drop-in { from { scale: 1.25 } }
