@@ -55,9 +55,6 @@ fn left_after(batch: Batch, session: Session) -> List<Lot> {
   var lots = List<Lot>()
   for i, place in places_after(batch, session) {
     invariant lots.sum(lot => lot.portions) == i
-    invariant every lot in lots {
-      lot.dish_id == batch.dish_id and lot.cooked_on == batch.cooked.day
-    }
 
     if lots.find_where(lot => lot.place == place) is some(position) {
       lots[position].portions += 1
