@@ -40,6 +40,9 @@ pub fn Child.may_be_offered(self, dish: Dish) -> Bool {
 pub fn mentions(name: Str, excluded: Str) -> Bool {
   claim if name == excluded { result }
 
+  // Dropping an ending only ever finds more.
+  claim if key_of(name).contains(key_of(excluded)) { result }
+
   name == excluded or key_of(name).contains(stem(key_of(excluded)))
 }
 
@@ -58,6 +61,8 @@ pub fn exclusions_from(entries: [Text]) -> List<Text> {
 
 // Drops the ending that tells an English plural from its singular.
 fn stem(word: Str) -> Str {
+  claim word.starts_with(result)
+
   if word.size > 4 {
     for ending in ["ies", "y"] {
       if word.strip_suffix(ending) is some(rest) { return rest }

@@ -1,7 +1,7 @@
 // Everything that the parent has entered. The plan is worked out from this, and is never saved.
 import json { Json }
-import ./calendar { Day, Session, Week, is_school_day, morning }
-import ./child { Child, ChildId }
+import ./calendar { Day, Session, Week, is_school_day, morning, weekday }
+import ./child { Child, ChildId, is_free_of }
 import ./dish { BatchSize, Dish, DishId, Minutes }
 import ./keeping { Place }
 import ./lunchbox { Cell, Lunchbox }
@@ -79,10 +79,16 @@ pub fn Household.remove_child(edit self, id: ChildId) {
   @children.retain((other, _) => other != id)
 }
 
-pub fn Household.is_past(self, day: Day) -> Bool { morning(day) < @now }
+pub fn Household.is_past(self, day: Day) -> Bool {
+  claim result == (day < @now.day or (day == @now.day and @now.is_evening))
+
+  morning(day) < @now
+}
 
 // Whether this box is wanted, and has yet to be packed.
 pub fn Household.is_open(self, box: Lunchbox) -> Bool {
+  claim result == (weekday(box.day) <= 4 and not @is_past(box.day) and not @days_off.has(box))
+
   is_school_day(box.day) and not @is_past(box.day) and not @days_off.has(box)
 }
 
@@ -98,25 +104,47 @@ pub fn Household.dish_in(self, cell: Cell) -> read Dish? { @dishes.get(try @menu
 pub fn Household.put(edit self, cell: Cell, dish_id: DishId) -> ignorable Bool {
   claim result == (old @is_open(cell.box) and old @may_eat(cell.box.child, dish_id))
   claim if result { @menu.get(cell) == dish_id } else { identical(self, old self) }
+  claim changes_only_cell(old self, self, cell)
 
   if not @is_open(cell.box) or not @may_eat(cell.box.child, dish_id) { return false }
   @menu[cell] = dish_id
   true
 }
 
+spec fn changes_only_cell(before: Household, after: Household, cell: Cell) -> Bool {
+  identical(after, Household { ..before, menu: after.menu }) and every other: Cell {
+    other == cell or after.menu.get(other) == before.menu.get(other)
+  }
+}
+
 fn Household.may_eat(self, child_id: ChildId, dish_id: DishId) -> Bool {
+  claim result
+    == (@children.get(child_id) is some(child)
+      and @dishes.get(dish_id) is some(dish)
+      and is_free_of(dish, child.excluded))
+
   child = @children.get(child_id) else return false
   child.objection_to(@dishes.get(dish_id) else return false) is none
 }
 
 // The cells still to be packed whose dish has something that's excluded for their child.
 pub fn Household.conflicts(self) -> List<Cell> {
+  claim every cell: Cell {
+    result.has(cell)
+      == (@menu.get(cell) is some(dish_id)
+        and not @is_past(cell.box.day)
+        and not @may_eat(cell.box.child, dish_id))
+  }
+
   cells = @menu.keys()
     .filter(cell => not @is_past(cell.box.day) and not @may_eat(cell.box.child, @menu[cell]))
   cells.sorted_by(cell => cell.box.day)
 }
 
 pub fn Household.clear(edit self, cell: Cell) {
+  claim if old @is_past(cell.box.day) { identical(self, old self) } else { not @menu.has(cell) }
+  claim changes_only_cell(old self, self, cell)
+
   if not @is_past(cell.box.day) { @menu.swap_remove(cell) }
 }
 
@@ -136,6 +164,11 @@ pub fn Household.set_day_off(edit self, box: Lunchbox, is_off: Bool) {
 
 // Fills the empty compartments of one box from another, leaving out what its child mustn't have.
 pub fn Household.fill_from(edit self, box: Lunchbox, source: Lunchbox) {
+  claim every cell, dish_id in old @menu { @menu.get(cell) == dish_id }
+  claim every cell, dish_id in @menu {
+    (old @menu).has(cell) or (cell.box == box and @may_eat(box.child, dish_id))
+  }
+
   for cell in box.cells() {
     dish_id = copy (@menu.get(Cell { ..cell, box: source }) else continue)
     if not @menu.has(cell) { @put(cell, dish_id) }

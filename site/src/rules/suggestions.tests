@@ -1,5 +1,6 @@
 import ./calendar { Day }
 import ./child { ChildId }
+import ./dish { Dish }
 import ./household { Lot }
 import ./kitchen {
   cell_on, family, friday, hana, monday, recipe, ren, serve, sunday, thursday, tuesday, week,
@@ -24,6 +25,12 @@ test "nothing is offered after its keeping time, even if it's then wasted" {
 test "a child is never offered what's excluded for them" {
   var home = family()
   serve(edit home, recipe("Quiche", from: "Eggs"), [monday])
+  expect suggested(home) == [(tuesday, ren)]
+}
+
+test "a dish with no ingredients isn't offered to a child who has exclusions" {
+  var home = family()
+  serve(edit home, Dish { ..recipe("Croquette"), ingredients: [] }, [monday])
   expect suggested(home) == [(tuesday, ren)]
 }
 
