@@ -46,10 +46,15 @@ pub fn mentions(name: Str, excluded: Str) -> Bool {
   name == excluded or key_of(name).contains(stem(key_of(excluded)))
 }
 
-// Parts a list that was typed with Japanese commas, and drops blanks and repeats.
+const list_marks: List<Text> = ["，", "、", "､", "・", "･", ";", "；", "/", "\u{ff0f}"]
+
+// Parts a list that was typed as one entry, such as "卵・乳", and drops blanks and repeats.
 pub fn exclusions_from(entries: [Text]) -> List<Text> {
+  var listed = entries.join(",")
+  for mark in list_marks { listed = listed.replace(mark, ",") }
+
   var found = List<Text>()
-  for part in entries.join(",").replace("、", ",").replace("，", ",").split(',') {
+  for part in listed.split(',') {
     key = key_of(part)
     if not key.is_empty() and not found.any(it => key_of(it) == key) {
       found.push(unicode.trim(part))
@@ -68,7 +73,7 @@ fn stem(word: Str) -> Str {
       if word.strip_suffix(ending) is some(rest) { return rest }
     }
 
-    if ["oes", "ches", "shes"].any(ending => word.ends_with(ending)) {
+    if ["oes", "ses", "xes", "ches", "shes"].any(ending => word.ends_with(ending)) {
       return word[..word.size - 2]
     }
   }

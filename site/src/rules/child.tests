@@ -21,6 +21,9 @@ test "an exclusion is found however it's spelled" {
     ("strawberries", "strawberry"),
     ("strawberry jam", "strawberries"),
     ("peach", "peaches"),
+    ("Octopus", "octopuses"),
+    ("Pancake mix", "mixes"),
+    ("Cream cheese", "cheeses"),
     ("すりごま", "ゴマ"),
     ("うずらの卵", "卵"),
   ] {
@@ -36,6 +39,7 @@ test "a dish is ruled out by its name or by any ingredient" {
   hana = Child { name: "Hana", excluded: ["shrimp", "egg"] }
   expect hana.objection_to(dish_with("Potato salad", ["potato", "mayonnaise (egg)"])) == "egg"
   expect hana.objection_to(dish_with("Fried shrimp", [])) == "shrimp"
+  expect hana.objection_to(Dish { ..dish_with("Ebi fry", []), other_name: "Shrimp" }) == "shrimp"
   expect hana.objection_to(dish_with("Kinpira", ["burdock", "carrot"])) is none
 }
 
@@ -46,3 +50,8 @@ test "a dish with no ingredients is offered only to a child with no exclusions" 
 }
 
 expect exclusions_from(["卵、 えび、", "Egg", "egg ", "エビ"]) == ["卵", "えび", "Egg"]
+
+test "each exclusion in a list counts, whichever mark parts them" {
+  mark = each(",", "，", "、", "､", "・", "･", ";", "；", "/", "\u{ff0f}")
+  expect exclusions_from(["卵{mark}乳{mark} nuts"]) == ["卵", "乳", "nuts"]
+}
