@@ -3,7 +3,7 @@
 import ./calendar { Day, Session, evening, morning }
 import ./dish { Dish, DishId }
 import ./household { Lot }
-import ./keeping { Keeping, Place }
+import ./keeping { Keeping, Place, is_good_on }
 import ./lunchbox { Cell }
 
 // One portion's cell, and where it's kept until it's needed.
@@ -19,21 +19,17 @@ pub type Batch {
   pub readonly servings: List<Serving> = [],
 }
   claim @servings.size <= @size <= 99
-  claim every serving in @servings { is_safe(@dish.keeping, @cooked, serving) }
+  claim every serving in @servings {
+    is_safe(@dish.keeping, @cooked, serving.place, serving.cell.box.day)
+  }
   // What's already in the kitchen is taken from where it is, so nothing is frozen late or twice.
   claim every serving in @servings { @stocked_in is none or @stocked_in == serving.place }
 
 // No portion is packed before it's cooked, or after its keeping time, and only a dish that suits
-// freezing is ever frozen. This spells out the days, and shares nothing with `Keeping.last_day`.
-pub spec fn is_safe(keeping: Keeping, cooked: Session, serving: Serving) -> Bool {
-  day = serving.cell.box.day
+// freezing is ever frozen.
+pub spec fn is_safe(keeping: Keeping, cooked: Session, place: Place, day: Day) -> Bool {
   is_cooked = cooked.day < day or (cooked.day == day and not cooked.is_evening)
-  age = day - cooked.day
-  is_cooked and match serving.place {
-    :fridge => age <= keeping.fridge_days
-    :freezer => keeping.freezer_days is some(days) and age <= days
-    :thawed(on) => keeping.freezer_days is some(days) and age <= days and day <= on + 1
-  }
+  is_cooked and is_good_on(keeping, cooked.day, place, day)
 }
 
 pub fn Batch.to_cook(dish_id: DishId, dish: Dish, cooked: Session) -> Batch {
@@ -94,6 +90,11 @@ pub fn Batch.serve(edit self, cell: Cell) {
 pub fn Batch.thaw_session(self, day: Day, now: Session) -> Session {
   claim result == morning(day)
     or (result == evening(day - 1) and result > @cooked and result >= now)
+
+  // Taking a good portion out of the freezer never spoils it for the box that it's meant for.
+  claim if is_good_on(@dish.keeping, @cooked.day, :freezer, day) {
+    is_good_on(@dish.keeping, @cooked.day, :thawed(result.day), day)
+  }
 
   night_before = evening(day - 1)
   can_wait = @dish.keeping.fridge_days > 0 and night_before > @cooked and night_before >= now

@@ -64,7 +64,7 @@ pub spec fn follows(home: Household, batch: Batch) -> Bool {
     and every serving in batch.servings {
       home.menu.get(serving.cell) == batch.dish_id
         and morning(serving.cell.box.day) >= home.now
-        and is_safe(batch.dish.keeping, batch.cooked, serving)
+        and is_safe(batch.dish.keeping, batch.cooked, serving.place, serving.cell.box.day)
     }
 }
 

@@ -34,6 +34,17 @@ test "a thawed portion that isn't packed isn't kept for later in the week" {
   expect plan(home).map(batch => (batch.is_to_cook(), batch.spare())) == [(false, 1), (true, 0)]
 }
 
+test "a thawed portion isn't packed the next day once its dish has no days in the fridge" {
+  var home = family()
+  hamburg = serve(edit home, recipe("Hamburg", makes: 1, fridge: 1, freezer: 14), [wednesday])
+  home = caught_up(home, morning(wednesday))
+  expect home.stock.map(lot => lot.place) == [:thawed(tuesday)]
+
+  home.replace_dish(hamburg, recipe("Hamburg", makes: 1, fridge: 0, freezer: 14))
+  expect plan(home).map(batch => (batch.is_to_cook(), batch.spare())) == [(false, 1), (true, 0)]
+  expect home.is_expired(home.stock[0])
+}
+
 test "a clock that goes back changes nothing" {
   var home = family(evening(tuesday))
   serve(edit home, recipe("Salad"), [thursday])
