@@ -50,7 +50,15 @@ pub fn Batch.is_to_cook(self) -> Bool { @stocked_in is none }
 
 pub fn Batch.spare(self) -> Int { @size - @servings.size }
 
-pub fn Batch.spare_place(self) -> Place { @stocked_in else @dish.keeping.best_place() }
+pub fn Batch.spare_place(self) -> Place {
+  claim if @stocked_in is some(place) {
+    result == place
+  } else {
+    result == @dish.keeping.best_place()
+  }
+
+  @stocked_in else @dish.keeping.best_place()
+}
 
 // The last day on which a spare portion could be packed. If it has been frozen and shouldn't have
 // been, that's the day before it was cooked.

@@ -45,6 +45,24 @@ test "a thawed portion isn't packed the next day once its dish has no days in th
   expect home.is_expired(home.stock[0])
 }
 
+test "leftovers in the fridge stay there, though their dish would last longer frozen" {
+  var home = family()
+  dish_id = home.add_dish(recipe("Hamburg", fridge: 2, freezer: 14))
+  leftovers = Lot { dish_id, cooked_on: sunday, place: :fridge, portions: 3 }
+  home.add_lot(leftovers)
+  serve(edit home, recipe("Omelet", makes: 1, fridge: 0), [friday])
+  expect caught_up(home, evening(thursday)).stock == [leftovers]
+}
+
+test "a thawed portion that isn't packed is never frozen again" {
+  var home = family()
+  serve(edit home, recipe("Hamburg", makes: 1, fridge: 1, freezer: 14), [wednesday])
+  serve(edit home, recipe("Omelet", makes: 1, fridge: 0), [friday])
+  home = caught_up(home, morning(wednesday))
+  home.clear(cell_on(wednesday))
+  expect stock_at(home, evening(thursday)) == [(:thawed(tuesday), 1)]
+}
+
 test "a clock that goes back changes nothing" {
   var home = family(evening(tuesday))
   serve(edit home, recipe("Salad"), [thursday])
