@@ -1,7 +1,8 @@
 // As time passes, the page takes it that each session went as planned. What was cooked becomes
 // stock, with its date, so a later change to the menu can't rewrite what has happened.
 import ./batch { Batch, Serving }
-import ./calendar { Session, morning, week_of }
+import ./calendar { Day, Session, morning, week_of }
+import ./dish { DishId }
 import ./household { Household, Lot }
 import ./keeping { Place }
 import ./planner { plan }
@@ -9,17 +10,45 @@ import ./planner { plan }
 // This goes a session at a time, so the result doesn't depend on how often the page is opened. If
 // the clock has gone back, nothing changes.
 pub fn caught_up(take home: Household, now: Session) -> Household {
+  claim result.now == max(now, old home.now)
+  claim has_same_entries(old home, result)
+
+  // However long the page was closed, no portion becomes newer or goes back into the freezer.
+  claim every lot in result.stock { is_accounted_for(old home, lot) }
+
   while home.now < now {
+    invariant old home.now <= home.now <= max(now, old home.now)
+    invariant has_same_entries(old home, home)
+    invariant every lot in home.stock { is_accounted_for(old home, lot) }
+
     next_work = next_prep_session(home) else now
     if next_work > home.now {
       home.move_on(min(next_work, now), copy home.stock, [])
     } else {
-      cooked = plan(home).filter(batch => batch.is_cooked_at(home.now)).map(batch => batch.dish_id)
-      home.move_on(home.now.next(), stock_after_session(home), cooked)
+      end_session(edit home)
     }
   }
 
   home
+}
+
+spec fn has_same_entries(before: Household, after: Household) -> Bool {
+  identical(after.menu, before.menu)
+    and identical(after.dishes, before.dishes)
+    and identical(after.children, before.children)
+    and identical(after.days_off, before.days_off)
+    and after.limits == before.limits
+}
+
+// The lot has been cooked since, or else it was in the stock before.
+spec fn is_accounted_for(before: Household, lot: Lot) -> Bool {
+  lot.cooked_on >= before.now.day or any earlier in before.stock { comes_from(earlier, lot) }
+}
+
+spec fn comes_from(earlier: Lot, lot: Lot) -> Bool {
+  lot.dish_id == earlier.dish_id
+    and lot.cooked_on == earlier.cooked_on
+    and (lot.place == earlier.place or (earlier.place is :freezer and lot.place is :thawed(_)))
 }
 
 // Nothing is cooked or thawed before the Sunday of the first week that has a box to pack.
@@ -28,15 +57,74 @@ fn next_prep_session(home: Household) -> Session? {
   week_of(try days.min()).prep_session()
 }
 
-fn stock_after_session(home: Household) -> List<Lot> {
+fn end_session(edit home: Household) {
+  claim home.now == (old home.now).next() and has_same_entries(old home, home)
+  claim every lot in home.stock { is_accounted_for(old home, lot) }
+  claim if plan(old home) returns batches { is_stock_after(batches, old home.now, home.stock) }
+
+  batches = plan(home)
+  cooked = batches.filter(batch => batch.is_cooked_at(home.now)).map(batch => batch.dish_id)
+  home.move_on(home.now.next(), stock_after(batches, home.now), cooked)
+}
+
+// For each dish, date and place, the stock has just the portions that are left there of the batches
+// that have been cooked.
+spec fn is_stock_after(batches: [Batch], session: Session, stock: [Lot]) -> Bool {
+  every kind: Kind {
+    stock.sum(lot => portions_of_kind(lot, kind))
+      == batches.sum(batch => left_of_kind(batch, session, kind))
+  }
+}
+
+data Kind { dish_id: DishId, cooked_on: Day, place: Place }
+
+spec fn portions_of_kind(lot: Lot, kind: Kind) -> Int {
+  if lot.dish_id == kind.dish_id and lot.cooked_on == kind.cooked_on and lot.place == kind.place {
+    lot.portions
+  } else {
+    0
+  }
+}
+
+spec fn left_of_kind(batch: Batch, session: Session, kind: Kind) -> Int {
+  if is_made_by(batch, session)
+      and batch.dish_id == kind.dish_id
+      and batch.cooked.day == kind.cooked_on {
+    left_in(batch, session, kind.place)
+  } else {
+    0
+  }
+}
+
+spec fn is_made_by(batch: Batch, session: Session) -> Bool {
+  batch.stocked_in is not none or batch.cooked == session
+}
+
+spec fn is_left_of(batch: Batch, session: Session, lot: Lot) -> Bool {
+  lot.dish_id == batch.dish_id
+    and lot.cooked_on == batch.cooked.day
+    and if batch.stocked_in is some(place) {
+      lot.place == place or (place is :freezer and lot.place == :thawed(session.day))
+    }
+}
+
+fn stock_after(batches: [Batch], session: Session) -> List<Lot> {
+  claim is_stock_after(batches, session, result)
   claim every lot in result {
-    home.dishes.has(lot.dish_id) and lot.cooked_on <= home.now.day
+    any batch in batches {
+      is_made_by(batch, session) and is_left_of(batch, session, lot)
+    }
   }
 
   var stock = List<Lot>()
-  for batch in plan(home) {
-    if not batch.is_to_cook() or batch.cooked == home.now {
-      stock.append(left_after(batch, home.now))
+  for i, batch in batches {
+    invariant is_stock_after(batches[..i], session, stock)
+    invariant every lot in stock {
+      any it in batches { is_made_by(it, session) and is_left_of(it, session, lot) }
+    }
+
+    if not batch.is_to_cook() or batch.cooked == session {
+      stock.append(left_after(batch, session))
     }
   }
 
