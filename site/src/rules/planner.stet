@@ -1,6 +1,6 @@
 // Turns the menu into batches: those that are in stock, and then those to cook.
 import ./batch { Batch, Serving, is_safe }
-import ./calendar { Day, morning }
+import ./calendar { Day, morning, week_of }
 import ./dish { Dish, DishId }
 import ./household { Household, Lot }
 import ./lunchbox { Cell }
@@ -12,6 +12,9 @@ pub fn plan(home: Household) -> List<Batch> {
 
   // It's a portion of the dish that was typed there, and it's safe by the times that were entered.
   claim every batch in result { follows(home, batch) }
+
+  // Nothing is cooked without a box to go into, or before the Sunday of that box's week.
+  claim every batch in result { is_cooked_when_needed(batch) }
 
   // The plan starts from all of the stock, as it is, and any other portion has to be cooked.
   claim result.size >= home.stock.size
@@ -26,6 +29,7 @@ pub fn plan(home: Household) -> List<Batch> {
     }
 
     invariant every batch in batches { follows(home, batch) }
+    invariant every batch in batches { is_cooked_when_needed(batch) }
     invariant batches.size >= home.stock.size
     invariant every j, lot in home.stock { is_lot(batches[j], lot) }
     invariant every j in home.stock.size..batches.size { batches[j].is_to_cook() }
@@ -66,6 +70,13 @@ pub spec fn follows(home: Household, batch: Batch) -> Bool {
         and morning(serving.cell.box.day) >= home.now
         and is_safe(batch.dish.keeping, batch.cooked, serving.place, serving.cell.box.day)
     }
+}
+
+pub spec fn is_cooked_when_needed(batch: Batch) -> Bool {
+  if batch.is_to_cook() {
+    batch.servings.first() is some(first)
+      and batch.cooked >= week_of(first.cell.box.day).prep_session()
+  }
 }
 
 spec fn is_lot(batch: Batch, lot: Lot) -> Bool {

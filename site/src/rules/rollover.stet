@@ -21,15 +21,37 @@ pub fn caught_up(take home: Household, now: Session) -> Household {
     invariant has_same_entries(old home, home)
     invariant every lot in home.stock { is_accounted_for(old home, lot) }
 
-    next_work = next_prep_session(home) else now
-    if next_work > home.now {
-      home.move_on(min(next_work, now), copy home.stock, [])
-    } else {
-      end_session(edit home)
-    }
+    advance(edit home, now)
   }
 
   home
+}
+
+// Ends one session, or else skips a stretch in which the plan has nothing to do.
+fn advance(edit home: Household, limit: Session) {
+  proved require home.now < limit
+  claim old home.now < home.now <= limit and has_same_entries(old home, home)
+  claim every lot in home.stock { is_accounted_for(old home, lot) }
+  claim if plan(old home) returns batches {
+    (home.now == (old home.now).next() and is_stock_after(batches, old home.now, home.stock))
+      or (home.stock == old home.stock
+        and every batch in batches { is_idle_until(batch, home.now) })
+  }
+
+  next_work = next_prep_session(home) else limit
+  if next_work > home.now {
+    return home.move_on(min(next_work, limit), copy home.stock, [])
+  }
+
+  batches = plan(home)
+  cooked = batches.filter(batch => batch.is_cooked_at(home.now)).map(batch => batch.dish_id)
+  home.move_on(home.now.next(), stock_after(batches, home.now), cooked)
+}
+
+// None of it is cooked, thawed or packed before that session.
+spec fn is_idle_until(batch: Batch, session: Session) -> Bool {
+  (batch.stocked_in is not none or batch.cooked >= session)
+    and every serving in batch.servings { morning(serving.cell.box.day) > session }
 }
 
 spec fn has_same_entries(before: Household, after: Household) -> Bool {
@@ -53,18 +75,13 @@ spec fn comes_from(earlier: Lot, lot: Lot) -> Bool {
 
 // Nothing is cooked or thawed before the Sunday of the first week that has a box to pack.
 fn next_prep_session(home: Household) -> Session? {
+  claim every cell, _ in home.menu {
+    home.is_past(cell.box.day)
+      or (result is some(first) and first <= week_of(cell.box.day).prep_session())
+  }
+
   days = home.menu.keys().map(cell => cell.box.day).filter(day => not home.is_past(day))
   week_of(try days.min()).prep_session()
-}
-
-fn end_session(edit home: Household) {
-  claim home.now == (old home.now).next() and has_same_entries(old home, home)
-  claim every lot in home.stock { is_accounted_for(old home, lot) }
-  claim if plan(old home) returns batches { is_stock_after(batches, old home.now, home.stock) }
-
-  batches = plan(home)
-  cooked = batches.filter(batch => batch.is_cooked_at(home.now)).map(batch => batch.dish_id)
-  home.move_on(home.now.next(), stock_after(batches, home.now), cooked)
 }
 
 // For each dish, date and place, the stock has just the portions that are left there of the batches

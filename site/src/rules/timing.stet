@@ -19,6 +19,7 @@ pub fn best_session(
 ) -> Session {
   proved require morning(first) >= home.now
   claim result >= home.now and place_until(dish.keeping, result, first) is not none
+  claim result >= week_of(first).prep_session()
 
   possible = week_of(first).sessions().filter(session => {
     session >= home.now
