@@ -3,6 +3,8 @@ import ./batch { Batch }
 import ./calendar { Session, Week, morning }
 import ./dish { Dish, DishId }
 import ./household { Household }
+import ./keeping { Place }
+import ./rollover { left_in }
 import ./workload { boxes_to_pack, defrost_minutes, minutes_available, minutes_needed }
 
 // Where the portions of a batch go as soon as it's cooked. Those that are `left_over` have no box,
@@ -28,7 +30,20 @@ pub fn agendas_for(home: Household, batches: [Batch], week: Week) -> Map<Session
 }
 
 pub fn agenda_for(home: Household, batches: [Batch], session: Session) -> Agenda {
+  // Each batch's job is listed once, and there are no others.
+  claim is_permutation(result.jobs, batches.filter_map(batch => job_for(batch, session, home.now)))
+
+  // No job says to freeze a dish that's unsuitable.
+  claim every job in result.jobs {
+    if job.work is :cook(shares) and job.dish.keeping.freezer_days is none { shares.frozen == 0 }
+  }
+
+  // The minutes that decide on a warning are those of the jobs on show, and of the packing.
+  claim result.minutes == result.jobs.sum(job => job.minutes) + result.boxes * home.limits.packing
+
   var jobs = batches.filter_map(batch => job_for(batch, session, home.now))
+  prove jobs.sum(job => job.minutes) == batches.sum(batch => minutes_on(batch, session, home.now))
+  proof minutes_add_up(batches, session, home.now)
   jobs.sort_by(job => -job.minutes)
   Agenda {
     session,
@@ -39,7 +54,61 @@ pub fn agenda_for(home: Household, batches: [Batch], session: Session) -> Agenda
   }
 }
 
+spec fn minutes_on(batch: Batch, session: Session, now: Session) -> Int {
+  if batch.is_cooked_at(session) { return batch.dish.prep_minutes }
+  if not session.is_evening and batch.portions_thawed_at(session, now) > 0 {
+    defrost_minutes
+  } else {
+    0
+  }
+}
+
+proof fn minutes_add_up(batches: [Batch], session: Session, now: Session) {
+  require every batch in batches { batch.portions_thawed_at(session, now) returns _ }
+  claim batches.sum(batch => minutes_on(batch, session, now))
+    == batches.sum(batch => if batch.is_cooked_at(session) { batch.dish.prep_minutes } else { 0 })
+      + if session.is_evening {
+        0
+      } else {
+        batches.count(batch => batch.portions_thawed_at(session, now) > 0) * defrost_minutes
+      }
+}
+
+// Doing the job leaves the batch's portions just where the page will take them to be once the
+// session has ended.
+pub proof fn the_stock_follows_the_job(batch: Batch, now: Session) {
+  require batch.stocked_in is not none or batch.cooked == now
+  require every serving in batch.servings { morning(serving.cell.box.day) >= now }
+  claim if job_for(batch, now, now) returns job { leaves_in_place(batch, now, job?.work) }
+}
+
+spec fn leaves_in_place(batch: Batch, now: Session, work: Work?) -> Bool {
+  packed = batch.servings.count(it => morning(it.cell.box.day) == now)
+  frozen = left_in(batch, now, :freezer)
+  was_frozen = batch.stocked_in == Place.freezer
+  match work {
+    some(:cook(shares)) => batch.stocked_in is none
+      and shares.packed == packed
+      and frozen == shares.frozen
+      and left_in(batch, now, :fridge) == shares.chilled + shares.left_over
+    some(:thaw(portions)) => was_frozen
+      and now.is_evening
+      and frozen == batch.size - portions
+      and left_in(batch, now, :thawed(now.day)) == portions
+    some(:defrost(portions)) =>
+      was_frozen and portions == packed and frozen == batch.size - portions
+    none => batch.stocked_in is some(place)
+      and left_in(batch, now, place) == batch.size - packed
+      and (packed == 0 or not was_frozen)
+  }
+}
+
 fn job_for(batch: Batch, session: Session, now: Session) -> Job? {
+  claim (result?.minutes else 0) == minutes_on(batch, session, now)
+  claim if result is some(job) { job.dish_id == batch.dish_id and job.dish == batch.dish }
+  claim (result is some(job) and job.work is :cook(_))
+    == (batch.stocked_in is none and batch.cooked == session)
+
   thawed = batch.portions_thawed_at(session, now)
   (work, minutes): (Work, Int) = if batch.is_cooked_at(session) {
     (:cook(shares_of(batch)), batch.dish.prep_minutes)

@@ -22,6 +22,17 @@ pub type Batch {
   claim every serving in @servings {
     is_safe(@dish.keeping, @cooked, serving.place, serving.cell.box.day)
   }
+  // A new portion goes into the fridge, and is frozen only if it wouldn't last there.
+  claim every serving in @servings {
+    if @stocked_in is none {
+      serving.place
+        == if serving.cell.box.day - @cooked.day <= @dish.keeping.fridge_days {
+          :fridge
+        } else {
+          :freezer
+        }
+    }
+  }
   // What's already in the kitchen is taken from where it is, so nothing is frozen late or twice.
   claim every serving in @servings { @stocked_in is none or @stocked_in == serving.place }
 
@@ -112,6 +123,8 @@ pub fn Batch.thaw_session(self, day: Day, now: Session) -> Session {
 pub fn Batch.is_cooked_at(self, session: Session) -> Bool { @is_to_cook() and @cooked == session }
 
 pub fn Batch.portions_thawed_at(self, session: Session, now: Session) -> Int {
+  claim if @is_cooked_at(session) { result == 0 }
+
   @servings.count(serving => {
     serving.place is :freezer and @thaw_session(serving.cell.box.day, now) == session
   })

@@ -243,7 +243,7 @@ spec fn spare_in(batch: Batch, place: Place) -> Int {
 }
 
 // How many of a batch's portions are in that place once the session is over.
-spec fn left_in(batch: Batch, session: Session, place: Place) -> Int {
+pub spec fn left_in(batch: Batch, session: Session, place: Place) -> Int {
   spare_in(batch, place) + batch.servings.count(it => place_after(batch, it, session) == place)
 }
 
