@@ -1,6 +1,7 @@
 import ./calendar { evening }
 import ./kitchen { family, monday, recipe, serve, sunday, thursday, tuesday, wednesday }
 import ./planner { plan }
+import ./rollover { caught_up }
 
 fn work_at(home: Household, session: Session) -> List<Work> {
   agenda_for(home, plan(home), session).jobs.map(job => job.work)
@@ -19,6 +20,13 @@ test "a dish that can't wait in the fridge is defrosted in the morning" {
   var home = family()
   serve(edit home, recipe("Rice", fridge: 0, freezer: 30), [tuesday])
   expect work_at(home, evening(monday)) == [] and work_at(home, morning(tuesday)) == [:defrost(1)]
+}
+
+test "what was thawed last night is packed, though the rest of its batch goes off that day too" {
+  var home = family()
+  serve(edit home, recipe("Hamburg", makes: 2, fridge: 1, freezer: 2), [tuesday])
+  expect work_at(home, evening(monday)) == [:thaw(1)] and work_at(home, morning(tuesday)) == []
+  expect work_at(caught_up(home, morning(tuesday)), morning(tuesday)) == []
 }
 
 test "a morning is too full only when it's past its limit" {

@@ -1,12 +1,12 @@
 // Generated households live through two weeks, changing their minds as they go. A parent does just
-// what each session's agenda says, and these tests keep their own list of the portions in the
-// house.
-import ./agenda { Agenda, Shares, agenda_for }
-import ./calendar { Session, morning }
-import ./dish { DishId }
-import ./household { Household, Limits }
+// what the page says, and keeps their own list of the portions in the house.
+import ./calendar { Day, morning }
+import ./dish { Dish, DishId }
+import ./household { Household, Limits, Lot }
+import ./keeping { Place }
 import ./kitchen { cell_on, family, hana, monday, recipe, ren, week }
-import ./lunchbox { Compartment }
+import ./lunchbox { Cell, Compartment }
+import ./parent { Parent }
 import ./planner { plan }
 import ./rollover { caught_up }
 import ./suggestions { suggest }
@@ -18,25 +18,33 @@ type DaysAhead = Int where 0 <= it <= 11
 
 data Recipe { makes: Portions, minutes: Few, fridge: Few, freezer: Portions?, has_egg: Bool }
 data Entry { dish: Few, day: DaysAhead, is_for_hana: Bool, compartment: Compartment }
-type Step = put(Entry) | clear(Entry) | wait(Few)
+data Leftovers { dish: Few, days_old: Few, is_frozen: Bool, portions: Portions }
+
+type Step =
+  | put(Entry)
+  | clear(Entry)
+  | wait(Few)
+  | change_dish(Few, Recipe)
+  | add_leftovers(Leftovers)
+  | eat_from_lot(Few)
+  | throw_out
+  | take_suggestions
+
+fn dish_for(it: Recipe) -> Dish {
+  recipe(
+    "Dish",
+    makes: it.makes,
+    minutes: it.minutes * 15,
+    fridge: it.fridge,
+    freezer: it.freezer,
+    course: :side,
+    from: if it.has_egg { "egg" } else { "carrot" },
+  )
+}
 
 fn family_with(recipes: [Recipe; 4], entries: [Entry]) -> Household {
   var home = family()
-  for it in recipes {
-    from = if it.has_egg { "egg" } else { "carrot" }
-    home.add_dish(
-      recipe(
-        "Dish",
-        makes: it.makes,
-        minutes: it.minutes * 15,
-        fridge: it.fridge,
-        freezer: it.freezer,
-        course: :side,
-        from: from,
-      )
-    )
-  }
-
+  for it in recipes { home.add_dish(dish_for(it)) }
   for entry in entries { apply(edit home, entry, true) }
   home
 }
@@ -46,73 +54,67 @@ fn apply(edit home: Household, entry: Entry, is_put: Bool) {
   if is_put { home.put(cell, home.dishes.keys()[entry.dish]) } else { home.clear(cell) }
 }
 
-// A real portion. It may be packed until `good_until`.
-data Portion { dish_id: DishId, is_frozen: Bool, good_until: Int }
-
-fn do_jobs(edit house: List<Portion>, agenda: Agenda) {
-  today = agenda.session.day
-  for job in agenda.jobs {
-    match job.work {
-      :cook(shares) => {
-        keeping = job.dish.keeping
-        chilled = Portion {
-          dish_id: job.dish_id,
-          is_frozen: false,
-          good_until: today + keeping.fridge_days,
-        }
-
-        house.grow_by(shares.packed + shares.chilled + shares.left_over, chilled)
-        for _ in 0..shares.frozen {
-          days = keeping.freezer_days else panic("told to freeze a dish that's unsuitable")
-          house.push(Portion { ..chilled, is_frozen: true, good_until: today + days })
-        }
-      }
-      :thaw(portions) => for _ in 0..portions { thaw(edit house, job.dish_id, today + 1) }
-      :defrost(portions) => for _ in 0..portions { thaw(edit house, job.dish_id, today) }
+fn take_step(edit parent: Parent, step: Step) {
+  dish_ids = parent.home.dishes.keys()
+  match step {
+    :put(entry) => apply(edit parent.home, entry, true)
+    :clear(entry) => apply(edit parent.home, entry, false)
+    :wait(sessions) => for _ in 0..sessions { parent.live_a_session() }
+    :change_dish(dish, it) => parent.home.replace_dish(dish_ids[dish], dish_for(it))
+    :add_leftovers(it) => parent.add_leftovers(Lot {
+      dish_id: dish_ids[it.dish],
+      cooked_on: parent.home.now.day - it.days_old,
+      place: if it.is_frozen { :freezer } else { :fridge },
+      portions: it.portions,
+    })
+    :eat_from_lot(position) => parent.eat_from_lot(position)
+    :throw_out => parent.throw_out()
+    :take_suggestions => for it in suggest(parent.home, parent.home.now.week()) {
+      expect parent.home.put(it.cell, it.dish_id)
     }
   }
+
+  parent.check_the_stock()
 }
 
-fn thaw(edit house: List<Portion>, dish_id: DishId, for_day: Int) {
-  take_oldest(edit house, dish_id, true, for_day)
-  house.push(Portion { dish_id, is_frozen: false, good_until: for_day })
+fn live_two_weeks(recipes: [Recipe; 4], entries: [Entry], steps: [Step]) {
+  var parent = Parent { home: family_with(recipes, entries) }
+  for step in steps { take_step(edit parent, step) }
+  while parent.home.now < morning(monday + 12) { parent.live_a_session() }
 }
 
-fn take_oldest(edit house: List<Portion>, dish_id: DishId, is_frozen: Bool, day: Int) {
-  house.sort_by(it => it.good_until)
-  found = house.find_where(
-    it => it.dish_id == dish_id and it.is_frozen == is_frozen and it.good_until >= day
-  )
-  _ = house.remove(found else panic("there's no good portion to take"))
-}
-
-fn live_a_session(edit home: Household, edit house: List<Portion>) {
-  agenda = agenda_for(home, plan(home), home.now)
-  expect agenda.minutes == agenda.jobs.sum(job => job.minutes) + agenda.boxes * home.limits.packing
-  do_jobs(edit house, agenda)
-  for cell, dish_id in home.menu {
-    if morning(cell.box.day) == home.now { take_oldest(edit house, dish_id, false, cell.box.day) }
-  }
-
-  home = caught_up(home, home.now.next())
-  expect home.stock.sum(lot => Int(lot.portions)) == house.size
-}
-
-test "a parent who follows the agenda always has a good portion to pack" (
+test "a parent who follows the page finds the very portion that each cell shows, and it's good" (
   recipes: [Recipe; 4],
   entries: List<Entry>,
   steps: List<Step>,
 ) {
-  var home = family_with(recipes, entries), house = List<Portion>()
-  for step in steps {
-    match step {
-      :put(entry) => apply(edit home, entry, true)
-      :clear(entry) => apply(edit home, entry, false)
-      :wait(sessions) => for _ in 0..sessions { live_a_session(edit home, edit house) }
-    }
+  live_two_weeks(recipes, entries, steps)
+}
+
+// Generated menus are often sparse, so this one has a dish every day, and tries each kind of step.
+test "a daily dish is followed from its leftovers and its batches, whatever its keeping times" {
+  daily = Recipe {
+    makes: 3,
+    minutes: 1,
+    fridge: each(0, 1, 2),
+    freezer: each(none, 2, 3, 6),
+    has_egg: false,
   }
 
-  while home.now < morning(monday + 12) { live_a_session(edit home, edit house) }
+  entries =
+    List.filled_by(12, day => Entry { dish: 0, day, is_for_hana: false, compartment: :first_side })
+  live_two_weeks([daily; 4], entries, [
+    :add_leftovers(Leftovers { dish: 0, days_old: 1, is_frozen: each(false, true), portions: 4 }),
+    :wait(3),
+    :eat_from_lot(0),
+    :wait(3),
+    :clear(entries[3]),
+    :take_suggestions,
+    :wait(2),
+    :change_dish(0, Recipe { ..daily, fridge: each(0, 1) }),
+    :wait(3),
+    :throw_out,
+  ])
 }
 
 test "the stock is the same whether or not the page was opened on the way" (

@@ -138,8 +138,11 @@ fn first_to_use(batches: [Batch], dish_id: DishId, day: Day) -> Size? {
   var best: Size? = none
   for i, batch in batches {
     if batch.dish_id != dish_id or batch.place_for(day) is none { continue }
-    if best is not some(other) or batch.use_by() < batches[other].use_by() { best = i }
+    if best is not some(other) or urgency(batch) < urgency(batches[other]) { best = i }
   }
 
   best
 }
+
+// On a tie, what has been thawed goes first, so that nothing is defrosted in its place.
+fn urgency(batch: Batch) -> (Int, Bool) { (batch.use_by(), batch.spare_place() is not :thawed(_)) }
