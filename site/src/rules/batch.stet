@@ -74,11 +74,21 @@ pub fn Batch.spare_place(self) -> Place {
 // The last day on which a spare portion could be packed. If it has been frozen and shouldn't have
 // been, that's the day before it was cooked.
 pub fn Batch.use_by(self) -> Int {
+  claim every day: Day {
+    day < @cooked.day
+      or (day <= result) == is_good_on(@dish.keeping, @cooked.day, @spare_place(), day)
+  }
+
   @dish.keeping.last_day(@cooked.day, @spare_place()) else (@cooked.day - 1)
 }
 
 // Where one more portion would be kept until that day's box, or none if this batch can't fill it.
 pub fn Batch.place_for(self, day: Day) -> Place? {
+  // A spare portion that would be good is never passed over.
+  claim if @servings.size < @size and is_safe(@dish.keeping, @cooked, @spare_place(), day) {
+    result is not none
+  }
+
   if @spare() == 0 { return none }
   if @stocked_in is some(place) {
     return if lasts(@dish.keeping, @cooked, place, day) { place } else { none }

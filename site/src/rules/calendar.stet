@@ -33,6 +33,11 @@ pub fn Session.next(self) -> Session {
 
 // The school week that this session works toward. From Friday's noon on, that's the next one.
 pub fn Session.week(self) -> Week {
+  spec friday = result.number * 7 + 1
+  claim friday - 7 < @day < friday
+    or (@day == friday and not @is_evening)
+    or (@day == friday - 7 and @is_evening)
+
   next_packing = if @is_evening { @day + 1 } else { @day }
   if is_school_day(next_packing) { week_of(next_packing) } else { week_of(next_packing).plus(1) }
 }
