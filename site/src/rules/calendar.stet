@@ -44,6 +44,11 @@ pub fn Session.week(self) -> Week {
 
 // The day of the next boxes that have yet to be packed.
 pub fn Session.next_school_day(self) -> Day {
+  claim is_school_day(result) and morning(result) >= self
+  claim every day: Day {
+    if is_school_day(day) and morning(day) >= self { result <= day }
+  }
+
   max(if @is_evening { @day + 1 } else { @day }, @week().monday())
 }
 

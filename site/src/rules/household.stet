@@ -3,11 +3,20 @@ import json { Json }
 import ./calendar { Day, Session, Week, is_school_day, morning, weekday }
 import ./child { Child, ChildId, is_free_of }
 import ./dish { BatchSize, Dish, DishId, Minutes }
-import ./keeping { Place }
+import ./keeping { Place, is_good_on }
 import ./lunchbox { Cell, Lunchbox }
 
 // Portions that have been cooked already, and are together in the fridge or the freezer.
 pub data Lot { dish_id: DishId, cooked_on: Day, place: Place, portions: BatchSize }
+
+pub spec fn is_like(lot: Lot, other: Lot) -> Bool {
+  lot.dish_id == other.dish_id and lot.cooked_on == other.cooked_on and lot.place == other.place
+}
+
+// How many of the portions have that lot's dish, date and place.
+pub spec fn portions_like(stock: [Lot], other: Lot) -> Int {
+  stock.sum(lot => if is_like(lot, other) { lot.portions } else { 0 })
+}
 
 // The minutes that the parent has in each kind of session, and those that packing a box takes.
 pub data Limits {
@@ -57,6 +66,8 @@ pub fn Household.replace_dish(edit self, id: DishId, take dish: Dish) {
 }
 
 pub fn Household.remove_dish(edit self, id: DishId) {
+  claim @stock == (old @stock).filter(lot => lot.dish_id != id)
+
   @menu.retain((_, dish_id) => dish_id != id)
   @stock.retain(lot => lot.dish_id != id)
   @dishes.retain((other, _) => other != id)
@@ -74,6 +85,8 @@ pub fn Household.change_child(edit self, id: ChildId, change: fn(edit Child)) {
 }
 
 pub fn Household.remove_child(edit self, id: ChildId) {
+  claim @stock == old @stock
+
   @menu.retain((cell, _) => cell.box.child != id)
   @days_off.retain(box => box.child != id)
   @children.retain((other, _) => other != id)
@@ -149,10 +162,22 @@ pub fn Household.clear(edit self, cell: Cell) {
 }
 
 pub fn Household.empty_box(edit self, box: Lunchbox) {
+  claim every cell: Cell {
+    @menu.get(cell)
+      == if cell.box == box and not @is_past(box.day) { none } else { (old @menu).get(cell) }
+  }
+
   for cell in box.cells() { @clear(cell) }
 }
 
 pub fn Household.set_day_off(edit self, box: Lunchbox, is_off: Bool) {
+  claim if old @is_past(box.day) { identical(self, old self) } else { @days_off.has(box) == is_off }
+  claim if is_off and not old @is_past(box.day) {
+    every cell, _ in @menu { cell.box != box }
+  }
+
+  claim @stock == old @stock
+
   if @is_past(box.day) { return }
   if is_off {
     @empty_box(box)
@@ -186,11 +211,21 @@ pub fn Household.move_on(edit self, now: Session, take stock: List<Lot>, cooked:
 
 // A lot can't have been cooked in the future.
 pub fn Household.add_lot(edit self, lot: Lot) {
+  spec is_possible = old @dishes.has(lot.dish_id) and lot.cooked_on <= old @now.day
+  claim @stock == if is_possible { old @stock + [lot] } else { old @stock }
+
   if @dishes.has(lot.dish_id) and lot.cooked_on <= @now.day { @stock.push(lot) }
 }
 
 // Corrects the stock, for portions that were eaten or were never made.
 pub fn Household.take_from(edit self, lot: Lot, portions: BatchSize) {
+  // Just that many go, and they have that lot's dish, date and place.
+  spec taken = if (old @stock).has(lot) { min(portions, lot.portions) } else { 0 }
+  claim every other: Lot {
+    portions_like(@stock, other)
+      == portions_like(old @stock, other) - if is_like(lot, other) { taken } else { 0 }
+  }
+
   position = @stock.find(lot) else return
   if portions < lot.portions {
     @stock[position].portions -= portions
@@ -201,8 +236,27 @@ pub fn Household.take_from(edit self, lot: Lot, portions: BatchSize) {
 
 // Whether it's too late for a lot to go into any box.
 pub fn Household.is_expired(self, lot: Lot) -> Bool {
+  claim if @now.next_school_day() returns day {
+    result == not is_good_on(@dishes[lot.dish_id].keeping, lot.cooked_on, lot.place, day)
+  }
+
   last_day = @dishes[lot.dish_id].keeping.last_day(lot.cooked_on, lot.place) else return true
   last_day < @now.next_school_day()
 }
 
-pub fn Household.discard_expired(edit self) { @stock = @stock.filter(lot => not @is_expired(lot)) }
+pub fn Household.discard_expired(edit self) {
+  claim @stock == (old @stock).filter(lot => not (old self).is_expired(lot))
+
+  // Nothing is thrown out that could still have gone into a box.
+  claim every lot in old @stock {
+    every day: Day {
+      if is_school_day(day)
+          and not @is_past(day)
+          and is_good_on(@dishes[lot.dish_id].keeping, lot.cooked_on, lot.place, day) {
+        @stock.has(lot)
+      }
+    }
+  }
+
+  @stock = @stock.filter(lot => not @is_expired(lot))
+}

@@ -49,6 +49,36 @@ test "removing a dish or a child takes their cells too" {
   expect home.menu.keys() == [cell_on(monday, hana)]
 }
 
+test "eating from a lot leaves the others of its dish alone" {
+  var home = family()
+  chilled = Lot {
+    dish_id: home.add_dish(recipe("Stew", freezer: 14)),
+    cooked_on: sunday,
+    place: :fridge,
+    portions: 3,
+  }
+
+  frozen = Lot { ..chilled, place: :freezer }
+  for lot in [chilled, frozen] { home.add_lot(lot) }
+  home.take_from(frozen, 2)
+  expect home.stock == [chilled, Lot { ..frozen, portions: 1 }]
+
+  // Another tab may still show the lot as it was.
+  home.take_from(frozen, 3)
+  expect home.stock.size == 2
+}
+
+test "at the weekend, only what won't last until Monday is thrown out" {
+  var home = family(evening(friday))
+  dish_id = home.add_dish(recipe("Stew", fridge: 3))
+  for day in [friday - 1, friday] {
+    home.add_lot(Lot { dish_id, cooked_on: day, place: :fridge, portions: 1 })
+  }
+
+  home.discard_expired()
+  expect home.stock.map(lot => lot.cooked_on) == [friday]
+}
+
 test "a household reads back from JSON, unless its menu names a dish that isn't there" {
   var home = family()
   serve(edit home, recipe("Stew"), [monday])

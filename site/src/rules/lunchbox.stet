@@ -19,5 +19,7 @@ pub Lunchbox is Json
 pub Cell is Json
 
 pub fn Lunchbox.cells(self) -> List<Cell> {
+  claim every cell: Cell { result.has(cell) == (cell.box == self) }
+
   Compartment.all.map(compartment => Cell { box: self, compartment })
 }

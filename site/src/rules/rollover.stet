@@ -1,9 +1,8 @@
 // As time passes, the page takes it that each session went as planned. What was cooked becomes
 // stock, with its date, so a later change to the menu can't rewrite what has happened.
 import ./batch { Batch, Serving }
-import ./calendar { Day, Session, morning, week_of }
-import ./dish { DishId }
-import ./household { Household, Lot }
+import ./calendar { Session, morning, week_of }
+import ./household { Household, Lot, portions_like }
 import ./keeping { Place }
 import ./planner { plan }
 
@@ -87,27 +86,15 @@ fn next_prep_session(home: Household) -> Session? {
 // For each dish, date and place, the stock has just the portions that are left there of the batches
 // that have been cooked.
 spec fn is_stock_after(batches: [Batch], session: Session, stock: [Lot]) -> Bool {
-  every kind: Kind {
-    stock.sum(lot => portions_of_kind(lot, kind))
-      == batches.sum(batch => left_of_kind(batch, session, kind))
+  every lot: Lot {
+    portions_like(stock, lot) == batches.sum(batch => left_like(batch, session, lot))
   }
 }
 
-data Kind { dish_id: DishId, cooked_on: Day, place: Place }
-
-spec fn portions_of_kind(lot: Lot, kind: Kind) -> Int {
-  if lot.dish_id == kind.dish_id and lot.cooked_on == kind.cooked_on and lot.place == kind.place {
-    lot.portions
-  } else {
-    0
-  }
-}
-
-spec fn left_of_kind(batch: Batch, session: Session, kind: Kind) -> Int {
-  if is_made_by(batch, session)
-      and batch.dish_id == kind.dish_id
-      and batch.cooked.day == kind.cooked_on {
-    left_in(batch, session, kind.place)
+spec fn left_like(batch: Batch, session: Session, lot: Lot) -> Int {
+  is_same_cooking = batch.dish_id == lot.dish_id and batch.cooked.day == lot.cooked_on
+  if is_made_by(batch, session) and is_same_cooking {
+    left_in(batch, session, lot.place)
   } else {
     0
   }
