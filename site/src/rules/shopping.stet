@@ -2,7 +2,7 @@
 import json { Json }
 import ./batch { Batch }
 import ./calendar { Week }
-import ./dish { Aisle, Ingredient, Quantity, Unit }
+import ./dish { Aisle, Dish, Ingredient, Quantity, Unit }
 import ./household { Household }
 import ./names { key_of }
 
@@ -19,19 +19,65 @@ pub data Line { item: Item, name: Text, aisle: Aisle, amount: Quantity, dishes: 
 
 // Stock has been bought already, so only the batches that are still to cook count.
 pub fn shopping_list(batches: [Batch], week: Week) -> List<Line> {
+  // The list asks for just as much of each item as the week's batches need.
+  claim every item: Item {
+    units_listed(result, item) == batches.sum(it => units_needed(it, week, item))
+  }
+
   var lines = Map<Item, Line>()
-  for batch in batches {
-    if not batch.is_to_cook() or batch.cooked.week() != week { continue }
-    for ingredient in batch.dish.ingredients {
-      item = item_for(ingredient)
-      blank = Line { item, name: ingredient.name, aisle: ingredient.aisle, amount: 0, dishes: [] }
-      edit line = lines.get_or_insert(item, blank)
-      line.amount += ingredient.amount
-      if not line.dishes.has(batch.dish.name) { line.dishes.push(batch.dish.name) }
+  for i, batch in batches {
+    invariant every item, line in lines { line.item == item }
+    invariant every item: Item {
+      units_listed(lines.values(), item) == batches[..i].sum(it => units_needed(it, week, item))
+    }
+
+    if batch.is_to_cook() and batch.cooked.week() == week {
+      add_ingredients(edit lines, batch.dish)
     }
   }
 
   lines.values().sorted_by(line => (Int(line.aisle), line.item.name_key[..]))
+}
+
+fn add_ingredients(edit lines: Map<Item, Line>, dish: Dish) {
+  proved require every item, line in lines { line.item == item }
+  claim every item, line in lines { line.item == item }
+  claim every item: Item {
+    units_listed(lines.values(), item)
+      == units_listed((old lines).values(), item) + units_in(dish.ingredients, item)
+  }
+
+  for i, ingredient in dish.ingredients {
+    invariant every other, line in lines { line.item == other }
+    invariant every other: Item {
+      units_listed(lines.values(), other)
+        == units_listed((old lines).values(), other) + units_in(dish.ingredients[..i], other)
+    }
+
+    item = item_for(ingredient)
+    blank = Line { item, name: ingredient.name, aisle: ingredient.aisle, amount: 0, dishes: [] }
+    edit line = lines.get_or_insert(item, blank)
+    line.amount += ingredient.amount
+    if not line.dishes.has(dish.name) { line.dishes.push(dish.name) }
+  }
+}
+
+// These three count in hundredths, as a Quantity does.
+spec fn units_listed(lines: [Line], item: Item) -> Int {
+  lines.sum(line => if line.item == item { line.amount.units } else { 0 })
+}
+
+spec fn units_needed(batch: Batch, week: Week, item: Item) -> Int {
+  if batch.stocked_in is not none or batch.cooked.week() != week { return 0 }
+  units_in(batch.dish.ingredients, item)
+}
+
+spec fn units_in(ingredients: [Ingredient], item: Item) -> Int {
+  ingredients.sum(it => if key_of(it.name) == item.name_key and it.unit == item.unit {
+    it.amount.units
+  } else {
+    0
+  })
 }
 
 // How much of an item has gone into the week's cooking so far, and so has left the list.
