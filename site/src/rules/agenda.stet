@@ -4,7 +4,7 @@ import ./calendar { Session, Week, morning }
 import ./dish { Dish, DishId }
 import ./household { Household }
 import ./keeping { Place }
-import ./rollover { left_in }
+import ./remains { left_in }
 import ./workload { boxes_to_pack, defrost_minutes, minutes_available, minutes_needed }
 
 // Where the portions of a batch go as soon as it's cooked. Those that are `left_over` have no box,

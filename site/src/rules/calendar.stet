@@ -75,6 +75,12 @@ pub fn Week.school_days(self) -> List<Day> {
 // The Sunday before the week, which is when its cooking starts.
 pub fn Week.prep_session(self) -> Session { evening(@monday() - 1) }
 
+// The session is the prep for that day's week, or a later one.
+pub spec fn is_from_sunday_on(session: Session, day: Day) -> Bool {
+  sunday = (day + 3).floor_div(7) * 7 - 4
+  session.day > sunday or (session.day == sunday and session.is_evening)
+}
+
 // From the Sunday's prep to Friday's morning.
 pub fn Week.sessions(self) -> List<Session> {
   @school_days().flat_map(day => [evening(day - 1), morning(day)])

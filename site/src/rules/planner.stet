@@ -1,6 +1,6 @@
 // Turns the menu into batches: those that are in stock, and then those to cook.
 import ./batch { Batch, Serving, is_safe }
-import ./calendar { Day, morning, week_of }
+import ./calendar { Day, is_from_sunday_on, morning }
 import ./dish { Dish, DishId }
 import ./household { Household, Lot }
 import ./lunchbox { Cell }
@@ -10,6 +10,8 @@ pub fn plan(home: Household) -> List<Batch> {
   // Each cell that has yet to be packed gets exactly one portion, and no other cell gets any.
   claim every cell: Cell { portions_for(result, cell) == Int(is_to_pack(home, cell)) }
 
+  claim every day: Day { portions_on(result, day) == cells_to_pack_on(home, day) }
+
   // It's a portion of the dish that was typed there, and it's safe by the times that were entered.
   claim every batch in result { follows(home, batch) }
 
@@ -18,6 +20,7 @@ pub fn plan(home: Household) -> List<Batch> {
 
   // The plan starts from all of the stock, as it is, and any other portion has to be cooked.
   claim result.size >= home.stock.size
+  claim portions_in_stock(result) == home.stock.sum(lot => lot.portions)
   claim every i, lot in home.stock { is_lot(result[i], lot) }
   claim every i in home.stock.size..result.size { result[i].is_to_cook() }
 
@@ -28,9 +31,14 @@ pub fn plan(home: Household) -> List<Batch> {
       portions_for(batches, other) == cells[..i].count(it => it == other)
     }
 
+    invariant every day: Day {
+      portions_on(batches, day) == cells[..i].count(it => it.box.day == day)
+    }
+
     invariant every batch in batches { follows(home, batch) }
     invariant every batch in batches { is_cooked_when_needed(batch) }
     invariant batches.size >= home.stock.size
+    invariant portions_in_stock(batches) == home.stock.sum(lot => lot.portions)
     invariant every j, lot in home.stock { is_lot(batches[j], lot) }
     invariant every j in home.stock.size..batches.size { batches[j].is_to_cook() }
 
@@ -58,6 +66,18 @@ spec fn portions_for(batches: [Batch], cell: Cell) -> Int {
   batches.sum(batch => batch.servings.count(serving => serving.cell == cell))
 }
 
+pub spec fn portions_on(batches: [Batch], day: Day) -> Int {
+  batches.sum(batch => batch.servings.count(serving => serving.cell.box.day == day))
+}
+
+pub spec fn portions_in_stock(batches: [Batch]) -> Int {
+  batches.sum(batch => if batch.stocked_in is none { 0 } else { batch.size })
+}
+
+spec fn cells_to_pack_on(home: Household, day: Day) -> Int {
+  home.menu.keys().count(cell => cell.box.day == day and morning(day) >= home.now)
+}
+
 pub spec fn follows(home: Household, batch: Batch) -> Bool {
   home.dishes.get(batch.dish_id) == batch.dish
     and (if batch.is_to_cook() {
@@ -74,8 +94,7 @@ pub spec fn follows(home: Household, batch: Batch) -> Bool {
 
 pub spec fn is_cooked_when_needed(batch: Batch) -> Bool {
   if batch.is_to_cook() {
-    batch.servings.first() is some(first)
-      and batch.cooked >= week_of(first.cell.box.day).prep_session()
+    batch.servings.first() is some(first) and is_from_sunday_on(batch.cooked, first.cell.box.day)
   }
 }
 
@@ -94,6 +113,9 @@ fn cells_to_fill(home: Household) -> List<Cell> {
   }
 
   claim every cell in result { is_to_pack(home, cell) }
+  claim every day: Day {
+    result.count(it => it.box.day == day) == cells_to_pack_on(home, day)
+  }
 
   var cells = List<Cell>()
   for cell, _ in home.menu {

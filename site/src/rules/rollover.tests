@@ -1,4 +1,5 @@
 import ./calendar { evening }
+import ./keeping { Place }
 import ./kitchen {
   cell_on, family, friday, monday, recipe, serve, sunday, thursday, tuesday, wednesday,
 }

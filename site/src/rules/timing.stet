@@ -1,6 +1,6 @@
 // Choosing when to cook a batch, by working backward from the first box that needs it.
 import ./batch { Batch, place_until }
-import ./calendar { Day, Session, is_sunday, morning, week_of }
+import ./calendar { Day, Session, is_from_sunday_on, is_sunday, morning, week_of }
 import ./dish { Dish }
 import ./household { Household }
 import ./workload { minutes_available, minutes_needed }
@@ -19,7 +19,7 @@ pub fn best_session(
 ) -> Session {
   proved require morning(first) >= home.now
   claim result >= home.now and place_until(dish.keeping, result, first) is not none
-  claim result >= week_of(first).prep_session()
+  claim is_from_sunday_on(result, first)
 
   possible = week_of(first).sessions().filter(session => {
     session >= home.now
