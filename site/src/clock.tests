@@ -1,0 +1,78 @@
+// What the page does as one session turns into the next.
+import test_tabs { BrowserTab, css, open_blank_tab, wait }
+import ./rules/kitchen { family, monday, recipe, serve }
+import ./visit { open_on_sunday }
+
+with test_tabs
+
+const monday_main = "Ren, Monday, Main"
+
+// It's 22:00 on Sunday, with a batch of stew to cook for Monday.
+fn open_week() -> BrowserTab {
+  var home = family()
+  serve(edit home, recipe("Stew"), [monday])
+  home.add_dish(recipe("Omelet", makes: 1, fridge: 0))
+  open_on_sunday(home)
+}
+
+fn session_on_show(tab: BrowserTab) -> Text {
+  tab.attribute(css(".session:has(.badge)"), "aria-label") else ""
+}
+
+// The page reads the clock once a minute. This leaves it ten seconds past noon on Monday, with an
+// omelet just typed, and twenty seconds to go until the page next looks.
+fn open_just_past_noon() -> BrowserTab {
+  tab = open_week()
+  wait(13h + 59m + 30s)
+  tab.reload()
+  tab.type(monday_main, "ome")
+  tab.press("enter")
+  wait(40s)
+  expect session_on_show(tab) == "Monday morning"
+  tab
+}
+
+test "an evening ends at midnight, and a morning at noon" {
+  tab = open_week()
+  for (time, session) in [
+    (1h + 59m, "Sunday prep"),
+    (2m, "Monday morning"),
+    (11h + 58m, "Monday morning"),
+    (2m, "Monday evening"),
+  ] {
+    wait(time)
+    expect session_on_show(tab) == session
+  }
+}
+
+test "a box is locked at noon, even if the page has yet to notice the time" {
+  tab = open_just_past_noon()
+  match each("delete", "undo") {
+    "delete" => tab.press_in(monday_main, "delete")
+    else => tab.click("Undo")
+  }
+
+  expect tab.value(monday_main) == "Omelet" and session_on_show(tab) == "Monday evening"
+}
+
+test "coming back to the page catches it up at once" {
+  tab = open_just_past_noon()
+  tab.hide()
+  tab.show()
+  expect session_on_show(tab) == "Monday evening"
+}
+
+test "a batch goes into the stock once, though two tabs both save after its session" {
+  first = open_week()
+  second = open_blank_tab()
+  second.set_time_zone("Pacific/Pago_Pago")
+  second.visit("/")
+  wait(15h)
+  first.type("Ren, Tuesday, Main", "stew")
+  second.type("Hana, Tuesday, Main", "stew")
+  first.press("enter")
+  second.press("enter")
+  for tab in [first, second] {
+    expect tab.texts(css(".tally p > *")) == ["3 portions", "2 to pack", "0 stored", "1 wasted"]
+  }
+}
