@@ -29,6 +29,13 @@ test "what was thawed last night is packed, though the rest of its batch goes of
   expect work_at(caught_up(home, morning(tuesday)), morning(tuesday)) == []
 }
 
+test "spare portions that keep for just one day are chilled, and not left over" {
+  var home = family()
+  serve(edit home, recipe("Salad", makes: 3, fridge: 1), [monday])
+  expect work_at(home, evening(sunday))
+    == [:cook(Shares { packed: 0, chilled: 3, frozen: 0, left_over: 0 })]
+}
+
 test "a morning is too full only when it's past its limit" {
   var home = family()
   serve(edit home, recipe("Omelet", makes: 3, minutes: 21, fridge: 0), [monday])

@@ -138,11 +138,7 @@ test "the two weeks pack every cell, and account for every portion" (
   expect first.packed + first.wasted + second.total() == batches.sum(batch => batch.size)
 }
 
-test "a suggestion cuts the waste with no more batches, alone or with the others" (
-  recipes: [Recipe; 4],
-  entries: List<Entry>,
-) {
-  home = family_with(recipes, entries)
+fn try_the_suggestions(home: Household) {
   before = plan(home)
   suggestions = suggest(home, week)
   for taken in suggestions.map(it => List.filled(1, it)) + [suggestions] {
@@ -153,6 +149,30 @@ test "a suggestion cuts the waste with no more batches, alone or with the others
     expect tally_for(after, home.now, week).wasted
       <= tally_for(before, home.now, week).wasted - taken.size
   }
+}
+
+test "a suggestion cuts the waste with no more batches, alone or with the others" (
+  recipes: [Recipe; 4],
+  entries: List<Entry>,
+) {
+  try_the_suggestions(family_with(recipes, entries))
+}
+
+test "a suggestion that would help only along with another isn't made" {
+  recipes = [
+    Recipe { makes: 4, minutes: 1, fridge: 3, freezer: none, has_egg: false },
+    Recipe { makes: 1, minutes: 0, fridge: 0, freezer: none, has_egg: false },
+    Recipe { makes: 1, minutes: 2, fridge: 0, freezer: 1, has_egg: false },
+    Recipe { makes: 2, minutes: 2, fridge: 0, freezer: 5, has_egg: false },
+  ]
+  entries = [
+    Entry { dish: 2, day: 4, is_for_hana: false, compartment: :second_side },
+    Entry { dish: 2, day: 0, is_for_hana: false, compartment: :second_side },
+    Entry { dish: 3, day: 4, is_for_hana: false, compartment: :treat },
+    Entry { dish: 2, day: 0, is_for_hana: false, compartment: :first_side },
+    Entry { dish: 0, day: 4, is_for_hana: true, compartment: :second_side },
+  ]
+  try_the_suggestions(family_with(recipes, entries))
 }
 
 fn follow_the_plan(take home: Household) {

@@ -1,7 +1,9 @@
+import ./calendar { morning }
 import ./dish { Dish, Ingredient }
 import ./household { Lot }
-import ./kitchen { family, monday, recipe, serve, sunday, tuesday, week }
+import ./kitchen { family, friday, monday, recipe, serve, sunday, tuesday, week }
 import ./planner { plan }
+import ./rollover { caught_up }
 
 test "the list adds up every batch of the week, by aisle, and keeps units apart" {
   var home = family()
@@ -35,6 +37,20 @@ test "a dish that's in stock needs no shopping" {
   dish_id = serve(edit home, recipe("Stew"), [monday])
   home.add_lot(Lot { dish_id, cooked_on: sunday, place: :fridge, portions: 1 })
   expect shopping_list(plan(home), week) == []
+}
+
+test "what's been used counts every batch that was cooked, and only in its own week" {
+  var home = family()
+  serve(edit home, recipe("Stew"), [monday])
+  serve(edit home, recipe("Salad"), [monday, friday, monday + 7], :first_side)
+  carrot = Item { name_key: "carrot", unit: :piece }
+
+  home = caught_up(home, morning(monday))
+  expect amount_used(home, week, carrot) == 2 and amount_used(home, week.plus(1), carrot) == 0
+  home = caught_up(home, morning(friday))
+  expect amount_used(home, week, carrot) == 3
+  home = caught_up(home, morning(monday + 7))
+  expect amount_used(home, week, carrot) == 0 and amount_used(home, week.plus(1), carrot) == 1
 }
 
 expect amount_text(100, :gram) == "100 g" and amount_text(0.05, :pack) == "0.05 pack"

@@ -1,5 +1,6 @@
 import test_tabs { BrowserTab, css, wait }
-import ../rules/kitchen { family, monday, recipe, serve, thursday }
+import ../rules/household { Lot }
+import ../rules/kitchen { family, monday, recipe, serve, sunday, thursday }
 import ../visit { open_on_sunday }
 
 with test_tabs
@@ -37,6 +38,33 @@ test "portions that are added to the stock take the place of cooking, until they
   expect rows(tab).size == 3
   tab.click("Take all the Hamburg out of stock")
   expect rows(tab).size == 2
+}
+
+test "leftovers in the fridge keep their place and their date as the sessions pass" {
+  tab = open_portions()
+  tab.type("Dish in stock", "Hamburg")
+  tab.click("Add to stock")
+  expect rows(tab).has(
+    "Hamburg | Sun, Feb 28, in the fridge | 2 | 1 | 0 | 1 | 1 spare, in the fridge, use by Tue, Mar 2"
+  )
+  wait(15h)
+  expect rows(tab).has(
+    "Hamburg | Sun, Feb 28, in the fridge | 1 | 0 | 0 | 1 | 1 spare, in the fridge, use by Tue, Mar 2"
+  )
+}
+
+test "a thawed portion, and a frozen one that shouldn't have been, are shown as waste" {
+  var home = family()
+  hamburg = home.add_dish(recipe("Hamburg", freezer: 14))
+  salad = home.add_dish(recipe("Salad"))
+  home.add_lot(Lot { dish_id: hamburg, cooked_on: sunday - 2, place: :thawed(sunday), portions: 1 })
+  home.add_lot(Lot { dish_id: salad, cooked_on: sunday, place: :freezer, portions: 2 })
+  tab = open_on_sunday(home)
+  tab.click("Portions")
+  expect rows(tab) == [
+    "Salad | Sun, Feb 28, in the freezer | 2 | 0 | 0 | 2 | Frozen, but unsuitable for freezing",
+    "Hamburg | Fri, Feb 26, thawed | 1 | 0 | 0 | 1 | 1 spare, thawed, use by Mon, Mar 1",
+  ]
 }
 
 test "stock can't come from the future, or be frozen if it's unsuitable" {

@@ -51,6 +51,15 @@ test "what's stored this week is counted in the next" {
   expect tab.attribute("Hana, Monday, Main", "placeholder") == "Hamburg?"
 }
 
+test "a suggestion says whether its portion is in the fridge or the freezer" {
+  tab = open_week()
+  expect tab.attribute("Use spare Quiche for Ren on Wednesday", "data-tip")
+    == "This portion, from the fridge, would otherwise be wasted"
+  tab.click("Next week")
+  expect tab.attribute("Use spare Hamburg for Ren on Monday", "data-tip")
+    == "This portion, from the freezer, would otherwise be wasted"
+}
+
 test "a cell that's made ahead shows the day, and the bar is in proportion" {
   tab = open_week()
   expect tab.texts(css(".cell .cooked")) == ["Sun", "Sun", "Sun"]
