@@ -21,6 +21,12 @@ pub fn complete(home: Household, batches: [Batch], cell: Cell, typed: Str) -> Li
   query = key_of(typed)
   var choices = List<Choice>()
   for dish_id, dish in home.dishes {
+    // The proof can find this by itself, but only with a long search.
+    invariant every choice in choices {
+      home.dishes.get(choice.dish_id) is some(listed)
+        and (choice.objection is none) == is_free_of(listed, child.excluded)
+    }
+
     objection = child.objection_to(dish)
     if fit_of(dish, query) is :nowhere or (query.is_empty() and objection is not none) { continue }
     choices.push(Choice { dish_id, spare: spare_for(batches, dish_id, cell), objection })

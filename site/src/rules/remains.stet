@@ -48,11 +48,11 @@ spec fn left_like(batch: Batch, session: Session, lot: Lot) -> Int {
   }
 }
 
-pub spec fn is_made_by(batch: Batch, session: Session) -> Bool {
+spec fn is_made_by(batch: Batch, session: Session) -> Bool {
   batch.stocked_in is not none or batch.cooked == session
 }
 
-pub spec fn is_left_of(batch: Batch, session: Session, lot: Lot) -> Bool {
+spec fn is_left_of(batch: Batch, session: Session, lot: Lot) -> Bool {
   lot.dish_id == batch.dish_id
     and lot.cooked_on == batch.cooked.day
     and if batch.stocked_in is some(place) {
@@ -60,7 +60,7 @@ pub spec fn is_left_of(batch: Batch, session: Session, lot: Lot) -> Bool {
     }
 }
 
-pub spec fn packed_at(batches: [Batch], session: Session) -> Int {
+spec fn packed_at(batches: [Batch], session: Session) -> Int {
   if session.is_evening { 0 } else { portions_on(batches, session.day) }
 }
 
@@ -89,8 +89,6 @@ fn left_after(batch: Batch, session: Session) -> List<Lot> {
     invariant every other: Place {
       portions_in(lots, other) == places[..i].count(it => it == other)
     }
-
-    invariant every lot in lots { places.has(lot.place) }
 
     if lots.find_where(lot => lot.place == place) is some(position) {
       lots[position].portions += 1

@@ -4,7 +4,7 @@ import ./batch { Batch }
 import ./calendar { Session, morning, week_of }
 import ./household { Household, Lot }
 import ./planner { follows, is_cooked_when_needed, plan }
-import ./remains { is_stock_after, packed_at, stock_after }
+import ./remains { is_stock_after, stock_after }
 
 // This goes a session at a time, so the result doesn't depend on how often the page is opened. If
 // the clock has gone back, nothing changes.
@@ -12,17 +12,15 @@ pub fn caught_up(take home: Household, now: Session) -> Household {
   claim result.now == max(now, old home.now)
   claim has_same_entries(old home, result)
 
-  // However long the page was closed, no portion becomes newer or goes back into the freezer.
+  // However long the page was closed, a lot from before that day keeps its date, and its place
+  // unless it's thawed. `advance` says exactly what each step does to all of them.
   claim every lot in result.stock { is_accounted_for(old home, lot) }
 
-  // Nor does a portion leave the stock, even once it has gone off, unless a box takes it.
+  // No portion leaves the stock, even once it has gone off, unless a box takes it.
   claim portions_so_far(result) >= portions_so_far(old home)
 
   while home.now < now {
-    invariant portions_so_far(home) >= portions_so_far(old home)
     invariant old home.now <= home.now <= max(now, old home.now)
-    invariant has_same_entries(old home, home)
-    invariant every lot in home.stock { is_accounted_for(old home, lot) }
 
     advance(edit home, now)
   }
@@ -57,9 +55,6 @@ fn end_session(edit home: Household) {
   claim if plan(old home) returns batches { is_stock_after(batches, old home.now, home.stock) }
 
   batches = plan(home)
-  prove home.menu.keys().count(cell => morning(cell.box.day) <= home.now)
-    == home.menu.keys().count(cell => morning(cell.box.day) < home.now)
-      + packed_at(batches, home.now)
   cooked = batches.filter(batch => batch.is_cooked_at(home.now)).map(batch => batch.dish_id)
   home.move_on(home.now.next(), stock_after(batches, home.now), cooked)
 }
@@ -96,7 +91,7 @@ spec fn has_same_entries(before: Household, after: Household) -> Bool {
     and after.limits == before.limits
 }
 
-// The lot has been cooked since, or else it was in the stock before.
+// The lot is from that day or a later one, or else it was in the stock before.
 spec fn is_accounted_for(before: Household, lot: Lot) -> Bool {
   lot.cooked_on >= before.now.day or any earlier in before.stock { comes_from(earlier, lot) }
 }

@@ -26,7 +26,6 @@ pub fn shopping_list(batches: [Batch], week: Week) -> List<Line> {
 
   var lines = Map<Item, Line>()
   for i, batch in batches {
-    invariant every item, line in lines { line.item == item }
     invariant every item: Item {
       units_listed(lines.values(), item) == batches[..i].sum(it => units_needed(it, week, item))
     }
