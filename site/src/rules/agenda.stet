@@ -108,6 +108,7 @@ fn job_for(batch: Batch, session: Session, now: Session) -> Job? {
   claim if result is some(job) { job.dish_id == batch.dish_id and job.dish == batch.dish }
   claim (result is some(job) and job.work is :cook(_))
     == (batch.stocked_in is none and batch.cooked == session)
+  claim if batch.stocked_in is none and batch.cooked > session { result is none }
 
   thawed = batch.portions_thawed_at(session, now)
   (work, minutes): (Work, Int) = if batch.is_cooked_at(session) {

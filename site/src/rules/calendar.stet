@@ -27,6 +27,7 @@ pub fn evening(day: Day) -> Session { Session { day, is_evening: true } }
 
 pub fn Session.next(self) -> Session {
   claim result > self
+  claim every other: Session { other <= self or other >= result }
 
   if @is_evening { morning(@day + 1) } else { evening(@day) }
 }

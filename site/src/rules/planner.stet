@@ -9,7 +9,6 @@ import ./timing { best_session }
 pub fn plan(home: Household) -> List<Batch> {
   // Each cell that has yet to be packed gets exactly one portion, and no other cell gets any.
   claim every cell: Cell { portions_for(result, cell) == Int(is_to_pack(home, cell)) }
-
   claim every day: Day { portions_on(result, day) == cells_to_pack_on(home, day) }
 
   // It's a portion of the dish that was typed there, and it's safe by the times that were entered.
