@@ -21,31 +21,40 @@ To run it, with Node 22.15 or later:
 
 ## The rules that it keeps
 
-The proofs are about the code in site/src/rules. Nothing that's drawn is proved, so page tests read back the cells, jobs, totals and lists.
+The proofs are about the code in site/src/rules, and cover the calls that return, so they don't rule out a panic. Nothing that's drawn is proved, and nor is state.stet, which reads the clock, saves, undoes and passes the household to the rules. Page tests cover those, and read back the cells, jobs, totals and lists. Saved data is checked as it's read.
 
 **No portion is packed before it's cooked, or after its keeping time.**
-- Proved: every cell that's still to be packed gets exactly one portion, of the dish that was typed there. It's cooked by that morning, and is within the fridge or freezer time that was entered. A thawed one is packed by the next day. No cooking is planned for a session that has gone.
-- Only tested: that the list of jobs matches that plan, and reading the clock. Generated families follow the jobs for two weeks, changing their minds as they go, and must always find a good portion to pack.
+- Proved: every cell that's still to be packed gets exactly one portion, of the dish that was typed there. It's cooked by that morning, and is within the fridge or freezer time that was entered. A thawed one is packed by the next day, or the same day if its dish has 0 days in the fridge. No cooking is planned for a session that has gone.
+- Proved: a cell is given the day and the place of its own portion. Each batch has a job to cook it, and none before that. Doing the current session's jobs leaves each batch's portions where the stock will have them.
+- Proved: when a session ends, each portion that's left keeps its date and its place, unless it's thawed that night for the next day's box. A new batch's spare portions go where they last longer.
+- Only tested: how many portions the later sessions are shown to thaw, and that what has been thawed is used first.
 
 **Every portion made is packed, stored or shown as waste.**
-- Proved: the plan starts from all of the stock, and takes no more from a batch than it has. A batch's packed, stored and wasted portions add up to its size in its first week, and in each later week to what the week before stored. When a session ends, what's left of a batch is all that wasn't packed, with its date unchanged.
-- Only tested: the use-by date of a spare portion, which decides between stored and wasted; which batches are carried over when a session ends; and the totals over all batches.
+- Proved: the plan starts from all of the stock, and takes no more from a batch than it has. A batch's packed, stored and wasted portions add up to its size in its first week, and in each later week to what the week before stored. The totals add up in the same way. A spare portion counts as stored just when it will still be good on the next Monday.
+- Proved: when a session ends, the stock is all that was there or was cooked, less what was packed, for each dish, date and place. A session is skipped only if it has nothing to do. However long the page is closed, the portions in stock and in past boxes never become fewer.
+- Proved: adding or eating portions changes the stock by just those. Throwing out removes just the ones that won't be good on the next school day.
+- Only tested: which week is a batch's first, and that changing a dish leaves the stock alone.
 
 **Suggestions never include an ingredient excluded for that child, or freeze a dish marked unsuitable.**
-- Proved: a suggestion is for an empty cell, and none of the child's exclusions is found in the dish's names or ingredients. It comes from the freezer only if the dish suits freezing. No plan packs a frozen portion of an unsuitable dish, or says to freeze one. The completion list marks just the dishes in which an exclusion is found, and putting one in a cell is refused.
-- Only tested: finding an exclusion in a name, beyond an exact match, and that suggestions are made at all. Each is checked on every call, by planning with it, to cut the waste without another batch.
+- Proved: a suggestion is for an empty cell that can still be filled, and none of the child's exclusions is found in the dish's names or ingredients. A dish with no ingredients isn't suggested for a child with exclusions. A suggestion comes from the freezer only if the dish suits freezing. No plan packs a frozen portion of an unsuitable dish, and no job says to freeze one.
+- Proved: of the dishes that the completion list shows, it marks just those in which an exclusion is found. Putting one in a cell is refused, and filling a box from another leaves it out. The warning lists just the unpacked cells that have one.
+- Proved: an exclusion is found in any name that contains it, once both have had their case, accents, width and kana evened out.
+- Only tested: that evening out, plurals, parting a typed list, that other names don't match, and that suggestions and completions are offered at all.
+- Checked on every call: that a suggestion cuts the waste without another batch, by planning with it.
 
-The choice of session, the minutes, the warnings and the shopping list are only tested. The choice is a rule of thumb, and may not be the best one.
+It's also proved that the shopping list has the amounts that the week's uncooked batches need, and that a session's minutes are those of its jobs and its packing. The count of boxes, the time limits, the warnings and the list's ticks are only tested. So is the choice of session, which is a rule of thumb, and may not be the best one.
+
+The claims about keeping times all go by one definition, `is_good_on`. To check that too, generated families live through two weeks, changing their menus and dishes, and adding, eating and throwing out portions. A parent who counts the days for themselves follows the jobs, and must find the very portion that each cell shows, still good. After each step, the stock must have the same dishes, dates and places as their house.
 
 ## What it decides
 
 The brief left these open.
 
 - **The page assumes that you followed the plan.** A morning ends at noon, and an evening at midnight. What a session cooked then becomes stock, its boxes are locked, and Undo starts over. If you didn't cook something, take it out under Portions.
-- **Keeping times count from the day of cooking,** so 0 days means that morning only. The two times aren't added together: a portion is frozen when it's made, or not at all. It thaws overnight in the fridge, or else takes 2 minutes to defrost in the morning.
+- **Keeping times count from the day of cooking,** so 0 days means that morning only. The two times aren't added together: a portion is frozen when it's made, or not at all. It thaws overnight in the fridge, or else takes 2 minutes to defrost in the morning. The portions that go off first are used first, and of those, any that have been thawed.
 - **Batches are whole.** Spare portions go wherever they last longer. They count as waste in the week that they don't outlast, and stay on show until you say they're gone.
 - **Cooking is on Sunday, a weekday evening or the morning itself.** The planner keeps long jobs out of the morning, then looks for the fewest batches, and then for the least overtime.
-- **Exclusions match text, and err toward too much.** "egg" catches "Eggs" and "Mayonnaise (egg)", and also "eggplant". The page doesn't know that plain "mayonnaise" has egg, or that 卵 means egg, so Family lists what each exclusion rules out. A dish with no ingredients is never suggested for a child with exclusions. A cell that a later change makes unsuitable is marked in red until you empty it.
+- **Exclusions match text, and err toward too much.** "egg" catches "Eggs" and "Mayonnaise (egg)", and also "eggplant". The page doesn't know that plain "mayonnaise" has egg, that 卵 means egg, that "leaves" means "leaf" or that "soy beans" are "soybeans", so Family lists what each exclusion rules out. A list such as 卵・乳 is parted at its commas, dots (・), semicolons and slashes. A dish with no ingredients is never suggested for a child with exclusions. A cell that a later change makes unsuitable is marked in red until you empty it.
 - **School days are Monday to Friday.** For a holiday, choose "No box this day" in a box's menu.
 
 ## The code
