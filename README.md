@@ -25,7 +25,7 @@ The proofs are about the code in site/src/rules, and cover the calls that return
 
 **No portion is packed before it's cooked, or after its keeping time.**
 - Proved: every cell that's still to be packed gets exactly one portion, of the dish that was typed there. It's cooked by that morning, and is within the fridge or freezer time that was entered. A thawed one is packed by the next day, or the same day if its dish has 0 days in the fridge. No cooking is planned for a session that has gone.
-- Proved: a cell is given the day and the place of its own portion. Each batch has a job to cook it, and none before that. Doing the current session's jobs leaves each batch's portions where the stock will have them.
+- Proved: a cell is given the day and the place of its own portion. Each new batch has a job to cook it, and no job before that. Doing the current session's jobs leaves each batch's portions where the stock will have them.
 - Proved: when a session ends, each portion that's left keeps its date and its place, unless it's thawed that night for the next day's box. A new batch's spare portions go where they last longer.
 - Only tested: how many portions the later sessions are shown to thaw, and that what has been thawed is used first.
 
