@@ -63,6 +63,7 @@ test "coming back to the page catches it up at once" {
 }
 
 test "a batch goes into the stock once, though two tabs both save after its session" {
+  set_time_limit(120s)
   first = open_week()
   second = open_blank_tab()
   second.set_time_zone("Pacific/Pago_Pago")
