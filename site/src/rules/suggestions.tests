@@ -56,3 +56,11 @@ test "nothing is offered from the freezer if its dish is unsuitable for freezing
   home.add_lot(Lot { dish_id, cooked_on: sunday, place: :freezer, portions: 2 })
   expect suggested(home) == []
 }
+
+test "an exclusion stops a suggestion though the ingredient is written another way" {
+  (excluded, ingredient) = each(("soy beans", "Soybeans"), ("leaves", "Shiso leaf"))
+  var home = family()
+  home.change_child(hana, child => child.excluded = [excluded])
+  serve(edit home, recipe("Stew", from: ingredient), [monday])
+  expect suggested(home) == [(tuesday, ren)]
+}
