@@ -31,6 +31,39 @@ test "an exclusion is found however it's spelled" {
   }
 }
 
+// Each food's first word, and then its last in the singular and the plural.
+const foods: List<(Text, Text, Text)> = [
+  ("soy", "bean", "beans"),
+  ("bay", "leaf", "leaves"),
+  ("meat", "loaf", "loaves"),
+  ("black", "olive", "olives"),
+  ("blue", "berry", "berries"),
+  ("sweet", "potato", "potatoes"),
+  ("horse", "radish", "radishes"),
+  ("ピーナッツ", "バター", "バター"),
+]
+
+fn ways_to_write(first: Str, one: Str, many: Str) -> List<Text> {
+  ["", " ", "\u{3000}", "-"].flat_map(gap => ["{first}{gap}{one}", "{first}{gap}{many}"])
+}
+
+test "any way of writing a food rules out every other, whatever is round them" {
+  (first, one, many) = each(foods)
+  for name in ways_to_write(first, one, many) {
+    for excluded in ways_to_write(first, one, many) {
+      for (before, after) in [("", ""), ("", "."), ("「", "」"), ("(", ")")] {
+        expect mentions("Sauce {before}{name}{after} mix", excluded)
+        expect mentions(name, "{before}{excluded}{after}")
+      }
+    }
+  }
+}
+
+test "an exclusion isn't pieced together from other words, or from nothing" {
+  expect not mentions("Veg gyoza", "egg") and not mentions("Broccoli", "olives")
+  expect not mentions("Lean pork", "leaves") and not mentions("Rice", "?")
+}
+
 test "a short exclusion isn't cut down to something that other foods have" {
   expect not mentions("miso", "soy") and not mentions("carrot", "egg")
 }
