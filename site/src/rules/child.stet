@@ -43,7 +43,36 @@ pub fn mentions(name: Str, excluded: Str) -> Bool {
   // Dropping an ending only ever finds more.
   claim if key_of(name).contains(key_of(excluded)) { result }
 
-  name == excluded or key_of(name).contains(stem(key_of(excluded)))
+  (name_key, word) = (key_of(name), key_of(excluded))
+  name == excluded
+    or name_key.contains(stem(word))
+    or spellings_of(word).any(letters => is_spelled_in(name_key, letters))
+}
+
+// The letters to look for, without the gaps and the punctuation.
+fn spellings_of(word: Str) -> List<Text> {
+  letters = words_of(word).join("")
+  if letters.is_empty() { return [] }
+
+  var spellings: List<Text> = [stem(letters)]
+  if letters.strip_suffix("ves") is some(rest) { spellings.push("{rest}f") }
+  if letters.strip_suffix("f") is some(rest) { spellings.push("{rest}ves") }
+  spellings
+}
+
+// They may run across a gap, as "soybean" does in "soy beans", but only from the start of a word,
+// or "egg" would be found in "veg gyoza".
+fn is_spelled_in(name_key: Str, letters: Str) -> Bool {
+  words = words_of(name_key)
+  for i, word in words {
+    if word.contains(letters) or words[i..].join("").starts_with(letters) { return true }
+  }
+
+  false
+}
+
+fn words_of(text: Str) -> List<Str> {
+  unicode.split_where(text, letter => not unicode.is_word_char(letter))
 }
 
 const list_marks: List<Text> = ["，", "、", "､", "・", "･", ";", "；", "/", "\u{ff0f}"]
