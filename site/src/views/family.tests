@@ -1,5 +1,5 @@
 import test_tabs { BrowserTab, css, open_tab, role }
-import ../rules/kitchen { family, monday, recipe, serve }
+import ../rules/kitchen { family, hana, monday, recipe, serve }
 import ../visit { open_on_sunday }
 
 with test_tabs
@@ -90,4 +90,18 @@ test "Enter excludes the word that was typed, and not just the first ingredient 
   tab.press("enter")
   expect tab.texts(css(".ruled-out"))[0]
     == "pork rules out Mini hamburg, Ginger pork, Tako wieners."
+}
+
+test "a list that was saved as one exclusion rules out each thing in it" {
+  var home = family()
+  home.change_child(hana, child => child.excluded = [each("いか・たこ", "いか\u{3000}たこ")])
+  serve(edit home, recipe("Fry", from: "たこ"), [monday])
+  tab = open_on_sunday(home)
+  expect tab.is_visible("Use spare Fry for Ren on Tuesday")
+  expect not tab.is_visible("Use spare Fry for Hana on Monday")
+  tab.click("Family")
+  expect tab.texts(css(".ruled-out")) == [
+    "いか isn't named in any of your dishes. Check that it's spelled as it is there.",
+    "たこ rules out Fry.",
+  ]
 }
