@@ -88,3 +88,20 @@ test "each exclusion in a list counts, whichever mark parts them" {
   mark = each(",", "，", "、", "､", "・", "･", ";", "；", "/", "\u{ff0f}")
   expect exclusions_from(["卵{mark}乳{mark} nuts"]) == ["卵", "乳", "nuts"]
 }
+
+test "a child's list rules out the same, whether it was kept whole or parted" {
+  mark = each(list_marks + [",", " ", "\u{3000}", "、 "])
+  listed: List<Text> = ["いか", "タコ", "鯖"]
+  child = Child { name: "Hana", excluded: [listed.join(mark)] }
+  expect exclusions_from(child.excluded) == listed
+  for food in listed {
+    expect child.objection_to(dish_with("Fry", [food])) is not none
+  }
+
+  expect child.objection_to(dish_with("Fry", ["あじ"])) is none
+}
+
+test "an English name isn't parted at its spaces" {
+  expect exclusions_from(["soy sauce", "ｆｉｓｈ\u{3000}ｃａｋｅ"]).size == 2
+  expect not mentions("Tomato sauce", "soy sauce")
+}
