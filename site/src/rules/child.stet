@@ -43,10 +43,13 @@ pub fn mentions(name: Str, excluded: Str) -> Bool {
   // Dropping an ending only ever finds more.
   claim if key_of(name).contains(key_of(excluded)) { result }
 
-  (name_key, word) = (key_of(name), key_of(excluded))
-  name == excluded
-    or name_key.contains(stem(word))
-    or spellings_of(word).any(letters => is_spelled_in(name_key, letters))
+  name_key = key_of(name)
+  if name == excluded or name_key.contains(stem(key_of(excluded))) { return true }
+
+  // Saved data may have a whole list as one exclusion.
+  parts_of(excluded).any(part => {
+    spellings_of(key_of(part)).any(letters => is_spelled_in(name_key, letters))
+  })
 }
 
 // The letters to look for, without the gaps and the punctuation.
@@ -79,11 +82,8 @@ const list_marks: List<Text> = ["，", "、", "､", "・", "･", ";", "；", "
 
 // Parts a list that was typed as one entry, such as "卵・乳", and drops blanks and repeats.
 pub fn exclusions_from(entries: [Text]) -> List<Text> {
-  var listed = entries.join(",")
-  for mark in list_marks { listed = listed.replace(mark, ",") }
-
   var found = List<Text>()
-  for part in listed.split(',') {
+  for part in parts_of(entries.join(",")) {
     key = key_of(part)
     if not key.is_empty() and not found.any(it => key_of(it) == key) {
       found.push(unicode.trim(part))
@@ -91,6 +91,23 @@ pub fn exclusions_from(entries: [Text]) -> List<Text> {
   }
 
   found
+}
+
+// Japanese has no spaces within a name, so there they part a list too.
+fn parts_of(entry: Str) -> List<Text> {
+  var listed: Text = entry
+  for mark in list_marks { listed = listed.replace(mark, ",") }
+
+  var parts = List<Text>()
+  for part in listed.split(',') {
+    if key_of(part).bytes.any(byte => byte is 'a'..='z') {
+      parts.push(part)
+    } else {
+      for word in unicode.words(part) { parts.push(word) }
+    }
+  }
+
+  parts
 }
 
 // Drops the ending that tells an English plural from its singular.

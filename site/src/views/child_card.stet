@@ -36,7 +36,7 @@ pub view ChildCard(id: ChildId, child: Child) {
       options={[]}
       on.change={set_exclusions(id, value.map(option => option.value))}
     />
-    for i, excluded in child.excluded key i { <RuledOut excluded={excluded}/> }
+    for i, excluded in exclusions_from(child.excluded) key i { <RuledOut excluded={excluded}/> }
   </section>
 }
 
