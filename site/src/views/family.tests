@@ -105,3 +105,15 @@ test "a list that was saved as one exclusion rules out each thing in it" {
     "たこ rules out Fry.",
   ]
 }
+
+test "an allergen that's excluded in Japanese rules out the sample's dishes that have it" {
+  tab = open_tab("/")
+  tab.click("Family")
+  tab.type("Ren can't have", "たまご、ごま、小麦")
+  tab.press("enter")
+  expect tab.texts(css(".ruled-out"))[..3] == [
+    "たまご rules out Mini hamburg, Tamagoyaki, Potato salad.",
+    "ごま rules out Kinpira, Sesame spinach.",
+    "小麦 rules out Yakisoba, Karaage, Mini hamburg, Ginger pork, Kinpira, Sesame spinach, Kabocha.",
+  ]
+}
