@@ -105,3 +105,29 @@ test "an English name isn't parted at its spaces" {
   expect exclusions_from(["soy sauce", "ｆｉｓｈ\u{3000}ｃａｋｅ"]).size == 2
   expect not mentions("Tomato sauce", "soy sauce")
 }
+
+// The eight allergens that Japan's food labels have long had to name, and two more from the sample.
+const allergens: List<List<Text>> = [
+  ["Eggs", "卵", "たまご", "タマゴ", "玉子", "鶏卵"],
+  ["Milk", "dairy", "乳", "牛乳", "ミルク", "乳製品"],
+  ["Wheat", "小麦", "こむぎ"],
+  ["Shrimp", "prawns", "えび", "エビ", "海老"],
+  ["Crab", "かに", "ｶﾆ", "蟹"],
+  ["Buckwheat", "soba", "そば", "蕎麦"],
+  ["Peanuts", "落花生", "ピーナッツ", "ピーナツ"],
+  ["Walnuts", "くるみ", "胡桃"],
+  ["Sesame", "ごま", "胡麻"],
+  ["Soy", "soy beans", "大豆", "だいず"],
+]
+
+test "each name of a common allergen rules out all the others" {
+  names = each(allergens)
+  for name in names {
+    for excluded in names { expect mentions("Sauce ({name})", excluded) }
+  }
+}
+
+test "an allergen's other names don't widen an exclusion of something else" {
+  expect not mentions("Eggs", "うずらの卵") and not mentions("卵", "eggplant")
+  expect not mentions("海老", "egg") and not mentions("大豆", "soy sauce")
+}
