@@ -1,6 +1,7 @@
 // A child, and the dishes that their excluded ingredients rule out.
 import json { Json }
 import unicode
+import ./allergens { allergen_names }
 import ./dish { Dish }
 import ./names { key_of }
 
@@ -52,12 +53,18 @@ pub fn mentions(name: Str, excluded: Str) -> Bool {
   })
 }
 
-// The letters to look for, without the gaps and the punctuation.
+// The letters to look for, without the gaps and the punctuation. A common allergen is looked for by
+// all its names.
 fn spellings_of(word: Str) -> List<Text> {
   letters = words_of(word).join("")
   if letters.is_empty() { return [] }
 
-  var spellings: List<Text> = [stem(letters)]
+  root = stem(letters)
+  var spellings: List<Text> = [root]
+  for names in allergen_names {
+    if names.any(name => stem(name) == root) { spellings.extend(names) }
+  }
+
   if letters.strip_suffix("ves") is some(rest) { spellings.push("{rest}f") }
   if letters.strip_suffix("f") is some(rest) { spellings.push("{rest}ves") }
   spellings

@@ -107,7 +107,7 @@ test "an English name isn't parted at its spaces" {
 }
 
 // The eight allergens that Japan's food labels have long had to name, and two more from the sample.
-const allergens: List<List<Text>> = [
+const synonyms: List<List<Text>> = [
   ["Eggs", "卵", "たまご", "タマゴ", "玉子", "鶏卵"],
   ["Milk", "dairy", "乳", "牛乳", "ミルク", "乳製品"],
   ["Wheat", "小麦", "こむぎ"],
@@ -121,7 +121,7 @@ const allergens: List<List<Text>> = [
 ]
 
 test "each name of a common allergen rules out all the others" {
-  names = each(allergens)
+  names = each(synonyms)
   for name in names {
     for excluded in names { expect mentions("Sauce ({name})", excluded) }
   }

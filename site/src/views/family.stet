@@ -1,5 +1,6 @@
 // The children, and the time that the parent has.
 import icons { Icon }
+import ../rules/allergens { allergen_names }
 import ../rules/child { Child }
 import ../rules/dish { Minutes }
 import ../rules/household { Limits }
@@ -12,6 +13,10 @@ pub view FamilyScreen() {
     <h2>"Your family"</h2>
     <button on.click={add_child()}><Icon name={icons.plus}/>"Add a child"</button>
   </div>
+  <p class="muted">
+    "Exclusions go by name, so write each as it's written in your ingredients. Only these are known in both English and Japanese: "
+    "{allergen_names.map(names => names[0]).join(", ")}."
+  </p>
   <div class="children">
     for id in state.home.children.keys() key id {
       child = state.home.children.get(id) else continue
