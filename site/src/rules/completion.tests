@@ -33,3 +33,15 @@ test "an excluded dish is listed only when it's asked for" {
   expect names(home, cell_on(monday, hana), "") == []
   expect complete(home, [], cell_on(monday, hana), "qui")[0].objection == "egg"
 }
+
+test "a dish with no ingredients isn't volunteered to a child who has exclusions" {
+  var home = family()
+  croquette = serve(edit home, Dish { ..recipe("Croquette"), ingredients: [] }, [monday])
+  expect names(home, cell_on(tuesday), "") == ["Croquette"]
+  expect names(home, cell_on(tuesday, hana), "") == []
+
+  // The parent can still ask for it, and then it's listed as what the cell has.
+  expect names(home, cell_on(tuesday, hana), "cro") == ["Croquette"]
+  home.put(cell_on(tuesday, hana), croquette)
+  expect names(home, cell_on(tuesday, hana), "") == ["Croquette"]
+}
