@@ -30,6 +30,11 @@ pub spec fn is_free_of(dish: Dish, excluded: [Text]) -> Bool {
   }
 }
 
+// It has nothing that's excluded, which can't be known of a dish with no ingredients.
+pub spec fn is_known_safe(dish: Dish, excluded: [Text]) -> Bool {
+  is_free_of(dish, excluded) and (excluded.size == 0 or dish.ingredients.size > 0)
+}
+
 // A dish with no ingredients listed can't be checked, so the page never volunteers it to a child
 // who has exclusions.
 pub fn Child.may_be_offered(self, dish: Dish) -> Bool {

@@ -1,6 +1,6 @@
 // Completing what's typed in a cell from the family's list of dishes.
 import ./batch { Batch }
-import ./child { is_free_of }
+import ./child { is_free_of, is_known_safe }
 import ./dish { Dish, DishId, Ingredient }
 import ./household { Household }
 import ./lunchbox { Cell }
@@ -15,6 +15,14 @@ pub fn complete(home: Household, batches: [Batch], cell: Cell, typed: Str) -> Li
     home.dishes.get(choice.dish_id) is some(dish)
       and home.children.get(cell.box.child) is some(child)
       and (choice.objection is none) == is_free_of(dish, child.excluded)
+  }
+
+  // Until the parent types, the list is the page's own idea, and is held to the same rule as a
+  // suggestion. Only the dish that the cell already has is let off.
+  claim every choice in result {
+    if key_of(typed).is_empty() and home.menu.get(cell) != choice.dish_id {
+      is_known_safe(home.dishes[choice.dish_id], home.children[cell.box.child].excluded)
+    }
   }
 
   child = home.children.get(cell.box.child) else return []

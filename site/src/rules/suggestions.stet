@@ -1,7 +1,7 @@
 // Finding empty cells for the portions that would otherwise be wasted.
 import ./batch { Batch }
 import ./calendar { Week }
-import ./child { is_free_of }
+import ./child { is_known_safe }
 import ./dish { DishId }
 import ./household { Household }
 import ./keeping { Place }
@@ -38,15 +38,14 @@ pub fn suggest(home: Household, week: Week) -> List<Suggestion> {
   found
 }
 
-// It's for an empty cell that can be filled, and it's frozen only if its dish suits freezing. It
-// has nothing that's excluded for that child, which can't be known of a dish with no ingredients.
+// It's for an empty cell that can be filled, it's safe for that child, and it's frozen only if its
+// dish suits freezing.
 spec fn is_harmless(home: Household, suggestion: Suggestion) -> Bool {
   child = home.children.get(suggestion.cell.box.child) else return false
   dish = home.dishes.get(suggestion.dish_id) else return false
   not home.menu.has(suggestion.cell)
     and home.is_open(suggestion.cell.box)
-    and is_free_of(dish, child.excluded)
-    and (child.excluded.size == 0 or dish.ingredients.size > 0)
+    and is_known_safe(dish, child.excluded)
     and (suggestion.place is :fridge or dish.keeping.freezer_days is not none)
 }
 
