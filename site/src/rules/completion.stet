@@ -33,10 +33,15 @@ pub fn complete(home: Household, batches: [Batch], cell: Cell, typed: Str) -> Li
     invariant every choice in choices {
       home.dishes.get(choice.dish_id) is some(listed)
         and (choice.objection is none) == is_free_of(listed, child.excluded)
+        and (not query.is_empty()
+          or home.menu.get(cell) == choice.dish_id
+          or is_known_safe(listed, child.excluded))
     }
 
+    is_volunteered = query.is_empty() and home.menu.get(cell) != dish_id
+    if fit_of(dish, query) is :nowhere { continue }
+    if is_volunteered and not child.may_be_offered(dish) { continue }
     objection = child.objection_to(dish)
-    if fit_of(dish, query) is :nowhere or (query.is_empty() and objection is not none) { continue }
     choices.push(Choice { dish_id, spare: spare_for(batches, dish_id, cell), objection })
   }
 
