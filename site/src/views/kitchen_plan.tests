@@ -1,5 +1,6 @@
 import test_tabs { BrowserTab, css, wait }
-import ../rules/kitchen { cell_on, family, hana, monday, recipe, serve, thursday, tuesday }
+import ../rules/household { Lot }
+import ../rules/kitchen { cell_on, family, hana, monday, recipe, serve, sunday, thursday, tuesday }
 import ../visit { jobs_in, open_on_sunday }
 
 with test_tabs
@@ -63,4 +64,15 @@ test "a page that's left open turns to the next week on Friday" {
   expect tab.texts(css(".week-picker h2")) == ["Mar 1 – Mar 5"]
   wait(2h)
   expect tab.texts(css(".week-picker h2")) == ["Mar 8 – Mar 12"]
+}
+
+test "a thaw job says which batch to take, when an older one in the freezer has gone off" {
+  var home = family()
+  dish_id = serve(edit home, recipe("Hamburg", freezer: 14), [thursday])
+  for days_old in [12, 2] {
+    home.add_lot(Lot { dish_id, cooked_on: sunday - days_old, place: :freezer, portions: 2 })
+  }
+
+  expect jobs_in(open_on_sunday(home), "Wednesday evening")
+    == ["Thaw Hamburg / Move 1 to the fridge, made on Fri, Feb 26"]
 }
