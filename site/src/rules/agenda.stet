@@ -1,6 +1,6 @@
 // The plan as a list of jobs for each session in the kitchen.
 import ./batch { Batch }
-import ./calendar { Session, Week, morning }
+import ./calendar { Day, Session, Week, morning }
 import ./dish { Dish, DishId }
 import ./household { Household }
 import ./keeping { Place }
@@ -14,7 +14,9 @@ pub data Shares { packed: Int, chilled: Int, frozen: Int, left_over: Int }
 // To `thaw` is to move portions to the fridge overnight, and to `defrost` is to do it on the spot.
 pub type Work = cook(Shares) | thaw(portions: Int) | defrost(portions: Int)
 
-pub data Job { dish_id: DishId, dish: Dish, work: Work, minutes: Int }
+// `cooked_on` tells a batch from the others of its dish.
+pub data Job { dish_id: DishId, dish: Dish, cooked_on: Day, work: Work, minutes: Int }
+
 pub data Agenda { session: Session, jobs: List<Job>, boxes: Int, minutes: Int, limit: Int }
 
 pub fn Agenda.overtime(self) -> Int { max(@minutes - @limit, 0) }
@@ -105,7 +107,10 @@ spec fn leaves_in_place(batch: Batch, now: Session, work: Work?) -> Bool {
 
 fn job_for(batch: Batch, session: Session, now: Session) -> Job? {
   claim (result?.minutes else 0) == minutes_on(batch, session, now)
-  claim if result is some(job) { job.dish_id == batch.dish_id and job.dish == batch.dish }
+  claim if result is some(job) {
+    job.dish_id == batch.dish_id and job.dish == batch.dish and job.cooked_on == batch.cooked.day
+  }
+
   claim (result is some(job) and job.work is :cook(_))
     == (batch.stocked_in is none and batch.cooked == session)
   claim if batch.stocked_in is none and batch.cooked > session { result is none }
@@ -121,7 +126,7 @@ fn job_for(batch: Batch, session: Session, now: Session) -> Job? {
     (:defrost(thawed), defrost_minutes)
   }
 
-  Job { dish_id: batch.dish_id, dish: batch.dish, work, minutes }
+  Job { dish_id: batch.dish_id, dish: batch.dish, cooked_on: batch.cooked.day, work, minutes }
 }
 
 fn shares_of(batch: Batch) -> Shares {

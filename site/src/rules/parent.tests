@@ -40,47 +40,42 @@ fn Parent.cells_on(self, day: Day) -> List<(DishId, Journey)> {
     .map(cell => (@home.menu[cell], journeys[cell]))
 }
 
-// Returns a dish for each portion that the jobs say to take out of the freezer.
-fn Parent.cook(edit self, agenda: Agenda) -> List<DishId> {
-  var to_unfreeze = List<DishId>()
+// Returns the portions that the jobs say to defrost. Those to thaw are moved to the fridge, going by
+// the job alone.
+fn Parent.do_the_jobs(edit self, agenda: Agenda) -> List<Portion> {
+  today = @home.now.day
+  var to_defrost = List<Portion>()
   for job in agenda.jobs {
+    frozen = Portion { dish_id: job.dish_id, made_on: job.cooked_on, place: :freezer }
     match job.work {
       :cook(shares) => {
+        expect job.cooked_on == today
         expect shares.frozen == 0 or @home.dishes[job.dish_id].keeping.freezer_days is not none
-        made = Portion { dish_id: job.dish_id, made_on: @home.now.day, place: :fridge }
-        @house.grow_by(shares.packed + shares.chilled + shares.left_over, made)
-        @house.grow_by(shares.frozen, Portion { ..made, place: :freezer })
+        chilled = Portion { ..frozen, place: :fridge }
+        @house.grow_by(shares.packed + shares.chilled + shares.left_over, chilled)
+        @house.grow_by(shares.frozen, frozen)
       }
-      :thaw(portions) | :defrost(portions) => {
-        expect (job.work is :thaw(_)) == @home.now.is_evening
-        to_unfreeze.grow_by(portions, job.dish_id)
+      :thaw(portions) => {
+        thawed = Portion { ..frozen, place: :thawed(today) }
+        expect @home.now.is_evening and @is_good(thawed, today + 1)
+        expect portions <= @cells_on(today + 1).count(((dish_id, journey)) => {
+          dish_id == job.dish_id and journey == Journey { cooked_on: job.cooked_on, route: :frozen }
+        })
+
+        for _ in 0..portions { @take_out(frozen) }
+        @house.grow_by(portions, thawed)
+      }
+      :defrost(portions) => {
+        expect not @home.now.is_evening
+        to_defrost.grow_by(portions, frozen)
       }
     }
   }
 
-  to_unfreeze
+  to_defrost
 }
 
-// Crosses one portion of the dish off the list, if it's there.
-fn cross_off(edit to_unfreeze: List<DishId>, dish_id: DishId) -> Bool {
-  _ = to_unfreeze.remove(to_unfreeze.find(dish_id) else return false)
-  true
-}
-
-// A job names only the dish, so it's tomorrow's cells that say which day's portions to thaw.
-fn Parent.thaw_for_tomorrow(edit self, edit to_unfreeze: List<DishId>) {
-  today = @home.now.day
-  for (dish_id, journey) in @cells_on(today + 1) {
-    if journey.route is not :frozen or not cross_off(edit to_unfreeze, dish_id) { continue }
-    frozen = Portion { dish_id, made_on: journey.cooked_on, place: :freezer }
-    thawed = Portion { ..frozen, place: :thawed(today) }
-    expect @is_good(thawed, today + 1)
-    @take_out(frozen)
-    @house.push(thawed)
-  }
-}
-
-fn Parent.pack_the_boxes(edit self, edit to_unfreeze: List<DishId>) {
+fn Parent.pack_the_boxes(edit self, edit to_defrost: List<Portion>) {
   today = @home.now.day
   for (dish_id, journey) in @cells_on(today) {
     shown = Portion { dish_id, made_on: journey.cooked_on, place: :fridge }
@@ -91,8 +86,9 @@ fn Parent.pack_the_boxes(edit self, edit to_unfreeze: List<DishId>) {
     } else if @house.has(thawed) and @is_good(thawed, today) {
       @pack(thawed)
     } else {
-      expect cross_off(edit to_unfreeze, dish_id)
-      @pack(Portion { ..shown, place: :freezer })
+      frozen = Portion { ..shown, place: :freezer }
+      _ = to_defrost.remove(to_defrost.find(frozen) else panic("no job defrosts it"))
+      @pack(frozen)
     }
   }
 }
@@ -101,14 +97,9 @@ pub fn Parent.live_a_session(edit self) {
   agenda = agenda_for(@home, plan(@home), @home.now)
   expect agenda.minutes == agenda.jobs.sum(job => job.minutes) + agenda.boxes * @home.limits.packing
 
-  var to_unfreeze = @cook(agenda)
-  if @home.now.is_evening {
-    @thaw_for_tomorrow(edit to_unfreeze)
-  } else {
-    @pack_the_boxes(edit to_unfreeze)
-  }
-
-  expect to_unfreeze == []
+  var to_defrost = @do_the_jobs(agenda)
+  if not @home.now.is_evening { @pack_the_boxes(edit to_defrost) }
+  expect to_defrost == []
 
   @home = caught_up(@home, @home.now.next())
   @check_the_stock()
