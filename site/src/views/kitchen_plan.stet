@@ -1,6 +1,6 @@
 // What to cook, freeze and thaw in each of the week's sessions.
 import icons { Icon }
-import ../dates { month_and_day, session_name }
+import ../dates { month_and_day, session_name, short_date }
 import ../rules/agenda { Agenda, Job, Shares }
 import ../rules/calendar { Session, evening, morning }
 import ../state
@@ -97,10 +97,11 @@ fn title_of(job: Job) -> Text {
 }
 
 fn detail_of(job: Job) -> Text {
+  which = "made on {short_date(job.cooked_on)}"
   match job.work {
     :cook(shares) => "Make {job.dish.batch_size}: {describe(shares)}"
-    :thaw(portions) => "Move {portions} to the fridge"
-    :defrost(portions) => "Take {portions} from the freezer"
+    :thaw(portions) => "Move {portions} to the fridge, {which}"
+    :defrost(portions) => "Take {portions} from the freezer, {which}"
   }
 }
 

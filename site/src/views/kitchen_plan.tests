@@ -21,8 +21,9 @@ test "the week is worked back to cooking, freezing and thawing" {
   expect jobs_in(tab, "Sunday prep")
     == ["Hamburg / Make 6: chill 1, freeze 5 / 20 min", "Rice / Make 2: freeze 2 / 15 min"]
   expect jobs_in(tab, "Tuesday morning")
-    == ["Defrost Rice / Take 1 from the freezer / 2 min", "Pack 1 box / 4 min"]
-  expect jobs_in(tab, "Wednesday evening") == ["Thaw Hamburg / Move 2 to the fridge"]
+    == ["Defrost Rice / Take 1 from the freezer, made on Sun, Feb 28 / 2 min", "Pack 1 box / 4 min"]
+  expect jobs_in(tab, "Wednesday evening")
+    == ["Thaw Hamburg / Move 2 to the fridge, made on Sun, Feb 28"]
   expect jobs_in(tab, "Thursday morning")
     == ["Omelet / Make 3: pack 1, 2 left over / 9 min", "Pack 2 boxes / 8 min"]
   expect tab.texts(css(".spread .reading")) == ["35 of 75 min"]
@@ -48,7 +49,8 @@ test "as the days pass, what was cooked is remembered and isn't cooked again" {
   tab.type("Ren, Friday, Main", "ham")
   tab.press("enter")
   expect jobs_in(tab, "Sunday prep") == [] and jobs_in(tab, "Tuesday evening") == []
-  expect jobs_in(tab, "Thursday evening") == ["Thaw Hamburg / Move 1 to the fridge"]
+  expect jobs_in(tab, "Thursday evening")
+    == ["Thaw Hamburg / Move 1 to the fridge, made on Sun, Feb 28"]
 }
 
 test "a morning's bar shows its share of the limit" {
