@@ -56,3 +56,17 @@ test "saved data that can't be read is reported, and set aside at the next save"
   tab.click("Start my own")
   expect tab.stored(:local, "household.unread") == "damaged"
 }
+
+test "once the sample has been changed, starting my own asks first" {
+  tab = open_tab("/")
+  tab.click("Family")
+  tab.type("Ren's name", "Mei")
+  tab.click("Week")
+  tab.click("Start my own")
+  tab.click("Cancel")
+  expect tab.value("Mei, Monday, Main") == "Karaage"
+
+  tab.click("Start my own")
+  tab.click("Clear them")
+  expect tab.count(css(".child")) == 1 and tab.value("Child 1's name") == "Child 1"
+}
