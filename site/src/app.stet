@@ -2,7 +2,9 @@ import widgets/dialog
 import widgets/tabs
 import widgets/toasts
 import widgets/tooltips
+import ./rules/household { Household }
 import ./screens { Screen }
+import ./state
 import ./views/dish_editor { DishEditor }
 import ./views/dish_list { DishesScreen }
 import ./views/family { FamilyScreen }
@@ -12,6 +14,14 @@ import ./views/portions { PortionsScreen }
 import ./views/shopping_list { ShoppingScreen }
 import ./views/undo_buttons { UndoButtons, press_undo_keys }
 import ./views/week_screen { WeekScreen }
+
+// Nothing that the parent has made is cleared away unless they've said yes.
+claim before Household.afresh(_, _) {
+  dialog.confirm returned true or state.is_untouched_sample returned true
+}
+
+claim before Household.remove_child(_, _) { dialog.confirm returned true }
+claim before Household.remove_dish(_, _) { dialog.confirm returned true }
 
 view Page() {
   <div class="app" on.keydown={press_undo_keys(event)}>

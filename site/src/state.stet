@@ -28,6 +28,8 @@ pub live home = caught_up(@saved.value, @now)
 pub live batches = plan(@home)
 pub live journeys = journeys_in(@batches)
 
+pub fn is_untouched_sample() -> Bool { @saved.found is none }
+
 var chosen_week: Week? = none
 
 pub live week = @chosen_week else first_week_to_show(@home)

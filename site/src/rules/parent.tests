@@ -40,8 +40,8 @@ fn Parent.cells_on(self, day: Day) -> List<(DishId, Journey)> {
     .map(cell => (@home.menu[cell], journeys[cell]))
 }
 
-// Returns the portions that the jobs say to defrost. Those to thaw are moved to the fridge, going by
-// the job alone.
+// Returns the portions that the jobs say to defrost. Those to thaw are moved to the fridge, going
+// by the job alone.
 fn Parent.do_the_jobs(edit self, agenda: Agenda) -> List<Portion> {
   today = @home.now.day
   var to_defrost = List<Portion>()
