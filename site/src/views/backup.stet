@@ -7,6 +7,7 @@ import widgets/dialog
 import widgets/toasts
 import ../dates { current_session }
 import ../rules/household { Household }
+import ../screens
 import ../state
 import ./welcome { hide_welcome }
 
@@ -27,7 +28,7 @@ pub view Backup() {
       >
         <Icon name={icons.upload}/>"Open a copy"
       </uploads.FileButton>
-      <button class="ghost" on.click={ask_to_start_afresh()}>"Start afresh"</button>
+      <button class="ghost" on.click={start_afresh()}>"Start afresh"</button>
     </div>
   </section>
 }
@@ -53,22 +54,22 @@ action restore(file: File) {
   }
 }
 
-action ask_to_start_afresh() {
+// It asks first, unless there's nothing but the sample to lose.
+pub action start_afresh() {
   skip if running
 
-  detail = "The children, their boxes and the stock will go. Your dishes will stay."
-  if await dialog.confirm(
-    "Start afresh?",
-    detail: detail,
-    accept: "Clear them",
-    is_destructive: true,
-  ) {
-    start_afresh()
+  if not state.is_untouched_sample()
+      and not await dialog.confirm(
+        "Start afresh?",
+        detail: "The children, their boxes and the stock will go. Your dishes will stay.",
+        accept: "Clear them",
+        is_destructive: true,
+      ) {
+    return
   }
-}
 
-pub fn start_afresh() {
   now = current_session()
   state.change(home => home = home.afresh(now))
   hide_welcome()
+  screens.show(:family)
 }

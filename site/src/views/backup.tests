@@ -59,6 +59,7 @@ test "saved data that can't be read is reported, and set aside at the next save"
 
 test "once the sample has been changed, starting my own asks first" {
   tab = open_tab("/")
+  tab.set_storage_full(each(false, true))
   tab.click("Family")
   tab.type("Ren's name", "Mei")
   tab.click("Week")

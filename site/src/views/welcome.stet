@@ -1,7 +1,6 @@
 // What a new visitor is told about the sample.
 import storage
-import ../screens
-import ./backup { start_afresh }
+import ./backup
 
 live is_welcomed = storage.slot("welcomed", false)
 
@@ -14,13 +13,8 @@ pub view Welcome() {
         <b>"Type a dish into any compartment."</b>
         " The page works out when to cook it, what to freeze and what to buy. This family is a sample, and its keeping times are only examples."
       </p>
-      <button class="small" on.click={start_my_own()}>"Start my own"</button>
+      <button class="small" on.click={backup.start_afresh()}>"Start my own"</button>
       <button class="small ghost" on.click={hide_welcome()}>"Hide this"</button>
     </div>
   }
-}
-
-fn start_my_own() {
-  start_afresh()
-  screens.show(:family)
 }
