@@ -26,7 +26,7 @@ test "a double click on any list's button removes just its own row" {
     (["Portions"], "Take one Fry out of stock", "tbody tr"),
     (["Portions"], "Take all the Soup out of stock", "tbody tr"),
     (["Dishes", "Edit Stew"], "Remove ingredient 2", ".ingredient"),
-    (["Family"], "Remove Leek", ".ruled-out"),
+    (["Family"], "Remove: Leek", ".ruled-out"),
   )
 
   tab = open_on_sunday(full_house())

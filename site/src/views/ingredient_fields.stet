@@ -74,11 +74,12 @@ view IngredientRow(number: Int, edit ingredient: Draft<Ingredient>, on.remove) {
     <select aria-label="Aisle {number}" value={edit @ingredient.aisle}>
       for aisle in Aisle.all { <option value={aisle.name}>{aisle.label}</option> }
     </select>
+    // The second half of a double click would land on the next row's button.
     <button
       type="button"
       class="ghost icon"
       aria-label="Remove ingredient {number}"
-      on.click={on.remove()}
+      on.click={if event.click_count < 2 { on.remove() }}
     >
       <Icon name={icons.x}/>
     </button>

@@ -90,9 +90,11 @@ pub view PortionsScreen() {
     column("spare", "What's left", sortable: false, cell_class: "wrap"),
     actions_column("Correct the stock", width: 96),
   ]
+
+  // The keys change when a lot goes, or the next one would inherit its buttons, and a second press.
   live table = data_table.table(
     rows_for_week(),
-    row => "{row.position}",
+    row => "{row.position} of {state.home.stock.size}",
     @columns,
     default_sort: "-wasted,made_on",
     is_paged: false,
