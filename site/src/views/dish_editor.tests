@@ -121,3 +121,15 @@ test "picking a known ingredient brings its unit and its aisle" {
   tab.click(role(:option, "Chicken thigh"))
   expect tab.value("Unit 1") == "gram" and tab.value("Aisle 1") == "meat"
 }
+
+test "Escape asks before it throws away what was typed" {
+  tab = open_dishes()
+  tab.click("Add a dish")
+  tab.type("Name", "Soboro")
+  tab.press("escape")
+  tab.click("Keep editing")
+  expect tab.value("Name") == "Soboro"
+  tab.press("escape")
+  tab.click("Discard")
+  expect tab.count(css("dialog")) == 0 and rows(tab).size == 1
+}
