@@ -133,3 +133,22 @@ test "Escape asks before it throws away what was typed" {
   tab.click("Discard")
   expect tab.count(css("dialog")) == 0 and rows(tab).size == 1
 }
+
+test "Escape closes a form at once only if nothing in it has been changed" {
+  tab = open_dishes()
+  tab.click("Edit Hamburg")
+  tab.press("escape")
+  expect tab.count(css("dialog")) == 0
+
+  tab.click("Edit Hamburg")
+  match each("text", "mistake", "switch", "row") {
+    "text" => tab.type("Ingredient 1", "Quail")
+    "mistake" => tab.type("Days in the fridge", "")
+    "switch" => tab.click("Suitable for freezing")
+    else => tab.click("Remove ingredient 1")
+  }
+
+  for _ in 0..3 { tab.press("escape") }
+  tab.click("Keep editing")
+  expect tab.is_visible("Edit Hamburg") and tab.count(css("dialog")) == 1
+}
