@@ -31,17 +31,10 @@ pub fn add_dish(name: Str = "", cell: Cell? = none) {
 fn close() { @request = none }
 
 pub view DishEditor() {
-  if @request is some(request) {
-    title = if request.dish_id is none { "New dish" } else { "Edit {request.dish.name}" }
-    // A stray click outside mustn't throw away a half-filled form.
-    <dialog.AlertDialog class="dish-editor" role="dialog" aria-label={title} on.close={close()}>
-      <h2>{title}</h2>
-      <DishForm request={request}/>
-    </dialog.AlertDialog>
-  }
+  if @request is some(request) { <DishDialog request={request}/> }
 }
 
-view DishForm(request: Request) {
+view DishDialog(request: Request) {
   // allow(unchecked-edit): `problem_with` stops a save if another tab has changed the dish.
   var draft = Draft.of(request.dish)
   var problem: Text? = none
@@ -51,53 +44,64 @@ view DishForm(request: Request) {
     if @problem is not none { Window.focus("dish-name") } else { save(request, dish) }
   }
 
-  <form edits={edit @draft} key={request.dish_id} on.submit={submit(form)}>
-    <div class="fields">
-      <label>
-        "Name"
-        <input
-          id="dish-name"
-          autofocus
-          autocomplete="off"
-          value={edit @draft.name}
-          on.input={@problem = none}
-        />
-        if @problem is some(message) { <small class="danger" role="alert">{message}</small> }
-      </label>
-      <label>
-        "Other name"
-        <input
-          autocomplete="off"
-          placeholder="Such as its Japanese one"
-          value={edit @draft.other_name}
-        />
-      </label>
-      <label>
-        "Kind"
-        <select value={edit @draft.course}>
-          for course in Course.all { <option value={course.name}>{course.label}</option> }
-        </select>
-      </label>
-      <label>
-        "Portions in a batch" <input inputmode="numeric" value={edit @draft.batch_size}/>
-      </label>
-      <label>
-        "Minutes to prepare" <input inputmode="numeric" value={edit @draft.prep_minutes}/>
-      </label>
-    </div>
-    <KeepingFields keeping={edit @draft.keeping}/>
-    <IngredientFields ingredients={edit @draft.ingredients}/>
-    <PictureFields shape={edit @draft.shape} color={edit @draft.color}/>
-    <footer>
-      if request.dish_id is some(dish_id) {
-        <button type="button" class="ghost delete" on.click={delete(dish_id)}>
-          <Icon name={icons.trash}/>"Delete"
-        </button>
-      }
-      <button type="button" on.click={close()}>"Cancel"</button>
-      <button class="primary">"Save"</button>
-    </footer>
-  </form>
+  title = if request.dish_id is none { "New dish" } else { "Edit {request.dish.name}" }
+
+  // Neither a stray click outside nor a stray Escape may throw away a half-filled form.
+  <dialog.AlertDialog
+    class="dish-editor"
+    role="dialog"
+    aria-label={title}
+    on.close={if @draft.value() == request.dish { close() } else { ask_to_discard() }}
+  >
+    <h2>{title}</h2>
+    <form edits={edit @draft} key={request.dish_id} on.submit={submit(form)}>
+      <div class="fields">
+        <label>
+          "Name"
+          <input
+            id="dish-name"
+            autofocus
+            autocomplete="off"
+            value={edit @draft.name}
+            on.input={@problem = none}
+          />
+          if @problem is some(message) { <small class="danger" role="alert">{message}</small> }
+        </label>
+        <label>
+          "Other name"
+          <input
+            autocomplete="off"
+            placeholder="Such as its Japanese one"
+            value={edit @draft.other_name}
+          />
+        </label>
+        <label>
+          "Kind"
+          <select value={edit @draft.course}>
+            for course in Course.all { <option value={course.name}>{course.label}</option> }
+          </select>
+        </label>
+        <label>
+          "Portions in a batch" <input inputmode="numeric" value={edit @draft.batch_size}/>
+        </label>
+        <label>
+          "Minutes to prepare" <input inputmode="numeric" value={edit @draft.prep_minutes}/>
+        </label>
+      </div>
+      <KeepingFields keeping={edit @draft.keeping}/>
+      <IngredientFields ingredients={edit @draft.ingredients}/>
+      <PictureFields shape={edit @draft.shape} color={edit @draft.color}/>
+      <footer>
+        if request.dish_id is some(dish_id) {
+          <button type="button" class="ghost delete" on.click={delete(dish_id)}>
+            <Icon name={icons.trash}/>"Delete"
+          </button>
+        }
+        <button type="button" on.click={close()}>"Cancel"</button>
+        <button class="primary">"Save"</button>
+      </footer>
+    </form>
+  </dialog.AlertDialog>
 }
 
 view KeepingFields(edit keeping: Draft<Keeping>) {
@@ -206,6 +210,19 @@ fn save(request: Request, entered: Dish) {
   }
 
   close()
+}
+
+action ask_to_discard() {
+  skip if running
+
+  if await dialog.confirm(
+    "Discard your changes?",
+    accept: "Discard",
+    decline: "Keep editing",
+    is_destructive: true,
+  ) {
+    close()
+  }
 }
 
 action delete(dish_id: DishId) {
