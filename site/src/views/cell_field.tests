@@ -74,6 +74,22 @@ test "an excluded dish is refused, with the reason" {
   expect tab.is_visible("Quiche has egg, which Hana can't have.")
 }
 
+// Hana can't have the hamburg, but she can have the other dish that its name finds.
+fn open_with_hamburg_typed() -> BrowserTab {
+  var home = family()
+  home.add_dish(recipe("Hamburg", from: "egg"))
+  home.add_dish(recipe("Tofu hamburg"))
+  tab = open_on_sunday(home)
+  tab.type("Hana, Monday, Main", "hamburg")
+  tab
+}
+
+test "Tab doesn't put another dish in the place of an excluded one" {
+  tab = open_with_hamburg_typed()
+  tab.press("tab")
+  expect tab.value("Hana, Monday, Main") == ""
+}
+
 test "the arrows move round the grid, and Enter goes on to the next day" {
   tab = open_kitchen()
   tab.press_in("Ren, Monday, Treat", "down")
