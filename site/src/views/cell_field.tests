@@ -90,6 +90,24 @@ test "Tab doesn't put another dish in the place of an excluded one" {
   expect tab.value("Hana, Monday, Main") == ""
 }
 
+test "an excluded dish is refused with the reason, however the cell is left" {
+  tab = open_with_hamburg_typed()
+  match each("enter", "tab", "shift+tab", "click") {
+    "click" => tab.click(tuesday_main)
+    key => tab.press(key)
+  }
+
+  expect tab.value("Hana, Monday, Main") == ""
+  expect tab.is_visible("Hamburg has egg, which Hana can't have.")
+}
+
+test "the dish below an excluded one can be picked with the keys" {
+  tab = open_with_hamburg_typed()
+  tab.press("down")
+  tab.press("enter")
+  expect tab.value("Hana, Monday, Main") == "Tofu hamburg"
+}
+
 test "the arrows move round the grid, and Enter goes on to the next day" {
   tab = open_kitchen()
   tab.press_in("Ren, Monday, Treat", "down")
