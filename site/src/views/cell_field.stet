@@ -29,7 +29,8 @@ pub view CellField(cell: Cell, child: Child) {
   live list = combobox.choices(
     @options,
     disabled: @options.filter(it => it.is_excluded()),
-    mode: :in_text,
+    // The next best dish mustn't stand in for an excluded one, unless the parent moves to it.
+    mode: if names_excluded_dish(child, @query) { :suggest } else { :in_text },
     on.pick: pick(value),
   )
 
@@ -55,7 +56,7 @@ pub view CellField(cell: Cell, child: Child) {
     // Until there's something to complete, Tab only leaves, and Enter keeps an emptied cell empty.
     is_emptied = @typed is not none and @query.is_empty()
     if key.key == "Tab" and @query.is_empty() { return }
-    if key.key == "Enter" and (is_emptied or names_excluded_dish(child, @query)) { @list.close() }
+    if key.key == "Enter" and is_emptied { @list.close() }
     if key.key == "Escape" { @typed = none }
     if @list.press(key) { return }
 
