@@ -69,3 +69,21 @@ test "what was ticked and has been cooked since doesn't count toward a new batch
   tab.click("Carrot, 2")
   expect tab.is_checked("Carrot, 2")
 }
+
+fn add_glazed_carrots(tab: BrowserTab, days: [Str]) {
+  tab.click("Week")
+  for day in days {
+    tab.type("Ren, {day}, Main", "glazed")
+    tab.press("enter")
+  }
+
+  tab.click("Shopping")
+}
+
+test "the copied list leaves out the part of a line that has been bought" {
+  tab = open_shopping()
+  tab.click("Carrot, 3")
+  add_glazed_carrots(tab, ["Friday"])
+  tab.click("Copy list")
+  expect tab.copied() == "Apple: 1\nCarrot: 1"
+}
