@@ -87,3 +87,18 @@ test "the copied list leaves out the part of a line that has been bought" {
   tab.click("Copy list")
   expect tab.copied() == "Apple: 1\nCarrot: 1"
 }
+
+test "what was bought and what's copied come to just what the week needs" {
+  (is_bought, has_cooked) = (each(false, true), each(false, true))
+  more_days = ["Thursday", "Friday"][..each(1, 2)]
+  tab = open_shopping()
+  tab.click("Apple, 1")
+  if is_bought { tab.click("Carrot, 3") }
+  if has_cooked { wait(15h) }
+  add_glazed_carrots(tab, more_days)
+  tab.click("Copy list")
+
+  // By Monday's noon, two of the first three carrots have been cooked.
+  in_hand = if is_bought { 3 } else if has_cooked { 2 } else { 0 }
+  expect tab.copied() == "Carrot: {3 + more_days.size - in_hand}"
+}
