@@ -17,13 +17,16 @@ Tick is Json
 
 live ticks = storage.slot("ticks", List<Tick>())
 live lines = shopping_list(state.batches, state.week)
-live still_needed = @lines.filter(line => amount_ticked(line) < line.amount)
 
-// What's left of the amount that was ticked.
+live still_needed = @lines
+  .map(line => Line { ..line, amount: line.amount - amount_ticked(line) })
+  .filter(line => line.amount > 0)
+
+// What's left of the amount that was ticked. More than that may have been cooked since.
 fn amount_ticked(line: Line) -> Quantity {
   tick =
     @ticks.value.first_where(it => it.week == state.week and it.item == line.item) else return 0
-  tick.amount - amount_used(state.home, state.week, line.item)
+  max(tick.amount - amount_used(state.home, state.week, line.item), 0)
 }
 
 fn set_ticked(line: Line, is_ticked: Bool) {

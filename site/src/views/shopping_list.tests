@@ -102,3 +102,12 @@ test "what was bought and what's copied come to just what the week needs" {
   in_hand = if is_bought { 3 } else if has_cooked { 2 } else { 0 }
   expect tab.copied() == "Carrot: {3 + more_days.size - in_hand}"
 }
+
+test "cooking more than was ticked doesn't add to what's left to buy" {
+  tab = open_shopping()
+  tab.click("Carrot, 3")
+  add_glazed_carrots(tab, ["Wednesday", "Friday"])
+  wait(63h)
+  tab.click("Copy list")
+  expect tab.copied() == "Carrot: 1"
+}
