@@ -111,3 +111,12 @@ test "cooking more than was ticked doesn't add to what's left to buy" {
   tab.click("Copy list")
   expect tab.copied() == "Carrot: 1"
 }
+
+test "deleting a dish that has been cooked doesn't bring back its ingredients" {
+  tab = open_shopping()
+  tab.click("Carrot, 3")
+  wait(15h)
+  for step in ["Dishes", "Edit Kinpira", "Delete", "Delete dish"] { tab.click(step) }
+  add_glazed_carrots(tab, ["Friday"])
+  expect not tab.is_checked("Carrot, 2") and tab.is_visible("Up by 1 since you ticked it")
+}
