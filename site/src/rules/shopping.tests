@@ -55,3 +55,11 @@ test "what's been used counts every batch that was cooked, and only in its own w
 
 expect amount_text(100, :gram) == "100 g" and amount_text(0.05, :pack) == "0.05 pack"
 expect amount_text(1, :bunch) == "1 bunch" and amount_text(1.5, :bunch) == "1.5 bunches"
+
+test "what's been used stays as it was, whatever becomes of the dish" (changed: Dish?) {
+  var home = family()
+  stew = serve(edit home, recipe("Stew"), [monday])
+  home = caught_up(home, morning(monday))
+  if changed is some(dish) { home.replace_dish(stew, dish) } else { home.remove_dish(stew) }
+  expect amount_used(home, week, Item { name_key: "carrot", unit: :piece }) == 1
+}
