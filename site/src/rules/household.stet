@@ -2,7 +2,7 @@
 import json { Json }
 import ./calendar { Day, Session, Week, is_school_day, morning, weekday }
 import ./child { Child, ChildId, is_free_of }
-import ./dish { BatchSize, Dish, DishId, Minutes }
+import ./dish { BatchSize, Dish, DishId, Ingredient, Minutes }
 import ./keeping { Place, is_good_on }
 import ./lunchbox { Cell, Lunchbox }
 
@@ -34,7 +34,7 @@ pub type Household {
   pub readonly menu: Map<Cell, DishId> = Map(),
   pub readonly days_off: Set<Lunchbox> = Set(),
   pub readonly stock: List<Lot> = [],
-  pub readonly cooked_this_week: List<DishId> = [],
+  pub readonly used_this_week: List<Ingredient> = [],
   pub limits: Limits = Limits {},
   next_id: Int = 1,
 }
@@ -43,13 +43,22 @@ pub type Household {
   claim every id, _ in @dishes { Int(id) < @next_id }
   claim every id, _ in @children { Int(id) < @next_id }
 
-pub Household is Json
+pub Household is Json { removed = ["cooked_this_week"] }
 
 pub fn Household.new(now: Session) -> Household { Household { now } }
 
-// The same dishes and limits, for one child with nothing planned.
+// The same dishes and limits, for one child with nothing planned. The shopping list's ticks stay,
+// so what's been used of them does too.
 pub fn Household.afresh(self, now: Session) -> Household {
-  var home = Household { now, dishes: copy @dishes, limits: @limits, next_id: @next_id }
+  used_this_week = if now.week() == @now.week() { copy @used_this_week } else { [] }
+  var home = Household {
+    now,
+    dishes: copy @dishes,
+    used_this_week,
+    limits: @limits,
+    next_id: @next_id,
+  }
+
   home.add_child(Child { name: "Child 1" })
   home
 }
@@ -62,6 +71,9 @@ pub fn Household.add_dish(edit self, take dish: Dish) -> ignorable DishId {
 }
 
 pub fn Household.replace_dish(edit self, id: DishId, take dish: Dish) {
+  // It doesn't rewrite what has been cooked, or what that used.
+  claim identical(self, Household { ..old self, dishes: @dishes })
+
   if @dishes.has(id) { @dishes[id] = dish }
 }
 
@@ -200,11 +212,11 @@ pub fn Household.fill_from(edit self, box: Lunchbox, source: Lunchbox) {
   }
 }
 
-// Moves on to a later session, with what's in the kitchen by then, and what was cooked on the way.
-pub fn Household.move_on(edit self, now: Session, take stock: List<Lot>, cooked: [DishId]) {
+// Moves on to a later session, with what's in the kitchen by then, and what was used up on the way.
+pub fn Household.move_on(edit self, now: Session, take stock: List<Lot>, used: [Ingredient]) {
   proved require every lot in stock { @dishes.has(lot.dish_id) and lot.cooked_on <= now.day }
 
-  if now.week() == @now.week() { @cooked_this_week.extend(cooked) } else { @cooked_this_week = [] }
+  if now.week() == @now.week() { @used_this_week.extend(used) } else { @used_this_week = [] }
   @now = now
   @stock = stock
 }

@@ -86,3 +86,10 @@ test "a household reads back from JSON, unless its menu names a dish that isn't 
   expect json.try_decode<Household>(text) == home
   expect json.try_decode<Household>(text.replace(`"main"},3]`, `"main"},9]`)) is none
 }
+
+test "a household that an earlier build saved is still read" {
+  var home = family()
+  serve(edit home, recipe("Stew"), [monday])
+  earlier = json.encode(home).replace(`"used_this_week":[]`, `"cooked_this_week":[3]`)
+  expect earlier.contains("cooked_this_week") and json.try_decode<Household>(earlier) == home
+}

@@ -55,8 +55,9 @@ fn end_session(edit home: Household) {
   claim if plan(old home) returns batches { is_stock_after(batches, old home.now, home.stock) }
 
   batches = plan(home)
-  cooked = batches.filter(batch => batch.is_cooked_at(home.now)).map(batch => batch.dish_id)
-  home.move_on(home.now.next(), stock_after(batches, home.now), cooked)
+  cooked = batches.filter(batch => batch.is_cooked_at(home.now))
+  used = cooked.flat_map(batch => batch.dish.ingredients)
+  home.move_on(home.now.next(), stock_after(batches, home.now), used)
 }
 
 // Nothing is cooked or thawed before the Sunday of the first week that has a box to pack.

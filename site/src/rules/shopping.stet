@@ -83,11 +83,8 @@ spec fn units_in(ingredients: [Ingredient], item: Item) -> Int {
 pub fn amount_used(home: Household, week: Week, item: Item) -> Quantity {
   var used: Quantity = 0
   if week != home.now.week() { return used }
-  for dish_id in home.cooked_this_week {
-    dish = home.dishes.get(dish_id) else continue
-    for ingredient in dish.ingredients {
-      if item_for(ingredient) == item { used += ingredient.amount }
-    }
+  for ingredient in home.used_this_week {
+    if item_for(ingredient) == item { used += ingredient.amount }
   }
 
   used

@@ -61,5 +61,7 @@ test "what's been used stays as it was, whatever becomes of the dish" (changed: 
   stew = serve(edit home, recipe("Stew"), [monday])
   home = caught_up(home, morning(monday))
   if changed is some(dish) { home.replace_dish(stew, dish) } else { home.remove_dish(stew) }
-  expect amount_used(home, week, Item { name_key: "carrot", unit: :piece }) == 1
+  carrot = Item { name_key: "carrot", unit: :piece }
+  expect amount_used(home, week, carrot) == 1
+  expect amount_used(home.afresh(home.now), week, carrot) == 1
 }
