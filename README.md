@@ -4,10 +4,19 @@ Plan a week of bento by typing dishes into a grid. The page works out when to co
 
 It's written in Stet, whose pages are experimental. It has only been tried in Chromium.
 
+## Questions for the owner
+
+1. **Should a session have a "Done" button?** The page takes the plan as it stands at noon or midnight for what was cooked. If a parent cooks on Sunday afternoon and changes the menu that night, a batch that they made may move to Wednesday and drop out of the stock, while one that they didn't make is counted in. Later jobs can also change with no edit, as they did in 3 of 100 weeks made by varying the sample, so a printout can go stale. A button would record what really happened, at the cost of a press in each session.
+2. **Should a parent be able to overrule an exclusion?** A dish that matches can't be typed into that child's box, so "egg" bars eggplant, "buckwheat" bars Yakisoba, and 乳 bars 豆乳. The brief only asks that it's never suggested.
+3. **Should the page know more about food?** It knows ten allergens in both languages. It doesn't know that cheese has milk, or that しょうが is ginger, so with the sample's dishes しょうが rules out Ginger pork, by its Japanese name, but not Karaage. The alternative is to tick allergens on each ingredient.
+4. **Should next week's waste be suggested this week?** Six frozen portions that go off next Monday count as stored now, and are offered only for that Monday's boxes, so most are wasted though this week has empty cells.
+5. **Which day should leftovers start with?** "Made on" starts as today, even in the morning, when dinner's leftovers are a day older than that.
+6. **Should the page recover from a clock that was set ahead?** One change made on that wrong date locks every box before it, until the parent opens a copy or starts afresh.
+
 ## Using it
 
 - **Week.** Type a few letters in a compartment, in English or Japanese, and press Enter. The arrows move, Delete clears and Ctrl+Z undoes. A yellow cell offers a portion that would be wasted. Each session's jobs are below the grid.
-- **Shopping** has the ingredients of the week's batches that are still to be cooked.
+- **Shopping** has the ingredients of the week's batches that are still to be cooked. Copying it leaves out the amounts that you've ticked.
 - **Portions** shows what becomes of every batch. Add leftovers here, or take out what's been eaten.
 - **Dishes** has each dish's batch size, preparation time, keeping times and ingredients. The sample's keeping times are examples, and not food safety advice.
 - **Family** has the children, what each can't have, your time limits, and a copy of your data to save.
@@ -21,28 +30,30 @@ To run it, with Node 22.15 or later:
 
 ## The rules that it keeps
 
-The proofs are about the code in site/src/rules, and cover the calls that return, so they don't rule out a panic. Nothing that's drawn is proved, and nor is state.stet, which reads the clock, saves, undoes and passes the household to the rules. Page tests cover those, and read back the cells, jobs, totals and lists. Saved data is checked as it's read.
+The proofs are about the code in site/src/rules, and cover the calls that return, so they don't rule out a panic. Apart from the rule on asking first, below, nothing that's drawn is proved, and nor is state.stet, which reads the clock, saves, undoes and passes the household to the rules. Page tests cover those, and read back the cells, jobs, totals and lists. Saved data is checked as it's read.
 
 **No portion is packed before it's cooked, or after its keeping time.**
 - Proved: every cell that's still to be packed gets exactly one portion, of the dish that was typed there. It's cooked by that morning, and is within the fridge or freezer time that was entered. A thawed one is packed by the next day, or the same day if its dish has 0 days in the fridge. No cooking is planned for a session that has gone.
-- Proved: a cell is given the day and the place of its own portion. Each new batch has a job to cook it, and no job before that. Doing the current session's jobs leaves each batch's portions where the stock will have them.
+- Proved: a cell is given the day and the place of its own portion. Each new batch has a job to cook it, and no job before that. Every job has its own batch's date. Doing the current session's jobs leaves each batch's portions where the stock will have them.
 - Proved: when a session ends, each portion that's left keeps its date and its place, unless it's thawed that night for the next day's box. A new batch's spare portions go where they last longer.
 - Only tested: how many portions the later sessions are shown to thaw, and that what has been thawed is used first.
 
 **Every portion made is packed, stored or shown as waste.**
 - Proved: the plan starts from all of the stock, and takes no more from a batch than it has. A batch's packed, stored and wasted portions add up to its size in its first week, and in each later week to what the week before stored. The totals add up in the same way. A spare portion counts as stored just when it will still be good on the next Monday.
 - Proved: when a session ends, the stock is all that was there or was cooked, less what was packed, for each dish, date and place. A session is skipped only if it has nothing to do. However long the page is closed, the portions in stock and in past boxes never become fewer.
-- Proved: adding or eating portions changes the stock by just those. Throwing out removes just the ones that won't be good on the next school day.
-- Only tested: which week is a batch's first, and that changing a dish leaves the stock alone.
+- Proved: adding or eating portions changes the stock by just those. Throwing out removes just the ones that won't be good on the next school day. Changing a dish leaves the stock alone.
+- Only tested: which week is a batch's first.
 
 **Suggestions never include an ingredient excluded for that child, or freeze a dish marked unsuitable.**
 - Proved: a suggestion is for an empty cell that can still be filled, and none of the child's exclusions is found in the dish's names or ingredients. A dish with no ingredients isn't suggested for a child with exclusions. A suggestion comes from the freezer only if the dish suits freezing. No plan packs a frozen portion of an unsuitable dish, and no job says to freeze one.
-- Proved: of the dishes that the completion list shows, it marks just those in which an exclusion is found. Putting one in a cell is refused, and filling a box from another leaves it out. The warning lists just the unpacked cells that have one.
+- Proved: of the dishes that the completion list shows, it marks just those in which an exclusion is found. Until something is typed, it shows none of those, and none without ingredients to a child with exclusions, apart from the cell's own dish. Putting an excluded dish in a cell is refused, and filling a box from another leaves it out. The warning lists just the unpacked cells that have one.
 - Proved: an exclusion is found in any name that contains it, once both have had their case, accents, width and kana evened out.
-- Only tested: that evening out, plurals, parting a typed list, that other names don't match, and that suggestions and completions are offered at all.
+- Only tested: that evening out, plurals, gaps and punctuation, the allergens' other names, parting a list, that unrelated names don't match, and that suggestions and completions are offered at all.
 - Checked on every call: that a suggestion cuts the waste without another batch, by planning with it.
 
 It's also proved that the shopping list has the amounts that the week's uncooked batches need, and that a session's minutes are those of its jobs and its packing. The count of boxes, the time limits, the warnings and the list's ticks are only tested. So is the choice of session, which is a rule of thumb, and may not be the best one.
+
+It's proved that the page removes a child or a dish, or starts afresh, only after a yes to a question. Starting afresh needs none if the sample is untouched, and telling that is only tested. So are the questions before opening a copy and before Escape discards a form.
 
 The claims about keeping times all go by one definition, `is_good_on`. To check that too, generated families live through two weeks, changing their menus and dishes, and adding, eating and throwing out portions. A parent who counts the days for themselves follows the jobs, and must find the very portion that each cell shows, still good. After each step, the stock must have the same dishes, dates and places as their house.
 
@@ -54,7 +65,7 @@ The brief left these open.
 - **Keeping times count from the day of cooking,** so 0 days means that morning only. The two times aren't added together: a portion is frozen when it's made, or not at all. It thaws overnight in the fridge, or else takes 2 minutes to defrost in the morning. The portions that go off first are used first, and of those, any that have been thawed.
 - **Batches are whole.** Spare portions go wherever they last longer. They count as waste in the week that they don't outlast, and stay on show until you say they're gone.
 - **Cooking is on Sunday, a weekday evening or the morning itself.** The planner keeps long jobs out of the morning, then looks for the fewest batches, and then for the least overtime.
-- **Exclusions match text, and err toward too much.** "egg" catches "Eggs" and "Mayonnaise (egg)", and also "eggplant". The page doesn't know that plain "mayonnaise" has egg, that 卵 means egg, that "leaves" means "leaf" or that "soy beans" are "soybeans", so Family lists what each exclusion rules out. A list such as 卵・乳 is parted at its commas, dots (・), semicolons and slashes. A dish with no ingredients is never suggested for a child with exclusions. A cell that a later change makes unsuitable is marked in red until you empty it.
+- **Exclusions match text, and err toward too much.** "egg" catches "Eggs" and "Mayonnaise (egg)", and also "eggplant". Gaps, punctuation and the usual plurals make no difference, so "soy beans" catches "Soybean". Egg, milk, wheat, shrimp, crab, buckwheat, peanut, walnut, sesame and soy are known in English and Japanese. The page doesn't know that plain "mayonnaise" has egg, or what any other food is called, so Family lists what each exclusion rules out. A list such as 卵・乳 is parted at its commas, dots (・), semicolons and slashes, and at its spaces where it has no Latin letters. A dish with no ingredients is never suggested for a child with exclusions, but can be typed. A cell that a later change makes unsuitable is marked in red until you empty it.
 - **School days are Monday to Friday.** For a holiday, choose "No box this day" in a box's menu.
 
 ## The code
