@@ -53,7 +53,7 @@ The proofs are about the code in site/src/rules, and cover the calls that return
 
 It's also proved that the shopping list has the amounts that the week's uncooked batches need, and that a session's minutes are those of its jobs and its packing. The count of boxes, the time limits, the warnings and the list's ticks are only tested. So is the choice of session, which is a rule of thumb, and may not be the best one.
 
-It's proved that the page removes a child or a dish, or starts afresh, only after a yes to a question. Starting afresh needs none if the sample is untouched, and telling that is only tested. So are the questions before opening a copy and before Escape discards a form.
+It's proved that, Undo and Redo aside, the page removes a child or a dish, or starts afresh, only after a yes to a question. The proof doesn't cover the question's words. Starting afresh needs none if the sample is untouched, and telling that is only tested. So are the questions before a copy replaces everything and before Escape discards a form.
 
 The claims about keeping times all go by one definition, `is_good_on`. To check that too, generated families live through two weeks, changing their menus and dishes, and adding, eating and throwing out portions. A parent who counts the days for themselves follows the jobs, and must find the very portion that each cell shows, still good. After each step, the stock must have the same dishes, dates and places as their house.
 
