@@ -45,6 +45,10 @@ pub fn recipe(
   }
 }
 
+pub fn made_of(dish: Dish, foods: [Str]) -> Dish {
+  Dish { ..dish, ingredients: foods.map(name => Ingredient { name, amount: 1 }) }
+}
+
 pub fn cell_on(day: Day, child: ChildId = ren, compartment: Compartment = :main) -> Cell {
   Cell { box: Lunchbox { day, child }, compartment }
 }
