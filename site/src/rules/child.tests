@@ -131,3 +131,53 @@ test "an allergen's other names don't widen an exclusion of something else" {
   expect not mentions("Eggs", "うずらの卵") and not mentions("卵", "eggplant")
   expect not mentions("海老", "egg") and not mentions("大豆", "soy sauce")
 }
+
+// The owner's list: one name of each allergen, and the foods that it's in.
+const foods_with: List<(Text, Text)> = [
+  ("Milk", "cheese, butter, yogurt, cream, チーズ, バター, ヨーグルト, クリーム"),
+  ("Eggs", "mayonnaise, マヨネーズ"),
+  (
+    "Wheat",
+    "flour, panko, bread, udon, pasta, soy sauce, 薄力粉, パン粉, 食パン, うどん, パスタ, しょうゆ, 醤油",
+  ),
+  (
+    "Soy",
+    "tofu, miso, edamame, natto, とうふ, 豆腐, みそ, 味噌, えだまめ, 枝豆, 納豆, 豆乳, しょうゆ, 醤油",
+  ),
+]
+
+fn foods_in(allergen: [Text]) -> List<Text> {
+  (_, listed) = foods_with.first_where(((name, _)) => allergen.has(name)) else return []
+  listed.split_text(", ").list().map(food => Text(food))
+}
+
+test "each name of an allergen rules out the foods that it's in, however they're written" {
+  allergen = each(synonyms)
+  for food in foods_in(allergen) {
+    for name in [food, key_of(food), "{food.upper_ascii()}S", "Sauce ({food.replace(" ", "-")})"] {
+      for excluded in allergen { expect mentions(name, excluded) }
+    }
+  }
+}
+
+test "a food doesn't rule out its allergen, or the other foods that have it" {
+  allergen = each(synonyms)
+  listed = foods_in(allergen)
+  for excluded in listed {
+    for name in allergen + listed { expect mentions(name, excluded) == name.contains(excluded) }
+  }
+}
+
+test "an allergen rules out no other allergen's foods, except by how they're written" {
+  allergen = each(synonyms)
+  for food in synonyms.flat_map(other => foods_in(other)) {
+    is_written_in = allergen.any(name => key_of(food).contains(key_of(name)))
+    expect mentions(food, allergen[0]) == (foods_in(allergen).has(food) or is_written_in)
+  }
+}
+
+test "an allergen rules out no food that isn't on the list" {
+  for name in ["Whey", "Ghee", "Meringue", "Spaghetti", "Aburaage", "パン", "油揚げ"] {
+    expect synonyms.all(allergen => not mentions(name, allergen[0]))
+  }
+}
