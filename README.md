@@ -8,7 +8,6 @@ It's written in Stet, whose pages are experimental. It has only been tried in Ch
 
 1. **Should a session have a "Done" button?** The page takes the plan as it stands at noon or midnight for what was cooked. If a parent cooks on Sunday afternoon and changes the menu that night, a batch that they made may move to Wednesday and drop out of the stock, while one that they didn't make is counted in. Later jobs can also change with no edit, as they did in 3 of 100 weeks made by varying the sample, so a printout can go stale. A button would record what really happened, at the cost of a press in each session.
 2. **Should a parent be able to overrule an exclusion?** A dish that matches can't be typed into that child's box, so "egg" bars eggplant, "buckwheat" bars Yakisoba, and 乳 bars 豆乳. The brief only asks that it's never suggested.
-3. **Should the page know more about food?** It knows ten allergens in both languages. It doesn't know that cheese has milk, or that しょうが is ginger, so with the sample's dishes しょうが rules out Ginger pork, by its Japanese name, but not Karaage. The alternative is to tick allergens on each ingredient.
 4. **Should next week's waste be suggested this week?** Six frozen portions that go off next Monday count as stored now, and are offered only for that Monday's boxes, so most are wasted though this week has empty cells.
 5. **Which day should leftovers start with?** "Made on" starts as today, even in the morning, when dinner's leftovers are a day older than that.
 6. **Should the page recover from a clock that was set ahead?** One change made on that wrong date locks every box before it, until the parent opens a copy or starts afresh.
@@ -48,7 +47,7 @@ The proofs are about the code in site/src/rules, and cover the calls that return
 - Proved: a suggestion is for an empty cell that can still be filled, and none of the child's exclusions is found in the dish's names or ingredients. A dish with no ingredients isn't suggested for a child with exclusions. A suggestion comes from the freezer only if the dish suits freezing. No plan packs a frozen portion of an unsuitable dish, and no job says to freeze one.
 - Proved: of the dishes that the completion list shows, it marks just those in which an exclusion is found. Until something is typed, it shows none of those, and none without ingredients to a child with exclusions, apart from the cell's own dish. Putting an excluded dish in a cell is refused, and filling a box from another leaves it out. The warning lists just the unpacked cells that have one.
 - Proved: an exclusion is found in any name that contains it, once both have had their case, accents, width and kana evened out.
-- Only tested: that evening out, plurals, gaps and punctuation, the allergens' other names, parting a list, that unrelated names don't match, and that suggestions and completions are offered at all.
+- Only tested: that evening out, plurals, gaps and punctuation, the allergens' other names and their foods, parting a list, that unrelated names don't match, and that suggestions and completions are offered at all.
 - Checked on every call: that a suggestion cuts the waste without another batch, by planning with it.
 
 It's also proved that the shopping list has the amounts that the week's uncooked batches need, and that a session's minutes are those of its jobs and its packing. The count of boxes, the time limits, the warnings and the list's ticks are only tested. So is the choice of session, which is a rule of thumb, and may not be the best one.
@@ -65,7 +64,14 @@ The brief left these open.
 - **Keeping times count from the day of cooking,** so 0 days means that morning only. The two times aren't added together: a portion is frozen when it's made, or not at all. It thaws overnight in the fridge, or else takes 2 minutes to defrost in the morning. The portions that go off first are used first, and of those, any that have been thawed.
 - **Batches are whole.** Spare portions go wherever they last longer. They count as waste in the week that they don't outlast, and stay on show until you say they're gone.
 - **Cooking is on Sunday, a weekday evening or the morning itself.** The planner keeps long jobs out of the morning, then looks for the fewest batches, and then for the least overtime.
-- **Exclusions match text, and err toward too much.** "egg" catches "Eggs" and "Mayonnaise (egg)", and also "eggplant". Gaps, punctuation and the usual plurals make no difference, so "soy beans" catches "Soybean". Egg, milk, wheat, shrimp, crab, buckwheat, peanut, walnut, sesame and soy are known in English and Japanese. The page doesn't know that plain "mayonnaise" has egg, or what any other food is called, so Family lists what each exclusion rules out. A list such as 卵・乳 is parted at its commas, dots (・), semicolons and slashes, and at its spaces where it has no Latin letters. A dish with no ingredients is never suggested for a child with exclusions, but can be typed. A cell that a later change makes unsuitable is marked in red until you empty it.
+- **Exclusions match text, and err toward too much.** "egg" catches "Eggs" and "Mayonnaise (egg)", and also "eggplant". Gaps, punctuation and the usual plurals make no difference, so "soy beans" catches "Soybean". Family lists what each exclusion rules out. A list such as 卵・乳 is parted at its commas, dots (・), semicolons and slashes, and at its spaces where it has no Latin letters. A dish with no ingredients is never suggested for a child with exclusions, but can be typed. A cell that a later change makes unsuitable is marked in red until you empty it.
+- **Ten allergens are known in English and Japanese:** egg, milk, wheat, shrimp, crab, buckwheat, peanut, walnut, sesame and soy. Excluding one of these four, by any of its names, also rules out the foods after it:
+  - egg: mayonnaise, マヨネーズ
+  - milk: cheese, butter, yogurt, cream, チーズ, バター, ヨーグルト, クリーム
+  - wheat: flour, panko, bread, udon, pasta, soy sauce, 薄力粉, パン粉, 食パン, うどん, パスタ, しょうゆ, 醤油
+  - soy: tofu, miso, edamame, natto, とうふ, 豆腐, みそ, 味噌, えだまめ, 枝豆, 納豆, 豆乳, しょうゆ, 醤油
+
+  It works one way, so cheese doesn't rule out milk. Any other food goes only by how it's written: wheat misses spaghetti, and しょうが misses Ginger.
 - **School days are Monday to Friday.** For a holiday, choose "No box this day" in a box's menu.
 
 ## The code

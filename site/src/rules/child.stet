@@ -1,7 +1,7 @@
 // A child, and the dishes that their excluded ingredients rule out.
 import json { Json }
 import unicode
-import ./allergens { allergen_names }
+import ./allergens { Allergen, allergens }
 import ./dish { Dish }
 import ./names { key_of }
 
@@ -53,21 +53,27 @@ pub fn mentions(name: Str, excluded: Str) -> Bool {
   if name == excluded or name_key.contains(stem(key_of(excluded))) { return true }
 
   // Saved data may have a whole list as one exclusion.
-  parts_of(excluded).any(part => {
-    spellings_of(key_of(part)).any(letters => is_spelled_in(name_key, letters))
-  })
+  parts_of(excluded).any(part => is_spelled_in(name_key, spellings_of(part)))
 }
 
-// The letters to look for, without the gaps and the punctuation. A common allergen is looked for by
-// all its names.
-fn spellings_of(word: Str) -> List<Text> {
-  letters = words_of(word).join("")
+// A name's key, without the gaps and the punctuation.
+fn letters_of(name: Str) -> Text { words_of(key_of(name)).join("") }
+
+// Working these out for each name that's checked would slow the grid.
+const spelled_allergens =
+  allergens.map(it => Allergen { ..it, foods: it.foods.map(food => letters_of(food)) })
+
+// The letters to look for. A common allergen is looked for by all its names, and in its foods.
+fn spellings_of(excluded: Str) -> List<Text> {
+  letters = letters_of(excluded)
   if letters.is_empty() { return [] }
 
   root = stem(letters)
   var spellings: List<Text> = [root]
-  for names in allergen_names {
-    if names.any(name => stem(name) == root) { spellings.extend(names) }
+  for allergen in spelled_allergens {
+    if allergen.names.any(name => stem(name) == root) {
+      spellings.extend(allergen.names + allergen.foods)
+    }
   }
 
   if letters.strip_suffix("ves") is some(rest) { spellings.push("{rest}f") }
@@ -77,10 +83,11 @@ fn spellings_of(word: Str) -> List<Text> {
 
 // They may run across a gap, as "soybean" does in "soy beans", but only from the start of a word,
 // or "egg" would be found in "veg gyoza".
-fn is_spelled_in(name_key: Str, letters: Str) -> Bool {
+fn is_spelled_in(name_key: Str, spellings: [Text]) -> Bool {
   words = words_of(name_key)
   for i, word in words {
-    if word.contains(letters) or words[i..].join("").starts_with(letters) { return true }
+    rest = words[i..].join("")
+    if spellings.any(letters => word.contains(letters) or rest.starts_with(letters)) { return true }
   }
 
   false

@@ -65,7 +65,7 @@ test "an exclusion isn't pieced together from other words, or from nothing" {
 }
 
 test "a short exclusion isn't cut down to something that other foods have" {
-  expect not mentions("miso", "soy") and not mentions("carrot", "egg")
+  expect not mentions("Soup", "soy") and not mentions("carrot", "egg")
 }
 
 test "a dish is ruled out by its name or by any ingredient" {

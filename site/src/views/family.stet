@@ -1,6 +1,6 @@
 // The children, and the time that the parent has.
 import icons { Icon }
-import ../rules/allergens { allergen_names }
+import ../rules/allergens { allergens }
 import ../rules/child { Child }
 import ../rules/dish { Minutes }
 import ../rules/household { Limits }
@@ -13,10 +13,7 @@ pub view FamilyScreen() {
     <h2>"Your family"</h2>
     <button on.click={add_child()}><Icon name={icons.plus}/>"Add a child"</button>
   </div>
-  <p class="muted">
-    "Exclusions go by name, so write each as it's written in your ingredients. Only these are known in both English and Japanese: "
-    "{allergen_names.map(names => names[0]).join(", ")}."
-  </p>
+  <KnownFoods/>
   <div class="children">
     for id in state.home.children.keys() key id {
       child = state.home.children.get(id) else continue
@@ -43,6 +40,22 @@ pub view FamilyScreen() {
     </div>
   </section>
   <Backup/>
+}
+
+view KnownFoods() {
+  <div class="known muted">
+    <p>
+      "These are known in both English and Japanese: {allergens.map(it => it.names[0]).join(", ")}. Some also rule out the foods after them:"
+    </p>
+    <ul>
+      for allergen in allergens.filter(it => not it.foods.is_empty()) key allergen.names[0] {
+        <li><b>"{allergen.names[0]}:"</b> " {allergen.foods.join(", ")}"</li>
+      }
+    </ul>
+    <p>
+      "Any other food goes only by how it's written, so exclude it as it's written in your ingredients."
+    </p>
+  </div>
 }
 
 fn add_child() {

@@ -117,3 +117,14 @@ test "an allergen that's excluded in Japanese rules out the sample's dishes that
     "小麦 rules out Yakisoba, Karaage, Mini hamburg, Ginger pork, Kinpira, Sesame spinach, Kabocha.",
   ]
 }
+
+test "the foods that each allergen rules out are listed, with a warning about all the others" {
+  tab = open_family()
+  expect tab.texts(css(".known li")) == [
+    "egg: mayonnaise, マヨネーズ",
+    "milk: cheese, butter, yogurt, cream, チーズ, バター, ヨーグルト, クリーム",
+    "wheat: flour, panko, bread, udon, pasta, soy sauce, 薄力粉, パン粉, 食パン, うどん, パスタ, しょうゆ, 醤油",
+    "soy: tofu, miso, edamame, natto, とうふ, 豆腐, みそ, 味噌, えだまめ, 枝豆, 納豆, 豆乳, しょうゆ, 醤油",
+  ]
+  expect tab.has_text(css(".known"), "Any other food goes only by how it's written")
+}
