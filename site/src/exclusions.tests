@@ -43,3 +43,45 @@ test "a child who can't have cheese can have milk" {
   home.add_dish(recipe("Pudding", from: "Milk"))
   expect is_accepted(open_on_sunday(home), "Hana", "Pudding")
 }
+
+// Ticks or unticks a name under one of Hana's exclusions.
+fn toggle_mark(tab: BrowserTab, name: Str, excluded: Str) {
+  tab.click("Family")
+  tab.click("{name} is fine for Hana, under {excluded}")
+}
+
+// Neither child can have egg, and two portions of Nasu miso are spare.
+fn open_with_eggplant() -> BrowserTab {
+  var home = family()
+  home.change_child(ren, child => child.excluded = ["egg"])
+  dish_id = home.add_dish(made_of(recipe("Nasu miso"), ["Eggplant", "Miso"]))
+  home.add_dish(made_of(recipe("Nasu omelette"), ["Eggplant", "Eggs"]))
+  home.add_lot(Lot { dish_id, cooked_on: sunday, place: :fridge, portions: 2 })
+  open_on_sunday(home)
+}
+
+// What Hana can be given of Nasu miso and Nasu omelette, and then what Ren can.
+fn nasu_accepted(tab: BrowserTab) -> List<Bool> {
+  ["Hana", "Ren"].flat_map(
+    child => ["Nasu miso", "Nasu omelette"].map(dish => is_accepted(tab, child, dish))
+  )
+}
+
+test "a child who can't have egg is given eggplant, while it's marked as fine for them" {
+  tab = open_with_eggplant()
+  expect nasu_accepted(tab) == [false, false, false, false] and tab.count(css(".use")) == 0
+
+  toggle_mark(tab, "Eggplant", "egg")
+  expect tab.is_disabled("Eggs is fine for Hana, under egg")
+  expect nasu_accepted(tab) == [true, false, false, false]
+  tab.reload()
+  expect nasu_accepted(tab) == [true, false, false, false]
+  expect tab.count(css(".lacquer-1 .use")) == 2 and tab.count(css(".lacquer-0 .use")) == 0
+
+  tab.click("Use spare Nasu miso for Hana on Monday")
+  expect tab.count(css(".excluded, .serious")) == 0
+  toggle_mark(tab, "Eggplant", "egg")
+  tab.click("Week")
+  expect tab.texts(css(".excluded")) == ["has egg"]
+  expect tab.texts(css(".serious p")) == ["Hana can't have the Nasu miso on Mon, Mar 1."]
+}
