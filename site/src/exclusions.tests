@@ -1,7 +1,10 @@
 // What an exclusion keeps out of a child's boxes, from Family through to the grid.
 import test_tabs { BrowserTab, css }
+import ./rules/dish { Dish }
 import ./rules/household { Household, Lot }
-import ./rules/kitchen { family, hana, made_of, recipe, ren, sunday }
+import ./rules/kitchen {
+  cell_on, family, hana, made_of, monday, recipe, ren, serve, sunday, wednesday,
+}
 import ./visit { open_on_sunday }
 
 with test_tabs
@@ -84,4 +87,40 @@ test "a child who can't have egg is given eggplant, while it's marked as fine fo
   tab.click("Week")
   expect tab.texts(css(".excluded")) == ["has egg"]
   expect tab.texts(css(".serious p")) == ["Hana can't have the Nasu miso on Mon, Mar 1."]
+}
+
+// Whether the dish in Ren's Monday box reaches Hana by a suggestion, by the list, by typing and by
+// copying his box, and then whether the page has no warning about it.
+fn ways_open_to_hana(tab: BrowserTab, dish: Str) -> List<Bool> {
+  tab.click("Week")
+  is_suggested = tab.is_visible("Use spare {dish} for Hana on Tuesday")
+  tab.click("Hana, Thursday, Main")
+  is_listed = tab.texts(css("[role=option] .name")).has(dish)
+  tab.press("escape")
+  is_typed = is_accepted(tab, "Hana", dish)
+  tab.click("Hana's box on Monday")
+  tab.click("Fill from Ren's box")
+  is_copied = tab.value("Hana, Monday, Main") == dish
+  [is_suggested, is_listed, is_typed, is_copied, tab.count(css(".excluded, .serious")) == 0]
+}
+
+test "whichever of a dish's names is caught, marking it opens every way into the box" {
+  set_time_limit(120s)
+  (saved, excluded, name, dish): (Text, Text, Text, Dish) = each(
+    ("egg", "egg", "Eggplant", recipe("Fry", from: "Eggplant")),
+    ("buckwheat", "buckwheat", "Yakisoba", recipe("Yakisoba")),
+    ("たこ", "たこ", "タコライス", Dish { ..recipe("Taco rice"), other_name: "タコライス" }),
+    ("milk", "milk", "Cheese", recipe("Toast", from: "Cheese")),
+    ("いか・乳", "乳", "豆乳", recipe("Soup", from: "豆乳")),
+  )
+
+  var home = family()
+  home.change_child(hana, child => child.excluded = [])
+  dish_id = serve(edit home, Dish { ..dish, batch_size: 9 }, [monday])
+  home.put(cell_on(wednesday, hana), dish_id)
+  home.change_child(hana, child => child.excluded = [saved])
+  tab = open_on_sunday(home)
+  expect ways_open_to_hana(tab, dish.name) == [false; 5]
+  toggle_mark(tab, name, excluded)
+  expect ways_open_to_hana(tab, dish.name) == [true; 5]
 }
