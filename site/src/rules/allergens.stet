@@ -14,7 +14,10 @@ pub const allergens: List<Allergen> = [
   },
   Allergen {
     names: ["wheat", "小麦", "こむぎ"],
-    foods: ["flour", "panko", "bread", "udon", "pasta", "soy sauce", "薄力粉", "パン粉", "食パン", "うどん", "パスタ", "しょうゆ", "醤油"],
+    foods: [
+      "flour", "panko", "bread", "udon", "pasta", "soy sauce", "薄力粉", "パン粉", "食パン",
+      "うどん", "パスタ", "しょうゆ", "醤油",
+    ],
   },
   Allergen { names: ["shrimp", "prawn", "えび", "海老"] },
   Allergen { names: ["crab", "かに", "蟹"] },
@@ -24,7 +27,10 @@ pub const allergens: List<Allergen> = [
   Allergen { names: ["sesame", "ごま", "胡麻"] },
   Allergen {
     names: ["soy", "soya", "soybean", "大豆", "だいず"],
-    foods: ["tofu", "miso", "edamame", "natto", "とうふ", "豆腐", "みそ", "味噌", "えだまめ", "枝豆", "納豆", "豆乳", "しょうゆ", "醤油"],
+    foods: [
+      "tofu", "miso", "edamame", "natto", "とうふ", "豆腐", "みそ", "味噌", "えだまめ", "枝豆",
+      "納豆", "豆乳", "しょうゆ", "醤油",
+    ],
   },
 ]
 

@@ -6,39 +6,115 @@ import ./dish { Dish }
 import ./names { key_of }
 
 pub type ChildId = distinct Int
-pub data Child { name: Text, excluded: List<Text> = [] }
+
+// A name that one exclusion catches, and that the parent has said is fine.
+pub data Mark { exclusion: Text, name: Text }
+
+// No mark outlives its exclusion.
+pub data Child { name: Text, excluded: List<Text> = [], marks: List<Mark> = [] }
+  where marks.all(mark => excluded.has(mark.exclusion))
 
 pub Child is Json
 
 // Returns the exclusion that rules the dish out for this child, if there is one.
 pub fn Child.objection_to(self, dish: Dish) -> Text? {
-  claim (result is none) == is_free_of(dish, @excluded)
+  claim (result is none) == is_free_of(dish, self)
 
-  for word in @excluded {
-    if mentions(dish.name, word) or mentions(dish.other_name, word) { return word }
-    if dish.ingredients.any(ingredient => mentions(ingredient.name, word)) { return word }
-  }
-
-  none
+  @excluded.first_where(word => @rules_out(dish, word))
 }
 
-pub spec fn is_free_of(dish: Dish, excluded: [Text]) -> Bool {
-  every word in excluded {
-    not mentions(dish.name, word)
-      and not mentions(dish.other_name, word)
-      and every ingredient in dish.ingredients { not mentions(ingredient.name, word) }
+pub fn Child.rules_out(self, dish: Dish, excluded: Str) -> Bool {
+  @bars(dish.name, excluded)
+    or @bars(dish.other_name, excluded)
+    or dish.ingredients.any(ingredient => @bars(ingredient.name, excluded))
+}
+
+fn Child.bars(self, name: Str, excluded: Str) -> Bool {
+  mentions(name, excluded) and not @is_marked(name, excluded)
+}
+
+pub spec fn is_free_of(dish: Dish, child: Child) -> Bool {
+  every word in child.excluded {
+    gets_past(child, dish.name, word)
+      and gets_past(child, dish.other_name, word)
+      and every ingredient in dish.ingredients { gets_past(child, ingredient.name, word) }
   }
+}
+
+// The exclusion doesn't catch the name, or else that very name is marked for that very exclusion.
+spec fn gets_past(child: Child, name: Str, word: Str) -> Bool {
+  not mentions(name, word)
+    or (can_be_marked(name, word)
+      and any mark in child.marks { mark.exclusion == word and key_of(mark.name) == key_of(name) })
 }
 
 // It has nothing that's excluded, which can't be known of a dish with no ingredients.
-pub spec fn is_known_safe(dish: Dish, excluded: [Text]) -> Bool {
-  is_free_of(dish, excluded) and (excluded.size == 0 or dish.ingredients.size > 0)
+pub spec fn is_known_safe(dish: Dish, child: Child) -> Bool {
+  is_free_of(dish, child) and (child.excluded.size == 0 or dish.ingredients.size > 0)
 }
 
 // A dish with no ingredients listed can't be checked, so the page never volunteers it to a child
 // who has exclusions.
 pub fn Child.may_be_offered(self, dish: Dish) -> Bool {
   @objection_to(dish) is none and (@excluded.is_empty() or not dish.ingredients.is_empty())
+}
+
+fn Mark.is_for(self, name: Str, excluded: Str) -> Bool {
+  @exclusion == excluded and key_of(@name) == key_of(name)
+}
+
+// A copy may have been edited by hand, so a mark on the exclusion itself doesn't count.
+pub fn Child.is_marked(self, name: Str, excluded: Str) -> Bool {
+  @marks.any(mark => mark.is_for(name, excluded)) and can_be_marked(name, excluded)
+}
+
+pub fn Child.set_mark(edit self, name: Str, excluded: Str, is_fine: Bool) {
+  claim @is_marked(name, excluded)
+    == (is_fine and @excluded.has(excluded) and can_be_marked(name, excluded))
+
+  // Every other name and exclusion still counts as it did.
+  claim identical(self, Child { ..old self, marks: @marks })
+  claim every mark: Mark {
+    if mark.exclusion != excluded or key_of(mark.name) != key_of(name) {
+      @marks.has(mark) == (old @marks).has(mark)
+    }
+  }
+
+  @marks.retain(mark => not mark.is_for(name, excluded))
+  if is_fine and @excluded.has(excluded) and can_be_marked(name, excluded) {
+    @marks.push(Mark { exclusion: excluded, name })
+  }
+}
+
+pub fn Child.set_excluded(edit self, take excluded: List<Text>) {
+  claim @excluded == old excluded
+  claim @marks == (old @marks).filter(mark => @excluded.has(mark.exclusion))
+
+  @marks.retain(mark => excluded.has(mark.exclusion))
+  @excluded = excluded
+}
+
+// Any name can be but the exclusion itself, in the singular or the plural, and its allergen's other
+// names.
+pub fn can_be_marked(name: Str, excluded: Str) -> Bool {
+  claim if key_of(name) == key_of(excluded) { not result }
+
+  letters = letters_of(name)
+  own = letters_of(excluded)
+  not is_same_word(letters, own)
+    and not allergen_called(own).names.any(other => is_same_word(letters, other))
+}
+
+fn is_same_word(one: Str, other: Str) -> Bool {
+  one == other or is_plural_of(one, other) or is_plural_of(other, one)
+}
+
+const plural_endings: List<(Text, Text)> = [("", "s"), ("", "es"), ("y", "ies"), ("f", "ves")]
+
+fn is_plural_of(plural: Str, singular: Str) -> Bool {
+  plural_endings.any(
+    ((one, many)) => singular.strip_suffix(one) is some(rest) and plural == "{rest}{many}"
+  )
 }
 
 // It's safer to match too much than too little, so "nuts" is found in "walnut", and "egg" in
@@ -63,19 +139,21 @@ fn letters_of(name: Str) -> Text { words_of(key_of(name)).join("") }
 const spelled_allergens =
   allergens.map(it => Allergen { ..it, foods: it.foods.map(food => letters_of(food)) })
 
+// It has no names or foods if the word isn't a common allergen.
+fn allergen_called(letters: Str) -> Allergen {
+  root = stem(letters)
+  spelled_allergens.first_where(it => it.names.any(name => stem(name) == root))
+    else Allergen { names: [] }
+}
+
 // The letters to look for. A common allergen is looked for by all its names, and in its foods.
 fn spellings_of(excluded: Str) -> List<Text> {
   letters = letters_of(excluded)
   if letters.is_empty() { return [] }
 
-  root = stem(letters)
-  var spellings: List<Text> = [root]
-  for allergen in spelled_allergens {
-    if allergen.names.any(name => stem(name) == root) {
-      spellings.extend(allergen.names + allergen.foods)
-    }
-  }
-
+  allergen = allergen_called(letters)
+  var spellings: List<Text> = [stem(letters)]
+  spellings.extend(allergen.names + allergen.foods)
   if letters.strip_suffix("ves") is some(rest) { spellings.push("{rest}f") }
   if letters.strip_suffix("f") is some(rest) { spellings.push("{rest}ves") }
   spellings

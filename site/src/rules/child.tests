@@ -181,3 +181,104 @@ test "an allergen rules out no food that isn't on the list" {
     expect synonyms.all(allergen => not mentions(name, allergen[0]))
   }
 }
+
+fn child_with_mark(name: Str, excluded: Str) -> Child {
+  var child = Child { name: "Hana", excluded: [excluded] }
+  child.set_mark(name, excluded, true)
+  child
+}
+
+fn may_have(child: Child, food: Str) -> Bool {
+  child.objection_to(dish_with("Fry", [food])) is none
+}
+
+test "a mark is for the whole name, whatever its case, width or kana" {
+  child = child_with_mark("Eggplant", "egg")
+  expect ["EGGPLANT", "ｅｇｇｐｌａｎｔ"].all(food => may_have(child, food))
+  expect not ["Eggplants", "Egg plant", "Fried eggplant", "Eggplant (egg)"].any(
+    food => may_have(child, food)
+  )
+  expect ["ちーず", "ﾁｰｽﾞ"].all(food => may_have(child_with_mark("チーズ", "乳"), food))
+}
+
+test "a name is unmarked however it's written" {
+  var child = child_with_mark("Eggplant", "egg")
+  child.set_mark("EGGPLANT", "egg", false)
+  expect child.marks == []
+}
+
+test "no name of an allergen can be marked under another, but its foods can" {
+  allergen = each(synonyms)
+  for excluded in allergen {
+    for name in allergen { expect not may_have(child_with_mark(name, excluded), name) }
+    for food in foods_in(allergen) { expect may_have(child_with_mark(food, excluded), food) }
+  }
+}
+
+test "no way of writing an exclusion can be marked under another" {
+  (first, one, many) = each(
+    foods + [
+      ("cream", "cheese", "cheeses"), ("oat", "cookie", "cookies"),
+      ("baby", "octopus", "octopuses"),
+    ]
+  )
+  for name in ways_to_write(first, one, many) {
+    for excluded in ways_to_write(first, one, many) {
+      expect not can_be_marked(name, excluded) and not can_be_marked("({name})", excluded)
+    }
+
+    expect can_be_marked(name, one)
+  }
+}
+
+test "a mark on the exclusion itself doesn't count, though it's in a copy" {
+  mark = Mark { exclusion: "egg", name: "Eggs" }
+  expect not may_have(Child { name: "Hana", excluded: ["egg"], marks: [mark] }, "Eggs")
+}
+
+// Each name that the model below uses, and the exclusions that catch it.
+table Food  | label: Str  | caught_by: List<Text> | can_be_fine: Bool {
+  eggplant  | "Eggplant"  | ["egg"]               | true
+  eggs      | "Eggs"      | ["egg"]               | false
+  soy_sauce | "Soy sauce" | ["wheat", "soy"]      | true
+  egg_pasta | "Egg pasta" | ["egg", "wheat"]      | true
+  carrot    | "Carrot"    | []                    | true
+}
+
+type Exclusion = egg | wheat | soy
+type Edit = add(Exclusion) | remove(Exclusion) | mark(Exclusion, Food) | unmark(Exclusion, Food)
+
+test "a dish gets past just when each name that's caught has a mark that still stands" (
+  edits: List<Edit>,
+  served: (Food, Food),
+) {
+  var child = Child { name: "Hana", excluded: ["egg", "wheat", "soy"] }
+  var fine = Map.of(Exclusion.all, it => (it, Set<Food>()))
+  for change in edits {
+    match change {
+      :add(it) => {
+        child.set_excluded(exclusions_from(child.excluded + [it.name]))
+        _ = fine.get_or_insert(it, Set())
+      }
+      :remove(it) => {
+        child.set_excluded(child.excluded.filter(word => word != it.name))
+        fine.swap_remove(it)
+      }
+      :mark(it, food) => {
+        child.set_mark(food.label, it.name, true)
+        if fine.has(it) and food.can_be_fine { fine[it].add(food) }
+      }
+      :unmark(it, food) => {
+        child.set_mark(food.label, it.name, false)
+        if fine.has(it) { fine[it].swap_remove(food) }
+      }
+    }
+
+    is_caught = [served.0, served.1].any(food => {
+      fine.any((it, marked) => food.caught_by.has(it.name) and not marked.has(food))
+    })
+
+    expect (child.objection_to(dish_with(served.0.label, [served.1.label])) is not none)
+      == is_caught
+  }
+}

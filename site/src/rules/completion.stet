@@ -14,14 +14,14 @@ pub fn complete(home: Household, batches: [Batch], cell: Cell, typed: Str) -> Li
   claim every choice in result {
     home.dishes.get(choice.dish_id) is some(dish)
       and home.children.get(cell.box.child) is some(child)
-      and (choice.objection is none) == is_free_of(dish, child.excluded)
+      and (choice.objection is none) == is_free_of(dish, child)
   }
 
   // Until the parent types, the list is the page's own idea, and is held to the same rule as a
   // suggestion. Only the dish that the cell already has is let off.
   claim every choice in result {
     if key_of(typed).is_empty() and home.menu.get(cell) != choice.dish_id {
-      is_known_safe(home.dishes[choice.dish_id], home.children[cell.box.child].excluded)
+      is_known_safe(home.dishes[choice.dish_id], home.children[cell.box.child])
     }
   }
 
@@ -32,10 +32,10 @@ pub fn complete(home: Household, batches: [Batch], cell: Cell, typed: Str) -> Li
     // The proof can find this by itself, but only with a long search.
     invariant every choice in choices {
       home.dishes.get(choice.dish_id) is some(listed)
-        and (choice.objection is none) == is_free_of(listed, child.excluded)
+        and (choice.objection is none) == is_free_of(listed, child)
         and (not query.is_empty()
           or home.menu.get(cell) == choice.dish_id
-          or is_known_safe(listed, child.excluded))
+          or is_known_safe(listed, child))
     }
 
     is_volunteered = query.is_empty() and home.menu.get(cell) != dish_id

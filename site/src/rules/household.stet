@@ -146,7 +146,7 @@ fn Household.may_eat(self, child_id: ChildId, dish_id: DishId) -> Bool {
   claim result
     == (@children.get(child_id) is some(child)
       and @dishes.get(dish_id) is some(dish)
-      and is_free_of(dish, child.excluded))
+      and is_free_of(dish, child))
 
   child = @children.get(child_id) else return false
   child.objection_to(@dishes.get(dish_id) else return false) is none

@@ -45,7 +45,7 @@ spec fn is_harmless(home: Household, suggestion: Suggestion) -> Bool {
   dish = home.dishes.get(suggestion.dish_id) else return false
   not home.menu.has(suggestion.cell)
     and home.is_open(suggestion.cell.box)
-    and is_known_safe(dish, child.excluded)
+    and is_known_safe(dish, child)
     and (suggestion.place is :fridge or dish.keeping.freezer_days is not none)
 }
 

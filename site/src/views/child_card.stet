@@ -68,7 +68,7 @@ fn rename(id: ChildId, typed: Str) {
 
 fn set_exclusions(id: ChildId, entries: [Text]) {
   excluded = exclusions_from(entries)
-  state.change(home => home.change_child(id, child => child.excluded = copy excluded))
+  state.change(home => home.change_child(id, child => child.set_excluded(excluded)))
 }
 
 action remove(id: ChildId, name: Text) {
