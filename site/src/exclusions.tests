@@ -124,3 +124,81 @@ test "whichever of a dish's names is caught, marking it opens every way into the
   toggle_mark(tab, name, excluded)
   expect ways_open_to_hana(tab, dish.name) == [true; 5]
 }
+
+test "a mark under one exclusion doesn't count for another, and goes when its own is removed" {
+  var home = hana_alone(["wheat", "soy"])
+  home.add_dish(made_of(recipe("Teriyaki"), ["Chicken", "Soy sauce"]))
+  tab = open_on_sunday(home)
+  toggle_mark(tab, "Soy sauce", "wheat")
+  expect tab.texts(css(".ruled-out"))
+    == ["wheat rules out none of your dishes.", "soy rules out Teriyaki."]
+  expect not is_accepted(tab, "Hana", "Teriyaki")
+  toggle_mark(tab, "Soy sauce", "soy")
+  expect is_accepted(tab, "Hana", "Teriyaki")
+
+  tab.click("Family")
+  tab.click("Remove: wheat")
+  tab.type("Hana can't have", "wheat")
+  tab.press("enter")
+  expect tab.texts(css(".ruled-out"))
+    == ["soy rules out none of your dishes.", "wheat rules out Teriyaki."]
+  expect not is_accepted(tab, "Hana", "Teriyaki")
+}
+
+test "each name that's caught is listed once, and none starts marked" {
+  var home = hana_alone(["egg"])
+  home.add_dish(Dish { ..made_of(recipe("Egg roll"), ["Eggs", "Sugar"]), other_name: "たまごやき" })
+  home.add_dish(made_of(recipe("Salad"), ["EGGPLANT", "Mayonnaise", "卵"]))
+  home.add_dish(recipe("Fry", from: "Eggplant"))
+  tab = open_on_sunday(home)
+  tab.click("Family")
+  expect tab.texts(css(".caught label")) == [
+    "Egg roll",
+    "Eggplant",
+    "Eggs (is egg itself)",
+    "Mayonnaise",
+    "たまごやき",
+    "卵 (is egg itself)",
+  ]
+  expect tab.count(css(".caught :checked")) == 0 and tab.count(css(".caught :disabled")) == 2
+}
+
+const eggplant_mark = "Eggplant is fine for Hana, under egg"
+
+test "a mark can be undone and redone, and goes into a copy" {
+  tab = open_with_eggplant()
+  toggle_mark(tab, "Eggplant", "egg")
+  tab.click("Undo")
+  expect not tab.is_checked(eggplant_mark)
+  tab.click("Redo")
+  expect tab.is_checked(eggplant_mark)
+
+  tab.click("Save a copy")
+  toggle_mark(tab, "Eggplant", "egg")
+  expect not tab.is_checked(eggplant_mark)
+  tab.add_file("copy.json", "application/json", tab.downloads()[0].body)
+  tab.type(css("input[type=file]"), "copy.json")
+  tab.click("Replace")
+  expect tab.is_checked(eggplant_mark) and nasu_accepted(tab) == [true, false, false, false]
+}
+
+test "a mark stays on show when no dish has its name, until it's unmarked" {
+  var home = hana_alone(["egg"])
+  home.change_child(hana, child => child.set_mark("Eggplant", "egg", true))
+  tab = open_on_sunday(home)
+  tab.click("Family")
+  expect tab.is_checked(eggplant_mark)
+  tab.click(eggplant_mark)
+  expect tab.count(css(".caught")) == 0 and tab.count(css(".ruled-out.warning")) == 1
+}
+
+test "two words with \"and\" between them stay one exclusion, with a warning" {
+  var home = hana_alone([])
+  home.add_dish(made_of(recipe("Pudding"), ["Eggs", "Milk"]))
+  tab = open_on_sunday(home)
+  tab.click("Family")
+  tab.type("Hana can't have", "eggs and milk")
+  tab.press("enter")
+  expect tab.texts(css(".ruled-out.warning"))
+    == ["eggs and milk isn't named in any of your dishes. Check that it's spelled as it is there."]
+}

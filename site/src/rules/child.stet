@@ -94,7 +94,19 @@ pub fn Child.set_excluded(edit self, take excluded: List<Text>) {
   @excluded = excluded
 }
 
-// Any name can be but the exclusion itself, in the singular or the plural, and its allergen's other
+// The names that an exclusion catches, marked or not, once each. One that's marked stays here when
+// no dish has it any more, so that no mark is out of sight.
+pub fn Child.names_caught_by(self, excluded: Str, dishes: [Dish]) -> List<Text> {
+  var names = @marks.filter(mark => mark.exclusion == excluded).map(mark => mark.name)
+  for dish in dishes {
+    names.extend([dish.name, dish.other_name] + dish.ingredients.map(ingredient => ingredient.name))
+  }
+
+  by_key = Map.of(names, name => (key_of(name), name))
+  by_key.values().filter(name => mentions(name, excluded)).sorted_by(name => key_of(name))
+}
+
+// Any name can be marked but the exclusion itself, in the singular or the plural, and its allergen's other
 // names.
 pub fn can_be_marked(name: Str, excluded: Str) -> Bool {
   claim if key_of(name) == key_of(excluded) { not result }

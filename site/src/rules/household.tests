@@ -90,6 +90,8 @@ test "a household reads back from JSON, unless its menu names a dish that isn't 
 test "a household that an earlier build saved is still read" {
   var home = family()
   serve(edit home, recipe("Stew"), [monday])
-  earlier = json.encode(home).replace(`"used_this_week":[]`, `"cooked_this_week":[3]`)
+  unmarked = json.encode(home).replace(`,"marks":[]`, "")
+  expect not unmarked.contains("marks") and json.try_decode<Household>(unmarked) == home
+  earlier = unmarked.replace(`"used_this_week":[]`, `"cooked_this_week":[3]`)
   expect earlier.contains("cooked_this_week") and json.try_decode<Household>(earlier) == home
 }

@@ -1,9 +1,10 @@
-// One child's name and excluded ingredients, and the dishes that those rule out.
+// One child's name and excluded ingredients, the dishes that those rule out, and the names that are
+// fine for them after all.
 import icons { Icon }
 import unicode
 import widgets/combobox { MultiSelect, Option }
 import widgets/dialog
-import ../rules/child { Child, ChildId, exclusions_from }
+import ../rules/child { Child, ChildId, can_be_marked, exclusions_from }
 import ../state
 
 pub view ChildCard(id: ChildId, child: Child) {
@@ -36,25 +37,44 @@ pub view ChildCard(id: ChildId, child: Child) {
       options={[]}
       on.change={set_exclusions(id, value.map(option => option.value))}
     />
-    for i, excluded in exclusions_from(child.excluded) key i { <RuledOut excluded={excluded}/> }
+    for i, excluded in exclusions_from(child.excluded) key i { <RuledOut id={id} child={child} excluded={excluded}/> }
   </section>
 }
 
 // Seeing what an exclusion catches is how a parent finds out that it's misspelled.
-view RuledOut(excluded: Str) {
-  live only_this = Child { name: "", excluded: [excluded] }
-  live dishes = state.home.dishes.values().filter(dish => @only_this.objection_to(dish) is not none)
+view RuledOut(id: ChildId, child: Child, excluded: Str) {
+  live dishes = state.home.dishes.values()
+  live ruled_out = @dishes.filter(dish => child.rules_out(dish, excluded)).map(dish => dish.name)
+  live caught = child.names_caught_by(excluded, @dishes)
 
-  if @dishes.is_empty() {
+  if @caught.is_empty() {
     <p class="ruled-out warning">
       <b>{excluded}</b>
       " isn't named in any of your dishes. Check that it's spelled as it is there."
     </p>
-  } else {
-    <p class="ruled-out">
-      <b>{excluded}</b> " rules out {@dishes.map(dish => dish.name).join(", ")}."
-    </p>
+    return
   }
+
+  <p class="ruled-out">
+    <b>{excluded}</b>
+    " rules out {if @ruled_out.is_empty() { "none of your dishes" } else { @ruled_out.join(", ") }}."
+  </p>
+  <div class="caught" role="group" aria-label="Names that {excluded} catches for {child.name}">
+    <span class="muted">"Tick any that's fine for {child.name}:"</span>
+    for name in @caught key name {
+      is_markable = can_be_marked(name, excluded)
+      <label>
+        <input
+          type="checkbox"
+          aria-label="{name} is fine for {child.name}, under {excluded}"
+          checked={child.is_marked(name, excluded)}
+          disabled={not is_markable}
+          on.change={set_mark(id, name, excluded, checked)}
+        />
+        <span>{name} if not is_markable { <span class="muted">" (is {excluded} itself)"</span> }</span>
+      </label>
+    }
+  </div>
 }
 
 fn option_for(name: Str) -> Option { Option { value: name, label: name } }
@@ -69,6 +89,14 @@ fn rename(id: ChildId, typed: Str) {
 fn set_exclusions(id: ChildId, entries: [Text]) {
   excluded = exclusions_from(entries)
   state.change(home => home.change_child(id, child => child.set_excluded(excluded)))
+}
+
+fn set_mark(id: ChildId, name: Str, excluded: Str, is_fine: Bool) {
+  state.change(home => home.change_child(id, child => {
+    // Saved data may have a whole list as one exclusion, and a mark is for just one of its parts.
+    child.set_excluded(exclusions_from(child.excluded))
+    child.set_mark(name, excluded, is_fine)
+  }))
 }
 
 action remove(id: ChildId, name: Text) {
