@@ -1,5 +1,10 @@
 import test_tabs { BrowserTab, css }
-import ../rules/kitchen { family, monday, recipe, serve, thursday, tuesday }
+import ../rules/calendar { Day }
+import ../rules/dish { BatchSize }
+import ../rules/household { Lot }
+import ../rules/kitchen {
+  family, hana, monday, recipe, serve, sunday, thursday, tuesday, wednesday,
+}
 import ../visit { open_on_sunday }
 
 with test_tabs
@@ -71,4 +76,39 @@ test "a cell that's made ahead shows the day, and the bar is in proportion" {
   tab.click("Next week")
   tab.click("Use spare Hamburg for Ren on Monday")
   expect tab.texts(css(".cell .cooked")) == ["Feb 28"]
+}
+
+// Ren is the only child, and has Karaage in the freezer, where it keeps for 14 days.
+fn open_with_karaage(portions: BatchSize, cooked_on: Day, planned: [Day]) -> BrowserTab {
+  var home = family()
+  home.remove_child(hana)
+  dish_id = serve(edit home, recipe("Karaage", makes: 6, freezer: 14), planned)
+  home.add_lot(Lot { dish_id, cooked_on, place: :freezer, portions })
+  tab = open_on_sunday(home)
+  if tab.is_visible("Back to now") { tab.click("Back to now") }
+  expect tab.texts(css(".week-picker h2")) == ["Mar 1 – Mar 5"]
+  tab
+}
+
+const school_days: List<Text> = ["Monday", "Tuesday", "Wednesday", "Thursday", "Friday"]
+
+fn days_offered(tab: BrowserTab) -> List<Text> {
+  school_days.filter(day => tab.attribute("Ren, {day}, Main", "placeholder") == "Karaage?")
+}
+
+test "portions that go off next Monday are offered all this week" {
+  tab = open_with_karaage(6, monday - 7, [])
+  expect tally(tab) == ["6 portions", "0 to pack", "6 stored", "0 wasted"]
+  expect days_offered(tab) == school_days
+  tab.click("Use 5 spare portions")
+  expect tally(tab) == ["6 portions", "5 to pack", "1 stored", "0 wasted"]
+  tab.click("Shopping")
+  expect tab.has_text(css(".empty"), "There's nothing to buy.")
+}
+
+test "a portion is offered from seven days before its last, unless a later box needs it" {
+  expect days_offered(open_with_karaage(6, wednesday - 7, []))
+    == ["Wednesday", "Thursday", "Friday"]
+  expect days_offered(open_with_karaage(6, sunday, [])) == []
+  expect days_offered(open_with_karaage(3, monday - 7, [monday + 7])) == ["Monday", "Tuesday"]
 }
