@@ -64,3 +64,59 @@ test "an exclusion stops a suggestion though the ingredient is written another w
   serve(edit home, recipe("Stew", from: ingredient), [monday])
   expect suggested(home) == [(tuesday, ren)]
 }
+
+type Few = Int where 1 <= it <= 3
+type Age = Int where 0 <= it <= 15
+
+data Spare { dish: Few, portions: Few, age: Age, is_frozen: Bool }
+
+// Each dish keeps for 9 days in the fridge and 14 in the freezer.
+fn Spare.last_day(self) -> Int {
+  sunday - @age + if @is_frozen { 14 } else { 9 }
+}
+
+fn expect_the_plain_answer(spares: [Spare]) {
+  var home = family()
+  dish_ids =
+    ["Stew", "Fry", "Hamburg"].map(name => home.add_dish(recipe(name, fridge: 9, freezer: 14)))
+  var free = week.school_days().flat_map(day => [cell_on(day, ren), cell_on(day, hana)])
+  var expected = List<Suggestion>()
+  for spare in spares {
+    place: Place = if spare.is_frozen { :freezer } else { :fridge }
+    home.add_lot(Lot {
+      dish_id: dish_ids[spare.dish - 1],
+      cooked_on: sunday - spare.age,
+      place,
+      portions: spare.portions,
+    })
+  }
+
+  for spare in spares.sorted_by(it => it.last_day()) {
+    place: Place = if spare.is_frozen { :freezer } else { :fridge }
+    for _ in 0..spare.portions {
+      position = free.find_where(cell => 0 <= spare.last_day() - cell.box.day <= 7) else continue
+      expected.push(Suggestion {
+        cell: free.remove(position),
+        dish_id: dish_ids[spare.dish - 1],
+        place,
+      })
+    }
+  }
+
+  expect suggest(home, week) == expected
+}
+
+test "each spare portion, from the first to go off, gets the earliest cell in its last eight days" (
+  spares: List<Spare>,
+) {
+  expect_the_plain_answer(spares)
+}
+
+test "a lot doesn't take more cells than it has portions, for a later lot of its dish to fill" {
+  age = each(0..=13)
+  expect_the_plain_answer([
+    Spare { dish: 1, portions: 1, age: age + 2, is_frozen: true },
+    Spare { dish: 2, portions: 3, age: age + 1, is_frozen: true },
+    Spare { dish: 1, portions: 3, age, is_frozen: true },
+  ])
+}
