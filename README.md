@@ -7,7 +7,6 @@ It's written in Stet, whose pages are experimental. It has only been tried in Ch
 ## Questions for the owner
 
 1. **Should a session have a "Done" button?** The page takes the plan as it stands at noon or midnight for what was cooked. If a parent cooks on Sunday afternoon and changes the menu that night, a batch that they made may move to Wednesday and drop out of the stock, while one that they didn't make is counted in. Later jobs can also change with no edit, as they did in 3 of 100 weeks made by varying the sample, so a printout can go stale. A button would record what really happened, at the cost of a press in each session.
-4. **Should next week's waste be suggested this week?** Six frozen portions that go off next Monday count as stored now, and are offered only for that Monday's boxes, so most are wasted though this week has empty cells.
 5. **Which day should leftovers start with?** "Made on" starts as today, even in the morning, when dinner's leftovers are a day older than that.
 6. **Should the page recover from a clock that was set ahead?** One change made on that wrong date locks every box before it, until the parent opens a copy or starts afresh.
 
@@ -62,6 +61,7 @@ The brief left these open.
 - **The page assumes that you followed the plan.** A morning ends at noon, and an evening at midnight. What a session cooked then becomes stock, its boxes are locked, and Undo starts over. If you didn't cook something, take it out under Portions.
 - **Keeping times count from the day of cooking,** so 0 days means that morning only. The two times aren't added together: a portion is frozen when it's made, or not at all. It thaws overnight in the fridge, or else takes 2 minutes to defrost in the morning. The portions that go off first are used first, and of those, any that have been thawed.
 - **Batches are whole.** Spare portions go wherever they last longer. They count as waste in the week that they don't outlast, and stay on show until you say they're gone.
+- **An empty cell offers a spare portion whose last day is at most seven days after the cell's,** even if it counts as stored this week. Those that go off first get the earliest cells. A suggestion has to cut the waste with no further batch, whether it's taken alone or with the others. One that saves next week's waste mustn't add to this week's.
 - **Cooking is on Sunday, a weekday evening or the morning itself.** The planner keeps long jobs out of the morning, then looks for the fewest batches, and then for the least overtime.
 - **Exclusions match text, and err toward too much.** "egg" catches "Eggs" and "Mayonnaise (egg)", and also "eggplant". Gaps, punctuation and the usual plurals make no difference, so "soy beans" catches "Soybean". Family lists what each exclusion rules out. A list such as 卵・乳 is parted at its commas, dots (・), semicolons and slashes, and at its spaces where it has no Latin letters. A dish with no ingredients is never suggested for a child with exclusions, but can be typed. A cell that a later change makes unsuitable is marked in red until you empty it.
 - **A name that's caught can be marked as fine.** Under each exclusion, Family lists the names that it catches, an ingredient's or a dish's own. A mark is for that child, that exclusion and that whole name, whatever its case, width, kana, accents or extra spaces, so Eggplant doesn't cover "Fried eggplant". Every other name and exclusion still counts. The exclusion itself can't be marked, in the plural or by another of its allergen's names, so Eggs and 卵 can't be for egg, but Cheese can be for milk. Nothing starts marked. A mark stays on the list even if no dish has its name any more, and is forgotten when its exclusion is removed.

@@ -106,8 +106,8 @@ pub fn Child.names_caught_by(self, excluded: Str, dishes: [Dish]) -> List<Text> 
   by_key.values().filter(name => mentions(name, excluded)).sorted_by(name => key_of(name))
 }
 
-// Any name can be marked but the exclusion itself, in the singular or the plural, and its allergen's other
-// names.
+// Any name can be marked but the exclusion itself, in the singular or the plural, and its
+// allergen's other names.
 pub fn can_be_marked(name: Str, excluded: Str) -> Bool {
   claim if key_of(name) == key_of(excluded) { not result }
 

@@ -54,6 +54,15 @@ fn apply(edit home: Household, entry: Entry, is_put: Bool) {
   if is_put { home.put(cell, home.dishes.keys()[entry.dish]) } else { home.clear(cell) }
 }
 
+fn lot_of(home: Household, it: Leftovers) -> Lot {
+  Lot {
+    dish_id: home.dishes.keys()[it.dish],
+    cooked_on: home.now.day - it.days_old,
+    place: if it.is_frozen { :freezer } else { :fridge },
+    portions: it.portions,
+  }
+}
+
 fn take_step(edit parent: Parent, step: Step) {
   dish_ids = parent.home.dishes.keys()
   match step {
@@ -61,12 +70,7 @@ fn take_step(edit parent: Parent, step: Step) {
     :clear(entry) => apply(edit parent.home, entry, false)
     :wait(sessions) => for _ in 0..sessions { parent.live_a_session() }
     :change_dish(dish, it) => parent.home.replace_dish(dish_ids[dish], dish_for(it))
-    :add_leftovers(it) => parent.add_leftovers(Lot {
-      dish_id: dish_ids[it.dish],
-      cooked_on: parent.home.now.day - it.days_old,
-      place: if it.is_frozen { :freezer } else { :fridge },
-      portions: it.portions,
-    })
+    :add_leftovers(it) => parent.add_leftovers(lot_of(parent.home, it))
     :eat_from_lot(position) => parent.eat_from_lot(position)
     :throw_out => parent.throw_out()
     :take_suggestions => for it in suggest(parent.home, parent.home.now.week()) {
@@ -146,16 +150,36 @@ fn try_the_suggestions(home: Household) {
     for it in taken { expect changed.put(it.cell, it.dish_id) }
     after = plan(changed)
     expect after.size <= before.size
-    expect tally_for(after, home.now, week).wasted
-      <= tally_for(before, home.now, week).wasted - taken.size
+    for dish_id, _ in home.dishes {
+      expect after.count(it => it.dish_id == dish_id) <= before.count(it => it.dish_id == dish_id)
+    }
+
+    // A dish with nothing to waste next week has to cut this week's waste. Any other mustn't add to
+    // it, and has to cut one of the two.
+    urgent = taken.count(
+      it => tally_for(
+        before.filter(batch => batch.dish_id == it.dish_id),
+        home.now,
+        week.plus(1),
+      ).wasted == 0
+    )
+    saved = [week, week.plus(1)].map(
+      it => tally_for(before, home.now, it).wasted - tally_for(after, home.now, it).wasted
+    )
+    expect saved[0] >= urgent
+    if taken.size == 1 { expect saved[0] > 0 or saved[1] > 0 }
   }
 }
 
 test "a suggestion cuts the waste with no more batches, alone or with the others" (
   recipes: [Recipe; 4],
   entries: List<Entry>,
+  stock: List<Leftovers>,
 ) {
-  try_the_suggestions(family_with(recipes, entries))
+  var home = family_with(recipes, entries)
+  try_the_suggestions(home)
+  for it in stock { home.add_lot(lot_of(home, it)) }
+  try_the_suggestions(home)
 }
 
 test "a suggestion that would help only along with another isn't made" {

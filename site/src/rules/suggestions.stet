@@ -1,37 +1,58 @@
 // Finding empty cells for the portions that would otherwise be wasted.
-import ./batch { Batch }
+import ./batch { Batch, is_safe }
 import ./calendar { Week }
 import ./child { is_known_safe }
 import ./dish { DishId }
 import ./household { Household }
-import ./keeping { Place }
+import ./keeping { Place, is_good_on }
 import ./lunchbox { Cell }
 import ./planner { plan }
-import ./tally { tally_for, tally_of }
+import ./tally { tally_for, waste_week }
 
 pub data Suggestion { cell: Cell, dish_id: DishId, place: Place }
+
+// A spare portion is offered from this many days before its last.
+const days_of_notice = 7
 
 // The portions that go off first get the earliest cells.
 pub fn suggest(home: Household, week: Week) -> List<Suggestion> {
   claim every suggestion in result { is_harmless(home, suggestion) }
+  claim if plan(home) returns planned {
+    every suggestion in result {
+      any batch in planned { is_spare_of(batch, suggestion) }
+    }
+  }
 
-  batches = plan(home)
+  batches = plan(home).sorted_by(batch => batch.use_by())
   cells = home.boxes(week).flat_map(box => box.cells())
-  at_risk = batches.filter(batch => tally_of(batch, home.now, week).wasted > 0)
 
   var found = List<Suggestion>()
   alone = Trial(home, week)
   var together = copy alone
-  for batch in at_risk.sorted_by(batch => batch.use_by()) {
+  for batch in batches {
+    invariant every it in found { is_harmless(home, it) }
+    invariant every it in found {
+      any other in batches { is_spare_of(other, it) }
+    }
+
+    // Without this count, it would take more cells on the strength of a later batch of its dish.
+    var spare = batch.spare()
     for cell in cells {
+      invariant every it in found { is_harmless(home, it) }
+      invariant every it in found {
+        any other in batches { is_spare_of(other, it) }
+      }
+
+      if spare == 0 { break }
       suggestion = offer(home, batch, cell) else continue
       if not together.suits(suggestion) { continue }
 
       // A new cell can make the planner choose other sessions, so try it. It has to help whether
       // the parent takes only this one, or all of them.
-      if alone.improved_by(suggestion) is none { continue }
-      together = together.improved_by(suggestion) else continue
+      if alone.improved_by(suggestion, batch) is none { continue }
+      together = together.improved_by(suggestion, batch) else continue
       found.push(suggestion)
+      spare -= 1
     }
   }
 
@@ -49,10 +70,23 @@ spec fn is_harmless(home: Household, suggestion: Suggestion) -> Bool {
     and (suggestion.place is :fridge or dish.keeping.freezer_days is not none)
 }
 
+// The batch has a portion with no box, which is cooked by the cell's day and still good on it, and
+// which wouldn't be good eight days later.
+spec fn is_spare_of(batch: Batch, suggestion: Suggestion) -> Bool {
+  day = suggestion.cell.box.day
+  batch.dish_id == suggestion.dish_id
+    and batch.servings.size < batch.size
+    and is_safe(batch.dish.keeping, batch.cooked, suggestion.place, day)
+    and not is_good_on(batch.dish.keeping, batch.cooked.day, batch.spare_place(), day + 8)
+}
+
 fn offer(home: Household, batch: Batch, cell: Cell) -> Suggestion? {
   proved require home.dishes.get(batch.dish_id) == batch.dish
-  claim if result is some(suggestion) { is_harmless(home, suggestion) }
+  claim if result is some(suggestion) {
+    is_harmless(home, suggestion) and is_spare_of(batch, suggestion)
+  }
 
+  if batch.use_by() > cell.box.day + days_of_notice { return none }
   if home.menu.has(cell) or not home.is_open(cell.box) { return none }
   if cell.compartment.course != batch.dish.course { return none }
   place = try batch.place_for(cell.box.day)
@@ -61,12 +95,13 @@ fn offer(home: Household, batch: Batch, cell: Cell) -> Suggestion? {
 }
 
 // A copy of the household on which suggestions are tried, with what its plan cooks and wastes.
-type Trial { home: Household, week: Week, batch_count: Int, wasted: Int }
+type Trial { home: Household, week: Week, batch_count: Int, wasted: Int, wasted_in_two_weeks: Int }
 
 fn Trial.new(take home: Household, week: Week) -> Trial {
   batches = plan(home)
   wasted = tally_for(batches, home.now, week).wasted
-  Trial { home, week, batch_count: batches.size, wasted }
+  wasted_in_two_weeks = wasted + tally_for(batches, home.now, week.plus(1)).wasted
+  Trial { home, week, batch_count: batches.size, wasted, wasted_in_two_weeks }
 }
 
 // The cell is still free, and nobody gets the same dish twice in one box.
@@ -75,10 +110,17 @@ fn Trial.suits(self, suggestion: Suggestion) -> Bool {
     and not suggestion.cell.box.cells().any(cell => @home.menu.get(cell) == suggestion.dish_id)
 }
 
-// Returns none unless the suggestion cuts the waste without another batch to cook.
-fn Trial.improved_by(self, suggestion: Suggestion) -> Trial? {
+// Returns none unless the suggestion cuts the waste without another batch to cook. A portion that
+// would be wasted next week has to cut the two weeks' waste, without adding to this one's.
+fn Trial.improved_by(self, suggestion: Suggestion, batch: Batch) -> Trial? {
   var home = copy @home
   home.put(suggestion.cell, suggestion.dish_id)
   next = Trial(home, @week)
-  if next.wasted < @wasted and next.batch_count <= @batch_count { next } else { none }
+  cuts_waste = if waste_week(batch, @home.now) == @week {
+    next.wasted < @wasted
+  } else {
+    next.wasted <= @wasted and next.wasted_in_two_weeks < @wasted_in_two_weeks
+  }
+
+  if cuts_waste and next.batch_count <= @batch_count { next } else { none }
 }

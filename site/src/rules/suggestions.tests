@@ -42,12 +42,17 @@ test "a dish goes in its own kind of compartment, once to a box, and not on a da
   expect cells == [cell_on(tuesday, ren, :first_side), cell_on(tuesday, hana, :first_side)]
 }
 
-test "frozen portions are offered only in the week that they'd be wasted" {
+test "frozen portions are offered only from a week before they'd be wasted" {
   var home = family()
   dish_id = home.add_dish(recipe("Hamburg", freezer: 14))
   home.add_lot(Lot { dish_id, cooked_on: thursday - 14, place: :freezer, portions: 1 })
   home.add_lot(Lot { dish_id, cooked_on: friday - 7, place: :freezer, portions: 3 })
-  expect suggest(home, week) == [Suggestion { cell: cell_on(monday), dish_id, place: :freezer }]
+  expect suggest(home, week)
+    == [cell_on(monday), cell_on(friday), cell_on(friday, hana)].map(cell => Suggestion {
+      cell,
+      dish_id,
+      place: :freezer,
+    })
 }
 
 test "nothing is offered from the freezer if its dish is unsuitable for freezing" {

@@ -37,7 +37,9 @@ pub view ChildCard(id: ChildId, child: Child) {
       options={[]}
       on.change={set_exclusions(id, value.map(option => option.value))}
     />
-    for i, excluded in exclusions_from(child.excluded) key i { <RuledOut id={id} child={child} excluded={excluded}/> }
+    for i, excluded in exclusions_from(child.excluded) key i {
+      <RuledOut id={id} child={child} excluded={excluded}/>
+    }
   </section>
 }
 
@@ -71,7 +73,9 @@ view RuledOut(id: ChildId, child: Child, excluded: Str) {
           disabled={not is_markable}
           on.change={set_mark(id, name, excluded, checked)}
         />
-        <span>{name} if not is_markable { <span class="muted">" (is {excluded} itself)"</span> }</span>
+        <span>
+          {name} if not is_markable { <span class="muted">" (is {excluded} itself)"</span> }
+        </span>
       </label>
     }
   </div>
