@@ -105,3 +105,17 @@ test "a double click throws out one lot, and not the next one too" {
   tab.double_click("Take all the Hamburg out of stock")
   expect tab.texts(css("tbody .dish")) == ["Kinpira"]
 }
+
+fn made_on_at_opening(tab: BrowserTab) -> Text {
+  tab.click("Week")
+  tab.click("Portions")
+  tab.value("Made on")
+}
+
+test "leftovers that are added at breakfast start as last night's" {
+  tab = open_portions()
+  wait(9h)
+  expect made_on_at_opening(tab) == "2027-02-28"
+  wait(5h)
+  expect made_on_at_opening(tab) == "2027-03-01"
+}
