@@ -119,3 +119,18 @@ test "leftovers that are added at breakfast start as last night's" {
   wait(5h)
   expect made_on_at_opening(tab) == "2027-03-01"
 }
+
+// The page reads the clock once a minute, so ten seconds past the hour it has yet to notice.
+test "whatever the hour, leftovers start as yesterday's before noon, and as today's from then on" {
+  set_time_limit(120s)
+  tab = open_portions()
+  wait(1h + 59m + 30s)
+  tab.reload()
+  for hour in 0..=24 {
+    wait(20s)
+    expect made_on_at_opening(tab) == if hour <= 12 { "2027-02-28" } else { "2027-03-01" }
+    wait(20s)
+    expect made_on_at_opening(tab) == if hour < 12 { "2027-02-28" } else { "2027-03-01" }
+    wait(59m + 20s)
+  }
+}
