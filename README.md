@@ -7,14 +7,13 @@ It's written in Stet, whose pages are experimental. It has only been tried in Ch
 ## Questions for the owner
 
 1. **Should a session have a "Done" button?** The page takes the plan as it stands at noon or midnight for what was cooked. If a parent cooks on Sunday afternoon and changes the menu that night, a batch that they made may move to Wednesday and drop out of the stock, while one that they didn't make is counted in. Later jobs can also change with no edit, as they did in 3 of 100 weeks made by varying the sample, so a printout can go stale. A button would record what really happened, at the cost of a press in each session.
-5. **Which day should leftovers start with?** "Made on" starts as today, even in the morning, when dinner's leftovers are a day older than that.
 6. **Should the page recover from a clock that was set ahead?** One change made on that wrong date locks every box before it, until the parent opens a copy or starts afresh.
 
 ## Using it
 
 - **Week.** Type a few letters in a compartment, in English or Japanese, and press Enter. The arrows move, Delete clears and Ctrl+Z undoes. A yellow cell offers a portion that would be wasted. Each session's jobs are below the grid.
 - **Shopping** has the ingredients of the week's batches that are still to be cooked. Copying it leaves out the amounts that you've ticked.
-- **Portions** shows what becomes of every batch. Add leftovers here, or take out what's been eaten.
+- **Portions** shows what becomes of every batch. Add leftovers here, or take out what's been eaten. When you open it, "Made on" starts as yesterday before noon, and as today from noon on.
 - **Dishes** has each dish's batch size, preparation time, keeping times and ingredients. The sample's keeping times are examples, and not food safety advice.
 - **Family** has the children, what each can't have and the names that are fine for them after all, your time limits, and a copy of your data to save.
 

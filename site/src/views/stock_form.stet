@@ -1,7 +1,7 @@
 // Telling the plan about portions that it didn't cook.
 import time
 import widgets/toasts
-import ../dates { date_of }
+import ../dates { current_session, date_of }
 import ../rules/dish { BatchSize, DishId }
 import ../rules/household { Lot }
 import ../rules/keeping { Place }
@@ -11,7 +11,7 @@ pub view StockForm() {
   var chosen: Int? = none
   var portions: BatchSize? = 2
   var is_frozen = false
-  var made_on: time.Date? = date_of(state.home.now.day)
+  var made_on: time.Date? = date_of_leftovers()
   var problem: Text? = none
 
   fn submit() {
@@ -54,6 +54,12 @@ pub view StockForm() {
     </div>
     if @problem is some(message) { <p class="danger" role="alert">{message}</p> }
   </form>
+}
+
+// Before noon they're last night's. The household's own session can be a minute behind the clock.
+fn date_of_leftovers() -> time.Date {
+  now = current_session()
+  date_of(if now.is_evening { now.day } else { now.day - 1 })
 }
 
 fn problem_with(lot: Lot) -> Text? {
