@@ -1,5 +1,5 @@
 import test_tabs { BrowserTab, css, open_blank_tab, open_tab }
-import ../rules/kitchen { family, monday, recipe, serve }
+import ../rules/kitchen { family, monday, recipe, serve, sunday }
 import ../visit { open_on_sunday }
 
 with test_tabs
@@ -70,4 +70,32 @@ test "once the sample has been changed, starting my own asks first" {
   tab.click("Start my own")
   tab.click("Clear them")
   expect tab.count(css(".child")) == 1 and tab.value("Child 1's name") == "Child 1"
+}
+
+// December 31, 9999, which is as late as a date can be.
+const last_day = 2_932_896
+
+fn copy_dated(tab: BrowserTab, day: Int) -> Text {
+  tab.click("Save a copy")
+  saved = tab.downloads()[0].body.utf8_lossy()
+  expect saved.contains(`"now":{"day":` + "{sunday},")
+  saved.replace(`"now":{"day":` + "{sunday},", `"now":{"day":` + "{day},")
+}
+
+test "a copy dated December 31, 9999 is turned down, and changes nothing" {
+  tab = open_family()
+  before = tab.stored(:local, "household")
+  open_file(tab, copy_dated(tab, last_day))
+  expect tab.is_visible("That file isn't a copy that this page saved.") and tab.is_disabled("Undo")
+  expect tab.stored(:local, "household") == before
+}
+
+test "saved data dated December 31, 9999 is reported as unreadable, and set aside" {
+  tab = open_family()
+  dated = copy_dated(tab, last_day)
+  tab.store(:local, "household", dated)
+  tab.reload()
+  expect tab.has_text(css(".serious"), "can't be read")
+  tab.click("Start my own")
+  expect tab.stored(:local, "household.unread") == dated
 }
