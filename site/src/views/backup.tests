@@ -1,5 +1,7 @@
+import json
 import test_tabs { BrowserTab, css, open_blank_tab, open_tab }
-import ../rules/kitchen { family, monday, recipe, serve, sunday }
+import ../rules/household { Lot }
+import ../rules/kitchen { cell_on, family, friday, monday, recipe, serve, sunday, thursday }
 import ../visit { open_on_sunday }
 
 with test_tabs
@@ -98,4 +100,41 @@ test "saved data dated December 31, 9999 is reported as unreadable, and set asid
   expect tab.has_text(css(".serious"), "can't be read")
   tab.click("Start my own")
   expect tab.stored(:local, "household.unread") == dated
+}
+
+// December 31, 2999, and January 1 of the year 0.
+const last_day_to_open = 376_199
+const first_day = -719_528
+
+// Each date that can be saved is a different day here, so that one can be changed alone. A lot's
+// own date can't be after the copy's.
+fn saved_with(day: Int, in_place_of: Int) -> Text {
+  var home = family()
+  dish_id = serve(edit home, recipe("Stew", freezer: 14), [thursday])
+  home.set_day_off(cell_on(friday).box, true)
+  home.add_lot(Lot { dish_id, cooked_on: sunday - 2, place: :thawed(sunday - 1), portions: 1 })
+  text = json.encode(home)
+  expect text.contains("{in_place_of}")
+  text.replace("{in_place_of}", "{day}")
+}
+
+test "whichever date is far off, the data is either turned down or drawn on every screen" {
+  set_time_limit(120s)
+  changed = each(sunday, thursday, friday, sunday - 1, sunday - 2)
+  day = each(first_day, last_day_to_open, last_day_to_open + 1, last_day)
+  is_bad = match changed - sunday {
+    0 => day > last_day_to_open or day < sunday - 2
+    -2 => day > sunday
+    else => false
+  }
+
+  tab = open_family()
+  open_file(tab, saved_with(day, changed))
+  expect tab.is_visible("That file isn't a copy that this page saved.") == is_bad
+  tab.store(:local, "household", saved_with(day, changed))
+  tab.reload()
+  for step in ["Next week", "Shopping", "Portions", "Dishes", "Family", "Week"] {
+    tab.click(step)
+    expect tab.count(css(".serious")) == Int(is_bad)
+  }
 }
