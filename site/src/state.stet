@@ -6,7 +6,7 @@ import ./rules/agenda { agendas_for }
 import ./rules/calendar { Week, week_of }
 import ./rules/child { ChildId }
 import ./rules/dish { BatchSize }
-import ./rules/household { Household, Lot }
+import ./rules/household { Household, Lot, read_household }
 import ./rules/planner { plan }
 import ./rules/rollover { caught_up }
 import ./rules/journey { journeys_in }
@@ -21,7 +21,12 @@ var first_visit = sample_household(@now)
 var history = undo.History<Household>.new(max_steps: 100)
 
 // An undo would erase what another tab has saved.
-live saved = storage.slot("household", @first_visit, on.outside_change: @history.clear())
+live saved = storage.slot(
+  "household",
+  @first_visit,
+  from_text: read_household,
+  on.outside_change: @history.clear(),
+)
 
 pub live is_unreadable = @saved.is_unreadable
 pub live home = caught_up(@saved.value, @now)

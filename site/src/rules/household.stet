@@ -1,5 +1,6 @@
 // Everything that the parent has entered. The plan is worked out from this, and is never saved.
 import json { Json }
+import time
 import ./calendar { Day, Session, Week, is_school_day, morning, weekday }
 import ./child { Child, ChildId, is_free_of }
 import ./dish { BatchSize, Dish, DishId, Ingredient, Minutes }
@@ -44,6 +45,19 @@ pub type Household {
   claim every id, _ in @children { Int(id) < @next_id }
 
 pub Household is Json { removed = ["cooked_this_week"] }
+
+// December 31, 2999. The plan looks ahead from the household's date, and the calendar has an end.
+const latest_date: Day = 376_199
+
+// Reads a copy, or what the browser has saved.
+pub fn read_household(text: Str) -> Household? {
+  claim if result is some(home) { home.now.day <= latest_date }
+
+  saved = try json.try_decode<Household>(text)
+  if saved.now.day <= latest_date { saved } else { none }
+}
+
+expect time.Date.parse("2999-12-31")?.day_number() == latest_date
 
 pub fn Household.new(now: Session) -> Household { Household { now } }
 

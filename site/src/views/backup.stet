@@ -6,7 +6,7 @@ import uploads
 import widgets/dialog
 import widgets/toasts
 import ../dates { current_session }
-import ../rules/household { Household }
+import ../rules/household { read_household }
 import ../screens
 import ../state
 import ./welcome { hide_welcome }
@@ -37,7 +37,7 @@ action restore(file: File) {
   skip if running
 
   text = (await Files.read_text(file)) else ""
-  restored = json.try_decode<Household>(text)
+  restored = read_household(text)
     else return toasts.show("That file isn't a copy that this page saved.", kind: :error)
 
   detail =
