@@ -128,3 +128,14 @@ test "the foods that each allergen rules out are listed, with a warning about al
   ]
   expect tab.has_text(css(".known"), "Any other food goes only by how it's written")
 }
+
+test "a child that's added after one was removed doesn't get the other's name" {
+  tab = open_tab("/")
+  tab.click("Start my own")
+  tab.click("Add a child")
+  tab.click("Remove Child 1")
+  tab.click(role(:button, "Remove"))
+  tab.click("Add a child")
+  tab.click("Week")
+  expect tab.texts(css("[aria-label=Monday] h4")) == ["Child 2", "Child 1"]
+}
