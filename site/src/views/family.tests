@@ -1,4 +1,5 @@
 import test_tabs { BrowserTab, css, open_tab, role }
+import ../rules/child { Child }
 import ../rules/kitchen { family, hana, monday, recipe, serve }
 import ../visit { open_on_sunday }
 
@@ -138,4 +139,17 @@ test "a child that's added after one was removed doesn't get the other's name" {
   tab.click("Add a child")
   tab.click("Week")
   expect tab.texts(css("[aria-label=Monday] h4")) == ["Child 2", "Child 1"]
+}
+
+test "a new child gets the lowest number that nobody has, whichever are taken" {
+  taken = [3, 1, 2].filter(_ => each(false, true))
+  var home = family()
+  for number in taken { home.add_child(Child { name: "Child {number}" }) }
+  tab = open_on_sunday(home)
+  tab.click("Family")
+  for number in 1..=4 {
+    if taken.has(number) { continue }
+    tab.click("Add a child")
+    expect tab.attribute(css(".child:last-child"), "aria-label") == "Child {number}"
+  }
 }
