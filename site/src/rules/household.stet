@@ -6,6 +6,7 @@ import ./child { Child, ChildId, is_free_of }
 import ./dish { BatchSize, Dish, DishId, Ingredient, Minutes }
 import ./keeping { Place, is_good_on }
 import ./lunchbox { Cell, Lunchbox }
+import ./names { key_of }
 
 // Portions that have been cooked already, and are together in the fridge or the freezer.
 pub data Lot { dish_id: DishId, cooked_on: Day, place: Place, portions: BatchSize }
@@ -104,6 +105,15 @@ pub fn Household.add_child(edit self, take child: Child) -> ignorable ChildId {
   @next_id += 1
   @children[id] = child
   id
+}
+
+// The lowest "Child N" that nobody has.
+pub fn Household.name_for_new_child(self) -> Text {
+  claim every _, child in @children { key_of(child.name) != key_of(result) }
+
+  var number = 1
+  while @children.any((_, child) => key_of(child.name) == key_of("Child {number}")) { number += 1 }
+  "Child {number}"
 }
 
 pub fn Household.change_child(edit self, id: ChildId, change: fn(edit Child)) {

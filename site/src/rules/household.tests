@@ -95,3 +95,9 @@ test "a household that an earlier build saved is still read" {
   earlier = unmarked.replace(`"used_this_week":[]`, `"cooked_this_week":[3]`)
   expect earlier.contains("cooked_this_week") and json.try_decode<Household>(earlier) == home
 }
+
+test "a child's name is taken whatever its case or width" {
+  var home = family()
+  home.change_child(ren, child => child.name = "child １")
+  expect home.name_for_new_child() == "Child 2"
+}

@@ -59,7 +59,7 @@ view KnownFoods() {
 }
 
 fn add_child() {
-  state.change(home => home.add_child(Child { name: "Child {home.children.size + 1}" }))
+  state.change(home => home.add_child(Child { name: home.name_for_new_child() }))
   if state.home.children.keys().last() is some(id) { Window.focus("child-{Int(id)}") }
 }
 

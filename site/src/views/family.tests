@@ -44,7 +44,7 @@ test "an exclusion that's typed and left is kept, and stops the suggestion" {
 test "children are added, renamed and removed, and a blank name is turned down" {
   tab = open_family()
   tab.click("Add a child")
-  tab.type("Child 3's name", "Sora")
+  tab.type("Child 1's name", "Sora")
   tab.press("enter")
   tab.type("Hana's name", " ")
   tab.press("enter")
