@@ -4,11 +4,6 @@ Plan a week of bento by typing dishes into a grid. The page works out when to co
 
 It's written in Stet, whose pages are experimental. It has only been tried in Chromium.
 
-## Questions for the owner
-
-1. **Should a session have a "Done" button?** The page takes the plan as it stands at noon or midnight for what was cooked. If a parent cooks on Sunday afternoon and changes the menu that night, a batch that they made may move to Wednesday and drop out of the stock, while one that they didn't make is counted in. Later jobs can also change with no edit, as they did in 3 of 100 weeks made by varying the sample, so a printout can go stale. A button would record what really happened, at the cost of a press in each session.
-6. **Should the page recover from a clock that was set ahead?** One change made on that wrong date locks every box before it, until the parent opens a copy or starts afresh.
-
 ## Using it
 
 - **Week.** Type a few letters in a compartment, in English or Japanese, and press Enter. The arrows move, Delete clears and Ctrl+Z undoes. A yellow cell offers a portion that would be wasted. Each session's jobs are below the grid.
@@ -41,13 +36,18 @@ The proofs are about the code in site/src/rules, and cover the calls that return
 - Only tested: which week is a batch's first.
 
 **Suggestions never include an ingredient excluded for that child, or freeze a dish marked unsuitable.**
-- Proved: a suggestion is for an empty cell that can still be filled, and none of the child's exclusions is found in the dish's names or ingredients. A dish with no ingredients isn't suggested for a child with exclusions. A suggestion comes from the freezer only if the dish suits freezing. No plan packs a frozen portion of an unsuitable dish, and no job says to freeze one.
-- Proved: of the dishes that the completion list shows, it marks just those in which an exclusion is found. Until something is typed, it shows none of those, and none without ingredients to a child with exclusions, apart from the cell's own dish. Putting an excluded dish in a cell is refused, and filling a box from another leaves it out. The warning lists just the unpacked cells that have one.
+- Proved: a suggestion is for an empty cell that can still be filled, and none of the child's exclusions is found in the dish's names or ingredients, unless that very name is marked as fine for that child and that exclusion. A dish with no ingredients isn't suggested for a child with exclusions. A suggestion comes from the freezer only if the dish suits freezing. No plan packs a frozen portion of an unsuitable dish, and no job says to freeze one.
+- Proved: a suggestion is of a batch that the plan has a portion to spare of. That portion is cooked by the cell's morning, is within its keeping time, and has its last day at most seven days later.
+- Proved: of the dishes that the completion list shows, it flags just those in which an exclusion is found in a name that isn't marked as fine. Until something is typed, it shows none of those, and none without ingredients to a child with exclusions, apart from the cell's own dish. Putting an excluded dish in a cell is refused, and filling a box from another leaves it out. The warning lists just the unpacked cells that have one.
 - Proved: an exclusion is found in any name that contains it, once both have had their case, accents, width and kana evened out.
-- Only tested: that evening out, plurals, gaps and punctuation, the allergens' other names and their foods, parting a list, that unrelated names don't match, and that suggestions and completions are offered at all.
+- Proved: marking or unmarking a name changes no other name's mark, and no other exclusion's. A name that differs from the exclusion only in case, accents, width or kana can't be marked. Changing a child's exclusions keeps the marks of just those that remain.
+- Only tested: that the exclusion's plural and its allergen's other names can't be marked, and which names Family lists.
+- Only tested: that evening out, plurals, gaps and punctuation, the allergens' other names and their foods, parting a list, that unrelated names don't match, that suggestions and completions are offered at all, and which cells the suggestions get.
 - Checked on every call: that a suggestion cuts the waste without another batch, by planning with it.
 
 It's also proved that the shopping list has the amounts that the week's uncooked batches need, and that a session's minutes are those of its jobs and its packing. The count of boxes, the time limits, the warnings and the list's ticks are only tested. So is the choice of session, which is a rule of thumb, and may not be the best one.
+
+It's proved that the reader of copies and saved data turns down whatever is dated after 2999, and that the name for a new child isn't one that a child has. That the page uses both, and that the number is the lowest, are only tested.
 
 It's proved that, Undo and Redo aside, the page removes a child or a dish, or starts afresh, only after a yes to a question. The proof doesn't cover the question's words. Starting afresh needs none if the sample is untouched, and telling that is only tested. So are the questions before a copy replaces everything and before Escape discards a form.
 
@@ -55,7 +55,7 @@ The claims about keeping times all go by one definition, `is_good_on`. To check 
 
 ## What it decides
 
-The brief left these open.
+The brief doesn't give these.
 
 - **The page assumes that you followed the plan.** A morning ends at noon, and an evening at midnight. What a session cooked then becomes stock, its boxes are locked, and Undo starts over. If you didn't cook something, take it out under Portions.
 - **Keeping times count from the day of cooking,** so 0 days means that morning only. The two times aren't added together: a portion is frozen when it's made, or not at all. It thaws overnight in the fridge, or else takes 2 minutes to defrost in the morning. The portions that go off first are used first, and of those, any that have been thawed.
@@ -74,6 +74,12 @@ The brief left these open.
 - **A copy dated after the year 2999 is turned down** like any other bad file, and saved data with such a date counts as unreadable. That's the day that it was saved on.
 - **A new child is named "Child N",** with the lowest number that nobody has, in any case or width.
 - **School days are Monday to Friday.** For a holiday, choose "No box this day" in a box's menu.
+
+## Limits
+
+- **There's no "Done" button.** The page takes the plan as it stands at noon or midnight for what was cooked. If you cook on Sunday afternoon and change the menu that night, a batch that you made may drop out of the stock, while one that you didn't make is counted in. Later jobs can also change with no edit, so a printout can go stale.
+- **It doesn't recover from a clock that was set ahead.** One change made on that wrong date locks every box before it, until you open a copy or start afresh.
+- **"eggs and milk" is one exclusion,** and rules out neither. Family warns that it isn't named in any dish. Type "eggs, milk".
 
 ## The code
 
