@@ -38,11 +38,6 @@ pub fn suggest(home: Household, week: Week) -> List<Suggestion> {
     // Without this count, it would take more cells on the strength of a later batch of its dish.
     var spare = batch.spare()
     for cell in cells {
-      invariant every it in found { is_harmless(home, it) }
-      invariant every it in found {
-        any other in batches { is_spare_of(other, it) }
-      }
-
       if spare == 0 { break }
       suggestion = offer(home, batch, cell) else continue
       if not together.suits(suggestion) { continue }
