@@ -138,3 +138,17 @@ test "whichever date is far off, the data is either turned down or drawn without
     expect tab.count(css(".serious")) == Int(is_bad)
   }
 }
+
+test "data from the calendar's first days is unreadable if its week began before them" {
+  day = each(first_day..=first_day + 3)
+  var home = family()
+  serve(edit home, recipe("Stew", freezer: 14), [thursday])
+  tab = open_family()
+  tab.store(
+    :local,
+    "household",
+    json.encode(home).replace("{sunday}", "{day}").replace("{thursday}", "{day + 1}"),
+  )
+  tab.reload()
+  expect tab.count(css(".serious")) == Int(day < first_day + 2)
+}
