@@ -71,7 +71,7 @@ The brief doesn't give these.
   - soy: tofu, miso, edamame, natto, とうふ, 豆腐, みそ, 味噌, えだまめ, 枝豆, 納豆, 豆乳, しょうゆ, 醤油
 
   It works one way, so cheese doesn't rule out milk. Any other food goes only by how it's written: wheat misses spaghetti, and しょうが misses Ginger.
-- **A copy dated after the year 2999 is turned down** like any other bad file, and saved data with such a date counts as unreadable. That's the day that it was saved on.
+- **A copy dated after the year 2999 is turned down** like any other bad file, and saved data with such a date counts as unreadable. That's the day that it was saved on. The same goes for January 1 and 2 of the year 0, whose week begins before the calendar does.
 - **A new child is named "Child N",** with the lowest number that nobody has, in any case or width.
 - **School days are Monday to Friday.** For a holiday, choose "No box this day" in a box's menu.
 
