@@ -6,7 +6,8 @@ It's written in Stet, whose pages are experimental. It has only been tried in Ch
 
 ## Using it
 
-- **Week.** Type a few letters in a compartment, in English or Japanese, and press Enter. The arrows move, Delete clears and Ctrl+Z undoes. A yellow cell offers a portion that would be wasted. Each session's jobs are below the grid.
+- **Week.** Type a few letters in a compartment, in English or Japanese, and press Enter. The arrows move, Delete clears and Ctrl+Z undoes. A yellow cell offers a portion that would be wasted. Each session's jobs are below the grid, and on a phone a button at the top goes to the next one.
+- **A session's card** has a button for that date's minutes. Each cooking job has a menu to move it, size it or unpin it, and a box to tick once it's made.
 - **Shopping** has the ingredients of the week's batches that are still to be cooked. Copying it leaves out the amounts that you've ticked.
 - **Portions** shows what becomes of every batch. Add leftovers here, or take out what's been eaten. When you open it, "Made on" starts as yesterday before noon, and as today from noon on.
 - **Dishes** has each dish's batch size, preparation time, keeping times and ingredients. The sample's keeping times are examples, and not food safety advice.
@@ -57,11 +58,16 @@ The claims about keeping times all go by one definition, `is_good_on`. To check 
 
 The brief doesn't give these.
 
-- **The page assumes that you followed the plan.** A morning ends at noon, and an evening at midnight. What a session cooked then becomes stock, its boxes are locked, and Undo starts over. If you didn't cook something, take it out under Portions.
+- **The page assumes that you followed the plan.** A morning ends at noon, and an evening at midnight. What a session cooked then becomes stock, whether or not you ticked it, its boxes are locked, and Undo starts over. If you didn't cook something, take it out under Portions.
 - **Keeping times count from the day of cooking,** so 0 days means that morning only. The two times aren't added together: a portion is frozen when it's made, or not at all. It thaws overnight in the fridge, or else takes 2 minutes to defrost in the morning. The portions that go off first are used first, and of those, any that have been thawed.
-- **Batches are whole.** Spare portions go wherever they last longer. They count as waste in the week that they don't outlast, and stay on show until you say they're gone.
+- **The page's own batches are whole,** and it adds one only for a box that nothing else can safely fill. Spare portions go wherever they last longer. They count as waste in the week that they don't outlast, and stay on show until you say they're gone.
 - **An empty cell offers a spare portion whose last day is at most seven days after the cell's,** even if it counts as stored this week. Those that go off first get the earliest cells. A suggestion has to cut the waste with no further batch, whether it's taken alone or with the others. One that saves next week's waste mustn't add to this week's.
-- **Cooking is on Sunday, a weekday evening or the morning itself.** The planner keeps long jobs out of the morning, then looks for the fewest batches, and then for the least overtime.
+- **The page cooks on Sunday, a weekday evening or the morning itself,** in the box's own week. It keeps out of sessions with 0 minutes, unless all of those that could safely fill the box have 0. After that it keeps long jobs out of the morning, then looks for the fewest batches, and then for the least overtime.
+- **A session can have its own minutes,** from 0 to 720, for that date alone. They stay when Family's change. Thawing and packing stay where they are, even with 0.
+- **Moving or sizing a job pins its session and its portions.** It can move to any session of its week that hasn't ended and that safely reaches its earliest box, or to any of them if it has no box, however few minutes that has. It can have 1 to 99 portions. Each ingredient is scaled and rounded up to a hundredth, and it takes the dish's time once for each usual batch, or part of one.
+- **A pinned batch is cooked whatever else changes,** even with no box, until it's unpinned. It isn't tied to a box, so what goes off first is still used first. Two jobs for one dish in one session stay separate.
+- **A job can be ticked as made** in the current session, or in Sunday prep all that Sunday. Its portions become stock at once, dated today, frozen where the job said to freeze and otherwise in the fridge. It stays on its card as it was, with its minutes, until the session ends. Only Undo takes a tick back, and after that you correct the stock under Portions.
+- **Removing a dish removes its pins and ticked jobs.** Starting afresh removes them all, and the sessions' own minutes.
 - **Exclusions match text, and err toward too much.** "egg" catches "Eggs" and "Mayonnaise (egg)", and also "eggplant". Gaps, punctuation and the usual plurals make no difference, so "soy beans" catches "Soybean". Family lists what each exclusion rules out. A list such as 卵・乳 is parted at its commas, dots (・), semicolons and slashes, and at its spaces where it has no Latin letters. A dish with no ingredients is never suggested for a child with exclusions, but can be typed. A cell that a later change makes unsuitable is marked in red until you empty it.
 - **A name that's caught can be marked as fine.** Under each exclusion, Family lists the names that it catches, an ingredient's or a dish's own. A mark is for that child, that exclusion and that whole name, whatever its case, width, kana, accents or extra spaces, so Eggplant doesn't cover "Fried eggplant". Every other name and exclusion still counts. The exclusion itself can't be marked, in the plural or by another of its allergen's names, so Eggs and 卵 can't be for egg, but Cheese can be for milk. Nothing starts marked. A mark stays on the list even if no dish has its name any more, and is forgotten when its exclusion is removed.
 - **Ten allergens are known in English and Japanese:** egg, milk, wheat, shrimp, crab, buckwheat, peanut, walnut, sesame and soy. Excluding one of these four, by any of its names, also rules out the foods after it:
@@ -77,7 +83,7 @@ The brief doesn't give these.
 
 ## Limits
 
-- **There's no "Done" button.** The page takes the plan as it stands at noon or midnight for what was cooked. If you cook on Sunday afternoon and change the menu that night, a batch that you made may drop out of the stock, while one that you didn't make is counted in. Later jobs can also change with no edit, so a printout can go stale.
+- **A job that you neither pin nor tick can change.** The page takes the plan as it stands at noon or midnight for what was cooked. If you cook on Sunday afternoon and change the menu that night without ticking, a batch that you made may drop out of the stock. Later jobs can also change with no edit, so a printout can go stale.
 - **It doesn't recover from a clock that was set ahead.** One change made on that wrong date locks every box before it, until you open a copy or start afresh.
 - **"eggs and milk" is one exclusion,** and rules out neither. Family warns that it isn't named in any dish. Type "eggs, milk".
 
