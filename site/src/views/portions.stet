@@ -51,7 +51,8 @@ fn rows_for_week() -> List<BatchRow> {
     })
   }
 
-  rows
+  // As a second sort of the table's, this would put a number in two of its headings.
+  rows.sorted_by(row => row.made_on)
 }
 
 fn origin_of(batch: Batch) -> Text {
@@ -96,7 +97,7 @@ pub view PortionsScreen() {
     rows_for_week(),
     row => "{row.position} of {state.home.stock.size}",
     @columns,
-    default_sort: "-wasted,made_on",
+    default_sort: "-wasted",
     is_paged: false,
   )
 

@@ -25,6 +25,19 @@ test "every portion of every batch is packed, stored or wasted" {
   ]
 }
 
+test "the most waste comes first and then the oldest, with no numbers in the headings" {
+  var home = family()
+  for (name, days_old, fridge) in [("Beans", 1, 30), ("Pickles", 3, 30), ("Salad", 0, 2)] {
+    dish_id = home.add_dish(recipe(name, fridge: fridge))
+    home.add_lot(Lot { dish_id, cooked_on: sunday - days_old, place: :fridge, portions: 1 })
+  }
+
+  tab = open_on_sunday(home)
+  tab.click("Portions")
+  expect tab.texts(css("tbody .dish")) == ["Salad", "Pickles", "Beans"]
+  expect tab.texts(css("th"))[..6] == ["Dish", "Made", "Portions", "To pack", "Stored", "Wasted"]
+}
+
 test "portions that are added to the stock take the place of cooking, until they're taken out" {
   tab = open_portions()
   tab.type("Dish in stock", "Hamburg")
