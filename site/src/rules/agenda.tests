@@ -46,3 +46,11 @@ test "a morning is too full only when it's past its limit" {
   home.limits.morning = 24
   expect agenda_for(home, plan(home), morning(monday)).overtime() == 1
 }
+
+test "thawing and packing stay in a session with 0 minutes" {
+  var home = family()
+  serve(edit home, recipe("Hamburg", freezer: 14), [thursday])
+  for session in [evening(wednesday), morning(thursday)] { home.set_minutes(session, 0) }
+  expect work_at(home, evening(wednesday)) == [:thaw(1)]
+  expect agenda_for(home, plan(home), morning(thursday)).overtime() == 4
+}

@@ -28,7 +28,8 @@ pub data Limits {
   packing: Minutes = 4,
 }
 
-// `stock` is what's in the kitchen as the session `now` begins.
+// `stock` is what's in the kitchen as the session `now` begins. A session that's in `own_minutes`
+// has those in place of its usual limit.
 pub type Household {
   pub readonly now: Session,
   pub readonly children: Map<ChildId, Child> = Map(),
@@ -38,6 +39,7 @@ pub type Household {
   pub readonly stock: List<Lot> = [],
   pub readonly used_this_week: List<Ingredient> = [],
   pub limits: Limits = Limits {},
+  pub readonly own_minutes: Map<Session, Minutes> = Map(),
   next_id: Int = 1,
 }
   claim every cell, dish_id in @menu { @dishes.has(dish_id) and @children.has(cell.box.child) }
@@ -73,6 +75,7 @@ pub fn Household.afresh(self, now: Session) -> Household {
     dishes: copy @dishes,
     used_this_week,
     limits: @limits,
+    own_minutes: Map(),
     next_id: @next_id,
   }
 
@@ -236,6 +239,18 @@ pub fn Household.fill_from(edit self, box: Lunchbox, source: Lunchbox) {
     dish_id = copy (@menu.get(Cell { ..cell, box: source }) else continue)
     if not @menu.has(cell) { @put(cell, dish_id) }
   }
+}
+
+// With none, the session goes back to its usual limit.
+pub fn Household.set_minutes(edit self, session: Session, minutes: Minutes?) {
+  claim identical(self, Household { ..old self, own_minutes: @own_minutes })
+  claim every other: Session {
+    @own_minutes.get(other)
+      == if other == session and session >= @now { minutes } else { (old @own_minutes).get(other) }
+  }
+
+  if session < @now { return }
+  if minutes is some(own) { @own_minutes[session] = own } else { @own_minutes.swap_remove(session) }
 }
 
 // Moves on to a later session, with what's in the kitchen by then, and what was used up on the way.

@@ -90,7 +90,9 @@ test "a household reads back from JSON, unless its menu names a dish that isn't 
 test "a household that an earlier build saved is still read" {
   var home = family()
   serve(edit home, recipe("Stew"), [monday])
-  unmarked = json.encode(home).replace(`,"marks":[]`, "")
+  unchosen = json.encode(home).replace(`"own_minutes":[],`, "")
+  expect not unchosen.contains("own_minutes") and json.try_decode<Household>(unchosen) == home
+  unmarked = unchosen.replace(`,"marks":[]`, "")
   expect not unmarked.contains("marks") and json.try_decode<Household>(unmarked) == home
   earlier = unmarked.replace(`"used_this_week":[]`, `"cooked_this_week":[3]`)
   expect earlier.contains("cooked_this_week") and json.try_decode<Household>(earlier) == home
@@ -100,4 +102,11 @@ test "a child's name is taken whatever its case or width" {
   var home = family()
   home.change_child(ren, child => child.name = "child １")
   expect home.name_for_new_child() == "Child 2"
+}
+
+test "a session that has ended can't be given minutes, and starting afresh forgets the others" {
+  var home = family(evening(monday))
+  for session in [morning(monday), evening(monday)] { home.set_minutes(session, 5) }
+  expect home.own_minutes.keys() == [evening(monday)]
+  expect home.afresh(home.now).own_minutes.is_empty()
 }

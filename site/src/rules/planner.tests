@@ -97,3 +97,29 @@ test "a morning takes its cooking, its defrosting and its packing" {
   expect minutes_needed(home, batches, evening(sunday)) == 30 + 15
   expect minutes_needed(home, batches, morning(monday)) == 0
 }
+
+test "a session with 0 minutes is passed over, even if that takes a second batch" {
+  var home = family()
+  serve(edit home, recipe("Salad", minutes: 15), [thursday, friday])
+  expect cooking(home) == [("Salad", evening(wednesday))]
+  home.set_minutes(evening(wednesday), 0)
+  expect cooking(home) == [("Salad", evening(tuesday)), ("Salad", evening(thursday))]
+}
+
+test "a session with 0 minutes is used only if each that could fill the box has 0" {
+  sessions = [evening(sunday), evening(monday), morning(tuesday)]
+  closed = sessions.filter(_ => each(false, true))
+  var home = family()
+  serve(edit home, recipe("Stew", minutes: each(0, 5, 60), freezer: each(none, 14)), [tuesday])
+  for session in closed { home.set_minutes(session, 0) }
+  expect closed.has(cooking(home)[0].1) == (closed.size == 3)
+}
+
+test "whether a job is long for a morning goes by that morning's own minutes" {
+  var home = family()
+  serve(edit home, recipe("Salad", minutes: 15), [monday, wednesday])
+  home.set_minutes(morning(monday), 30)
+  expect cooking(home) == [("Salad", morning(monday))]
+  home.set_minutes(morning(monday), 29)
+  expect cooking(home) == [("Salad", evening(sunday)), ("Salad", evening(tuesday))]
+}

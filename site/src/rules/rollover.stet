@@ -90,6 +90,7 @@ spec fn has_same_entries(before: Household, after: Household) -> Bool {
     and identical(after.children, before.children)
     and identical(after.days_off, before.days_off)
     and after.limits == before.limits
+    and identical(after.own_minutes, before.own_minutes)
 }
 
 // The lot is from that day or a later one, or else it was in the stock before.

@@ -32,12 +32,13 @@ pub fn best_session(
 
 // Each of these matters more than all that follow it, and less is better.
 //
-// The first two don't depend on the other jobs, which may be shuffled as the week goes on. So the
+// The first three don't depend on the other jobs, which may be shuffled as the week goes on. So the
 // number of batches, and with it the shopping list, stays as it was.
 //
 // Sunday is preferred only for a dish that freezes. Any other is cooked late, so that its spare
 // portions reach more boxes.
 data Drawbacks {
+  has_no_minutes: Bool,
   takes_most_of_a_morning: Bool,
   boxes_left: Int,
   overtime: Int,
@@ -55,11 +56,13 @@ fn drawbacks(
   days: [Day],
   session: Session,
 ) -> Drawbacks {
-  free = max(minutes_available(home, session) - minutes_needed(home, batches, session), 0)
+  available = minutes_available(home, session)
+  free = max(available - minutes_needed(home, batches, session), 0)
   overtime = max(dish.prep_minutes - free, 0)
   reached = days.count(day => place_until(dish.keeping, session, day) is not none)
   Drawbacks {
-    takes_most_of_a_morning: not session.is_evening and dish.prep_minutes * 2 > home.limits.morning,
+    has_no_minutes: available == 0,
+    takes_most_of_a_morning: not session.is_evening and dish.prep_minutes * 2 > available,
     boxes_left: days.size - min(reached, dish.batch_size),
     overtime: if session.is_evening { overtime } else { overtime * morning_weight },
     is_morning: not session.is_evening,

@@ -1,13 +1,19 @@
 // How long each session in the kitchen takes, and how long the parent has for it.
 import ./batch { Batch }
 import ./calendar { Day, Session, is_sunday, morning }
+import ./dish { Minutes }
 import ./household { Household }
 import ./lunchbox { Lunchbox }
 
 // A morning's defrosting takes this long for each batch that portions come out of.
 pub const defrost_minutes = 2
 
-pub fn minutes_available(home: Household, session: Session) -> Int {
+pub fn minutes_available(home: Household, session: Session) -> Minutes {
+  home.own_minutes.get(session) else usual_minutes(home, session)
+}
+
+// Those that are set in Family.
+pub fn usual_minutes(home: Household, session: Session) -> Minutes {
   if not session.is_evening { return home.limits.morning }
   if is_sunday(session.day) { home.limits.sunday } else { home.limits.evening }
 }

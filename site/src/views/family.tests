@@ -60,7 +60,7 @@ test "each limit on the parent's time reaches the plan" {
   for (limit, minutes) in [
     ("Each morning", "12"),
     ("Each weekday evening", "30"),
-    ("Sunday prep", "0"),
+    ("Sunday prep", "9"),
     ("Packing one box", "3"),
   ] {
     tab.type(limit, minutes)
@@ -68,7 +68,7 @@ test "each limit on the parent's time reaches the plan" {
   }
 
   tab.click("Week")
-  expect tab.texts(css(".session .reading")) == ["10 of 0 min", "13 of 12 min"]
+  expect tab.texts(css(".session .reading")) == ["10 of 9 min", "13 of 12 min"]
   tab.type("Ren, Friday, Main", "kin")
   tab.press("enter")
   expect tab.texts(css("[aria-label='Thursday evening'] .reading")) == ["10 of 30 min"]
