@@ -42,6 +42,14 @@ h2 { margin: 0; font: 700 1.4rem var(--font-heading) }
 .notice.expired { background: color-mix(in oklab, #eeae35 24%, var(--paper)) }
 .notice.serious { background: var(--destructive-soft); color: var(--destructive) }
 
+/* The controls on a session's card are small, so that its jobs stay easy to read. */
+.card-button { flex: none; width: 1.7rem; height: 1.7rem; min-height: 0; color: var(--muted-foreground) }
+.card-note { display: flex; align-items: center; gap: 0.3rem; margin: 0; color: var(--primary-text); font-size: 0.8rem }
+
+@media (pointer: coarse) {
+  .card-button { width: 2.6rem; height: 2.6rem }
+}
+
 .settings { display: grid; gap: 0.6rem; margin-top: var(--day-gap) }
 .settings p { margin: 0 }
 .sheet h3 { margin: 0; font: 700 1.1rem var(--font-heading) }
@@ -49,5 +57,5 @@ h2 { margin: 0; font: 700 1.4rem var(--font-heading) }
 @media print {
   @page { size: landscape; margin: 1cm }
   :root { --paper: none; --page-margin: 0px; --day-gap: 0.5rem; print-color-adjust: exact }
-  .notice.welcome, .screen-bar button, .box button { display: none }
+  .notice.welcome, .screen-bar button, .box button, .card-button { display: none }
 }

@@ -61,7 +61,7 @@ pub action start_afresh() {
   if not state.is_untouched_sample()
       and not await dialog.confirm(
         "Start afresh?",
-        detail: "The children, their boxes and the stock will go. Your dishes will stay.",
+        detail: "The children, their boxes, the stock and what you've set on the cards will go. Your dishes will stay.",
         accept: "Clear them",
         is_destructive: true,
       ) {

@@ -23,7 +23,7 @@ pub view FamilyScreen() {
   <section class="sheet settings">
     <h3>"Your time, in minutes"</h3>
     <p class="muted">
-      "Cooking is spread out to fit these where it can be, and a session that runs over is marked in red."
+      "Cooking is spread out to fit these where it can be, and a session that runs over is marked in red. 0 means no cooking. To change just one date, use its card under Week."
     </p>
     <div class="limits">
       for limit in Limit.all {

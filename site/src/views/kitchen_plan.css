@@ -20,7 +20,8 @@ p { margin: 0 }
 .session.over { border-color: var(--destructive) }
 .gone { padding: 0.8rem; border: 1px dashed var(--border); border-radius: 0.9rem; color: var(--muted-foreground) }
 
-h3 { display: flex; flex-wrap: wrap; align-items: center; gap: 0.4rem; margin: 0; font-size: 0.95rem }
+header { display: flex; align-items: center; gap: 0.2rem }
+h3 { display: flex; flex: 1; flex-wrap: wrap; align-items: center; gap: 0.4rem; margin: 0; font-size: 0.95rem }
 h3 small { color: var(--muted-foreground); font-weight: 400 }
 
 ul { display: grid; gap: 0.55rem; margin: 0; padding: 0; list-style: none }

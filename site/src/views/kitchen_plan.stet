@@ -5,6 +5,7 @@ import ../rules/agenda { Agenda, Job, Shares }
 import ../rules/calendar { Session, evening, morning }
 import ../state
 import ./food { DishIcon }
+import ./session_minutes { MinutesButton, OwnMinutesNote }
 import ./time_meter { TimeMeter }
 
 pub view KitchenPlan() {
@@ -42,22 +43,26 @@ view SessionCard(session: Session, is_wide: Bool = false) {
     class.over={agenda.overtime() > 0}
     aria-label={session_name(session)}
   >
-    <h3>
-      <Icon
-        name={
-          if is_wide {
-            icons.cooking_pot
-          } else if session.is_evening {
-            icons.moon
-          } else {
-            icons.sunrise
+    <header>
+      <h3>
+        <Icon
+          name={
+            if is_wide {
+              icons.cooking_pot
+            } else if session.is_evening {
+              icons.moon
+            } else {
+              icons.sunrise
+            }
           }
-        }
-      />
-      {session_name(session)}
-      if is_wide { <small>{month_and_day(session.day)}</small> }
-      if session == state.home.now { <span class="badge primary">"Now"</span> }
-    </h3>
+        />
+        {session_name(session)}
+        if is_wide { <small>{month_and_day(session.day)}</small> }
+        if session == state.home.now { <span class="badge primary">"Now"</span> }
+      </h3>
+      <MinutesButton session={session} key={session.day}/>
+    </header>
+    <OwnMinutesNote session={session}/>
     if agenda.is_idle() {
       <p class="muted">"Nothing to do."</p>
     } else {

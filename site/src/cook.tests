@@ -1,0 +1,48 @@
+// Ren's parent, who has three dishes, and overrules the plan on the sessions' cards.
+import test_tabs { BrowserTab, css }
+import ./rules/calendar { Day }
+import ./rules/dish { Dish, Ingredient }
+import ./rules/household { Household }
+import ./rules/kitchen { family, hana, recipe, serve }
+
+// Each list has the days on which that dish is in Ren's box.
+pub fn rens_week(karaage: [Day] = [], salad: [Day] = [], omelette: [Day] = []) -> Household {
+  var home = family()
+  home.remove_child(hana)
+  fried = Dish {
+    ..recipe("Karaage", makes: 6, minutes: 20, freezer: 14),
+    ingredients: [
+      Ingredient { name: "Chicken", amount: 300, unit: :gram },
+      Ingredient { name: "Lemon", amount: 1 },
+    ],
+  }
+
+  boiled = Dish {
+    ..recipe("Salad", makes: 2, minutes: 15, course: :side),
+    ingredients: [Ingredient { name: "Potatoes", amount: 200, unit: :gram }],
+  }
+
+  rolled = recipe("Omelette", makes: 1, minutes: 5, fridge: 0, course: :side, from: "Egg")
+  serve(edit home, fried, karaage)
+  serve(edit home, boiled, salad, :first_side)
+  serve(edit home, rolled, omelette, :second_side)
+  home
+}
+
+pub fn give_minutes(tab: BrowserTab, session: Str, minutes: Str) {
+  tab.click("Set the minutes for {session}")
+  tab.type("Minutes for this date", minutes)
+  tab.click("Save")
+}
+
+// Such as "15 of 20 min".
+pub fn reading(tab: BrowserTab, session: Str) -> Text {
+  tab.texts(css("[aria-label='{session}'] .reading")).join(", ")
+}
+
+// The sessions that have a job to cook that dish, once for each job.
+pub fn sessions_cooking(tab: BrowserTab, dish: Str) -> List<Text> {
+  names =
+    tab.texts(css(".session h3")).map(title => title.words().list()[..2].join(" ").replace("Now", ""))
+  names.flat_map(name => List.filled(tab.count(css("[aria-label='{name}'] b", text: dish)), name))
+}
