@@ -57,7 +57,7 @@ pub fn agenda_for(home: Household, batches: [Batch], session: Session) -> Agenda
 }
 
 spec fn minutes_on(batch: Batch, session: Session, now: Session) -> Int {
-  if batch.is_cooked_at(session) { return batch.dish.prep_minutes }
+  if batch.is_cooked_at(session) { return batch.minutes() }
   if not session.is_evening and batch.portions_thawed_at(session, now) > 0 {
     defrost_minutes
   } else {
@@ -68,7 +68,7 @@ spec fn minutes_on(batch: Batch, session: Session, now: Session) -> Int {
 proof fn minutes_add_up(batches: [Batch], session: Session, now: Session) {
   require every batch in batches { batch.portions_thawed_at(session, now) returns _ }
   claim batches.sum(batch => minutes_on(batch, session, now))
-    == batches.sum(batch => if batch.is_cooked_at(session) { batch.dish.prep_minutes } else { 0 })
+    == batches.sum(batch => if batch.is_cooked_at(session) { batch.minutes() } else { 0 })
       + if session.is_evening {
         0
       } else {
@@ -117,7 +117,7 @@ fn job_for(batch: Batch, session: Session, now: Session) -> Job? {
 
   thawed = batch.portions_thawed_at(session, now)
   (work, minutes): (Work, Int) = if batch.is_cooked_at(session) {
-    (:cook(shares_of(batch)), batch.dish.prep_minutes)
+    (:cook(shares_of(batch)), batch.minutes())
   } else if thawed == 0 {
     return none
   } else if session.is_evening {

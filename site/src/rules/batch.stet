@@ -1,21 +1,23 @@
 // Portions that are cooked together, and the cells that they go into. The rule about when a portion
 // may be packed is a claim on this type, so no planner can break it.
 import ./calendar { Day, Session, evening, morning }
-import ./dish { Dish, DishId }
-import ./household { Lot }
+import ./dish { BatchSize, Dish, DishId }
+import ./household { Lot, Pin }
 import ./keeping { Keeping, Place, is_good_on }
 import ./lunchbox { Cell }
 
 // One portion's cell, and where it's kept until it's needed.
 pub data Serving { cell: Cell, place: Place }
 
-// `stocked_in` is none for a batch that has yet to be cooked.
+// `stocked_in` is none for a batch that has yet to be cooked. If the parent has pinned it, `pin`
+// is its position among the household's pins.
 pub type Batch {
   pub readonly dish_id: DishId,
   pub readonly dish: Dish,
   pub readonly cooked: Session,
-  pub readonly size: Int,
+  pub readonly size: BatchSize,
   pub readonly stocked_in: Place?,
+  pub readonly pin: Size? = none,
   pub readonly servings: List<Serving> = [],
 }
   claim @servings.size <= @size <= 99
@@ -47,6 +49,17 @@ pub fn Batch.to_cook(dish_id: DishId, dish: Dish, cooked: Session) -> Batch {
   Batch { dish_id, dish, cooked, size: dish.batch_size, stocked_in: none }
 }
 
+pub fn Batch.pinned(pin: Pin, position: Size, dish: Dish) -> Batch {
+  Batch {
+    dish_id: pin.dish_id,
+    dish,
+    cooked: pin.session,
+    size: pin.portions,
+    stocked_in: none,
+    pin: position,
+  }
+}
+
 pub fn Batch.in_stock(lot: Lot, dish: Dish) -> Batch {
   Batch {
     dish_id: lot.dish_id,
@@ -58,6 +71,8 @@ pub fn Batch.in_stock(lot: Lot, dish: Dish) -> Batch {
 }
 
 pub fn Batch.is_to_cook(self) -> Bool { @stocked_in is none }
+
+pub fn Batch.minutes(self) -> Int { @dish.minutes_for(@size) }
 
 pub fn Batch.spare(self) -> Int { @size - @servings.size }
 

@@ -32,6 +32,11 @@ pub fn Session.next(self) -> Session {
   if @is_evening { morning(@day + 1) } else { evening(@day) }
 }
 
+// Whether it's one of a week's sessions, from Sunday prep to Friday's morning.
+pub fn Session.is_for_school(self) -> Bool {
+  if @is_evening { weekday(@day) is 0..=3 | 6 } else { is_school_day(@day) }
+}
+
 // The school week that this session works toward. From Friday's noon on, that's the next one.
 pub fn Session.week(self) -> Week {
   spec friday = result.number * 7 + 1

@@ -25,3 +25,8 @@ test "a week's sessions follow each other from Sunday's prep" (number: u16) {
   expect sessions.all(session => session.week() == week)
   for i in 1..10 { expect sessions[i] == sessions[i - 1].next() }
 }
+
+test "the sessions that are for school are just those of a week" {
+  session = Session { day: each(20_870..20_890), is_evening: each(false, true) }
+  expect session.is_for_school() == session.week().sessions().has(session)
+}

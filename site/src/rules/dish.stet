@@ -71,7 +71,33 @@ pub table Aisle | label: Str {
 
 pub data Ingredient { name: Text, amount: Amount, unit: Unit = :piece, aisle: Aisle = :produce }
 
+// How much of an ingredient goes into one batch, which can be 99 times the usual size.
+pub type BatchAmount = Quantity where 0 < it <= 9_899_901
+pub data Measure { name: Text, amount: BatchAmount, unit: Unit = :piece, aisle: Aisle = :produce }
+
 pub Dish is Json
+
+// The preparation time, once for each usual batch or part of one.
+pub fn Dish.minutes_for(self, portions: BatchSize) -> Int {
+  @prep_minutes * portions.ceil_div(@batch_size)
+}
+
+pub fn Dish.measures_for(self, portions: BatchSize) -> List<Measure> {
+  @ingredients.map(it => Measure {
+    name: it.name,
+    amount: scaled(it.amount, portions, @batch_size),
+    unit: it.unit,
+    aisle: it.aisle,
+  })
+}
+
+// It's in proportion, and rounded up to a hundredth.
+fn scaled(amount: Amount, portions: BatchSize, usual: BatchSize) -> BatchAmount {
+  Quantity.units((amount.units * portions).ceil_div(usual))
+}
+
+expect scaled(1, 2, 6) == 0.34 and scaled(1, 7, 6) == 1.17 and scaled(300, 2, 6) == 100
+expect scaled(0.01, 1, 99) == 0.01 and scaled(99_999, 99, 1) == 9_899_901
 
 // Without the stray spaces and the blank rows that a form leaves.
 pub fn Dish.tidied(self) -> Dish {

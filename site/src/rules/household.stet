@@ -3,7 +3,7 @@ import json { Json }
 import time
 import ./calendar { Day, Session, Week, is_school_day, morning, weekday }
 import ./child { Child, ChildId, is_free_of }
-import ./dish { BatchSize, Dish, DishId, Ingredient, Minutes }
+import ./dish { BatchSize, Dish, DishId, Measure, Minutes }
 import ./keeping { Place, is_good_on }
 import ./lunchbox { Cell, Lunchbox }
 import ./names { key_of }
@@ -19,6 +19,10 @@ pub spec fn is_like(lot: Lot, other: Lot) -> Bool {
 pub spec fn portions_like(stock: [Lot], other: Lot) -> Int {
   stock.sum(lot => if is_like(lot, other) { lot.portions } else { 0 })
 }
+
+// A batch whose session and size the parent has chosen. It's cooked whether or not a box uses it.
+pub data Pin { dish_id: DishId, session: Session, portions: BatchSize }
+  where session.is_for_school()
 
 // The minutes that the parent has in each kind of session, and those that packing a box takes.
 pub data Limits {
@@ -37,13 +41,15 @@ pub type Household {
   pub readonly menu: Map<Cell, DishId> = Map(),
   pub readonly days_off: Set<Lunchbox> = Set(),
   pub readonly stock: List<Lot> = [],
-  pub readonly used_this_week: List<Ingredient> = [],
+  pub readonly used_this_week: List<Measure> = [],
   pub limits: Limits = Limits {},
   pub readonly own_minutes: Map<Session, Minutes> = Map(),
+  pub readonly pins: List<Pin> = [],
   next_id: Int = 1,
 }
   claim every cell, dish_id in @menu { @dishes.has(dish_id) and @children.has(cell.box.child) }
   claim every lot in @stock { @dishes.has(lot.dish_id) and lot.cooked_on <= @now.day }
+  claim every pin in @pins { @dishes.has(pin.dish_id) and pin.session >= @now }
   claim every id, _ in @dishes { Int(id) < @next_id }
   claim every id, _ in @children { Int(id) < @next_id }
 
@@ -76,6 +82,7 @@ pub fn Household.afresh(self, now: Session) -> Household {
     used_this_week,
     limits: @limits,
     own_minutes: Map(),
+    pins: [],
     next_id: @next_id,
   }
 
@@ -99,9 +106,11 @@ pub fn Household.replace_dish(edit self, id: DishId, take dish: Dish) {
 
 pub fn Household.remove_dish(edit self, id: DishId) {
   claim @stock == (old @stock).filter(lot => lot.dish_id != id)
+  claim @pins == (old @pins).filter(pin => pin.dish_id != id)
 
   @menu.retain((_, dish_id) => dish_id != id)
   @stock.retain(lot => lot.dish_id != id)
+  @pins.retain(pin => pin.dish_id != id)
   @dishes.retain((other, _) => other != id)
 }
 
@@ -253,11 +262,21 @@ pub fn Household.set_minutes(edit self, session: Session, minutes: Minutes?) {
   if minutes is some(own) { @own_minutes[session] = own } else { @own_minutes.swap_remove(session) }
 }
 
+// It takes the place of the pin at that position, or else is a new one.
+pub fn Household.set_pin(edit self, position: Size?, pin: Pin) {
+  require @dishes.has(pin.dish_id) and pin.session >= @now
+
+  if position is some(i) { @pins[i] = pin } else { @pins.push(pin) }
+}
+
+pub fn Household.remove_pin(edit self, position: Size) { _ = @pins.remove(position) }
+
 // Moves on to a later session, with what's in the kitchen by then, and what was used up on the way.
-pub fn Household.move_on(edit self, now: Session, take stock: List<Lot>, used: [Ingredient]) {
+pub fn Household.move_on(edit self, now: Session, take stock: List<Lot>, used: [Measure]) {
   proved require every lot in stock { @dishes.has(lot.dish_id) and lot.cooked_on <= now.day }
 
   if now.week() == @now.week() { @used_this_week.extend(used) } else { @used_this_week = [] }
+  @pins.retain(pin => pin.session >= now)
   @now = now
   @stock = stock
 }

@@ -90,7 +90,7 @@ test "a household reads back from JSON, unless its menu names a dish that isn't 
 test "a household that an earlier build saved is still read" {
   var home = family()
   serve(edit home, recipe("Stew"), [monday])
-  unchosen = json.encode(home).replace(`"own_minutes":[],`, "")
+  unchosen = json.encode(home).replace(`"own_minutes":[],"pins":[],`, "")
   expect not unchosen.contains("own_minutes") and json.try_decode<Household>(unchosen) == home
   unmarked = unchosen.replace(`,"marks":[]`, "")
   expect not unmarked.contains("marks") and json.try_decode<Household>(unmarked) == home
@@ -109,4 +109,15 @@ test "a session that has ended can't be given minutes, and starting afresh forge
   for session in [morning(monday), evening(monday)] { home.set_minutes(session, 5) }
   expect home.own_minutes.keys() == [evening(monday)]
   expect home.afresh(home.now).own_minutes.is_empty()
+}
+
+test "removing a dish takes just its own pins, and starting afresh takes them all" {
+  var home = family()
+  dish_ids = ["Stew", "Rice"].map(name => home.add_dish(recipe(name)))
+  for dish_id in dish_ids {
+    home.set_pin(none, Pin { dish_id, session: home.now, portions: 2 })
+  }
+
+  home.remove_dish(dish_ids[0])
+  expect home.pins.map(pin => pin.dish_id) == [dish_ids[1]] and home.afresh(home.now).pins == []
 }

@@ -1,4 +1,5 @@
-// Turns the menu into batches: those that are in stock, and then those to cook.
+// Turns the menu into batches: those that are in stock, those that are pinned, and then the page's
+// own.
 import ./batch { Batch, Serving, is_safe }
 import ./calendar { Day, is_from_sunday_on, morning }
 import ./dish { Dish, DishId }
@@ -14,7 +15,7 @@ pub fn plan(home: Household) -> List<Batch> {
   // It's a portion of the dish that was typed there, and it's safe by the times that were entered.
   claim every batch in result { follows(home, batch) }
 
-  // Nothing is cooked without a box to go into, or before the Sunday of that box's week.
+  // The page adds no batch without a box to go into, or before the Sunday of that box's week.
   claim every batch in result { is_cooked_when_needed(batch) }
 
   // The plan starts from all of the stock, as it is, and any other portion has to be cooked.
@@ -24,6 +25,7 @@ pub fn plan(home: Household) -> List<Batch> {
   claim every i in home.stock.size..result.size { result[i].is_to_cook() }
 
   var batches = home.stock.map(lot => Batch.in_stock(lot, home.dishes[lot.dish_id]))
+  for i, pin in home.pins { batches.push(Batch.pinned(pin, i, home.dishes[pin.dish_id])) }
   cells = cells_to_fill(home)
   for i, cell in cells {
     invariant every other: Cell {
@@ -80,7 +82,7 @@ spec fn cells_to_pack_on(home: Household, day: Day) -> Int {
 pub spec fn follows(home: Household, batch: Batch) -> Bool {
   home.dishes.get(batch.dish_id) == batch.dish
     and (if batch.is_to_cook() {
-      batch.cooked >= home.now and batch.size == batch.dish.batch_size
+      batch.cooked >= home.now and (batch.pin is not none or batch.size == batch.dish.batch_size)
     } else {
       true
     })
@@ -92,7 +94,7 @@ pub spec fn follows(home: Household, batch: Batch) -> Bool {
 }
 
 pub spec fn is_cooked_when_needed(batch: Batch) -> Bool {
-  if batch.is_to_cook() {
+  if batch.is_to_cook() and batch.pin is none {
     batch.servings.first() is some(first) and is_from_sunday_on(batch.cooked, first.cell.box.day)
   }
 }

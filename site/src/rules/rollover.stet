@@ -40,7 +40,7 @@ fn advance(edit home: Household, limit: Session) {
         and every batch in batches { is_idle_until(batch, home.now) })
   }
 
-  next_work = next_work_by(home, limit)
+  next_work = next_work_by(home, next_pin_by(home, limit))
   if next_work > home.now {
     home.move_on(next_work, copy home.stock, [])
   } else {
@@ -56,16 +56,23 @@ fn end_session(edit home: Household) {
 
   batches = plan(home)
   cooked = batches.filter(batch => batch.is_cooked_at(home.now))
-  used = cooked.flat_map(batch => batch.dish.ingredients)
+  used = cooked.flat_map(batch => batch.dish.measures_for(batch.size))
   home.move_on(home.now.next(), stock_after(batches, home.now), used)
 }
 
-// Nothing is cooked or thawed before the Sunday of the first week that has a box to pack.
+fn next_pin_by(home: Household, limit: Session) -> Session {
+  min(home.pins.map(pin => pin.session).min() else limit, limit)
+}
+
+// Pins aside, nothing is cooked or thawed before the Sunday of the first week that has a box to
+// pack.
 fn next_work_by(home: Household, limit: Session) -> Session {
   claim result <= limit
   claim every cell, _ in home.menu { home.is_past(cell.box.day) or morning(cell.box.day) > result }
   claim every batch: Batch {
-    if follows(home, batch) and is_cooked_when_needed(batch) { is_idle_until(batch, result) }
+    if batch.pin is none and follows(home, batch) and is_cooked_when_needed(batch) {
+      is_idle_until(batch, result)
+    }
   }
 
   days = home.menu.keys().map(cell => cell.box.day).filter(day => not home.is_past(day))

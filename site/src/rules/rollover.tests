@@ -1,4 +1,5 @@
 import ./calendar { evening }
+import ./household { Pin }
 import ./keeping { Place }
 import ./kitchen {
   cell_on, family, friday, monday, recipe, serve, sunday, thursday, tuesday, wednesday,
@@ -68,4 +69,16 @@ test "a clock that goes back changes nothing" {
   var home = family(evening(tuesday))
   serve(edit home, recipe("Salad"), [thursday])
   expect caught_up(home, morning(monday)) == home
+}
+
+test "each pinned batch is cooked once, though no box is planned and the page stays closed" {
+  var home = family()
+  dish_id = home.add_dish(recipe("Salad"))
+  pin = Pin { dish_id, session: morning(tuesday + 70), portions: 3 }
+  for _ in 0..2 { home.set_pin(none, pin) }
+  expect caught_up(home, pin.session).stock == [] and caught_up(home, pin.session).pins.size == 2
+
+  later = caught_up(home, evening(tuesday + each(70, 71, 7000)))
+  lot = Lot { dish_id, cooked_on: tuesday + 70, place: :fridge, portions: 3 }
+  expect later.stock == [lot, lot] and later.pins == []
 }

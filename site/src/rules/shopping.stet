@@ -2,7 +2,7 @@
 import json { Json }
 import ./batch { Batch }
 import ./calendar { Week }
-import ./dish { Aisle, Dish, Ingredient, Quantity, Unit }
+import ./dish { Aisle, Measure, Quantity, Unit }
 import ./household { Household }
 import ./names { key_of }
 
@@ -11,7 +11,7 @@ pub data Item { name_key: Text, unit: Unit }
 
 pub Item is Json
 
-fn item_for(ingredient: Ingredient) -> Item {
+fn item_for(ingredient: Measure) -> Item {
   Item { name_key: key_of(ingredient.name), unit: ingredient.unit }
 }
 
@@ -31,33 +31,33 @@ pub fn shopping_list(batches: [Batch], week: Week) -> List<Line> {
     }
 
     if batch.is_to_cook() and batch.cooked.week() == week {
-      add_ingredients(edit lines, batch.dish)
+      add_ingredients(edit lines, batch.dish.name, batch.dish.measures_for(batch.size))
     }
   }
 
   lines.values().sorted_by(line => (Int(line.aisle), line.item.name_key[..]))
 }
 
-fn add_ingredients(edit lines: Map<Item, Line>, dish: Dish) {
+fn add_ingredients(edit lines: Map<Item, Line>, dish_name: Str, ingredients: [Measure]) {
   proved require every item, line in lines { line.item == item }
   claim every item, line in lines { line.item == item }
   claim every item: Item {
     units_listed(lines.values(), item)
-      == units_listed((old lines).values(), item) + units_in(dish.ingredients, item)
+      == units_listed((old lines).values(), item) + units_in(ingredients, item)
   }
 
-  for i, ingredient in dish.ingredients {
+  for i, ingredient in ingredients {
     invariant every other, line in lines { line.item == other }
     invariant every other: Item {
       units_listed(lines.values(), other)
-        == units_listed((old lines).values(), other) + units_in(dish.ingredients[..i], other)
+        == units_listed((old lines).values(), other) + units_in(ingredients[..i], other)
     }
 
     item = item_for(ingredient)
     blank = Line { item, name: ingredient.name, aisle: ingredient.aisle, amount: 0, dishes: [] }
     edit line = lines.get_or_insert(item, blank)
     line.amount += ingredient.amount
-    if not line.dishes.has(dish.name) { line.dishes.push(dish.name) }
+    if not line.dishes.has(dish_name) { line.dishes.push(dish_name) }
   }
 }
 
@@ -68,10 +68,10 @@ spec fn units_listed(lines: [Line], item: Item) -> Int {
 
 spec fn units_needed(batch: Batch, week: Week, item: Item) -> Int {
   if batch.stocked_in is not none or batch.cooked.week() != week { return 0 }
-  units_in(batch.dish.ingredients, item)
+  units_in(batch.dish.measures_for(batch.size), item)
 }
 
-spec fn units_in(ingredients: [Ingredient], item: Item) -> Int {
+spec fn units_in(ingredients: [Measure], item: Item) -> Int {
   ingredients.sum(it => if key_of(it.name) == item.name_key and it.unit == item.unit {
     it.amount.units
   } else {

@@ -1,6 +1,7 @@
-import ./calendar { morning }
+import json
+import ./calendar { evening, morning }
 import ./dish { Dish, Ingredient }
-import ./household { Lot }
+import ./household { Lot, Pin }
 import ./kitchen { family, friday, monday, recipe, serve, sunday, tuesday, week }
 import ./planner { plan }
 import ./rollover { caught_up }
@@ -64,4 +65,27 @@ test "what's been used stays as it was, whatever becomes of the dish" (changed: 
   carrot = Item { name_key: "carrot", unit: :piece }
   expect amount_used(home, week, carrot) == 1
   expect amount_used(home.afresh(home.now), week, carrot) == 1
+}
+
+test "each pinned batch is rounded up by itself, on the list and once it's been cooked" {
+  var home = family()
+  dish_id = home.add_dish(recipe("Stew", makes: 3))
+  for _ in 0..3 {
+    home.set_pin(none, Pin { dish_id, session: evening(sunday), portions: 1 })
+  }
+
+  expect as_text(shopping_list(plan(home), week)) == "carrot: 1.02"
+  carrot = Item { name_key: "carrot", unit: :piece }
+  expect amount_used(caught_up(home, morning(monday)), week, carrot) == 1.02
+}
+
+test "the largest batch can need more of an ingredient than a dish can list" {
+  var home = family()
+  ingredients: List<Ingredient> = [Ingredient { name: "carrot", amount: 99_999 }]
+  dish_id = home.add_dish(Dish { ..recipe("Stew", makes: 1), ingredients })
+  home.set_pin(none, Pin { dish_id, session: evening(sunday), portions: 99 })
+  expect as_text(shopping_list(plan(home), week)) == "carrot: 9899901"
+  saved = json.try_decode<Household>(json.encode(caught_up(home, morning(monday))))
+  carrot = Item { name_key: "carrot", unit: :piece }
+  expect saved is some(later) and amount_used(later, week, carrot) == 9_899_901
 }
