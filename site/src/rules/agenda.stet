@@ -1,7 +1,6 @@
 // The plan as a list of jobs for each session in the kitchen.
 import ./batch { Batch }
-import ./calendar { Day, Session, Week, morning }
-import ./dish { Dish, DishId }
+import ./calendar { Session, Week, morning }
 import ./household { Household }
 import ./keeping { Place }
 import ./remains { left_in }
@@ -14,8 +13,7 @@ pub data Shares { packed: Int, chilled: Int, frozen: Int, left_over: Int }
 // To `thaw` is to move portions to the fridge overnight, and to `defrost` is to do it on the spot.
 pub type Work = cook(Shares) | thaw(portions: Int) | defrost(portions: Int)
 
-// `cooked_on` tells a batch from the others of its dish.
-pub data Job { dish_id: DishId, dish: Dish, cooked_on: Day, work: Work, minutes: Int }
+pub data Job { batch: Batch, work: Work, minutes: Int }
 
 pub data Agenda { session: Session, jobs: List<Job>, boxes: Int, minutes: Int, limit: Int }
 
@@ -37,7 +35,9 @@ pub fn agenda_for(home: Household, batches: [Batch], session: Session) -> Agenda
 
   // No job says to freeze a dish that's unsuitable.
   claim every job in result.jobs {
-    if job.work is :cook(shares) and job.dish.keeping.freezer_days is none { shares.frozen == 0 }
+    if job.work is :cook(shares) and job.batch.dish.keeping.freezer_days is none {
+      shares.frozen == 0
+    }
   }
 
   // The minutes that decide on a warning are those of the jobs on show, and of the packing.
@@ -107,10 +107,7 @@ spec fn leaves_in_place(batch: Batch, now: Session, work: Work?) -> Bool {
 
 fn job_for(batch: Batch, session: Session, now: Session) -> Job? {
   claim (result?.minutes else 0) == minutes_on(batch, session, now)
-  claim if result is some(job) {
-    job.dish_id == batch.dish_id and job.dish == batch.dish and job.cooked_on == batch.cooked.day
-  }
-
+  claim if result is some(job) { job.batch == batch }
   claim (result is some(job) and job.work is :cook(_))
     == (batch.stocked_in is none and batch.cooked == session)
   claim if batch.stocked_in is none and batch.cooked > session { result is none }
@@ -126,7 +123,7 @@ fn job_for(batch: Batch, session: Session, now: Session) -> Job? {
     (:defrost(thawed), defrost_minutes)
   }
 
-  Job { dish_id: batch.dish_id, dish: batch.dish, cooked_on: batch.cooked.day, work, minutes }
+  Job { batch, work, minutes }
 }
 
 fn shares_of(batch: Batch) -> Shares {

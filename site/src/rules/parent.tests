@@ -46,11 +46,11 @@ fn Parent.do_the_jobs(edit self, agenda: Agenda) -> List<Portion> {
   today = @home.now.day
   var to_defrost = List<Portion>()
   for job in agenda.jobs {
-    frozen = Portion { dish_id: job.dish_id, made_on: job.cooked_on, place: :freezer }
+    frozen = Portion { dish_id: job.batch.dish_id, made_on: job.batch.cooked.day, place: :freezer }
     match job.work {
       :cook(shares) => {
-        expect job.cooked_on == today
-        expect shares.frozen == 0 or @home.dishes[job.dish_id].keeping.freezer_days is not none
+        expect job.batch.cooked.day == today
+        expect shares.frozen == 0 or @home.dishes[job.batch.dish_id].keeping.freezer_days is not none
         chilled = Portion { ..frozen, place: :fridge }
         @house.grow_by(shares.packed + shares.chilled + shares.left_over, chilled)
         @house.grow_by(shares.frozen, frozen)
@@ -59,7 +59,7 @@ fn Parent.do_the_jobs(edit self, agenda: Agenda) -> List<Portion> {
         thawed = Portion { ..frozen, place: :thawed(today) }
         expect @home.now.is_evening and @is_good(thawed, today + 1)
         expect portions <= @cells_on(today + 1).count(((dish_id, journey)) => {
-          dish_id == job.dish_id and journey == Journey { cooked_on: job.cooked_on, route: :frozen }
+          dish_id == job.batch.dish_id and journey == Journey { cooked_on: job.batch.cooked.day, route: :frozen }
         })
 
         for _ in 0..portions { @take_out(frozen) }

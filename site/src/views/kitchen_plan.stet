@@ -77,7 +77,7 @@ view Jobs(agenda: Agenda) {
   <ul>
     for i, job in agenda.jobs key i {
       <li class.thawing={job.work is not :cook(_)}>
-        <DishIcon dish={job.dish}/>
+        <DishIcon dish={job.batch.dish}/>
         <b>{title_of(job)}</b>
         <small>{detail_of(job)}</small>
         if job.minutes > 0 { <span class="minutes">"{job.minutes} min"</span> }
@@ -95,16 +95,16 @@ view Jobs(agenda: Agenda) {
 
 fn title_of(job: Job) -> Text {
   match job.work {
-    :cook(_) => job.dish.name
-    :thaw(_) => "Thaw {job.dish.name}"
-    :defrost(_) => "Defrost {job.dish.name}"
+    :cook(_) => job.batch.dish.name
+    :thaw(_) => "Thaw {job.batch.dish.name}"
+    :defrost(_) => "Defrost {job.batch.dish.name}"
   }
 }
 
 fn detail_of(job: Job) -> Text {
-  which = "made on {short_date(job.cooked_on)}"
+  which = "made on {short_date(job.batch.cooked.day)}"
   match job.work {
-    :cook(shares) => "Make {job.dish.batch_size}: {describe(shares)}"
+    :cook(shares) => "Make {job.batch.size}: {describe(shares)}"
     :thaw(portions) => "Move {portions} to the fridge, {which}"
     :defrost(portions) => "Take {portions} from the freezer, {which}"
   }
@@ -123,9 +123,9 @@ fn describe(shares: Shares) -> Text {
 fn advice_for(agenda: Agenda) -> Text {
   excess = "{agenda.overtime().with_noun("minute", "minutes")} too many."
   if agenda.longest_job() is not some(job) or job.work is not :cook(_) { return excess }
-  if job.dish.keeping.keeps() {
-    return "{excess} Try something quicker than {job.dish.name}."
+  if job.batch.dish.keeping.keeps() {
+    return "{excess} Try something quicker than {job.batch.dish.name}."
   }
 
-  "{excess} Try swapping {job.dish.name} for something that can be made ahead."
+  "{excess} Try swapping {job.batch.dish.name} for something that can be made ahead."
 }
