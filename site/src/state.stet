@@ -3,6 +3,7 @@ import storage
 import extra/undo
 import ./dates { current_session }
 import ./rules/agenda { agendas_for }
+import ./rules/batch { Batch }
 import ./rules/calendar { Week, week_of }
 import ./rules/child { ChildId }
 import ./rules/dish { BatchSize }
@@ -47,7 +48,7 @@ pub fn suggestion_for(cell: Cell) -> Suggestion? { @suggestions.first_where(it =
 // That's the current week, unless planning has only begun for the next.
 fn first_week_to_show(home: Household) -> Week {
   current = home.now.week()
-  weeks = home.menu.keys().map(cell => week_of(cell.box.day))
+  weeks = home.menu.keys().map(cell => week_of(cell.box.day)) + home.pins.map(it => it.session.week())
   if not weeks.has(current) and weeks.has(current.plus(1)) { current.plus(1) } else { current }
 }
 
@@ -81,6 +82,12 @@ pub fn take_suggestions(taken: [Suggestion]) {
       if not home.menu.has(it.cell) { home.put(it.cell, it.dish_id) }
     }
   )
+}
+
+// A job can stay on show for a minute after its session has ended.
+pub fn is_still_planned(batch: Batch) -> Bool {
+  read_the_clock()
+  @batches.has(batch)
 }
 
 pub fn take_from_stock(lot: Lot, portions: BatchSize) {

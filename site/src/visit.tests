@@ -13,6 +13,14 @@ pub fn open_on_sunday(home: Household) -> BrowserTab {
   tab
 }
 
+// Another tab on what has been saved.
+pub fn open_again() -> BrowserTab {
+  tab = open_blank_tab()
+  tab.set_time_zone("Pacific/Pago_Pago")
+  tab.visit("/")
+  tab
+}
+
 // Each of a session's jobs, as "title / detail / minutes".
 pub fn jobs_in(tab: BrowserTab, session: Str) -> List<Text> {
   list = "[aria-label=\"{session}\"] li"

@@ -30,6 +30,9 @@ li { display: grid; grid-template-columns: auto minmax(0, 1fr) auto; align-items
 li:has(small) > :global(svg) { grid-row: span 2 }
 b { font-weight: 600 }
 li small { grid-area: 2 / 2 / 3 / 4; color: var(--muted-foreground) }
+li:has(> :global(.job-menu)) small { grid-column: 2 }
+li > :global(.job-menu) { grid-area: 2 / 3; justify-self: end; margin-block: -0.3rem }
+li > .card-note { grid-column: 2 / -1 }
 .thawing b { color: var(--frozen) }
 .tool { display: grid; place-items: center; width: 1.6rem; color: var(--muted-foreground) }
 .minutes { grid-area: 1 / 3; color: var(--muted-foreground); font-size: 0.8rem; white-space: nowrap }

@@ -2,9 +2,11 @@
 import icons { Icon }
 import ../dates { month_and_day, session_name, short_date }
 import ../rules/agenda { Agenda, Job, Shares }
+import ../rules/batch { Batch }
 import ../rules/calendar { Session, evening, morning }
 import ../state
 import ./food { DishIcon }
+import ./job_menu { JobMenu, SizeDialog }
 import ./session_minutes { MinutesButton, OwnMinutesNote }
 import ./time_meter { TimeMeter }
 
@@ -29,14 +31,19 @@ pub view KitchenPlan() {
         }
       </div>
     }
+    <SizeDialog/>
   </section>
 }
+
+pub fn card_id(session: Session) -> HtmlName { "session-{session.day}-{Int(session.is_evening)}" }
 
 // Friday evening has no agenda, and nor does a session that's over.
 view SessionCard(session: Session, is_wide: Bool = false) {
   agenda = state.agendas.get(session) else return
 
   <article
+    id={card_id(session)}
+    tabindex="-1"
     class="session"
     class.spread={is_wide}
     class.idle={agenda.is_idle()}
@@ -81,6 +88,10 @@ view Jobs(agenda: Agenda) {
         <b>{title_of(job)}</b>
         <small>{detail_of(job)}</small>
         if job.minutes > 0 { <span class="minutes">"{job.minutes} min"</span> }
+        if job.work is :cook(_) {
+          <JobMenu batch={job.batch} name={name_of(agenda, i)} key={job.batch}/>
+          <PinNote batch={job.batch}/>
+        }
       </li>
     }
     if agenda.boxes > 0 {
@@ -91,6 +102,22 @@ view Jobs(agenda: Agenda) {
       </li>
     }
   </ul>
+}
+
+view PinNote(batch: Batch) {
+  if batch.pin is none { return }
+
+  <p class="card-note">
+    <Icon name={icons.pin}/>
+    if batch.servings.is_empty() { "Pinned. No box uses it." } else { "Pinned" }
+  </p>
+}
+
+// Such as "Salad, Sunday prep". A second job for that dish is "Salad 2, Sunday prep".
+fn name_of(agenda: Agenda, position: Int) -> Text {
+  title = title_of(agenda.jobs[position])
+  earlier = agenda.jobs[..position].count(job => title_of(job) == title)
+  "{title}{if earlier > 0 { " {earlier + 1}" } else { "" }}, {session_name(agenda.session)}"
 }
 
 fn title_of(job: Job) -> Text {
