@@ -32,7 +32,7 @@ live saved = storage.slot(
 pub live is_unreadable = @saved.is_unreadable
 pub live home = caught_up(@saved.value, @now)
 pub live batches = plan(@home)
-pub live journeys = journeys_in(@batches)
+pub live journeys = journeys_in(@batches, @home.made)
 
 pub fn is_untouched_sample() -> Bool { @saved.found is none }
 
@@ -48,7 +48,7 @@ pub fn suggestion_for(cell: Cell) -> Suggestion? { @suggestions.first_where(it =
 // That's the current week, unless planning has only begun for the next.
 fn first_week_to_show(home: Household) -> Week {
   current = home.now.week()
-  weeks = home.menu.keys().map(cell => week_of(cell.box.day)) + home.pins.map(it => it.session.week())
+  weeks = home.menu.keys().map(cell => week_of(cell.box.day)) + home.pins.map(it => it.session.week()) + home.made.map(it => it.session.week())
   if not weeks.has(current) and weeks.has(current.plus(1)) { current.plus(1) } else { current }
 }
 

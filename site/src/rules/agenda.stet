@@ -3,23 +3,28 @@ import ./batch { Batch }
 import ./calendar { Session, Week, morning }
 import ./household { Household }
 import ./keeping { Place }
+import ./made { MadeJob, Shares }
 import ./remains { left_in }
 import ./workload { boxes_to_pack, defrost_minutes, minutes_available, minutes_needed }
-
-// Where the portions of a batch go as soon as it's cooked. Those that are `left_over` have no box,
-// and won't keep until another morning.
-pub data Shares { packed: Int, chilled: Int, frozen: Int, left_over: Int }
 
 // To `thaw` is to move portions to the fridge overnight, and to `defrost` is to do it on the spot.
 pub type Work = cook(Shares) | thaw(portions: Int) | defrost(portions: Int)
 
 pub data Job { batch: Batch, work: Work, minutes: Int }
 
-pub data Agenda { session: Session, jobs: List<Job>, boxes: Int, minutes: Int, limit: Int }
+// `jobs` are still to do, and `made` have been ticked.
+pub data Agenda {
+  session: Session,
+  jobs: List<Job>,
+  made: List<MadeJob>,
+  boxes: Int,
+  minutes: Int,
+  limit: Int,
+}
 
 pub fn Agenda.overtime(self) -> Int { max(@minutes - @limit, 0) }
 
-pub fn Agenda.is_idle(self) -> Bool { @jobs.is_empty() and @boxes == 0 }
+pub fn Agenda.is_idle(self) -> Bool { @jobs.is_empty() and @made.is_empty() and @boxes == 0 }
 
 pub fn Agenda.longest_job(self) -> read Job? { @jobs.max_by(job => job.minutes) }
 
@@ -41,7 +46,10 @@ pub fn agenda_for(home: Household, batches: [Batch], session: Session) -> Agenda
   }
 
   // The minutes that decide on a warning are those of the jobs on show, and of the packing.
-  claim result.minutes == result.jobs.sum(job => job.minutes) + result.boxes * home.limits.packing
+  claim result.minutes
+    == result.jobs.sum(job => job.minutes)
+      + result.made.sum(job => job.minutes())
+      + result.boxes * home.limits.packing
 
   var jobs = batches.filter_map(batch => job_for(batch, session, home.now))
   prove jobs.sum(job => job.minutes) == batches.sum(batch => minutes_on(batch, session, home.now))
@@ -50,6 +58,7 @@ pub fn agenda_for(home: Household, batches: [Batch], session: Session) -> Agenda
   Agenda {
     session,
     jobs,
+    made: home.made.filter(job => job.session == session),
     boxes: if session.is_evening { 0 } else { boxes_to_pack(home, session.day) },
     minutes: minutes_needed(home, batches, session),
     limit: minutes_available(home, session),
@@ -126,7 +135,7 @@ fn job_for(batch: Batch, session: Session, now: Session) -> Job? {
   Job { batch, work, minutes }
 }
 
-fn shares_of(batch: Batch) -> Shares {
+pub fn shares_of(batch: Batch) -> Shares {
   proved require batch.is_to_cook()
   claim result.packed + result.chilled + result.frozen + result.left_over == batch.size
   claim if batch.dish.keeping.freezer_days is none { result.frozen == 0 }

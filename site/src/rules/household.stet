@@ -6,6 +6,7 @@ import ./child { Child, ChildId, is_free_of }
 import ./dish { BatchSize, Dish, DishId, Measure, Minutes }
 import ./keeping { Place, is_good_on }
 import ./lunchbox { Cell, Lunchbox }
+import ./made { MadeJob }
 import ./names { key_of }
 
 // Portions that have been cooked already, and are together in the fridge or the freezer.
@@ -32,8 +33,8 @@ pub data Limits {
   packing: Minutes = 4,
 }
 
-// `stock` is what's in the kitchen as the session `now` begins. A session that's in `own_minutes`
-// has those in place of its usual limit.
+// `stock` is what's in the kitchen as the session `now` begins, and what has been ticked as made
+// since. A session that's in `own_minutes` has those in place of its usual limit.
 pub type Household {
   pub readonly now: Session,
   pub readonly children: Map<ChildId, Child> = Map(),
@@ -45,11 +46,13 @@ pub type Household {
   pub limits: Limits = Limits {},
   pub readonly own_minutes: Map<Session, Minutes> = Map(),
   pub readonly pins: List<Pin> = [],
+  pub readonly made: List<MadeJob> = [],
   next_id: Int = 1,
 }
   claim every cell, dish_id in @menu { @dishes.has(dish_id) and @children.has(cell.box.child) }
   claim every lot in @stock { @dishes.has(lot.dish_id) and lot.cooked_on <= @now.day }
   claim every pin in @pins { @dishes.has(pin.dish_id) and pin.session >= @now }
+  claim every job in @made { @dishes.has(job.dish_id) and job.session >= @now }
   claim every id, _ in @dishes { Int(id) < @next_id }
   claim every id, _ in @children { Int(id) < @next_id }
 
@@ -83,6 +86,7 @@ pub fn Household.afresh(self, now: Session) -> Household {
     limits: @limits,
     own_minutes: Map(),
     pins: [],
+    made: [],
     next_id: @next_id,
   }
 
@@ -107,10 +111,12 @@ pub fn Household.replace_dish(edit self, id: DishId, take dish: Dish) {
 pub fn Household.remove_dish(edit self, id: DishId) {
   claim @stock == (old @stock).filter(lot => lot.dish_id != id)
   claim @pins == (old @pins).filter(pin => pin.dish_id != id)
+  claim @made == (old @made).filter(job => job.dish_id != id)
 
   @menu.retain((_, dish_id) => dish_id != id)
   @stock.retain(lot => lot.dish_id != id)
   @pins.retain(pin => pin.dish_id != id)
+  @made.retain(job => job.dish_id != id)
   @dishes.retain((other, _) => other != id)
 }
 
@@ -271,12 +277,21 @@ pub fn Household.set_pin(edit self, position: Size?, pin: Pin) {
 
 pub fn Household.remove_pin(edit self, position: Size) { _ = @pins.remove(position) }
 
+// Keeps the job for its card, and counts its ingredients as used.
+pub fn Household.note_made(edit self, take job: MadeJob) {
+  require @dishes.has(job.dish_id) and job.session >= @now
+
+  @used_this_week.append(job.dish.measures_for(job.portions))
+  @made.push(job)
+}
+
 // Moves on to a later session, with what's in the kitchen by then, and what was used up on the way.
 pub fn Household.move_on(edit self, now: Session, take stock: List<Lot>, used: [Measure]) {
   proved require every lot in stock { @dishes.has(lot.dish_id) and lot.cooked_on <= now.day }
 
   if now.week() == @now.week() { @used_this_week.extend(used) } else { @used_this_week = [] }
   @pins.retain(pin => pin.session >= now)
+  @made.retain(job => job.session >= now)
   @now = now
   @stock = stock
 }

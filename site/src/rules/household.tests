@@ -90,7 +90,7 @@ test "a household reads back from JSON, unless its menu names a dish that isn't 
 test "a household that an earlier build saved is still read" {
   var home = family()
   serve(edit home, recipe("Stew"), [monday])
-  unchosen = json.encode(home).replace(`"own_minutes":[],"pins":[],`, "")
+  unchosen = json.encode(home).replace(`"own_minutes":[],"pins":[],"made":[],`, "")
   expect not unchosen.contains("own_minutes") and json.try_decode<Household>(unchosen) == home
   unmarked = unchosen.replace(`,"marks":[]`, "")
   expect not unmarked.contains("marks") and json.try_decode<Household>(unmarked) == home

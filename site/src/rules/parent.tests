@@ -34,7 +34,7 @@ fn Parent.pack(edit self, portion: Portion) {
 
 // What each of that day's cells holds, and what it says about where that comes from.
 fn Parent.cells_on(self, day: Day) -> List<(DishId, Journey)> {
-  journeys = journeys_in(plan(@home))
+  journeys = journeys_in(plan(@home), @home.made)
   @home.menu.keys()
     .filter(cell => cell.box.day == day)
     .map(cell => (@home.menu[cell], journeys[cell]))
@@ -50,7 +50,8 @@ fn Parent.do_the_jobs(edit self, agenda: Agenda) -> List<Portion> {
     match job.work {
       :cook(shares) => {
         expect job.batch.cooked.day == today
-        expect shares.frozen == 0 or @home.dishes[job.batch.dish_id].keeping.freezer_days is not none
+        expect shares.frozen == 0
+          or @home.dishes[job.batch.dish_id].keeping.freezer_days is not none
         chilled = Portion { ..frozen, place: :fridge }
         @house.grow_by(shares.packed + shares.chilled + shares.left_over, chilled)
         @house.grow_by(shares.frozen, frozen)
@@ -59,7 +60,8 @@ fn Parent.do_the_jobs(edit self, agenda: Agenda) -> List<Portion> {
         thawed = Portion { ..frozen, place: :thawed(today) }
         expect @home.now.is_evening and @is_good(thawed, today + 1)
         expect portions <= @cells_on(today + 1).count(((dish_id, journey)) => {
-          dish_id == job.batch.dish_id and journey == Journey { cooked_on: job.batch.cooked.day, route: :frozen }
+          dish_id == job.batch.dish_id
+            and journey == Journey { cooked_on: job.batch.cooked.day, route: :frozen }
         })
 
         for _ in 0..portions { @take_out(frozen) }

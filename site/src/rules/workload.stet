@@ -21,6 +21,7 @@ pub fn usual_minutes(home: Household, session: Session) -> Minutes {
 pub fn minutes_needed(home: Household, batches: [Batch], session: Session) -> Int {
   cooking =
     batches.sum(batch => if batch.is_cooked_at(session) { batch.minutes() } else { 0 })
+    + home.made.sum(job => if job.session == session { job.minutes() } else { 0 })
   if session.is_evening { return cooking }
 
   defrosting = batches.count(batch => batch.portions_thawed_at(session, home.now) > 0)

@@ -1,9 +1,10 @@
 // What to cook, freeze and thaw in each of the week's sessions.
 import icons { Icon }
 import ../dates { month_and_day, session_name, short_date }
-import ../rules/agenda { Agenda, Job, Shares }
+import ../rules/agenda { Agenda, Job }
 import ../rules/batch { Batch }
 import ../rules/calendar { Session, evening, morning }
+import ../rules/made { Shares }
 import ../state
 import ./food { DishIcon }
 import ./job_menu { JobMenu, SizeDialog }
