@@ -1,14 +1,14 @@
 // Ren's parent, who has three dishes, and overrules the plan on the sessions' cards.
 import test_tabs { BrowserTab, css, role, wait }
-import ./rules/calendar { Day }
+import ./rules/calendar { Day, Session, evening }
 import ./rules/dish { Dish, Ingredient }
 import ./rules/household { Household }
-import ./rules/kitchen { family, hana, recipe, serve }
+import ./rules/kitchen { family, hana, recipe, serve, sunday }
 import ./visit { open_again }
 
 // Each list has the days on which that dish is in Ren's box.
-pub fn rens_week(karaage: [Day] = [], salad: [Day] = [], omelette: [Day] = []) -> Household {
-  var home = family()
+pub fn rens_week(karaage: [Day] = [], salad: [Day] = [], omelette: [Day] = [], now: Session = evening(sunday)) -> Household {
+  var home = family(now)
   home.remove_child(hana)
   fried = Dish {
     ..recipe("Karaage", makes: 6, minutes: 20, freezer: 14),

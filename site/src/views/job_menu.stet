@@ -88,6 +88,6 @@ fn unpin(batch: Batch) {
   Window.focus(card_id(batch.cooked))
 }
 
-fn report_change() {
+pub fn report_change() {
   toasts.show("That job has just changed, or its session has ended.", kind: :warning)
 }

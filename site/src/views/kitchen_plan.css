@@ -24,18 +24,6 @@ header { display: flex; align-items: center; gap: 0.2rem }
 h3 { display: flex; flex: 1; flex-wrap: wrap; align-items: center; gap: 0.4rem; margin: 0; font-size: 0.95rem }
 h3 small { color: var(--muted-foreground); font-weight: 400 }
 
-ul { display: grid; gap: 0.55rem; margin: 0; padding: 0; list-style: none }
-.spread ul { grid-template-columns: repeat(auto-fill, minmax(14rem, 1fr)); gap: 0.7rem 2.2rem }
-li { display: grid; grid-template-columns: auto minmax(0, 1fr) auto; align-items: center; column-gap: 0.5rem; margin: 0; line-height: 1.3; overflow-wrap: anywhere }
-li:has(small) > :global(svg) { grid-row: span 2 }
-b { font-weight: 600 }
-li small { grid-area: 2 / 2 / 3 / 4; color: var(--muted-foreground) }
-li:has(> :global(.job-menu)) small { grid-column: 2 }
-li > :global(.job-menu) { grid-area: 2 / 3; justify-self: end; margin-block: -0.3rem }
-li > .card-note { grid-column: 2 / -1 }
-.thawing b { color: var(--frozen) }
-.tool { display: grid; place-items: center; width: 1.6rem; color: var(--muted-foreground) }
-.minutes { grid-area: 1 / 3; color: var(--muted-foreground); font-size: 0.8rem; white-space: nowrap }
 .advice { padding: 0.5rem 0.6rem; border-radius: 0.5rem; background: var(--destructive-soft); color: var(--destructive); font-size: 0.85rem }
 
 @media screen and (width < 66rem) {

@@ -33,7 +33,7 @@ pub view StockForm() {
   <form class="sheet" on.submit={submit()} on.input={@problem = none}>
     <h3>"Already in the fridge or the freezer?"</h3>
     <p class="muted">
-      "Add what's left from dinner, and it's used before anything new is cooked. The batches that you've planned are added by themselves, as their sessions pass."
+      "Add what's left from dinner, and it's used before anything new is cooked. The batches that you've planned are added by themselves, when you tick them or their sessions pass."
     </p>
     <div class="fields">
       <label>
