@@ -14,6 +14,7 @@ p { margin: 0 }
   border-radius: 0.9rem;
   background: var(--card);
   break-inside: avoid;
+  scroll-margin-top: var(--day-gap);
 }
 
 .session.idle { border-style: dashed; background: none }
@@ -26,7 +27,10 @@ h3 small { color: var(--muted-foreground); font-weight: 400 }
 
 .advice { padding: 0.5rem 0.6rem; border-radius: 0.5rem; background: var(--destructive-soft); color: var(--destructive); font-size: 0.85rem }
 
+.next-session { display: none; width: 100%; margin-bottom: 0.7rem; background: var(--card) }
+
 @media screen and (width < 66rem) {
+  .next-session { display: flex }
   .sessions, .day-sessions { display: flex; flex-direction: column; gap: var(--day-gap) }
   .gone, .day-sessions:not(:has(.session)) { display: none }
 }

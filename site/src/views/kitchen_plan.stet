@@ -36,6 +36,22 @@ pub view KitchenPlan() {
 
 pub fn card_id(session: Session) -> HtmlName { "session-{session.day}-{Int(session.is_evening)}" }
 
+// On a narrow screen the cards are a long way down. A week that's over has none, so from there this
+// goes back to the current one.
+pub view NextSessionButton() {
+  live session = max(state.home.now, max(state.week, state.home.now.week()).prep_session())
+
+  fn go() {
+    state.show_week(@session.week())
+    Window.scroll_to(card_id(@session))
+    Window.focus(card_id(@session))
+  }
+
+  <button class="next-session" on.click={go()}>
+    <Icon name={icons.arrow_down}/>"Go to {session_name(@session)}"
+  </button>
+}
+
 // Friday evening has no agenda, and nor does a session that's over.
 view SessionCard(session: Session, is_wide: Bool = false) {
   agenda = state.agendas.get(session) else return

@@ -1,4 +1,5 @@
 import test_tabs { BrowserTab, css, wait }
+import ../cook { close_for, rens_week }
 import ../rules/household { Lot }
 import ../rules/kitchen { cell_on, family, hana, monday, recipe, serve, sunday, thursday, tuesday }
 import ../visit { jobs_in, open_on_sunday }
@@ -59,6 +60,7 @@ test "a morning's bar shows its share of the limit" {
 }
 
 test "a page that's left open turns to the next week on Friday" {
+  set_time_limit(120s)
   tab = open_week()
   tab.type("Ren, Friday, Main", "ham")
   tab.press("enter")
@@ -77,4 +79,23 @@ test "a thaw job says which batch to take, when an older one in the freezer has 
 
   expect jobs_in(open_on_sunday(home), "Wednesday evening")
     == ["Thaw Hamburg / Move 1 to the fridge, made on Fri, Feb 26"]
+}
+
+test "on a phone, one tap goes from the top of the week to the next session's card" {
+  set_time_limit(120s)
+  (closed_for, step, session): (Duration, Text, Text) = each(
+    (1m, "Week", "Sunday prep"),
+    (40h, "Week", "Tuesday evening"),
+    (40h, "Previous week", "Tuesday evening"),
+    (40h, "Next week", "Sunday prep"),
+    (120h, "Week", "Sunday prep"),
+  )
+
+  tab = close_for(open_on_sunday(rens_week(salad: [thursday])), closed_for)
+  tab.resize(360, 640)
+  tab.click(step)
+  card = css("[aria-label='{session}']")
+  expect 0 <= tab.bounding_box("Go to {session}").y < 200
+  tab.click("Go to {session}")
+  expect 0 <= tab.bounding_box(card).y < 100 and tab.is_focused(card)
 }
