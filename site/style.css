@@ -44,7 +44,7 @@ h2 { margin: 0; font: 700 1.4rem var(--font-heading) }
 
 /* The controls on a session's card are small, so that its jobs stay easy to read. */
 .card-button { flex: none; width: 1.7rem; height: 1.7rem; min-height: 0; color: var(--muted-foreground) }
-.card-note { display: flex; align-items: center; gap: 0.3rem; margin: 0; color: var(--primary-text); font-size: 0.8rem }
+.card-note { display: flex; align-items: center; gap: 0.3rem; margin: 0; font-size: 0.8rem; font-weight: 600 }
 
 @media (pointer: coarse) {
   .card-button { width: 2.6rem; height: 2.6rem }

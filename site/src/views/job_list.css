@@ -9,12 +9,13 @@ li > :global(.job-menu) { grid-area: 2 / 3; justify-self: end; margin-block: -0.
 li > :is(.card-note, .tick) { grid-column: 2 / -1 }
 .thawing b { color: var(--frozen) }
 .tool { display: grid; place-items: center; width: 1.6rem; color: var(--muted-foreground) }
-.minutes { grid-area: 1 / 3; color: var(--muted-foreground); font-size: 0.8rem; white-space: nowrap }
+.minutes { grid-area: 1 / 3; justify-self: end; color: var(--muted-foreground); font-size: 0.8rem; white-space: nowrap }
 
 .tick { display: flex; align-items: center; justify-self: start; gap: 0.4rem; margin-top: 0.2rem; font-size: 0.85rem; font-weight: 400; cursor: pointer }
 .made b { color: var(--muted-foreground) }
 .made .tick { color: var(--packed); font-weight: 600 }
 
 @media (pointer: coarse) {
+  li > :global(.job-menu) { margin-block: -0.8rem }
   .tick { min-height: 2.4rem; margin-top: 0; padding-inline-end: 1rem }
 }
