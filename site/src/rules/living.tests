@@ -1,6 +1,6 @@
 // Generated households live through two weeks, changing their minds as they go. A parent does just
 // what the page says, and keeps their own list of the portions in the house.
-import ./calendar { Day, morning }
+import ./calendar { Day, Session, morning }
 import ./dish { Dish, DishId }
 import ./household { Household, Limits, Lot }
 import ./keeping { Place }
@@ -19,6 +19,10 @@ type DaysAhead = Int where 0 <= it <= 11
 data Recipe { makes: Portions, minutes: Few, fridge: Few, freezer: Portions?, has_egg: Bool }
 data Entry { dish: Few, day: DaysAhead, is_for_hana: Bool, compartment: Compartment }
 data Leftovers { dish: Few, days_old: Few, is_frozen: Bool, portions: Portions }
+data Pinning { job: DaysAhead, move: DaysAhead, portions: Portions }
+data OwnMinutes { days_ahead: Few, is_evening: Bool, quarters: Few? }
+
+type Choice = pin(Pinning) | unpin(Few) | tick(Few) | set_minutes(OwnMinutes)
 
 type Step =
   | put(Entry)
@@ -29,6 +33,7 @@ type Step =
   | eat_from_lot(Few)
   | throw_out
   | take_suggestions
+  | choose(Choice)
 
 fn dish_for(it: Recipe) -> Dish {
   recipe(
@@ -63,6 +68,24 @@ fn lot_of(home: Household, it: Leftovers) -> Lot {
   }
 }
 
+fn choose(edit parent: Parent, choice: Choice) {
+  match choice {
+    :pin(it) => parent.pin_a_job(it.job, it.move, it.portions)
+    :unpin(job) => parent.unpin_a_job(job)
+    :tick(job) => parent.tick_a_job(job)
+    :set_minutes(it) => {
+      session = Session { day: parent.home.now.day + it.days_ahead, is_evening: it.is_evening }
+      parent.home.set_minutes(session, it.quarters.map(quarters => quarters * 15))
+    }
+  }
+}
+
+fn after_choices(take home: Household, choices: [Choice]) -> Household {
+  var parent = Parent { home, promised: home.pins }
+  for choice in choices { choose(edit parent, choice) }
+  parent.home
+}
+
 fn take_step(edit parent: Parent, step: Step) {
   dish_ids = parent.home.dishes.keys()
   match step {
@@ -73,6 +96,7 @@ fn take_step(edit parent: Parent, step: Step) {
     :add_leftovers(it) => parent.add_leftovers(lot_of(parent.home, it))
     :eat_from_lot(position) => parent.eat_from_lot(position)
     :throw_out => parent.throw_out()
+    :choose(choice) => choose(edit parent, choice)
     :take_suggestions => for it in suggest(parent.home, parent.home.now.week()) {
       expect parent.home.put(it.cell, it.dish_id)
     }
@@ -121,12 +145,21 @@ test "a daily dish is followed from its leftovers and its batches, whatever its 
   ])
 }
 
+test "a parent who overrules the plan in every session cooks each pin once, and fills each cell" (
+  recipes: [Recipe; 4],
+  entries: List<Entry>,
+  choices: [Choice; 24],
+) {
+  live_two_weeks(recipes, entries, choices.flat_map(it => [Step.choose(it), Step.wait(1)]))
+}
+
 test "the stock is the same whether or not the page was opened on the way" (
   recipes: [Recipe; 4],
   entries: List<Entry>,
+  choices: List<Choice>,
   opened: DaysAhead,
 ) {
-  home = family_with(recipes, entries)
+  home = after_choices(family_with(recipes, entries), choices)
   end = morning(monday + 12)
   expect caught_up(caught_up(home, morning(monday + opened)), end) == caught_up(home, end)
 }
@@ -134,8 +167,9 @@ test "the stock is the same whether or not the page was opened on the way" (
 test "the two weeks pack every cell, and account for every portion" (
   recipes: [Recipe; 4],
   entries: List<Entry>,
+  choices: List<Choice>,
 ) {
-  home = family_with(recipes, entries)
+  home = after_choices(family_with(recipes, entries), choices)
   batches = plan(home)
   (first, second) = (tally_for(batches, home.now, week), tally_for(batches, home.now, week.plus(1)))
   expect first.packed + second.packed == home.menu.size
@@ -175,11 +209,13 @@ test "a suggestion cuts the waste with no more batches, alone or with the others
   recipes: [Recipe; 4],
   entries: List<Entry>,
   stock: List<Leftovers>,
+  choices: List<Choice>,
 ) {
   var home = family_with(recipes, entries)
   try_the_suggestions(home)
   for it in stock { home.add_lot(lot_of(home, it)) }
   try_the_suggestions(home)
+  try_the_suggestions(after_choices(home, choices))
 }
 
 test "a suggestion that would help only along with another isn't made" {
@@ -214,10 +250,24 @@ test "following the plan never brings a batch that wasn't shopped for" (
   recipes: [Recipe; 4],
   entries: List<Entry>,
   limits: (Few, Few, Few),
+  choices: List<Choice>,
 ) {
   var home = family_with(recipes, entries)
   home.limits = Limits { morning: limits.0 * 15, evening: limits.1 * 15, sunday: limits.2 * 30 }
   expect follow_the_plan(home) succeeds
+  expect follow_the_plan(after_choices(home, choices)) succeeds
+}
+
+test "ticking a job never brings a batch that wasn't shopped for" (
+  recipes: [Recipe; 4],
+  entries: List<Entry>,
+  choices: List<Choice>,
+  job: Few,
+) {
+  home = after_choices(family_with(recipes, entries), choices)
+  ticked = after_choices(home, [:tick(job)])
+  counts = [home, ticked].map(it => it.made.size + plan(it).count(batch => batch.is_to_cook()))
+  expect counts[1] <= counts[0]
 }
 
 test "a crowded week needs no extra batch when its cooking is shuffled" {

@@ -1,16 +1,22 @@
 // A parent with a real fridge and freezer, who goes only by the jobs and the cells on show. They
 // count the keeping times for themselves, so this shares no rule with the code that it checks.
 import ./agenda { Agenda, agenda_for }
-import ./calendar { Day, is_school_day }
-import ./dish { DishId }
-import ./household { Household, Lot }
+import ./batch { Batch }
+import ./calendar { Day, Session, is_school_day }
+import ./dish { BatchSize, DishId }
+import ./household { Household, Lot, Pin }
 import ./journey { Journey, journeys_in }
 import ./keeping { Place }
+import ./made { Shares }
+import ./pinning { moves_for, pin_batch, unpin_batch }
 import ./planner { plan }
 import ./rollover { caught_up }
+import ./ticking { tick }
 
 pub data Portion { dish_id: DishId, made_on: Day, place: Place }
-pub data Parent { home: Household, house: List<Portion> = [] }
+
+// `promised` has the batches that they've pinned, and have yet to cook.
+pub data Parent { home: Household, house: List<Portion> = [], promised: List<Pin> = [] }
 
 fn Parent.is_good(self, portion: Portion, day: Day) -> Bool {
   keeping = @home.dishes[portion.dish_id].keeping
@@ -40,6 +46,26 @@ fn Parent.cells_on(self, day: Day) -> List<(DishId, Journey)> {
     .map(cell => (@home.menu[cell], journeys[cell]))
 }
 
+// A job that's shown as pinned has to be one that they pinned, in that session and at that size.
+fn Parent.cross_off(edit self, batch: Batch) {
+  if batch.pin is none { return }
+  pin = Pin { dish_id: batch.dish_id, session: batch.cooked, portions: batch.size }
+  _ = @promised.remove(@promised.find(pin) else panic("no such batch was pinned"))
+}
+
+fn Parent.cook(edit self, batch: Batch, shares: Shares) {
+  dish = @home.dishes[batch.dish_id]
+  chilled = shares.packed + shares.chilled + shares.left_over
+  expect batch.cooked.day == @home.now.day
+  expect shares.frozen == 0 or dish.keeping.freezer_days is not none
+  expect chilled + shares.frozen == if batch.pin is none { dish.batch_size } else { batch.size }
+
+  portion = Portion { dish_id: batch.dish_id, made_on: @home.now.day, place: :fridge }
+  @house.grow_by(chilled, portion)
+  @house.grow_by(shares.frozen, Portion { ..portion, place: :freezer })
+  @cross_off(batch)
+}
+
 // Returns the portions that the jobs say to defrost. Those to thaw are moved to the fridge, going
 // by the job alone.
 fn Parent.do_the_jobs(edit self, agenda: Agenda) -> List<Portion> {
@@ -48,14 +74,7 @@ fn Parent.do_the_jobs(edit self, agenda: Agenda) -> List<Portion> {
   for job in agenda.jobs {
     frozen = Portion { dish_id: job.batch.dish_id, made_on: job.batch.cooked.day, place: :freezer }
     match job.work {
-      :cook(shares) => {
-        expect job.batch.cooked.day == today
-        expect shares.frozen == 0
-          or @home.dishes[job.batch.dish_id].keeping.freezer_days is not none
-        chilled = Portion { ..frozen, place: :fridge }
-        @house.grow_by(shares.packed + shares.chilled + shares.left_over, chilled)
-        @house.grow_by(shares.frozen, frozen)
-      }
+      :cook(shares) => @cook(job.batch, shares)
       :thaw(portions) => {
         thawed = Portion { ..frozen, place: :thawed(today) }
         expect @home.now.is_evening and @is_good(thawed, today + 1)
@@ -97,11 +116,12 @@ fn Parent.pack_the_boxes(edit self, edit to_defrost: List<Portion>) {
 
 pub fn Parent.live_a_session(edit self) {
   agenda = agenda_for(@home, plan(@home), @home.now)
-  expect agenda.minutes == agenda.jobs.sum(job => job.minutes) + agenda.boxes * @home.limits.packing
+  expect agenda.minutes == agenda.jobs.sum(job => job.minutes) + agenda.made.sum(job => job.minutes()) + agenda.boxes * @home.limits.packing
 
   var to_defrost = @do_the_jobs(agenda)
   if not @home.now.is_evening { @pack_the_boxes(edit to_defrost) }
   expect to_defrost == []
+  expect @promised.all(pin => pin.session > @home.now)
 
   @home = caught_up(@home, @home.now.next())
   @check_the_stock()
@@ -140,4 +160,35 @@ pub fn Parent.throw_out(edit self) {
   while not is_school_day(day) { day += 1 }
   @house = @house.filter(portion => @is_good(portion, day))
   @home.discard_expired()
+}
+
+// A `choice` picks one of those on offer, going round again if there are fewer.
+fn Parent.batch_to_cook(self, choice: Int) -> Batch? {
+  batches = plan(@home).filter(batch => batch.is_to_cook())
+  if batches.is_empty() { none } else { batches[choice % batches.size] }
+}
+
+pub fn Parent.pin_a_job(edit self, choice: Int, move: Int, portions: BatchSize) {
+  batch = @batch_to_cook(choice) else return
+  sessions: List<Session> = [batch.cooked] + moves_for(batch, @home.now)
+  session = sessions[move % sessions.size]
+  @cross_off(batch)
+  @promised.push(Pin { dish_id: batch.dish_id, session, portions })
+  pin_batch(edit @home, batch, session, portions)
+}
+
+pub fn Parent.unpin_a_job(edit self, choice: Int) {
+  batch = @batch_to_cook(choice) else return
+  @cross_off(batch)
+  unpin_batch(edit @home, batch)
+}
+
+// Does one of the current session's cooking jobs, and ticks it.
+pub fn Parent.tick_a_job(edit self, choice: Int) {
+  session = max(@home.now, @home.now.week().prep_session())
+  jobs = agenda_for(@home, plan(@home), session).jobs.filter(job => job.work is :cook(_))
+  if jobs.is_empty() or session.day != @home.now.day { return }
+  job = jobs[choice % jobs.size]
+  if job.work is :cook(shares) { @cook(job.batch, shares) }
+  tick(edit @home, job.batch, 0)
 }
