@@ -7,7 +7,12 @@ import ./rules/kitchen { family, hana, recipe, serve, sunday }
 import ./visit { open_again }
 
 // Each list has the days on which that dish is in Ren's box.
-pub fn rens_week(karaage: [Day] = [], salad: [Day] = [], omelette: [Day] = [], now: Session = evening(sunday)) -> Household {
+pub fn rens_week(
+  karaage: [Day] = [],
+  salad: [Day] = [],
+  omelette: [Day] = [],
+  now: Session = evening(sunday),
+) -> Household {
   var home = family(now)
   home.remove_child(hana)
   fried = Dish {
@@ -43,8 +48,8 @@ pub fn reading(tab: BrowserTab, session: Str) -> Text {
 
 // The sessions that have a job to cook that dish, once for each job.
 pub fn sessions_cooking(tab: BrowserTab, dish: Str) -> List<Text> {
-  names =
-    tab.texts(css(".session h3")).map(title => title.words().list()[..2].join(" ").replace("Now", ""))
+  names = tab.texts(css(".session h3"))
+    .map(title => title.words().list()[..2].join(" ").replace("Now", ""))
   names.flat_map(name => List.filled(tab.count(css("[aria-label='{name}'] b", text: dish)), name))
 }
 

@@ -48,7 +48,9 @@ pub fn suggestion_for(cell: Cell) -> Suggestion? { @suggestions.first_where(it =
 // That's the current week, unless planning has only begun for the next.
 fn first_week_to_show(home: Household) -> Week {
   current = home.now.week()
-  weeks = home.menu.keys().map(cell => week_of(cell.box.day)) + home.pins.map(it => it.session.week()) + home.made.map(it => it.session.week())
+  weeks = home.menu.keys().map(cell => week_of(cell.box.day))
+    + home.pins.map(it => it.session.week())
+    + home.made.map(it => it.session.week())
   if not weeks.has(current) and weeks.has(current.plus(1)) { current.plus(1) } else { current }
 }
 

@@ -139,6 +139,7 @@ pub fn shares_of(batch: Batch) -> Shares {
   proved require batch.is_to_cook()
   claim result.packed + result.chilled + result.frozen + result.left_over == batch.size
   claim if batch.dish.keeping.freezer_days is none { result.frozen == 0 }
+  claim result.frozen == portions_to_freeze(batch)
 
   frozen = batch.servings.count(it => it.place is not :fridge)
   packed =
@@ -147,4 +148,9 @@ pub fn shares_of(batch: Batch) -> Shares {
   if batch.spare_place() is :freezer { return Shares { ..shares, frozen: frozen + batch.spare() } }
   if batch.dish.keeping.fridge_days == 0 { return Shares { ..shares, left_over: batch.spare() } }
   Shares { ..shares, chilled: shares.chilled + batch.spare() }
+}
+
+pub spec fn portions_to_freeze(batch: Batch) -> Int {
+  batch.servings.count(it => it.place is not :fridge)
+    + if batch.spare_place() is :freezer { batch.size - batch.servings.size } else { 0 }
 }

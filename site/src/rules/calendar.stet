@@ -89,5 +89,9 @@ pub spec fn is_from_sunday_on(session: Session, day: Day) -> Bool {
 
 // From the Sunday's prep to Friday's morning.
 pub fn Week.sessions(self) -> List<Session> {
+  claim every session: Session {
+    result.has(session) == (evening(@monday() - 1) <= session <= morning(@monday() + 4))
+  }
+
   @school_days().flat_map(day => [evening(day - 1), morning(day)])
 }

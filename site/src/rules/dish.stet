@@ -79,6 +79,8 @@ pub Dish is Json
 
 // The preparation time, once for each usual batch or part of one.
 pub fn Dish.minutes_for(self, portions: BatchSize) -> Int {
+  claim result == @prep_minutes * ((portions - 1) / @batch_size + 1)
+
   @prep_minutes * portions.ceil_div(@batch_size)
 }
 
@@ -93,6 +95,8 @@ pub fn Dish.measures_for(self, portions: BatchSize) -> List<Measure> {
 
 // It's in proportion, and rounded up to a hundredth.
 fn scaled(amount: Amount, portions: BatchSize, usual: BatchSize) -> BatchAmount {
+  claim (result.units - 1) * usual < amount.units * portions <= result.units * usual
+
   Quantity.units((amount.units * portions).ceil_div(usual))
 }
 

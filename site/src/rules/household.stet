@@ -142,6 +142,7 @@ pub fn Household.change_child(edit self, id: ChildId, change: fn(edit Child)) {
 
 pub fn Household.remove_child(edit self, id: ChildId) {
   claim @stock == old @stock
+  claim @pins == old @pins and @made == old @made
 
   @menu.retain((cell, _) => cell.box.child != id)
   @days_off.retain(box => box.child != id)
@@ -223,6 +224,8 @@ pub fn Household.empty_box(edit self, box: Lunchbox) {
       == if cell.box == box and not @is_past(box.day) { none } else { (old @menu).get(cell) }
   }
 
+  claim @pins == old @pins and @made == old @made
+
   for cell in box.cells() { @clear(cell) }
 }
 
@@ -233,6 +236,7 @@ pub fn Household.set_day_off(edit self, box: Lunchbox, is_off: Bool) {
   }
 
   claim @stock == old @stock
+  claim @pins == old @pins and @made == old @made
 
   if @is_past(box.day) { return }
   if is_off {
@@ -249,6 +253,8 @@ pub fn Household.fill_from(edit self, box: Lunchbox, source: Lunchbox) {
   claim every cell, dish_id in @menu {
     (old @menu).has(cell) or (cell.box == box and @may_eat(box.child, dish_id))
   }
+
+  claim @pins == old @pins and @made == old @made
 
   for cell in box.cells() {
     dish_id = copy (@menu.get(Cell { ..cell, box: source }) else continue)

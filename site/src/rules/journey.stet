@@ -15,7 +15,9 @@ pub fn journeys_in(batches: [Batch], made: [MadeJob]) -> Map<Cell, Journey> {
 
   claim every cell, journey in result {
     any batch in batches {
-      any serving in batch.servings { serving.cell == cell and is_true_of(journey, batch, serving, made) }
+      any serving in batch.servings {
+        serving.cell == cell and is_true_of(journey, batch, serving, made)
+      }
     }
   }
 
@@ -24,7 +26,8 @@ pub fn journeys_in(batches: [Batch], made: [MadeJob]) -> Map<Cell, Journey> {
     for serving in batch.servings {
       packing = morning(serving.cell.box.day)
       is_fresh = batch.cooked == packing
-        and (batch.is_to_cook() or made.any(job => job.dish_id == batch.dish_id and job.session == packing))
+        and (batch.is_to_cook()
+          or made.any(job => job.dish_id == batch.dish_id and job.session == packing))
       route: Route = if serving.place is not :fridge {
         :frozen
       } else if is_fresh {
@@ -40,7 +43,8 @@ pub fn journeys_in(batches: [Batch], made: [MadeJob]) -> Map<Cell, Journey> {
   found
 }
 
-// A cell is called fresh only if its portion is from the day that it's packed, and either has yet to be made or is of a dish that has been ticked that morning.
+// A cell is called fresh only if its portion is from the day that it's packed, and either has yet
+// to be made or is of a dish that has been ticked that morning.
 spec fn is_true_of(journey: Journey, batch: Batch, serving: Serving, made: [MadeJob]) -> Bool {
   day = serving.cell.box.day
   is_ticked = any job in made { job.dish_id == batch.dish_id and job.session == morning(day) }

@@ -116,7 +116,10 @@ fn Parent.pack_the_boxes(edit self, edit to_defrost: List<Portion>) {
 
 pub fn Parent.live_a_session(edit self) {
   agenda = agenda_for(@home, plan(@home), @home.now)
-  expect agenda.minutes == agenda.jobs.sum(job => job.minutes) + agenda.made.sum(job => job.minutes()) + agenda.boxes * @home.limits.packing
+  expect agenda.minutes
+    == agenda.jobs.sum(job => job.minutes)
+      + agenda.made.sum(job => job.minutes())
+      + agenda.boxes * @home.limits.packing
 
   var to_defrost = @do_the_jobs(agenda)
   if not @home.now.is_evening { @pack_the_boxes(edit to_defrost) }

@@ -1,11 +1,12 @@
 // Turns the menu into batches: those that are in stock, those that are pinned, and then the page's
 // own.
 import ./batch { Batch, Serving, is_safe }
-import ./calendar { Day, is_from_sunday_on, morning }
+import ./calendar { Day, Session, is_from_sunday_on, morning }
 import ./dish { Dish, DishId }
-import ./household { Household, Lot }
+import ./household { Household, Lot, Pin }
 import ./lunchbox { Cell }
-import ./timing { best_session }
+import ./timing { best_session, has_no_time_for }
+import ./workload { minutes_available }
 
 pub fn plan(home: Household) -> List<Batch> {
   // Each cell that has yet to be packed gets exactly one portion, and no other cell gets any.
@@ -19,13 +20,27 @@ pub fn plan(home: Household) -> List<Batch> {
   claim every batch in result { is_cooked_when_needed(batch) }
 
   // The plan starts from all of the stock, as it is, and any other portion has to be cooked.
-  claim result.size >= home.stock.size
+  claim result.size >= home.stock.size + home.pins.size
   claim portions_in_stock(result) == home.stock.sum(lot => lot.portions)
   claim every i, lot in home.stock { is_lot(result[i], lot) }
   claim every i in home.stock.size..result.size { result[i].is_to_cook() }
 
-  var batches = home.stock.map(lot => Batch.in_stock(lot, home.dishes[lot.dish_id]))
-  for i, pin in home.pins { batches.push(Batch.pinned(pin, i, home.dishes[pin.dish_id])) }
+  // Each pin has one batch, in its session and at its size, and no other batch is pinned.
+  claim every i, pin in home.pins { is_pin(result[home.stock.size + i], pin, i) }
+  claim portions_pinned(result, home.now) == portions_due(home)
+  claim every i, batch in result {
+    (batch.pin is not none) == (0 <= i - home.stock.size < home.pins.size)
+  }
+
+  // The page adds a batch only for a box that no batch before it has a good portion to spare for.
+  claim every i in home.stock.size + home.pins.size..result.size {
+    every j in 0..i { not could_replace(result[j], result[i]) }
+  }
+
+  // It cooks in a session with 0 minutes only if that box leaves it no other.
+  claim every batch in result { respects_time_off(home, batch) }
+
+  var batches = given_batches(home)
   cells = cells_to_fill(home)
   for i, cell in cells {
     invariant every other: Cell {
@@ -38,10 +53,21 @@ pub fn plan(home: Household) -> List<Batch> {
 
     invariant every batch in batches { follows(home, batch) }
     invariant every batch in batches { is_cooked_when_needed(batch) }
-    invariant batches.size >= home.stock.size
+    invariant batches.size >= home.stock.size + home.pins.size
     invariant portions_in_stock(batches) == home.stock.sum(lot => lot.portions)
     invariant every j, lot in home.stock { is_lot(batches[j], lot) }
     invariant every j in home.stock.size..batches.size { batches[j].is_to_cook() }
+    invariant every j, pin in home.pins { is_pin(batches[home.stock.size + j], pin, j) }
+    invariant portions_pinned(batches, home.now) == portions_due(home)
+    invariant every j, batch in batches {
+      (batch.pin is not none) == (0 <= j - home.stock.size < home.pins.size)
+    }
+
+    invariant every j in home.stock.size + home.pins.size..batches.size {
+      every k in 0..j { not could_replace(batches[k], batches[j]) }
+    }
+
+    invariant every batch in batches { respects_time_off(home, batch) }
 
     dish_id = home.menu[cell]
     if first_to_use(batches, dish_id, cell.box.day) is some(position) {
@@ -59,6 +85,20 @@ pub fn plan(home: Household) -> List<Batch> {
   batches
 }
 
+// Those that are there whatever the menu is: the stock, and then the pins.
+fn given_batches(home: Household) -> List<Batch> {
+  claim result.size == home.stock.size + home.pins.size
+  claim every batch in result { batch.servings.is_empty() and follows(home, batch) }
+  claim portions_in_stock(result) == home.stock.sum(lot => lot.portions)
+  claim every i, lot in home.stock { is_lot(result[i], lot) }
+  claim every i, pin in home.pins { is_pin(result[home.stock.size + i], pin, i) }
+  claim portions_pinned(result, home.now) == portions_due(home)
+
+  var batches = home.stock.map(lot => Batch.in_stock(lot, home.dishes[lot.dish_id]))
+  for i, pin in home.pins { batches.push(Batch.pinned(pin, i, home.dishes[pin.dish_id])) }
+  batches
+}
+
 spec fn is_to_pack(home: Household, cell: Cell) -> Bool {
   home.menu.has(cell) and morning(cell.box.day) >= home.now
 }
@@ -73,6 +113,19 @@ pub spec fn portions_on(batches: [Batch], day: Day) -> Int {
 
 pub spec fn portions_in_stock(batches: [Batch]) -> Int {
   batches.sum(batch => if batch.stocked_in is none { 0 } else { batch.size })
+}
+
+pub spec fn portions_pinned(batches: [Batch], session: Session) -> Int {
+  batches.sum(batch => if batch.pin is not none and batch.is_cooked_at(session) {
+    Int(batch.size)
+  } else {
+    0
+  })
+}
+
+// Those that are pinned to the current session.
+pub spec fn portions_due(home: Household) -> Int {
+  home.pins.sum(pin => if pin.session == home.now { Int(pin.portions) } else { 0 })
 }
 
 spec fn cells_to_pack_on(home: Household, day: Day) -> Int {
@@ -104,6 +157,28 @@ spec fn is_lot(batch: Batch, lot: Lot) -> Bool {
     and batch.cooked.day == lot.cooked_on
     and batch.size == lot.portions
     and batch.stocked_in == lot.place
+    and batch.pin is none
+}
+
+spec fn is_pin(batch: Batch, pin: Pin, position: Int) -> Bool {
+  batch.dish_id == pin.dish_id
+    and batch.cooked == pin.session
+    and batch.size == pin.portions
+    and batch.stocked_in is none
+    and batch.pin == position
+}
+
+spec fn could_replace(other: Batch, batch: Batch) -> Bool {
+  other.dish_id == batch.dish_id
+    and other.servings.size < other.size
+    and batch.servings.first() is some(first)
+    and is_safe(other.dish.keeping, other.cooked, other.spare_place(), first.cell.box.day)
+}
+
+spec fn respects_time_off(home: Household, batch: Batch) -> Bool {
+  if batch.is_to_cook() and batch.pin is none and minutes_available(home, batch.cooked) == 0 {
+    batch.servings.first() is some(first) and has_no_time_for(home, batch.dish, first.cell.box.day)
+  }
 }
 
 // The cells with the fewest choices of session go first, and the others are fitted round them.
@@ -156,6 +231,10 @@ fn days_needing(home: Household, cells: [Cell], dish_id: DishId) -> List<Day> {
 fn first_to_use(batches: [Batch], dish_id: DishId, day: Day) -> Size? {
   claim if result is some(i) {
     i < batches.size and batches[i].dish_id == dish_id and batches[i].place_for(day) is not none
+  }
+
+  claim if result is none {
+    every batch in batches { batch.dish_id != dish_id or batch.place_for(day) is none }
   }
 
   var best: Size? = none

@@ -3,11 +3,12 @@ import ./batch { Batch, Serving }
 import ./calendar { Session, morning }
 import ./household { Lot, portions_like }
 import ./keeping { Place }
-import ./planner { portions_in_stock, portions_on }
+import ./planner { portions_in_stock, portions_on, portions_pinned }
 
 pub fn stock_after(batches: [Batch], session: Session) -> List<Lot> {
   claim is_stock_after(batches, session, result)
-  claim result.sum(lot => lot.portions) >= portions_in_stock(batches) - packed_at(batches, session)
+  claim result.sum(lot => lot.portions)
+    >= portions_in_stock(batches) + portions_pinned(batches, session) - packed_at(batches, session)
   claim every lot in result {
     any batch in batches {
       is_made_by(batch, session) and is_left_of(batch, session, lot)
@@ -18,7 +19,9 @@ pub fn stock_after(batches: [Batch], session: Session) -> List<Lot> {
   for i, batch in batches {
     invariant is_stock_after(batches[..i], session, stock)
     invariant stock.sum(lot => lot.portions)
-      >= portions_in_stock(batches[..i]) - packed_at(batches[..i], session)
+      >= portions_in_stock(batches[..i])
+        + portions_pinned(batches[..i], session)
+        - packed_at(batches[..i], session)
     invariant every lot in stock {
       any it in batches { is_made_by(it, session) and is_left_of(it, session, lot) }
     }

@@ -2,8 +2,9 @@
 // stock, with its date, so a later change to the menu can't rewrite what has happened.
 import ./batch { Batch }
 import ./calendar { Session, morning, week_of }
-import ./household { Household, Lot }
-import ./planner { follows, is_cooked_when_needed, plan }
+import ./household { Household, Lot, Pin }
+import ./made { MadeJob }
+import ./planner { follows, is_cooked_when_needed, plan, portions_due }
 import ./remains { is_stock_after, stock_after }
 
 // This goes a session at a time, so the result doesn't depend on how often the page is opened. If
@@ -17,12 +18,17 @@ pub fn caught_up(take home: Household, now: Session) -> Household {
   claim every lot in result.stock { is_accounted_for(old home, lot) }
 
   // No portion leaves the stock, even once it has gone off, unless a box takes it.
+  // Those of each pin whose session has gone join them, and the other pins stay as they were.
   claim portions_so_far(result) >= portions_so_far(old home)
+  claim keeps_what_is_ahead(old home, result)
 
   while home.now < now {
     invariant old home.now <= home.now <= max(now, old home.now)
+    invariant keeps_what_is_ahead(old home, home)
 
+    spec earlier = home.now
     advance(edit home, now)
+    proof drop_in_two_steps((old home).pins, (old home).made, earlier, home.now)
   }
 
   home
@@ -32,6 +38,7 @@ pub fn caught_up(take home: Household, now: Session) -> Household {
 fn advance(edit home: Household, limit: Session) {
   proved require home.now < limit
   claim old home.now < home.now <= limit and has_same_entries(old home, home)
+  claim keeps_what_is_ahead(old home, home)
   claim every lot in home.stock { is_accounted_for(old home, lot) }
   claim portions_so_far(home) >= portions_so_far(old home)
   claim if plan(old home) returns batches {
@@ -50,6 +57,7 @@ fn advance(edit home: Household, limit: Session) {
 
 fn end_session(edit home: Household) {
   claim home.now == (old home.now).next() and has_same_entries(old home, home)
+  claim keeps_what_is_ahead(old home, home)
   claim every lot in home.stock { is_accounted_for(old home, lot) }
   claim portions_so_far(home) >= portions_so_far(old home)
   claim if plan(old home) returns batches { is_stock_after(batches, old home.now, home.stock) }
@@ -58,6 +66,8 @@ fn end_session(edit home: Household) {
   cooked = batches.filter(batch => batch.is_cooked_at(home.now))
   used = cooked.flat_map(batch => batch.dish.measures_for(batch.size))
   home.move_on(home.now.next(), stock_after(batches, home.now), used)
+  prove home.pins.sum(pin => pin.portions)
+    == (old home).pins.sum(pin => pin.portions) - portions_due(old home)
 }
 
 fn next_pin_by(home: Household, limit: Session) -> Session {
@@ -85,10 +95,33 @@ spec fn is_idle_until(batch: Batch, session: Session) -> Bool {
     and every serving in batch.servings { morning(serving.cell.box.day) > session }
 }
 
-// Those in stock, and those that have gone into a box.
+// Those in stock, those that are pinned, and those that have gone into a box.
 spec fn portions_so_far(home: Household) -> Int {
   home.stock.sum(lot => lot.portions)
+    + home.pins.sum(pin => pin.portions)
     + home.menu.keys().count(cell => morning(cell.box.day) < home.now)
+}
+
+// A pin or a ticked job goes when its session ends, and not before.
+spec fn keeps_what_is_ahead(before: Household, after: Household) -> Bool {
+  after.pins == before.pins.filter(pin => pin.session >= after.now)
+    and after.made == before.made.filter(job => job.session >= after.now)
+}
+
+proof fn drop_in_two_steps(pins: [Pin], made: [MadeJob], first: Session, second: Session) {
+  require first <= second
+  claim pins.filter(it => it.session >= first).filter(it => it.session >= second)
+    == pins.filter(it => it.session >= second)
+  claim made.filter(it => it.session >= first).filter(it => it.session >= second)
+    == made.filter(it => it.session >= second)
+
+  if pins.size > 0 {
+    drop_in_two_steps(pins[..pins.size - 1], made, first, second)
+  }
+
+  if made.size > 0 {
+    drop_in_two_steps(pins, made[..made.size - 1], first, second)
+  }
 }
 
 spec fn has_same_entries(before: Household, after: Household) -> Bool {

@@ -68,7 +68,12 @@ spec fn units_listed(lines: [Line], item: Item) -> Int {
 
 spec fn units_needed(batch: Batch, week: Week, item: Item) -> Int {
   if batch.stocked_in is not none or batch.cooked.week() != week { return 0 }
-  units_in(batch.dish.measures_for(batch.size), item)
+  usual = batch.dish.batch_size
+  batch.dish.ingredients.sum(it => if key_of(it.name) == item.name_key and it.unit == item.unit {
+    (it.amount.units * batch.size + usual - 1) / usual
+  } else {
+    0
+  })
 }
 
 spec fn units_in(ingredients: [Measure], item: Item) -> Int {

@@ -1,6 +1,6 @@
 // Choosing when to cook a batch, by working backward from the first box that needs it.
-import ./batch { Batch, place_until }
-import ./calendar { Day, Session, is_from_sunday_on, is_sunday, morning, week_of }
+import ./batch { Batch, is_safe, place_until }
+import ./calendar { Day, Session, is_from_sunday_on, is_school_day, is_sunday, morning, week_of }
 import ./dish { Dish }
 import ./household { Household }
 import ./workload { minutes_available, minutes_needed }
@@ -20,6 +20,7 @@ pub fn best_session(
   proved require morning(first) >= home.now
   claim result >= home.now and place_until(dish.keeping, result, first) is not none
   claim is_from_sunday_on(result, first)
+  claim if minutes_available(home, result) == 0 { has_no_time_for(home, dish, first) }
 
   possible = week_of(first).sessions().filter(session => {
     session >= home.now
@@ -28,6 +29,22 @@ pub fn best_session(
   })
 
   possible.min_by(session => drawbacks(home, batches, dish, days, session)) else morning(first)
+}
+
+// That day's morning has 0 minutes, and so has each evening left in its week that could fill its
+// box.
+pub spec fn has_no_time_for(home: Household, dish: Dish, day: Day) -> Bool {
+  if is_school_day(day) {
+    every session: Session {
+      if session >= home.now
+          and is_from_sunday_on(session, day)
+          and (session.is_evening or session.day == day)
+          and (is_safe(dish.keeping, session, :fridge, day)
+            or is_safe(dish.keeping, session, :freezer, day)) {
+        minutes_available(home, session) == 0
+      }
+    }
+  }
 }
 
 // Each of these matters more than all that follow it, and less is better.

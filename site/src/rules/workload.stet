@@ -9,6 +9,16 @@ import ./lunchbox { Lunchbox }
 pub const defrost_minutes = 2
 
 pub fn minutes_available(home: Household, session: Session) -> Minutes {
+  claim result
+    == (home.own_minutes.get(session)
+      else if not session.is_evening {
+        home.limits.morning
+      } else if (session.day + 3).floor_mod(7) == 6 {
+        home.limits.sunday
+      } else {
+        home.limits.evening
+      })
+
   home.own_minutes.get(session) else usual_minutes(home, session)
 }
 
@@ -19,8 +29,7 @@ pub fn usual_minutes(home: Household, session: Session) -> Minutes {
 }
 
 pub fn minutes_needed(home: Household, batches: [Batch], session: Session) -> Int {
-  cooking =
-    batches.sum(batch => if batch.is_cooked_at(session) { batch.minutes() } else { 0 })
+  cooking = batches.sum(batch => if batch.is_cooked_at(session) { batch.minutes() } else { 0 })
     + home.made.sum(job => if job.session == session { job.minutes() } else { 0 })
   if session.is_evening { return cooking }
 

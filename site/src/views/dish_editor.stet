@@ -229,7 +229,8 @@ action delete(dish_id: DishId) {
   skip if running
 
   name = copy (state.home.dishes.get(dish_id)?.name else return close())
-  detail = "It will be taken out of every box and every session, and out of the fridge and the freezer."
+  detail =
+    "It will be taken out of every box and every session, and out of the fridge and the freezer."
   if await dialog.confirm(
     "Delete {name}?",
     detail: detail,
