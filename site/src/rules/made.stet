@@ -17,5 +17,6 @@ pub data MadeJob {
   shares: Shares,
   row: Size,
 }
+  where session.is_for_school()
 
 pub fn MadeJob.minutes(self) -> Int { @dish.minutes_for(@portions) }

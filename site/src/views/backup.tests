@@ -1,7 +1,10 @@
 import json
 import test_tabs { BrowserTab, css, open_blank_tab, open_tab }
-import ../rules/household { Lot }
+import ../rules/calendar { Session, evening, morning }
+import ../rules/household { Lot, Pin }
 import ../rules/kitchen { cell_on, family, friday, monday, recipe, serve, sunday, thursday }
+import ../rules/planner { plan }
+import ../rules/ticking { tick }
 import ../visit { open_on_sunday }
 
 with test_tabs
@@ -151,4 +154,24 @@ test "data from the calendar's first days is unreadable if its week began before
   )
   tab.reload()
   expect tab.count(css(".serious")) == Int(day < first_day + 2)
+}
+
+// The last day is a Friday, so its evening is no session of any week.
+test "a pin or a tick on the calendar's last day is either turned down or drawn without a crash" {
+  set_time_limit(120s)
+  var home = family()
+  dish_id = serve(edit home, recipe("Stew", freezer: 14), [monday])
+  tick(edit home, plan(home)[0], 0)
+  home.set_pin(none, Pin { dish_id, session: morning(friday), portions: 1 })
+  near = `"session":` + json.encode(each(evening(sunday), morning(friday)))
+  far = Session { day: last_day, is_evening: each(false, true) }
+  expect json.encode(home).contains(near)
+
+  tab = open_family()
+  tab.store(:local, "household", json.encode(home).replace(near, `"session":` + json.encode(far)))
+  tab.reload()
+  for step in ["Next week", "Shopping", "Portions"] {
+    tab.click(step)
+    expect tab.count(css(".serious")) == Int(far.is_evening)
+  }
 }
