@@ -130,6 +130,6 @@ pub view CellField(cell: Cell, child: Child) {
 }
 
 // Typing then replaces the dish that's there.
-fn select_text(handle: EventHandle) {
+pub fn select_text(handle: EventHandle) {
   if event_of(handle)?.target?.as<HTMLInputElement>() is some(field) { field.select() }
 }

@@ -10,6 +10,7 @@ import ../rules/calendar { Session }
 import ../rules/dish { BatchSize }
 import ../rules/pinning { moves_for, pin_batch, unpin_batch }
 import ../state
+import ./cell_field { select_text }
 import ./kitchen_plan { card_id }
 
 var sizing: Batch? = none
@@ -54,6 +55,7 @@ pub view SizeDialog() {
           inputmode="numeric"
           autocomplete="off"
           value="{batch.size}"
+          on.focus={select_text(event.handle)}
         />
         <small>
           "A usual batch is {batch.dish.batch_size}. Saving pins this one to its session."

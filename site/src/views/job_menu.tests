@@ -1,4 +1,5 @@
-import test_tabs { css, wait }
+import json
+import test_tabs { css, open_blank_tab, wait }
 import ../cook {
   batches_listed, choose, close_for, give_minutes, menu_of, notes_in, reading, rens_week,
   sessions_cooking, shopping, size_job, totals,
@@ -102,8 +103,7 @@ test "a job is moved, sized and unpinned by keyboard, with the focus following i
   expect tab.is_focused("Move or size Salad, Thursday morning")
   for key in ["enter", "enter"] { tab.press(key) }
   expect tab.is_focused("Portions to make")
-  tab.type("Portions to make", "1")
-  tab.press("enter")
+  for key in ["1", "enter"] { tab.press(key) }
   expect tab.is_focused("Move or size Salad, Thursday morning")
   for key in ["enter", "down", "enter"] { tab.press(key) }
   expect tab.is_focused(css("[aria-label='Thursday morning']"))
@@ -130,4 +130,34 @@ test "the page opens on this week if it has a pin, though only the next has boxe
   tab.press_in("Ren, Thursday, Side 1", "delete")
   tab.reload()
   expect tab.texts(css(".week-picker h2")) == ["Mar 1 – Mar 5"]
+}
+
+test "a card's controls all work by touch, and fit a phone" {
+  set_time_limit(120s)
+  tab = open_blank_tab()
+  tab.set_time_zone("Pacific/Pago_Pago")
+  tab.add_touch_screen()
+  tab.resize(360, 640)
+  tab.store(:local, "household", json.encode(rens_week(karaage: [friday])))
+  tab.visit("/")
+  for step in [
+    "Set the minutes for Monday evening",
+    "Save",
+    "Move or size Karaage, Sunday prep",
+    "Move to Friday morning",
+    "Move or size Karaage, Friday morning",
+    "Move to Sunday prep",
+    "Move or size Karaage, Sunday prep",
+    "Set the portions…",
+    "Save",
+    "Made Karaage, Sunday prep",
+  ] {
+    box = tab.bounding_box(step)
+    expect box.x >= 0 and box.x + box.width <= 360
+    tab.tap(step)
+    wait(1s)
+  }
+
+  expect tab.is_checked("Made Karaage, Sunday prep") and not tab.overflows_horizontally(css("html"))
+  expect notes_in(tab, "Monday evening") == ["20 min on this date"]
 }

@@ -6,6 +6,7 @@ import ../rules/calendar { Session }
 import ../rules/dish { Minutes }
 import ../rules/workload { minutes_available, usual_minutes }
 import ../state
+import ./cell_field { select_text }
 
 fn set_minutes(session: Session, minutes: Minutes?) {
   state.change(home => home.set_minutes(session, minutes))
@@ -43,6 +44,7 @@ pub view MinutesButton(session: Session) {
             inputmode="numeric"
             autocomplete="off"
             value="{minutes_available(state.home, session)}"
+            on.focus={select_text(event.handle)}
           />
           <small>"0 means no cooking."</small>
         </label>

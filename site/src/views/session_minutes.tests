@@ -45,8 +45,7 @@ test "a session's minutes are set by keyboard, can be undone, and outlast a relo
   tab = open_on_sunday(rens_week(salad: [thursday]))
   tab.press_in("Set the minutes for Wednesday evening", "enter")
   expect tab.is_focused("Minutes for this date")
-  tab.type("Minutes for this date", "720")
-  tab.press("enter")
+  for key in ["7", "2", "0", "enter"] { tab.press(key) }
   expect tab.is_focused("Set the minutes for Wednesday evening")
   tab.press("ctrl+z")
   expect reading(tab, "Wednesday evening") == "15 of 20 min"
