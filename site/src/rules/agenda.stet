@@ -51,6 +51,9 @@ pub fn agenda_for(home: Household, batches: [Batch], session: Session) -> Agenda
       + result.made.sum(job => job.minutes())
       + result.boxes * home.limits.packing
 
+  claim result.made == home.made.filter(job => job.session == session)
+  claim result.limit == minutes_available(home, session)
+
   var jobs = batches.filter_map(batch => job_for(batch, session, home.now))
   prove jobs.sum(job => job.minutes) == batches.sum(batch => minutes_on(batch, session, home.now))
   proof minutes_add_up(batches, session, home.now)

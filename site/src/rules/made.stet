@@ -16,7 +16,6 @@ pub data MadeJob {
   portions: BatchSize,
   shares: Shares,
   row: Size,
-}
-  where session.is_for_school()
+} where session.is_for_school()
 
 pub fn MadeJob.minutes(self) -> Int { @dish.minutes_for(@portions) }

@@ -63,7 +63,7 @@ spec fn is_left_of(batch: Batch, session: Session, lot: Lot) -> Bool {
     }
 }
 
-spec fn packed_at(batches: [Batch], session: Session) -> Int {
+pub spec fn packed_at(batches: [Batch], session: Session) -> Int {
   if session.is_evening { 0 } else { portions_on(batches, session.day) }
 }
 

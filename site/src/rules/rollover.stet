@@ -5,7 +5,7 @@ import ./calendar { Session, morning, week_of }
 import ./household { Household, Lot, Pin }
 import ./made { MadeJob }
 import ./planner { follows, is_cooked_when_needed, plan, portions_due }
-import ./remains { is_stock_after, stock_after }
+import ./remains { is_stock_after, packed_at, stock_after }
 
 // This goes a session at a time, so the result doesn't depend on how often the page is opened. If
 // the clock has gone back, nothing changes.
@@ -24,6 +24,8 @@ pub fn caught_up(take home: Household, now: Session) -> Household {
 
   while home.now < now {
     invariant old home.now <= home.now <= max(now, old home.now)
+
+    // Each step drops the pins and ticks that it passes, which comes to dropping them all at once.
     invariant keeps_what_is_ahead(old home, home)
 
     spec earlier = home.now
@@ -66,8 +68,15 @@ fn end_session(edit home: Household) {
   cooked = batches.filter(batch => batch.is_cooked_at(home.now))
   used = cooked.flat_map(batch => batch.dish.measures_for(batch.size))
   home.move_on(home.now.next(), stock_after(batches, home.now), used)
+
+  // The pinned portions move into the stock, and the packed ones out of it.
   prove home.pins.sum(pin => pin.portions)
     == (old home).pins.sum(pin => pin.portions) - portions_due(old home)
+  prove portions_packed(home) == portions_packed(old home) + packed_at(batches, old home.now)
+  prove home.stock.sum(lot => lot.portions)
+    >= (old home).stock.sum(lot => lot.portions)
+      + portions_due(old home)
+      - packed_at(batches, old home.now)
 }
 
 fn next_pin_by(home: Household, limit: Session) -> Session {
@@ -97,9 +106,11 @@ spec fn is_idle_until(batch: Batch, session: Session) -> Bool {
 
 // Those in stock, those that are pinned, and those that have gone into a box.
 spec fn portions_so_far(home: Household) -> Int {
-  home.stock.sum(lot => lot.portions)
-    + home.pins.sum(pin => pin.portions)
-    + home.menu.keys().count(cell => morning(cell.box.day) < home.now)
+  home.stock.sum(lot => lot.portions) + home.pins.sum(pin => pin.portions) + portions_packed(home)
+}
+
+spec fn portions_packed(home: Household) -> Int {
+  home.menu.keys().count(cell => morning(cell.box.day) < home.now)
 }
 
 // A pin or a ticked job goes when its session ends, and not before.
