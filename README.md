@@ -6,7 +6,7 @@ It's written in Stet, whose pages are experimental. It has only been tried in Ch
 
 ## Using it
 
-- **Week.** Type a few letters in a compartment, in English or Japanese, and press Enter. The arrows move, Delete clears and Ctrl+Z undoes. A yellow cell offers a portion that would be wasted. Each session's jobs are below the grid, and on a phone a button at the top goes to the next one.
+- **Week.** Type a few letters in a compartment, in English or Japanese, and press Enter. The arrows move, Delete clears and Ctrl+Z undoes. A yellow cell offers a portion that would be wasted. Each session's jobs are below the grid, and on a narrow screen a button at the top goes to the next session of the week on show.
 - **A session's card** has a button for that date's minutes. Each cooking job has a menu to move it, size it or unpin it, and a box to tick once it's made.
 - **Shopping** has the ingredients of the week's batches that are still to be cooked. Copying it leaves out the amounts that you've ticked.
 - **Portions** shows what becomes of every batch. Add leftovers here, or take out what's been eaten. When you open it, "Made on" starts as yesterday before noon, and as today from noon on.
@@ -26,7 +26,7 @@ The proofs are about the code in site/src/rules, and cover the calls that return
 
 **No portion is packed before it's cooked, or after its keeping time.**
 - Proved: every cell that's still to be packed gets exactly one portion, of the dish that was typed there. It's cooked by that morning, and is within the fridge or freezer time that was entered. A thawed one is packed by the next day, or the same day if its dish has 0 days in the fridge. No cooking is planned for a session that has gone.
-- Proved: a cell is given the day and the place of its own portion. Each new batch has a job to cook it, and no job before that. Every job has its own batch's date. Doing the current session's jobs leaves each batch's portions where the stock will have them.
+- Proved: a cell is given the day and the place of its own portion. Each new batch has a job to cook it, and no job before that. Every job is of its own batch. Doing the current session's jobs leaves each batch's portions where the stock will have them.
 - Proved: when a session ends, each portion that's left keeps its date and its place, unless it's thawed that night for the next day's box. A new batch's spare portions go where they last longer.
 - Only tested: how many portions the later sessions are shown to thaw, and that what has been thawed is used first.
 
@@ -46,13 +46,25 @@ The proofs are about the code in site/src/rules, and cover the calls that return
 - Only tested: that evening out, plurals, gaps and punctuation, the allergens' other names and their foods, parting a list, that unrelated names don't match, that suggestions and completions are offered at all, and which cells the suggestions get.
 - Checked on every call: that a suggestion cuts the waste without another batch, by planning with it.
 
-It's also proved that the shopping list has the amounts that the week's uncooked batches need, and that a session's minutes are those of its jobs and its packing. The count of boxes, the time limits, the warnings and the list's ticks are only tested. So is the choice of session, which is a rule of thumb, and may not be the best one.
+**A batch that you pinned is cooked exactly once, in your session and at your size.**
+- Proved: the plan has one batch for each pin, with its dish, session and portions. No session that has one is skipped, however long the page is closed. When it ends, the batch joins the stock as above, and just that session's pins go.
+- Proved: moving or sizing a job adds or replaces just its own pin, and unpinning removes just that. The sessions that it can move to are exactly the others of its week that haven't ended and that safely reach its earliest box. Changing the menu, a session's minutes or a dish leaves the pins and the ticked jobs alone, and removing a dish takes just its own.
+- Proved: the page adds a batch only for a box that no stock, pinned batch or batch that it has already added has a good portion to spare for. It puts one in a session with 0 minutes only if that box's morning has 0, and so has each evening left in its week that could safely fill it.
+- Only tested: that what goes off first is used first, and that starting afresh removes the pins, the ticked jobs and the sessions' minutes.
+
+**What you tick as made is counted exactly once, and keeps its true date.**
+- Proved: a tick adds just that batch's portions to the stock, dated today, frozen where its job said so and otherwise in the fridge, and removes its pin. It does nothing outside the job's session, or that Sunday for Sunday prep, or if the batch is no longer in the plan. From then on the portions are stock, under the rules above. A ticked job is kept until its session ends, and no longer.
+- Only tested: that a tick brings no further batch, that its ingredients count as used, and what its card shows.
+
+The first rule's claims hold whatever is pinned or ticked, so every filled cell still gets one portion that's cooked in time and good.
+
+It's also proved that the shopping list has the amounts that the week's uncooked batches need, each scaled to its size and rounded up to a hundredth. A batch takes its dish's time once for each usual batch or part of one, and a session's minutes are those of its jobs, ticked or not, and its packing. Its limit is its own, or else Family's. The count of boxes, the warnings and the list's ticks are only tested. So is the rest of the choice of session, which is a rule of thumb, and may not be the best one.
 
 It's proved that the reader of copies and saved data turns down whatever is dated after 2999, and that the name for a new child isn't one that a child has. That the page uses both, and that the number is the lowest, are only tested.
 
 It's proved that, Undo and Redo aside, the page removes a child or a dish, or starts afresh, only after a yes to a question. The proof doesn't cover the question's words. Starting afresh needs none if the sample is untouched, and telling that is only tested. So are the questions before a copy replaces everything and before Escape discards a form.
 
-The claims about keeping times all go by one definition, `is_good_on`. To check that too, generated families live through two weeks, changing their menus and dishes, and adding, eating and throwing out portions. A parent who counts the days for themselves follows the jobs, and must find the very portion that each cell shows, still good. After each step, the stock must have the same dishes, dates and places as their house.
+The claims about keeping times all go by one definition, `is_good_on`. To check that too, generated families live through two weeks, changing their menus, dishes and minutes, pinning and ticking jobs, and adding, eating and throwing out portions. A parent who counts the days for themselves follows the jobs, and must find the very portion that each cell shows, still good. After each step, the stock must have the same dishes, dates and places as their house, and each batch that they pinned must have been cooked once by the end of its session.
 
 ## What it decides
 
@@ -84,6 +96,7 @@ The brief doesn't give these.
 ## Limits
 
 - **A job that you neither pin nor tick can change.** The page takes the plan as it stands at noon or midnight for what was cooked. If you cook on Sunday afternoon and change the menu that night without ticking, a batch that you made may drop out of the stock. Later jobs can also change with no edit, so a printout can go stale.
+- **A tick plans the other jobs again,** round its stock and its minutes. Another job for that dish may change what it chills or freezes, and in a session that's over its time, one may move. So tick each job as you finish it, or pin the others first.
 - **It doesn't recover from a clock that was set ahead.** One change made on that wrong date locks every box before it, until you open a copy or start afresh.
 - **"eggs and milk" is one exclusion,** and rules out neither. Family warns that it isn't named in any dish. Type "eggs, milk".
 
