@@ -9,7 +9,7 @@ It's written in Stet, whose pages are experimental. It has only been tried in Ch
 - **Week.** Type a few letters in a compartment, in English or Japanese, and press Enter. The arrows move, Delete clears and Ctrl+Z undoes. A yellow cell offers a portion that would be wasted. Each session's jobs are below the grid, and on a narrow screen a button at the top goes to the next session of the week on show.
 - **A session's card** has a button for that date's minutes. Each cooking job has a menu to move it, size it or unpin it, and a box to tick once it's made.
 - **Shopping** has the ingredients of the week's batches that are still to be cooked. Copying it leaves out the amounts that you've ticked.
-- **Portions** shows what becomes of every batch. Add leftovers here, or take out what's been eaten. When you open it, "Made on" starts as yesterday before noon, and as today from noon on.
+- **Portions** shows what becomes of every batch. Add leftovers here, take out what's been eaten, or freeze the spare portions that are in the fridge. When you open it, "Made on" starts as yesterday before noon, and as today from noon on.
 - **Dishes** has each dish's batch size, preparation time, keeping times and ingredients. The sample's keeping times are examples, and not food safety advice.
 - **Family** has the children, what each can't have and the names that are fine for them after all, your time limits, and a copy of your data to save.
 
@@ -71,8 +71,10 @@ The claims about keeping times all go by one definition, `is_good_on`. To check 
 The brief doesn't give these.
 
 - **The page assumes that you followed the plan.** A morning ends at noon, and an evening at midnight. What a session cooked then becomes stock, whether or not you ticked it, its boxes are locked, and Undo starts over. If you didn't cook something, take it out under Portions.
-- **Keeping times count from the day of cooking,** so 0 days means that morning only. The two times aren't added together: a portion is frozen when it's made, or not at all. It thaws overnight in the fridge, or else takes 2 minutes to defrost in the morning. The portions that go off first are used first, and of those, any that have been thawed.
+- **Keeping times count from the day of cooking,** so 0 days means that morning only. The two times aren't added together, even for a portion that's frozen later. A frozen one thaws overnight in the fridge, or else takes 2 minutes to defrost in the morning. The portions that go off first are used first, and of those, any that have been thawed.
 - **The page's own batches are whole,** and it adds one only for a box that nothing else can safely fill. Spare portions go wherever they last longer. They count as waste in the week that they don't outlast, and stay on show until you say they're gone.
+- **Freeze moves all of a fridge row's spare portions to the freezer,** as a row of their own. A spare portion has no box in any week. They keep the day that they were made, and from then on they're frozen stock like any other. It takes no minutes and is one step to undo. The page never does it by itself.
+- **Two kinds of fridge row have no Freeze button,** even with spare portions. One is a dish marked unsuitable for freezing. The other is past its fridge time, since freezing would let it be packed after it had gone off. It can be frozen until midnight on its last day, which with 0 days is the day that it was made.
 - **An empty cell offers a spare portion whose last day is at most seven days after the cell's,** even if it counts as stored this week. Those that go off first get the earliest cells. A suggestion has to cut the waste with no further batch, whether it's taken alone or with the others. One that saves next week's waste mustn't add to this week's.
 - **The page cooks on Sunday, a weekday evening or the morning itself,** in the box's own week. It keeps out of sessions with 0 minutes, unless all of those that could safely fill the box have 0. After that it keeps long jobs out of the morning, then looks for the fewest batches, and then for the least overtime.
 - **A session can have its own minutes,** from 0 to 720, for that date alone. They stay when Family's change. Thawing and packing stay where they are, even with 0.
