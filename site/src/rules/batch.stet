@@ -35,7 +35,7 @@ pub type Batch {
         }
     }
   }
-  // What's already in the kitchen is taken from where it is, so nothing is frozen late or twice.
+  // What's already in the kitchen is taken from where it is, so no plan freezes it late or twice.
   claim every serving in @servings { @stocked_in is none or @stocked_in == serving.place }
 
 // No portion is packed before it's cooked, or after its keeping time, and only a dish that suits

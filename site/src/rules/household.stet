@@ -327,6 +327,16 @@ pub fn Household.take_from(edit self, lot: Lot, portions: BatchSize) {
   }
 }
 
+// Moves some of the lot at that position to the freezer, as a lot of their own.
+pub fn Household.freeze_from(edit self, position: Size, portions: BatchSize) {
+  if portions == @stock[position].portions {
+    @stock[position].place = :freezer
+  } else {
+    @stock[position].portions -= portions
+    @stock.push(Lot { ..@stock[position], place: :freezer, portions })
+  }
+}
+
 // Whether it's too late for a lot to go into any box.
 pub fn Household.is_expired(self, lot: Lot) -> Bool {
   claim if @now.next_school_day() returns day {
