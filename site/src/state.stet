@@ -62,8 +62,8 @@ pub fn show_week(week: Week) { @chosen_week = week }
 pub live can_undo = @history.can_undo()
 pub live can_redo = @history.can_redo()
 
-// Saves a change as one step that can be undone.
-pub fn change(make_change: pure fn(edit Household)) {
+// Saves a change as one step that can be undone. Returns false if it made no difference.
+pub fn change(make_change: pure fn(edit Household)) -> ignorable Bool {
   read_the_clock()
   @chosen_week = @week
   session = copy @now
@@ -74,7 +74,9 @@ pub fn change(make_change: pure fn(edit Household)) {
     (unchanged, copy household)
   })
 
-  if after != before { @history.record(before) }
+  if after == before { return false }
+  @history.record(before)
+  true
 }
 
 // Another tab may have filled one of the cells since the suggestions were drawn.

@@ -3,10 +3,12 @@ import fields
 import icons { Icon }
 import time
 import extra/data_table { actions_column, column }
+import widgets/toasts
 import ../dates { date_of, session_name, short_date }
 import ../rules/batch { Batch }
 import ../rules/calendar { Day }
 import ../rules/dish { DishId }
+import ../rules/freezing { can_freeze_spare, freeze_spare }
 import ../rules/keeping { Place }
 import ../rules/tally { first_week, tally_of }
 import ../state
@@ -18,7 +20,7 @@ import ./week_summary { WeekSummary }
 
 // `position` is the batch's place in the plan, which begins with the lots of the stock.
 data BatchRow {
-  position: Int,
+  position: Size,
   dish_id: Int,
   name: Text,
   made_on: time.Date,
@@ -89,7 +91,7 @@ pub view PortionsScreen() {
     column("stored", "Stored", width: 95),
     column("wasted", "Wasted", width: 105),
     column("spare", "What's left", sortable: false, cell_class: "wrap"),
-    actions_column("Correct the stock", width: 96),
+    actions_column("Correct the stock", width: 156),
   ]
 
   // The keys change when a lot goes, or the next one would inherit its buttons, and a second press.
@@ -127,7 +129,18 @@ pub view PortionsScreen() {
 
 view StockButtons(row: BatchRow) {
   lot = state.home.stock.get(row.position) else return
+  batch = state.batches[row.position]
 
+  if can_freeze_spare(batch, state.home.now.day) {
+    <button
+      class="small"
+      aria-label="Freeze the spare {row.name}"
+      data-tip="Move those with no box to the freezer"
+      on.click={freeze(batch, row.position)}
+    >
+      "Freeze"
+    </button>
+  }
   <button
     class="ghost icon small"
     aria-label="Take one {row.name} out of stock"
@@ -144,4 +157,20 @@ view StockButtons(row: BatchRow) {
   >
     <Icon name={icons.trash}/>
   </button>
+}
+
+fn freeze(batch: Batch, position: Size) {
+  if not state.change(home => freeze_spare(edit home, batch, position)) {
+    return toasts.show(
+      "Nothing was frozen. Those portions have just changed, or passed their time.",
+      kind: :warning,
+    )
+  }
+
+  use_by = batch.dish.keeping.last_day(batch.cooked.day, :freezer)
+    else panic("an unsuitable dish was frozen")
+  toasts.show(
+    "Froze {batch.spare()} {batch.dish.name}. Use by {short_date(use_by)}.",
+    kind: :success,
+  )
 }
