@@ -31,6 +31,7 @@ type Step =
   | change_dish(Few, Recipe)
   | add_leftovers(Leftovers)
   | eat_from_lot(Few)
+  | freeze_a_row(DaysAhead)
   | throw_out
   | take_suggestions
   | choose(Choice)
@@ -95,6 +96,7 @@ fn take_step(edit parent: Parent, step: Step) {
     :change_dish(dish, it) => parent.home.replace_dish(dish_ids[dish], dish_for(it))
     :add_leftovers(it) => parent.add_leftovers(lot_of(parent.home, it))
     :eat_from_lot(position) => parent.eat_from_lot(position)
+    :freeze_a_row(row) => parent.freeze_a_row(row)
     :throw_out => parent.throw_out()
     :choose(choice) => choose(edit parent, choice)
     :take_suggestions => for it in suggest(parent.home, parent.home.now.week()) {
@@ -151,6 +153,18 @@ test "a parent who overrules the plan in every session cooks each pin once, and 
   choices: [Choice; 24],
 ) {
   live_two_weeks(recipes, entries, choices.flat_map(it => [Step.choose(it), Step.wait(1)]))
+}
+
+test "a parent who adds leftovers and freezes a row in every session still packs only good portions" (
+  recipes: [Recipe; 4],
+  entries: List<Entry>,
+  sessions: [(Leftovers, DaysAhead); 12],
+) {
+  live_two_weeks(recipes, entries, sessions.flat_map(((leftovers, row)) => [
+    Step.add_leftovers(leftovers),
+    Step.freeze_a_row(row),
+    Step.wait(1),
+  ]))
 }
 
 test "the stock is the same whether or not the page was opened on the way" (

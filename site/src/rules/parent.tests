@@ -4,6 +4,7 @@ import ./agenda { Agenda, agenda_for }
 import ./batch { Batch }
 import ./calendar { Day, Session, is_school_day }
 import ./dish { BatchSize, DishId }
+import ./freezing { freeze_spare }
 import ./household { Household, Lot, Pin }
 import ./journey { Journey, journeys_in }
 import ./keeping { Place }
@@ -155,6 +156,28 @@ pub fn Parent.eat_from_lot(edit self, position: Int) {
   lot = copy (@home.stock.get(position) else return)
   @take_out(portion_of(lot))
   @home.take_from(lot, 1)
+}
+
+// Tries to freeze one of the rows, whatever it is. In the house, they move only portions with no
+// box, that are still good in the fridge and that suit freezing.
+pub fn Parent.freeze_a_row(edit self, choice: Int) {
+  if @home.stock.is_empty() { return }
+  position = choice % @home.stock.size
+  lot = copy @home.stock[position]
+  batch = copy plan(@home)[position]
+  freeze_spare(edit @home, batch, position)
+
+  portion = portion_of(lot)
+  freezer_days = batch.dish.keeping.freezer_days else return
+  if portion.place is not :fridge or not @is_good(portion, @home.now.day) { return }
+  spare = lot.portions - batch.servings.size
+  for _ in 0..spare { @take_out(portion) }
+  @house.grow_by(spare, Portion { ..portion, place: :freezer })
+
+  // Those that stay keep their boxes, unless the frozen ones now go off first.
+  if spare < lot.portions and freezer_days >= batch.dish.keeping.fridge_days {
+    expect plan(@home)[position].servings == batch.servings
+  }
 }
 
 // Throws out what won't be good for the next boxes.
