@@ -1,5 +1,4 @@
 import ./calendar { evening, morning }
-import ./household { Lot }
 import ./kitchen { cell_on, family, monday, recipe, serve, sunday, thursday, tuesday }
 import ./rollover { caught_up }
 

@@ -329,12 +329,18 @@ pub fn Household.take_from(edit self, lot: Lot, portions: BatchSize) {
 
 // Moves some of the lot at that position to the freezer, as a lot of their own.
 pub fn Household.freeze_from(edit self, position: Size, portions: BatchSize) {
+  proved require position < @stock.size and portions <= @stock[position].portions
+
   if portions == @stock[position].portions {
     @stock[position].place = :freezer
   } else {
     @stock[position].portions -= portions
     @stock.push(Lot { ..@stock[position], place: :freezer, portions })
   }
+}
+
+pub spec fn changes_only_stock(before: Household, after: Household) -> Bool {
+  identical(after, Household { ..before, stock: after.stock })
 }
 
 // Whether it's too late for a lot to go into any box.
