@@ -56,7 +56,12 @@ The proofs are about the code in site/src/rules, and cover the calls that return
 - Proved: a tick adds just that batch's portions to the stock, dated today, frozen where its job said so and otherwise in the fridge, and removes its pin. It does nothing outside the job's session, or that Sunday for Sunday prep, or if the batch is no longer in the plan. From then on the portions are stock, under the rules above. A ticked job is kept until its session ends, and no longer.
 - Only tested: that a tick brings no further batch, that its ingredients count as used, and what its card shows.
 
-The first rule's claims hold whatever is pinned or ticked, so every filled cell still gets one portion that's cooked in time and good.
+**Freezing keeps every portion and its date, and moves only the spare ones of the row that you chose.**
+- Proved: there are as many portions of each dish from each day as before. That row's portions with no box in the plan go to the freezer, and the rest of it stays in the fridge. Every other row stays as it was, and so does all else that you've entered, such as pins and ticked jobs.
+- Proved: a row can be frozen just when it's stock in the fridge, has a spare portion, suits freezing and is within its fridge time today. Otherwise nothing changes, and nor does it if the row has changed since it was drawn.
+- Only tested: which rows show the button, the message's number and date, Undo, a double click, and that the portions left in the fridge keep their boxes when the freezer time is at least as long.
+
+The first rule's claims hold whatever is pinned, ticked or frozen, so every filled cell still gets one portion that's cooked in time and good.
 
 It's also proved that the shopping list has the amounts that the week's uncooked batches need, each scaled to its size and rounded up to a hundredth. A batch takes its dish's time once for each usual batch or part of one, and a session's minutes are those of its jobs, ticked or not, and its packing. Its limit is its own, or else Family's. The count of boxes, the warnings and the list's ticks are only tested. So is the rest of the choice of session, which is a rule of thumb, and may not be the best one.
 
@@ -64,7 +69,7 @@ It's proved that the reader of copies and saved data turns down whatever is date
 
 It's proved that, Undo and Redo aside, the page removes a child or a dish, or starts afresh, only after a yes to a question. The proof doesn't cover the question's words. Starting afresh needs none if the sample is untouched, and telling that is only tested. So are the questions before a copy replaces everything and before Escape discards a form.
 
-The claims about keeping times all go by one definition, `is_good_on`. To check that too, generated families live through two weeks, changing their menus, dishes and minutes, pinning and ticking jobs, and adding, eating and throwing out portions. A parent who counts the days for themselves follows the jobs, and must find the very portion that each cell shows, still good. After each step, the stock must have the same dishes, dates and places as their house, and each batch that they pinned must have been cooked once by the end of its session.
+The claims about keeping times all go by one definition, `is_good_on`. To check that too, generated families live through two weeks, changing their menus, dishes and minutes, pinning and ticking jobs, and adding, eating, freezing and throwing out portions. A parent who counts the days for themselves follows the jobs, and must find the very portion that each cell shows, still good. After each step, the stock must have the same dishes, dates and places as their house, and each batch that they pinned must have been cooked once by the end of its session.
 
 ## What it decides
 
@@ -99,6 +104,7 @@ The brief doesn't give these.
 
 - **A job that you neither pin nor tick can change.** The page takes the plan as it stands at noon or midnight for what was cooked. If you cook on Sunday afternoon and change the menu that night without ticking, a batch that you made may drop out of the stock. Later jobs can also change with no edit, so a printout can go stale.
 - **A tick plans the other jobs again,** round its stock and its minutes. Another job for that dish may change what it chills or freezes, and in a session that's over its time, one may move. So tick each job as you finish it, or pin the others first.
+- **Freezing can shorten a portion's life,** if its dish has fewer days in the freezer than in the fridge. The row still has the button, and the message gives the earlier date, even one that has passed. The frozen portions then go off first, so they may take the boxes of those in the fridge.
 - **It doesn't recover from a clock that was set ahead.** One change made on that wrong date locks every box before it, until you open a copy or start afresh.
 - **"eggs and milk" is one exclusion,** and rules out neither. Family warns that it isn't named in any dish. Type "eggs, milk".
 
