@@ -24,9 +24,11 @@ To run it, with Node 22.15 or later:
 
 The proofs are about the code in site/src/rules, and cover the calls that return, so they don't rule out a panic. Apart from the rule on asking first, below, nothing that's drawn is proved, and nor is state.stet, which reads the clock, saves, undoes and passes the household to the rules. Page tests cover those, and read back the cells, jobs, totals and lists. Saved data is checked as it's read.
 
+The proofs go by what the page has recorded, which can differ from what's in your kitchen. It records a job when you tick it or its session ends, and a thaw can't be ticked. Until then, any change, even a tick on another job, can alter or drop a job that you've already done. Nothing proves that a job stays as you saw it.
+
 **No portion is packed before it's cooked, or after its keeping time.**
-- Proved: every cell that's still to be packed gets exactly one portion, of the dish that was typed there. It's cooked by that morning, and is within the fridge or freezer time that was entered. A thawed one is packed by the next day, or the same day if its dish has 0 days in the fridge. No cooking is planned for a session that has gone.
-- Proved: a cell is given the day and the place of its own portion. Each new batch has a job to cook it, and no job before that. Every job is of its own batch. Doing the current session's jobs leaves each batch's portions where the stock will have them.
+- Proved: every cell that's still to be packed gets exactly one portion, of the dish that was typed there. It's cooked by that morning, and is within the fridge or freezer time that was entered. One that's recorded as thawed is packed by the next day, or the same day if its dish has 0 days in the fridge. No cooking is planned for a session that has gone.
+- Proved: each cell is told the day that its portion is made, and whether it's fresh, chilled or frozen. Each new batch has a job to cook it, and isn't thawed before that. Doing a session's jobs, as they stand when it ends, leaves the portions where the stock says they are.
 - Proved: when a session ends, each portion that's left keeps its date and its place, unless it's thawed that night for the next day's box. A new batch's spare portions go where they last longer.
 - Only tested: how many portions the later sessions are shown to thaw, and that what has been thawed is used first.
 
@@ -37,13 +39,15 @@ The proofs are about the code in site/src/rules, and cover the calls that return
 - Only tested: which week is a batch's first.
 
 **Suggestions never include an ingredient excluded for that child, or freeze a dish marked unsuitable.**
+- Not kept for portions that were made before a recipe changed. All that follows goes by a dish's ingredients as they're listed now. If you take egg out of a recipe, its old portions can be offered to and packed for a child who can't have egg, with no warning. So add the new recipe as a separate dish.
 - Proved: a suggestion is for an empty cell that can still be filled, and none of the child's exclusions is found in the dish's names or ingredients, unless that very name is marked as fine for that child and that exclusion. A dish with no ingredients isn't suggested for a child with exclusions. A suggestion comes from the freezer only if the dish suits freezing. No plan packs a frozen portion of an unsuitable dish, and no job says to freeze one.
 - Proved: a suggestion is of a batch that the plan has a portion to spare of. That portion is cooked by the cell's morning, is within its keeping time, and has its last day at most seven days later.
-- Proved: of the dishes that the completion list shows, it flags just those in which an exclusion is found in a name that isn't marked as fine. Until something is typed, it shows none of those, and none without ingredients to a child with exclusions, apart from the cell's own dish. Putting an excluded dish in a cell is refused, and filling a box from another leaves it out. The warning lists just the unpacked cells that have one.
+- Proved: a cell's list of dishes flags just those that are excluded for its child. Until you type, it shows only dishes that could be suggested for that child, and the one that's already in the cell. Putting an excluded dish in a cell is refused, and filling a box from another leaves it out. The warning lists just the unpacked cells that have one.
 - Proved: an exclusion is found in any name that contains it, once both have had their case, accents, width and kana evened out.
 - Proved: marking or unmarking a name changes no other name's mark, and no other exclusion's. A name that differs from the exclusion only in case, accents, width or kana can't be marked. Changing a child's exclusions keeps the marks of just those that remain.
 - Only tested: that the exclusion's plural and its allergen's other names can't be marked, and which names Family lists.
-- Only tested: that evening out, plurals, gaps and punctuation, the allergens' other names and their foods, parting a list, that unrelated names don't match, that suggestions and completions are offered at all, and which cells the suggestions get.
+- Only tested: the rest of how names are matched. That's the evening out itself, plurals, gaps and punctuation, the allergens' other names and their foods, splitting a typed list, and that unrelated names don't match.
+- Only tested: that suggestions and completions are offered at all, and which cells the suggestions get.
 - Checked on every call: that a suggestion cuts the waste without another batch, by planning with it.
 
 **A batch that you pinned is cooked exactly once, in your session and at your size.**
@@ -57,7 +61,7 @@ The proofs are about the code in site/src/rules, and cover the calls that return
 - Only tested: that a tick brings no further batch, that its ingredients count as used, and what its card shows.
 
 **Freezing keeps every portion and its date, and moves only the spare ones of the row that you chose.**
-- Proved: there are as many portions of each dish from each day as before. That row's portions with no box in the plan go to the freezer, and the rest of it stays in the fridge. Every other row stays as it was, and so does all else that you've entered, such as pins and ticked jobs.
+- Proved: there are as many portions of each dish from each day as before. That row's portions with no box in the plan go to the freezer, and the rest of it stays in the fridge. The rest of the stock stays as it was, and so does all else that you've entered, such as pins and ticked jobs. The plan is then worked out again, so other jobs may change.
 - Proved: a row can be frozen just when it's stock in the fridge, has a spare portion, suits freezing and is within its fridge time today. Otherwise nothing changes, and nor does it if the row has changed since it was drawn.
 - Only tested: which rows show the button, the message's number and date, Undo, a double click, and that the portions left in the fridge keep their boxes when the freezer time is at least as long.
 
@@ -65,11 +69,11 @@ The first rule's claims hold whatever is pinned, ticked or frozen, so every fill
 
 It's also proved that the shopping list has the amounts that the week's uncooked batches need, each scaled to its size and rounded up to a hundredth. A batch takes its dish's time once for each usual batch or part of one, and a session's minutes are those of its jobs, ticked or not, and its packing. Its limit is its own, or else Family's. The count of boxes, the warnings and the list's ticks are only tested. So is the rest of the choice of session, which is a rule of thumb, and may not be the best one.
 
-It's proved that the reader of copies and saved data turns down whatever is dated after 2999, and that the name for a new child isn't one that a child has. That the page uses both, and that the number is the lowest, are only tested.
+It's proved that the code that reads copies and saved data turns down any that was saved after 2999, and that the "Child N" chosen for a new child isn't already taken. It's only tested that the page uses that code, and that N is the lowest free number.
 
 It's proved that, Undo and Redo aside, the page removes a child or a dish, or starts afresh, only after a yes to a question. The proof doesn't cover the question's words. Starting afresh needs none if the sample is untouched, and telling that is only tested. So are the questions before a copy replaces everything and before Escape discards a form.
 
-The claims about keeping times all go by one definition, `is_good_on`. To check that too, generated families live through two weeks, changing their menus, dishes and minutes, pinning and ticking jobs, and adding, eating, freezing and throwing out portions. A parent who counts the days for themselves follows the jobs, and must find the very portion that each cell shows, still good. After each step, the stock must have the same dishes, dates and places as their house, and each batch that they pinned must have been cooked once by the end of its session.
+The claims about keeping times all go by one definition, `is_good_on`. To check that too, generated families live through two weeks, changing their menus, dishes and minutes, pinning and ticking jobs, and adding, eating, freezing and throwing out portions. A parent who counts the days for themselves does each job as they tick it or as its session ends, and must find the very portion that each cell shows, still good. After each step, the stock must have the same dishes, dates and places as their house, and each batch that they pinned must have been cooked once by the end of its session.
 
 ## What it decides
 
@@ -103,7 +107,7 @@ The brief doesn't give these.
 ## Limits
 
 - **A job that you neither pin nor tick can change.** The page takes the plan as it stands at noon or midnight for what was cooked. If you cook on Sunday afternoon and change the menu that night without ticking, a batch that you made may drop out of the stock. Later jobs can also change with no edit, so a printout can go stale.
-- **A tick plans the other jobs again,** round its stock and its minutes. Another job for that dish may change what it chills or freezes, and in a session that's over its time, one may move. So tick each job as you finish it, or pin the others first.
+- **A tick plans the other jobs again,** round its stock and its minutes. Another job for that dish may change what it chills or freezes, a thaw may move to another day, and in a session that's over its time, a job may move. So tick each job as you finish it, or pin the others first, and leave the thawing until last.
 - **Freezing can shorten a portion's life,** if its dish has fewer days in the freezer than in the fridge. The row still has the button, and the message gives the earlier date, even one that has passed. The frozen portions then go off first, so they may take the boxes of those in the fridge.
 - **It doesn't recover from a clock that was set ahead.** One change made on that wrong date locks every box before it, until you open a copy or start afresh.
 - **"eggs and milk" is one exclusion,** and rules out neither. Family warns that it isn't named in any dish. Type "eggs, milk".
