@@ -29,3 +29,34 @@ README.md names each of these gaps. I tried them, and each could hurt someone.
 - **Ticking one of two jobs for a dish rewrites the other.** With Mini hamburg in eight cells, ticking the second job turned the first from "chill 4" to "chill 1, freeze 3". If both have been cooked by then, the page goes by 3 frozen portions that are really in the fridge.
 - **Freeze can turn good portions into waste.** With 7 fridge days and 3 freezer days, 3 Karaage from February 24 are good until March 3. Freeze says "Froze 3 Karaage. Use by Sat, Feb 27", which has passed.
 - **A clock that was set ahead isn't recovered from.** After one edit in 2028 and a return to the right date, the page stays in 2028, with all of its stock expired, and doesn't say why.
+
+## January 9, 2027, second review, at 3e72853
+
+I looked where the review above didn't, and drove the built page in Chromium, on Tokyo time. I found two more bugs. Each case starts in a new browser, with the sample's dishes, at 22:00 on Sunday, February 28, 2027, unless it says otherwise.
+
+These went right: two tabs changing cells, exclusions, ticks and the same dish, going Back to a page whose data another tab had changed, emulated touch with Japanese half composed, an exclusion that's left without Enter, full-width digits, a dialog left open over midnight, the stock in a copy that's opened two days later in another profile, and unreadable saved data. An edit took about half a second with 5 children and 209 dishes, or with 14 weeks planned. In some 40,000 generated households, no batch was added by time passing, by a tick, or by pinning a job as it stood. I didn't try another browser, a real phone or paper.
+
+### Bugs
+
+**1. Ticking one job moves another to the next day, in a session that's within its time, so food is offered after its keeping time.**
+- Input: at 20:00 on Monday, March 1, press "Start my own", add a second child, and press "Back to now" under Week. Give Child 1 Yakisoba, Sesame spinach and Broccoli on Wednesday, and Yakisoba and Karaage on Thursday. Give Child 2 Yakisoba on Thursday. Monday evening has Yakisoba and Broccoli, in 17 of 20 minutes. Cook both, and then tick Yakisoba. Open the page again on Wednesday evening.
+- Right answer: Broccoli stays on Monday's card, to be ticked next. It keeps 2 days, so Wednesday is its last. SPEC.md says that no portion is packed after its keeping time. README.md warns in general that a tick can alter another job, but its Limits say that a cooking job may move "in a session that's over its time", and this one isn't.
+- What it did: Broccoli left Monday's card for Tuesday's, with no message, so it could no longer be ticked that night. On Wednesday it's listed as made on Tuesday, "use by Thu, Mar 4", and both children's Thursday boxes offer it, when it will be 3 days old. Use puts it in. The tick also moved the other Yakisoba job from Tuesday evening to Thursday morning.
+- This is like bug 2 above, but for a cooking job. It's rare: 5 of 12,000 generated weeks of the sample's dishes had such a tick.
+
+**2. Emptying a cell with a click, Backspace and Enter fills it with another dish.**
+- Input: press "Start my own", and type Karaage in Monday's Main. Click that cell, press Backspace or Delete, and then Enter.
+- Right answer: the cell stays empty. README.md says that Delete clears, and the same two keys do leave a cell empty if it was reached with the arrows.
+- What it did: the list of dishes stayed open, and Enter took its first. The cell has Ginger pork, Sunday prep makes 4 of it, and Shopping has its ingredients. In the sample, doing this to Ren's Monday Main puts the Karaage straight back.
+
+### For the owner to decide
+
+I tried each of these. They may be meant, but each could hurt someone.
+
+- **Undo on Shopping takes back something that's out of sight.** Add peanut to Ren's exclusions, go to Shopping, tick the wrong line and press Undo. The tick stays and the exclusion goes, with no message. Ctrl+Z there takes back a job's Made tick in the same way.
+- **One Backspace too many joins two exclusions.** In an empty "can't have" field, Backspace or a click on a chip opens that exclusion for editing. With egg and milk, Backspace and then typing soy leaves egg and "milksoy", so neither milk nor soy is ruled out. Family does show it.
+- **A box that has gone to school is open until noon.** At 10:00 on Monday, "Use 3 spare portions" put last night's Kinpira in Monday's box, and at noon it left the stock, though it would still be in the fridge. "Empty this week" at that hour puts the portions that were packed back in the stock.
+- **A job that's pinned to a morning can lose its box overnight.** With Ginger pork on Monday and Thursday, move its job to Monday morning and size it to 1. On Sunday it says "Make 1: pack 1". On Monday, with no edit, it says "Make 1: freeze 1" and "No box uses it", and the card says to defrost one of Sunday's.
+- **In a session that's over its time, a tick can drop a job from the card,** as README.md says, with the same harm as bug 1. Give the sample's Sunday prep 50 minutes and tick Grilled salmon, and Broccoli goes.
+- **Shopping's ticks outlast "Start my own", and aren't in a copy.** Chicken that was ticked while trying the sample is shown as bought for the family's own Karaage.
+- **A copy that's opened midweek in a new browser shows the next week,** which was the sample's, so it can look as if its boxes were lost. "Back to now" finds them.
