@@ -176,6 +176,24 @@ test "there's no button for a dish that's unsuitable, or for portions past their
   expect rows(tab).size == 3 and freeze_buttons(tab) == 1 and tab.is_visible(freeze_beans)
 }
 
+// Pickle keeps 8 days in the fridge and 2 in the freezer, and Beans keeps 8 in each.
+fn open_with_pickle_and_beans() -> BrowserTab {
+  var home = family()
+  for (name, freezer) in [("Pickle", 2), ("Beans", 8)] {
+    home.add_dish(recipe(name, fridge: 8, freezer: freezer))
+  }
+
+  open_portions(home, [(3, "Pickle", sunday - 4), (3, "Beans", sunday - 4)])
+}
+
+test "there's no button for a dish with fewer days in the freezer, and there is with as many" {
+  tab = open_with_pickle_and_beans()
+  expect tab.texts(css("td.wrap")) == ["3 spare, in the fridge, use by Thu, Mar 4"; 2]
+  expect freeze_buttons(tab) == 1
+  tab.click(freeze_beans)
+  expect tab.is_visible("Froze 3 Beans. Use by Thu, Mar 4.")
+}
+
 // The page reads the clock once a minute, so ten seconds past midnight it has yet to notice.
 test "a press just after the last day has ended freezes nothing, and says so" {
   tab = open_portions(menu(), [(2, "Karaage", sunday - 2)])
