@@ -52,6 +52,11 @@ pub fn freeze_spare(edit home: Household, batch: Batch, position: Size) {
     }
   }
 
+  // No portion's last day comes forward, so on any day at least as many are still good.
+  claim every day: Day {
+    portions_good_on(home, day) >= portions_good_on(old home, day)
+  }
+
   if not can_freeze_spare(batch, home.now.day) or plan(home).get(position) != batch { return }
   home.freeze_from(position, batch.spare())
 }
@@ -70,4 +75,11 @@ spec fn has_frozen_all_but(before: [Lot], after: [Lot], position: Size, kept: In
 
 spec fn portions_made(stock: [Lot], dish_id: DishId, day: Day) -> Int {
   stock.sum(lot => if lot.dish_id == dish_id and lot.cooked_on == day { lot.portions } else { 0 })
+}
+
+spec fn portions_good_on(home: Household, day: Day) -> Int {
+  home.stock.sum(lot => {
+    keeping = home.dishes[lot.dish_id].keeping
+    if is_good_on(keeping, lot.cooked_on, lot.place, day) { lot.portions } else { 0 }
+  })
 }
