@@ -62,8 +62,9 @@ The proofs go by what the page has recorded, which can differ from what's in you
 
 **Freezing keeps every portion and its date, and moves only the spare ones of the row that you chose.**
 - Proved: there are as many portions of each dish from each day as before. That row's portions with no box in the plan go to the freezer, and the rest of it stays in the fridge. The rest of the stock stays as it was, and so does all else that you've entered, such as pins and ticked jobs. The plan is then worked out again, so other jobs may change.
-- Proved: a row can be frozen just when it's stock in the fridge, has a spare portion, suits freezing and is within its fridge time today. Otherwise nothing changes, and nor does it if the row has changed since it was drawn.
-- Only tested: which rows show the button, the message's number and date, Undo, a double click, and that the portions left in the fridge keep their boxes when the freezer time is at least as long.
+- Proved: a row can be frozen just when it's stock in the fridge, has a spare portion, has at least as many days in the freezer as in the fridge, and is within its fridge time today. Otherwise nothing changes, and nor does it if the row has changed since it was drawn.
+- Proved: freezing never brings a last day forward. On any day, at least as many portions of the stock are good as would have been.
+- Only tested: which rows show the button, the message's number and date, Undo, a double click, and that the portions left in the fridge keep their boxes.
 
 The first rule's claims hold whatever is pinned, ticked or frozen, so every filled cell still gets one portion that's cooked in time and good.
 
@@ -83,7 +84,7 @@ The brief doesn't give these.
 - **Keeping times count from the day of cooking,** so 0 days means that morning only. The two times aren't added together, even for a portion that's frozen later. A frozen one thaws overnight in the fridge, or else takes 2 minutes to defrost in the morning. The portions that go off first are used first, and of those, any that have been thawed.
 - **The page's own batches are whole,** and it adds one only for a box that nothing else can safely fill. Spare portions go wherever they last longer. They count as waste in the week that they don't outlast, and stay on show until you say they're gone.
 - **Freeze moves all of a fridge row's spare portions to the freezer,** as a row of their own. A spare portion has no box in any week. They keep the day that they were made, and from then on they're frozen stock like any other. It takes no minutes and is one step to undo. The page never does it by itself.
-- **Two kinds of fridge row have no Freeze button,** even with spare portions. One is a dish marked unsuitable for freezing. The other is past its fridge time, since freezing would let it be packed after it had gone off. It can be frozen until midnight on its last day, which with 0 days is the day that it was made.
+- **Three kinds of fridge row have no Freeze button,** even with spare portions. One is a dish marked unsuitable for freezing. Another is a dish with fewer days in the freezer than in the fridge. The third is past its fridge time, since freezing would let it be packed after it had gone off. It can be frozen until midnight on its last day, which with 0 days is the day that it was made.
 - **An empty cell offers a spare portion whose last day is at most seven days after the cell's,** even if it counts as stored this week. Those that go off first get the earliest cells. A suggestion has to cut the waste with no further batch, whether it's taken alone or with the others. One that saves next week's waste mustn't add to this week's.
 - **The page cooks on Sunday, a weekday evening or the morning itself,** in the box's own week. It keeps out of sessions with 0 minutes, unless all of those that could safely fill the box have 0. After that it keeps long jobs out of the morning, then looks for the fewest batches, and then for the least overtime.
 - **A session can have its own minutes,** from 0 to 720, for that date alone. They stay when Family's change. Thawing and packing stay where they are, even with 0.
@@ -108,7 +109,6 @@ The brief doesn't give these.
 
 - **A job that you neither pin nor tick can change.** The page takes the plan as it stands at noon or midnight for what was cooked. If you cook on Sunday afternoon and change the menu that night without ticking, a batch that you made may drop out of the stock. Later jobs can also change with no edit, so a printout can go stale.
 - **A tick plans the other jobs again,** round its stock and its minutes. Another job for that dish may change what it chills or freezes, a thaw may move to another day, and in a session that's over its time, a job may move. So tick each job as you finish it, or pin the others first, and leave the thawing until last.
-- **Freezing can shorten a portion's life,** if its dish has fewer days in the freezer than in the fridge. The row still has the button, and the message gives the earlier date, even one that has passed. The frozen portions then go off first, so they may take the boxes of those in the fridge.
 - **It doesn't recover from a clock that was set ahead.** One change made on that wrong date locks every box before it, until you open a copy or start afresh.
 - **"eggs and milk" is one exclusion,** and rules out neither. Family warns that it isn't named in any dish. Type "eggs, milk".
 

@@ -6,20 +6,24 @@ import ./household { Household, Lot, changes_only_stock, portions_like }
 import ./keeping { is_good_on }
 import ./planner { plan }
 
-// Freezing a portion that's past its fridge time would get it into a box after it had gone off.
+// Freezing a portion that's past its fridge time would get it into a box after it had gone off, and
+// one that keeps for fewer days in the freezer is better left where it is.
 pub fn can_freeze_spare(batch: Batch, today: Day) -> Bool {
   claim result == may_freeze(batch, today)
 
+  keeping = batch.dish.keeping
   batch.stocked_in is some(:fridge)
     and batch.spare() > 0
-    and batch.dish.keeping.can_freeze()
+    and keeping.freezer_days is some(days)
+    and days >= keeping.fridge_days
     and today <= batch.use_by()
 }
 
 spec fn may_freeze(batch: Batch, today: Day) -> Bool {
   batch.stocked_in is some(:fridge)
     and batch.servings.size < batch.size
-    and batch.dish.keeping.freezer_days is not none
+    and batch.dish.keeping.freezer_days is some(days)
+    and days >= batch.dish.keeping.fridge_days
     and is_good_on(batch.dish.keeping, batch.cooked.day, :fridge, today)
 }
 

@@ -1,4 +1,5 @@
 import ./calendar { evening, morning }
+import ./keeping { Place }
 import ./kitchen { cell_on, family, monday, recipe, serve, sunday, thursday, tuesday }
 import ./rollover { caught_up }
 
@@ -76,10 +77,12 @@ test "a row that has changed since it was drawn is left alone" {
   expect home == before
 }
 
-test "a freezer time that's shorter than the fridge's still counts from the day of cooking" {
+test "a portion is frozen only if it keeps as long there, counting from the day of cooking" {
+  (freezer, place, days_left): (Int, Place, Int) =
+    each((3, :fridge, 5), (9, :fridge, 5), (10, :freezer, 5), (11, :freezer, 6))
   var home = family()
-  serve(edit home, recipe("Pickles", fridge: 10, freezer: 3), [])
+  serve(edit home, recipe("Pickles", fridge: 10, freezer: freezer), [])
   home = with_leftovers(home, sunday - 5, 2)
   press(edit home, 0)
-  expect plan(home)[0].use_by() == sunday - 2 and home.is_expired(home.stock[0])
+  expect home.stock[0].place == place and plan(home)[0].use_by() == sunday + days_left
 }

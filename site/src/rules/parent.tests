@@ -159,7 +159,7 @@ pub fn Parent.eat_from_lot(edit self, position: Int) {
 }
 
 // Tries to freeze one of the rows, whatever it is. In the house, they move only portions with no
-// box, that are still good in the fridge and that suit freezing.
+// box, that are still good in the fridge and that keep at least as long in the freezer.
 pub fn Parent.freeze_a_row(edit self, choice: Int) {
   if @home.stock.is_empty() { return }
   position = choice % @home.stock.size
@@ -169,15 +169,14 @@ pub fn Parent.freeze_a_row(edit self, choice: Int) {
 
   portion = portion_of(lot)
   freezer_days = batch.dish.keeping.freezer_days else return
+  if freezer_days < batch.dish.keeping.fridge_days { return }
   if portion.place is not :fridge or not @is_good(portion, @home.now.day) { return }
   spare = lot.portions - batch.servings.size
   for _ in 0..spare { @take_out(portion) }
   @house.grow_by(spare, Portion { ..portion, place: :freezer })
 
-  // Those that stay keep their boxes, unless the frozen ones now go off first.
-  if spare < lot.portions and freezer_days >= batch.dish.keeping.fridge_days {
-    expect plan(@home)[position].servings == batch.servings
-  }
+  // Those that stay keep their boxes.
+  if spare < lot.portions { expect plan(@home)[position].servings == batch.servings }
 }
 
 // Throws out what won't be good for the next boxes.
