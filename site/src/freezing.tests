@@ -12,6 +12,7 @@ with test_tabs
 
 const freeze_karaage = "Freeze the spare Karaage"
 const freeze_beans = "Freeze the spare Beans"
+const whats_left = "tbody td:nth-child(7)"
 
 // Each list has the days on which that dish is in Ren's box.
 fn menu(karaage: [Day] = [], beans: [Day] = []) -> Household {
@@ -188,7 +189,7 @@ fn open_with_pickle_and_beans() -> BrowserTab {
 
 test "there's no button for a dish with fewer days in the freezer, and there is with as many" {
   tab = open_with_pickle_and_beans()
-  expect tab.texts(css("td.wrap")) == ["3 spare, in the fridge, use by Thu, Mar 4"; 2]
+  expect tab.texts(css(whats_left)) == ["3 spare, in the fridge, use by Thu, Mar 4"; 2]
   expect freeze_buttons(tab) == 1
   tab.click(freeze_beans)
   expect tab.is_visible("Froze 3 Beans. Use by Thu, Mar 4.")
@@ -264,4 +265,40 @@ test "on a phone it's clear of the other buttons, and a double press freezes jus
   wait(1s)
   tab.tap(freeze_beans)
   expect tab.is_visible("Froze 3 Beans. Use by Tue, Mar 30.")
+}
+
+// Rows are cards up to 768 px, so the table is tightest just past that.
+test "the buttons are in view from 390 px up, and what's left has three lines at most from 900" {
+  set_time_limit(120s)
+  long_name = "Simmered pumpkin with minced chicken"
+  var home = menu(karaage: [thursday])
+  home.add_dish(recipe(long_name, fridge: 8, freezer: 14))
+  home.add_dish(recipe("Kartoffelpuffermitapfelmusundpreiselbeeren"))
+  home.add_lot(Lot {
+    dish_id: home.dishes.keys()[3],
+    cooked_on: sunday - 4,
+    place: :freezer,
+    portions: 99,
+  })
+
+  tab = if each(false, true) {
+    open_portions(home, [(99, long_name, sunday - 4), (3, "Beans", sunday)])
+  } else {
+    open_with_pickle_and_beans()
+  }
+
+  for width in [390, 600, 768, 769, 830, 900, 1024, 1100, 1280] {
+    tab.resize(width, 900)
+    frame = tab.bounding_box(css("[role=region]:has(table)"))
+    expect not tab.overflows_horizontally(css("[role=region]:has(table)"))
+    expect frame.x >= 0 and frame.x + frame.width <= F64(width)
+    for button in tab.bounding_boxes(css("tbody button")) {
+      expect button.x >= frame.x and button.x + button.width <= frame.x + frame.width
+    }
+
+    // A line is about 20 px high, and a cell has less than that of padding.
+    if width >= 900 {
+      expect tab.bounding_boxes(css(whats_left)).all(cell => cell.height < 75)
+    }
+  }
 }
