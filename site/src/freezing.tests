@@ -12,7 +12,7 @@ with test_tabs
 
 const freeze_karaage = "Freeze the spare Karaage"
 const freeze_beans = "Freeze the spare Beans"
-const whats_left = "tbody td:nth-child(7)"
+const whats_left = "td .left"
 
 // Each list has the days on which that dish is in Ren's box.
 fn menu(karaage: [Day] = [], beans: [Day] = []) -> Household {
@@ -267,7 +267,7 @@ test "on a phone it's clear of the other buttons, and a double press freezes jus
   expect tab.is_visible("Froze 3 Beans. Use by Tue, Mar 30.")
 }
 
-// Rows are cards up to 768 px, so the table is tightest just past that.
+// Rows are cards up to about 845 px, so the table is tightest just past that.
 test "the buttons are in view from 390 px up, and what's left has three lines at most from 900" {
   set_time_limit(120s)
   long_name = "Simmered pumpkin with minced chicken"
@@ -287,7 +287,7 @@ test "the buttons are in view from 390 px up, and what's left has three lines at
     open_with_pickle_and_beans()
   }
 
-  for width in [390, 600, 768, 769, 830, 900, 1024, 1100, 1280] {
+  for width in [390, 600, 768, 769, 840, 845, 900, 1024, 1100, 1280] {
     tab.resize(width, 900)
     frame = tab.bounding_box(css("[role=region]:has(table)"))
     expect not tab.overflows_horizontally(css("[role=region]:has(table)"))
@@ -296,9 +296,9 @@ test "the buttons are in view from 390 px up, and what's left has three lines at
       expect button.x >= frame.x and button.x + button.width <= frame.x + frame.width
     }
 
-    // A line is about 20 px high, and a cell has less than that of padding.
+    // A line is about 18 px high.
     if width >= 900 {
-      expect tab.bounding_boxes(css(whats_left)).all(cell => cell.height < 75)
+      expect tab.bounding_boxes(css(whats_left)).all(text => text.height < 60)
     }
   }
 }

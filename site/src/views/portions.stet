@@ -84,14 +84,14 @@ fn fate_of_spare(batch: Batch) -> Text {
 
 pub view PortionsScreen() {
   live columns = [
-    column("name", "Dish", width: 190),
-    column("made_on", "Made", width: 230),
-    column("portions", "Portions", width: 95),
-    column("packed", "To pack", width: 95),
-    column("stored", "Stored", width: 95),
-    column("wasted", "Wasted", width: 105),
+    column("name", "Dish", cell_class: "wrap"),
+    column("made_on", "Made", cell_class: "wrap"),
+    column("portions", "Portions"),
+    column("packed", "To pack"),
+    column("stored", "Stored"),
+    column("wasted", "Wasted"),
     column("spare", "What's left", sortable: false, cell_class: "wrap"),
-    actions_column("Correct the stock", width: 156),
+    actions_column("Correct the stock", width: 128),
   ]
 
   // The keys change when a lot goes, or the next one would inherit its buttons, and a second press.
@@ -108,6 +108,7 @@ pub view PortionsScreen() {
   <div class="sheet">
     <data_table.Table
       table={@table}
+      class="in-pane"
       label="Batches"
       empty="No portions are made or stored in this week."
     >
@@ -118,6 +119,7 @@ pub view PortionsScreen() {
           "packed" => <b class="packed" class.zero={row.packed == 0}>"{row.packed}"</b>
           "stored" => <b class="stored" class.zero={row.stored == 0}>"{row.stored}"</b>
           "wasted" => <b class="wasted" class.zero={row.wasted == 0}>"{row.wasted}"</b>
+          "spare" => <span class="left">{row.spare}</span>
           "actions" => <StockButtons row={row}/>
           else => "{@table.cell_text(row, field)}"
         }
