@@ -21,6 +21,19 @@ pub fn open_again() -> BrowserTab {
   tab
 }
 
+// A new visitor at that hour, who has pressed "Start my own" and gone to Week.
+pub fn open_my_own() -> BrowserTab {
+  tab = open_again()
+  for step in ["Start my own", "Week"] { tab.click(step) }
+  tab
+}
+
+// Types into a cell, and presses Enter.
+pub fn enter(tab: BrowserTab, cell: Str, text: Str) {
+  tab.type(cell, text)
+  tab.press("enter")
+}
+
 // Each of a session's jobs, as "title / detail / minutes".
 pub fn jobs_in(tab: BrowserTab, session: Str) -> List<Text> {
   list = "[aria-label=\"{session}\"] li"

@@ -1,6 +1,7 @@
 import test_tabs { BrowserTab, css, open_tab, role, wait }
+import ../cook { shopping }
 import ../rules/kitchen { family, monday, recipe, serve }
-import ../visit { open_on_sunday }
+import ../visit { enter, jobs_in, open_my_own, open_on_sunday }
 
 with test_tabs
 
@@ -63,6 +64,24 @@ test "Escape takes back what was typed, and emptying a cell or pressing Delete c
   tab.click("Undo")
   tab.press_in(monday_main, "delete")
   expect tab.value(monday_main) == ""
+}
+
+test "a click, Backspace or Delete, and Enter leave a cell empty, unless a dish is typed" {
+  cell = "Child 1, Monday, Main"
+  tab = open_my_own()
+  enter(tab, cell, "Karaage")
+  tab.click(cell)
+  tab.press(each("backspace", "delete"))
+  is_retyped = each(false, true)
+  if is_retyped {
+    for key in ["k", "a", "r"] { tab.press(key) }
+  }
+
+  tab.press("enter")
+  expect tab.value(cell) == if is_retyped { "Karaage" } else { "" }
+  expect tab.is_focused("Child 1, Monday, Side 1")
+  expect jobs_in(tab, "Sunday prep").size == Int(is_retyped)
+  expect shopping(tab).is_empty() != is_retyped
 }
 
 test "an excluded dish is refused, with the reason" {
