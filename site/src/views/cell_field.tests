@@ -84,6 +84,51 @@ test "a click, Backspace or Delete, and Enter leave a cell empty, unless a dish 
   expect shopping(tab).is_empty() != is_retyped
 }
 
+// Reaches Monday's Stew in each way, and then empties it in each way.
+fn open_with_cell_emptied(ways_in: [Str]) -> BrowserTab {
+  tab = open_kitchen()
+  way_in = ways_in[each(0..ways_in.size)]
+  if way_in.starts_with("click") { tab.click(monday_main) } else { tab.focus(monday_main) }
+  for key in way_in.words().list()[1..] { tab.press(key) }
+  for key in each("backspace", "delete", "delete backspace", "k backspace").words() {
+    tab.press(key)
+  }
+
+  tab
+}
+
+test "however a cell is reached and emptied, Enter or Tab leaves it empty and moves on" {
+  set_time_limit(120s)
+  tab = open_with_cell_emptied(["focus", "focus alt+down", "click", "click down", "click escape"])
+  key = each("enter", "tab")
+  tab.press(key)
+  expect tab.value(monday_main) == "" and tab.is_focused("Ren, Monday, Side 1")
+}
+
+test "however a cell is emptied, a dish that's then moved to in its open list can be chosen" {
+  tab = open_with_cell_emptied(["focus alt+down", "click", "click down"])
+  listed = tab.texts(css("[role=option] .name"))
+  for key in ["down", "down", "enter"] { tab.press(key) }
+  expect tab.value(monday_main) == listed[1] and tab.is_focused("Ren, Monday, Side 1")
+}
+
+test "the arrows and Ctrl+Z still work in a cell that has just been emptied" {
+  tab = open_kitchen()
+  if each(false, true) {
+    tab.click(monday_main)
+    for key in ["backspace", "escape"] { tab.press(key) }
+  } else {
+    tab.press_in(monday_main, "backspace")
+  }
+
+  tab.press("down")
+  expect tab.is_focused("Ren, Monday, Side 1")
+  tab.click("Undo")
+  tab.click(monday_main)
+  for key in ["backspace", "ctrl+z", "right"] { tab.press(key) }
+  expect tab.value(monday_main) == "Stew" and tab.is_focused(tuesday_main)
+}
+
 test "an excluded dish is refused, with the reason" {
   tab = open_kitchen()
   tab.type("Hana, Monday, Main", "quiche")
