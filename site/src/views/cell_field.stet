@@ -21,6 +21,9 @@ pub view CellField(cell: Cell, child: Child) {
   var typed: Text? = none
   var has_focus = false
 
+  // The cell has just been emptied, and its list is still open.
+  var is_emptied = false
+
   live dish = state.home.dish_in(cell)
   live suggested = state.suggestion_for(cell).map(it => copy state.home.dishes[it.dish_id])
   live is_open = state.home.is_open(cell.box)
@@ -29,13 +32,16 @@ pub view CellField(cell: Cell, child: Child) {
   live list = combobox.choices(
     @options,
     disabled: @options.filter(it => it.is_excluded()),
-    // The next best dish mustn't stand in for an excluded one, unless the parent moves to it.
-    mode: if names_excluded_dish(child, @query) { :suggest } else { :in_text },
+    // The next best dish mustn't stand in for an excluded one, or fill a cell that has just been
+    // emptied, unless the parent moves to it.
+    mode: if @is_emptied or names_excluded_dish(child, @query) { :suggest } else { :in_text },
     on.pick: pick(value),
   )
 
+  fn forget_typing() { (@typed, @is_emptied) = (none, false) }
+
   fn pick(option: DishOption) {
-    @typed = none
+    forget_typing()
     match option {
       :known(choice) => {
         put(cell, choice.dish_id)
@@ -48,16 +54,15 @@ pub view CellField(cell: Cell, child: Child) {
   // Deals with text that wasn't picked from the list.
   fn finish_typing() {
     @list.close()
+    @is_emptied = false
     text = replace(edit @typed, none) else return
     enter_text(cell, child, text)
   }
 
   fn press(key: KeyEvent) {
-    // Until there's something to complete, Tab only leaves, and Enter keeps an emptied cell empty.
-    is_emptied = @typed is not none and @query.is_empty()
+    // Until there's something to complete, Tab only leaves.
     if key.key == "Tab" and @query.is_empty() { return }
-    if key.key == "Enter" and is_emptied { @list.close() }
-    if key.key == "Escape" { @typed = none }
+    if key.key == "Escape" { forget_typing() }
     if @list.press(key) { return }
 
     if key.key == "Enter" {
@@ -74,6 +79,8 @@ pub view CellField(cell: Cell, child: Child) {
       @list.open()
     } else if key.key is "Delete" | "Backspace" {
       clear(cell)
+      @is_emptied = @list.is_showing
+      if @is_emptied { @list.start_over() }
     } else if cells.move_for(key.key, key.ctrl or key.meta, false) is some(move) and not key.alt {
       cell_focus.move_from(cell, move)
     } else {
@@ -114,6 +121,7 @@ pub view CellField(cell: Cell, child: Child) {
       }
       on.input={
         @typed = value
+        @is_emptied = @query.is_empty()
         @list.start_over()
       }
       on.keydown={press(event)}
