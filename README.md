@@ -8,7 +8,7 @@ It's written in Stet, whose pages are experimental. It has only been tried in Ch
 
 - **Week.** Type a few letters in a compartment, in English or Japanese, and press Enter. The arrows move, Backspace or Delete clears and Ctrl+Z undoes. Enter leaves a cell that you've just cleared empty, unless you've moved to a dish in its list. A yellow cell offers a portion that would be wasted. Each session's jobs are below the grid, and on a narrow screen a button at the top goes to the next session of the week on show.
 - **A session's card** has a button for that date's minutes. Each cooking job has a menu to move it, size it or unpin it, and a box to tick once it's made.
-- **Shopping** has the ingredients of the week's batches that are still to be cooked. Copying it leaves out the amounts that you've ticked.
+- **Shopping** has the ingredients of the week's batches that are still to be cooked. Copying it leaves out the amounts that you've ticked. Ticking or unticking a line is one step to undo, in order with your other changes.
 - **Portions** shows what becomes of every batch. Add leftovers here, take out what's been eaten, or freeze the spare portions that are in the fridge. When you open it, "Made on" starts as yesterday before noon, and as today from noon on.
 - **Dishes** has each dish's batch size, preparation time, keeping times and ingredients. The sample's keeping times are examples, and not food safety advice.
 - **Family** has the children, what each can't have and the names that are fine for them after all, your time limits, and a copy of your data to save.

@@ -12,6 +12,7 @@ import ./rules/planner { plan }
 import ./rules/rollover { caught_up }
 import ./rules/journey { journeys_in }
 import ./rules/lunchbox { Cell }
+import ./rules/shopping { Tick }
 import ./rules/suggestions { Suggestion, suggest }
 import ./rules/tally { tally_for }
 import ./sample { sample_household }
@@ -19,7 +20,10 @@ import ./sample { sample_household }
 var now = current_session()
 var first_visit = sample_household(@now)
 
-var history = undo.History<Household>.new(max_steps: 100)
+// All that Undo takes back.
+data Entries { home: Household, ticks: List<Tick> }
+
+var history = undo.History<Entries>.new(max_steps: 100)
 
 // An undo would erase what another tab has saved.
 live saved = storage.slot(
@@ -29,6 +33,10 @@ live saved = storage.slot(
   on.outside_change: @history.clear(),
 )
 
+// The shopping list's ticks stay in this browser, and aren't in a copy.
+live saved_ticks = storage.slot("ticks", List<Tick>(), on.outside_change: @history.clear())
+
+pub live ticks = @saved_ticks.value
 pub live is_unreadable = @saved.is_unreadable
 pub live home = caught_up(@saved.value, @now)
 pub live batches = plan(@home)
@@ -75,8 +83,20 @@ pub fn change(make_change: pure fn(edit Household)) -> ignorable Bool {
   })
 
   if after == before { return false }
-  @history.record(before)
+  @history.record(Entries { home: before, ticks: @ticks })
   true
+}
+
+// The same for the shopping list's ticks.
+pub fn change_ticks(make_change: pure fn(edit List<Tick>)) {
+  read_the_clock()
+  (before, after) = @saved_ticks.change(ticks => {
+    unchanged = copy ticks
+    make_change(edit ticks)
+    (unchanged, copy ticks)
+  })
+
+  if after != before { @history.record(Entries { home: @home, ticks: before }) }
 }
 
 // Another tab may have filled one of the cells since the suggestions were drawn.
@@ -100,14 +120,20 @@ pub fn take_from_stock(lot: Lot, portions: BatchSize) {
 
 pub fn undo() {
   read_the_clock()
-  var household = copy @home
-  if @history.undo(edit household) { @saved.set(household) }
+  var entries = Entries { home: @home, ticks: @ticks }
+  if @history.undo(edit entries) { restore(entries) }
 }
 
 pub fn redo() {
   read_the_clock()
-  var household = copy @home
-  if @history.redo(edit household) { @saved.set(household) }
+  var entries = Entries { home: @home, ticks: @ticks }
+  if @history.redo(edit entries) { restore(entries) }
+}
+
+// Saving a household that hasn't changed would make the sample count as touched.
+fn restore(entries: Entries) {
+  if entries.home != @home { @saved.set(entries.home) }
+  if entries.ticks != @ticks { @saved_ticks.set(entries.ticks) }
 }
 
 // Once a session is over its work has been done, so there's no going back to before it.

@@ -17,6 +17,12 @@ fn item_for(ingredient: Measure) -> Item {
 
 pub data Line { item: Item, name: Text, aisle: Aisle, amount: Quantity, dishes: List<Text> }
 
+// A tick remembers how much was bought for the whole week, so it no longer counts if the plan comes
+// to need more.
+pub data Tick { week: Week, item: Item, amount: Quantity }
+
+pub Tick is Json
+
 // Stock has been bought already, so only the batches that are still to cook count.
 pub fn shopping_list(batches: [Batch], week: Week) -> List<Line> {
   // The list asks for just as much of each item as the week's batches need.

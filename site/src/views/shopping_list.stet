@@ -1,21 +1,11 @@
 // The week's shopping, by aisle, with ticks that are kept in this browser.
 import icons { Icon }
-import json { Json }
-import storage
 import widgets/toasts
-import ../rules/calendar { Week }
 import ../rules/dish { Aisle, Quantity }
-import ../rules/shopping { Item, Line, amount_text, amount_used, as_text, shopping_list }
+import ../rules/shopping { Line, Tick, amount_text, amount_used, as_text, shopping_list }
 import ../state
 import ./week_picker { WeekPicker }
 
-// A tick remembers how much was bought for the whole week, so it no longer counts if the plan comes
-// to need more.
-data Tick { week: Week, item: Item, amount: Quantity }
-
-Tick is Json
-
-live ticks = storage.slot("ticks", List<Tick>())
 live lines = shopping_list(state.batches, state.week)
 
 live still_needed = @lines
@@ -24,15 +14,14 @@ live still_needed = @lines
 
 // What's left of the amount that was ticked. More than that may have been cooked since.
 fn amount_ticked(line: Line) -> Quantity {
-  tick =
-    @ticks.value.first_where(it => it.week == state.week and it.item == line.item) else return 0
+  tick = state.ticks.first_where(it => it.week == state.week and it.item == line.item) else return 0
   max(tick.amount - amount_used(state.home, state.week, line.item), 0)
 }
 
 fn set_ticked(line: Line, is_ticked: Bool) {
   (week, current_week) = (copy state.week, state.home.now.week())
   amount = line.amount + amount_used(state.home, week, line.item)
-  @ticks.change(saved => {
+  state.change_ticks(saved => {
     saved.retain(it => it.week >= current_week and (it.week != week or it.item != line.item))
     if is_ticked { saved.push(Tick { week, item: line.item, amount }) }
   })
