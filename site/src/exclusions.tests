@@ -10,7 +10,7 @@ import ./visit { open_on_sunday }
 with test_tabs
 
 // Types a dish into an empty cell, and leaves the cell empty again.
-fn is_accepted(tab: BrowserTab, child: Str, dish: Str) -> Bool {
+pub fn is_accepted(tab: BrowserTab, child: Str, dish: Str) -> Bool {
   cell = "{child}, Friday, Main"
   tab.click("Week")
   tab.type(cell, dish)

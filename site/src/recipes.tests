@@ -1,0 +1,116 @@
+// Changing a recipe while portions that were made by the old one are in stock.
+import test_tabs { BrowserTab, css }
+import ./cook { batches_listed, close_for, shopping }
+import ./exclusions { is_accepted }
+import ./visit { enter, open_again }
+
+with test_tabs
+
+const still_has_eggs =
+  "Mini hamburg still counts as having Eggs until the portions made with it are gone."
+
+fn remove_eggs(tab: BrowserTab) {
+  for step in ["Dishes", "Edit Mini hamburg"] { tab.click(step) }
+  expect tab.value("Ingredient 3") == "Eggs"
+  for step in ["Remove ingredient 3", "Save"] { tab.click(step) }
+}
+
+// It's noon on Saturday, March 13, and 2 of the first Sunday's batch are in the freezer.
+fn open_with_old_hamburg() -> BrowserTab {
+  on_sunday = open_again()
+  on_sunday.click("Made Mini hamburg, Sunday prep")
+  tab = close_for(on_sunday, 302h)
+  expect batches_listed(tab).has("Mini hamburg | Sun, Feb 28, in the freezer | 2")
+  tab
+}
+
+test "portions made with egg are kept from Hana once the recipe has none, also in a copy" {
+  set_time_limit(120s)
+  tab = open_with_old_hamburg()
+  remove_eggs(tab)
+  is_told = tab.is_visible(still_has_eggs)
+  match each("at once", "reloaded", "copied") {
+    "reloaded" => tab.reload()
+    "copied" => {
+      for step in ["Family", "Save a copy", "Start afresh", "Clear them"] { tab.click(step) }
+      tab.add_file("copy.json", "application/json", tab.downloads()[0].body)
+      tab.type(css("input[type=file]"), "copy.json")
+      tab.click("Replace")
+    }
+    else => {}
+  }
+
+  tab.click("Week")
+  expect tab.count(css("[aria-label^='Use spare Mini hamburg for Hana']")) == 0
+  for day in ["Monday", "Tuesday"] {
+    expect tab.is_visible("Use spare Mini hamburg for Ren on {day}")
+  }
+
+  expect not is_accepted(tab, "Hana", "Mini hamburg")
+  expect tab.is_visible("Mini hamburg has egg, which Hana can't have.")
+  tab.click("Family")
+  expect tab.texts(css(".ruled-out")) == ["egg rules out Mini hamburg, Tamagoyaki, Potato salad."]
+  expect is_told
+}
+
+test "the new recipe is shopped for at once, and is all that counts when the old portions are gone" {
+  set_time_limit(120s)
+  on_saturday = open_with_old_hamburg()
+  remove_eggs(on_saturday)
+  on_saturday.click("Week")
+  for day in ["Monday", "Tuesday", "Wednesday"] {
+    enter(on_saturday, "Ren, {day}, Main", "Mini hamburg")
+  }
+
+  expect shopping(on_saturday)
+    == ["Onion, 0.5", "Beef and pork mince, 200 g", "Panko (wheat), 3 tbsp"]
+
+  // The second old portion has been thawed, and is packed on Tuesday morning.
+  on_tuesday = close_for(on_saturday, 67h)
+  expect not is_accepted(on_tuesday, "Hana", "Mini hamburg")
+  tab = close_for(on_tuesday, 11h)
+  expect batches_listed(tab).filter(row => row.starts_with("Mini hamburg"))
+    == ["Mini hamburg | Sun, Mar 14, in the freezer | 4"]
+  enter(tab, "Hana, Thursday, Main", "Mini hamburg")
+  expect tab.value("Hana, Thursday, Main") == "Mini hamburg"
+}
+
+test "with no stock, only the new recipe counts, also for a batch that's ticked afterward" {
+  tab = open_again()
+  remove_eggs(tab)
+  expect tab.count(css(".toast")) == 0
+  tab.click("Week")
+  if each(false, true) { tab.click("Made Mini hamburg, Sunday prep") }
+  enter(tab, "Hana, Friday, Main", "Mini hamburg")
+  expect tab.value("Hana, Friday, Main") == "Mini hamburg"
+}
+
+test "a dish's old name counts until its portions are taken out, and again if Undo puts one back" {
+  set_time_limit(120s)
+  tab = open_again()
+  for step in ["Dishes", "Add a dish"] { tab.click(step) }
+  tab.type("Name", "Egg salad")
+  tab.click("Add an ingredient")
+  tab.type("Ingredient 1", "Potatoes")
+  tab.focus("Name")
+  for step in ["Save", "Portions"] { tab.click(step) }
+  tab.type("Dish in stock", "Egg salad")
+  for step in ["Add to stock", "Edit Egg salad"] { tab.click(step) }
+  tab.type("Name", "Salad")
+  tab.click("Save")
+
+  cell = "Hana, Friday, Treat"
+  for _ in 0..2 {
+    tab.click("Week")
+    enter(tab, cell, "Salad")
+    expect tab.value(cell) == ""
+    for step in ["Portions", "Take one Salad out of stock"] { tab.click(step) }
+  }
+
+  tab.click("Week")
+  enter(tab, cell, "Salad")
+  expect tab.value(cell) == "Salad"
+  for _ in 0..2 { tab.click("Undo") }
+  enter(tab, cell, "Salad")
+  expect tab.value(cell) == "" and tab.is_visible("Salad has egg, which Hana can't have.")
+}
