@@ -105,6 +105,11 @@ pub fn Household.replace_dish(edit self, id: DishId, take dish: Dish) {
   // It doesn't rewrite what has been cooked, or what that used.
   claim identical(self, Household { ..old self, dishes: @dishes })
 
+  // No portion that's in stock becomes fit for a child who couldn't have it.
+  claim every lot in old @stock {
+    every child: ChildId { not @may_eat(child, lot.dish_id) or old @may_eat(child, lot.dish_id) }
+  }
+
   if @dishes.has(id) { @dishes[id] = dish }
 }
 

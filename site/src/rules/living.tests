@@ -4,7 +4,7 @@ import ./calendar { Day, Session, morning }
 import ./dish { Dish, DishId }
 import ./household { Household, Limits, Lot }
 import ./keeping { Place }
-import ./kitchen { cell_on, family, hana, monday, recipe, ren, week }
+import ./kitchen { cell_on, family, hana, monday, recipe, ren, sunday, week }
 import ./lunchbox { Cell, Compartment }
 import ./parent { Parent }
 import ./planner { plan }
@@ -165,6 +165,37 @@ test "a parent who adds leftovers and freezes a row in every session still packs
     Step.freeze_a_row(row),
     Step.wait(1),
   ]))
+}
+
+// The old portions are all from before Sunday, and no others are, so the parent can tell them.
+test "once egg is taken out of a dish, it's kept from Hana for just as long as an old portion lasts" (
+  recipes: [Recipe; 4],
+  entries: List<Entry>,
+  old_portions: [Leftovers; 2],
+  steps: [Step; 12],
+) {
+  var parent = Parent { home: family_with(recipes, entries) }
+  dish_id = copy parent.home.dishes.keys()[0]
+  take_step(edit parent, :change_dish(0, Recipe { ..recipes[0], has_egg: true }))
+  for it in old_portions {
+    take_step(edit parent, :add_leftovers(Leftovers {
+      ..it,
+      dish: 0,
+      days_old: max(it.days_old, 1),
+    }))
+  }
+
+  for step in steps.flat_map(it => [Step.change_dish(0, recipes[0]), it, Step.wait(1)]) {
+    take_step(edit parent, match step {
+      :change_dish(dish, it) => :change_dish(dish, Recipe { ..it, has_egg: false })
+      :add_leftovers(it) => :add_leftovers(Leftovers { ..it, days_old: 0 })
+      else => step
+    })
+
+    has_egg = parent.house.any(it => it.dish_id == dish_id and it.made_on < sunday)
+    var home = copy parent.home
+    expect home.put(cell_on(home.now.next_school_day(), hana), dish_id) != has_egg
+  }
 }
 
 test "the stock is the same whether or not the page was opened on the way" (
