@@ -35,11 +35,12 @@ The proofs go by what the page has recorded, which can differ from what's in you
 **Every portion made is packed, stored or shown as waste.**
 - Proved: the plan starts from all of the stock, and takes no more from a batch than it has. A batch's packed, stored and wasted portions add up to its size in its first week, and in each later week to what the week before stored. The totals add up in the same way. A spare portion counts as stored just when it will still be good on the next Monday.
 - Proved: when a session ends, the stock is all that was there or was cooked, less what was packed, for each dish, date and place. A session is skipped only if it has nothing to do. However long the page is closed, the portions in stock and in past boxes never become fewer.
-- Proved: adding or eating portions changes the stock by just those. Throwing out removes just the ones that won't be good on the next school day. Changing a dish leaves the stock alone.
+- Proved: adding or eating portions changes the stock by just those. Throwing out removes just the ones that won't be good on the next school day. Changing a dish changes no portion's date or place, or how many there are.
 - Only tested: which week is a batch's first.
 
 **Suggestions never include an ingredient excluded for that child, or freeze a dish marked unsuitable.**
-- Not kept for portions that were made before a recipe changed. All that follows goes by a dish's ingredients as they're listed now. If you take egg out of a recipe, its old portions can be offered to and packed for a child who can't have egg, with no warning. So add the new recipe as a separate dish.
+- Proved: changing a recipe never lets a dish with portions in stock be put in a box of, or suggested for, a child for whom it couldn't be before. Each portion keeps its former recipes as sessions end and as it's frozen or thawed. Below, a dish's names and ingredients include those.
+- Only tested: the message on saving, and that only the new recipe counts once the old portions are gone.
 - Proved: a suggestion is for an empty cell that can still be filled, and none of the child's exclusions is found in the dish's names or ingredients, unless that very name is marked as fine for that child and that exclusion. A dish with no ingredients isn't suggested for a child with exclusions. A suggestion comes from the freezer only if the dish suits freezing. No plan packs a frozen portion of an unsuitable dish, and no job says to freeze one.
 - Proved: a suggestion is of a batch that the plan has a portion to spare of. That portion is cooked by the cell's morning, is within its keeping time, and has its last day at most seven days later.
 - Proved: a cell's list of dishes flags just those that are excluded for its child. Until you type, it shows only dishes that could be suggested for that child, and the one that's already in the cell. Putting an excluded dish in a cell is refused, and filling a box from another leaves it out. The warning lists just the unpacked cells that have one.
@@ -93,6 +94,7 @@ The brief doesn't give these.
 - **A job can be ticked as made** in the current session, or in Sunday prep all that Sunday. Its portions become stock at once, dated today, frozen where the job said to freeze and otherwise in the fridge. It stays on its card as it was, with its minutes, until the session ends. Only Undo takes a tick back, and after that you correct the stock under Portions.
 - **Removing a dish removes its pins and ticked jobs.** Starting afresh removes them all, and the sessions' own minutes.
 - **Exclusions match text, and err toward too much.** "egg" catches "Eggs" and "Mayonnaise (egg)", and also "eggplant". Gaps, punctuation and the usual plurals make no difference, so "soy beans" catches "Soybean". Family lists what each exclusion rules out. A list such as 卵・乳 is parted at its commas, dots (・), semicolons and slashes, and at its spaces where it has no Latin letters. A dish with no ingredients is never suggested for a child with exclusions, but can be typed. A cell that a later change makes unsuitable is marked in red until you empty it.
+- **A changed dish also counts as its former recipes,** with the names and ingredients that it had at each change, while any portion that was in stock then remains. That goes wherever exclusions count, Family and its marks included, and for the whole dish, so a new batch waits for the old portions to go. Saving says so when that alone keeps the dish from a child. Shopping uses the new recipe at once. If a former recipe had no ingredients, the dish isn't suggested for a child with exclusions meanwhile, but can be typed.
 - **A name that's caught can be marked as fine.** Under each exclusion, Family lists the names that it catches, an ingredient's or a dish's own. A mark is for that child, that exclusion and that whole name, whatever its case, width, kana, accents or extra spaces, so Eggplant doesn't cover "Fried eggplant". Every other name and exclusion still counts. The exclusion itself can't be marked, in the plural or by another of its allergen's names, so Eggs and 卵 can't be for egg, but Cheese can be for milk. Nothing starts marked. A mark stays on the list even if no dish has its name any more, and is forgotten when its exclusion is removed.
 - **Ten allergens are known in English and Japanese:** egg, milk, wheat, shrimp, crab, buckwheat, peanut, walnut, sesame and soy. Excluding one of these four, by any of its names, also rules out the foods after it:
   - egg: mayonnaise, マヨネーズ
@@ -109,6 +111,7 @@ The brief doesn't give these.
 
 - **A job that you neither pin nor tick can change.** The page takes the plan as it stands at noon or midnight for what was cooked. If you cook on Sunday afternoon and change the menu that night without ticking, a batch that you made may drop out of the stock. Later jobs can also change with no edit, so a printout can go stale.
 - **A tick plans the other jobs again,** round its stock and its minutes. Another job for that dish may change what it chills or freezes, a thaw may move to another day, and in a session that's over its time, a job may move. So tick each job as you finish it, or pin the others first, and leave the thawing until last.
+- **Portions that join the stock after a recipe is changed go by the new recipe,** whenever they were made. So tick what you've cooked, and add your leftovers, before you change it. If old and new portions have the same date, the page can't tell which you pack.
 - **It doesn't recover from a clock that was set ahead.** One change made on that wrong date locks every box before it, until you open a copy or start afresh.
 - **"eggs and milk" is one exclusion,** and rules out neither. Family warns that it isn't named in any dish. Type "eggs, milk".
 

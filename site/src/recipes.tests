@@ -1,8 +1,11 @@
 // Changing a recipe while portions that were made by the old one are in stock.
-import test_tabs { BrowserTab, css }
+import test_tabs { BrowserTab, css, in_row }
 import ./cook { batches_listed, close_for, shopping }
 import ./exclusions { is_accepted }
-import ./visit { enter, open_again }
+import ./rules/dish { Dish }
+import ./rules/household { Lot }
+import ./rules/kitchen { family, made_of, recipe, ren, sunday }
+import ./visit { enter, open_again, open_on_sunday }
 
 with test_tabs
 
@@ -113,4 +116,75 @@ test "a dish's old name counts until its portions are taken out, and again if Un
   for _ in 0..2 { tab.click("Undo") }
   enter(tab, cell, "Salad")
   expect tab.value(cell) == "" and tab.is_visible("Salad has egg, which Hana can't have.")
+}
+
+// Two spare portions of it are in the fridge.
+fn open_with_stock_of(dish: Dish) -> BrowserTab {
+  var home = family()
+  home.add_lot(Lot { dish_id: home.add_dish(dish), cooked_on: sunday, place: :fridge, portions: 2 })
+  home.remove_child(ren)
+  tab = open_on_sunday(home)
+  for step in ["Dishes", "Edit {dish.name}"] { tab.click(step) }
+  tab
+}
+
+fn save_with(tab: BrowserTab, field: Str, text: Str) {
+  tab.type(field, text)
+  tab.focus("Name")
+  tab.click("Save")
+}
+
+test "a former ingredient is still listed under Family, and can be marked as fine" {
+  tab = open_with_stock_of(made_of(recipe("Fry"), ["Eggplant", "Miso"]))
+  save_with(tab, "Ingredient 1", "Tofu")
+  tab.click("Edit Fry")
+  save_with(tab, "Ingredient 2", "Salt")
+  expect not is_accepted(tab, "Hana", "Fry") and tab.count(css(".use")) == 0
+  for step in ["Family", "Eggplant is fine for Hana, under egg"] { tab.click(step) }
+  expect tab.texts(css(".ruled-out")) == ["egg rules out none of your dishes."]
+  expect is_accepted(tab, "Hana", "Fry") and tab.count(css(".use")) == 2
+}
+
+test "an exclusion that's added later finds a former ingredient, in the cells and their lists" {
+  tab = open_with_stock_of(recipe("Satay", from: "Peanuts"))
+  save_with(tab, "Ingredient 1", "Chicken")
+  expect tab.count(css(".toast")) == 0
+  for step in ["Week", "Use spare Satay for Hana on Monday", "Family"] { tab.click(step) }
+  enter(tab, "Hana can't have", "peanut")
+  tab.click("Week")
+  expect tab.texts(css(".excluded")) == ["has peanut"]
+  expect tab.texts(css(".serious p")) == ["Hana can't have the Satay on Mon, Mar 1."]
+  tab.type("Hana, Tuesday, Main", "sat")
+  expect tab.texts(css("[role=option] small")) == ["has peanut"]
+}
+
+test "saving names all that keeps the dish from a child, unless the new recipe does so too" {
+  tab = open_with_stock_of(made_of(recipe("Salad"), ["Eggs", "Mayonnaise"]))
+  save_with(tab, "Ingredient 1", "Ham")
+  expect tab.count(css(".toast")) == 0
+  tab.click("Edit Salad")
+  save_with(tab, "Ingredient 2", "Oil")
+  expect tab.is_visible(
+    "Salad still counts as having Eggs and Mayonnaise until the portions made with them are gone."
+  )
+}
+
+test "portions made with no ingredients listed aren't suggested for Hana, but can be typed" {
+  tab = open_with_stock_of(made_of(recipe("Gyoza"), []))
+  tab.click("Add an ingredient")
+  save_with(tab, "Ingredient 1", "Pork")
+  expect is_accepted(tab, "Hana", "Gyoza") and tab.count(css(".use")) == 0
+}
+
+test "leftovers that are added after the change go by the new recipe, whatever their date" {
+  tab = open_with_stock_of(recipe("Quiche", from: "Eggs"))
+  save_with(tab, "Ingredient 1", "Tofu")
+  tab.click("Portions")
+  tab.type("Dish in stock", "Quiche")
+  tab.type("Made on", "2027-02-27")
+  tab.click("Add to stock")
+  expect not is_accepted(tab, "Hana", "Quiche")
+  tab.click("Portions")
+  tab.click(in_row("Sun, Feb 28, in the fridge", "Take all the Quiche out of stock"))
+  expect is_accepted(tab, "Hana", "Quiche")
 }

@@ -18,6 +18,7 @@ pub type Batch {
   pub readonly size: BatchSize,
   pub readonly stocked_in: Place?,
   pub readonly pin: Size? = none,
+  pub readonly former_recipes: List<Dish> = [],
   pub readonly servings: List<Serving> = [],
 }
   claim @servings.size <= @size <= 99
@@ -67,6 +68,7 @@ pub fn Batch.in_stock(lot: Lot, dish: Dish) -> Batch {
     cooked: morning(lot.cooked_on),
     size: lot.portions,
     stocked_in: lot.place,
+    former_recipes: lot.former_recipes,
   }
 }
 

@@ -29,7 +29,7 @@ pub fn Child.rules_out(self, dish: Dish, excluded: Str) -> Bool {
     or dish.ingredients.any(ingredient => @bars(ingredient.name, excluded))
 }
 
-fn Child.bars(self, name: Str, excluded: Str) -> Bool {
+pub fn Child.bars(self, name: Str, excluded: Str) -> Bool {
   mentions(name, excluded) and not @is_marked(name, excluded)
 }
 
@@ -98,9 +98,7 @@ pub fn Child.set_excluded(edit self, take excluded: List<Text>) {
 // no dish has it any more, so that no mark is out of sight.
 pub fn Child.names_caught_by(self, excluded: Str, dishes: [Dish]) -> List<Text> {
   var names = @marks.filter(mark => mark.exclusion == excluded).map(mark => mark.name)
-  for dish in dishes {
-    names.extend([dish.name, dish.other_name] + dish.ingredients.map(ingredient => ingredient.name))
-  }
+  for dish in dishes { names.append(dish.names()) }
 
   by_key = Map.of(names, name => (key_of(name), name))
   by_key.values().filter(name => mentions(name, excluded)).sorted_by(name => key_of(name))

@@ -1,8 +1,7 @@
 // Completing what's typed in a cell from the family's list of dishes.
 import ./batch { Batch }
-import ./child { is_free_of, is_known_safe }
 import ./dish { Dish, DishId, Ingredient }
-import ./household { Household }
+import ./household { Household, is_fit_for, is_known_fit_for }
 import ./lunchbox { Cell }
 import ./names { key_of }
 
@@ -12,16 +11,16 @@ pub data Choice { dish_id: DishId, spare: Int, objection: Text? }
 
 pub fn complete(home: Household, batches: [Batch], cell: Cell, typed: Str) -> List<Choice> {
   claim every choice in result {
-    home.dishes.get(choice.dish_id) is some(dish)
+    home.dishes.has(choice.dish_id)
       and home.children.get(cell.box.child) is some(child)
-      and (choice.objection is none) == is_free_of(dish, child)
+      and (choice.objection is none) == is_fit_for(home, choice.dish_id, child)
   }
 
   // Until the parent types, the list is the page's own idea, and is held to the same rule as a
   // suggestion. Only the dish that the cell already has is let off.
   claim every choice in result {
     if key_of(typed).is_empty() and home.menu.get(cell) != choice.dish_id {
-      is_known_safe(home.dishes[choice.dish_id], home.children[cell.box.child])
+      is_known_fit_for(home, choice.dish_id, home.children[cell.box.child])
     }
   }
 
@@ -31,17 +30,17 @@ pub fn complete(home: Household, batches: [Batch], cell: Cell, typed: Str) -> Li
   for dish_id, dish in home.dishes {
     // The proof can find this by itself, but only with a long search.
     invariant every choice in choices {
-      home.dishes.get(choice.dish_id) is some(listed)
-        and (choice.objection is none) == is_free_of(listed, child)
+      home.dishes.has(choice.dish_id)
+        and (choice.objection is none) == is_fit_for(home, choice.dish_id, child)
         and (not query.is_empty()
           or home.menu.get(cell) == choice.dish_id
-          or is_known_safe(listed, child))
+          or is_known_fit_for(home, choice.dish_id, child))
     }
 
     is_volunteered = query.is_empty() and home.menu.get(cell) != dish_id
     if fit_of(dish, query) is :nowhere { continue }
-    if is_volunteered and not child.may_be_offered(dish) { continue }
-    objection = child.objection_to(dish)
+    if is_volunteered and not home.may_offer(dish_id, child) { continue }
+    objection = home.objection_to(dish_id, child)
     choices.push(Choice { dish_id, spare: spare_for(batches, dish_id, cell), objection })
   }
 

@@ -77,6 +77,15 @@ pub data Measure { name: Text, amount: BatchAmount, unit: Unit = :piece, aisle: 
 
 pub Dish is Json
 
+// Its own names, and those of its ingredients.
+pub fn Dish.names(self) -> List<Text> {
+  [@name, @other_name] + @ingredients.map(ingredient => ingredient.name)
+}
+
+pub fn Dish.has_recipe_of(self, other: Dish) -> Bool {
+  @name == other.name and @other_name == other.other_name and @ingredients == other.ingredients
+}
+
 // The preparation time, once for each usual batch or part of one.
 pub fn Dish.minutes_for(self, portions: BatchSize) -> Int {
   claim result == @prep_minutes * ((portions - 1) / @batch_size + 1)

@@ -2,7 +2,7 @@
 import json { Json }
 import time
 import ./calendar { Day, Session, Week, is_school_day, morning, weekday }
-import ./child { Child, ChildId, is_free_of }
+import ./child { Child, ChildId, is_free_of, is_known_safe }
 import ./dish { BatchSize, Dish, DishId, Measure, Minutes }
 import ./keeping { Place, is_good_on }
 import ./lunchbox { Cell, Lunchbox }
@@ -10,13 +10,24 @@ import ./made { MadeJob }
 import ./names { key_of }
 
 // Portions that have been cooked already, and are together in the fridge or the freezer.
-pub data Lot { dish_id: DishId, cooked_on: Day, place: Place, portions: BatchSize }
-
-pub spec fn is_like(lot: Lot, other: Lot) -> Bool {
-  lot.dish_id == other.dish_id and lot.cooked_on == other.cooked_on and lot.place == other.place
+// `former_recipes` has their dish as it was before each change to its names or its ingredients
+// since they joined the stock.
+pub data Lot {
+  dish_id: DishId,
+  cooked_on: Day,
+  place: Place,
+  portions: BatchSize,
+  former_recipes: List<Dish> = [],
 }
 
-// How many of the portions have that lot's dish, date and place.
+pub spec fn is_like(lot: Lot, other: Lot) -> Bool {
+  lot.dish_id == other.dish_id
+    and lot.cooked_on == other.cooked_on
+    and lot.place == other.place
+    and lot.former_recipes == other.former_recipes
+}
+
+// How many of the portions have that lot's dish, date, place and former recipes.
 pub spec fn portions_like(stock: [Lot], other: Lot) -> Int {
   stock.sum(lot => if is_like(lot, other) { lot.portions } else { 0 })
 }
@@ -103,14 +114,31 @@ pub fn Household.add_dish(edit self, take dish: Dish) -> ignorable DishId {
 
 pub fn Household.replace_dish(edit self, id: DishId, take dish: Dish) {
   // It doesn't rewrite what has been cooked, or what that used.
-  claim identical(self, Household { ..old self, dishes: @dishes })
-
-  // No portion that's in stock becomes fit for a child who couldn't have it.
-  claim every lot in old @stock {
-    every child: ChildId { not @may_eat(child, lot.dish_id) or old @may_eat(child, lot.dish_id) }
+  claim identical(self, Household { ..old self, dishes: @dishes, stock: @stock })
+  claim @stock.size == old @stock.size
+  claim every i, lot in old @stock {
+    @stock[i] == Lot { ..lot, former_recipes: @stock[i].former_recipes }
   }
 
-  if @dishes.has(id) { @dishes[id] = dish }
+  // No portion that's in stock becomes fit for a child who couldn't have it, or one to suggest.
+  claim every lot in old @stock {
+    every child: Child {
+      (is_fit_for(old self, lot.dish_id, child) or not is_fit_for(self, lot.dish_id, child))
+        and (is_known_fit_for(old self, lot.dish_id, child)
+          or not is_known_fit_for(self, lot.dish_id, child))
+    }
+  }
+
+  former = copy (@dishes.get(id) else return)
+  if not dish.has_recipe_of(former) {
+    @stock = @stock.map(lot => if lot.dish_id == id {
+      Lot { ..lot, former_recipes: lot.former_recipes + [former] }
+    } else {
+      lot
+    })
+  }
+
+  @dishes[id] = dish
 }
 
 pub fn Household.remove_dish(edit self, id: DishId) {
@@ -193,13 +221,57 @@ spec fn changes_only_cell(before: Household, after: Household, cell: Cell) -> Bo
 }
 
 fn Household.may_eat(self, child_id: ChildId, dish_id: DishId) -> Bool {
-  claim result
-    == (@children.get(child_id) is some(child)
-      and @dishes.get(dish_id) is some(dish)
-      and is_free_of(dish, child))
+  claim result == (@children.get(child_id) is some(child) and is_fit_for(self, dish_id, child))
 
   child = @children.get(child_id) else return false
-  child.objection_to(@dishes.get(dish_id) else return false) is none
+  @dishes.has(dish_id) and @objection_to(dish_id, child) is none
+}
+
+// Nothing that's excluded is in the dish as it's listed, or was in it for any portion in stock.
+pub spec fn is_fit_for(home: Household, id: DishId, child: Child) -> Bool {
+  home.dishes.get(id) is some(dish) and is_free_of(dish, child) and every lot in home.stock {
+    lot.dish_id != id or every former in lot.former_recipes { is_free_of(former, child) }
+  }
+}
+
+// That's known as well, which it can't be of a recipe with no ingredients.
+pub spec fn is_known_fit_for(home: Household, id: DishId, child: Child) -> Bool {
+  home.dishes.get(id) is some(dish) and is_known_safe(dish, child) and every lot in home.stock {
+    lot.dish_id != id or every former in lot.former_recipes { is_known_safe(former, child) }
+  }
+}
+
+// All that exclusions go by: the dish as it's listed, and then as it was for its portions in stock.
+pub fn Household.recipes_of(self, id: DishId) -> List<Dish> {
+  listed = @dishes.get(id) else return []
+  [listed] + @stock.filter(lot => lot.dish_id == id).flat_map(lot => lot.former_recipes)
+}
+
+// Returns the exclusion that rules the dish out for this child, if there is one.
+pub fn Household.objection_to(self, id: DishId, child: Child) -> Text? {
+  claim if @dishes.has(id) { (result is none) == is_fit_for(self, id, child) }
+
+  for dish in @recipes_of(id) {
+    if child.objection_to(dish) is some(excluded) { return excluded }
+  }
+
+  none
+}
+
+pub fn Household.may_offer(self, id: DishId, child: Child) -> Bool {
+  claim if @dishes.has(id) { result == is_known_fit_for(self, id, child) }
+
+  @recipes_of(id).all(dish => child.may_be_offered(dish))
+}
+
+// The names in a dish's former recipes that keep it from a child who could have it as it's listed.
+pub fn Household.lingering_names(self, id: DishId) -> List<Text> {
+  listed = @dishes.get(id) else return []
+  children = @children.values().filter(child => child.objection_to(listed) is none)
+  names = @recipes_of(id)
+    .flat_map(dish => dish.names())
+    .filter(name => children.any(child => child.excluded.any(word => child.bars(name, word))))
+  Map.of(names, name => (key_of(name), name)).values()
 }
 
 // The cells still to be packed whose dish has something that's excluded for their child.
@@ -317,7 +389,7 @@ pub fn Household.add_lot(edit self, lot: Lot) {
 
 // Corrects the stock, for portions that were eaten or were never made.
 pub fn Household.take_from(edit self, lot: Lot, portions: BatchSize) {
-  // Just that many go, and they have that lot's dish, date and place.
+  // Just that many go, and they're like that lot.
   spec taken = if (old @stock).has(lot) { min(portions, lot.portions) } else { 0 }
   claim every other: Lot {
     portions_like(@stock, other)

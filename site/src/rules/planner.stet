@@ -157,6 +157,7 @@ spec fn is_lot(batch: Batch, lot: Lot) -> Bool {
     and batch.cooked.day == lot.cooked_on
     and batch.size == lot.portions
     and batch.stocked_in == lot.place
+    and batch.former_recipes == lot.former_recipes
     and batch.pin is none
 }
 

@@ -34,8 +34,8 @@ pub fn stock_after(batches: [Batch], session: Session) -> List<Lot> {
   stock
 }
 
-// For each dish, date and place, the stock has just the portions that are left there of the batches
-// that have been cooked.
+// For each dish, date, place and list of former recipes, the stock has just the portions that are
+// left there of the batches that have been cooked.
 pub spec fn is_stock_after(batches: [Batch], session: Session, stock: [Lot]) -> Bool {
   every lot: Lot {
     portions_like(stock, lot) == batches.sum(batch => left_like(batch, session, lot))
@@ -43,7 +43,9 @@ pub spec fn is_stock_after(batches: [Batch], session: Session, stock: [Lot]) -> 
 }
 
 spec fn left_like(batch: Batch, session: Session, lot: Lot) -> Int {
-  is_same_cooking = batch.dish_id == lot.dish_id and batch.cooked.day == lot.cooked_on
+  is_same_cooking = batch.dish_id == lot.dish_id
+    and batch.cooked.day == lot.cooked_on
+    and batch.former_recipes == lot.former_recipes
   if is_made_by(batch, session) and is_same_cooking {
     left_in(batch, session, lot.place)
   } else {
@@ -58,6 +60,7 @@ spec fn is_made_by(batch: Batch, session: Session) -> Bool {
 spec fn is_left_of(batch: Batch, session: Session, lot: Lot) -> Bool {
   lot.dish_id == batch.dish_id
     and lot.cooked_on == batch.cooked.day
+    and lot.former_recipes == batch.former_recipes
     and if batch.stocked_in is some(place) {
       lot.place == place or (place is :freezer and lot.place == :thawed(session.day))
     }
@@ -73,7 +76,9 @@ fn left_after(batch: Batch, session: Session) -> List<Lot> {
   claim result.sum(lot => lot.portions)
     == batch.size - batch.servings.count(it => place_after(batch, it, session) is none)
   claim every lot in result {
-    lot.dish_id == batch.dish_id and lot.cooked_on == batch.cooked.day
+    lot.dish_id == batch.dish_id
+      and lot.cooked_on == batch.cooked.day
+      and lot.former_recipes == batch.former_recipes
   }
 
   claim every place: Place { portions_in(result, place) == left_in(batch, session, place) }
@@ -96,7 +101,13 @@ fn left_after(batch: Batch, session: Session) -> List<Lot> {
     if lots.find_where(lot => lot.place == place) is some(position) {
       lots[position].portions += 1
     } else {
-      lots.push(Lot { dish_id: batch.dish_id, cooked_on: batch.cooked.day, place, portions: 1 })
+      lots.push(Lot {
+        dish_id: batch.dish_id,
+        cooked_on: batch.cooked.day,
+        place,
+        portions: 1,
+        former_recipes: batch.former_recipes,
+      })
     }
   }
 

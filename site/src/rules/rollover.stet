@@ -13,8 +13,9 @@ pub fn caught_up(take home: Household, now: Session) -> Household {
   claim result.now == max(now, old home.now)
   claim has_same_entries(old home, result)
 
-  // However long the page was closed, a lot from before that day keeps its date, and its place
-  // unless it's thawed. `advance` says exactly what each step does to all of them.
+  // However long the page was closed, a lot from before that day keeps its date, its former
+  // recipes, and its place unless it's thawed. `advance` says exactly what each step does to all of
+  // them.
   claim every lot in result.stock { is_accounted_for(old home, lot) }
 
   // No portion leaves the stock, even once it has gone off, unless a box takes it.
@@ -152,5 +153,6 @@ spec fn is_accounted_for(before: Household, lot: Lot) -> Bool {
 spec fn comes_from(earlier: Lot, lot: Lot) -> Bool {
   lot.dish_id == earlier.dish_id
     and lot.cooked_on == earlier.cooked_on
+    and lot.former_recipes == earlier.former_recipes
     and (lot.place == earlier.place or (earlier.place is :freezer and lot.place is :thawed(_)))
 }

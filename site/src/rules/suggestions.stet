@@ -1,9 +1,8 @@
 // Finding empty cells for the portions that would otherwise be wasted.
 import ./batch { Batch, is_safe }
 import ./calendar { Week }
-import ./child { is_known_safe }
 import ./dish { DishId }
-import ./household { Household }
+import ./household { Household, is_known_fit_for }
 import ./keeping { Place, is_good_on }
 import ./lunchbox { Cell }
 import ./planner { plan }
@@ -61,7 +60,7 @@ spec fn is_harmless(home: Household, suggestion: Suggestion) -> Bool {
   dish = home.dishes.get(suggestion.dish_id) else return false
   not home.menu.has(suggestion.cell)
     and home.is_open(suggestion.cell.box)
-    and is_known_safe(dish, child)
+    and is_known_fit_for(home, suggestion.dish_id, child)
     and (suggestion.place is :fridge or dish.keeping.freezer_days is not none)
 }
 
@@ -85,7 +84,7 @@ fn offer(home: Household, batch: Batch, cell: Cell) -> Suggestion? {
   if home.menu.has(cell) or not home.is_open(cell.box) { return none }
   if cell.compartment.course != batch.dish.course { return none }
   place = try batch.place_for(cell.box.day)
-  if not (try home.children.get(cell.box.child)).may_be_offered(batch.dish) { return none }
+  if not home.may_offer(batch.dish_id, try home.children.get(cell.box.child)) { return none }
   Suggestion { cell, dish_id: batch.dish_id, place }
 }
 

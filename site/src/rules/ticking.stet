@@ -52,7 +52,9 @@ spec fn is_counted_once(before: Household, after: Household, batch: Batch) -> Bo
     and batch.cooked.day == after.now.day
     and after.pins == pins_without(before, batch)
     and every lot: Lot {
-      added = if lot.dish_id != batch.dish_id or lot.cooked_on != batch.cooked.day {
+      added = if lot.dish_id != batch.dish_id
+          or lot.cooked_on != batch.cooked.day
+          or not lot.former_recipes.is_empty() {
         0
       } else {
         match lot.place {
@@ -69,7 +71,10 @@ spec fn is_counted_once(before: Household, after: Household, batch: Batch) -> Bo
 fn add_portions(edit home: Household, batch: Batch, place: Place, portions: Int) {
   proved require home.dishes.has(batch.dish_id)
   claim every lot: Lot {
-    is_added = lot.dish_id == batch.dish_id and lot.cooked_on == home.now.day and lot.place == place
+    is_added = lot.dish_id == batch.dish_id
+      and lot.cooked_on == home.now.day
+      and lot.place == place
+      and lot.former_recipes.is_empty()
     portions_like(home.stock, lot)
       == portions_like(old home.stock, lot) + if is_added { portions } else { 0 }
   }

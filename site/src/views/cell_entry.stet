@@ -29,7 +29,7 @@ pub fn clear(cell: Cell) { state.change(home => home.clear(cell)) }
 
 pub fn names_excluded_dish(child: Child, text: Str) -> Bool {
   dish_id = dish_named(state.home, text) else return false
-  child.objection_to(state.home.dishes[dish_id]) is not none
+  state.home.objection_to(dish_id, child) is not none
 }
 
 pub fn enter_text(cell: Cell, child: Child, text: Str) {
@@ -38,7 +38,7 @@ pub fn enter_text(cell: Cell, child: Child, text: Str) {
   dish_id = dish_named(state.home, name) else return offer_to_add(name, cell)
 
   dish = state.home.dishes[dish_id]
-  if child.objection_to(dish) is some(excluded) {
+  if state.home.objection_to(dish_id, child) is some(excluded) {
     toasts.show("{dish.name} has {excluded}, which {child.name} can't have.", kind: :warning)
   } else {
     put(cell, dish_id)

@@ -9,9 +9,9 @@ import ../rules/suggestions { Suggestion }
 import ../state
 
 pub view CellNote(cell: Cell, child: Child) {
-  if state.home.dish_in(cell) is some(dish) {
+  if state.home.menu.get(cell) is some(dish_id) {
     journey = state.journeys.get(cell) else return
-    if child.objection_to(dish) is some(excluded) {
+    if state.home.objection_to(dish_id, child) is some(excluded) {
       <span class="note excluded">"has {excluded}"</span>
     } else {
       <span class="note route-{journey.route.name}" data-tip={story_of(journey)}>

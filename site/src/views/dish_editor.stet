@@ -209,7 +209,17 @@ fn save(request: Request, entered: Dish) {
     )
   }
 
+  if request.dish_id is some(dish_id) { warn_of_old_portions(dish_id, dish) }
   close()
+}
+
+fn warn_of_old_portions(dish_id: DishId, dish: Dish) {
+  names = state.home.lingering_names(dish_id)
+  if names.is_empty() { return }
+  toasts.show(
+    "{dish.name} still counts as having {names.join(" and ")} until the portions made with {if names.size == 1 { "it" } else { "them" }} are gone.",
+    kind: :warning,
+  )
 }
 
 action ask_to_discard() {
