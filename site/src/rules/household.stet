@@ -243,6 +243,17 @@ pub spec fn is_known_fit_for(home: Household, id: DishId, child: Child) -> Bool 
 
 // All that exclusions go by: the dish as it's listed, and then as it was for its portions in stock.
 pub fn Household.recipes_of(self, id: DishId) -> List<Dish> {
+  claim if @dishes.get(id) is some(dish) {
+    result.has(dish) and every lot in @stock {
+      lot.dish_id != id or every former in lot.former_recipes { result.has(former) }
+    }
+  }
+
+  claim every dish in result {
+    @dishes.get(id) == dish
+      or any lot in @stock { lot.dish_id == id and lot.former_recipes.has(dish) }
+  }
+
   listed = @dishes.get(id) else return []
   [listed] + @stock.filter(lot => lot.dish_id == id).flat_map(lot => lot.former_recipes)
 }
