@@ -155,6 +155,36 @@ test "a parent who overrules the plan in every session cooks each pin once, and 
   live_two_weeks(recipes, entries, choices.flat_map(it => [Step.choose(it), Step.wait(1)]))
 }
 
+// A tick has most to upset in a full week with little time. `tick_a_job` compares the cards.
+test "a parent who ticks jobs in every session of a crowded week finds each card as it was" (
+  recipes: [Recipe; 4],
+  entries: [Entry; 30],
+  stock: [Leftovers; 3],
+  limits: (Few, Few, Few),
+  sessions: [(Step, [Few; 3]); 10],
+) {
+  set_time_limit(120s)
+  var parent = Parent {
+    home: family_with(recipes, entries.map(it => Entry { ..it, day: it.day % 5 })),
+  }
+
+  parent.home.limits = Limits {
+    morning: limits.0 * 20,
+    evening: limits.1 * 20,
+    sunday: limits.2 * 40,
+  }
+
+  for it in stock { take_step(edit parent, :add_leftovers(it)) }
+  for (step, jobs) in sessions {
+    for job in jobs {
+      take_step(edit parent, :choose(:tick(job)))
+      if job == 0 { take_step(edit parent, step) }
+    }
+
+    parent.live_a_session()
+  }
+}
+
 test "a parent who adds leftovers and freezes a row in every session still packs only good portions" (
   recipes: [Recipe; 4],
   entries: List<Entry>,

@@ -1,6 +1,6 @@
 // A parent with a real fridge and freezer, who goes only by the jobs and the cells on show. They
 // count the keeping times for themselves, so this shares no rule with the code that it checks.
-import ./agenda { Agenda, agenda_for }
+import ./agenda { Agenda, Work, agenda_for }
 import ./batch { Batch }
 import ./calendar { Day, Session, is_school_day }
 import ./dish { BatchSize, DishId }
@@ -135,17 +135,14 @@ fn portion_of(lot: Lot) -> Portion {
   Portion { dish_id: lot.dish_id, made_on: lot.cooked_on, place: lot.place }
 }
 
-fn counted(portions: [Portion]) -> Map<Portion, Int> {
-  var counts = Map<Portion, Int>()
-  for portion in portions { counts.get_or_insert(portion, 0) += 1 }
+fn counted<T: Key + Copy + Owned>(items: [T]) -> Map<T, Int> {
+  var counts = Map<T, Int>()
+  for item in items { counts.get_or_insert(item, 0) += 1 }
   counts
 }
 
 // The page's stock has the same dishes, dates and places as the house, and as many of each.
-pub fn Parent.check_the_stock(self) {
-  expect counted(@home.stock.flat_map(lot => List.filled(lot.portions, portion_of(lot))))
-    == counted(@house)
-}
+pub fn Parent.check_the_stock(self) { expect stock_at(@home, @home.now) == counted(@house) }
 
 pub fn Parent.add_leftovers(edit self, lot: Lot) {
   @house.grow_by(lot.portions, portion_of(lot))
@@ -215,5 +212,23 @@ pub fn Parent.tick_a_job(edit self, choice: Int) {
   if jobs.is_empty() or session.day != @home.now.day { return }
   job = jobs[choice % jobs.size]
   if job.work is :cook(shares) { @cook(job.batch, shares) }
+
+  // The card says all that it did, and the session's end will record the same as with no tick.
+  before = copy @home
   tick(edit @home, job.batch, 0)
+  expect @home.made.size == before.made.size + 1
+  expect card_of(@home, session) == card_of(before, session)
+  expect stock_at(@home, session.next()) == stock_at(before, session.next())
+}
+
+// How often each line is on a session's card, ticked or not.
+fn card_of(home: Household, session: Session) -> Map<(DishId, Day, Work), Int> {
+  agenda = agenda_for(home, plan(home), session)
+  lines = agenda.jobs.map(job => (job.batch.dish_id, job.batch.cooked.day, job.work))
+    + agenda.made.map(job => (job.dish_id, job.session.day, Work.cook(job.shares)))
+  counted(lines)
+}
+
+fn stock_at(home: Household, session: Session) -> Map<Portion, Int> {
+  counted(caught_up(home, session).stock.flat_map(lot => List.filled(lot.portions, portion_of(lot))))
 }
