@@ -24,7 +24,7 @@ To run it, with Node 22.15 or later:
 
 The proofs are about the code in site/src/rules, and cover the calls that return, so they don't rule out a panic. Apart from the rule on asking first, below, nothing that's drawn is proved, and nor is state.stet, which reads the clock, saves, undoes and passes the household to the rules. Page tests cover those, and read back the cells, jobs, totals and lists. Saved data is checked as it's read.
 
-The proofs go by what the page has recorded, which can differ from what's in your kitchen. It records a job when you tick it or its session ends, and a thaw can't be ticked. Until then, any change, even a tick on another job, can alter or drop a job that you've already done. Nothing proves that a job stays as you saw it.
+The proofs go by what the page has recorded, which can differ from what's in your kitchen. It records a job when you tick it or its session ends, and a thaw can't be ticked. Until then, a change other than a tick can alter or drop a job that you've already done.
 
 **No portion is packed before it's cooked, or after its keeping time.**
 - Proved: every cell that's still to be packed gets exactly one portion, of the dish that was typed there. It's cooked by that morning, and is within the fridge or freezer time that was entered. One that's recorded as thawed is packed by the next day, or the same day if its dish has 0 days in the fridge. No cooking is planned for a session that has gone.
@@ -54,12 +54,16 @@ The proofs go by what the page has recorded, which can differ from what's in you
 **A batch that you pinned is cooked exactly once, in your session and at your size.**
 - Proved: the plan has one batch for each pin, with its dish, session and portions. No session that has one is skipped, however long the page is closed. When it ends, the batch joins the stock as above, and just that session's pins go.
 - Proved: moving or sizing a job adds or replaces just its own pin, and unpinning removes just that. The sessions that it can move to are exactly the others of its week that haven't ended and that safely reach its earliest box. Changing the menu, a session's minutes or a dish leaves the pins and the ticked jobs alone, and removing a dish takes just its own.
-- Proved: the page adds a batch only for a box that no stock, pinned batch or batch that it has already added has a good portion to spare for. It puts one in a session with 0 minutes only if that box's morning has 0, and so has each evening left in its week that could safely fill it.
+- Proved: the page adds a batch only for a box that no stock, pinned batch or batch that it has already added has a good portion to spare for. The one exception is a box that a tick has left to a later session, as described below, which passes over that day's portions. It puts one in a session with 0 minutes only if that box's morning has 0, and so has each evening left in its week that could safely fill it.
 - Only tested: that what goes off first is used first, and that starting afresh removes the pins, the ticked jobs and the sessions' minutes.
 
 **What you tick as made is counted exactly once, and keeps its true date.**
 - Proved: a tick adds just that batch's portions to the stock, dated today, frozen where its job said so and otherwise in the fridge, and removes its pin. It does nothing outside the job's session, or that Sunday for Sunday prep, or if the batch is no longer in the plan. From then on the portions are stock, under the rules above. A ticked job is kept until its session ends, and no longer.
-- Only tested: that a tick brings no further batch, that its ingredients count as used, and what its card shows.
+- Only tested: that its ingredients count as used, and what its card shows.
+
+**Ticking a job changes nothing else that its card told you to do.**
+- Proved: a tick pins each of the card's other cooking jobs, in that session and at its size, so it's cooked as above. Other pins keep their sessions and sizes.
+- Only tested: that no job joins the card, that the numbers to pack, chill and freeze and the thawing stay, that the session's end records the same stock as with no tick, and that a tick brings no further batch. Generated families check all of those at every tick.
 
 **Freezing keeps every portion and its date, and moves only the spare ones of the row that you chose.**
 - Proved: there are as many portions of each dish from each day as before. That row's portions with no box in the plan go to the freezer, and the rest of it stays in the fridge. The rest of the stock stays as it was, and so does all else that you've entered, such as pins and ticked jobs. The plan is then worked out again, so other jobs may change.
@@ -92,6 +96,7 @@ The brief doesn't give these.
 - **Moving or sizing a job pins its session and its portions.** It can move to any session of its week that hasn't ended and that safely reaches its earliest box, or to any of them if it has no box, however few minutes that has. It can have 1 to 99 portions. Each ingredient is scaled and rounded up to a hundredth, and it takes the dish's time once for each usual batch, or part of one.
 - **A pinned batch is cooked whatever else changes,** even with no box, until it's unpinned. It isn't tied to a box, so what goes off first is still used first. Two jobs for one dish in one session stay separate.
 - **A job can be ticked as made** in the current session, or in Sunday prep all that Sunday. Its portions become stock at once, dated today, frozen where the job said to freeze and otherwise in the fridge. It stays on its card as it was, with its minutes, until the session ends. Only Undo takes a tick back, and after that you correct the stock under Portions.
+- **A tick keeps the rest of its card,** even in a session that's over its time. The card's other cooking jobs become pinned, and say so, and one Undo takes it all back. If planning again would still change what the card says of a dish, that dish's boxes are held until the session ends. Those that had a portion from the stock or the card keep it, even if another would go off first, and the others are left to a later session. Later cards may change.
 - **Removing a dish removes its pins and ticked jobs.** Starting afresh removes them all, and the sessions' own minutes.
 - **Exclusions match text, and err toward too much.** "egg" catches "Eggs" and "Mayonnaise (egg)", and also "eggplant". Gaps, punctuation and the usual plurals make no difference, so "soy beans" catches "Soybean". Family lists what each exclusion rules out. A list such as 卵・乳 is parted at its commas, dots (・), semicolons and slashes, and at its spaces where it has no Latin letters. A dish with no ingredients is never suggested for a child with exclusions, but can be typed. A cell that a later change makes unsuitable is marked in red until you empty it.
 - **A changed dish also counts as its former recipes,** with the names and ingredients that it had at each change, while any portion that was in stock then remains. That goes wherever exclusions count, Family and its marks included, and for the whole dish, so a new batch waits for the old portions to go. Saving says so when that alone keeps the dish from a child. Shopping uses the new recipe at once. If a former recipe had no ingredients, the dish isn't suggested for a child with exclusions meanwhile, but can be typed.
@@ -110,7 +115,6 @@ The brief doesn't give these.
 ## Limits
 
 - **A job that you neither pin nor tick can change.** The page takes the plan as it stands at noon or midnight for what was cooked. If you cook on Sunday afternoon and change the menu that night without ticking, a batch that you made may drop out of the stock. Later jobs can also change with no edit, so a printout can go stale.
-- **A tick plans the other jobs again,** round its stock and its minutes. Another job for that dish may change what it chills or freezes, a thaw may move to another day, and in a session that's over its time, a job may move. So tick each job as you finish it, or pin the others first, and leave the thawing until last.
 - **Portions that join the stock after a recipe is changed go by the new recipe,** whenever they were made. So tick what you've cooked, and add your leftovers, before you change it. If old and new portions have the same date, the page can't tell which you pack.
 - **It doesn't recover from a clock that was set ahead.** One change made on that wrong date locks every box before it, until you open a copy or start afresh.
 - **"eggs and milk" is one exclusion,** and rules out neither. Family warns that it isn't named in any dish. Type "eggs, milk".

@@ -11,13 +11,15 @@ import ./names { key_of }
 
 // Portions that have been cooked already, and are together in the fridge or the freezer.
 // `former_recipes` has their dish as it was before each change to its names or its ingredients
-// since they joined the stock.
+// since they joined the stock. `held_for` has the cells that a tick has tied them to, so that its
+// card stays as it was. That lasts as long as there's a ticked job.
 pub data Lot {
   dish_id: DishId,
   cooked_on: Day,
   place: Place,
   portions: BatchSize,
   former_recipes: List<Dish> = [],
+  held_for: List<Cell> = [],
 }
 
 pub spec fn is_like(lot: Lot, other: Lot) -> Bool {
@@ -32,8 +34,9 @@ pub spec fn portions_like(stock: [Lot], other: Lot) -> Int {
   stock.sum(lot => if is_like(lot, other) { lot.portions } else { 0 })
 }
 
-// A batch whose session and size the parent has chosen. It's cooked whether or not a box uses it.
-pub data Pin { dish_id: DishId, session: Session, portions: BatchSize }
+// A batch whose session and size the parent has chosen, or has settled by ticking another job on
+// its card. It's cooked whether or not a box uses it. `held_for` is as for a lot.
+pub data Pin { dish_id: DishId, session: Session, portions: BatchSize, held_for: List<Cell> = [] }
   where session.is_for_school()
 
 // The minutes that the parent has in each kind of session, and those that packing a box takes.
@@ -370,6 +373,21 @@ pub fn Household.set_pin(edit self, position: Size?, pin: Pin) {
 }
 
 pub fn Household.remove_pin(edit self, position: Size) { _ = @pins.remove(position) }
+
+// The position is among the lots and then the pins, as it is in the plan.
+pub fn Household.hold(edit self, position: Size, take cells: List<Cell>) {
+  if position < @stock.size {
+    @stock[position].held_for = cells
+  } else {
+    @pins[position - @stock.size].held_for = cells
+  }
+}
+
+// The session whose tick has left this cell's portion for a later one to cook, if there is one.
+pub fn Household.put_off_by(self, cell: Cell) -> Session? {
+  dish_id = try @menu.get(cell)
+  @made.first_where(job => job.put_off.get(cell) == dish_id)?.session
+}
 
 // Keeps the job for its card, and counts its ingredients as used.
 pub fn Household.note_made(edit self, take job: MadeJob) {

@@ -1,6 +1,8 @@
 import json
 import ./calendar { evening }
 import ./kitchen { cell_on, family, friday, hana, monday, recipe, ren, serve, sunday, tuesday }
+import ./planner { plan }
+import ./ticking { tick }
 
 test "a child isn't given a dish with an ingredient that's excluded for them" {
   var home = family()
@@ -120,4 +122,18 @@ test "removing a dish takes just its own pins, and starting afresh takes them al
 
   home.remove_dish(dish_ids[0])
   expect home.pins.map(pin => pin.dish_id) == [dish_ids[1]] and home.afresh(home.now).pins == []
+}
+
+test "lots, pins and ticked jobs that an earlier build saved are still read" {
+  var home = family()
+  dish_id = serve(edit home, recipe("Stew"), [monday])
+  tick(edit home, plan(home)[0], 0)
+  home.set_pin(none, Pin { dish_id, session: home.now, portions: 2 })
+  var earlier = json.encode(home)
+  for field in [`,"former_recipes":[]`, `,"held_for":[]`, `,"put_off":[]`] {
+    expect earlier.contains(field)
+    earlier = earlier.replace(field, "")
+  }
+
+  expect read_household(earlier) == home
 }

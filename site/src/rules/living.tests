@@ -1,8 +1,9 @@
 // Generated households live through two weeks, changing their minds as they go. A parent does just
 // what the page says, and keeps their own list of the portions in the house.
-import ./calendar { Day, Session, morning }
+import random
+import ./calendar { Day, Session, evening, morning }
 import ./dish { Dish, DishId }
-import ./household { Household, Limits, Lot }
+import ./household { Household, Limits, Lot, Pin }
 import ./keeping { Place }
 import ./kitchen { cell_on, family, hana, monday, recipe, ren, sunday, week }
 import ./lunchbox { Cell, Compartment }
@@ -82,7 +83,7 @@ fn choose(edit parent: Parent, choice: Choice) {
 }
 
 fn after_choices(take home: Household, choices: [Choice]) -> Household {
-  var parent = Parent { home, promised: home.pins }
+  var parent = Parent { home, promised: home.pins.map(pin => Pin { ..pin, held_for: [] }) }
   for choice in choices { choose(edit parent, choice) }
   parent.home
 }
@@ -183,6 +184,68 @@ test "a parent who ticks jobs in every session of a crowded week finds each card
 
     parent.live_a_session()
   }
+}
+
+// Generated values lean toward the small and the alike, and so miss the rarer ways to upset a card.
+// This draws a family's week evenly, with changes between the ticks.
+fn tick_through_a_week(seed: Int) {
+  var rng = random.new(u64(seed))
+  var parent = Parent {
+    home: family(if seed % 4 == 0 { morning(sunday) } else { evening(sunday) }),
+  }
+
+  for _ in 0..4 {
+    parent.home.add_dish(
+      recipe(
+        "Dish",
+        makes: 1 + rng.below(6),
+        minutes: rng.below(7) * 5,
+        fridge: rng.below(5),
+        freezer: if rng.below(4) == 0 { none } else { 1 + rng.below(12) },
+      )
+    )
+  }
+
+  parent.home.limits = Limits {
+    morning: rng.below(5) * 10,
+    evening: rng.below(5) * 10,
+    sunday: rng.below(5) * 20,
+  }
+
+  dishes = 1 + rng.below(4)
+  for turn in -rng.below(36)..40 {
+    entry = Entry {
+      dish: rng.below(dishes),
+      day: rng.below(if seed % 3 == 0 { 12 } else { 5 }),
+      is_for_hana: rng.below(2) == 0,
+      compartment: Compartment.all[rng.below(5)],
+    }
+
+    (few, portions, either) = (rng.below(4), 1 + rng.below(6), rng.below(2) == 0)
+    take_step(edit parent, match if turn < 0 { 0 } else { rng.below(12) } {
+      0 | 1 => :put(entry)
+      2 => :clear(entry)
+      3 => :add_leftovers(Leftovers {
+        dish: entry.dish,
+        days_old: few,
+        is_frozen: either,
+        portions,
+      })
+      4 => :eat_from_lot(few)
+      5 => :freeze_a_row(few)
+      6 => :choose(:pin(Pinning { job: few, move: rng.below(12), portions }))
+      7 => :choose(:set_minutes(OwnMinutes { days_ahead: few, is_evening: either, quarters: 0 }))
+      else => :choose(:unpin(few))
+    })
+
+    if turn >= 0 { take_step(edit parent, :choose(:tick(rng.below(4)))) }
+    if turn % 4 == 3 { parent.live_a_session() }
+  }
+}
+
+test "a parent who changes the plan between ticks finds each card as it was before the tick" {
+  set_time_limit(120s)
+  for seed in 0..8000 { expect tick_through_a_week(seed) succeeds }
 }
 
 test "a parent who adds leftovers and freezes a row in every session still packs only good portions" (

@@ -1,6 +1,7 @@
 // What's kept of a job that has been ticked as made.
 import ./calendar { Session }
 import ./dish { BatchSize, Dish, DishId }
+import ./lunchbox { Cell }
 
 // Where the portions of a batch go as soon as it's cooked. Those that are `left_over` have no box,
 // and won't keep until another morning.
@@ -8,7 +9,8 @@ pub data Shares { packed: Int, chilled: Int, frozen: Int, left_over: Int }
 
 // Its portions are in the stock, so this is only for its card. It has its own copy of the dish,
 // which no later change rewrites. `row` is where it stood among the card's jobs, so that ticking it
-// doesn't move the others.
+// doesn't move the others. `put_off` has cells, with their dishes, that were to be cooked for in a
+// later session, and that mustn't now change this one's card.
 pub data MadeJob {
   dish_id: DishId,
   dish: Dish,
@@ -16,6 +18,7 @@ pub data MadeJob {
   portions: BatchSize,
   shares: Shares,
   row: Size,
+  put_off: Map<Cell, DishId> = Map(),
 } where session.is_for_school()
 
 pub fn MadeJob.minutes(self) -> Int { @dish.minutes_for(@portions) }

@@ -213,12 +213,18 @@ pub fn Parent.tick_a_job(edit self, choice: Int) {
   job = jobs[choice % jobs.size]
   if job.work is :cook(shares) { @cook(job.batch, shares) }
 
+  // The card's other jobs are now as good as pinned.
+  for other in jobs.map(it => it.batch).filter(it => it.pin is none and it != job.batch) {
+    @promised.push(Pin { dish_id: other.dish_id, session, portions: other.size })
+  }
+
   // The card says all that it did, and the session's end will record the same as with no tick.
   before = copy @home
   tick(edit @home, job.batch, 0)
   expect @home.made.size == before.made.size + 1
   expect card_of(@home, session) == card_of(before, session)
   expect stock_at(@home, session.next()) == stock_at(before, session.next())
+  expect plan(@home).count(it => it.is_to_cook()) < plan(before).count(it => it.is_to_cook())
 }
 
 // How often each line is on a session's card, ticked or not.
@@ -230,5 +236,7 @@ fn card_of(home: Household, session: Session) -> Map<(DishId, Day, Work), Int> {
 }
 
 fn stock_at(home: Household, session: Session) -> Map<Portion, Int> {
-  counted(caught_up(home, session).stock.flat_map(lot => List.filled(lot.portions, portion_of(lot))))
+  counted(
+    caught_up(home, session).stock.flat_map(lot => List.filled(lot.portions, portion_of(lot)))
+  )
 }

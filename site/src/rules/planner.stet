@@ -32,16 +32,18 @@ pub fn plan(home: Household) -> List<Batch> {
     (batch.pin is not none) == (0 <= i - home.stock.size < home.pins.size)
   }
 
-  // The page adds a batch only for a box that no batch before it has a good portion to spare for.
+  // The page adds a batch only for a box that no batch before it has a good portion to spare for,
+  // unless that one is from the day of a tick that put the box off.
   claim every i in home.stock.size + home.pins.size..result.size {
-    every j in 0..i { not could_replace(result[j], result[i]) }
+    every j in 0..i { not could_replace(home, result[j], result[i]) }
   }
 
   // It cooks in a session with 0 minutes only if that box leaves it no other.
   claim every batch in result { respects_time_off(home, batch) }
 
   var batches = given_batches(home)
-  cells = cells_to_fill(home)
+  holders = holders_in(home, batches)
+  cells = cells_to_fill(home, holders)
   for i, cell in cells {
     invariant every other: Cell {
       portions_for(batches, other) == cells[..i].count(it => it == other)
@@ -64,19 +66,19 @@ pub fn plan(home: Household) -> List<Batch> {
     }
 
     invariant every j in home.stock.size + home.pins.size..batches.size {
-      every k in 0..j { not could_replace(batches[k], batches[j]) }
+      every k in 0..j { not could_replace(home, batches[k], batches[j]) }
     }
 
     invariant every batch in batches { respects_time_off(home, batch) }
 
     dish_id = home.menu[cell]
-    if first_to_use(batches, dish_id, cell.box.day) is some(position) {
+    if first_to_use(home, batches, dish_id, cell, holders.get(cell)) is some(position) {
       batches[position].serve(cell)
     } else {
       dish = home.dishes[dish_id]
       days = days_needing(home, cells[i..], dish_id)
-      var batch =
-        Batch.to_cook(dish_id, dish, best_session(home, batches, dish, cell.box.day, days))
+      session = best_session(home, batches, dish, cell.box.day, days, home.put_off_by(cell))
+      var batch = Batch.to_cook(dish_id, dish, session)
       batch.serve(cell)
       batches.push(batch)
     }
@@ -97,6 +99,33 @@ fn given_batches(home: Household) -> List<Batch> {
   var batches = home.stock.map(lot => Batch.in_stock(lot, home.dishes[lot.dish_id]))
   for i, pin in home.pins { batches.push(Batch.pinned(pin, i, home.dishes[pin.dish_id])) }
   batches
+}
+
+// The position of the given batch that each cell is held to. A hold lapses if the cell has another
+// dish by now, or the batch can no longer fill it.
+fn holders_in(home: Household, given: [Batch]) -> Map<Cell, Size> {
+  var holders = Map<Cell, Size>()
+  if home.made.is_empty() { return holders }
+
+  holds = home.stock.map(lot => lot.held_for) + home.pins.map(pin => pin.held_for)
+  for position, batch in given {
+    cells = holds[position].filter(cell => {
+      home.menu.get(cell) == batch.dish_id
+        and batch.place_for(cell.box.day) is not none
+        and not holders.has(cell)
+    })
+
+    for cell in cells[..min(cells.size, batch.size)] { holders[cell] = position }
+  }
+
+  holders
+}
+
+// Taking one of its spare portions for that cell could change what a ticked card chills or thaws.
+fn is_kept_from(home: Household, batch: Batch, cell: Cell) -> Bool {
+  session = home.put_off_by(cell) else return false
+  (batch.stocked_in is not none or batch.pin is not none)
+    and morning(session.day) <= batch.cooked <= session
 }
 
 spec fn is_to_pack(home: Household, cell: Cell) -> Bool {
@@ -169,11 +198,12 @@ spec fn is_pin(batch: Batch, pin: Pin, position: Int) -> Bool {
     and batch.pin == position
 }
 
-spec fn could_replace(other: Batch, batch: Batch) -> Bool {
+spec fn could_replace(home: Household, other: Batch, batch: Batch) -> Bool {
   other.dish_id == batch.dish_id
     and other.servings.size < other.size
     and batch.servings.first() is some(first)
     and is_safe(other.dish.keeping, other.cooked, other.spare_place(), first.cell.box.day)
+    and not is_kept_from(home, other, first.cell)
 }
 
 spec fn respects_time_off(home: Household, batch: Batch) -> Bool {
@@ -183,8 +213,9 @@ spec fn respects_time_off(home: Household, batch: Batch) -> Bool {
 }
 
 // The cells with the fewest choices of session go first, and the others are fitted round them.
-// Those are the dishes that don't keep, and then the earliest days, each from its longest job down.
-fn cells_to_fill(home: Household) -> List<Cell> {
+// Those are the cells that are held, then the dishes that don't keep, and then the earliest days,
+// each from its longest job down.
+fn cells_to_fill(home: Household, holders: Map<Cell, Size>) -> List<Cell> {
   claim every cell: Cell {
     result.count(it => it == cell) == Int(is_to_pack(home, cell))
   }
@@ -203,7 +234,7 @@ fn cells_to_fill(home: Household) -> List<Cell> {
     if not home.is_past(cell.box.day) { cells.push(cell) }
   }
 
-  cells.sort_by(cell => turn_of(home, cell))
+  cells.sort_by(cell => (not holders.has(cell), turn_of(home, cell)))
   cells
 }
 
@@ -228,19 +259,34 @@ fn days_needing(home: Household, cells: [Cell], dish_id: DishId) -> List<Day> {
   cells.filter(cell => home.menu.get(cell) == dish_id).map(cell => cell.box.day)
 }
 
-// Of the batches that could fill a box that day, the one that would go off first.
-fn first_to_use(batches: [Batch], dish_id: DishId, day: Day) -> Size? {
+// Of the batches that could fill a cell, the one that it's held to, or else the one that would go
+// off first.
+fn first_to_use(
+  home: Household,
+  batches: [Batch],
+  dish_id: DishId,
+  cell: Cell,
+  holder: Size?,
+) -> Size? {
   claim if result is some(i) {
-    i < batches.size and batches[i].dish_id == dish_id and batches[i].place_for(day) is not none
+    i < batches.size
+      and batches[i].dish_id == dish_id
+      and batches[i].place_for(cell.box.day) is not none
   }
 
   claim if result is none {
-    every batch in batches { batch.dish_id != dish_id or batch.place_for(day) is none }
+    every batch in batches {
+      batch.dish_id != dish_id
+        or batch.place_for(cell.box.day) is none
+        or is_kept_from(home, batch, cell)
+    }
   }
 
   var best: Size? = none
   for i, batch in batches {
-    if batch.dish_id != dish_id or batch.place_for(day) is none { continue }
+    if batch.dish_id != dish_id or batch.place_for(cell.box.day) is none { continue }
+    if i == holder { return i }
+    if is_kept_from(home, batch, cell) { continue }
     if best is not some(other) or urgency(batch) < urgency(batches[other]) { best = i }
   }
 

@@ -9,13 +9,15 @@ import ./workload { minutes_available, minutes_needed }
 const morning_weight = 3
 
 // `days` has the day of each box that still needs the dish, in order, and begins with `first`. That
-// day's own morning always works, so there's always an answer.
+// day's own morning always works, so there's always an answer. `ticked` is a session whose card
+// should get no such job, if any other has minutes.
 pub fn best_session(
   home: Household,
   batches: [Batch],
   dish: Dish,
   first: Day,
   days: [Day],
+  ticked: Session?,
 ) -> Session {
   proved require morning(first) >= home.now
   claim result >= home.now and place_until(dish.keeping, result, first) is not none
@@ -28,7 +30,8 @@ pub fn best_session(
       and (session.is_evening or session.day == first)
   })
 
-  possible.min_by(session => drawbacks(home, batches, dish, days, session)) else morning(first)
+  possible.min_by(session => drawbacks(home, batches, dish, days, ticked, session))
+    else morning(first)
 }
 
 // That day's morning has 0 minutes, and so has each evening left in its week that could fill its
@@ -49,13 +52,14 @@ pub spec fn has_no_time_for(home: Household, dish: Dish, day: Day) -> Bool {
 
 // Each of these matters more than all that follow it, and less is better.
 //
-// The first three don't depend on the other jobs, which may be shuffled as the week goes on. So the
+// The first four don't depend on the other jobs, which may be shuffled as the week goes on. So the
 // number of batches, and with it the shopping list, stays as it was.
 //
 // Sunday is preferred only for a dish that freezes. Any other is cooked late, so that its spare
 // portions reach more boxes.
 data Drawbacks {
   has_no_minutes: Bool,
+  is_ticked: Bool,
   takes_most_of_a_morning: Bool,
   boxes_left: Int,
   overtime: Int,
@@ -71,6 +75,7 @@ fn drawbacks(
   batches: [Batch],
   dish: Dish,
   days: [Day],
+  ticked: Session?,
   session: Session,
 ) -> Drawbacks {
   available = minutes_available(home, session)
@@ -79,6 +84,7 @@ fn drawbacks(
   reached = days.count(day => place_until(dish.keeping, session, day) is not none)
   Drawbacks {
     has_no_minutes: available == 0,
+    is_ticked: session == ticked,
     takes_most_of_a_morning: not session.is_evening and dish.prep_minutes * 2 > available,
     boxes_left: days.size - min(reached, dish.batch_size),
     overtime: if session.is_evening { overtime } else { overtime * morning_weight },
