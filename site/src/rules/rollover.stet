@@ -117,15 +117,17 @@ spec fn portions_packed(home: Household) -> Int {
 // A pin or a ticked job goes when its session ends, and not before.
 spec fn keeps_what_is_ahead(before: Household, after: Household) -> Bool {
   after.pins == before.pins.filter(pin => pin.session >= after.now)
-    and after.made == before.made.filter(job => job.session >= after.now)
+    and identical(after.made, before.made.filter(job => job.session >= after.now))
 }
 
 proof fn drop_in_two_steps(pins: [Pin], made: [MadeJob], first: Session, second: Session) {
   require first <= second
   claim pins.filter(it => it.session >= first).filter(it => it.session >= second)
     == pins.filter(it => it.session >= second)
-  claim made.filter(it => it.session >= first).filter(it => it.session >= second)
-    == made.filter(it => it.session >= second)
+  claim identical(
+    made.filter(it => it.session >= first).filter(it => it.session >= second),
+    made.filter(it => it.session >= second),
+  )
 
   if pins.size > 0 {
     drop_in_two_steps(pins[..pins.size - 1], made, first, second)

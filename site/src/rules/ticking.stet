@@ -40,6 +40,8 @@ pub fn tick(edit home: Household, batch: Batch, row: Size) {
 // finds the dishes whose portions also have to be held to their cells, to keep the card or to need
 // no further batch.
 fn dishes_to_hold(home: Household, planned: [Batch], batch: Batch) -> List<DishId> {
+  proved require batch.is_to_cook() and home.dishes.has(batch.dish_id)
+
   session = batch.cooked
   rest = planned.filter(other => other != batch)
   var held = List<DishId>()
@@ -92,18 +94,18 @@ fn count_to_cook(dish_id: DishId, batches: [Batch]) -> Int {
 // Each cell of a `held` dish keeps its portion if that's cooked by the end of the session, and is
 // otherwise put off.
 fn record(edit home: Household, planned: [Batch], batch: Batch, row: Size, held: [DishId]) {
+  proved require batch.is_to_cook() and home.dishes.has(batch.dish_id)
+  claim if batch.pin is not some(position) or position < old home.pins.size {
+    pins_the_rest(old home, home, planned, batch)
+  }
+
+  claim if batch.cooked.day == old home.now.day { is_counted_once(old home, home, batch) }
+
   session = batch.cooked
   others = planned.filter(other => is_unpinned_beside(other, batch))
   given = planned[..home.stock.size + home.pins.size] + others
-  for other in others {
-    home.set_pin(none, Pin { dish_id: other.dish_id, session, portions: other.size })
-  }
-
-  for position, other in given {
-    if held.has(other.dish_id) and other.cooked <= session {
-      home.hold(position, other.servings.map(serving => serving.cell))
-    }
-  }
+  pin_all(edit home, others)
+  hold_all(edit home, given, session, held)
 
   shares = shares_of(batch)
   servings: [Serving] = if held.has(batch.dish_id) { batch.servings } else { [] }
@@ -123,6 +125,39 @@ fn record(edit home: Household, planned: [Batch], batch: Batch, row: Size, held:
   })
 }
 
+fn pin_all(edit home: Household, batches: [Batch]) {
+  claim home.pins.size == old home.pins.size + batches.size
+  claim every i, pin in old home.pins { home.pins[i] == pin }
+  claim every i, batch in batches { is_pin_for(home.pins[old home.pins.size + i], batch) }
+
+  for batch in batches {
+    home.set_pin(none, Pin { dish_id: batch.dish_id, session: batch.cooked, portions: batch.size })
+  }
+}
+
+spec fn is_pin_for(pin: Pin, batch: Batch) -> Bool {
+  pin.dish_id == batch.dish_id and pin.session == batch.cooked and pin.portions == batch.size
+}
+
+// `given` has the batch of each lot, and then of each pin.
+fn hold_all(edit home: Household, given: [Batch], session: Session, held: [DishId]) {
+  claim home.pins.size == old home.pins.size
+  claim every i, pin in home.pins { is_same_job(pin, (old home.pins)[i]) }
+  claim every lot: Lot {
+    portions_like(home.stock, lot) == portions_like(old home.stock, lot)
+  }
+
+  for position, batch in given {
+    if held.has(batch.dish_id) and batch.cooked <= session {
+      home.hold(position, batch.servings.map(serving => serving.cell))
+    }
+  }
+}
+
+spec fn is_same_job(pin: Pin, other: Pin) -> Bool {
+  pin.dish_id == other.dish_id and pin.session == other.session and pin.portions == other.portions
+}
+
 // It's another cooking job on that batch's card, and one of the page's own.
 fn is_unpinned_beside(other: Batch, batch: Batch) -> Bool {
   other.is_cooked_at(batch.cooked) and other.pin is none and other != batch
@@ -132,14 +167,9 @@ fn is_unpinned_beside(other: Batch, batch: Batch) -> Bool {
 spec fn pins_the_rest(before: Household, after: Household, planned: [Batch], batch: Batch) -> Bool {
   kept = pins_without(before, batch)
   others = planned.filter(other => is_unpinned_beside(other, batch))
-  after.pins.size == kept.size + others.size and every i, pin in after.pins {
-    if i < kept.size {
-      pin == Pin { ..kept[i], held_for: pin.held_for }
-    } else {
-      other = others[i - kept.size]
-      pin.dish_id == other.dish_id and pin.session == batch.cooked and pin.portions == other.size
-    }
-  }
+  after.pins.size == kept.size + others.size
+    and (every i, pin in kept { is_same_job(after.pins[i], pin) })
+    and every i, other in others { is_pin_for(after.pins[kept.size + i], other) }
 }
 
 // The stock gains just the batch's portions, with the date of its session, which is today's.
