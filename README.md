@@ -39,7 +39,7 @@ The proofs go by what the page has recorded, which can differ from what's in you
 - Only tested: which week is a batch's first.
 
 **Suggestions never include an ingredient excluded for that child, or freeze a dish marked unsuitable.**
-- Proved: changing a recipe never lets a dish with portions in stock be put in a box of, or suggested for, a child for whom it couldn't be before. Each portion keeps its former recipes as sessions end and as it's frozen or thawed. Below, a dish's names and ingredients include those.
+- Proved: if a child's exclusions keep a dish with portions in stock out of their box, or out of their suggestions, they still do after any change to its recipe. Each portion keeps its former recipes as sessions end and as it's frozen or thawed. Below, a dish's names and ingredients include those.
 - Only tested: the message on saving, and that only the new recipe counts once the old portions are gone.
 - Proved: a suggestion is for an empty cell that can still be filled, and none of the child's exclusions is found in the dish's names or ingredients, unless that very name is marked as fine for that child and that exclusion. A dish with no ingredients isn't suggested for a child with exclusions. A suggestion comes from the freezer only if the dish suits freezing. No plan packs a frozen portion of an unsuitable dish, and no job says to freeze one.
 - Proved: a suggestion is of a batch that the plan has a portion to spare of. That portion is cooked by the cell's morning, is within its keeping time, and has its last day at most seven days later.
@@ -87,7 +87,7 @@ The brief doesn't give these.
 
 - **The page assumes that you followed the plan.** A morning ends at noon, and an evening at midnight. What a session cooked then becomes stock, whether or not you ticked it, its boxes are locked, and Undo starts over. If you didn't cook something, take it out under Portions.
 - **Keeping times count from the day of cooking,** so 0 days means that morning only. The two times aren't added together, even for a portion that's frozen later. A frozen one thaws overnight in the fridge, or else takes 2 minutes to defrost in the morning. The portions that go off first are used first, and of those, any that have been thawed.
-- **The page's own batches are whole,** and it adds one only for a box that nothing else can safely fill. Spare portions go wherever they last longer. They count as waste in the week that they don't outlast, and stay on show until you say they're gone.
+- **The page's own batches are whole,** and it adds one only for a box that nothing else can safely fill without changing a ticked card. Spare portions go wherever they last longer. They count as waste in the week that they don't outlast, and stay on show until you say they're gone.
 - **Freeze moves all of a fridge row's spare portions to the freezer,** as a row of their own. A spare portion has no box in any week. They keep the day that they were made, and from then on they're frozen stock like any other. It takes no minutes and is one step to undo. The page never does it by itself.
 - **Three kinds of fridge row have no Freeze button,** even with spare portions. One is a dish marked unsuitable for freezing. Another is a dish with fewer days in the freezer than in the fridge. The third is past its fridge time, since freezing would let it be packed after it had gone off. It can be frozen until midnight on its last day, which with 0 days is the day that it was made.
 - **An empty cell offers a spare portion whose last day is at most seven days after the cell's,** even if it counts as stored this week. Those that go off first get the earliest cells. A suggestion has to cut the waste with no further batch, whether it's taken alone or with the others. One that saves next week's waste mustn't add to this week's.

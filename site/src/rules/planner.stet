@@ -123,6 +123,14 @@ fn holders_in(home: Household, given: [Batch]) -> Map<Cell, Size> {
 
 // Taking one of its spare portions for that cell could change what a ticked card chills or thaws.
 fn is_kept_from(home: Household, batch: Batch, cell: Cell) -> Bool {
+  // The plan's claims let this off, so it's only for a cell that a tick put off, and that day's
+  // batch.
+  claim if result {
+    any job in home.made {
+      job.put_off.has(cell) and job.session.day == batch.cooked.day
+    }
+  }
+
   session = home.put_off_by(cell) else return false
   (batch.stocked_in is not none or batch.pin is not none)
     and morning(session.day) <= batch.cooked <= session
