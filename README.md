@@ -54,7 +54,7 @@ The proofs go by what the page has recorded, which can differ from what's in you
 **A batch that you pinned is cooked exactly once, in your session and at your size.**
 - Proved: the plan has one batch for each pin, with its dish, session and portions. No session that has one is skipped, however long the page is closed. When it ends, the batch joins the stock as above, and just that session's pins go.
 - Proved: moving or sizing a job adds or replaces just its own pin, and unpinning removes just that. The sessions that it can move to are exactly the others of its week that haven't ended and that safely reach its earliest box. Changing the menu, a session's minutes or a dish leaves the pins and the ticked jobs alone, and removing a dish takes just its own.
-- Proved: the page adds a batch only for a box that no stock, pinned batch or batch that it has already added has a good portion to spare for. The one exception is a box that a tick has left to a later session, as described below, which passes over that day's portions. It puts one in a session with 0 minutes only if that box's morning has 0, and so has each evening left in its week that could safely fill it.
+- Proved: the page adds a batch only for a box that no stock, pinned batch or batch that it has already added has a good portion to spare for. The one exception is a box that a tick has left to a later session, as described below, which passes over that day's portions. The page puts a batch in a session with 0 minutes only if that box's morning has 0, and so has each evening left in its week that could safely fill it.
 - Only tested: that what goes off first is used first, and that starting afresh removes the pins, the ticked jobs and the sessions' minutes.
 
 **What you tick as made is counted exactly once, and keeps its true date.**
