@@ -1,8 +1,9 @@
 // What ticking one job does to the rest of its card.
 import clock { FakeClock }
 import test_tabs { BrowserTab, css }
-import ./cook { batches_listed, close_for, give_minutes, notes_in, reading, sessions_cooking }
-import ./visit { enter, jobs_in, open_again, open_my_own }
+import ./page_helpers/readings { batches_listed, jobs_in, notes_in, reading, sessions_cooking }
+import ./page_helpers/steps { enter, give_minutes }
+import ./page_helpers/visits { close_for, open_again, open_my_own }
 
 with test_tabs
 

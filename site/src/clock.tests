@@ -1,7 +1,7 @@
 // What the page does as one session turns into the next.
 import test_tabs { BrowserTab, css, open_blank_tab, wait }
+import ./page_helpers/visits { open_on_sunday }
 import ./rules/kitchen { family, monday, recipe, serve }
-import ./visit { open_on_sunday }
 
 with test_tabs
 

@@ -1,24 +1,14 @@
 // What an exclusion keeps out of a child's boxes, from Family through to the grid.
 import test_tabs { BrowserTab, css }
+import ./page_helpers/steps { is_accepted }
+import ./page_helpers/visits { open_on_sunday }
 import ./rules/dish { Dish }
 import ./rules/household { Household, Lot }
 import ./rules/kitchen {
   cell_on, family, hana, made_of, monday, recipe, ren, serve, sunday, wednesday,
 }
-import ./visit { open_on_sunday }
 
 with test_tabs
-
-// Types a dish into an empty cell, and leaves the cell empty again.
-pub fn is_accepted(tab: BrowserTab, child: Str, dish: Str) -> Bool {
-  cell = "{child}, Friday, Main"
-  tab.click("Week")
-  tab.type(cell, dish)
-  tab.press("enter")
-  if tab.value(cell) != dish { return false }
-  tab.press_in(cell, "delete")
-  true
-}
 
 fn hana_alone(excluded: List<Text>) -> Household {
   var home = family()

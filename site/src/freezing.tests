@@ -1,12 +1,13 @@
 // Freezing the spare portions of a row under Portions.
 import json
 import test_tabs { BrowserTab, css, open_blank_tab, wait }
-import ./cook { close_for, notes_in, reading, shopping, size_job, totals }
+import ./page_helpers/readings { jobs_in, notes_in, reading, shopping, totals }
+import ./page_helpers/steps { size_job }
+import ./page_helpers/visits { close_for, open_again, open_on_sunday }
 import ./rules/calendar { Day }
 import ./rules/dish { BatchSize, Dish, Ingredient }
 import ./rules/household { Household, Lot }
 import ./rules/kitchen { family, hana, monday, recipe, serve, sunday, thursday, tuesday, wednesday }
-import ./visit { jobs_in, open_again, open_on_sunday }
 
 with test_tabs
 

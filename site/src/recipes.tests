@@ -1,11 +1,11 @@
 // Changing a recipe while portions that were made by the old one are in stock.
 import test_tabs { BrowserTab, css, in_row }
-import ./cook { batches_listed, close_for, shopping }
-import ./exclusions { is_accepted }
+import ./page_helpers/readings { batches_listed, shopping }
+import ./page_helpers/steps { enter, is_accepted }
+import ./page_helpers/visits { close_for, open_again, open_on_sunday }
 import ./rules/dish { Dish }
 import ./rules/household { Lot }
 import ./rules/kitchen { family, made_of, recipe, ren, sunday }
-import ./visit { enter, open_again, open_on_sunday }
 
 with test_tabs
 

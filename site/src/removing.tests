@@ -1,9 +1,9 @@
 // A row that's removed leaves the next one under the pointer.
 import test_tabs { css }
+import ./page_helpers/visits { open_on_sunday }
 import ./rules/dish { Dish, Ingredient }
 import ./rules/household { Household, Lot }
 import ./rules/kitchen { family, hana, recipe, sunday }
-import ./visit { open_on_sunday }
 
 with test_tabs
 

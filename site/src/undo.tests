@@ -1,8 +1,9 @@
 // Undo and Redo, across the screens.
 import test_tabs { BrowserTab, css }
-import ./cook { rens_week }
+import ./page_helpers/households { rens_week }
+import ./page_helpers/steps { enter }
+import ./page_helpers/visits { open_again, open_on_sunday }
 import ./rules/kitchen { monday, tuesday }
-import ./visit { enter, open_again, open_on_sunday }
 
 with test_tabs
 

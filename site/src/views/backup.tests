@@ -1,11 +1,11 @@
 import json
 import test_tabs { BrowserTab, css, open_blank_tab, open_tab }
+import ../page_helpers/visits { open_on_sunday }
 import ../rules/calendar { Session, evening, morning }
 import ../rules/household { Lot, Pin }
 import ../rules/kitchen { cell_on, family, friday, monday, recipe, serve, sunday, thursday }
 import ../rules/planner { plan }
 import ../rules/ticking { tick }
-import ../visit { open_on_sunday }
 
 with test_tabs
 

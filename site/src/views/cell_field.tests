@@ -1,7 +1,8 @@
 import test_tabs { BrowserTab, css, open_tab, role, wait }
-import ../cook { shopping }
+import ../page_helpers/readings { jobs_in, shopping }
+import ../page_helpers/steps { enter }
+import ../page_helpers/visits { open_my_own, open_on_sunday }
 import ../rules/kitchen { family, monday, recipe, serve }
-import ../visit { enter, jobs_in, open_my_own, open_on_sunday }
 
 with test_tabs
 

@@ -1,6 +1,7 @@
 import test_tabs { BrowserTab, css, open_tab, role }
+import ../page_helpers/readings { jobs_in }
+import ../page_helpers/visits { open_on_sunday }
 import ../rules/kitchen { family, monday, recipe, serve, thursday }
-import ../visit { jobs_in, open_on_sunday }
 
 with test_tabs
 

@@ -1,7 +1,7 @@
 import test_tabs { BrowserTab, css, open_tab, role }
+import ../page_helpers/visits { open_on_sunday }
 import ../rules/child { Child }
 import ../rules/kitchen { family, hana, monday, recipe, serve }
-import ../visit { open_on_sunday }
 
 with test_tabs
 

@@ -1,12 +1,13 @@
 import clock { FakeClock }
 import test_tabs { BrowserTab, css, wait }
-import ../cook {
-  batches_listed, choose, close_for, give_minutes, menu_of, notes_in, reading, rens_week,
-  sessions_cooking, shopping, totals,
+import ../page_helpers/households { rens_week }
+import ../page_helpers/readings {
+  batches_listed, jobs_in, menu_of, notes_in, reading, sessions_cooking, shopping, totals,
 }
+import ../page_helpers/steps { choose, give_minutes }
+import ../page_helpers/visits { close_for, open_again, open_on_sunday }
 import ../rules/calendar { evening }
 import ../rules/kitchen { family, monday, recipe, serve, sunday, thursday, tuesday }
-import ../visit { jobs_in, open_again, open_on_sunday }
 
 with test_tabs
 

@@ -1,11 +1,12 @@
 import json
 import test_tabs { css, open_blank_tab, wait }
-import ../cook {
-  batches_listed, choose, close_for, give_minutes, menu_of, notes_in, reading, rens_week,
-  sessions_cooking, shopping, size_job, totals,
+import ../page_helpers/households { rens_week }
+import ../page_helpers/readings {
+  batches_listed, jobs_in, menu_of, notes_in, reading, sessions_cooking, shopping, totals,
 }
+import ../page_helpers/steps { choose, give_minutes, size_job }
+import ../page_helpers/visits { close_for, open_again, open_on_sunday }
 import ../rules/kitchen { friday, monday, thursday, tuesday }
-import ../visit { jobs_in, open_again, open_on_sunday }
 
 with test_tabs
 

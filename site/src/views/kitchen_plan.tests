@@ -1,8 +1,9 @@
 import test_tabs { BrowserTab, css, wait }
-import ../cook { close_for, rens_week }
+import ../page_helpers/households { rens_week }
+import ../page_helpers/readings { jobs_in }
+import ../page_helpers/visits { close_for, open_on_sunday }
 import ../rules/household { Lot }
 import ../rules/kitchen { cell_on, family, hana, monday, recipe, serve, sunday, thursday, tuesday }
-import ../visit { jobs_in, open_on_sunday }
 
 with test_tabs
 

@@ -1,7 +1,7 @@
 import test_tabs { BrowserTab, css, wait }
+import ../page_helpers/visits { open_on_sunday }
 import ../rules/household { Lot }
 import ../rules/kitchen { family, monday, recipe, serve, sunday, thursday }
-import ../visit { open_on_sunday }
 
 with test_tabs
 

@@ -1,7 +1,9 @@
 import test_tabs { css }
-import ../cook { reading, rens_week, sessions_cooking, give_minutes }
+import ../page_helpers/households { rens_week }
+import ../page_helpers/readings { reading, sessions_cooking }
+import ../page_helpers/steps { give_minutes }
+import ../page_helpers/visits { open_on_sunday }
 import ../rules/kitchen { thursday }
-import ../visit { open_on_sunday }
 
 with test_tabs
 

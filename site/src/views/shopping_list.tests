@@ -1,6 +1,6 @@
 import test_tabs { BrowserTab, css, wait }
+import ../page_helpers/visits { open_on_sunday }
 import ../rules/kitchen { family, monday, recipe, serve, tuesday }
-import ../visit { open_on_sunday }
 
 with test_tabs
 

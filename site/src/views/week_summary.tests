@@ -1,11 +1,11 @@
 import test_tabs { BrowserTab, css }
+import ../page_helpers/visits { open_on_sunday }
 import ../rules/calendar { Day }
 import ../rules/dish { BatchSize }
 import ../rules/household { Lot }
 import ../rules/kitchen {
   family, hana, monday, recipe, serve, sunday, thursday, tuesday, wednesday,
 }
-import ../visit { open_on_sunday }
 
 with test_tabs
 

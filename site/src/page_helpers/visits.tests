@@ -1,7 +1,7 @@
-// Opens the page on a household that a test has made.
+// Opening the page, and coming back to it.
 import json
-import test_tabs { BrowserTab, css, open_blank_tab }
-import ./rules/household { Household }
+import test_tabs { BrowserTab, open_blank_tab, wait }
+import ../rules/household { Household }
 
 // The test's clock starts at 9:00 UTC on Monday, March 1. In this zone that's 22:00 on Sunday, so
 // the week's prep has yet to be done.
@@ -28,16 +28,8 @@ pub fn open_my_own() -> BrowserTab {
   tab
 }
 
-// Types into a cell, and presses Enter.
-pub fn enter(tab: BrowserTab, cell: Str, text: Str) {
-  tab.type(cell, text)
-  tab.press("enter")
-}
-
-// Each of a session's jobs, as "title / detail / minutes".
-pub fn jobs_in(tab: BrowserTab, session: Str) -> List<Text> {
-  list = "[aria-label=\"{session}\"] li"
-  List.filled_by(tab.count(css(list)), i => {
-    tab.texts(css("{list}:nth-child({i + 1}) :is(b, small, .minutes)")).join(" / ")
-  })
+pub fn close_for(tab: BrowserTab, time: Duration) -> BrowserTab {
+  tab.close()
+  wait(time)
+  open_again()
 }
