@@ -3,7 +3,7 @@ import clock { FakeClock }
 import test_tabs { BrowserTab, css }
 import ./page_helpers/readings { batches_listed, jobs_in, notes_in, reading, sessions_cooking }
 import ./page_helpers/steps { enter, give_minutes }
-import ./page_helpers/visits { close_for, open_again, open_my_own }
+import ./page_helpers/visits { close_for, open_first_visit, open_my_own }
 
 with test_tabs
 
@@ -96,7 +96,7 @@ test "two jobs for one dish keep their numbers, whichever is ticked first" {
 }
 
 test "a card that's over its time keeps its jobs, which say they're pinned until one Undo" {
-  tab = open_again()
+  tab = open_first_visit()
   give_minutes(tab, "Sunday prep", "50")
   card = jobs_in(tab, "Sunday prep")
   tab.click("Made Grilled salmon, Sunday prep")

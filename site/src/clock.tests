@@ -1,6 +1,8 @@
 // What the page does as one session turns into the next.
-import test_tabs { BrowserTab, css, open_blank_tab, wait }
-import ./page_helpers/visits { open_on_sunday }
+import test_tabs { BrowserTab, css, wait }
+import ./page_helpers/visits {
+  open_again, open_on_sunday, reload_just_before_end, until_noon, wait_until_just_past_end,
+}
 import ./rules/kitchen { family, monday, recipe, serve }
 
 with test_tabs
@@ -19,15 +21,13 @@ fn session_on_show(tab: BrowserTab) -> Text {
   tab.attribute(css(".session:has(.badge)"), "aria-label") else ""
 }
 
-// The page reads the clock once a minute. This leaves it ten seconds past noon on Monday, with an
-// omelet just typed, and twenty seconds to go until the page next looks.
+// An omelet has just been typed, and the page has yet to notice that it's noon on Monday.
 fn open_just_past_noon() -> BrowserTab {
   tab = open_week()
-  wait(13h + 59m + 30s)
-  tab.reload()
+  reload_just_before_end(tab, until_noon)
   tab.type(monday_main, "ome")
   tab.press("enter")
-  wait(40s)
+  wait_until_just_past_end()
   expect session_on_show(tab) == "Monday morning"
   tab
 }
@@ -65,9 +65,7 @@ test "coming back to the page catches it up at once" {
 test "a batch goes into the stock once, though two tabs both save after its session" {
   set_time_limit(120s)
   first = open_week()
-  second = open_blank_tab()
-  second.set_time_zone("Pacific/Pago_Pago")
-  second.visit("/")
+  second = open_again()
   wait(15h)
   first.type("Ren, Tuesday, Main", "stew")
   second.type("Hana, Tuesday, Main", "stew")

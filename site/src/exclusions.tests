@@ -1,6 +1,6 @@
 // What an exclusion keeps out of a child's boxes, from Family through to the grid.
 import test_tabs { BrowserTab, css }
-import ./page_helpers/steps { is_accepted }
+import ./page_helpers/steps { is_accepted, open_copy, save_copy }
 import ./page_helpers/visits { open_on_sunday }
 import ./rules/dish { Dish }
 import ./rules/household { Household, Lot }
@@ -163,12 +163,10 @@ test "a mark can be undone and redone, and goes into a copy" {
   tab.click("Redo")
   expect tab.is_checked(eggplant_mark)
 
-  tab.click("Save a copy")
+  saved = save_copy(tab)
   toggle_mark(tab, "Eggplant", "egg")
   expect not tab.is_checked(eggplant_mark)
-  tab.add_file("copy.json", "application/json", tab.downloads()[0].body)
-  tab.type(css("input[type=file]"), "copy.json")
-  tab.click("Replace")
+  open_copy(tab, saved)
   expect tab.is_checked(eggplant_mark) and nasu_accepted(tab) == [true, false, false, false]
 }
 

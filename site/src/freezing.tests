@@ -1,9 +1,12 @@
 // Freezing the spare portions of a row under Portions.
 import json
-import test_tabs { BrowserTab, css, open_blank_tab, wait }
+import test_tabs { BrowserTab, css, wait }
 import ./page_helpers/readings { jobs_in, notes_in, reading, shopping, totals }
-import ./page_helpers/steps { size_job }
-import ./page_helpers/visits { close_for, open_again, open_on_sunday }
+import ./page_helpers/steps { go_on_in_each_way, size_job }
+import ./page_helpers/visits {
+  close_for, open_again, open_on_a_phone, open_on_sunday, reload_just_before_end, until_midnight,
+  wait_until_just_past_end,
+}
 import ./rules/calendar { Day }
 import ./rules/dish { BatchSize, Dish, Ingredient }
 import ./rules/household { Household, Lot }
@@ -89,17 +92,7 @@ test "frozen portions take the place of a batch, also after a reload and in a co
   for step in ["Portions", freeze_karaage] { tab.click(step) }
   expect tab.is_visible("Froze 3 Karaage. Use by Sat, Mar 13.")
 
-  match each("at once", "reloaded", "copied") {
-    "reloaded" => tab.reload()
-    "copied" => {
-      for step in ["Family", "Save a copy", "Start afresh", "Clear them"] { tab.click(step) }
-      tab.add_file("copy.json", "application/json", tab.downloads()[0].body)
-      tab.type(css("input[type=file]"), "copy.json")
-      tab.click("Replace")
-    }
-    else => {}
-  }
-
+  go_on_in_each_way(tab)
   expect shopping(tab) == [] and jobs_in(tab, "Sunday prep") == []
   expect jobs_in(tab, "Wednesday evening")
     == ["Thaw Karaage / Move 1 to the fridge, made on Sat, Feb 27"]
@@ -196,13 +189,11 @@ test "there's no button for a dish with fewer days in the freezer, and there is 
   expect tab.is_visible("Froze 3 Beans. Use by Thu, Mar 4.")
 }
 
-// The page reads the clock once a minute, so ten seconds past midnight it has yet to notice.
 test "a press just after the last day has ended freezes nothing, and says so" {
   tab = open_portions(menu(), [(2, "Karaage", sunday - 2)])
-  wait(1h + 59m + 30s)
-  tab.reload()
+  reload_just_before_end(tab, until_midnight)
   tab.click("Portions")
-  wait(40s)
+  wait_until_just_past_end()
   tab.click(freeze_karaage)
   expect tab.count(css(".toast")) == 1 and tab.has_text(css(".toast"), "Nothing was frozen.")
   expect rows(tab) == ["Karaage | Fri, Feb 26, in the fridge | 2"] and freeze_buttons(tab) == 0
@@ -242,15 +233,7 @@ test "on a phone it's clear of the other buttons, and a double press freezes jus
   name = "Simmered pumpkin with minced chicken"
   var home = menu()
   home.add_dish(recipe(name, freezer: 14))
-  tab = open_blank_tab()
-  tab.set_time_zone("Pacific/Pago_Pago")
-  tab.add_touch_screen()
-  tab.resize(360, 640)
-  tab.store(:local, "household", json.encode(stocked(home, [
-    (2, name, sunday),
-    (3, "Beans", sunday),
-  ])))
-  tab.visit("/")
+  tab = open_on_a_phone(stocked(home, [(2, name, sunday), (3, "Beans", sunday)]))
   tab.tap("Portions")
 
   freeze = "Freeze the spare {name}"

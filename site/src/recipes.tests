@@ -1,8 +1,8 @@
 // Changing a recipe while portions that were made by the old one are in stock.
 import test_tabs { BrowserTab, css, in_row }
 import ./page_helpers/readings { batches_listed, shopping }
-import ./page_helpers/steps { enter, is_accepted }
-import ./page_helpers/visits { close_for, open_again, open_on_sunday }
+import ./page_helpers/steps { enter, go_on_in_each_way, is_accepted }
+import ./page_helpers/visits { close_for, open_first_visit, open_on_sunday }
 import ./rules/dish { Dish }
 import ./rules/household { Lot }
 import ./rules/kitchen { family, made_of, recipe, ren, sunday }
@@ -20,7 +20,7 @@ fn remove_eggs(tab: BrowserTab) {
 
 // It's noon on Saturday, March 13, and 2 of the first Sunday's batch are in the freezer.
 fn open_with_old_hamburg() -> BrowserTab {
-  on_sunday = open_again()
+  on_sunday = open_first_visit()
   on_sunday.click("Made Mini hamburg, Sunday prep")
   tab = close_for(on_sunday, 302h)
   expect batches_listed(tab).has("Mini hamburg | Sun, Feb 28, in the freezer | 2")
@@ -32,17 +32,7 @@ test "portions made with egg are kept from Hana once the recipe has none, also i
   tab = open_with_old_hamburg()
   remove_eggs(tab)
   is_told = tab.is_visible(still_has_eggs)
-  match each("at once", "reloaded", "copied") {
-    "reloaded" => tab.reload()
-    "copied" => {
-      for step in ["Family", "Save a copy", "Start afresh", "Clear them"] { tab.click(step) }
-      tab.add_file("copy.json", "application/json", tab.downloads()[0].body)
-      tab.type(css("input[type=file]"), "copy.json")
-      tab.click("Replace")
-    }
-    else => {}
-  }
-
+  go_on_in_each_way(tab)
   tab.click("Week")
   expect tab.count(css("[aria-label^='Use spare Mini hamburg for Hana']")) == 0
   for day in ["Monday", "Tuesday"] {
@@ -79,7 +69,7 @@ test "the new recipe is shopped for at once, and is all that counts when the old
 }
 
 test "with no stock, only the new recipe counts, also for a batch that's ticked afterward" {
-  tab = open_again()
+  tab = open_first_visit()
   remove_eggs(tab)
   expect tab.count(css(".toast")) == 0
   tab.click("Week")
@@ -90,7 +80,7 @@ test "with no stock, only the new recipe counts, also for a batch that's ticked 
 
 test "a dish's old name counts until its portions are taken out, and again if Undo puts one back" {
   set_time_limit(120s)
-  tab = open_again()
+  tab = open_first_visit()
   for step in ["Dishes", "Add a dish"] { tab.click(step) }
   tab.type("Name", "Egg salad")
   tab.click("Add an ingredient")

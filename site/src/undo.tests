@@ -2,7 +2,7 @@
 import test_tabs { BrowserTab, css }
 import ./page_helpers/households { rens_week }
 import ./page_helpers/steps { enter }
-import ./page_helpers/visits { open_again, open_on_sunday }
+import ./page_helpers/visits { open_first_visit, open_on_sunday }
 import ./rules/kitchen { monday, tuesday }
 
 with test_tabs
@@ -18,7 +18,7 @@ fn exclude(tab: BrowserTab, food: Str) {
 }
 
 test "Undo under Shopping takes back the last tick there, and not an exclusion or a job's tick" {
-  tab = open_again()
+  tab = open_first_visit()
   exclude(tab, "peanut")
   for step in ["Shopping", chicken] { tab.click(step) }
   expect tab.is_visible("24 of 25 left to buy")
@@ -86,7 +86,7 @@ test "any changes are undone and redone one at a time and in order, by button or
 }
 
 test "Undo never erases what another tab has ticked" {
-  (first, second) = (open_again(), open_again())
+  (first, second) = (open_first_visit(), open_first_visit())
   for tab in [first, second] { tab.click("Shopping") }
   first.click(chicken)
   second.click(wieners)
@@ -98,7 +98,7 @@ test "Undo never erases what another tab has ticked" {
 }
 
 test "a tick that's undone leaves the sample untouched, so starting my own doesn't ask" {
-  tab = open_again()
+  tab = open_first_visit()
   for step in ["Shopping", chicken, "Undo", "Week", "Start my own"] { tab.click(step) }
   expect tab.value("Child 1's name") == "Child 1"
 }

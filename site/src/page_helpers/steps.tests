@@ -1,5 +1,5 @@
 // What a parent does on the page.
-import test_tabs { BrowserTab, role }
+import test_tabs { BrowserTab, css, role }
 
 // Types into a cell, and presses Enter.
 pub fn enter(tab: BrowserTab, cell: Str, text: Str) {
@@ -34,4 +34,39 @@ pub fn size_job(tab: BrowserTab, job: Str, portions: Str) {
   choose(tab, job, "Set the portions…")
   tab.type("Portions to make", portions)
   tab.click("Save")
+}
+
+// Goes to Family, and returns the file that's saved there.
+pub fn save_copy(tab: BrowserTab) -> Text {
+  for step in ["Family", "Save a copy"] { tab.click(step) }
+  (tab.downloads().last() else panic("nothing was saved")).text()
+}
+
+// Goes to Family and picks a file to open, without answering the question that a copy brings.
+pub fn pick_file(tab: BrowserTab, contents: Str) {
+  tab.click("Family")
+  tab.add_file("copy.json", "application/json", contents)
+  tab.type(css("input[type=file]"), "copy.json")
+}
+
+pub fn open_copy(tab: BrowserTab, contents: Str) {
+  pick_file(tab, contents)
+  tab.click("Replace")
+}
+
+pub fn start_afresh(tab: BrowserTab) {
+  for step in ["Family", "Start afresh", "Clear them"] { tab.click(step) }
+}
+
+// The rest of the test runs three times: at once, after a reload, and on a copy.
+pub fn go_on_in_each_way(tab: BrowserTab) {
+  match each("at once", "reloaded", "copied") {
+    "reloaded" => tab.reload()
+    "copied" => {
+      saved = save_copy(tab)
+      start_afresh(tab)
+      open_copy(tab, saved)
+    }
+    else => {}
+  }
 }

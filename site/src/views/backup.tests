@@ -1,5 +1,6 @@
 import json
 import test_tabs { BrowserTab, css, open_blank_tab, open_tab }
+import ../page_helpers/steps { open_copy, pick_file, save_copy, start_afresh }
 import ../page_helpers/visits { open_on_sunday }
 import ../rules/calendar { Session, evening, morning }
 import ../rules/household { Lot, Pin }
@@ -17,20 +18,13 @@ fn open_family() -> BrowserTab {
   tab
 }
 
-fn open_file(tab: BrowserTab, contents: [u8]) {
-  tab.add_file("copy.json", "application/json", contents)
-  tab.type(css("input[type=file]"), "copy.json")
-}
-
 test "a saved copy brings everything back after starting afresh" {
   tab = open_family()
-  tab.click("Save a copy")
-  tab.click("Start afresh")
-  tab.click("Clear them")
+  saved = save_copy(tab)
+  start_afresh(tab)
   expect tab.count(css(".child")) == 1
 
-  open_file(tab, tab.downloads()[0].body)
-  tab.click("Replace")
+  open_copy(tab, saved)
   tab.click("Week")
   expect tab.value("Ren, Monday, Main") == "Stew" and tab.count(css(".box")) == 10
   expect not tab.is_visible("Start my own")
@@ -38,7 +32,7 @@ test "a saved copy brings everything back after starting afresh" {
 
 test "any other file is turned down" {
   tab = open_family()
-  open_file(tab, `{"shopping": []}`)
+  pick_file(tab, `{"shopping": []}`)
   expect tab.is_visible("That file isn't a copy that this page saved.") and tab.is_disabled("Undo")
 }
 
@@ -81,8 +75,7 @@ test "once the sample has been changed, starting my own asks first" {
 const last_day = 2_932_896
 
 fn copy_dated(tab: BrowserTab, day: Int) -> Text {
-  tab.click("Save a copy")
-  saved = tab.downloads()[0].body.utf8_lossy()
+  saved = save_copy(tab)
   expect saved.contains(`"now":{"day":` + "{sunday},")
   saved.replace(`"now":{"day":` + "{sunday},", `"now":{"day":` + "{day},")
 }
@@ -90,7 +83,7 @@ fn copy_dated(tab: BrowserTab, day: Int) -> Text {
 test "a copy dated December 31, 9999 is turned down, and changes nothing" {
   tab = open_family()
   before = tab.stored(:local, "household")
-  open_file(tab, copy_dated(tab, last_day))
+  pick_file(tab, copy_dated(tab, last_day))
   expect tab.is_visible("That file isn't a copy that this page saved.") and tab.is_disabled("Undo")
   expect tab.stored(:local, "household") == before
 }
@@ -132,7 +125,7 @@ test "whichever date is far off, the data is either turned down or drawn without
   }
 
   tab = open_family()
-  open_file(tab, saved_with(day, changed))
+  pick_file(tab, saved_with(day, changed))
   expect tab.is_visible("That file isn't a copy that this page saved.") == is_bad
   tab.store(:local, "household", saved_with(day, changed))
   tab.reload()

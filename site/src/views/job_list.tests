@@ -1,11 +1,14 @@
 import clock { FakeClock }
-import test_tabs { BrowserTab, css, wait }
+import test_tabs { css }
 import ../page_helpers/households { rens_week }
 import ../page_helpers/readings {
   batches_listed, jobs_in, menu_of, notes_in, reading, sessions_cooking, shopping, totals,
 }
-import ../page_helpers/steps { choose, give_minutes }
-import ../page_helpers/visits { close_for, open_again, open_on_sunday }
+import ../page_helpers/steps { choose, give_minutes, open_copy, save_copy, start_afresh }
+import ../page_helpers/visits {
+  close_for, open_again, open_on_sunday, reload_just_before_end, until_midnight,
+  wait_until_just_past_end,
+}
 import ../rules/calendar { evening }
 import ../rules/kitchen { family, monday, recipe, serve, sunday, thursday, tuesday }
 
@@ -83,12 +86,12 @@ test "a copy has the ticks, the pins and the minutes"
   at_ten.click(made_karaage)
 
   tab = close_for(at_ten, 3h)
-  for step in ["Family", "Save a copy", "Start afresh", "Clear them", "Week"] { tab.click(step) }
+  saved = save_copy(tab)
+  start_afresh(tab)
+  tab.click("Week")
   expect tab.count(css(".session li, .card-note")) == 0
-  tab.click("Family")
-  tab.add_file("copy.json", "application/json", tab.downloads()[0].body)
-  tab.type(css("input[type=file]"), "copy.json")
-  for step in ["Replace", "Week"] { tab.click(step) }
+  open_copy(tab, saved)
+  tab.click("Week")
   expect tab.is_checked(made_karaage)
   expect batches_listed(tab) == ["Salad | Thursday morning | 2"] + karaage_in_stock
   expect notes_in(tab, "Thursday morning") == ["Pinned"]
@@ -97,9 +100,8 @@ test "a copy has the ticks, the pins and the minutes"
 
 test "a tick just after midnight doesn't count the batch twice, or date it Monday" {
   tab = open_on_sunday(rens_week(karaage: [tuesday, thursday]))
-  wait(1h + 59m + 30s)
-  tab.reload()
-  wait(40s)
+  reload_just_before_end(tab, until_midnight)
+  wait_until_just_past_end()
   tab.click(made_karaage)
   expect batches_listed(tab).sorted() == karaage_in_stock.sorted() and tab.count(css(".tick")) == 0
 }

@@ -1,11 +1,10 @@
-import json
-import test_tabs { css, open_blank_tab, wait }
+import test_tabs { css, wait }
 import ../page_helpers/households { rens_week }
 import ../page_helpers/readings {
   batches_listed, jobs_in, menu_of, notes_in, reading, sessions_cooking, shopping, totals,
 }
 import ../page_helpers/steps { choose, give_minutes, size_job }
-import ../page_helpers/visits { close_for, open_again, open_on_sunday }
+import ../page_helpers/visits { close_for, open_again, open_on_a_phone, open_on_sunday }
 import ../rules/kitchen { friday, monday, thursday, tuesday }
 
 with test_tabs
@@ -135,12 +134,7 @@ test "the page opens on this week if it has a pin, though only the next has boxe
 
 test "a card's controls all work by touch, and fit a phone" {
   set_time_limit(120s)
-  tab = open_blank_tab()
-  tab.set_time_zone("Pacific/Pago_Pago")
-  tab.add_touch_screen()
-  tab.resize(360, 640)
-  tab.store(:local, "household", json.encode(rens_week(karaage: [friday])))
-  tab.visit("/")
+  tab = open_on_a_phone(rens_week(karaage: [friday]))
   for step in [
     "Set the minutes for Monday evening",
     "Save",

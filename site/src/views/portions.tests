@@ -1,5 +1,5 @@
 import test_tabs { BrowserTab, css, wait }
-import ../page_helpers/visits { open_on_sunday }
+import ../page_helpers/visits { open_on_sunday, reload_just_before_end, until_midnight }
 import ../rules/household { Lot }
 import ../rules/kitchen { family, monday, recipe, serve, sunday, thursday }
 
@@ -133,12 +133,11 @@ test "leftovers that are added at breakfast start as last night's" {
   expect made_on_at_opening(tab) == "2027-03-01"
 }
 
-// The page reads the clock once a minute, so ten seconds past the hour it has yet to notice.
+// It looks ten seconds before each hour, and ten seconds after, when the page has yet to notice.
 test "whatever the hour, leftovers start as yesterday's before noon, and as today's from then on" {
   set_time_limit(120s)
   tab = open_portions()
-  wait(1h + 59m + 30s)
-  tab.reload()
+  reload_just_before_end(tab, until_midnight)
   for hour in 0..=24 {
     wait(20s)
     expect made_on_at_opening(tab) == if hour <= 12 { "2027-02-28" } else { "2027-03-01" }
