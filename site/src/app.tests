@@ -1,4 +1,5 @@
 import test_tabs { css, open_blank_tab, open_tab, wait }
+import ./page_helpers/readings { totals }
 
 with test_tabs
 
@@ -30,7 +31,7 @@ test "every screen fits a phone" {
 
 test "the sample has every dish that it lists, one rushed morning and portions to rescue" {
   tab = open_tab("/")
-  expect tab.texts(css(".tally p > *")) == ["57 portions", "44 to pack", "5 stored", "8 wasted"]
+  expect totals(tab) == "57 portions, 44 to pack, 5 stored, 8 wasted"
   expect tab.texts(css(".session.over h3")) == ["Wednesday morning"]
   tab.click("Use 6 spare portions")
   expect tab.count(css(".cell.vacant")) == 0 and tab.is_visible("2 wasted")

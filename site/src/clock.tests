@@ -1,5 +1,7 @@
 // What the page does as one session turns into the next.
 import test_tabs { BrowserTab, css, wait }
+import ./page_helpers/readings { totals }
+import ./page_helpers/steps { enter }
 import ./page_helpers/visits {
   open_again, open_on_sunday, reload_just_before_end, until_noon, wait_until_just_past_end,
 }
@@ -25,8 +27,7 @@ fn session_on_show(tab: BrowserTab) -> Text {
 fn open_just_past_noon() -> BrowserTab {
   tab = open_week()
   reload_just_before_end(tab, until_noon)
-  tab.type(monday_main, "ome")
-  tab.press("enter")
+  enter(tab, monday_main, "ome")
   wait_until_just_past_end()
   expect session_on_show(tab) == "Monday morning"
   tab
@@ -72,6 +73,6 @@ test "a batch goes into the stock once, though two tabs both save after its sess
   first.press("enter")
   second.press("enter")
   for tab in [first, second] {
-    expect tab.texts(css(".tally p > *")) == ["3 portions", "2 to pack", "0 stored", "1 wasted"]
+    expect totals(tab) == "3 portions, 2 to pack, 0 stored, 1 wasted"
   }
 }

@@ -1,6 +1,6 @@
 // What an exclusion keeps out of a child's boxes, from Family through to the grid.
 import test_tabs { BrowserTab, css }
-import ./page_helpers/steps { is_accepted, open_copy, save_copy }
+import ./page_helpers/steps { enter, exclude, is_accepted, open_copy, save_copy }
 import ./page_helpers/visits { open_on_sunday }
 import ./rules/dish { Dish }
 import ./rules/household { Household, Lot }
@@ -128,8 +128,7 @@ test "a mark under one exclusion doesn't count for another, and goes when its ow
 
   tab.click("Family")
   tab.click("Remove: wheat")
-  tab.type("Hana can't have", "wheat")
-  tab.press("enter")
+  enter(tab, "Hana can't have", "wheat")
   expect tab.texts(css(".ruled-out"))
     == ["soy rules out none of your dishes.", "wheat rules out Teriyaki."]
   expect not is_accepted(tab, "Hana", "Teriyaki")
@@ -184,9 +183,7 @@ test "two words with \"and\" between them stay one exclusion, with a warning" {
   var home = hana_alone([])
   home.add_dish(made_of(recipe("Pudding"), ["Eggs", "Milk"]))
   tab = open_on_sunday(home)
-  tab.click("Family")
-  tab.type("Hana can't have", "eggs and milk")
-  tab.press("enter")
+  exclude(tab, "Hana", "eggs and milk")
   expect tab.texts(css(".ruled-out.warning"))
     == ["eggs and milk isn't named in any of your dishes. Check that it's spelled as it is there."]
 }

@@ -1,7 +1,7 @@
 // Freezing the spare portions of a row under Portions.
 import json
 import test_tabs { BrowserTab, css, wait }
-import ./page_helpers/readings { jobs_in, notes_in, reading, shopping, totals }
+import ./page_helpers/readings { jobs_in, notes_in, reading, rows, shopping, totals }
 import ./page_helpers/steps { go_on_in_each_way, size_job }
 import ./page_helpers/visits {
   close_for, open_again, open_on_a_phone, open_on_sunday, reload_just_before_end, until_midnight,
@@ -53,11 +53,6 @@ fn stocked(take home: Household, fridge: [(BatchSize, Str, Day)]) -> Household {
   home
 }
 
-// As "dish | made | portions", in alphabetical order.
-fn rows(tab: BrowserTab) -> List<Text> {
-  tab.texts(css("tbody td:nth-child(-n + 3)")).chunks(3).map(row => row.join(" | ")).sorted()
-}
-
 fn freeze_buttons(tab: BrowserTab) -> Int { tab.count(css("button", text: "Freeze")) }
 
 fn offers(tab: BrowserTab, day: Str) -> Bool {
@@ -73,7 +68,7 @@ test "the spare portions are frozen, the one with a box stays, and one Undo puts
 
   tab.click(freeze_karaage)
   expect tab.is_visible("Froze 3 Karaage. Use by Sun, Mar 14.") and freeze_buttons(tab) == 0
-  expect rows(tab)
+  expect rows(tab).sorted()
     == ["Karaage | Sun, Feb 28, in the freezer | 3", "Karaage | Sun, Feb 28, in the fridge | 1"]
   expect totals(tab) == "4 portions, 1 to pack, 3 stored, 0 wasted"
   tab.click("Week")
@@ -114,7 +109,7 @@ test "a double click freezes just its own row, on that row's last day in the fri
   tab = open_portions(menu(), [(2, "Karaage", sunday - 2), (3, "Beans", sunday)])
   tab.double_click(freeze_karaage)
   expect tab.is_visible("2 spare, in the freezer, use by Fri, Mar 12")
-  expect rows(tab)
+  expect rows(tab).sorted()
     == ["Beans | Sun, Feb 28, in the fridge | 3", "Karaage | Fri, Feb 26, in the freezer | 2"]
   expect totals(tab) == "5 portions, 0 to pack, 5 stored, 0 wasted"
   tab.click("Week")
@@ -130,7 +125,7 @@ test "a ticked job stays as it was when its chilled portion is frozen" {
   tab.click("Week")
   tab.press_in("Ren, Tuesday, Main", "delete")
   for step in ["Portions", freeze_karaage] { tab.click(step) }
-  expect rows(tab)
+  expect rows(tab).sorted()
     == ["Karaage | Sun, Feb 28, in the freezer | 1", "Karaage | Sun, Feb 28, in the freezer | 5"]
   tab.click("Week")
   expect jobs_in(tab, "Sunday prep") == ["Karaage / Make 6: chill 1, freeze 5 / 20 min"]
@@ -142,7 +137,7 @@ test "a ticked job stays as it was when its chilled portion is frozen" {
 test "a thawed portion whose box is cancelled can't be frozen again" {
   tab = close_for(open_on_sunday(menu(karaage: [wednesday])), 57h)
   for step in ["Ren's box on Wednesday", "No box this day", "Portions"] { tab.click(step) }
-  expect rows(tab)
+  expect rows(tab).sorted()
     == ["Karaage | Sun, Feb 28, in the freezer | 5", "Karaage | Sun, Feb 28, thawed | 1"]
   expect freeze_buttons(tab) == 0
 }
@@ -154,7 +149,7 @@ test "a portion for next week's box stays in the fridge, whichever week is on sh
   expect tab.is_visible(if is_this_week { "Mar 1 – Mar 5" } else { "Mar 8 – Mar 12" })
   tab.click(freeze_beans)
   expect tab.is_visible("Froze 2 Beans. Use by Tue, Mar 30.")
-  expect rows(tab)
+  expect rows(tab).sorted()
     == ["Beans | Sun, Feb 28, in the freezer | 2", "Beans | Sun, Feb 28, in the fridge | 1"]
   if is_this_week { tab.click("Next week") }
   expect totals(tab) == "3 portions, 1 to pack, 2 stored, 0 wasted"
@@ -206,7 +201,7 @@ test "two tabs each freeze their own row, and see the other's" {
   first.click(freeze_karaage)
   second.click(freeze_beans)
   for tab in [first, second] {
-    expect rows(tab) == [
+    expect rows(tab).sorted() == [
       "Beans | Sun, Feb 28, in the freezer | 3",
       "Karaage | Sun, Feb 28, in the freezer | 2",
       "Karaage | Sun, Feb 28, in the fridge | 1",
@@ -217,7 +212,7 @@ test "two tabs each freeze their own row, and see the other's" {
 test "it works by keyboard, a second press does nothing more, and the focus stays in the table" {
   boxes: List<Day> = each([], [monday])
   tab = open_portions(menu(karaage: boxes), [(3, "Karaage", sunday), (3, "Beans", sunday)])
-  before = rows(tab)
+  before = rows(tab).sorted()
   key = each("enter", "space")
   tab.press_in("Edit Karaage", "tab")
   expect tab.is_focused(freeze_karaage)
@@ -225,7 +220,7 @@ test "it works by keyboard, a second press does nothing more, and the focus stay
   expect totals(tab) == "6 portions, {boxes.size} to pack, {6 - boxes.size} stored, 0 wasted"
   expect freeze_buttons(tab) == 1 and tab.is_focused(css("[role=region]:has(table)"))
   tab.press("ctrl+z")
-  expect rows(tab) == before
+  expect rows(tab).sorted() == before
 }
 
 test "on a phone it's clear of the other buttons, and a double press freezes just its own row" {
@@ -244,7 +239,7 @@ test "on a phone it's clear of the other buttons, and a double press freezes jus
   expect boxes[2].x + boxes[2].width <= 360 and not tab.overflows_horizontally(css("html"))
 
   tab.double_click(freeze)
-  expect rows(tab)
+  expect rows(tab).sorted()
     == ["Beans | Sun, Feb 28, in the fridge | 3", "{name} | Sun, Feb 28, in the freezer | 2"]
   wait(1s)
   tab.tap(freeze_beans)

@@ -1,7 +1,7 @@
 // Undo and Redo, across the screens.
 import test_tabs { BrowserTab, css }
 import ./page_helpers/households { rens_week }
-import ./page_helpers/steps { enter }
+import ./page_helpers/steps { enter, exclude }
 import ./page_helpers/visits { open_first_visit, open_on_sunday }
 import ./rules/kitchen { monday, tuesday }
 
@@ -11,15 +11,9 @@ const chicken = "Chicken thigh, 350 g"
 const wieners = "Wieners (pork), 4"
 const made_karaage = "Made Karaage, Sunday prep"
 
-fn exclude(tab: BrowserTab, food: Str) {
-  tab.click("Family")
-  tab.type("Ren can't have", food)
-  tab.press("enter")
-}
-
 test "Undo under Shopping takes back the last tick there, and not an exclusion or a job's tick" {
   tab = open_first_visit()
-  exclude(tab, "peanut")
+  exclude(tab, "Ren", "peanut")
   for step in ["Shopping", chicken] { tab.click(step) }
   expect tab.is_visible("24 of 25 left to buy")
   tab.click("Undo")
@@ -44,7 +38,7 @@ fn make(tab: BrowserTab, change: Change, number: Int) {
   match change {
     :tick_potatoes => for step in ["Shopping", "Potatoes, 200 g"] { tab.click(step) }
     :tick_lemon => for step in ["Shopping", "Lemon, 1"] { tab.click(step) }
-    :exclude => exclude(tab, "nut {number}")
+    :exclude => exclude(tab, "Ren", "nut {number}")
     :fill_cell => {
       tab.click("Week")
       enter(tab, "Ren, {["Wednesday", "Thursday", "Friday"][number]}, Main", "Karaage")

@@ -32,6 +32,7 @@ pub fn menu_of(tab: BrowserTab, job: Str) -> List<Text> {
   items
 }
 
+// Such as "4 portions, 1 to pack, 0 stored, 3 wasted".
 pub fn totals(tab: BrowserTab) -> Text { tab.texts(css(".tally p > *")).join(", ") }
 
 // Such as "Potatoes, 200 g".
@@ -42,10 +43,15 @@ pub fn shopping(tab: BrowserTab) -> List<Text> {
   lines
 }
 
-// The rows under Portions, as "dish | made | portions".
+// The first few columns of the table that's on show, a row at a time, as "Stew | Sunday prep | 4".
+pub fn rows(tab: BrowserTab, columns: Int = 3) -> List<Text> {
+  tab.texts(css("tbody td:nth-child(-n + {columns})")).chunks(columns).map(row => row.join(" | "))
+}
+
+// Goes from Week to Portions and back, for its rows as "dish | made | portions".
 pub fn batches_listed(tab: BrowserTab) -> List<Text> {
   tab.click("Portions")
-  rows = tab.texts(css("tbody td:nth-child(-n + 3)")).chunks(3).map(row => row.join(" | "))
+  listed = rows(tab)
   tab.click("Week")
-  rows
+  listed
 }

@@ -1,18 +1,22 @@
 // What a parent does on the page.
 import test_tabs { BrowserTab, css, role }
 
-// Types into a cell, and presses Enter.
-pub fn enter(tab: BrowserTab, cell: Str, text: Str) {
-  tab.type(cell, text)
+// Types into a cell or any other field, and presses Enter.
+pub fn enter(tab: BrowserTab, field: Str, text: Str) {
+  tab.type(field, text)
   tab.press("enter")
+}
+
+pub fn exclude(tab: BrowserTab, child: Str, food: Str) {
+  tab.click("Family")
+  enter(tab, "{child} can't have", food)
 }
 
 // Types a dish into an empty cell, and leaves the cell empty again.
 pub fn is_accepted(tab: BrowserTab, child: Str, dish: Str) -> Bool {
   cell = "{child}, Friday, Main"
   tab.click("Week")
-  tab.type(cell, dish)
-  tab.press("enter")
+  enter(tab, cell, dish)
   if tab.value(cell) != dish { return false }
   tab.press_in(cell, "delete")
   true

@@ -1,6 +1,6 @@
 import json
 import test_tabs { BrowserTab, css, open_blank_tab, open_tab }
-import ../page_helpers/steps { open_copy, pick_file, save_copy, start_afresh }
+import ../page_helpers/steps { enter, open_copy, pick_file, save_copy, start_afresh }
 import ../page_helpers/visits { open_on_sunday }
 import ../rules/calendar { Session, evening, morning }
 import ../rules/household { Lot, Pin }
@@ -42,8 +42,7 @@ test "a new visitor starts their own week with the sample's dishes" {
   tab.type("Child 1's name", "Mei")
   tab.click("Week")
   expect tab.count(css(".cell.vacant")) == 25 and not tab.is_visible("Start my own")
-  tab.type("Mei, Friday, Main", "からあ")
-  tab.press("enter")
+  enter(tab, "Mei, Friday, Main", "からあ")
   expect tab.value("Mei, Friday, Main") == "Karaage"
 }
 

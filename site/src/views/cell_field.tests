@@ -59,8 +59,7 @@ test "Escape takes back what was typed, and emptying a cell or pressing Delete c
   tab.type(monday_main, "kar")
   tab.press("escape")
   expect tab.value(monday_main) == "Stew"
-  tab.type(monday_main, "")
-  tab.press("enter")
+  enter(tab, monday_main, "")
   expect tab.value(monday_main) == ""
   tab.click("Undo")
   tab.press_in(monday_main, "delete")
@@ -184,8 +183,7 @@ test "the arrows move round the grid, and Enter goes on to the next day" {
 
 test "a change can be undone and redone from the keyboard" {
   tab = open_kitchen()
-  tab.type(monday_main, "kar")
-  tab.press("enter")
+  enter(tab, monday_main, "kar")
   tab.press("ctrl+z")
   expect tab.value(monday_main) == "Stew" and tab.is_disabled("Undo")
   tab.press("ctrl+shift+z")
@@ -194,8 +192,7 @@ test "a change can be undone and redone from the keyboard" {
 
 test "once a morning has gone, its boxes can't be changed, even by an undo" {
   tab = open_kitchen()
-  tab.type(monday_main, "kar")
-  tab.press("enter")
+  enter(tab, monday_main, "kar")
   wait(15h)
   expect tab.is_disabled("Undo") and tab.attribute(monday_main, "readonly") is not none
   tab.press_in(monday_main, "delete")
@@ -218,8 +215,7 @@ test "two tabs keep each other's changes" {
 
 test "a name that isn't on the list becomes a new dish, which goes into the cell" {
   tab = open_kitchen()
-  tab.type(tuesday_main, "Gyoza")
-  tab.press("enter")
+  enter(tab, tuesday_main, "Gyoza")
   expect tab.value("Name") == "Gyoza" and tab.value("Kind") == "main"
   tab.click("Save")
   expect tab.value(tuesday_main) == "Gyoza" and tab.is_focused(tuesday_main)
@@ -236,8 +232,7 @@ test "giving up on a new dish leaves the cell as it was" {
 
 test "a new dish that the child can't have is saved, but isn't put in their box" {
   tab = open_kitchen()
-  tab.type("Hana, Monday, Main", "Scotch egg")
-  tab.press("enter")
+  enter(tab, "Hana, Monday, Main", "Scotch egg")
   tab.click("Save")
   expect tab.value("Hana, Monday, Main") == ""
   expect tab.is_visible("Scotch egg is saved, but it has egg, which Hana can't have.")

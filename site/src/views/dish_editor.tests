@@ -1,5 +1,5 @@
 import test_tabs { BrowserTab, css, open_tab, role }
-import ../page_helpers/readings { jobs_in }
+import ../page_helpers/readings { jobs_in, rows }
 import ../page_helpers/visits { open_on_sunday }
 import ../rules/kitchen { family, monday, recipe, serve, thursday }
 
@@ -11,10 +11,6 @@ fn open_dishes() -> BrowserTab {
   tab = open_on_sunday(home)
   tab.click("Dishes")
   tab
-}
-
-fn rows(tab: BrowserTab) -> List<Text> {
-  tab.texts(css("tbody td")).chunks(7).map(row => row.join(" | "))
 }
 
 test "a new dish is listed with all that was entered" {
@@ -31,7 +27,7 @@ test "a new dish is listed with all that was entered" {
   tab.click(role(:option, "Mince"))
   tab.click("Add an ingredient")
   tab.click("Save")
-  expect rows(tab) == [
+  expect rows(tab, columns: 7) == [
     "Hamburg | Main | 4 portions | 10 min | 2 days | 14 days | Mince",
     "Soboro | Side | 5 portions | 12 min | 3 days | 21 days | Mince",
   ]
@@ -71,7 +67,8 @@ test "a dish that freezes needs its days in the freezer, which can be retyped" {
   expect tab.count(css("dialog")) == 1
   tab.type("Days in the freezer", "30")
   tab.click("Save")
-  expect rows(tab) == ["Hamburg | Main | 4 portions | 10 min | 2 days | 30 days | Mince"]
+  expect rows(tab, columns: 7)
+    == ["Hamburg | Main | 4 portions | 10 min | 2 days | 30 days | Mince"]
 }
 
 test "changing the ingredients changes the shopping list" {
@@ -110,7 +107,8 @@ test "a form that was left open doesn't overwrite another tab's change" {
 
   first.click("Save")
   expect first.is_visible("This dish has been changed in another tab. Cancel, and open it again.")
-  expect rows(second) == ["Hamburg | Main | 4 portions | 10 min | 1 day | 14 days | Mince"]
+  expect rows(second, columns: 7)
+    == ["Hamburg | Main | 4 portions | 10 min | 1 day | 14 days | Mince"]
 }
 
 test "picking a known ingredient brings its unit and its aisle" {

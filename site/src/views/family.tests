@@ -1,4 +1,5 @@
 import test_tabs { BrowserTab, css, open_tab, role }
+import ../page_helpers/steps { enter, exclude }
 import ../page_helpers/visits { open_on_sunday }
 import ../rules/child { Child }
 import ../rules/kitchen { family, hana, monday, recipe, serve }
@@ -16,8 +17,7 @@ fn open_family() -> BrowserTab {
 
 test "a new exclusion says what it rules out, and warns about the boxes that have it" {
   tab = open_family()
-  tab.type("Ren can't have", "shrimps")
-  tab.press("enter")
+  enter(tab, "Ren can't have", "shrimps")
   expect tab.texts(css(".ruled-out")) == [
     "shrimps rules out Fry.",
     "egg isn't named in any of your dishes. Check that it's spelled as it is there.",
@@ -44,10 +44,8 @@ test "an exclusion that's typed and left is kept, and stops the suggestion" {
 test "children are added, renamed and removed, and a blank name is turned down" {
   tab = open_family()
   tab.click("Add a child")
-  tab.type("Child 1's name", "Sora")
-  tab.press("enter")
-  tab.type("Hana's name", " ")
-  tab.press("enter")
+  enter(tab, "Child 1's name", "Sora")
+  enter(tab, "Hana's name", " ")
   expect tab.value("Hana's name") == "Hana"
   tab.click("Remove Ren")
   tab.click(role(:button, "Remove"))
@@ -63,32 +61,25 @@ test "each limit on the parent's time reaches the plan" {
     ("Sunday prep", "9"),
     ("Packing one box", "3"),
   ] {
-    tab.type(limit, minutes)
-    tab.press("enter")
+    enter(tab, limit, minutes)
   }
 
   tab.click("Week")
   expect tab.texts(css(".session .reading")) == ["10 of 9 min", "13 of 12 min"]
-  tab.type("Ren, Friday, Main", "kin")
-  tab.press("enter")
+  enter(tab, "Ren, Friday, Main", "kin")
   expect tab.texts(css("[aria-label='Thursday evening'] .reading")) == ["10 of 30 min"]
 }
 
 test "a limit that isn't a number of minutes isn't saved" {
   tab = open_family()
-  for text in ["soon", "-5", ""] {
-    tab.type("Each morning", text)
-    tab.press("enter")
-  }
+  for text in ["soon", "-5", ""] { enter(tab, "Each morning", text) }
 
   expect tab.is_disabled("Undo")
 }
 
 test "Enter excludes the word that was typed, and not just the first ingredient that has it" {
   tab = open_tab("/")
-  tab.click("Family")
-  tab.type("Ren can't have", "pork")
-  tab.press("enter")
+  exclude(tab, "Ren", "pork")
   expect tab.texts(css(".ruled-out"))[0]
     == "pork rules out Mini hamburg, Ginger pork, Tako wieners."
 }
@@ -109,9 +100,7 @@ test "a list that was saved as one exclusion rules out each thing in it" {
 
 test "an allergen that's excluded in Japanese rules out the sample's dishes that have it" {
   tab = open_tab("/")
-  tab.click("Family")
-  tab.type("Ren can't have", "たまご、ごま、小麦")
-  tab.press("enter")
+  exclude(tab, "Ren", "たまご、ごま、小麦")
   expect tab.texts(css(".ruled-out"))[..3] == [
     "たまご rules out Mini hamburg, Tamagoyaki, Potato salad.",
     "ごま rules out Kinpira, Sesame spinach.",

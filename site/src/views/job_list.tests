@@ -4,7 +4,7 @@ import ../page_helpers/households { rens_week }
 import ../page_helpers/readings {
   batches_listed, jobs_in, menu_of, notes_in, reading, sessions_cooking, shopping, totals,
 }
-import ../page_helpers/steps { choose, give_minutes, open_copy, save_copy, start_afresh }
+import ../page_helpers/steps { choose, enter, give_minutes, open_copy, save_copy, start_afresh }
 import ../page_helpers/visits {
   close_for, open_again, open_on_sunday, reload_just_before_end, until_midnight,
   wait_until_just_past_end,
@@ -65,8 +65,7 @@ test "a morning's job is ticked only that morning, and still takes its minutes" 
   expect tab.texts(css(".cell .sr-only")) == ["Made that morning"]
   expect reading(tab, "Monday morning") == "9 of 25 min"
   tab.press_in("Ren, Monday, Side 2", "delete")
-  tab.type("Ren, Tuesday, Side 2", "ome")
-  tab.press("enter")
+  enter(tab, "Ren, Tuesday, Side 2", "ome")
   expect sessions_cooking(tab, "Omelette") == ["Monday morning", "Tuesday morning"]
   expect totals(tab) == "2 portions, 1 to pack, 0 stored, 1 wasted"
   expect reading(tab, "Monday morning") == "5 of 25 min"
@@ -129,8 +128,7 @@ test "jobs keep their places as they're ticked, in any order" {
 test "what was bought for a ticked job doesn't count toward another batch" {
   tab = open_on_sunday(rens_week(salad: [monday]))
   for step in ["Shopping", "Potatoes, 200 g", "Week", "Made Salad, Sunday prep"] { tab.click(step) }
-  tab.type("Ren, Friday, Side 1", "sal")
-  tab.press("enter")
+  enter(tab, "Ren, Friday, Side 1", "sal")
   tab.click("Shopping")
   expect not tab.is_checked("Potatoes, 200 g")
 }

@@ -1,6 +1,7 @@
 import test_tabs { BrowserTab, css, wait }
 import ../page_helpers/households { rens_week }
 import ../page_helpers/readings { jobs_in }
+import ../page_helpers/steps { enter }
 import ../page_helpers/visits { close_for, open_on_sunday }
 import ../rules/household { Lot }
 import ../rules/kitchen { cell_on, family, hana, monday, recipe, serve, sunday, thursday, tuesday }
@@ -36,8 +37,7 @@ test "the week is worked back to cooking, freezing and thawing" {
 test "a morning with too much to do is marked, with what to swap" {
   tab = open_week()
   expect tab.count(css(".over")) == 0
-  tab.type("Hana, Thursday, Side 1", "wie")
-  tab.press("enter")
+  enter(tab, "Hana, Thursday, Side 1", "wie")
   expect tab.texts(css(".day .over .reading")) == ["29 of 25 min"]
   expect tab.texts(css(".advice"))
     == ["4 minutes too many. Try swapping Wieners for something that can be made ahead."]
@@ -48,8 +48,7 @@ test "as the days pass, what was cooked is remembered and isn't cooked again" {
   wait(40h)
   tab.reload()
   expect tab.texts(css(".session:has(.badge) h3"))[0].starts_with("Tuesday evening")
-  tab.type("Ren, Friday, Main", "ham")
-  tab.press("enter")
+  enter(tab, "Ren, Friday, Main", "ham")
   expect jobs_in(tab, "Sunday prep") == [] and jobs_in(tab, "Tuesday evening") == []
   expect jobs_in(tab, "Thursday evening")
     == ["Thaw Hamburg / Move 1 to the fridge, made on Sun, Feb 28"]
@@ -63,8 +62,7 @@ test "a morning's bar shows its share of the limit" {
 test "a page that's left open turns to the next week on Friday" {
   set_time_limit(120s)
   tab = open_week()
-  tab.type("Ren, Friday, Main", "ham")
-  tab.press("enter")
+  enter(tab, "Ren, Friday, Main", "ham")
   wait(109h)
   expect tab.texts(css(".week-picker h2")) == ["Mar 1 – Mar 5"]
   wait(2h)

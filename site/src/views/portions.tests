@@ -1,4 +1,5 @@
 import test_tabs { BrowserTab, css, wait }
+import ../page_helpers/readings { rows }
 import ../page_helpers/visits { open_on_sunday, reload_just_before_end, until_midnight }
 import ../rules/household { Lot }
 import ../rules/kitchen { family, monday, recipe, serve, sunday, thursday }
@@ -14,12 +15,8 @@ fn open_portions() -> BrowserTab {
   tab
 }
 
-fn rows(tab: BrowserTab) -> List<Text> {
-  tab.texts(css("tbody td")).chunks(8).map(row => row[..7].join(" | "))
-}
-
 test "every portion of every batch is packed, stored or wasted" {
-  expect rows(open_portions()) == [
+  expect rows(open_portions(), columns: 7) == [
     "Salad | Sunday prep | 4 | 1 | 0 | 3 | 3 spare, in the fridge, use by Tue, Mar 2",
     "Hamburg | Sunday prep | 5 | 2 | 3 | 0 | 3 spare, in the freezer, use by Sun, Mar 14",
   ]
@@ -44,10 +41,10 @@ test "portions that are added to the stock take the place of cooking, until they
   tab.type("Made on", "2027-02-20")
   tab.click("In the freezer")
   tab.click("Add to stock")
-  expect rows(tab)[1..] == ["Hamburg | Sat, Feb 20, in the freezer | 2 | 2 | 0 | 0 | "]
+  expect rows(tab, columns: 7)[1..] == ["Hamburg | Sat, Feb 20, in the freezer | 2 | 2 | 0 | 0 | "]
 
   tab.click("Take one Hamburg out of stock")
-  expect rows(tab)[1] == "Hamburg | Sat, Feb 20, in the freezer | 1 | 1 | 0 | 0 | "
+  expect rows(tab, columns: 7)[1] == "Hamburg | Sat, Feb 20, in the freezer | 1 | 1 | 0 | 0 | "
   expect rows(tab).size == 3
   tab.click("Take all the Hamburg out of stock")
   expect rows(tab).size == 2
@@ -57,11 +54,11 @@ test "leftovers in the fridge keep their place and their date as the sessions pa
   tab = open_portions()
   tab.type("Dish in stock", "Hamburg")
   tab.click("Add to stock")
-  expect rows(tab).has(
+  expect rows(tab, columns: 7).has(
     "Hamburg | Sun, Feb 28, in the fridge | 2 | 1 | 0 | 1 | 1 spare, in the fridge, use by Tue, Mar 2"
   )
   wait(15h)
-  expect rows(tab).has(
+  expect rows(tab, columns: 7).has(
     "Hamburg | Sun, Feb 28, in the fridge | 1 | 0 | 0 | 1 | 1 spare, in the fridge, use by Tue, Mar 2"
   )
 }
@@ -74,7 +71,7 @@ test "a thawed portion, and a frozen one that shouldn't have been, are shown as 
   home.add_lot(Lot { dish_id: salad, cooked_on: sunday, place: :freezer, portions: 2 })
   tab = open_on_sunday(home)
   tab.click("Portions")
-  expect rows(tab) == [
+  expect rows(tab, columns: 7) == [
     "Salad | Sun, Feb 28, in the freezer | 2 | 0 | 0 | 2 | Frozen, but unsuitable for freezing",
     "Hamburg | Fri, Feb 26, thawed | 1 | 0 | 0 | 1 | 1 spare, thawed, use by Mon, Mar 1",
   ]
@@ -101,7 +98,7 @@ test "portions that pass their time stay on show as waste until they're thrown o
   expect tab.texts(css(".expired p"))
     == ["These won't keep for another box, so they count as waste: 3 × Salad."]
   tab.click("Eaten or thrown out")
-  expect rows(tab) == [
+  expect rows(tab, columns: 7) == [
     "Hamburg | Sun, Feb 28, in the freezer | 4 | 1 | 3 | 0 | 3 spare, in the freezer, use by Sun, Mar 14",
   ]
 }

@@ -1,7 +1,7 @@
 import test_tabs { css }
 import ../page_helpers/households { rens_week }
 import ../page_helpers/readings { reading, sessions_cooking }
-import ../page_helpers/steps { give_minutes }
+import ../page_helpers/steps { enter, give_minutes }
 import ../page_helpers/visits { open_on_sunday }
 import ../rules/kitchen { thursday }
 
@@ -37,8 +37,7 @@ test "a batch keeps out of the sessions with 0 minutes, until they all have 0" {
 
   expect tab.count(css(".card-note")) == 0
   tab.click("Family")
-  tab.type("Each weekday evening", "0")
-  tab.press("enter")
+  enter(tab, "Each weekday evening", "0")
   tab.click("Week")
   expect sessions_cooking(tab, "Salad") == ["Thursday morning"]
 }

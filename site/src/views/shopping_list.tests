@@ -1,4 +1,5 @@
 import test_tabs { BrowserTab, css, wait }
+import ../page_helpers/steps { enter }
 import ../page_helpers/visits { open_on_sunday }
 import ../rules/kitchen { family, monday, recipe, serve, tuesday }
 
@@ -39,8 +40,7 @@ test "a tick no longer counts once the plan needs more" {
   tab = open_shopping()
   tab.click("Carrot, 3")
   tab.click("Week")
-  tab.type("Ren, Friday, Main", "glazed")
-  tab.press("enter")
+  enter(tab, "Ren, Friday, Main", "glazed")
   tab.click("Shopping")
   expect not tab.is_checked("Carrot, 4") and tab.is_visible("Up by 1 since you ticked it")
 }
@@ -50,8 +50,7 @@ test "a tick belongs to its own week" {
   tab.click("Apple, 1")
   tab.click("Next week")
   tab.click("Week")
-  tab.type("Ren, Monday, Treat", "rab")
-  tab.press("enter")
+  enter(tab, "Ren, Monday, Treat", "rab")
   tab.click("Shopping")
   expect not tab.is_checked("Apple, 1")
 }
@@ -62,8 +61,7 @@ test "what was ticked and has been cooked since doesn't count toward a new batch
   wait(15h)
   expect tab.is_checked("Carrot, 1")
   tab.click("Week")
-  tab.type("Ren, Friday, Main", "glazed")
-  tab.press("enter")
+  enter(tab, "Ren, Friday, Main", "glazed")
   tab.click("Shopping")
   expect not tab.is_checked("Carrot, 2") and tab.is_visible("Up by 1 since you ticked it")
   tab.click("Carrot, 2")
@@ -72,10 +70,7 @@ test "what was ticked and has been cooked since doesn't count toward a new batch
 
 fn add_glazed_carrots(tab: BrowserTab, days: [Str]) {
   tab.click("Week")
-  for day in days {
-    tab.type("Ren, {day}, Main", "glazed")
-    tab.press("enter")
-  }
+  for day in days { enter(tab, "Ren, {day}, Main", "glazed") }
 
   tab.click("Shopping")
 }

@@ -1,4 +1,5 @@
 import test_tabs { BrowserTab, css }
+import ../page_helpers/readings { totals }
 import ../page_helpers/visits { open_on_sunday }
 import ../rules/calendar { Day }
 import ../rules/dish { BatchSize }
@@ -18,8 +19,6 @@ fn open_week() -> BrowserTab {
   open_on_sunday(home)
 }
 
-fn tally(tab: BrowserTab) -> List<Text> { tab.texts(css(".tally p > *")) }
-
 test "each cell says where its portion comes from" {
   expect open_week().texts(css(".cell .sr-only")) == [
     "Made that morning",
@@ -31,19 +30,19 @@ test "each cell says where its portion comes from" {
 
 test "an empty cell suggests a spare portion, but not to a child who can't have it" {
   tab = open_week()
-  expect tally(tab) == ["10 portions", "4 to pack", "3 stored", "3 wasted"]
+  expect totals(tab) == "10 portions, 4 to pack, 3 stored, 3 wasted"
   expect tab.count(css(".lacquer-0 .use")) == 2 and tab.count(css(".lacquer-1 .use")) == 0
   expect tab.attribute("Ren, Wednesday, Side 1", "placeholder") == "Quiche?"
 
   tab.click("Use spare Quiche for Ren on Wednesday")
   expect tab.value("Ren, Wednesday, Side 1") == "Quiche"
-  expect tally(tab) == ["10 portions", "5 to pack", "3 stored", "2 wasted"]
+  expect totals(tab) == "10 portions, 5 to pack, 3 stored, 2 wasted"
 }
 
 test "all the suggestions can be taken, and undone, at once" {
   tab = open_week()
   tab.click("Use 2 spare portions")
-  expect tally(tab) == ["10 portions", "6 to pack", "3 stored", "1 wasted"]
+  expect totals(tab) == "10 portions, 6 to pack, 3 stored, 1 wasted"
   expect tab.count(css(".use")) == 0
   tab.click("Undo")
   expect tab.count(css(".use")) == 2
@@ -52,7 +51,7 @@ test "all the suggestions can be taken, and undone, at once" {
 test "what's stored this week is counted in the next" {
   tab = open_week()
   tab.click("Next week")
-  expect tally(tab) == ["3 portions", "0 to pack", "0 stored", "3 wasted"]
+  expect totals(tab) == "3 portions, 0 to pack, 0 stored, 3 wasted"
   expect tab.attribute("Hana, Monday, Main", "placeholder") == "Hamburg?"
 }
 
@@ -98,10 +97,10 @@ fn days_offered(tab: BrowserTab) -> List<Text> {
 
 test "portions that go off next Monday are offered all this week" {
   tab = open_with_karaage(6, monday - 7, [])
-  expect tally(tab) == ["6 portions", "0 to pack", "6 stored", "0 wasted"]
+  expect totals(tab) == "6 portions, 0 to pack, 6 stored, 0 wasted"
   expect days_offered(tab) == school_days
   tab.click("Use 5 spare portions")
-  expect tally(tab) == ["6 portions", "5 to pack", "1 stored", "0 wasted"]
+  expect totals(tab) == "6 portions, 5 to pack, 1 stored, 0 wasted"
   tab.click("Shopping")
   expect tab.has_text(css(".empty"), "There's nothing to buy.")
 }
