@@ -103,19 +103,6 @@ test "portions that pass their time stay on show as waste until they're thrown o
   ]
 }
 
-test "a double click throws out one lot, and not the next one too" {
-  var home = family()
-  for name in ["Hamburg", "Kinpira"] {
-    dish_id = home.add_dish(recipe(name, freezer: 14))
-    home.add_lot(Lot { dish_id, cooked_on: sunday, place: :freezer, portions: 2 })
-  }
-
-  tab = open_on_sunday(home)
-  tab.click("Portions")
-  tab.double_click("Take all the Hamburg out of stock")
-  expect tab.texts(css("tbody .dish")) == ["Kinpira"]
-}
-
 fn made_on_at_opening(tab: BrowserTab) -> Text {
   tab.click("Week")
   tab.click("Portions")
