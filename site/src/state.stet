@@ -7,11 +7,12 @@ import ./rules/batch { Batch }
 import ./rules/calendar { Week, week_of }
 import ./rules/child { ChildId }
 import ./rules/dish { BatchSize }
-import ./rules/household { Household, Lot, read_household }
+import ./rules/household { Household, Lot }
 import ./rules/planner { plan }
 import ./rules/rollover { caught_up }
 import ./rules/journey { journeys_in }
 import ./rules/lunchbox { Cell }
+import ./rules/saved_data { read_household }
 import ./rules/shopping { Tick }
 import ./rules/suggestions { Suggestion, suggest }
 import ./rules/tally { tally_for }

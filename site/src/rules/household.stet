@@ -1,6 +1,5 @@
 // Everything that the parent has entered. The plan is worked out from this, and is never saved.
 import json { Json }
-import time
 import ./calendar { Day, Session, Week, is_school_day, morning, weekday }
 import ./child { Child, ChildId, is_free_of, is_known_safe }
 import ./dish { BatchSize, Dish, DishId, Measure, Minutes }
@@ -71,21 +70,6 @@ pub type Household {
   claim every id, _ in @children { Int(id) < @next_id }
 
 pub Household is Json { removed = ["cooked_this_week"] }
-
-// The plan goes by whole weeks, and looks ahead, so it can't start at either end of the calendar.
-// These are its first Monday, in the year 0, and December 31, 2999.
-const earliest_date: Day = -719_526
-const latest_date: Day = 376_199
-
-// Reads a copy, or what the browser has saved.
-pub fn read_household(text: Str) -> Household? {
-  claim if result is some(home) { earliest_date <= home.now.day <= latest_date }
-
-  saved = try json.try_decode<Household>(text)
-  if earliest_date <= saved.now.day <= latest_date { saved } else { none }
-}
-
-expect time.Date.parse("2999-12-31")?.day_number() == latest_date
 
 pub fn Household.new(now: Session) -> Household { Household { now } }
 

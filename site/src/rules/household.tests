@@ -1,8 +1,6 @@
 import json
 import ./calendar { evening }
 import ./kitchen { cell_on, family, friday, hana, monday, recipe, ren, serve, sunday, tuesday }
-import ./planner { plan }
-import ./ticking { tick }
 
 test "a child isn't given a dish with an ingredient that's excluded for them" {
   var home = family()
@@ -81,25 +79,6 @@ test "at the weekend, only what won't last until Monday is thrown out" {
   expect home.stock.map(lot => lot.cooked_on) == [friday]
 }
 
-test "a household reads back from JSON, unless its menu names a dish that isn't there" {
-  var home = family()
-  serve(edit home, recipe("Stew"), [monday])
-  text = json.encode(home)
-  expect json.try_decode<Household>(text) == home
-  expect json.try_decode<Household>(text.replace(`"main"},3]`, `"main"},9]`)) is none
-}
-
-test "a household that an earlier build saved is still read" {
-  var home = family()
-  serve(edit home, recipe("Stew"), [monday])
-  unchosen = json.encode(home).replace(`"own_minutes":[],"pins":[],"made":[],`, "")
-  expect not unchosen.contains("own_minutes") and json.try_decode<Household>(unchosen) == home
-  unmarked = unchosen.replace(`,"marks":[]`, "")
-  expect not unmarked.contains("marks") and json.try_decode<Household>(unmarked) == home
-  earlier = unmarked.replace(`"used_this_week":[]`, `"cooked_this_week":[3]`)
-  expect earlier.contains("cooked_this_week") and json.try_decode<Household>(earlier) == home
-}
-
 test "a child's name is taken whatever its case or width" {
   var home = family()
   home.change_child(ren, child => child.name = "child １")
@@ -122,18 +101,4 @@ test "removing a dish takes just its own pins, and starting afresh takes them al
 
   home.remove_dish(dish_ids[0])
   expect home.pins.map(pin => pin.dish_id) == [dish_ids[1]] and home.afresh(home.now).pins == []
-}
-
-test "lots, pins and ticked jobs that an earlier build saved are still read" {
-  var home = family()
-  dish_id = serve(edit home, recipe("Stew"), [monday])
-  tick(edit home, plan(home)[0], 0)
-  home.set_pin(none, Pin { dish_id, session: home.now, portions: 2 })
-  var earlier = json.encode(home)
-  for field in [`,"former_recipes":[]`, `,"held_for":[]`, `,"put_off":[]`] {
-    expect earlier.contains(field)
-    earlier = earlier.replace(field, "")
-  }
-
-  expect read_household(earlier) == home
 }

@@ -83,16 +83,3 @@ test "each pinned batch is cooked once, though no box is planned and the page st
   lot = Lot { dish_id, cooked_on: tuesday + 70, place: :fridge, portions: 3 }
   expect later.stock == [lot, lot] and later.pins == []
 }
-
-test "what the build before pins saved, with its used ingredients, is still read" {
-  saved = `{"now":{"day":20878,"is_evening":false},"children":[[1,{"name":"Ren"}],`
-    + `[2,{"name":"Hana","excluded":["egg"]}]],"dishes":[[3,{"name":"Stew","course":"main",`
-    + `"batch_size":4,"prep_minutes":10,"keeping":{"fridge_days":2},"ingredients":`
-    + `[{"name":"carrot","amount":1.00}]}]],"menu":[[{"box":{"day":20878,"child":1},`
-    + `"compartment":"main"},3]],"stock":[{"dish_id":3,"cooked_on":20877,"place":"fridge",`
-    + `"portions":4}],"used_this_week":[{"name":"carrot","amount":1.00,"unit":"piece",`
-    + `"aisle":"produce"}],"next_id":4}`
-  var home = family()
-  serve(edit home, recipe("Stew"), [monday])
-  expect json.try_decode<Household>(saved) == caught_up(home, morning(monday))
-}

@@ -6,7 +6,7 @@ import uploads
 import widgets/dialog
 import widgets/toasts
 import ../dates { current_session }
-import ../rules/household { read_household }
+import ../rules/saved_data { read_household }
 import ../screens
 import ../state
 import ./welcome { hide_welcome }
