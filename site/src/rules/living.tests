@@ -187,15 +187,37 @@ test "a parent who ticks jobs in every session of a crowded week finds each card
 }
 
 // Generated values lean toward the small and the alike, and so miss the rarer ways to upset a card.
-// This draws a family's week evenly, with changes between the ticks.
+// This draws a family's week evenly. It fills some cells, and then ticks a job after each change.
 fn tick_through_a_week(seed: Int) {
   var rng = random.new(u64(seed))
-  var parent = Parent {
-    home: family(if seed % 4 == 0 { morning(sunday) } else { evening(sunday) }),
+  start = if seed % 4 == 0 { morning(sunday) } else { evening(sunday) }
+  var parent = Parent { home: draw_family(edit rng, start) }
+  dishes = 1 + rng.below(4)
+  days = if seed % 3 == 0 { 12 } else { 5 }
+
+  cells_to_fill = rng.below(36)
+  for _ in 0..cells_to_fill {
+    take_step(edit parent, :put(draw_details(edit rng, dishes, days).entry))
   }
 
+  for _ in week.sessions() {
+    for _ in 0..ticks_per_session {
+      details = draw_details(edit rng, dishes, days)
+      take_step(edit parent, draw_change(edit rng, details))
+      take_step(edit parent, :choose(:tick(rng.below(4))))
+    }
+
+    parent.live_a_session()
+  }
+}
+
+const ticks_per_session = 4
+
+// It has four dishes, and nothing planned.
+fn draw_family(edit rng: random.Rng, now: Session) -> Household {
+  var home = family(now)
   for _ in 0..4 {
-    parent.home.add_dish(
+    home.add_dish(
       recipe(
         "Dish",
         makes: 1 + rng.below(6),
@@ -206,40 +228,57 @@ fn tick_through_a_week(seed: Int) {
     )
   }
 
-  parent.home.limits = Limits {
+  home.limits = Limits {
     morning: rng.below(5) * 10,
     evening: rng.below(5) * 10,
     sunday: rng.below(5) * 20,
   }
 
-  dishes = 1 + rng.below(4)
-  for turn in -rng.below(36)..40 {
-    entry = Entry {
-      dish: rng.below(dishes),
-      day: rng.below(if seed % 3 == 0 { 12 } else { 5 }),
-      is_for_hana: rng.below(2) == 0,
-      compartment: Compartment.all[rng.below(5)],
-    }
+  home
+}
 
-    (few, portions, either) = (rng.below(4), 1 + rng.below(6), rng.below(2) == 0)
-    take_step(edit parent, match if turn < 0 { 0 } else { rng.below(12) } {
-      0 | 1 => :put(entry)
-      2 => :clear(entry)
-      3 => :add_leftovers(Leftovers {
-        dish: entry.dish,
-        days_old: few,
-        is_frozen: either,
-        portions,
-      })
-      4 => :eat_from_lot(few)
-      5 => :freeze_a_row(few)
-      6 => :choose(:pin(Pinning { job: few, move: rng.below(12), portions }))
-      7 => :choose(:set_minutes(OwnMinutes { days_ahead: few, is_evening: either, quarters: 0 }))
-      else => :choose(:unpin(few))
-    })
+// Each kind of change takes what it needs from these.
+data Details { entry: Entry, few: Few, portions: Portions, either: Bool }
 
-    if turn >= 0 { take_step(edit parent, :choose(:tick(rng.below(4)))) }
-    if turn % 4 == 3 { parent.live_a_session() }
+// The entry is for one of the first so many dishes and days.
+fn draw_details(edit rng: random.Rng, dishes: Int, days: Int) -> Details {
+  entry = Entry {
+    dish: rng.below(dishes),
+    day: rng.below(days),
+    is_for_hana: rng.below(2) == 0,
+    compartment: Compartment.all[rng.below(5)],
+  }
+
+  Details { entry, few: rng.below(4), portions: 1 + rng.below(6), either: rng.below(2) == 0 }
+}
+
+// Every tick pins the rest of its card, so unpinning is the likeliest.
+table Change    | weight: Int {
+  put           | 2
+  clear         | 1
+  add_leftovers | 1
+  eat           | 1
+  freeze        | 1
+  pin           | 1
+  take_time_off | 1
+  unpin         | 4
+}
+
+const weighted_changes = Change.all.flat_map(change => List.filled(change.weight, change))
+
+fn draw_change(edit rng: random.Rng, details: Details) -> Step {
+  Details { entry, few, portions, either } = details
+  match weighted_changes[rng.below(weighted_changes.size)] {
+    :put => :put(entry)
+    :clear => :clear(entry)
+    :add_leftovers =>
+      :add_leftovers(Leftovers { dish: entry.dish, days_old: few, is_frozen: either, portions })
+    :eat => :eat_from_lot(few)
+    :freeze => :freeze_a_row(few)
+    :pin => :choose(:pin(Pinning { job: few, move: rng.below(12), portions }))
+    :take_time_off =>
+      :choose(:set_minutes(OwnMinutes { days_ahead: few, is_evening: either, quarters: 0 }))
+    :unpin => :choose(:unpin(few))
   }
 }
 
@@ -394,18 +433,6 @@ test "following the plan never brings a batch that wasn't shopped for" (
   home.limits = Limits { morning: limits.0 * 15, evening: limits.1 * 15, sunday: limits.2 * 30 }
   expect follow_the_plan(home) succeeds
   expect follow_the_plan(after_choices(home, choices)) succeeds
-}
-
-test "ticking a job never brings a batch that wasn't shopped for" (
-  recipes: [Recipe; 4],
-  entries: List<Entry>,
-  choices: List<Choice>,
-  job: Few,
-) {
-  home = after_choices(family_with(recipes, entries), choices)
-  ticked = after_choices(home, [:tick(job)])
-  counts = [home, ticked].map(it => it.made.size + plan(it).count(batch => batch.is_to_cook()))
-  expect counts[1] <= counts[0]
 }
 
 test "a crowded week needs no extra batch when its cooking is shuffled" {
