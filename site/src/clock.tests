@@ -2,7 +2,9 @@
 import test_tabs { BrowserTab, css, wait }
 import ./page_helpers/readings { totals }
 import ./page_helpers/steps { enter }
-import ./page_helpers/visits { open_again, open_on_sunday, reload_just_before_end, until_noon, wait_until_just_past_end }
+import ./page_helpers/visits {
+  open_again, open_on_sunday, reload_just_before_end, until_noon, wait_until_just_past_end,
+}
 import ./rules/kitchen { family, monday, recipe, serve }
 
 with test_tabs

@@ -3,7 +3,10 @@ import json
 import test_tabs { BrowserTab, css, wait }
 import ./page_helpers/readings { jobs_in, notes_in, reading, rows, shopping, totals }
 import ./page_helpers/steps { go_on_in_each_way, size_job }
-import ./page_helpers/visits { close_for, open_again, open_on_a_phone, open_on_sunday, reload_just_before_end, until_midnight, wait_until_just_past_end }
+import ./page_helpers/visits {
+  close_for, open_again, open_on_a_phone, open_on_sunday, reload_just_before_end, until_midnight,
+  wait_until_just_past_end,
+}
 import ./rules/calendar { Day }
 import ./rules/dish { BatchSize, Dish, Ingredient }
 import ./rules/household { Household, Lot }

@@ -1,8 +1,8 @@
 // Changing a recipe while portions that were made by the old one are in stock.
 import test_tabs { BrowserTab, css, in_row }
 import ./page_helpers/readings { batches_listed, shopping }
-import ./page_helpers/steps { enter, go_on_in_each_way, is_accepted }
-import ./page_helpers/visits { close_for, open_first_visit, open_on_sunday }
+import ./page_helpers/steps { add_leftovers, enter, exclude, go_on_in_each_way, is_accepted }
+import ./page_helpers/visits { close_for, open_first_visit, open_my_own, open_on_sunday }
 import ./rules/dish { Dish }
 import ./rules/household { Lot }
 import ./rules/kitchen { family, made_of, recipe, ren, sunday }
@@ -66,6 +66,25 @@ test "the new recipe is shopped for at once, and is all that counts when the old
     == ["Mini hamburg | Sun, Mar 14, in the freezer | 4"]
   enter(tab, "Hana, Thursday, Main", "Mini hamburg")
   expect tab.value("Hana, Thursday, Main") == "Mini hamburg"
+}
+
+test "old portions count when they're frozen and when they've gone off, until they're thrown out" {
+  set_time_limit(120s)
+  on_sunday = open_my_own()
+  exclude(on_sunday, "Child 1", "egg")
+  add_leftovers(on_sunday, 2, "Mini hamburg", "2027-02-28", false)
+  remove_eggs(on_sunday)
+  for step in ["Portions", "Freeze the spare Mini hamburg"] { on_sunday.click(step) }
+  expect on_sunday.is_visible("Froze 2 Mini hamburg. Use by Sun, Mar 21.")
+
+  on_monday = close_for(on_sunday, 9h)
+  expect not is_accepted(on_monday, "Child 1", "Mini hamburg")
+  expect on_monday.is_visible("Mini hamburg has egg, which Child 1 can't have.")
+
+  on_march_23 = close_for(on_monday, 24h * 22)
+  expect not is_accepted(on_march_23, "Child 1", "Mini hamburg")
+  on_march_23.click("Eaten or thrown out")
+  expect is_accepted(on_march_23, "Child 1", "Mini hamburg")
 }
 
 test "with no stock, only the new recipe counts, also for a batch that's ticked afterward" {

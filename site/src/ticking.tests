@@ -5,7 +5,9 @@ import ./page_helpers/households { rens_week }
 import ./page_helpers/readings {
   batches_listed, jobs_in, menu_of, notes_in, reading, sessions_cooking, shopping, totals,
 }
-import ./page_helpers/steps { choose, enter, give_minutes, open_copy, save_copy, start_afresh }
+import ./page_helpers/steps {
+  add_leftovers, choose, enter, give_minutes, open_copy, save_copy, start_afresh,
+}
 import ./page_helpers/visits {
   close_for, open_again, open_first_visit, open_my_own, open_on_sunday, reload_just_before_end,
   until_midnight, wait_until_just_past_end,
@@ -134,15 +136,18 @@ test "what was bought for a ticked job doesn't count toward another batch" {
   expect not tab.is_checked("Potatoes, 200 g")
 }
 
+// Sunday prep thaws an old portion of Kinpira for Monday, and cooks a batch for Wednesday.
+fn open_with_kinpira_to_thaw() -> BrowserTab {
+  tab = open_my_own()
+  add_leftovers(tab, 1, "Kinpira", "2027-02-21", true)
+  tab.click("Week")
+  for day in ["Monday", "Wednesday"] { enter(tab, "Child 1, {day}, Side 1", "Kinpira") }
+  tab
+}
+
 test "a thaw stays on the card when a job is ticked, and is recorded at midnight" {
   set_time_limit(120s)
-  tab = open_my_own()
-  tab.click("Portions")
-  tab.type("Dish in stock", "Kinpira")
-  tab.type("How many portions", "1")
-  tab.type("Made on", "2027-02-21")
-  for step in ["In the freezer", "Add to stock", "Week"] { tab.click(step) }
-  for day in ["Monday", "Wednesday"] { enter(tab, "Child 1, {day}, Side 1", "Kinpira") }
+  tab = open_with_kinpira_to_thaw()
   card: List<Text> = [
     "Kinpira / Make 6: chill 1, freeze 5 / 15 min",
     "Thaw Kinpira / Move 1 to the fridge, made on Sun, Feb 21",
@@ -165,6 +170,37 @@ test "a thaw stays on the card when a job is ticked, and is recorded at midnight
     "Kinpira | Sun, Feb 28, in the freezer | 5",
     "Kinpira | Sun, Feb 28, in the fridge | 1",
   ]
+}
+
+test "a thaw stays on a ticked card in a copy, and goes when its box is emptied" {
+  set_time_limit(120s)
+  first = open_with_kinpira_to_thaw()
+  first.click("Made Kinpira, Sunday prep")
+  tab = open_first_visit(browser: "another")
+  open_copy(tab, save_copy(first))
+  tab.click("Week")
+  wednesdays = "Made on Sun, Feb 28, and kept in the fridge"
+  expect tab.texts(css(".spread b")) == ["Kinpira", "Thaw Kinpira"]
+  expect tab.texts(css(".cell .sr-only")) == ["Made on Sun, Feb 21, and frozen", wednesdays]
+
+  tab.press_in("Child 1, Monday, Side 1", "delete")
+  expect tab.texts(css(".spread b")) == ["Kinpira"]
+  expect tab.texts(css(".cell .sr-only")) == [wednesdays]
+}
+
+test "a job that a tick pinned outlasts its box, until it's unpinned" {
+  tab = open_my_own()
+  enter(tab, "Child 1, Monday, Main", "Karaage")
+  enter(tab, "Child 1, Monday, Side 1", "Broccoli")
+  tab.click(made_karaage)
+  tab.press_in("Child 1, Monday, Side 1", "delete")
+  expect tab.texts(css(".spread b")) == ["Karaage", "Broccoli"]
+  expect notes_in(tab, "Sunday prep") == ["Pinned. No box uses it."]
+  expect shopping(tab) == ["Broccoli, 0.5"]
+
+  choose(tab, "Broccoli, Sunday prep", "Unpin")
+  expect tab.texts(css(".spread b")) == ["Karaage"] and shopping(tab) == []
+  expect totals(tab) == "6 portions, 1 to pack, 5 stored, 0 wasted"
 }
 
 fn add_second_child(tab: BrowserTab) {

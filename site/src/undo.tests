@@ -79,6 +79,20 @@ test "any changes are undone and redone one at a time and in order, by button or
   expect findings(tab) == seen[3]
 }
 
+test "Undo keeps the last 100 steps" {
+  set_time_limit(120s)
+  tab = open_first_visit()
+  tab.click("Shopping")
+  for _ in 0..101 { tab.click(chicken) }
+  for _ in 0..100 {
+    expect tab.is_enabled("Undo")
+    tab.click("Undo")
+  }
+
+  expect tab.is_disabled("Undo") and tab.is_checked(chicken)
+  expect tab.is_visible("24 of 25 left to buy")
+}
+
 test "Undo never erases what another tab has ticked" {
   (first, second) = (open_first_visit(), open_first_visit())
   for tab in [first, second] { tab.click("Shopping") }

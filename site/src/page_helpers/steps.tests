@@ -22,6 +22,16 @@ pub fn is_accepted(tab: BrowserTab, child: Str, dish: Str) -> Bool {
   true
 }
 
+// Adds to the stock under Portions. `made_on` is written as 2027-02-28.
+pub fn add_leftovers(tab: BrowserTab, portions: Int, dish: Str, made_on: Str, is_frozen: Bool) {
+  tab.click(role(:tab, "Portions"))
+  tab.type("Dish in stock", dish)
+  tab.type("How many portions", "{portions}")
+  tab.type("Made on", made_on)
+  if tab.is_checked("In the freezer") != is_frozen { tab.click("In the freezer") }
+  tab.click("Add to stock")
+}
+
 pub fn give_minutes(tab: BrowserTab, session: Str, minutes: Str) {
   tab.click("Set the minutes for {session}")
   tab.type("Minutes for this date", minutes)

@@ -1,4 +1,3 @@
-import json
 import ./calendar { evening }
 import ./kitchen { cell_on, family, friday, hana, monday, recipe, ren, serve, sunday, tuesday }
 

@@ -1,4 +1,3 @@
-import json
 import ./calendar { evening }
 import ./household { Pin }
 import ./keeping { Place }

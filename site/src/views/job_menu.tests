@@ -1,6 +1,8 @@
 import test_tabs { css, wait }
 import ../page_helpers/households { rens_week }
-import ../page_helpers/readings { batches_listed, jobs_in, menu_of, notes_in, reading, sessions_cooking, shopping, totals }
+import ../page_helpers/readings {
+  batches_listed, jobs_in, menu_of, notes_in, reading, sessions_cooking, shopping, totals,
+}
 import ../page_helpers/steps { choose, give_minutes, size_job }
 import ../page_helpers/visits { close_for, open_again, open_on_a_phone, open_on_sunday }
 import ../rules/kitchen { friday, monday, thursday, tuesday }

@@ -1,8 +1,8 @@
 import test_tabs { BrowserTab, css, wait }
 import ../page_helpers/households { rens_week }
-import ../page_helpers/readings { jobs_in }
-import ../page_helpers/steps { enter }
-import ../page_helpers/visits { close_for, open_on_sunday }
+import ../page_helpers/readings { jobs_in, reading }
+import ../page_helpers/steps { enter, give_minutes }
+import ../page_helpers/visits { close_for, open_first_visit, open_on_sunday }
 import ../rules/household { Lot }
 import ../rules/kitchen { cell_on, family, hana, monday, recipe, serve, sunday, thursday, tuesday }
 
@@ -41,6 +41,21 @@ test "a morning with too much to do is marked, with what to swap" {
   expect tab.texts(css(".day .over .reading")) == ["29 of 25 min"]
   expect tab.texts(css(".advice"))
     == ["4 minutes too many. Try swapping Wieners for something that can be made ahead."]
+}
+
+test "a morning that only packs gets no advice but how many minutes it's over" {
+  tab = open_first_visit()
+  give_minutes(tab, "Thursday morning", "5")
+  expect reading(tab, "Thursday morning") == "8 of 5 min"
+  expect tab.texts(css("[aria-label='Thursday morning'] .advice")) == ["3 minutes too many."]
+}
+
+test "the kitchen says when a session or a whole week has gone" {
+  tab = open_first_visit()
+  wait(15h)
+  expect tab.texts(css(".kitchen .gone")) == ["Monday morning has gone."]
+  tab.click("Previous week")
+  expect tab.is_visible("This week is over.")
 }
 
 test "as the days pass, what was cooked is remembered and isn't cooked again" {

@@ -1,6 +1,9 @@
 import test_tabs { BrowserTab, css, wait }
 import ../page_helpers/readings { rows }
-import ../page_helpers/visits { open_on_sunday, reload_just_before_end, until_midnight }
+import ../page_helpers/steps { add_leftovers, enter }
+import ../page_helpers/visits {
+  open_my_own, open_on_sunday, reload_just_before_end, until_midnight,
+}
 import ../rules/household { Lot }
 import ../rules/kitchen { family, monday, recipe, serve, sunday, thursday }
 
@@ -88,6 +91,26 @@ test "stock can't come from the future, or be frozen if it's unsuitable" {
   tab.type("Made on", "2027-03-01")
   tab.click("Add to stock")
   expect tab.is_visible("That day hasn't come yet.") and tab.is_disabled("Undo")
+}
+
+test "stock needs a number and a date, and is stored if its box is in a later week" {
+  tab = open_my_own()
+  tab.click("Portions")
+  tab.type("Dish in stock", "Kinpira")
+  for field in ["How many portions", "Made on"] { tab.type(field, "") }
+  tab.click("Add to stock")
+  expect tab.is_visible("Say how many portions there are.")
+  tab.type("How many portions", "1")
+  tab.click("Add to stock")
+  expect tab.is_visible("Say when they were made.")
+  add_leftovers(tab, 1, "Kinpira", "2027-02-28", true)
+  expect tab.is_visible("Added 1 portion to the stock.")
+
+  for step in ["Week", "Next week"] { tab.click(step) }
+  enter(tab, "Child 1, Monday, Side 1", "Kinpira")
+  for step in ["Previous week", "Portions"] { tab.click(step) }
+  expect rows(tab, columns: 7)
+    == ["Kinpira | Sun, Feb 28, in the freezer | 1 | 0 | 1 | 0 | For a later week's boxes"]
 }
 
 test "portions that pass their time stay on show as waste until they're thrown out" {
