@@ -1,6 +1,6 @@
-import ./calendar { morning }
+import ./calendar { evening, morning }
 import ./household { Pin }
-import ./kitchen { family, monday, recipe, serve }
+import ./kitchen { family, friday, monday, recipe, serve, thursday, wednesday }
 import ./planner { plan }
 import ./rollover { caught_up }
 import ./ticking { tick }
@@ -49,4 +49,31 @@ test "lots, pins and ticked jobs that an earlier build saved are still read" {
   }
 
   expect read_household(earlier) == home
+}
+
+// Sunday prep thaws the old portion for Monday, and its ticked job has chilled one for Wednesday.
+// Friday's box has been put off.
+test "the holds that a tick saved still keep its card" {
+  stew = `{"name":"Stew","batch_size":1,"prep_minutes":10,"keeping":`
+    + `{"fridge_days":3,"freezer_days":14}}`
+  mondays = `{"box":{"day":20878,"child":1},"compartment":"main"}`
+  wednesdays = `{"box":{"day":20880,"child":1},"compartment":"main"}`
+  fridays = `{"box":{"day":20882,"child":1},"compartment":"main"}`
+  saved = [
+    `{"now":{"day":20877,"is_evening":true},"children":[[1,{"name":"Ren"}]],`,
+    `"dishes":[[3,` + stew + `]],`,
+    `"menu":[[` + mondays + `,3],[` + wednesdays + `,3],[` + fridays + `,3]],`,
+    `"stock":[{"dish_id":3,"cooked_on":20870,"place":"freezer","portions":1,`,
+    `"held_for":[` + mondays + `]},`,
+    `{"dish_id":3,"cooked_on":20877,"place":"fridge","portions":1,`,
+    `"held_for":[` + wednesdays + `]}],`,
+    `"made":[{"dish_id":3,"dish":` + stew + `,"session":{"day":20877,"is_evening":true},`,
+    `"portions":1,"shares":{"packed":0,"chilled":1,"frozen":0,"left_over":0},"row":0,`,
+    `"put_off":[[` + fridays + `,3]]}],"next_id":4}`,
+  ]
+
+  batches = plan(read_household(saved.join("")) else panic("it can't be read"))
+  expect batches.map(batch => batch.servings.map(serving => serving.cell.box.day))
+    == [[monday], [wednesday], [friday]]
+  expect batches[2].cooked == evening(thursday)
 }

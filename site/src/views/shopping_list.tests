@@ -36,6 +36,15 @@ test "a tick outlasts a reload, and its line isn't copied" {
   expect tab.is_visible("2 of 2 left to buy")
 }
 
+test "a tick that an earlier build saved still counts" {
+  tab = open_shopping()
+  saved = `[{"week":{"number":2983},"item":{"name_key":"apple","unit":"piece"},"amount":1.00}]`
+  tab.store(:local, "ticks", saved)
+  tab.reload()
+  tab.click("Shopping")
+  expect tab.is_checked("Apple, 1") and tab.is_visible("1 of 2 left to buy")
+}
+
 test "a tick no longer counts once the plan needs more" {
   tab = open_shopping()
   tab.click("Carrot, 3")
