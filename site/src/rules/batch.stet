@@ -5,23 +5,24 @@ import ./dish { BatchSize, Dish, DishId }
 import ./household { Lot, Pin }
 import ./keeping { Keeping, Place, is_good_on }
 import ./lunchbox { Cell }
+import ./source { Source }
 
 // One portion's cell, and where it's kept until it's needed.
 pub data Serving { cell: Cell, place: Place }
 
-// `stocked_in` is none for a batch that has yet to be cooked. If the parent has pinned it, `pin`
-// is its position among the household's pins.
+// `stocked_in` is none for a batch that has yet to be cooked.
 pub type Batch {
   pub readonly dish_id: DishId,
   pub readonly dish: Dish,
   pub readonly cooked: Session,
   pub readonly size: BatchSize,
   pub readonly stocked_in: Place?,
-  pub readonly pin: Size? = none,
+  pub readonly source: Source,
   pub readonly former_recipes: List<Dish> = [],
   pub readonly servings: List<Serving> = [],
 }
   claim @servings.size <= @size <= 99
+  claim (@source is :lot(_)) == (@stocked_in is not none)
   claim every serving in @servings {
     is_safe(@dish.keeping, @cooked, serving.place, serving.cell.box.day)
   }
@@ -47,7 +48,7 @@ pub spec fn is_safe(keeping: Keeping, cooked: Session, place: Place, day: Day) -
 }
 
 pub fn Batch.to_cook(dish_id: DishId, dish: Dish, cooked: Session) -> Batch {
-  Batch { dish_id, dish, cooked, size: dish.batch_size, stocked_in: none }
+  Batch { dish_id, dish, cooked, size: dish.batch_size, stocked_in: none, source: :page }
 }
 
 pub fn Batch.pinned(pin: Pin, position: Size, dish: Dish) -> Batch {
@@ -57,22 +58,25 @@ pub fn Batch.pinned(pin: Pin, position: Size, dish: Dish) -> Batch {
     cooked: pin.session,
     size: pin.portions,
     stocked_in: none,
-    pin: position,
+    source: :pin(position),
   }
 }
 
-pub fn Batch.in_stock(lot: Lot, dish: Dish) -> Batch {
+pub fn Batch.in_stock(lot: Lot, position: Size, dish: Dish) -> Batch {
   Batch {
     dish_id: lot.dish_id,
     dish,
     cooked: morning(lot.cooked_on),
     size: lot.portions,
     stocked_in: lot.place,
+    source: :lot(position),
     former_recipes: lot.former_recipes,
   }
 }
 
 pub fn Batch.is_to_cook(self) -> Bool { @stocked_in is none }
+
+pub fn Batch.is_pinned(self) -> Bool { @source is :pin(_) }
 
 pub fn Batch.minutes(self) -> Int { @dish.minutes_for(@size) }
 

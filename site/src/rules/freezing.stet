@@ -27,12 +27,12 @@ spec fn may_freeze(batch: Batch, today: Day) -> Bool {
     and is_good_on(batch.dish.keeping, batch.cooked.day, :fridge, today)
 }
 
-// The batch is passed as it was drawn, with its position in the plan, since two lots can be alike.
-// If it's no longer there, nothing changes.
-pub fn freeze_spare(edit home: Household, batch: Batch, position: Size) {
+// The batch is passed as it was drawn, and its source tells it from a lot that's just like it. If
+// it's no longer in the plan, nothing changes.
+pub fn freeze_spare(edit home: Household, batch: Batch) {
   claim changes_only_stock(old home, home)
   claim if plan(old home) returns planned {
-    if planned.get(position) == batch and may_freeze(batch, home.now.day) {
+    if batch.source is :lot(position) and planned.has(batch) and may_freeze(batch, home.now.day) {
       has_frozen_all_but(old home.stock, home.stock, position, batch.servings.size)
     } else {
       home.stock == old home.stock
@@ -61,7 +61,8 @@ pub fn freeze_spare(edit home: Household, batch: Batch, position: Size) {
     portions_good_on(home, day) >= portions_good_on(old home, day)
   }
 
-  if not can_freeze_spare(batch, home.now.day) or plan(home).get(position) != batch { return }
+  :lot(position) = batch.source else return
+  if not can_freeze_spare(batch, home.now.day) or not plan(home).has(batch) { return }
   home.freeze_from(position, batch.spare())
 }
 

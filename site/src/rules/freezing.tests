@@ -11,9 +11,7 @@ fn with_leftovers(take home: Household, cooked_on: Day, portions: Int) -> Househ
   home
 }
 
-fn press(edit home: Household, position: Size) {
-  freeze_spare(edit home, plan(home)[position], position)
-}
+fn press(edit home: Household, position: Size) { freeze_spare(edit home, plan(home)[position]) }
 
 test "the spare portions are frozen with their date, and those with a box in any week stay" {
   var home = family()
@@ -44,7 +42,7 @@ test "a portion can be frozen until the end of its last day in the fridge, and n
 
   is_late = each(false, true)
   home = caught_up(home, if is_late { morning(monday + fridge) } else { evening(sunday + fridge) })
-  freeze_spare(edit home, drawn, 0)
+  freeze_spare(edit home, drawn)
   expect home.stock[0].place == if is_late { :fridge } else { :freezer }
 }
 
@@ -73,7 +71,7 @@ test "a row that has changed since it was drawn is left alone" {
   drawn = copy plan(home)[0]
   if each(false, true) { home.put(cell_on(tuesday), dish_id) } else { home.remove_dish(dish_id) }
   before = copy home
-  freeze_spare(edit home, drawn, 0)
+  freeze_spare(edit home, drawn)
   expect home == before
 }
 

@@ -7,6 +7,7 @@ import ./keeping { Place, is_good_on }
 import ./lunchbox { Cell, Lunchbox }
 import ./made { MadeJob }
 import ./names { key_of }
+import ./source { Source }
 
 // Portions that have been cooked already, and are together in the fridge or the freezer.
 // `former_recipes` has their dish as it was before each change to its names or its ingredients
@@ -349,21 +350,34 @@ pub fn Household.set_minutes(edit self, session: Session, minutes: Minutes?) {
   if minutes is some(own) { @own_minutes[session] = own } else { @own_minutes.swap_remove(session) }
 }
 
-// It takes the place of the pin at that position, or else is a new one.
-pub fn Household.set_pin(edit self, position: Size?, pin: Pin) {
+pub fn Household.add_pin(edit self, pin: Pin) {
   require @dishes.has(pin.dish_id) and pin.session >= @now
 
-  if position is some(i) { @pins[i] = pin } else { @pins.push(pin) }
+  @pins.push(pin)
+}
+
+pub fn Household.replace_pin(edit self, position: Size, pin: Pin) {
+  require @dishes.has(pin.dish_id) and pin.session >= @now
+
+  @pins[position] = pin
 }
 
 pub fn Household.remove_pin(edit self, position: Size) { _ = @pins.remove(position) }
 
-// The position is among the lots and then the pins, as it is in the plan.
-pub fn Household.hold(edit self, position: Size, take cells: List<Cell>) {
-  if position < @stock.size {
-    @stock[position].held_for = cells
-  } else {
-    @pins[position - @stock.size].held_for = cells
+// The page's own batches aren't stored, so they hold nothing.
+pub fn Household.hold(edit self, source: Source, take cells: List<Cell>) {
+  match source {
+    :lot(position) => @stock[position].held_for = cells
+    :pin(position) => @pins[position].held_for = cells
+    :page => {}
+  }
+}
+
+pub fn Household.cells_held_by(self, source: Source) -> [Cell] {
+  match source {
+    :lot(position) => @stock[position].held_for
+    :pin(position) => @pins[position].held_for
+    :page => []
   }
 }
 

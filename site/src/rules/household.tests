@@ -95,7 +95,7 @@ test "removing a dish takes just its own pins, and starting afresh takes them al
   var home = family()
   dish_ids = ["Stew", "Rice"].map(name => home.add_dish(recipe(name)))
   for dish_id in dish_ids {
-    home.set_pin(none, Pin { dish_id, session: home.now, portions: 2 })
+    home.add_pin(Pin { dish_id, session: home.now, portions: 2 })
   }
 
   home.remove_dish(dish_ids[0])

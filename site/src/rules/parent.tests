@@ -49,7 +49,7 @@ fn Parent.cells_on(self, day: Day) -> List<(DishId, Journey)> {
 
 // A job that's shown as pinned has to be one that they pinned, in that session and at that size.
 fn Parent.cross_off(edit self, batch: Batch) {
-  if batch.pin is none { return }
+  if not batch.is_pinned() { return }
   pin = Pin { dish_id: batch.dish_id, session: batch.cooked, portions: batch.size }
   _ = @promised.remove(@promised.find(pin) else panic("no such batch was pinned"))
 }
@@ -59,7 +59,7 @@ fn Parent.cook(edit self, batch: Batch, shares: Shares) {
   chilled = shares.packed + shares.chilled + shares.left_over
   expect batch.cooked.day == @home.now.day
   expect shares.frozen == 0 or dish.keeping.freezer_days is not none
-  expect chilled + shares.frozen == if batch.pin is none { dish.batch_size } else { batch.size }
+  expect chilled + shares.frozen == if batch.is_pinned() { batch.size } else { dish.batch_size }
 
   portion = Portion { dish_id: batch.dish_id, made_on: @home.now.day, place: :fridge }
   @house.grow_by(chilled, portion)
@@ -155,14 +155,18 @@ pub fn Parent.eat_from_lot(edit self, position: Int) {
   @home.take_from(lot, 1)
 }
 
+fn Parent.batch_of_lot(self, position: Size) -> Batch {
+  plan(@home).first_where(batch => batch.source == :lot(position)) else panic("it has no batch")
+}
+
 // Tries to freeze one of the rows, whatever it is. In the house, they move only portions with no
 // box, that are still good in the fridge and that keep at least as long in the freezer.
 pub fn Parent.freeze_a_row(edit self, choice: Int) {
   if @home.stock.is_empty() { return }
   position = choice % @home.stock.size
   lot = copy @home.stock[position]
-  batch = copy plan(@home)[position]
-  freeze_spare(edit @home, batch, position)
+  batch = @batch_of_lot(position)
+  freeze_spare(edit @home, batch)
 
   portion = portion_of(lot)
   freezer_days = batch.dish.keeping.freezer_days else return
@@ -173,7 +177,7 @@ pub fn Parent.freeze_a_row(edit self, choice: Int) {
   @house.grow_by(spare, Portion { ..portion, place: :freezer })
 
   // Those that stay keep their boxes.
-  if spare < lot.portions { expect plan(@home)[position].servings == batch.servings }
+  if spare < lot.portions { expect @batch_of_lot(position).servings == batch.servings }
 }
 
 // Throws out what won't be good for the next boxes.
@@ -214,7 +218,7 @@ pub fn Parent.tick_a_job(edit self, choice: Int) {
   if job.work is :cook(shares) { @cook(job.batch, shares) }
 
   // The card's other jobs are now as good as pinned.
-  for other in jobs.map(it => it.batch).filter(it => it.pin is none and it != job.batch) {
+  for other in jobs.map(it => it.batch).filter(it => not it.is_pinned() and it != job.batch) {
     @promised.push(Pin { dish_id: other.dish_id, session, portions: other.size })
   }
 

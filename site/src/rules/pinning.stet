@@ -7,6 +7,7 @@ import ./calendar { Session, evening, morning }
 import ./dish { BatchSize }
 import ./household { Household, Pin }
 import ./planner { plan }
+import ./source { Source }
 
 // The other sessions of its week that haven't ended, and from which it reaches its earliest box.
 pub fn moves_for(batch: Batch, now: Session) -> List<Session> {
@@ -40,7 +41,7 @@ pub fn pin_batch(edit home: Household, batch: Batch, session: Session, portions:
   claim if plan(old home) returns planned {
     is_allowed = session == batch.cooked or may_move(batch, session, home.now)
     if batch.is_to_cook() and planned.has(batch) and is_allowed {
-      is_pinned_as(old home.pins, home.pins, batch.pin, Pin {
+      is_pinned_as(old home.pins, home.pins, batch.source, Pin {
         dish_id: batch.dish_id,
         session,
         portions,
@@ -52,11 +53,12 @@ pub fn pin_batch(edit home: Household, batch: Batch, session: Session, portions:
 
   if not batch.is_to_cook() or not plan(home).has(batch) { return }
   if session != batch.cooked and not moves_for(batch, home.now).has(session) { return }
-  home.set_pin(batch.pin, Pin { dish_id: batch.dish_id, session, portions })
+  pin = Pin { dish_id: batch.dish_id, session, portions }
+  if batch.source is :pin(position) { home.replace_pin(position, pin) } else { home.add_pin(pin) }
 }
 
-spec fn is_pinned_as(before: [Pin], after: [Pin], position: Size?, pin: Pin) -> Bool {
-  after == if position is some(i) { before[..i] + [pin] + before[i + 1..] } else { before + [pin] }
+spec fn is_pinned_as(before: [Pin], after: [Pin], source: Source, pin: Pin) -> Bool {
+  after == if source is :pin(i) { before[..i] + [pin] + before[i + 1..] } else { before + [pin] }
 }
 
 pub fn unpin_batch(edit home: Household, batch: Batch) {
@@ -65,9 +67,9 @@ pub fn unpin_batch(edit home: Household, batch: Batch) {
     home.pins == if planned.has(batch) { pins_without(old home, batch) } else { old home.pins }
   }
 
-  if batch.pin is some(position) and plan(home).has(batch) { home.remove_pin(position) }
+  if batch.source is :pin(position) and plan(home).has(batch) { home.remove_pin(position) }
 }
 
 pub spec fn pins_without(home: Household, batch: Batch) -> [Pin] {
-  if batch.pin is some(i) { home.pins[..i] + home.pins[i + 1..] } else { home.pins }
+  if batch.source is :pin(i) { home.pins[..i] + home.pins[i + 1..] } else { home.pins }
 }

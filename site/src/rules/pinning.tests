@@ -27,7 +27,7 @@ test "a batch that freezes reaches further, and one with no box can go anywhere 
 test "a pinned batch whose box is next week's moves only within its own week" {
   var home = family()
   dish_id = serve(edit home, recipe("Stew", fridge: 4), [monday + 7])
-  home.set_pin(none, Pin { dish_id, session: morning(friday), portions: 1 })
+  home.add_pin(Pin { dish_id, session: morning(friday), portions: 1 })
   expect moves(home) == [morning(thursday), evening(thursday)]
 }
 

@@ -1,10 +1,11 @@
 // Turns the menu into batches: those that are in stock, those that are pinned, and then the page's
 // own.
-import ./batch { Batch, Serving, is_safe }
+import ./batch { Batch, is_safe }
 import ./calendar { Day, Session, is_from_sunday_on, morning }
-import ./dish { Dish, DishId }
+import ./dish { DishId }
 import ./household { Household, Lot, Pin }
 import ./lunchbox { Cell }
+import ./source { Source }
 import ./timing { best_session, has_no_time_for }
 import ./workload { minutes_available }
 
@@ -19,23 +20,17 @@ pub fn plan(home: Household) -> List<Batch> {
   // The page adds no batch without a box to go into, or before the Sunday of that box's week.
   claim every batch in result { is_cooked_when_needed(batch) }
 
-  // The plan starts from all of the stock, as it is, and any other portion has to be cooked.
-  claim result.size >= home.stock.size + home.pins.size
+  // Each lot has one batch, as it is in the stock, and each pin has one, in its session and at its
+  // size. Any other batch is the page's own, and has to be cooked.
+  claim has_each_source_once(home, result)
+  claim every batch in result { matches_source(home, batch) }
   claim portions_in_stock(result) == home.stock.sum(lot => lot.portions)
-  claim every i, lot in home.stock { is_lot(result[i], lot) }
-  claim every i in home.stock.size..result.size { result[i].is_to_cook() }
-
-  // Each pin has one batch, in its session and at its size, and no other batch is pinned.
-  claim every i, pin in home.pins { is_pin(result[home.stock.size + i], pin, i) }
   claim portions_pinned(result, home.now) == portions_due(home)
-  claim every i, batch in result {
-    (batch.pin is not none) == (0 <= i - home.stock.size < home.pins.size)
-  }
 
   // The page adds a batch only for a box that no batch before it has a good portion to spare for,
   // unless that one is from the day of a tick that put the box off.
-  claim every i in home.stock.size + home.pins.size..result.size {
-    every j in 0..i { not could_replace(home, result[j], result[i]) }
+  claim every i, batch in result {
+    batch.source is not :page or every j in 0..i { not could_replace(home, result[j], batch) }
   }
 
   // It cooks in a session with 0 minutes only if that box leaves it no other.
@@ -55,18 +50,12 @@ pub fn plan(home: Household) -> List<Batch> {
 
     invariant every batch in batches { follows(home, batch) }
     invariant every batch in batches { is_cooked_when_needed(batch) }
-    invariant batches.size >= home.stock.size + home.pins.size
+    invariant has_each_source_once(home, batches)
+    invariant every batch in batches { matches_source(home, batch) }
     invariant portions_in_stock(batches) == home.stock.sum(lot => lot.portions)
-    invariant every j, lot in home.stock { is_lot(batches[j], lot) }
-    invariant every j in home.stock.size..batches.size { batches[j].is_to_cook() }
-    invariant every j, pin in home.pins { is_pin(batches[home.stock.size + j], pin, j) }
     invariant portions_pinned(batches, home.now) == portions_due(home)
     invariant every j, batch in batches {
-      (batch.pin is not none) == (0 <= j - home.stock.size < home.pins.size)
-    }
-
-    invariant every j in home.stock.size + home.pins.size..batches.size {
-      every k in 0..j { not could_replace(home, batches[k], batches[j]) }
+      batch.source is not :page or every k in 0..j { not could_replace(home, batches[k], batch) }
     }
 
     invariant every batch in batches { respects_time_off(home, batch) }
@@ -89,33 +78,35 @@ pub fn plan(home: Household) -> List<Batch> {
 
 // Those that are there whatever the menu is: the stock, and then the pins.
 fn given_batches(home: Household) -> List<Batch> {
-  claim result.size == home.stock.size + home.pins.size
+  claim has_each_source_once(home, result)
+  claim every batch in result { batch.source is not :page and matches_source(home, batch) }
   claim every batch in result { batch.servings.is_empty() and follows(home, batch) }
   claim portions_in_stock(result) == home.stock.sum(lot => lot.portions)
-  claim every i, lot in home.stock { is_lot(result[i], lot) }
-  claim every i, pin in home.pins { is_pin(result[home.stock.size + i], pin, i) }
   claim portions_pinned(result, home.now) == portions_due(home)
 
-  var batches = home.stock.map(lot => Batch.in_stock(lot, home.dishes[lot.dish_id]))
+  var batches = List<Batch>()
+  for i, lot in home.stock {
+    batches.push(Batch.in_stock(lot, i, home.dishes[lot.dish_id]))
+  }
+
   for i, pin in home.pins { batches.push(Batch.pinned(pin, i, home.dishes[pin.dish_id])) }
   batches
 }
 
-// The position of the given batch that each cell is held to. A hold lapses if the cell has another
+// The lot or the pin that each cell is held to. A hold lapses if the cell has another
 // dish by now, or the batch can no longer fill it.
-fn holders_in(home: Household, given: [Batch]) -> Map<Cell, Size> {
-  var holders = Map<Cell, Size>()
+fn holders_in(home: Household, given: [Batch]) -> Map<Cell, Source> {
+  var holders = Map<Cell, Source>()
   if home.made.is_empty() { return holders }
 
-  holds = home.stock.map(lot => lot.held_for) + home.pins.map(pin => pin.held_for)
-  for position, batch in given {
-    cells = holds[position].filter(cell => {
+  for batch in given {
+    cells = home.cells_held_by(batch.source).filter(cell => {
       home.menu.get(cell) == batch.dish_id
         and batch.place_for(cell.box.day) is not none
         and not holders.has(cell)
     })
 
-    for cell in cells[..min(cells.size, batch.size)] { holders[cell] = position }
+    for cell in cells[..min(cells.size, batch.size)] { holders[cell] = batch.source }
   }
 
   holders
@@ -132,8 +123,7 @@ fn is_kept_from(home: Household, batch: Batch, cell: Cell) -> Bool {
   }
 
   session = home.put_off_by(cell) else return false
-  (batch.stocked_in is not none or batch.pin is not none)
-    and morning(session.day) <= batch.cooked <= session
+  batch.source is not :page and morning(session.day) <= batch.cooked <= session
 }
 
 spec fn is_to_pack(home: Household, cell: Cell) -> Bool {
@@ -153,7 +143,7 @@ pub spec fn portions_in_stock(batches: [Batch]) -> Int {
 }
 
 pub spec fn portions_pinned(batches: [Batch], session: Session) -> Int {
-  batches.sum(batch => if batch.pin is not none and batch.is_cooked_at(session) {
+  batches.sum(batch => if batch.is_pinned() and batch.is_cooked_at(session) {
     Int(batch.size)
   } else {
     0
@@ -172,7 +162,7 @@ spec fn cells_to_pack_on(home: Household, day: Day) -> Int {
 pub spec fn follows(home: Household, batch: Batch) -> Bool {
   home.dishes.get(batch.dish_id) == batch.dish
     and (if batch.is_to_cook() {
-      batch.cooked >= home.now and (batch.pin is not none or batch.size == batch.dish.batch_size)
+      batch.cooked >= home.now and (batch.is_pinned() or batch.size == batch.dish.batch_size)
     } else {
       true
     })
@@ -184,8 +174,21 @@ pub spec fn follows(home: Household, batch: Batch) -> Bool {
 }
 
 pub spec fn is_cooked_when_needed(batch: Batch) -> Bool {
-  if batch.is_to_cook() and batch.pin is none {
+  if batch.source is :page {
     batch.servings.first() is some(first) and is_from_sunday_on(batch.cooked, first.cell.box.day)
+  }
+}
+
+spec fn has_each_source_once(home: Household, batches: [Batch]) -> Bool {
+  batches.size >= home.stock.size + home.pins.size
+    and every i, batch in batches { batch.source.belongs_at(i, home.stock.size, home.pins.size) }
+}
+
+spec fn matches_source(home: Household, batch: Batch) -> Bool {
+  match batch.source {
+    :lot(position) => home.stock.get(position) is some(lot) and is_lot(batch, lot)
+    :pin(position) => home.pins.get(position) is some(pin) and is_pin(batch, pin)
+    :page => batch.is_to_cook()
   }
 }
 
@@ -195,15 +198,13 @@ spec fn is_lot(batch: Batch, lot: Lot) -> Bool {
     and batch.size == lot.portions
     and batch.stocked_in == lot.place
     and batch.former_recipes == lot.former_recipes
-    and batch.pin is none
 }
 
-spec fn is_pin(batch: Batch, pin: Pin, position: Int) -> Bool {
+spec fn is_pin(batch: Batch, pin: Pin) -> Bool {
   batch.dish_id == pin.dish_id
     and batch.cooked == pin.session
     and batch.size == pin.portions
     and batch.stocked_in is none
-    and batch.pin == position
 }
 
 spec fn could_replace(home: Household, other: Batch, batch: Batch) -> Bool {
@@ -215,7 +216,7 @@ spec fn could_replace(home: Household, other: Batch, batch: Batch) -> Bool {
 }
 
 spec fn respects_time_off(home: Household, batch: Batch) -> Bool {
-  if batch.is_to_cook() and batch.pin is none and minutes_available(home, batch.cooked) == 0 {
+  if batch.source is :page and minutes_available(home, batch.cooked) == 0 {
     batch.servings.first() is some(first) and has_no_time_for(home, batch.dish, first.cell.box.day)
   }
 }
@@ -223,7 +224,7 @@ spec fn respects_time_off(home: Household, batch: Batch) -> Bool {
 // The cells with the fewest choices of session go first, and the others are fitted round them.
 // Those are the cells that are held, then the dishes that don't keep, and then the earliest days,
 // each from its longest job down.
-fn cells_to_fill(home: Household, holders: Map<Cell, Size>) -> List<Cell> {
+fn cells_to_fill(home: Household, holders: Map<Cell, Source>) -> List<Cell> {
   claim every cell: Cell {
     result.count(it => it == cell) == Int(is_to_pack(home, cell))
   }
@@ -274,7 +275,7 @@ fn first_to_use(
   batches: [Batch],
   dish_id: DishId,
   cell: Cell,
-  holder: Size?,
+  holder: Source?,
 ) -> Size? {
   claim if result is some(i) {
     i < batches.size
@@ -293,7 +294,7 @@ fn first_to_use(
   var best: Size? = none
   for i, batch in batches {
     if batch.dish_id != dish_id or batch.place_for(cell.box.day) is none { continue }
-    if i == holder { return i }
+    if batch.source == holder { return i }
     if is_kept_from(home, batch, cell) { continue }
     if best is not some(other) or urgency(batch) < urgency(batches[other]) { best = i }
   }

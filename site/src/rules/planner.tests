@@ -128,7 +128,7 @@ test "whether a job is long for a morning goes by that morning's own minutes" {
 test "a pinned batch fills what it can, and the page adds a whole one only for the rest" {
   var home = family()
   dish_id = serve(edit home, recipe("Salad"), [monday, thursday, friday])
-  home.set_pin(none, Pin { dish_id, session: evening(tuesday), portions: 9 })
+  home.add_pin(Pin { dish_id, session: evening(tuesday), portions: 9 })
   expect plan(home).map(it => (it.cooked, Int(it.size), it.servings.size))
     == [(evening(tuesday), 9, 1), (evening(sunday), 4, 1), (evening(thursday), 4, 1)]
 }
@@ -136,8 +136,8 @@ test "a pinned batch fills what it can, and the page adds a whole one only for t
 test "what goes off first is used first, whether it's in stock or pinned" {
   var home = family()
   dish_id = serve(edit home, recipe("Stew", fridge: 3, freezer: 2), [tuesday])
-  home.set_pin(none, Pin { dish_id, session: evening(monday), portions: 1 })
-  home.set_pin(none, Pin { dish_id, session: evening(sunday), portions: 1 })
+  home.add_pin(Pin { dish_id, session: evening(monday), portions: 1 })
+  home.add_pin(Pin { dish_id, session: evening(sunday), portions: 1 })
   expect plan(home).map(batch => batch.servings.size) == [0, 1]
   home.add_lot(Lot { dish_id, cooked_on: sunday - 1, place: :fridge, portions: 1 })
   expect plan(home).map(batch => batch.servings.size) == [1, 0, 0]
@@ -147,7 +147,7 @@ test "a pinned batch takes its time once for each usual batch or part of one" {
   (portions, minutes) = each((1, 10), (4, 10), (5, 20), (8, 20), (9, 30), (99, 250))
   var home = family()
   dish_id = home.add_dish(recipe("Stew"))
-  home.set_pin(none, Pin { dish_id, session: evening(monday), portions })
+  home.add_pin(Pin { dish_id, session: evening(monday), portions })
   expect minutes_needed(home, plan(home), evening(monday)) == minutes
 }
 
@@ -155,6 +155,6 @@ test "the page fits its own batches round a pinned one" {
   var home = family()
   serve(edit home, recipe("Salad", minutes: 15), [thursday])
   dish_id = home.add_dish(recipe("Stew"))
-  home.set_pin(none, Pin { dish_id, session: evening(wednesday), portions: 4 })
+  home.add_pin(Pin { dish_id, session: evening(wednesday), portions: 4 })
   expect cooking(home) == [("Stew", evening(wednesday)), ("Salad", evening(tuesday))]
 }

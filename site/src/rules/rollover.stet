@@ -90,7 +90,7 @@ fn next_work_by(home: Household, limit: Session) -> Session {
   claim result <= limit
   claim every cell, _ in home.menu { home.is_past(cell.box.day) or morning(cell.box.day) > result }
   claim every batch: Batch {
-    if batch.pin is none and follows(home, batch) and is_cooked_when_needed(batch) {
+    if not batch.is_pinned() and follows(home, batch) and is_cooked_when_needed(batch) {
       is_idle_until(batch, result)
     }
   }

@@ -75,7 +75,7 @@ test "each pinned batch is cooked once, though no box is planned and the page st
   var home = family()
   dish_id = home.add_dish(recipe("Salad"))
   pin = Pin { dish_id, session: morning(tuesday + 70), portions: 3 }
-  for _ in 0..2 { home.set_pin(none, pin) }
+  for _ in 0..2 { home.add_pin(pin) }
   expect caught_up(home, pin.session).stock == [] and caught_up(home, pin.session).pins.size == 2
 
   later = caught_up(home, evening(tuesday + each(70, 71, 7000)))

@@ -41,7 +41,7 @@ test "lots, pins and ticked jobs that an earlier build saved are still read" {
   var home = family()
   dish_id = serve(edit home, recipe("Stew"), [monday])
   tick(edit home, plan(home)[0], 0)
-  home.set_pin(none, Pin { dish_id, session: home.now, portions: 2 })
+  home.add_pin(Pin { dish_id, session: home.now, portions: 2 })
   var earlier = json.encode(home)
   for field in [`,"former_recipes":[]`, `,"held_for":[]`, `,"put_off":[]`] {
     expect earlier.contains(field)

@@ -71,7 +71,7 @@ test "each pinned batch is rounded up by itself, on the list and once it's been 
   var home = family()
   dish_id = home.add_dish(recipe("Stew", makes: 3))
   for _ in 0..3 {
-    home.set_pin(none, Pin { dish_id, session: evening(sunday), portions: 1 })
+    home.add_pin(Pin { dish_id, session: evening(sunday), portions: 1 })
   }
 
   expect as_text(shopping_list(plan(home), week)) == "carrot: 1.02"
@@ -83,7 +83,7 @@ test "the largest batch can need more of an ingredient than a dish can list" {
   var home = family()
   ingredients: List<Ingredient> = [Ingredient { name: "carrot", amount: 99_999 }]
   dish_id = home.add_dish(Dish { ..recipe("Stew", makes: 1), ingredients })
-  home.set_pin(none, Pin { dish_id, session: evening(sunday), portions: 99 })
+  home.add_pin(Pin { dish_id, session: evening(sunday), portions: 99 })
   expect as_text(shopping_list(plan(home), week)) == "carrot: 9899901"
   saved = json.try_decode<Household>(json.encode(caught_up(home, morning(monday))))
   carrot = Item { name_key: "carrot", unit: :piece }

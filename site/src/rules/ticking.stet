@@ -95,7 +95,7 @@ fn count_to_cook(dish_id: DishId, batches: [Batch]) -> Int {
 // otherwise put off.
 fn record(edit home: Household, planned: [Batch], batch: Batch, row: Size, held: [DishId]) {
   proved require batch.is_to_cook() and home.dishes.has(batch.dish_id)
-  claim if batch.pin is not some(position) or position < old home.pins.size {
+  claim if batch.source is not :pin(position) or position < old home.pins.size {
     pins_the_rest(old home, home, planned, batch)
   }
 
@@ -103,15 +103,14 @@ fn record(edit home: Household, planned: [Batch], batch: Batch, row: Size, held:
 
   session = batch.cooked
   others = planned.filter(other => is_unpinned_beside(other, batch))
-  given = planned[..home.stock.size + home.pins.size] + others
-  pin_all(edit home, others)
-  hold_all(edit home, given, session, held)
+  hold_all(edit home, planned, session, held)
+  pin_all(edit home, others, held)
 
   shares = shares_of(batch)
   servings: [Serving] = if held.has(batch.dish_id) { batch.servings } else { [] }
   add_portions(edit home, batch, :fridge, batch.size - shares.frozen, servings)
   add_portions(edit home, batch, :freezer, shares.frozen, servings)
-  if batch.pin is some(position) { home.remove_pin(position) }
+  if batch.source is :pin(position) { home.remove_pin(position) }
 
   later = planned.filter(other => held.has(other.dish_id) and other.cooked > session)
   home.note_made(MadeJob {
@@ -125,13 +124,19 @@ fn record(edit home: Household, planned: [Batch], batch: Batch, row: Size, held:
   })
 }
 
-fn pin_all(edit home: Household, batches: [Batch]) {
+fn pin_all(edit home: Household, batches: [Batch], held: [DishId]) {
   claim home.pins.size == old home.pins.size + batches.size
   claim every i, pin in old home.pins { home.pins[i] == pin }
   claim every i, batch in batches { is_pin_for(home.pins[old home.pins.size + i], batch) }
 
   for batch in batches {
-    home.set_pin(none, Pin { dish_id: batch.dish_id, session: batch.cooked, portions: batch.size })
+    held_for = if held.has(batch.dish_id) { batch.servings.map(it => it.cell) } else { [] }
+    home.add_pin(Pin {
+      dish_id: batch.dish_id,
+      session: batch.cooked,
+      portions: batch.size,
+      held_for,
+    })
   }
 }
 
@@ -139,17 +144,16 @@ spec fn is_pin_for(pin: Pin, batch: Batch) -> Bool {
   pin.dish_id == batch.dish_id and pin.session == batch.cooked and pin.portions == batch.size
 }
 
-// `given` has the batch of each lot, and then of each pin.
-fn hold_all(edit home: Household, given: [Batch], session: Session, held: [DishId]) {
+fn hold_all(edit home: Household, planned: [Batch], session: Session, held: [DishId]) {
   claim home.pins.size == old home.pins.size
   claim every i, pin in home.pins { is_same_job(pin, (old home.pins)[i]) }
   claim every lot: Lot {
     portions_like(home.stock, lot) == portions_like(old home.stock, lot)
   }
 
-  for position, batch in given {
+  for batch in planned {
     if held.has(batch.dish_id) and batch.cooked <= session {
-      home.hold(position, batch.servings.map(serving => serving.cell))
+      home.hold(batch.source, batch.servings.map(serving => serving.cell))
     }
   }
 }
@@ -160,7 +164,7 @@ spec fn is_same_job(pin: Pin, other: Pin) -> Bool {
 
 // It's another cooking job on that batch's card, and one of the page's own.
 fn is_unpinned_beside(other: Batch, batch: Batch) -> Bool {
-  other.is_cooked_at(batch.cooked) and other.pin is none and other != batch
+  other.is_cooked_at(batch.cooked) and other.source is :page and other != batch
 }
 
 // The batch's own pin goes, the other pins stay, and each of its card's other jobs gets one.

@@ -136,7 +136,7 @@ test "a box that a later batch was to fill takes no spare portion that would cha
   if not is_stew_ticked {
     beans = home.add_dish(recipe("Beans", minutes: 15))
     home.set_minutes(evening(sunday), 20)
-    home.set_pin(none, Pin { dish_id: beans, session: home.now, portions: 1 })
+    home.add_pin(Pin { dish_id: beans, session: home.now, portions: 1 })
   }
 
   tick_first_job(edit home)

@@ -154,7 +154,7 @@ test "a pin or a tick on the calendar's last day is either turned down or drawn 
   var home = family()
   dish_id = serve(edit home, recipe("Stew", freezer: 14), [monday])
   tick(edit home, plan(home)[0], 0)
-  home.set_pin(none, Pin { dish_id, session: morning(friday), portions: 1 })
+  home.add_pin(Pin { dish_id, session: morning(friday), portions: 1 })
   near = `"session":` + json.encode(each(evening(sunday), morning(friday)))
   far = Session { day: last_day, is_evening: each(false, true) }
   expect json.encode(home).contains(near)

@@ -55,7 +55,7 @@ pub view Jobs(agenda: Agenda) {
 }
 
 view PinNote(batch: Batch) {
-  if batch.pin is none { return }
+  if not batch.is_pinned() { return }
 
   <p class="card-note">
     <Icon name={icons.pin}/>

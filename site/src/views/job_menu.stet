@@ -18,7 +18,7 @@ var sizing: Batch? = none
 // `name` tells the job from the others on the page.
 pub view JobMenu(batch: Batch, name: Str) {
   <Menu
-    id={batch.pin.map(menu_id)}
+    id={if batch.source is :pin(position) { menu_id(position) } else { none }}
     class="ghost icon small card-button job-menu"
     aria-label="Move or size {name}"
     data-tip="Move or size this batch"
@@ -26,7 +26,7 @@ pub view JobMenu(batch: Batch, name: Str) {
   >
     view label() { <Icon name={icons.ellipsis}/> }
     <MenuItem on.click={@sizing = batch}>"Set the portions…"</MenuItem>
-    if batch.pin is not none { <MenuItem on.click={unpin(batch)}>"Unpin"</MenuItem> }
+    if batch.is_pinned() { <MenuItem on.click={unpin(batch)}>"Unpin"</MenuItem> }
     <hr/>
     moves = moves_for(batch, state.home.now)
     for session in moves key session {
@@ -76,10 +76,10 @@ fn save_size(portions: BatchSize) {
 
 fn menu_id(pin: Size) -> HtmlName { "pin-{pin}" }
 
-// The focus follows the job to its new place.
+// The focus follows the job to its new place. A job that had no pin gets the last one.
 fn pin(batch: Batch, session: Session, portions: BatchSize) {
   if not state.is_still_planned(batch) { return report_change() }
-  position = batch.pin else state.home.pins.size
+  position = if batch.source is :pin(kept) { kept } else { state.home.pins.size }
   state.change(home => pin_batch(edit home, batch, session, portions))
   Window.focus(menu_id(position))
 }

@@ -18,7 +18,7 @@ import ./stock_form { StockForm }
 import ./week_picker { WeekPicker }
 import ./week_summary { WeekSummary }
 
-// `position` is the batch's place in the plan, which begins with the lots of the stock.
+// `position` is the batch's place in `state.batches`.
 data BatchRow {
   position: Size,
   dish_id: Int,
@@ -130,15 +130,16 @@ pub view PortionsScreen() {
 }
 
 view StockButtons(row: BatchRow) {
-  lot = state.home.stock.get(row.position) else return
-  batch = state.batches[row.position]
+  batch = state.batches.get(row.position) else return
+  :lot(position) = batch.source else return
+  lot = state.home.stock[position]
 
   if can_freeze_spare(batch, state.home.now.day) {
     <button
       class="small"
       aria-label="Freeze the spare {row.name}"
       data-tip="Move those with no box to the freezer"
-      on.click={freeze(batch, row.position)}
+      on.click={freeze(batch)}
     >
       "Freeze"
     </button>
@@ -161,8 +162,8 @@ view StockButtons(row: BatchRow) {
   </button>
 }
 
-fn freeze(batch: Batch, position: Size) {
-  if not state.change(home => freeze_spare(edit home, batch, position)) {
+fn freeze(batch: Batch) {
+  if not state.change(home => freeze_spare(edit home, batch)) {
     return toasts.show(
       "Nothing was frozen. Those portions have just changed, or passed their time.",
       kind: :warning,
