@@ -11,8 +11,7 @@ import ./source { Source }
 
 // Portions that have been cooked already, and are together in the fridge or the freezer.
 // `former_recipes` has their dish as it was before each change to its names or its ingredients
-// since they joined the stock. `held_for` has the cells that a tick has tied them to, so that its
-// card stays as it was. That lasts as long as there's a ticked job.
+// since they joined the stock. holds.stet explains `held_for`.
 pub data Lot {
   dish_id: DishId,
   cooked_on: Day,
@@ -35,7 +34,7 @@ pub spec fn portions_like(stock: [Lot], other: Lot) -> Int {
 }
 
 // A batch whose session and size the parent has chosen, or has settled by ticking another job on
-// its card. It's cooked whether or not a box uses it. `held_for` is as for a lot.
+// its card. It's cooked whether or not a box uses it. holds.stet explains `held_for`.
 pub data Pin { dish_id: DishId, session: Session, portions: BatchSize, held_for: List<Cell> = [] }
   where session.is_for_school()
 
@@ -365,7 +364,7 @@ pub fn Household.replace_pin(edit self, position: Size, pin: Pin) {
 pub fn Household.remove_pin(edit self, position: Size) { _ = @pins.remove(position) }
 
 // The page's own batches aren't stored, so they hold nothing.
-pub fn Household.hold(edit self, source: Source, take cells: List<Cell>) {
+pub fn Household.set_held_cells(edit self, source: Source, take cells: List<Cell>) {
   match source {
     :lot(position) => @stock[position].held_for = cells
     :pin(position) => @pins[position].held_for = cells
@@ -373,18 +372,12 @@ pub fn Household.hold(edit self, source: Source, take cells: List<Cell>) {
   }
 }
 
-pub fn Household.cells_held_by(self, source: Source) -> [Cell] {
+pub fn Household.held_cells(self, source: Source) -> [Cell] {
   match source {
     :lot(position) => @stock[position].held_for
     :pin(position) => @pins[position].held_for
     :page => []
   }
-}
-
-// The session whose tick has left this cell's portion for a later one to cook, if there is one.
-pub fn Household.put_off_by(self, cell: Cell) -> Session? {
-  dish_id = try @menu.get(cell)
-  @made.first_where(job => job.put_off.get(cell) == dish_id)?.session
 }
 
 // Keeps the job for its card, and counts its ingredients as used.

@@ -9,8 +9,7 @@ pub data Shares { packed: Int, chilled: Int, frozen: Int, left_over: Int }
 
 // Its portions are in the stock, so this is only for its card. It has its own copy of the dish,
 // which no later change rewrites. `row` is where it stood among the card's jobs, so that ticking it
-// doesn't move the others. `put_off` has cells, with their dishes, that were to be cooked for in a
-// later session, and that mustn't now change this one's card.
+// doesn't move the others. holds.stet explains `put_off`.
 pub data MadeJob {
   dish_id: DishId,
   dish: Dish,

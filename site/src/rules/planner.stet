@@ -3,6 +3,7 @@
 import ./batch { Batch, is_safe }
 import ./calendar { Day, Session, is_from_sunday_on, morning }
 import ./dish { DishId }
+import ./holds { holders_in, is_kept_from, put_off_from }
 import ./household { Household, Lot, Pin }
 import ./lunchbox { Cell }
 import ./source { Source }
@@ -66,7 +67,7 @@ pub fn plan(home: Household) -> List<Batch> {
     } else {
       dish = home.dishes[dish_id]
       days = days_needing(home, cells[i..], dish_id)
-      session = best_session(home, batches, dish, cell.box.day, days, home.put_off_by(cell))
+      session = best_session(home, batches, dish, cell.box.day, days, put_off_from(home, cell))
       var batch = Batch.to_cook(dish_id, dish, session)
       batch.serve(cell)
       batches.push(batch)
@@ -91,39 +92,6 @@ fn given_batches(home: Household) -> List<Batch> {
 
   for i, pin in home.pins { batches.push(Batch.pinned(pin, i, home.dishes[pin.dish_id])) }
   batches
-}
-
-// The lot or the pin that each cell is held to. A hold lapses if the cell has another
-// dish by now, or the batch can no longer fill it.
-fn holders_in(home: Household, given: [Batch]) -> Map<Cell, Source> {
-  var holders = Map<Cell, Source>()
-  if home.made.is_empty() { return holders }
-
-  for batch in given {
-    cells = home.cells_held_by(batch.source).filter(cell => {
-      home.menu.get(cell) == batch.dish_id
-        and batch.place_for(cell.box.day) is not none
-        and not holders.has(cell)
-    })
-
-    for cell in cells[..min(cells.size, batch.size)] { holders[cell] = batch.source }
-  }
-
-  holders
-}
-
-// Taking one of its spare portions for that cell could change what a ticked card chills or thaws.
-fn is_kept_from(home: Household, batch: Batch, cell: Cell) -> Bool {
-  // The plan's claims let this off, so it's only for a cell that a tick put off, and that day's
-  // batch.
-  claim if result {
-    any job in home.made {
-      job.put_off.has(cell) and job.session.day == batch.cooked.day
-    }
-  }
-
-  session = home.put_off_by(cell) else return false
-  batch.source is not :page and morning(session.day) <= batch.cooked <= session
 }
 
 spec fn is_to_pack(home: Household, cell: Cell) -> Bool {

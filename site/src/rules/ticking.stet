@@ -1,8 +1,10 @@
-// Ticking a cooking job as made, before its session has ended.
+// Ticking a cooking job as made, before its session has ended. holds.stet tells how that keeps
+// the rest of its card.
 import ./agenda { Work, agenda_for, portions_to_freeze, shares_of }
-import ./batch { Batch, Serving }
+import ./batch { Batch }
 import ./calendar { Day, Session, is_sunday, morning, weekday }
 import ./dish { DishId }
+import ./holds { Hold, hold_lots_and_pins, is_same_job }
 import ./household { Household, Lot, Pin, portions_like }
 import ./keeping { Place }
 import ./lunchbox { Cell }
@@ -32,33 +34,31 @@ pub fn tick(edit home: Household, batch: Batch, row: Size) {
   if not batch.is_to_cook() or not can_tick(batch.cooked, home.now) { return }
   planned = plan(home)
   if not planned.has(batch) { return }
-  record(edit home, planned, batch, row, dishes_to_hold(home, planned, batch))
+  record(edit home, planned, batch, row, hold_needed(home, planned, batch))
 }
 
-// The parent may have done all that the card says, so the plan mustn't change it. Pinning its other
-// jobs is usually enough, and leaves the plan free to follow later changes. This tries that, and
-// finds the dishes whose portions also have to be held to their cells, to keep the card or to need
-// no further batch.
-fn dishes_to_hold(home: Household, planned: [Batch], batch: Batch) -> List<DishId> {
+// This tries the tick on a copy, holding no dish at first. It adds each dish that would change on
+// the card or need a further batch, and tries again until there are none.
+fn hold_needed(home: Household, planned: [Batch], batch: Batch) -> Hold {
   proved require batch.is_to_cook() and home.dishes.has(batch.dish_id)
 
   session = batch.cooked
   rest = planned.filter(other => other != batch)
-  var held = List<DishId>()
+  var hold = Hold { session }
   loop {
     var trial = copy home
-    record(edit trial, planned, batch, 0, held)
+    record(edit trial, planned, batch, 0, hold)
     replanned = plan(trial)
     upset = home.dishes.keys().filter(dish_id => {
       is_kept = jobs_for(dish_id, trial, replanned, session)
           == jobs_for(dish_id, home, rest, session)
         and packing_of(dish_id, replanned, session) == packing_of(dish_id, planned, session)
         and count_to_cook(dish_id, replanned) <= count_to_cook(dish_id, rest)
-      not is_kept and not held.has(dish_id)
+      not is_kept and not hold.dishes.has(dish_id)
     })
 
-    if upset.is_empty() { return held }
-    held.extend(upset)
+    if upset.is_empty() { return hold }
+    hold.dishes.extend(upset)
   }
 }
 
@@ -91,9 +91,7 @@ fn count_to_cook(dish_id: DishId, batches: [Batch]) -> Int {
   batches.count(batch => batch.dish_id == dish_id and batch.is_to_cook())
 }
 
-// Each cell of a `held` dish keeps its portion if that's cooked by the end of the session, and is
-// otherwise put off.
-fn record(edit home: Household, planned: [Batch], batch: Batch, row: Size, held: [DishId]) {
+fn record(edit home: Household, planned: [Batch], batch: Batch, row: Size, hold: Hold) {
   proved require batch.is_to_cook() and home.dishes.has(batch.dish_id)
   claim if batch.source is not :pin(position) or position < old home.pins.size {
     pins_the_rest(old home, home, planned, batch)
@@ -101,65 +99,69 @@ fn record(edit home: Household, planned: [Batch], batch: Batch, row: Size, held:
 
   claim if batch.cooked.day == old home.now.day { is_counted_once(old home, home, batch) }
 
-  session = batch.cooked
-  others = planned.filter(other => is_unpinned_beside(other, batch))
-  hold_all(edit home, planned, session, held)
-  pin_all(edit home, others, held)
-
-  shares = shares_of(batch)
-  servings: [Serving] = if held.has(batch.dish_id) { batch.servings } else { [] }
-  add_portions(edit home, batch, :fridge, batch.size - shares.frozen, servings)
-  add_portions(edit home, batch, :freezer, shares.frozen, servings)
-  if batch.source is :pin(position) { home.remove_pin(position) }
-
-  later = planned.filter(other => held.has(other.dish_id) and other.cooked > session)
-  home.note_made(MadeJob {
-    dish_id: batch.dish_id,
-    dish: batch.dish,
-    session,
-    portions: batch.size,
-    shares,
-    row,
-    put_off: Map.of(later.flat_map(other => other.servings), it => (it.cell, home.menu[it.cell])),
-  })
+  hold_lots_and_pins(edit home, planned, hold)
+  pin_all(edit home, planned.filter(other => is_unpinned_beside(other, batch)), hold)
+  move_to_stock(edit home, batch, hold)
+  home.note_made(made_job_for(batch, row, hold.cells_to_put_off(planned)))
 }
 
-fn pin_all(edit home: Household, batches: [Batch], held: [DishId]) {
+fn pin_all(edit home: Household, batches: [Batch], hold: Hold) {
   claim home.pins.size == old home.pins.size + batches.size
   claim every i, pin in old home.pins { home.pins[i] == pin }
   claim every i, batch in batches { is_pin_for(home.pins[old home.pins.size + i], batch) }
 
   for batch in batches {
-    held_for = if held.has(batch.dish_id) { batch.servings.map(it => it.cell) } else { [] }
     home.add_pin(Pin {
       dish_id: batch.dish_id,
       session: batch.cooked,
       portions: batch.size,
-      held_for,
+      held_for: hold.cells_of(batch),
     })
+  }
+}
+
+// Its portions go where its job said to put them, and take the place of any pin that it had.
+fn move_to_stock(edit home: Household, batch: Batch, hold: Hold) {
+  proved require batch.is_to_cook() and home.dishes.has(batch.dish_id)
+
+  frozen = shares_of(batch).frozen
+  add_portions(edit home, batch, :fridge, batch.size - frozen, hold)
+  add_portions(edit home, batch, :freezer, frozen, hold)
+  if batch.source is :pin(position) { home.remove_pin(position) }
+}
+
+fn add_portions(edit home: Household, batch: Batch, place: Place, portions: Int, hold: Hold) {
+  proved require home.dishes.has(batch.dish_id)
+  claim every lot: Lot {
+    is_added = lot.dish_id == batch.dish_id
+      and lot.cooked_on == home.now.day
+      and lot.place == place
+      and lot.former_recipes.is_empty()
+    portions_like(home.stock, lot)
+      == portions_like(old home.stock, lot) + if is_added { portions } else { 0 }
+  }
+
+  if portions == 0 { return }
+  held_for = hold.cells_in(batch, place)
+  home.add_lot(Lot { dish_id: batch.dish_id, cooked_on: home.now.day, place, portions, held_for })
+}
+
+fn made_job_for(batch: Batch, row: Size, take put_off: Map<Cell, DishId>) -> MadeJob {
+  proved require batch.is_to_cook()
+
+  MadeJob {
+    dish_id: batch.dish_id,
+    dish: batch.dish,
+    session: batch.cooked,
+    portions: batch.size,
+    shares: shares_of(batch),
+    row,
+    put_off,
   }
 }
 
 spec fn is_pin_for(pin: Pin, batch: Batch) -> Bool {
   pin.dish_id == batch.dish_id and pin.session == batch.cooked and pin.portions == batch.size
-}
-
-fn hold_all(edit home: Household, planned: [Batch], session: Session, held: [DishId]) {
-  claim home.pins.size == old home.pins.size
-  claim every i, pin in home.pins { is_same_job(pin, (old home.pins)[i]) }
-  claim every lot: Lot {
-    portions_like(home.stock, lot) == portions_like(old home.stock, lot)
-  }
-
-  for batch in planned {
-    if held.has(batch.dish_id) and batch.cooked <= session {
-      home.hold(batch.source, batch.servings.map(serving => serving.cell))
-    }
-  }
-}
-
-spec fn is_same_job(pin: Pin, other: Pin) -> Bool {
-  pin.dish_id == other.dish_id and pin.session == other.session and pin.portions == other.portions
 }
 
 // It's another cooking job on that batch's card, and one of the page's own.
@@ -195,20 +197,4 @@ spec fn is_counted_once(before: Household, after: Household, batch: Batch) -> Bo
 
     portions_like(after.stock, lot) == portions_like(before.stock, lot) + added
   }
-}
-
-fn add_portions(edit home: Household, batch: Batch, place: Place, portions: Int, held: [Serving]) {
-  proved require home.dishes.has(batch.dish_id)
-  claim every lot: Lot {
-    is_added = lot.dish_id == batch.dish_id
-      and lot.cooked_on == home.now.day
-      and lot.place == place
-      and lot.former_recipes.is_empty()
-    portions_like(home.stock, lot)
-      == portions_like(old home.stock, lot) + if is_added { portions } else { 0 }
-  }
-
-  if portions == 0 { return }
-  held_for = held.filter(serving => serving.place == place).map(serving => serving.cell)
-  home.add_lot(Lot { dish_id: batch.dish_id, cooked_on: home.now.day, place, portions, held_for })
 }

@@ -9,15 +9,15 @@ import ./workload { minutes_available, minutes_needed }
 const morning_weight = 3
 
 // `days` has the day of each box that still needs the dish, in order, and begins with `first`. That
-// day's own morning always works, so there's always an answer. `ticked` is a session whose card
-// should get no such job, if any other has minutes.
+// day's own morning always works, so there's always an answer. If a tick has put that box off
+// (holds.stet), `put_off_from` is its session, which gets no such job if any other has minutes.
 pub fn best_session(
   home: Household,
   batches: [Batch],
   dish: Dish,
   first: Day,
   days: [Day],
-  ticked: Session?,
+  put_off_from: Session?,
 ) -> Session {
   proved require morning(first) >= home.now
   claim result >= home.now and place_until(dish.keeping, result, first) is not none
@@ -30,7 +30,7 @@ pub fn best_session(
       and (session.is_evening or session.day == first)
   })
 
-  possible.min_by(session => drawbacks(home, batches, dish, days, ticked, session))
+  possible.min_by(session => drawbacks(home, batches, dish, days, put_off_from, session))
     else morning(first)
 }
 
@@ -59,7 +59,7 @@ pub spec fn has_no_time_for(home: Household, dish: Dish, day: Day) -> Bool {
 // portions reach more boxes.
 data Drawbacks {
   has_no_minutes: Bool,
-  is_ticked: Bool,
+  changes_a_ticked_card: Bool,
   takes_most_of_a_morning: Bool,
   boxes_left: Int,
   overtime: Int,
@@ -75,7 +75,7 @@ fn drawbacks(
   batches: [Batch],
   dish: Dish,
   days: [Day],
-  ticked: Session?,
+  put_off_from: Session?,
   session: Session,
 ) -> Drawbacks {
   available = minutes_available(home, session)
@@ -84,7 +84,7 @@ fn drawbacks(
   reached = days.count(day => place_until(dish.keeping, session, day) is not none)
   Drawbacks {
     has_no_minutes: available == 0,
-    is_ticked: session == ticked,
+    changes_a_ticked_card: session == put_off_from,
     takes_most_of_a_morning: not session.is_evening and dish.prep_minutes * 2 > available,
     boxes_left: days.size - min(reached, dish.batch_size),
     overtime: if session.is_evening { overtime } else { overtime * morning_weight },
