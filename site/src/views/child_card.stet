@@ -4,7 +4,8 @@ import icons { Icon }
 import unicode
 import widgets/combobox { MultiSelect, Option }
 import widgets/dialog
-import ../rules/child { Child, ChildId, can_be_marked, exclusions_from }
+import ../rules/child { Child, ChildId }
+import ../rules/matching { can_be_marked, exclusions_from }
 import ../state
 
 pub view ChildCard(id: ChildId, child: Child) {
