@@ -1,13 +1,16 @@
 // Everything that the parent has entered. The plan is worked out from this, and is never saved.
 import json { Json }
 import ./calendar { Day, Session, Week, is_school_day, morning, weekday }
-import ./child { Child, ChildId, is_free_of, is_known_safe }
+import ./child { Child, ChildId }
 import ./dish { BatchSize, Dish, DishId, Measure, Minutes }
 import ./keeping { Place, is_good_on }
 import ./lunchbox { Cell, Lunchbox }
 import ./made { MadeJob }
+import ./matching { can_be_marked, mentions }
 import ./names { key_of }
 import ./source { Source }
+
+part household/exclusions
 
 // Portions that have been cooked already, and are together in the fridge or the freezer.
 // `former_recipes` has their dish as it was before each change to its names or its ingredients
@@ -205,85 +208,6 @@ spec fn changes_only_cell(before: Household, after: Household, cell: Cell) -> Bo
   identical(after, Household { ..before, menu: after.menu }) and every other: Cell {
     other == cell or after.menu.get(other) == before.menu.get(other)
   }
-}
-
-fn Household.may_eat(self, child_id: ChildId, dish_id: DishId) -> Bool {
-  claim result == (@children.get(child_id) is some(child) and is_fit_for(self, dish_id, child))
-
-  child = @children.get(child_id) else return false
-  @dishes.has(dish_id) and @objection_to(dish_id, child) is none
-}
-
-// Nothing that's excluded is in the dish as it's listed, or was in it for any portion in stock.
-pub spec fn is_fit_for(home: Household, id: DishId, child: Child) -> Bool {
-  home.dishes.get(id) is some(dish) and is_free_of(dish, child) and every lot in home.stock {
-    lot.dish_id != id or every former in lot.former_recipes { is_free_of(former, child) }
-  }
-}
-
-// That's known as well, which it can't be of a recipe with no ingredients.
-pub spec fn is_known_fit_for(home: Household, id: DishId, child: Child) -> Bool {
-  home.dishes.get(id) is some(dish) and is_known_safe(dish, child) and every lot in home.stock {
-    lot.dish_id != id or every former in lot.former_recipes { is_known_safe(former, child) }
-  }
-}
-
-// All that exclusions go by: the dish as it's listed, and then as it was for its portions in stock.
-pub fn Household.recipes_of(self, id: DishId) -> List<Dish> {
-  claim if @dishes.get(id) is some(dish) {
-    result.has(dish) and every lot in @stock {
-      lot.dish_id != id or every former in lot.former_recipes { result.has(former) }
-    }
-  }
-
-  claim every dish in result {
-    @dishes.get(id) == dish
-      or any lot in @stock { lot.dish_id == id and lot.former_recipes.has(dish) }
-  }
-
-  listed = @dishes.get(id) else return []
-  [listed] + @stock.filter(lot => lot.dish_id == id).flat_map(lot => lot.former_recipes)
-}
-
-// Returns the exclusion that rules the dish out for this child, if there is one.
-pub fn Household.objection_to(self, id: DishId, child: Child) -> Text? {
-  claim if @dishes.has(id) { (result is none) == is_fit_for(self, id, child) }
-
-  for dish in @recipes_of(id) {
-    if child.objection_to(dish) is some(excluded) { return excluded }
-  }
-
-  none
-}
-
-pub fn Household.may_offer(self, id: DishId, child: Child) -> Bool {
-  claim if @dishes.has(id) { result == is_known_fit_for(self, id, child) }
-
-  @recipes_of(id).all(dish => child.may_be_offered(dish))
-}
-
-// The names in a dish's former recipes that keep it from a child who could have it as it's listed.
-pub fn Household.lingering_names(self, id: DishId) -> List<Text> {
-  listed = @dishes.get(id) else return []
-  children = @children.values().filter(child => child.objection_to(listed) is none)
-  names = @recipes_of(id)
-    .flat_map(dish => dish.names())
-    .filter(name => children.any(child => child.excluded.any(word => child.bars(name, word))))
-  Map.of(names, name => (key_of(name), name)).values()
-}
-
-// The cells still to be packed whose dish has something that's excluded for their child.
-pub fn Household.conflicts(self) -> List<Cell> {
-  claim every cell: Cell {
-    result.has(cell)
-      == (@menu.get(cell) is some(dish_id)
-        and not @is_past(cell.box.day)
-        and not @may_eat(cell.box.child, dish_id))
-  }
-
-  cells = @menu.keys()
-    .filter(cell => not @is_past(cell.box.day) and not @may_eat(cell.box.child, @menu[cell]))
-  cells.sorted_by(cell => cell.box.day)
 }
 
 pub fn Household.clear(edit self, cell: Cell) {

@@ -46,11 +46,9 @@ pub view ChildCard(id: ChildId, child: Child) {
 
 // Seeing what an exclusion catches is how a parent finds out that it's misspelled.
 view RuledOut(id: ChildId, child: Child, excluded: Str) {
-  live dish_ids = state.home.dishes.keys()
-  live ruled_out = @dish_ids
-    .filter(it => state.home.recipes_of(it).any(dish => child.rules_out(dish, excluded)))
-    .map(it => state.home.dishes[it].name)
-  live caught = child.names_caught_by(excluded, @dish_ids.flat_map(it => state.home.recipes_of(it)))
+  live ruled_out =
+    state.home.dishes_ruled_out(child, excluded).map(it => state.home.dishes[it].name)
+  live caught = state.home.names_caught_by(child, excluded)
 
   if @caught.is_empty() {
     <p class="ruled-out warning">

@@ -200,9 +200,11 @@ fn save(request: Request, entered: Dish) {
     }
   })
 
+  // A dish that was asked for from a cell is new, and so is the last on the list.
   if request.cell is some(cell)
       and state.home.children.get(cell.box.child) is some(child)
-      and child.objection_to(dish) is some(excluded) {
+      and state.home.dishes.keys().last() is some(added)
+      and state.home.objection_to(added, child) is some(excluded) {
     toasts.show(
       "{dish.name} is saved, but it has {excluded}, which {child.name} can't have.",
       kind: :warning,

@@ -1,6 +1,8 @@
-import ./dish { Ingredient }
-import ./keeping { Keeping }
-import ./matching { exclusions_from, foods_in, separators, synonyms }
+import ../child { Mark }
+import ../dish { Ingredient }
+import ../keeping { Keeping }
+import ../kitchen { family }
+import ../matching { exclusions_from, foods_in, separators, synonyms }
 
 fn dish_with(name: Str, ingredients: [Str]) -> Dish {
   Dish {
@@ -12,18 +14,26 @@ fn dish_with(name: Str, ingredients: [Str]) -> Dish {
   }
 }
 
+// The dish is new, so it has only the one recipe.
+fn objection(child: Child, dish: Dish) -> Text? {
+  var home = family()
+  id = home.add_dish(dish)
+  home.objection_to(id, child)
+}
+
 test "a dish is ruled out by its name or by any ingredient" {
   hana = Child { name: "Hana", excluded: ["shrimp", "egg"] }
-  expect hana.objection_to(dish_with("Potato salad", ["potato", "mayonnaise (egg)"])) == "egg"
-  expect hana.objection_to(dish_with("Fried shrimp", [])) == "shrimp"
-  expect hana.objection_to(Dish { ..dish_with("Ebi fry", []), other_name: "Shrimp" }) == "shrimp"
-  expect hana.objection_to(dish_with("Kinpira", ["burdock", "carrot"])) is none
+  expect objection(hana, dish_with("Potato salad", ["potato", "mayonnaise (egg)"])) == "egg"
+  expect objection(hana, dish_with("Fried shrimp", [])) == "shrimp"
+  expect objection(hana, Dish { ..dish_with("Ebi fry", []), other_name: "Shrimp" }) == "shrimp"
+  expect objection(hana, dish_with("Kinpira", ["burdock", "carrot"])) is none
 }
 
 test "a dish with no ingredients is offered only to a child with no exclusions" {
-  mystery = dish_with("Croquette", [])
-  expect Child { name: "Ren" }.may_be_offered(mystery)
-  expect not Child { name: "Hana", excluded: ["egg"] }.may_be_offered(mystery)
+  var home = family()
+  mystery = home.add_dish(dish_with("Croquette", []))
+  expect home.may_offer(mystery, Child { name: "Ren" })
+  expect not home.may_offer(mystery, Child { name: "Hana", excluded: ["egg"] })
 }
 
 test "a child's list rules out the same, whether it was kept whole or parted" {
@@ -32,10 +42,10 @@ test "a child's list rules out the same, whether it was kept whole or parted" {
   child = Child { name: "Hana", excluded: [listed.join(mark)] }
   expect exclusions_from(child.excluded) == listed
   for food in listed {
-    expect child.objection_to(dish_with("Fry", [food])) is not none
+    expect objection(child, dish_with("Fry", [food])) is not none
   }
 
-  expect child.objection_to(dish_with("Fry", ["あじ"])) is none
+  expect objection(child, dish_with("Fry", ["あじ"])) is none
 }
 
 fn child_with_mark(name: Str, excluded: Str) -> Child {
@@ -44,9 +54,7 @@ fn child_with_mark(name: Str, excluded: Str) -> Child {
   child
 }
 
-fn may_have(child: Child, food: Str) -> Bool {
-  child.objection_to(dish_with("Fry", [food])) is none
-}
+fn may_have(child: Child, food: Str) -> Bool { objection(child, dish_with("Fry", [food])) is none }
 
 test "a mark is for the whole name, whatever its case, width or kana" {
   child = child_with_mark("Eggplant", "egg")
@@ -118,7 +126,6 @@ test "a dish gets past just when each name that's caught has a mark that still s
       fine.any((it, marked) => food.caught_by.has(it.name) and not marked.has(food))
     })
 
-    expect (child.objection_to(dish_with(served.0.label, [served.1.label])) is not none)
-      == is_caught
+    expect (objection(child, dish_with(served.0.label, [served.1.label])) is not none) == is_caught
   }
 }
