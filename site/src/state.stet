@@ -1,4 +1,5 @@
-// The household as it's saved in this browser, the week that's on show, and what follows from them.
+// The household and the purchases as they're saved in this browser, the week that's on show, and
+// what follows from them.
 import storage
 import extra/undo
 import ./dates { current_session }
@@ -13,7 +14,7 @@ import ./rules/rollover { caught_up }
 import ./rules/journey { journeys_in }
 import ./rules/lunchbox { Cell }
 import ./rules/saved_data { read_household }
-import ./rules/shopping { Tick }
+import ./rules/shopping { Purchase }
 import ./rules/suggestions { Suggestion, suggest }
 import ./rules/tally { tally_for }
 import ./sample { sample_household }
@@ -22,7 +23,7 @@ var now = current_session()
 var first_visit = sample_household(@now)
 
 // All that Undo takes back.
-data Entries { home: Household, ticks: List<Tick> }
+data Entries { home: Household, purchases: List<Purchase> }
 
 var history = undo.History<Entries>.new(max_steps: 100)
 
@@ -34,10 +35,11 @@ live saved = storage.slot(
   on.outside_change: @history.clear(),
 )
 
-// The shopping list's ticks stay in this browser, and aren't in a copy.
-live saved_ticks = storage.slot("ticks", List<Tick>(), on.outside_change: @history.clear())
+// What's been bought stays in this browser, and isn't in a copy. The key can't change, or the lines
+// that are saved under it would be lost.
+live saved_purchases = storage.slot("ticks", List<Purchase>(), on.outside_change: @history.clear())
 
-pub live ticks = @saved_ticks.value
+pub live purchases = @saved_purchases.value
 pub live is_unreadable = @saved.is_unreadable
 pub live home = caught_up(@saved.value, @now)
 pub live batches = plan(@home)
@@ -71,33 +73,33 @@ pub fn show_week(week: Week) { @chosen_week = week }
 pub live can_undo = @history.can_undo()
 pub live can_redo = @history.can_redo()
 
-// Saves a change as one step that can be undone. Returns false if it made no difference.
+// Saves a change to the household as one step that can be undone. Returns false if it made no
+// difference.
 pub fn change(make_change: pure fn(edit Household)) -> ignorable Bool {
   read_the_clock()
   @chosen_week = @week
   session = copy @now
-  (before, after) = @saved.change(household => {
+  before = @saved.change(household => {
     household = caught_up(household, session)
-    unchanged = copy household
-    make_change(edit household)
-    (unchanged, copy household)
-  })
+    apply(edit household, make_change)
+  }) else return false
 
-  if after == before { return false }
-  @history.record(Entries { home: before, ticks: @ticks })
+  @history.record(Entries { home: before, purchases: @purchases })
   true
 }
 
-// The same for the shopping list's ticks.
-pub fn change_ticks(make_change: pure fn(edit List<Tick>)) {
+// This leaves the household unsaved, so that shopping for the sample doesn't count as touching it.
+pub fn change_purchases(make_change: pure fn(edit List<Purchase>)) {
   read_the_clock()
-  (before, after) = @saved_ticks.change(ticks => {
-    unchanged = copy ticks
-    make_change(edit ticks)
-    (unchanged, copy ticks)
-  })
+  before = @saved_purchases.change(bought => apply(edit bought, make_change)) else return
+  @history.record(Entries { home: @home, purchases: before })
+}
 
-  if after != before { @history.record(Entries { home: @home, ticks: before }) }
+// Returns the value as it was before, or none if the change made no difference.
+fn apply<T: Equal + Copy>(edit value: T, make_change: pure fn(edit T)) -> T? {
+  before = copy value
+  make_change(edit value)
+  if value == before { none } else { before }
 }
 
 // Another tab may have filled one of the cells since the suggestions were drawn.
@@ -121,20 +123,20 @@ pub fn take_from_stock(lot: Lot, portions: BatchSize) {
 
 pub fn undo() {
   read_the_clock()
-  var entries = Entries { home: @home, ticks: @ticks }
+  var entries = Entries { home: @home, purchases: @purchases }
   if @history.undo(edit entries) { restore(entries) }
 }
 
 pub fn redo() {
   read_the_clock()
-  var entries = Entries { home: @home, ticks: @ticks }
+  var entries = Entries { home: @home, purchases: @purchases }
   if @history.redo(edit entries) { restore(entries) }
 }
 
 // Saving a household that hasn't changed would make the sample count as touched.
 fn restore(entries: Entries) {
   if entries.home != @home { @saved.set(entries.home) }
-  if entries.ticks != @ticks { @saved_ticks.set(entries.ticks) }
+  if entries.purchases != @purchases { @saved_purchases.set(entries.purchases) }
 }
 
 // Once a session is over its work has been done, so there's no going back to before it.

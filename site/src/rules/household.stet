@@ -67,8 +67,8 @@ pub Household is Json { removed = ["cooked_this_week"] }
 
 pub fn Household.new(now: Session) -> Household { Household { now } }
 
-// The same dishes and limits, for one child with nothing planned. The shopping list's ticks stay,
-// so what's been used of them does too.
+// The same dishes and limits, for one child with nothing planned. What has been bought stays,
+// so what's been used of it does too.
 pub fn Household.afresh(self, now: Session) -> Household {
   used_this_week = if now.week() == @now.week() { copy @used_this_week } else { [] }
   var home = Household {

@@ -1,4 +1,4 @@
-// One list of all that a week's cooking needs.
+// One list of all that a week's cooking needs, and how much of it is left to buy.
 import json { Json }
 import ./batch { Batch }
 import ./calendar { Week }
@@ -17,11 +17,11 @@ fn item_for(ingredient: Measure) -> Item {
 
 pub data Line { item: Item, name: Text, aisle: Aisle, amount: Quantity, dishes: List<Text> }
 
-// A tick remembers how much was bought for the whole week, so it no longer counts if the plan comes
-// to need more.
-pub data Tick { week: Week, item: Item, amount: Quantity }
+// A line that has been ticked as bought. It remembers the amount for the whole week, so it no
+// longer covers the line if the plan comes to need more.
+pub data Purchase { week: Week, item: Item, amount: Quantity }
 
-pub Tick is Json
+pub Purchase is Json
 
 // Stock has been bought already, so only the batches that are still to cook count.
 pub fn shopping_list(batches: [Batch], week: Week) -> List<Line> {
@@ -99,6 +99,42 @@ pub fn amount_used(home: Household, week: Week, item: Item) -> Quantity {
   }
 
   used
+}
+
+// Buying a line counts what has been cooked already too, since that was bought for the same week.
+pub fn purchase_of(home: Household, week: Week, line: Line) -> Purchase {
+  Purchase { week, item: line.item, amount: line.amount + amount_used(home, week, line.item) }
+}
+
+// It takes the place of any other for its week and item, and those of past weeks are forgotten.
+pub fn set_bought(
+  edit purchases: List<Purchase>,
+  purchase: Purchase,
+  is_bought: Bool,
+  current_week: Week,
+) {
+  purchases.retain(
+    it => it.week >= current_week and (it.week != purchase.week or it.item != purchase.item)
+  )
+  if is_bought { purchases.push(purchase) }
+}
+
+// What's left of the amount that was bought. More than that may have been cooked since.
+pub fn amount_in_hand(home: Household, purchases: [Purchase], week: Week, item: Item) -> Quantity {
+  purchase = purchases.first_where(it => it.week == week and it.item == item) else return 0
+  max(purchase.amount - amount_used(home, week, item), 0)
+}
+
+// The week's lines, less what's in hand.
+pub fn left_to_buy(
+  home: Household,
+  purchases: [Purchase],
+  week: Week,
+  lines: [Line],
+) -> List<Line> {
+  lines
+    .map(it => Line { ..it, amount: it.amount - amount_in_hand(home, purchases, week, it.item) })
+    .filter(line => line.amount > 0)
 }
 
 // Such as "150 g", "1.5 packs" or "3".

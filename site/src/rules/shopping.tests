@@ -2,7 +2,7 @@ import json
 import ./calendar { evening, morning }
 import ./dish { Dish, Ingredient }
 import ./household { Lot, Pin }
-import ./kitchen { family, friday, monday, recipe, serve, sunday, tuesday, week }
+import ./kitchen { cell_on, family, friday, monday, recipe, serve, sunday, tuesday, week }
 import ./planner { plan }
 import ./rollover { caught_up }
 
@@ -52,6 +52,25 @@ test "what's been used counts every batch that was cooked, and only in its own w
   expect amount_used(home, week, carrot) == 3
   home = caught_up(home, morning(monday + 7))
   expect amount_used(home, week, carrot) == 0 and amount_used(home, week.plus(1), carrot) == 1
+}
+
+test "what's left to buy is the list less what was bought for that week and isn't cooked yet" {
+  var home = family()
+  dish_id = serve(edit home, recipe("Stew", makes: 1, fridge: 0), [monday, tuesday])
+  var purchases = List<Purchase>()
+  bought = purchase_of(home, week, shopping_list(plan(home), week)[0])
+  for it in [Purchase { ..bought, week: week.plus(-1) }, bought, bought] {
+    set_bought(edit purchases, it, true, week)
+  }
+
+  expect purchases == [bought] and bought.amount == 2
+
+  home = caught_up(home, evening(monday))
+  home.put(cell_on(friday), dish_id)
+  lines = shopping_list(plan(home), week)
+  expect as_text(left_to_buy(home, purchases, week, lines)) == "carrot: 1"
+  set_bought(edit purchases, bought, false, week)
+  expect as_text(left_to_buy(home, purchases, week, lines)) == "carrot: 2"
 }
 
 expect amount_text(100, :gram) == "100 g" and amount_text(0.05, :pack) == "0.05 pack"

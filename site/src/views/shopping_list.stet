@@ -1,30 +1,20 @@
-// The week's shopping, by aisle, with ticks that are kept in this browser.
+// The week's shopping, by aisle, with a box to tick as each line is bought.
 import icons { Icon }
 import widgets/toasts
-import ../rules/dish { Aisle, Quantity }
-import ../rules/shopping { Line, Tick, amount_text, amount_used, as_text, shopping_list }
+import ../rules/dish { Aisle }
+import ../rules/shopping {
+  Line, amount_in_hand, amount_text, as_text, left_to_buy, purchase_of, set_bought, shopping_list,
+}
 import ../state
 import ./week_picker { WeekPicker }
 
 live lines = shopping_list(state.batches, state.week)
+live still_needed = left_to_buy(state.home, state.purchases, state.week, @lines)
 
-live still_needed = @lines
-  .map(line => Line { ..line, amount: line.amount - amount_ticked(line) })
-  .filter(line => line.amount > 0)
-
-// What's left of the amount that was ticked. More than that may have been cooked since.
-fn amount_ticked(line: Line) -> Quantity {
-  tick = state.ticks.first_where(it => it.week == state.week and it.item == line.item) else return 0
-  max(tick.amount - amount_used(state.home, state.week, line.item), 0)
-}
-
-fn set_ticked(line: Line, is_ticked: Bool) {
-  (week, current_week) = (copy state.week, state.home.now.week())
-  amount = line.amount + amount_used(state.home, week, line.item)
-  state.change_ticks(saved => {
-    saved.retain(it => it.week >= current_week and (it.week != week or it.item != line.item))
-    if is_ticked { saved.push(Tick { week, item: line.item, amount }) }
-  })
+fn mark_line(line: Line, is_bought: Bool) {
+  purchase = purchase_of(state.home, state.week, line)
+  current_week = state.home.now.week()
+  state.change_purchases(purchases => set_bought(edit purchases, purchase, is_bought, current_week))
 }
 
 action copy_list() {
@@ -67,21 +57,21 @@ pub view ShoppingScreen() {
 }
 
 view ShoppingLine(line: Line) {
-  live ticked = amount_ticked(line)
+  live in_hand = amount_in_hand(state.home, state.purchases, state.week, line.item)
 
   <label class="line">
     <input
       type="checkbox"
       aria-label="{line.name}, {amount_text(line.amount, line.item.unit)}"
-      checked={@ticked >= line.amount}
-      on.change={set_ticked(line, checked)}
+      checked={@in_hand >= line.amount}
+      on.change={mark_line(line, checked)}
     />
     <span class="name">{line.name}</span>
     <b>{amount_text(line.amount, line.item.unit)}</b>
     <small>{line.dishes.join(", ")}</small>
-    if 0 < @ticked < line.amount {
+    if 0 < @in_hand < line.amount {
       <small class="warning">
-        "Up by {amount_text(line.amount - @ticked, line.item.unit)} since you ticked it"
+        "Up by {amount_text(line.amount - @in_hand, line.item.unit)} since you ticked it"
       </small>
     }
   </label>
