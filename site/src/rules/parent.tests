@@ -12,7 +12,7 @@ import ./made { Shares }
 import ./pinning { moves_for, pin_batch, unpin_batch }
 import ./planner { plan }
 import ./rollover { caught_up }
-import ./ticking { tick }
+import ./ticking { tick_job }
 
 pub data Portion { dish_id: DishId, made_on: Day, place: Place }
 
@@ -224,7 +224,7 @@ pub fn Parent.tick_a_job(edit self, choice: Int) {
 
   // The card says all that it did, and the session's end will record the same as with no tick.
   before = copy @home
-  tick(edit @home, job.batch, 0)
+  tick_job(edit @home, job.batch, 0)
   expect @home.made.size == before.made.size + 1
   expect card_of(@home, session) == card_of(before, session)
   expect stock_at(@home, session.next()) == stock_at(before, session.next())

@@ -3,7 +3,7 @@ import ./household { Pin }
 import ./kitchen { family, friday, monday, recipe, serve, thursday, wednesday }
 import ./planner { plan }
 import ./rollover { caught_up }
-import ./ticking { tick }
+import ./ticking { tick_job }
 
 test "a household reads back from JSON, unless its menu names a dish that isn't there" {
   var home = family()
@@ -40,7 +40,7 @@ test "what the build before pins saved, with its used ingredients, is still read
 test "lots, pins and ticked jobs that an earlier build saved are still read" {
   var home = family()
   dish_id = serve(edit home, recipe("Stew"), [monday])
-  tick(edit home, plan(home)[0], 0)
+  tick_job(edit home, plan(home)[0], 0)
   home.add_pin(Pin { dish_id, session: home.now, portions: 2 })
   var earlier = json.encode(home)
   for field in [`,"former_recipes":[]`, `,"held_for":[]`, `,"put_off":[]`] {

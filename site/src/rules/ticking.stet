@@ -22,7 +22,7 @@ pub fn can_tick(session: Session, now: Session) -> Bool {
 
 // The batch is passed as it was drawn. If it's no longer in the plan, it may have been counted
 // already, so nothing changes.
-pub fn tick(edit home: Household, batch: Batch, row: Size) {
+pub fn tick_job(edit home: Household, batch: Batch, row: Size) {
   claim if plan(old home) returns planned {
     if batch.is_to_cook() and can_tick(batch.cooked, home.now) and planned.has(batch) {
       is_counted_once(old home, home, batch) and pins_the_rest(old home, home, planned, batch)

@@ -24,7 +24,7 @@ test "a ticked batch is stock at once, and isn't counted again when its session 
   dish_id = serve(edit home, recipe("Stew", freezer: 14), [tuesday, thursday])
   if each(false, true) { pin_batch(edit home, plan(home)[0], evening(sunday), 4) }
   drawn = copy plan(home)[0]
-  for _ in 0..2 { tick(edit home, drawn, 0) }
+  for _ in 0..2 { tick_job(edit home, drawn, 0) }
 
   chilled = Lot { dish_id, cooked_on: sunday, place: :fridge, portions: 1 }
   for now in [home.now, evening(sunday), morning(monday)] {
@@ -42,7 +42,7 @@ test "a job isn't ticked before its time, or once its session has counted it" {
   drawn = copy plan(home)[0]
   home = caught_up(home, each(home.now, morning(monday)))
   before = copy home
-  tick(edit home, drawn, 0)
+  tick_job(edit home, drawn, 0)
   expect home == before
 }
 
@@ -54,7 +54,7 @@ test "ticking one of two like jobs leaves the other to do" {
   }
 
   drawn = copy plan(home)[0]
-  for _ in 0..2 { tick(edit home, drawn, 0) }
+  for _ in 0..2 { tick_job(edit home, drawn, 0) }
   agenda = agenda_for(home, plan(home), home.now)
   expect agenda.jobs.size == 1 and agenda.made.size == 1 and agenda.minutes == 20
 }
@@ -62,7 +62,7 @@ test "ticking one of two like jobs leaves the other to do" {
 test "the page fits its own batches round the minutes of a ticked job" {
   var home = family()
   serve(edit home, recipe("Stew", minutes: 70), [monday])
-  tick(edit home, plan(home)[0], 0)
+  tick_job(edit home, plan(home)[0], 0)
   serve(edit home, recipe("Beans", freezer: 14), [tuesday], :first_side)
   expect plan(home)[1].cooked == evening(monday)
 }
@@ -70,7 +70,7 @@ test "the page fits its own batches round the minutes of a ticked job" {
 test "leftovers dated today aren't called fresh, as a ticked job's portions are" {
   var home = family(morning(monday))
   serve(edit home, recipe("Omelet", fridge: 0), [monday], :first_side)
-  tick(edit home, plan(home)[0], 0)
+  tick_job(edit home, plan(home)[0], 0)
   dish_id = serve(edit home, recipe("Stew"), [monday])
   home.add_lot(Lot { dish_id, cooked_on: monday, place: :fridge, portions: 1 })
   journeys = journeys_in(plan(home), home.made)
@@ -82,7 +82,7 @@ test "removing a dish takes just its own ticked jobs, and starting afresh takes 
   var home = family()
   stew = serve(edit home, recipe("Stew"), [monday])
   rice = serve(edit home, recipe("Rice"), [monday], :rice)
-  for i in 0..2 { tick(edit home, plan(home)[i], i) }
+  for i in 0..2 { tick_job(edit home, plan(home)[i], i) }
   home.remove_dish(stew)
   expect home.made.map(job => job.dish_id) == [rice] and home.afresh(home.now).made == []
 }
@@ -93,7 +93,7 @@ fn work_left(home: Household) -> List<Work> {
 }
 
 fn tick_first_job(edit home: Household) {
-  tick(edit home, agenda_for(home, plan(home), home.now).jobs[0].batch, 0)
+  tick_job(edit home, agenda_for(home, plan(home), home.now).jobs[0].batch, 0)
 }
 
 // Sunday thaws the one old portion for Monday, and makes two to chill for Wednesday. There's no
@@ -110,7 +110,7 @@ fn with_thaw_and_stew(now: Session = evening(sunday)) -> Household {
 
 test "a thaw outlasts a tick on Sunday morning, and goes if its box or its portion does" {
   var home = with_thaw_and_stew(morning(sunday))
-  tick(edit home, plan(home)[1], 0)
+  tick_job(edit home, plan(home)[1], 0)
   home = caught_up(home, evening(sunday))
   expect work_left(home) == [:thaw(1)] and home.made.size == 1
 

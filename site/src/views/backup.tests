@@ -6,7 +6,7 @@ import ../rules/calendar { Session, evening, morning }
 import ../rules/household { Lot, Pin }
 import ../rules/kitchen { cell_on, family, friday, monday, recipe, serve, sunday, thursday }
 import ../rules/planner { plan }
-import ../rules/ticking { tick }
+import ../rules/ticking { tick_job }
 
 with test_tabs
 
@@ -153,7 +153,7 @@ test "a pin or a tick on the calendar's last day is either turned down or drawn 
   set_time_limit(120s)
   var home = family()
   dish_id = serve(edit home, recipe("Stew", freezer: 14), [monday])
-  tick(edit home, plan(home)[0], 0)
+  tick_job(edit home, plan(home)[0], 0)
   home.add_pin(Pin { dish_id, session: morning(friday), portions: 1 })
   near = `"session":` + json.encode(each(evening(sunday), morning(friday)))
   far = Session { day: last_day, is_evening: each(false, true) }

@@ -1,5 +1,4 @@
 // One compartment of a box, as a field to type a dish into.
-import browser
 import extra/data_table/cells
 import widgets/combobox
 import ../dates { weekday_name }
@@ -14,6 +13,7 @@ import ./cell_focus
 import ./cell_note { CellNote }
 import ./dish_editor { add_dish }
 import ./food { DishIcon }
+import ./text_selection { select_text }
 import ./undo_buttons { press_undo_keys }
 
 pub view CellField(cell: Cell, child: Child) {
@@ -135,9 +135,4 @@ pub view CellField(cell: Cell, child: Child) {
       view row(option) { <OptionRow option={option}/> }
     </combobox.Listbox>
   </div>
-}
-
-// Typing then replaces the dish that's there.
-pub fn select_text(handle: EventHandle) {
-  if event_of(handle)?.target?.as<HTMLInputElement>() is some(field) { field.select() }
 }

@@ -6,7 +6,7 @@ import ../rules/agenda { Agenda, Job }
 import ../rules/batch { Batch }
 import ../rules/dish { Dish }
 import ../rules/made { MadeJob, Shares }
-import ../rules/ticking { can_tick, tick }
+import ../rules/ticking { can_tick, tick_job }
 import ../state
 import ./food { DishIcon }
 import ./job_menu { JobMenu, report_change }
@@ -68,7 +68,7 @@ fn press_tick(stage: Stage, row: Size) {
     "Only Undo takes a tick back. After that, correct the stock under Portions."
   )
   if not state.is_still_planned(batch) { return report_change() }
-  state.change(home => tick(edit home, batch, row))
+  state.change(home => tick_job(edit home, batch, row))
 }
 
 fn rows_of(agenda: Agenda) -> List<Row> {

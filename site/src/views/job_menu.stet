@@ -10,8 +10,8 @@ import ../rules/calendar { Session }
 import ../rules/dish { BatchSize }
 import ../rules/pinning { moves_for, pin_batch, unpin_batch }
 import ../state
-import ./cell_field { select_text }
-import ./kitchen_plan { card_id }
+import ./card_ids { card_id, menu_id }
+import ./text_selection { select_text }
 
 var sizing: Batch? = none
 
@@ -73,8 +73,6 @@ fn save_size(portions: BatchSize) {
   batch = @sizing.take() else return
   pin(batch, batch.cooked, portions)
 }
-
-fn menu_id(pin: Size) -> HtmlName { "pin-{pin}" }
 
 // The focus follows the job to its new place. A job that had no pin gets the last one.
 fn pin(batch: Batch, session: Session, portions: BatchSize) {

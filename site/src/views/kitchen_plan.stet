@@ -4,6 +4,7 @@ import ../dates { month_and_day, session_name }
 import ../rules/agenda { Agenda }
 import ../rules/calendar { Session, evening, morning }
 import ../state
+import ./card_ids { card_id }
 import ./job_list { Jobs }
 import ./job_menu { SizeDialog }
 import ./session_minutes { MinutesButton, OwnMinutesNote }
@@ -33,8 +34,6 @@ pub view KitchenPlan() {
     <SizeDialog/>
   </section>
 }
-
-pub fn card_id(session: Session) -> HtmlName { "session-{session.day}-{Int(session.is_evening)}" }
 
 // On a narrow screen the cards are a long way down. A week that's over has none, so from there this
 // goes back to the current one.

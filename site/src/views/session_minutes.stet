@@ -6,7 +6,7 @@ import ../rules/calendar { Session }
 import ../rules/dish { Minutes }
 import ../rules/workload { minutes_available, usual_minutes }
 import ../state
-import ./cell_field { select_text }
+import ./text_selection { select_text }
 
 fn set_minutes(session: Session, minutes: Minutes?) {
   state.change(home => home.set_minutes(session, minutes))
